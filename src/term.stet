@@ -1,0 +1,39 @@
+// A whole number of any size. Nearly all terms fit in an Int, and those never touch the heap.
+import big
+
+// Each number has just one form, so `==` compares values.
+pub type Term = small(Int) | large(Frozen<Large>)
+pub type Large = big.Integer where it.to_int() is none
+
+pub fn from_big(take number: big.Integer) -> Term {
+  if number.to_int() is some(value) { :small(value) } else { :large(Frozen.of(number)) }
+}
+
+pub fn Term.to_big(self) -> big.Integer {
+  match self {
+    :small(value) => big.Integer.from_int(value)
+    :large(number) => number
+  }
+}
+
+// Reads digits, which may follow a minus sign.
+pub fn parse(digits: [u8]) -> Term? {
+  if digits.to_int() is some(value) { return :small(value) }
+  from_big(try big.Integer.parse_decimal(try digits.utf8(), digits.size))
+}
+
+pub fn Term.write_decimal(self, edit out: List<u8>) {
+  match self {
+    :small(value) => out.extend_number(value, 10)
+    :large(number) => out.extend(number.decimal())
+  }
+}
+
+pub Term is Shown {
+  fn text(self) -> Text {
+    match self {
+      :small(value) => "{value}"
+      :large(number) => number.decimal()
+    }
+  }
+}
