@@ -1,0 +1,35 @@
+import ./samples { terms_of }
+
+fn comes_back(text: [u8]) -> Bool {
+  parsed = parse(text)
+  parsed.layout.render(parsed.terms) == text
+}
+
+test "a table, taken apart by hand" {
+  parsed = parse("n: 1, -2, 30\n")
+  expect parsed.terms == terms_of([1, -2, 30])
+  expect parsed.layout.opening == "n: ".bytes
+  expect parsed.layout.separators.join("|".bytes) == ", |\n".bytes
+  expect parsed.layout.choices == [0, 0, 1]
+}
+
+test "signs and zeros that a number wouldn't be printed with aren't part of a term" {
+  expect parse("007 000 -0 +4 -05").terms == terms_of([7, 0, 0, 4, 5])
+  expect parse("-1 3-4 5--6").terms == terms_of([-1, 3, 4, 5, -6])
+  expect parse("no numbers").terms == []
+}
+
+test "any bytes come back" (text: List<u8>) { expect comes_back(text) }
+
+table Piece | text: Str {
+  zero      | "0"
+  seven     | "7"
+  long      | "9223372036854775808"
+  minus     | "-"
+  space     | " "
+  line_end  | "\r\n"
+}
+
+test "any mix of digits, signs and spaces comes back" (pieces: List<Piece>) {
+  expect comes_back(pieces.map(piece => piece.text).join(""))
+}
