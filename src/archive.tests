@@ -1,0 +1,41 @@
+fn sealed(contents: [u8]) -> List<u8> {
+  var out = concat([signature, contents])
+  out.put_le32(crc.crc32(0, out))
+  out
+}
+
+test "a file, worked by hand" {
+  terms: List<u8> = [1, 0, 2, 255, 28, 2]
+  separators: List<u8> = [1, '#', 2, 1, ' ', 1, '\n']
+  choices: List<u8> = [1, 0, 2, 255, 0, 4]
+  expect pack("#7 -1\n") == sealed(terms + separators + choices)
+}
+
+test "any bytes come back" (text: List<u8>) { expect unpack(pack(text)) == text }
+
+test "any terms come back" (terms: List<Term>) {
+  text = terms.map(term => term.text()).join(", ")
+  expect unpack(pack(text)) == text.bytes
+}
+
+test "a file with a flipped bit, or cut short, or with more after it, is refused" {
+  packed = pack("3 1 4 1 5 9 2 6\n")
+  for at in 0..packed.size {
+    expect unpack(packed[..at]) fails _
+    for bit in 0..8 {
+      var damaged = copy packed
+      damaged[at] ^= u8(1) << bit
+      expect unpack(damaged) fails _
+    }
+  }
+
+  expect unpack(packed + [0]) fails :bad_checksum
+}
+
+test "a file whose parts disagree is refused, even with the right checksum" {
+  one_term: List<u8> = [1, 0, 1, 255, 28, 0, 1, 1, '\n']
+  expect unpack(sealed(one_term + [1, 0, 1, 255, 0])) == "7\n".bytes
+  expect unpack(sealed(one_term + [1, 0, 1, 255, 4])) fails :malformed  // no such separator
+  expect unpack(sealed(one_term + [0])) fails :malformed  // no separator for the term
+  expect unpack(sealed(one_term + [1, 0, 1, 255, 0, 0])) fails :malformed  // a byte left over
+}
