@@ -4,17 +4,21 @@
 // and a count of its terms. What follows depends on the kind:
 //
 //   0  plain  the terms, as plain packed numbers
+//   1  ruled  the rule, the starting terms and the misprints, as in ruled.stet
 import ./plain
+import ./ruled { Ruled }
 import ./term { Term }
 import ./wire { Damage }
 
-pub type Stretch = plain(List<Term>)
+pub type Stretch = plain(List<Term>) | ruled(Ruled)
 
 const plain_kind = 0
+const ruled_kind = 1
 
 pub fn Stretch.count(self) -> Size {
   match self {
     :plain(terms) => terms.size
+    :ruled(ruled) => ruled.count
   }
 }
 
@@ -23,6 +27,7 @@ pub fn expand(stretches: [Stretch]) -> List<Term> {
   for stretch in stretches {
     match stretch {
       :plain(stored) => terms.extend(stored)
+      :ruled(ruled) => terms.append(ruled.expand())
     }
   }
 
@@ -41,6 +46,11 @@ fn Stretch.write(self, edit out: List<u8>) {
       wire.put_count(edit out, terms.size)
       plain.write(terms, edit out)
     }
+    :ruled(ruled) => {
+      out.push(ruled_kind)
+      wire.put_count(edit out, ruled.count)
+      ruled.write(edit out)
+    }
   }
 }
 
@@ -49,8 +59,11 @@ pub fn read_all(edit reader: wire.Reader) -> List<Stretch> {
   for _ in 0..reader.count() {
     kind = reader.byte()
     count = reader.count()
-    if kind != plain_kind { fail Damage.malformed }
-    stretches.push(:plain(plain.read(edit reader, count)))
+    stretches.push(match kind {
+      stretch.plain_kind => :plain(plain.read(edit reader, count))
+      stretch.ruled_kind => :ruled(ruled.read(edit reader, count))
+      else => fail Damage.malformed
+    })
   }
 
   stretches

@@ -1,5 +1,6 @@
 // A whole number of any size. Nearly all terms fit in an Int, and those never touch the heap.
 import big
+import ./modular { Modulus }
 
 // Each number has just one form, so `==` compares values.
 pub type Term = small(Int) | large(Frozen<Large>)
@@ -9,10 +10,29 @@ pub fn from_big(take number: big.Integer) -> Term {
   if number.to_int() is some(value) { :small(value) } else { :large(Frozen.of(number)) }
 }
 
+pub fn from_wide(number: i128) -> Term {
+  if Int.of(number) is some(value) {
+    :small(value)
+  } else {
+    from_big(big.Integer.from_i128(number))
+  }
+}
+
 pub fn Term.to_big(self) -> big.Integer {
   match self {
     :small(value) => big.Integer.from_int(value)
     :large(number) => number
+  }
+}
+
+// Returns the remainder, which is never negative.
+pub fn Term.reduce(self, modulus: Modulus) -> Int {
+  match self {
+    :small(value) => if 0 <= value < modulus { value } else { value.floor_mod(modulus) }
+    :large(number) => {
+      division = number.div_rem_floor(big.Integer.from_int(modulus)) else panic("it isn't 0")
+      division.remainder.to_int() else panic("a remainder is less than its modulus")
+    }
   }
 }
 
