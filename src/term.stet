@@ -36,6 +36,18 @@ pub fn Term.reduce(self, modulus: Modulus) -> Int {
   }
 }
 
+// Returns none if there would be a remainder.
+pub fn Term.divide_exactly(self, divisor: Int) -> Term? {
+  require divisor != 0
+
+  if self is :small(value) and value != Int.min_value() {
+    return if value % divisor == 0 { Term.small(value / divisor) } else { none }
+  }
+
+  division = @to_big().div_rem_floor(big.Integer.from_int(divisor)) else panic("it isn't 0")
+  if division.remainder.is_zero() { from_big(division.quotient) } else { none }
+}
+
 // Reads digits, which may follow a minus sign.
 pub fn parse(digits: [u8]) -> Term? {
   if digits.to_int() is some(value) { return :small(value) }

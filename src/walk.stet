@@ -1,0 +1,94 @@
+// Follows a guessed rule in both directions, stepping over misprints, to see how far it holds.
+import ./modular
+import ./rule { Formula, Rule, Tap }
+import ./term { Term }
+
+// The seeds are the rule's starting terms at position `at`.
+pub data Guess { rule: Rule, at: Size, seeds: List<Term> }
+
+// The seeds are the rule's starting terms at position `start`.
+pub data Reach { start: Size, end: Size, seeds: List<Term> }
+
+// A correct term scores 1, so a rule is followed while fewer than one term in five is a misprint.
+const misprint_penalty = 4
+
+// The rule has changed once the score is this far below its best.
+const greatest_fall = 16 * misprint_penalty
+
+// `term_at` gives the terms at positions from 0 up to `count`.
+pub fn reach(guess: Guess, count: Size, term_at: fn(Int) -> Term) -> Reach {
+  formula = guess.rule.formula()
+  order = guess.seeds.size
+  after_seeds = guess.at + order
+  forward = follow(
+    guess.seeds,
+    count - after_seeds,
+    i => term_at(after_seeds + i),
+    earlier => formula.next(earlier),
+  )
+
+  end = guess.at + forward.size
+  back = reverse_of(formula, order) else return Reach { start: guess.at, end, seeds: guess.seeds }
+  backward = follow(
+    guess.seeds.reversed(),
+    guess.at,
+    i => term_at(guess.at - 1 - i),
+    later => back.formula.next(later).divide_exactly(back.divisor),
+  )
+
+  Reach { start: after_seeds - backward.size, end, seeds: backward.last_items(order).reversed() }
+}
+
+// Extends `terms` by the rule, and returns them up to the point where they best matched the given
+// ones.
+inline fn follow(
+  take terms: List<Term>,
+  count: Size,
+  given_at: fn(Int) -> Term,
+  next: fn([Term]) -> Term?,
+) -> List<Term> {
+  var score = 0, best_score = 0, best_size = terms.size
+  for i in 0..count {
+    expected = next(terms) else break
+    score += if expected == given_at(i) { 1 } else { -misprint_penalty }
+    terms.push(expected)
+
+    // Nothing comes after a misprint at the very end to make up for it, so one is let off.
+    if score >= best_score or (i == count - 1 and score >= best_score - misprint_penalty) {
+      best_score = score
+      best_size = terms.size
+    } else if score < best_score - greatest_fall {
+      break
+    }
+  }
+
+  terms.truncate(best_size)
+  terms
+}
+
+// A formula solved for its earliest term. It takes terms in reverse order, and its result still has
+// to be divided by the divisor.
+data Reverse { formula: Formula, divisor: Int }
+
+// Returns none if later terms don't settle the earlier ones.
+fn reverse_of(formula: Formula, order: Size) -> Reverse? {
+  earliest = try formula.taps.first_where(tap => tap.lag == order and tap.coefficient != 0)
+  var taps: List<Tap> = [Tap { lag: order, coefficient: 1 }]
+  for tap in formula.taps {
+    if tap.lag < order {
+      taps.push(Tap { lag: order - tap.lag, coefficient: -tap.coefficient })
+    }
+  }
+
+  var divisor = earliest.coefficient
+  if formula.modulus is some(modulus) {
+    inverse = try modular.inverse(divisor, modulus)
+    for edit tap in taps {
+      tap.coefficient = modular.multiply(tap.coefficient, inverse, modulus)
+    }
+
+    divisor = 1
+  }
+
+  Reverse { formula: Formula { taps, modulus: formula.modulus }, divisor }
+}
