@@ -8,6 +8,7 @@
 //   4 bytes     the CRC-32 of all that's above, lowest byte first
 import crc
 import ./layout { Layout }
+import ./search
 import ./stretch { Stretch }
 import ./term { Term }
 import ./wire { Damage }
@@ -52,10 +53,10 @@ fn unpacks_to(packed: [u8], text: [u8]) -> Bool {
 fn describe(text: [u8]) -> Archive {
   parsed = layout.parse(text)
   Archive {
-    terms: [:plain(parsed.terms)],
+    terms: search.plan(parsed.terms),
     opening: parsed.layout.opening,
     separators: parsed.layout.separators,
-    choices: [:plain(parsed.layout.choices.map(position => Term.small(position)))],
+    choices: search.plan(parsed.layout.choices.map(position => Term.small(position))),
   }
 }
 

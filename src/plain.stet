@@ -5,7 +5,6 @@
 //   a byte from 0 to 64  the block's least term follows as a signed number. Then comes each term's
 //                        distance from it, in that many bits, lowest first, padded to a whole byte
 //   the byte 255         each term follows by itself
-import leb128
 import ./term { Term }
 import ./wire { Damage }
 
@@ -71,7 +70,7 @@ fn shorter_form(block: [Term]) -> (Form, Int) {
 
   if has_large { return (:listed, listed_size) }
   width = distance(least, greatest).bit_width()
-  packed_size = (leb128.zigzag(least) | 1).bit_width().ceil_div(7) + offsets_size(block.size, width)
+  packed_size = wire.signed_size(least) + offsets_size(block.size, width)
   if packed_size < listed_size {
     (:offsets(least, width), packed_size)
   } else {

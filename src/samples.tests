@@ -8,3 +8,5 @@ pub fn noise(count: Size, below: Int, seed: Int = 1) -> List<Int> {
   var rng = random.new(seed)
   List.filled_by(count, _ => rng.below(below))
 }
+
+pub fn squares(count: Size) -> List<Int> { List.filled_by(count, n => n * n) }

@@ -22,6 +22,23 @@ pub fn Stretch.count(self) -> Size {
   }
 }
 
+// Returns how many bytes the stretch takes in a file.
+pub fn Stretch.size(self) -> Size {
+  if self is :plain(terms) { return plain_size(terms) }
+  var out = List<u8>()
+  @write(edit out)
+  out.size
+}
+
+pub fn plain_size(terms: [Term]) -> Size { 1 + wire.count_size(terms.size) + plain.size(terms) }
+
+pub fn total_size(stretches: [Stretch]) -> Size { stretches.sum(stretch => stretch.size()) }
+
+// Returns the proposal, which has to hold these terms, unless plain numbers would be no longer.
+pub fn or_plain(take proposal: Stretch, terms: [Term]) -> Stretch {
+  if proposal.size() < plain_size(terms) { proposal } else { :plain(terms) }
+}
+
 pub fn expand(stretches: [Stretch]) -> List<Term> {
   var terms = List<Term>()
   for stretch in stretches {

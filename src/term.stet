@@ -25,6 +25,13 @@ pub fn Term.to_big(self) -> big.Integer {
   }
 }
 
+pub fn Term.is_zero(self) -> Bool { self is :small(0) }
+
+pub fn Term.minus(self, other: Term) -> Term {
+  if self is :small(a) and other is :small(b) { return from_wide(i128(a) - b) }
+  from_big(@to_big().sub(other.to_big()))
+}
+
 // Returns the remainder, which is never negative.
 pub fn Term.reduce(self, modulus: Modulus) -> Int {
   match self {

@@ -1,4 +1,4 @@
-import ./samples { noise, terms_of }
+import ./samples { noise, squares, terms_of }
 
 fn reach_from(at: Size, rule: Rule, values: [Int]) -> Reach {
   terms = terms_of(values)
@@ -6,8 +6,6 @@ fn reach_from(at: Size, rule: Rule, values: [Int]) -> Reach {
 }
 
 const quadratic = Rule { pattern: :differences(3) }
-
-fn squares(count: Size) -> List<Int> { List.filled_by(count, n => n * n) }
 
 test "a rule is followed both ways, to where it changes" {
   values = noise(40, 1 << 30) + squares(100) + noise(40, 1 << 30)

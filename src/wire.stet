@@ -38,9 +38,15 @@ pub fn put_term(edit out: List<u8>, term: Term) {
   }
 }
 
+pub fn count_size(count: Size) -> Size { unsigned_size(u64(count)) }
+
+pub fn signed_size(value: Int) -> Size { unsigned_size(leb128.zigzag(value)) }
+
+fn unsigned_size(number: u64) -> Size { (number | 1).bit_width().ceil_div(7) }
+
 // Returns how many bytes `put_term` writes.
 pub fn term_size(term: Term) -> Size {
-  if short_code(term) is some(code) { return (code | 1).bit_width().ceil_div(7) }
+  if short_code(term) is some(code) { return unsigned_size(code) }
   var out = List<u8>()
   put_term(edit out, term)
   out.size

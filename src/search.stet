@@ -1,0 +1,127 @@
+// Splits a sequence into stretches.
+//
+// It makes passes over the terms that no rule covers yet, and probes them twice as closely each
+// time. So long stretches are found first, and a short coincidence can't cut one in two. The fewer
+// probes a pass has, the deeper each one looks, which keeps a pass's time in proportion to the
+// number of terms, whatever they are.
+import ./guesses
+import ./ruled
+import ./stretch { Stretch }
+import ./term { Term }
+import ./walk { Guess }
+
+// A pass over fewer terms than this may work harder on each, by up to `max_boost` times.
+const allowance = 1 << 17
+const max_boost = 64
+
+// A probe has a unit of work for each term between it and the next. With less, it finds nothing.
+const least_work = 16
+const max_order = 256
+
+// In noise, probes are spread out by one more spacing after each so many failures, up to a limit.
+const failures_per_slowdown = 32
+const max_slowdown = 16
+
+// How many terms on each side of a stretch are weighed, in deciding whether to cut it out.
+const margin = 64
+
+type Piece = open(start: Size, end: Size) | settled(Stretch)
+data Pass { spacing: Size, boost: Size }
+data Find { start: Size, end: Size, stretch: Stretch, saving: Int }
+
+pub fn plan(terms: [Term]) -> List<Stretch> {
+  if terms.is_empty() { return [] }
+  var pieces: List<Piece> = [:open(0, terms.size)], spacing = terms.size
+  while next_pass(pieces, spacing) is some(pass) {
+    var refined = List<Piece>()
+    for piece in take pieces {
+      if piece is :open(start, end) {
+        pass.search(terms[start..end], start, edit refined)
+      } else {
+        refined.push(piece)
+      }
+    }
+
+    pieces = refined
+    spacing /= 2
+  }
+
+  var stretches = List<Stretch>()
+  for piece in take pieces {
+    stretches.push(match take piece {
+      :open(start, end) => :plain(terms[start..end])
+      :settled(found) => found
+    })
+  }
+
+  // Each cut was judged by its surroundings alone, so the whole is checked too.
+  if stretch.total_size(stretches) < stretch.plain_size(terms) {
+    stretches
+  } else {
+    [:plain(terms)]
+  }
+}
+
+fn next_pass(pieces: [Piece], spacing: Size) -> Pass? {
+  open_terms = pieces.sum(piece => if piece is :open(start, end) { end - start } else { 0 })
+  if open_terms == 0 or spacing < 2 { return none }
+  pass = Pass { spacing, boost: (allowance / open_terms).clamp(1, max_boost) }
+  if pass.work() >= least_work { pass } else { none }
+}
+
+fn Pass.work(self) -> Size { @spacing * @boost }
+
+// Looking for a rule takes time in proportion to the square of its order.
+fn Pass.max_order(self) -> Size { min(@work().isqrt() / 2, max_order) }
+
+// Shorter stretches are left for a later pass.
+fn Pass.least_count(self) -> Size { @spacing / 4 }
+
+// Adds the pieces that these terms come to. `offset` is where they are in the whole sequence.
+fn Pass.search(self, terms: [Term], offset: Size, edit pieces: List<Piece>) {
+  var start = 0, at = 0, failures = 0
+  while at < terms.size and terms.size - start >= @least_count() {
+    found = @probe(terms[start..], at - start)
+    if found is some(find) and find.saving > 0 {
+      if find.start > 0 {
+        pieces.push(:open(offset + start, offset + start + find.start))
+      }
+
+      pieces.push(:settled(find.stretch))
+      start += find.end
+      at = start
+      failures = 0
+    } else {
+      // Another probe inside a stretch that wasn't worth cutting out would only follow it again.
+      slowdown = min(1 + failures / failures_per_slowdown, max_slowdown)
+      at = max(at + @spacing * slowdown, start + (found?.end else 0))
+      failures += 1
+    }
+  }
+
+  if start < terms.size { pieces.push(:open(offset + start, offset + terms.size)) }
+}
+
+// Returns the stretch around `at` that saves the most.
+fn Pass.probe(self, terms: [Term], at: Size) -> Find? {
+  @follow(try guesses.simplest(terms, at, @max_order()), terms)
+}
+
+fn Pass.follow(self, guess: Guess, terms: [Term]) -> Find? {
+  reach = walk.reach(guess, terms.size, i => terms[i])
+  if reach.end - reach.start < @least_count() { return none }
+  fitted = ruled.fit(guess.rule, reach.seeds, terms[reach.start..reach.end])
+  weigh(:ruled(fitted), terms, reach.start, reach.end)
+}
+
+// Works out the bytes saved by cutting a stretch out from the plain numbers around it. That can pay
+// even if it's left plain itself, as a short run of zeros among large terms is.
+fn weigh(take proposal: Stretch, terms: [Term], start: Size, end: Size) -> Find {
+  chosen = stretch.or_plain(proposal, terms[start..end])
+  from = max(start - margin, 0)
+  to = min(end + margin, terms.size)
+  var saving = stretch.plain_size(terms[from..to]) - chosen.size()
+  if from < start { saving -= stretch.plain_size(terms[from..start]) }
+  if end < to { saving -= stretch.plain_size(terms[end..to]) }
+  Find { start, end, stretch: chosen, saving }
+}

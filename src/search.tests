@@ -1,0 +1,67 @@
+import ./rule { Rule }
+import ./samples { noise, squares, terms_of }
+
+// A stretch, without its terms.
+type Outline = plain(count: Size) | ruled(count: Size, Rule, misprints: List<Size>)
+
+fn outline(found: Stretch) -> Outline {
+  match found {
+    :plain(terms) => :plain(terms.size)
+    :ruled(fitted) => :ruled(fitted.count, fitted.rule, fitted.misprints.map(each => each.at))
+  }
+}
+
+// Every plan that a test makes has to hold its terms, and use a rule only where that's shorter.
+fn planned(terms: [Term]) -> List<Outline> {
+  stretches = plan(terms)
+  expect stretch.expand(stretches) == terms
+  expect stretch.total_size(stretches) <= stretch.plain_size(terms)
+  for found in stretches {
+    if found is not :plain(_) {
+      expect found.size() < stretch.plain_size(stretch.expand([found]))
+    }
+  }
+
+  stretches.map(outline)
+}
+
+fn outlines(values: [Int]) -> List<Outline> { planned(terms_of(values)) }
+
+fn polynomial(degree: Int) -> Rule { Rule { pattern: :differences(degree + 1) } }
+
+test "any terms have a plan" (terms: List<Term>) { _ = planned(terms) }
+
+test "a polynomial is found, even when its terms outgrow an Int" {
+  expect outlines(squares(1000)) == [:ruled(1000, polynomial(2), [])]
+  powers = List.filled_by(300, n => term.from_wide(i128(n.pow(7)) * (n - 150).pow(5)))
+  expect planned(powers) == [:ruled(300, polynomial(12), [])]
+}
+
+test "a table is split where its rule changes" {
+  line = List.filled_by(30, n => 5000 - 7 * n)
+  expect outlines(squares(500) + line + noise(77, 1 << 20) + squares(60)) == [
+    :ruled(500, polynomial(2), []),
+    :ruled(30, polynomial(1), []),
+    :plain(77),
+    :ruled(60, polynomial(2), []),
+  ]
+}
+
+test "a misprint is patched wherever it is" {
+  at = each(0..40)
+  var values = squares(40)
+  values[at] += 1
+  expect outlines(values) == [:ruled(40, polynomial(2), [at])]
+}
+
+test "noise, and a rule that's no shorter, are stored plain" {
+  expect outlines(noise(500, each(2, 10, 1 << 40))) == [:plain(500)]
+  expect outlines([1, 2, 3, 4, 5, 6]) == [:plain(6)]
+  expect outlines([]) == []
+}
+
+test "a run of zeros among large terms is cut out, though it needs no rule" {
+  around = noise(50, 1 << 40)
+  expect outlines(around + List.filled(40, 0) + around.reversed())
+    == [:plain(50), :plain(40), :plain(50)]
+}
