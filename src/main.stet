@@ -2,13 +2,15 @@
 import cli
 import io
 import ./archive
+import ./report
 import ./wire
 
 // Packs tables of whole numbers by finding the recurrences behind them. Any file may be -, for
 // standard input or output.
 type Command =
-  | pack(text: cli.FileOrDash, packed: cli.FileOrDash)    // pack a table
+  | pack(text: cli.FileOrDash, packed: cli.FileOrDash)    // pack a table, and print its rules
   | unpack(packed: cli.FileOrDash, text: cli.FileOrDash)  // get the table back
+  | rules(packed: cli.FileOrDash)                         // print a packed table's rules
 
 Command is cli.Cli
 
@@ -25,16 +27,30 @@ fn require_different(input: cli.FileOrDash, output: cli.FileOrDash) {
   }
 }
 
+// Even `pack` reads the rules back from the packed bytes, so it prints only what was really stored.
+fn rules_in(packed: [u8]) -> Text { report.describe(archive.decode(packed).terms) }
+
+fn pack(input: cli.FileOrDash, output: cli.FileOrDash) {
+  require_different(input, output)
+  text = read(input)
+  packed = archive.pack(text)
+  write(output, packed)
+
+  summary =
+    "{rules_in(packed)}{text.size.with_noun("byte")} packed into {packed.size.with_commas()}"
+  if is_stdout(output) { io.print_error(summary) } else { Console.print(summary) }
+}
+
+fn is_stdout(file: cli.FileOrDash) -> Bool { file.text() is "-" | "/dev/stdout" | "/dev/fd/1" }
+
 fn run(command: Command) {
   match command {
-    :pack(text, packed) => {
-      require_different(text, packed)
-      write(packed, archive.pack(read(text)))
-    }
+    :pack(text, packed) => pack(text, packed)
     :unpack(packed, text) => {
       require_different(packed, text)
       write(text, archive.unpack(read(packed)))
     }
+    :rules(packed) => io.write_stdout(rules_in(read(packed)))
   }
 }
 

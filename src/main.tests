@@ -21,6 +21,21 @@ test "a table comes back, through files or standard streams" with scenarios {
   })
 }
 
+test "pack prints the rules, and `rules` prints them again" with scenarios {
+  with_tool(() => {
+    write_file("squares", "0 1 4 9 16 25 36 94 64 81 100 121 144 169 196 225 256 289 324 361\n")
+    rules = """
+      terms 1 to 20: polynomial of degree 2, starting 0, 1, 4
+        misprint: term 8 is 94, but the rule gives 49
+
+      """
+    expect run_command("pack squares packed")
+      == CommandResult { stdout: rules + "66 bytes packed into 34\n" }
+    expect run_command("rules packed") == CommandResult { stdout: rules }
+    expect run_command("rules squares").exit_code == 1
+  })
+}
+
 test "each refusal has its exit code, and writes nothing" with scenarios {
   with_tool(() => {
     expect run_command("unpack pi out")

@@ -7,7 +7,11 @@ printf 'n\ta(n)\r\n1\t007\r\n2\t-123456789012345678901234567890' > table
 "$PROGRAM" unpack packed copy
 cmp table copy
 
-"$PROGRAM" pack - - < table | "$PROGRAM" unpack - - | cmp table -
+# When the packed bytes go to standard output, the rules go to standard error.
+for output in - /dev/stdout; do
+  "$PROGRAM" pack - "$output" < table 2> rules | "$PROGRAM" unpack - - | cmp table -
+  grep -q 'terms 1 to 4: plain numbers' rules
+done
 
 code=0
 "$PROGRAM" unpack table copy 2> error || code=$?

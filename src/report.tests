@@ -1,0 +1,24 @@
+import ./ruled
+import ./samples { terms_of }
+
+test "each stretch and each misprint has a line, numbered through the whole table" {
+  line = ruled.fit(Rule { pattern: :differences(2) }, terms_of([1, 2]), terms_of([1, 2, 9, 4]))
+  expect describe([:plain(terms_of([5])), :ruled(line), :plain(terms_of([5, 6]))]) == """
+    term 1: plain numbers
+    terms 2 to 5: polynomial of degree 1, starting 1, 2
+      misprint: term 4 is 9, but the rule gives 3
+    terms 6 to 7: plain numbers
+
+    """
+}
+
+test "each kind of rule, in words" {
+  expect rule_text(Rule { pattern: :differences(1) }) == "constant"
+  expect rule_text(Rule { pattern: :differences(4), modulus: 7 })
+    == "polynomial of degree 3 (mod 7)"
+}
+
+test "a long list of starting terms is cut short" {
+  expect seeds_text(terms_of([0; 10])) == "0, 0, 0, 0, 0, 0, 0, 0, 0, 0"
+  expect seeds_text(terms_of([0; 11])) == "0, 0, 0, 0, 0, 0, 0, 0, 0, 0, ..."
+}
