@@ -40,6 +40,7 @@ fn rule_text(rule: Rule) -> Text {
   pattern = match rule.pattern {
     :differences(1) => "constant"
     :differences(order) => "polynomial of degree {order - 1}"
+    :period(period) => "period {period}"
   }
 
   if rule.modulus is some(modulus) { "{pattern} (mod {modulus})" } else { pattern }

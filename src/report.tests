@@ -14,6 +14,7 @@ test "each stretch and each misprint has a line, numbered through the whole tabl
 
 test "each kind of rule, in words" {
   expect rule_text(Rule { pattern: :differences(1) }) == "constant"
+  expect rule_text(Rule { pattern: :period(12) }) == "period 12"
   expect rule_text(Rule { pattern: :differences(4), modulus: 7 })
     == "polynomial of degree 3 (mod 7)"
 }

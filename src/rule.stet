@@ -4,6 +4,7 @@
 // number, or 0 if it has none.
 //
 //   0  differences  a count: the differences of this order are all zero
+//   1  period       a count: each term equals the one that many before it
 import big
 import ./modular { Modulus }
 import ./term { Term }
@@ -13,15 +14,18 @@ import ./wire { Damage }
 pub const max_difference_order = 66
 
 pub type DifferenceOrder = Int where 1 <= it <= max_difference_order
-pub type Pattern = differences(DifferenceOrder)
+pub type Period = Int where 1 <= it <= wire.max_count
+pub type Pattern = differences(DifferenceOrder) | period(Period)
 pub data Rule { pattern: Pattern, modulus: Modulus? = none }
 
 const differences_kind = 0
+const period_kind = 1
 
 // Returns how far back the rule looks, which is how many starting terms it needs.
 pub fn Rule.order(self) -> Size {
   match @pattern {
     :differences(order) => order
+    :period(period) => period
   }
 }
 
@@ -35,6 +39,7 @@ pub fn Rule.formula(self) -> Formula {
         taps.push(Tap { lag, coefficient })
       }
     }
+    :period(period) => taps.push(Tap { lag: period, coefficient: 1 })
   }
 
   Formula { taps, modulus: @modulus }
@@ -89,6 +94,10 @@ pub fn Rule.write(self, edit out: List<u8>) {
       out.push(differences_kind)
       wire.put_count(edit out, order)
     }
+    :period(period) => {
+      out.push(period_kind)
+      wire.put_count(edit out, period)
+    }
   }
 
   wire.put_signed(edit out, @modulus else 0)
@@ -98,6 +107,7 @@ pub fn read(edit reader: wire.Reader) -> Rule {
   pattern: Pattern = match reader.byte() {
     rule.differences_kind =>
       :differences(DifferenceOrder.of(reader.count()) else fail Damage.malformed)
+    rule.period_kind => :period(Period.of(reader.count()) else fail Damage.malformed)
     else => fail Damage.malformed
   }
 

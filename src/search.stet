@@ -74,6 +74,8 @@ fn Pass.work(self) -> Size { @spacing * @boost }
 // Looking for a rule takes time in proportion to the square of its order.
 fn Pass.max_order(self) -> Size { min(@work().isqrt() / 2, max_order) }
 
+fn Pass.period_span(self) -> Size { 4 * @work() }
+
 // Shorter stretches are left for a later pass.
 fn Pass.least_count(self) -> Size { @spacing / 4 }
 
@@ -104,7 +106,17 @@ fn Pass.search(self, terms: [Term], offset: Size, edit pieces: List<Piece>) {
 
 // Returns the stretch around `at` that saves the most.
 fn Pass.probe(self, terms: [Term], at: Size) -> Find? {
-  @follow(try guesses.simplest(terms, at, @max_order()), terms)
+  var finds = List<Find>()
+  if guesses.simplest(terms, at, @max_order()) is some(guess)
+      and @follow(guess, terms) is some(find) {
+    finds.push(find)
+  }
+
+  for guess in guesses.periodic(terms, at, @period_span()) {
+    if @follow(guess, terms) is some(find) { finds.push(find) }
+  }
+
+  finds.swap_remove(try finds.find_max_by(find => find.saving))
 }
 
 fn Pass.follow(self, guess: Guess, terms: [Term]) -> Find? {

@@ -65,3 +65,22 @@ test "a run of zeros among large terms is cut out, though it needs no rule" {
   expect outlines(around + List.filled(40, 0) + around.reversed())
     == [:plain(50), :plain(40), :plain(50)]
 }
+
+fn period(length: Int) -> Rule { Rule { pattern: :period(length) } }
+
+test "a period is found, however long, even if it isn't repeated in full" {
+  length = each(2, 7, 1000, 3000)
+  values = noise(length, 1 << 30).repeat(4000 / length + 1)[..4000]
+  expect outlines(values) == [:ruled(4000, period(length), [])]
+}
+
+test "a cycle that's nearly all zeros is a period, and not a constant with misprints" {
+  expect outlines(List.filled_by(5000, n => Int(n % 100 == 99))) == [:ruled(5000, period(100), [])]
+}
+
+test "a period is found when no repeat is free of misprints" {
+  var values = noise(200, 1000).repeat(20)
+  misprints = List.filled_by(57, i => Size(70 * i + 9))
+  for at in misprints { values[at] = -at }
+  expect outlines(values) == [:ruled(4000, period(200), misprints)]
+}

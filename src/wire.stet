@@ -17,7 +17,7 @@ pub table Damage | message: LogLine {
 }
 
 // No list can be longer than this.
-const max_count = 1 << 48
+pub const max_count = 1 << 48
 
 pub fn put_count(edit out: List<u8>, count: Size) { leb128.put(edit out, u64(count)) }
 

@@ -1,0 +1,20 @@
+import ./samples { noise, terms_of }
+
+test "match lengths agree with a comparison at each shift" (bits: List<Bool>) {
+  terms = terms_of(bits.map(bit => Int(bit)))
+  expect match_lengths(terms)
+    == List.filled_by(terms.size, shift => terms.common_prefix(terms[shift..]).size)
+}
+
+test "a misprint in the first repeat is outvoted, and one in the second doesn't double the period" {
+  cycle = noise(20, 1000)
+  var values = cycle.repeat(10)
+  values[each(10, 21)] = -1
+  expect find(terms_of(values), values.size) == [terms_of(cycle)]
+}
+
+test "what follows a cycle has no vote" {
+  cycle = noise(20, 1000)
+  values = cycle.repeat(2) + List.filled(200, 0)
+  expect find(terms_of(values), values.size) == [terms_of(cycle)]
+}
