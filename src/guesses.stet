@@ -1,4 +1,5 @@
 // Proposes rules for the terms at one position. A proposal may be wrong, or not worth using.
+import ./berlekamp_massey
 import ./differences
 import ./periods
 import ./rule { Rule }
@@ -6,10 +7,32 @@ import ./term { Term }
 import ./walk { Guess }
 import ./window { Window }
 
+// A recurrence with whole coefficients holds modulo any prime, and modulo one this large, its
+// coefficients come out unchanged. This is the largest that fits in an Int.
+const large_prime = (1 << 63) - 25
+
 // Returns the simplest rule that the terms from `at` on seem to follow.
 pub fn simplest(terms: [Term], at: Size, max_order: Size) -> Guess? {
-  rule = try differences.find(Window(terms[at..], max_order))
-  Guess { rule, at, seeds: terms[at..at + rule.order()] }
+  window = Window(terms[at..], max_order)
+  if differences.find(window) is some(rule) { return guess(rule, terms, at) }
+  recurrence(try berlekamp_massey.find(window, large_prime), terms, at)
+}
+
+fn recurrence(take coefficients: List<Int>, terms: [Term], at: Size) -> Guess? {
+  order = 1 + (try coefficients.find_last_where(coefficient => coefficient != 0))
+  start = at + coefficients.size - order
+
+  // Past the terms that the rule doesn't cover, it may turn out to be just a polynomial.
+  if start > at and differences.find(Window(terms[start..], order)) is some(rule) {
+    return guess(rule, terms, start)
+  }
+
+  coefficients.truncate(order)
+  guess(Rule { pattern: :recurrence(coefficients) }, terms, start)
+}
+
+fn guess(take rule: Rule, terms: [Term], at: Size) -> Guess {
+  Guess { seeds: terms[at..at + rule.order()], rule, at }
 }
 
 // Returns the periods shorter than `span` that the terms from `at` on seem to have.

@@ -41,9 +41,28 @@ fn rule_text(rule: Rule) -> Text {
     :differences(1) => "constant"
     :differences(order) => "polynomial of degree {order - 1}"
     :period(period) => "period {period}"
+    :recurrence(coefficients) => "a(n) = {sum_text(coefficients)}"
   }
 
   if rule.modulus is some(modulus) { "{pattern} (mod {modulus})" } else { pattern }
+}
+
+fn sum_text(coefficients: [Int]) -> Text {
+  var text = ""
+  for i, coefficient in coefficients {
+    if coefficient == 0 { continue }
+    if not text.is_empty() {
+      text.add(if coefficient < 0 { " - " } else { " + " })
+    } else if coefficient < 0 {
+      text.add("-")
+    }
+
+    magnitude = i128(coefficient).abs()
+    if magnitude != 1 { text.add("{magnitude} ") }
+    text.add("a(n-{i + 1})")
+  }
+
+  if text.is_empty() { "0" } else { text }
 }
 
 fn seeds_text(seeds: [Term]) -> Text {

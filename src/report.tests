@@ -15,6 +15,8 @@ test "each stretch and each misprint has a line, numbered through the whole tabl
 test "each kind of rule, in words" {
   expect rule_text(Rule { pattern: :differences(1) }) == "constant"
   expect rule_text(Rule { pattern: :period(12) }) == "period 12"
+  expect rule_text(Rule { pattern: :recurrence([-1, 0, 3, -2, 1]) })
+    == "a(n) = -a(n-1) + 3 a(n-3) - 2 a(n-4) + a(n-5)"
   expect rule_text(Rule { pattern: :differences(4), modulus: 7 })
     == "polynomial of degree 3 (mod 7)"
 }

@@ -5,8 +5,10 @@
 //
 //   0  differences  a count: the differences of this order are all zero
 //   1  period       a count: each term equals the one that many before it
+//   2  recurrence   a count, and the coefficients of a(n-1), a(n-2)... as plain packed numbers
 import big
 import ./modular { Modulus }
+import ./plain
 import ./term { Term }
 import ./wire { Damage }
 
@@ -15,17 +17,20 @@ pub const max_difference_order = 66
 
 pub type DifferenceOrder = Int where 1 <= it <= max_difference_order
 pub type Period = Int where 1 <= it <= wire.max_count
-pub type Pattern = differences(DifferenceOrder) | period(Period)
+pub type Coefficients = List<Int> where it.size >= 1
+pub type Pattern = differences(DifferenceOrder) | period(Period) | recurrence(Coefficients)
 pub data Rule { pattern: Pattern, modulus: Modulus? = none }
 
 const differences_kind = 0
 const period_kind = 1
+const recurrence_kind = 2
 
 // Returns how far back the rule looks, which is how many starting terms it needs.
 pub fn Rule.order(self) -> Size {
   match @pattern {
     :differences(order) => order
     :period(period) => period
+    :recurrence(coefficients) => coefficients.size
   }
 }
 
@@ -40,6 +45,9 @@ pub fn Rule.formula(self) -> Formula {
       }
     }
     :period(period) => taps.push(Tap { lag: period, coefficient: 1 })
+    :recurrence(coefficients) => for i, coefficient in coefficients {
+      if coefficient != 0 { taps.push(Tap { lag: i + 1, coefficient }) }
+    }
   }
 
   Formula { taps, modulus: @modulus }
@@ -98,6 +106,11 @@ pub fn Rule.write(self, edit out: List<u8>) {
       out.push(period_kind)
       wire.put_count(edit out, period)
     }
+    :recurrence(coefficients) => {
+      out.push(recurrence_kind)
+      wire.put_count(edit out, coefficients.size)
+      plain.write(coefficients.map(coefficient => Term.small(coefficient)), edit out)
+    }
   }
 
   wire.put_signed(edit out, @modulus else 0)
@@ -108,10 +121,22 @@ pub fn read(edit reader: wire.Reader) -> Rule {
     rule.differences_kind =>
       :differences(DifferenceOrder.of(reader.count()) else fail Damage.malformed)
     rule.period_kind => :period(Period.of(reader.count()) else fail Damage.malformed)
+    rule.recurrence_kind => :recurrence(read_coefficients(edit reader))
     else => fail Damage.malformed
   }
 
   modulus = reader.signed()
   if modulus == 0 { return Rule { pattern } }
   Rule { pattern, modulus: Modulus.of(modulus) else fail Damage.malformed }
+}
+
+fn read_coefficients(edit reader: wire.Reader) -> Coefficients {
+  count = reader.count()
+  var coefficients = List<Int>()
+  for stored in plain.read(edit reader, count) {
+    :small(coefficient) = stored else fail Damage.malformed
+    coefficients.push(coefficient)
+  }
+
+  Coefficients.of(coefficients) else fail Damage.malformed
 }

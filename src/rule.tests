@@ -43,7 +43,8 @@ test "a rule is read back" (rule: Rule) {
 }
 
 test "an impossible rule is refused" {
-  bytes: [u8; 3] = each([9, 1, 0], [0, 0, 0], [0, 67, 0], [0, 1, 1], [0, 1, 2], [1, 0, 0])
+  bytes: [u8; 3] =
+    each([9, 1, 0], [0, 0, 0], [0, 67, 0], [0, 1, 1], [0, 1, 2], [1, 0, 0], [2, 0, 0])
   var reader = wire.Reader(bytes)
   expect read(edit reader) fails :malformed
 }

@@ -10,3 +10,18 @@ pub fn noise(count: Size, below: Int, seed: Int = 1) -> List<Int> {
 }
 
 pub fn squares(count: Size) -> List<Int> { List.filled_by(count, n => n * n) }
+
+// Follows a recurrence from random starting terms, using none of the program's code.
+pub fn recurrent(coefficients: [Int], count: Size, modulus: Int) -> List<Int> {
+  var values = noise(coefficients.size, modulus, seed: 2)
+  while values.size < count {
+    var sum = i128(0)
+    for i, coefficient in coefficients {
+      sum = (sum + i128(coefficient) * values[values.size - 1 - i]).floor_mod(modulus)
+    }
+
+    values.push(Int(sum))
+  }
+
+  values
+}

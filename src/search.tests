@@ -84,3 +84,19 @@ test "a period is found when no repeat is free of misprints" {
   for at in misprints { values[at] = -at }
   expect outlines(values) == [:ruled(4000, period(200), misprints)]
 }
+
+fn recurrence(coefficients: [Int]) -> Rule { Rule { pattern: :recurrence(coefficients) } }
+
+test "Fibonacci numbers are found at any size, through a misprint" {
+  var terms = recurrence([1, 1]).generate(terms_of([0, 1]), 301)
+  expect terms[300].text() == "222232244629420445529739893461909967206666939096499764990979600"
+  at = each(0, 1, 3, 150, 300)
+  terms[at] = :small(77)
+  expect planned(terms) == [:ruled(301, recurrence([1, 1]), [at])]
+}
+
+test "a rule that has to be divided to run backward still reaches the start" {
+  var terms = recurrence([5, -6]).generate(terms_of([2, 5]), 100)
+  for at in [1, 6, 11] { terms[at] = :small(0) }
+  expect planned(terms) == [:ruled(100, recurrence([5, -6]), [1, 6, 11])]
+}
