@@ -1,6 +1,7 @@
 // Proposes rules for the terms at one position. A proposal may be wrong, or not worth using.
 import ./berlekamp_massey
 import ./differences
+import ./moduli
 import ./periods
 import ./rule { Rule }
 import ./term { Term }
@@ -33,6 +34,22 @@ fn recurrence(take coefficients: List<Int>, terms: [Term], at: Size) -> Guess? {
 
 fn guess(take rule: Rule, terms: [Term], at: Size) -> Guess {
   Guess { seeds: terms[at..at + rule.order()], rule, at }
+}
+
+// A reduced table follows an exact rule until its terms first reach the modulus. So if an exact
+// rule broke at `end`, this returns it with the modulus that would explain its errors there.
+pub fn wrapped(exact: Guess, terms: [Term], end: Size) -> Guess? {
+  if exact.rule.modulus is not none { return none }
+  order = exact.rule.order()
+  window = Window(terms[end - order..], order)
+  needed = try window.confirmations_after(order + 1)
+  formula = exact.rule.formula()
+  errors = List.filled_by(window.terms.size - order, i => {
+    window.terms[order + i].minus(formula.next(window.terms[..order + i]))
+  })
+
+  modulus = try moduli.dividing(errors, window.terms, order, needed + 1)
+  Guess { ..exact, rule: Rule { ..exact.rule, modulus } }
 }
 
 // Returns the periods shorter than `span` that the terms from `at` on seem to have.

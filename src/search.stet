@@ -107,23 +107,26 @@ fn Pass.search(self, terms: [Term], offset: Size, edit pieces: List<Piece>) {
 // Returns the stretch around `at` that saves the most.
 fn Pass.probe(self, terms: [Term], at: Size) -> Find? {
   var finds = List<Find>()
-  if guesses.simplest(terms, at, @max_order()) is some(guess)
-      and @follow(guess, terms) is some(find) {
-    finds.push(find)
+  if guesses.simplest(terms, at, @max_order()) is some(guess) {
+    end = @follow(guess, terms, edit finds)
+    if guesses.wrapped(guess, terms, end) is some(reduced) {
+      _ = @follow(reduced, terms, edit finds)
+    }
   }
 
-  for guess in guesses.periodic(terms, at, @period_span()) {
-    if @follow(guess, terms) is some(find) { finds.push(find) }
-  }
-
+  for guess in guesses.periodic(terms, at, @period_span()) { _ = @follow(guess, terms, edit finds) }
   finds.swap_remove(try finds.find_max_by(find => find.saving))
 }
 
-fn Pass.follow(self, guess: Guess, terms: [Term]) -> Find? {
+// Adds the stretch that the guess covers, if it's long enough, and returns where it ends.
+fn Pass.follow(self, guess: Guess, terms: [Term], edit finds: List<Find>) -> Size {
   reach = walk.reach(guess, terms.size, i => terms[i])
-  if reach.end - reach.start < @least_count() { return none }
-  fitted = ruled.fit(guess.rule, reach.seeds, terms[reach.start..reach.end])
-  weigh(:ruled(fitted), terms, reach.start, reach.end)
+  if reach.end - reach.start >= @least_count() {
+    fitted = ruled.fit(guess.rule, reach.seeds, terms[reach.start..reach.end])
+    finds.push(weigh(:ruled(fitted), terms, reach.start, reach.end))
+  }
+
+  reach.end
 }
 
 // Works out the bytes saved by cutting a stretch out from the plain numbers around it. That can pay

@@ -100,3 +100,21 @@ test "a rule that has to be divided to run backward still reaches the start" {
   for at in [1, 6, 11] { terms[at] = :small(0) }
   expect planned(terms) == [:ruled(100, recurrence([5, -6]), [1, 6, 11])]
 }
+
+fn modulo(modulus: Int, exact: Rule) -> Rule { Rule { ..exact, modulus } }
+
+test "a polynomial's modulus is found, whether it wraps often or just once" {
+  (scale, modulus) = each((123_456_789, 1_000_000_007), (1, 900_000_011), (987_654_321, 1 << 32))
+  values = List.filled_by(1000, n => scale * n.pow(3) % modulus)
+  expect outlines(values) == [:ruled(1000, modulo(modulus, polynomial(3)), [])]
+}
+
+test "a recurrence that starts out exact gives its modulus away when it wraps" {
+  modulus = each(1_000_000_007, 1_000_000_000, Int.max_value())
+  var values: List<Int> = [0, 1]
+  for n in 2..500 {
+    values.push(Int((i128(values[n - 1]) + values[n - 2]) % modulus))
+  }
+
+  expect outlines(values) == [:ruled(500, modulo(modulus, recurrence([1, 1])), [])]
+}

@@ -32,6 +32,14 @@ pub fn Term.minus(self, other: Term) -> Term {
   from_big(@to_big().sub(other.to_big()))
 }
 
+pub fn Term.gcd(self, other: Term) -> Term {
+  if self is :small(a) and other is :small(b) {
+    return from_wide(u64(i128(a).abs()).gcd(u64(i128(b).abs())))
+  }
+
+  from_big(@to_big().magnitude.gcd(other.to_big().magnitude).to_integer())
+}
+
 // Returns the remainder, which is never negative.
 pub fn Term.reduce(self, modulus: Modulus) -> Int {
   match self {

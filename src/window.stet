@@ -11,10 +11,17 @@ pub data Window {
 const evidence_bits = 24
 const least_confirmations = 3
 
+// This many are needed if each term has only one bit.
+pub const max_confirmations = evidence_bits
+
 pub fn Window.new(ahead: [Term], max_order: Size) -> Window {
-  bits = spread_bits(ahead.first_items(evidence_bits))
+  bits = spread_bits(ahead.first_items(max_confirmations))
   confirmations = max(evidence_bits.ceil_div(max(bits, 1)), least_confirmations)
-  Window { terms: ahead.first_items(2 * max_order + evidence_bits), max_order, confirmations }
+  Window {
+    terms: ahead.first_items(2 * max_order + max_confirmations + 1),
+    max_order,
+    confirmations,
+  }
 }
 
 // Returns how many confirmations to ask of a rule that was made from `used` terms. Near the end of
