@@ -1,6 +1,8 @@
 // Proposes rules for the terms at one position. A proposal may be wrong, or not worth using.
 import ./berlekamp_massey
 import ./differences
+import ./hankel
+import ./modular { Modulus }
 import ./moduli
 import ./periods
 import ./rule { Rule }
@@ -16,10 +18,22 @@ const large_prime = (1 << 63) - 25
 pub fn simplest(terms: [Term], at: Size, max_order: Size) -> Guess? {
   window = Window(terms[at..], max_order)
   if differences.find(window) is some(rule) { return guess(rule, terms, at) }
-  recurrence(try berlekamp_massey.find(window, large_prime), terms, at)
+  if recurrence(window, none, terms, at) is some(exact) { return exact }
+  if hankel.find_modulus(window) is some(modulus)
+      and recurrence(window, modulus, terms, at) is some(found) {
+    return found
+  }
+
+  // The determinants are no help if the order is high, or the prime is so small that some are 0.
+  for prime in moduli.likely_primes(window) {
+    if recurrence(window, prime, terms, at) is some(found) { return found }
+  }
+
+  none
 }
 
-fn recurrence(take coefficients: List<Int>, terms: [Term], at: Size) -> Guess? {
+fn recurrence(window: Window, modulus: Modulus?, terms: [Term], at: Size) -> Guess? {
+  var coefficients = try berlekamp_massey.find(window, modulus else large_prime)
   order = 1 + (try coefficients.find_last_where(coefficient => coefficient != 0))
   start = at + coefficients.size - order
 
@@ -29,7 +43,7 @@ fn recurrence(take coefficients: List<Int>, terms: [Term], at: Size) -> Guess? {
   }
 
   coefficients.truncate(order)
-  guess(Rule { pattern: :recurrence(coefficients) }, terms, start)
+  guess(Rule { pattern: :recurrence(coefficients), modulus }, terms, start)
 }
 
 fn guess(take rule: Rule, terms: [Term], at: Size) -> Guess {

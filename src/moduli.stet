@@ -1,9 +1,54 @@
 // Works out which modulus a table was reduced by. What it returns is only a candidate.
 import ./modular { Modulus }
 import ./term { Term }
+import ./window { Window, max_confirmations }
 
 // A few multiples of a modulus often share a small factor besides. It's looked for up to this.
 const max_stray_factor = 64
+
+// Primes are close enough together to guess from the largest term, up to about here.
+const max_nearby_prime = 1 << 16
+const nearby_primes_tried = 3
+
+const contest_primes: [Modulus; 3] = [998_244_353, 1_000_000_007, 1_000_000_009]
+
+// Returns primes that suit the size of the terms: those just above the largest, if it's small, or
+// else the ones that contests like.
+pub fn likely_primes(window: Window) -> List<Modulus> {
+  var primes = List<Modulus>()
+
+  // More terms come nearer to the modulus, but are likelier to have a misprint that's above it.
+  for sample in [window.terms.first_items(max_confirmations), window.terms] {
+    largest = largest_remainder(sample) else continue
+    if largest < max_nearby_prime {
+      var prime = largest
+      for _ in 0..nearby_primes_tried {
+        prime = next_prime(prime)
+        primes.push_unique(prime)
+      }
+    }
+
+    for prime in contest_primes {
+      if prime / 2 < largest < prime { primes.push_unique(prime) }
+    }
+  }
+
+  primes
+}
+
+fn next_prime(after: Int) -> Modulus {
+  var candidate = max(after + 1, 2)
+  while not is_prime(candidate) { candidate += 1 }
+  candidate
+}
+
+fn is_prime(number: Modulus) -> Bool {
+  for divisor in 2..=number.isqrt() {
+    if number % divisor == 0 { return false }
+  }
+
+  true
+}
 
 // Takes numbers that would be 0 if the terms hadn't been reduced, and returns a modulus that
 // they're all multiples of. `multiples[i]` was made from the terms up to `terms[lead + i]`.
@@ -32,7 +77,7 @@ pub fn dividing(multiples: [Term], terms: [Term], lead: Size, needed: Size) -> M
 }
 
 // Returns none if some term can't be a remainder.
-fn largest_remainder(terms: [Term]) -> Int? {
+pub fn largest_remainder(terms: [Term]) -> Int? {
   var largest = 0
   for term in terms {
     :small(value) = term else return none

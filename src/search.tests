@@ -1,5 +1,5 @@
 import ./rule { Rule }
-import ./samples { noise, squares, terms_of }
+import ./samples { noise, recurrent, squares, terms_of }
 
 // A stretch, without its terms.
 type Outline = plain(count: Size) | ruled(count: Size, Rule, misprints: List<Size>)
@@ -117,4 +117,28 @@ test "a recurrence that starts out exact gives its modulus away when it wraps" {
   }
 
   expect outlines(values) == [:ruled(500, modulo(modulus, recurrence([1, 1])), [])]
+}
+
+test "a recurrence is found modulo a prime of any size, through misprints" {
+  prime = each(13, 101, 10_007, 715_827_883, (1 << 63) - 25)
+  coefficients: List<Int> = [3, -5, 0, 6, 2]
+  var values = recurrent(coefficients, 600, prime)
+  for at in [2, 300, 301, 599] { values[at] += 1 }
+  expect outlines(values)
+    == [:ruled(600, modulo(prime, recurrence(coefficients)), [2, 300, 301, 599])]
+}
+
+test "a long recurrence is found modulo a small prime, or one that contests like" {
+  prime = each(2, 998_244_353)
+  coefficients = List.filled_by(89, i => Int(i is 37 | 88))
+  expect outlines(recurrent(coefficients, 2000, prime))
+    == [:ruled(2000, modulo(prime, recurrence(coefficients)), [])]
+}
+
+test "a table is split where only its modulus changes" {
+  values = recurrent([7, 9], 400, 1_000_003) + recurrent([7, 9], 90, 999_983)
+  expect outlines(values) == [
+    :ruled(400, modulo(1_000_003, recurrence([7, 9])), []),
+    :ruled(90, modulo(999_983, recurrence([7, 9])), []),
+  ]
 }
