@@ -6,32 +6,53 @@ import ./term { Term }
 
 const max_seeds_shown = 10
 
+// Where a stretch's terms are in the table. A strand's are `step` apart, and are indented.
+data Place { first: Int, step: Int, indent: Str }
+
+fn Place.position(self, index: Int) -> Int { @first + index * @step }
+
+fn Place.range_text(self, count: Size) -> Text {
+  if count == 1 { return "term {@first}" }
+  range = "terms {@first} to {@position(count - 1)}"
+  if @step == 1 { range } else { "{range} by {@step}" }
+}
+
 // Has a line for each stretch, and one for each misprint.
 pub fn describe(stretches: [Stretch]) -> Text {
-  var out = "", first = 1
-  for stretch in stretches {
-    out.add("{positions(first, stretch.count())}: ")
-    match stretch {
-      :plain(_) => out.add("plain numbers\n")
-      :ruled(fitted) => add_ruled(fitted, first, edit out)
-    }
-
-    first += stretch.count()
-  }
-
+  var out = ""
+  add_stretches(stretches, Place { first: 1, step: 1, indent: "" }, edit out)
   out
 }
 
-fn positions(first: Int, count: Size) -> Text {
-  if count == 1 { "term {first}" } else { "terms {first} to {first + count - 1}" }
+fn add_stretches(stretches: [Stretch], start: Place, edit out: Text) {
+  var place = start
+  for stretch in stretches {
+    out.add("{place.indent}{place.range_text(stretch.count())}: ")
+    match stretch {
+      :plain(_) => out.add("plain numbers\n")
+      :ruled(fitted) => add_ruled(fitted, place, edit out)
+      :interleaved(_, strands) => {
+        out.add("{strands.size} interleaved sequences\n")
+        for i, strand in strands {
+          add_stretches(
+            strand,
+            Place { first: place.position(i), step: strands.size, indent: "  " },
+            edit out,
+          )
+        }
+      }
+    }
+
+    place.first = place.position(stretch.count())
+  }
 }
 
-fn add_ruled(fitted: Ruled, first: Int, edit out: Text) {
+fn add_ruled(fitted: Ruled, place: Place, edit out: Text) {
   out.add("{rule_text(fitted.rule)}, starting {seeds_text(fitted.seeds)}\n")
   if fitted.misprints.is_empty() { return }
   corrected = fitted.corrected()
   for misprint in fitted.misprints {
-    out.add("  misprint: term {first + misprint.at} is {misprint.given}, ")
+    out.add("{place.indent}  misprint: term {place.position(misprint.at)} is {misprint.given}, ")
     out.add("but the rule gives {corrected[misprint.at]}\n")
   }
 }

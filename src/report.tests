@@ -12,6 +12,23 @@ test "each stretch and each misprint has a line, numbered through the whole tabl
     """
 }
 
+test "a strand's terms keep their numbers in the table" {
+  line = ruled.fit(Rule { pattern: :differences(2) }, terms_of([1, 2]), terms_of([1, 2, 9]))
+  strands: List<stretch.Strand> = [
+    [:plain(terms_of([5])), :ruled(line)],
+    [:plain(terms_of([5, 6, 7]))],
+  ]
+  expect describe([:plain(terms_of([5])), :interleaved(7, strands)]) == """
+    term 1: plain numbers
+    terms 2 to 8: 2 interleaved sequences
+      term 2: plain numbers
+      terms 4 to 8 by 2: polynomial of degree 1, starting 1, 2
+        misprint: term 8 is 9, but the rule gives 3
+      terms 3 to 7 by 2: plain numbers
+
+    """
+}
+
 test "each kind of rule, in words" {
   expect rule_text(Rule { pattern: :differences(1) }) == "constant"
   expect rule_text(Rule { pattern: :period(12) }) == "period 12"

@@ -2,12 +2,17 @@ import ./rule { Rule }
 import ./samples { noise, recurrent, squares, terms_of }
 
 // A stretch, without its terms.
-type Outline = plain(count: Size) | ruled(count: Size, Rule, misprints: List<Size>)
+type Outline =
+  | plain(count: Size)
+  | ruled(count: Size, Rule, misprints: List<Size>)
+  | interleaved(List<List<Outline>>)
 
 fn outline(found: Stretch) -> Outline {
   match found {
     :plain(terms) => :plain(terms.size)
-    :ruled(fitted) => :ruled(fitted.count, fitted.rule, fitted.misprints.map(each => each.at))
+    :ruled(fitted) =>
+      :ruled(fitted.count, fitted.rule, fitted.misprints.map(misprint => misprint.at))
+    :interleaved(_, strands) => :interleaved(strands.map(strand => strand.map(outline)))
   }
 }
 
