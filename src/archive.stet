@@ -52,11 +52,12 @@ fn unpacks_to(packed: [u8], text: [u8]) -> Bool {
 
 fn describe(text: [u8]) -> Archive {
   parsed = layout.parse(text)
+  columns = parsed.layout.columns()
   Archive {
-    terms: search.plan(parsed.terms),
+    terms: search.plan(parsed.terms, columns),
     opening: parsed.layout.opening,
     separators: parsed.layout.separators,
-    choices: search.plan(parsed.layout.choices.map(position => Term.small(position))),
+    choices: search.plan(parsed.layout.choices.map(position => Term.small(position)), columns),
   }
 }
 

@@ -46,6 +46,14 @@ pub fn Layout.render(self, terms: [Term]) -> List<u8> {
   text
 }
 
+// Returns how many terms there are on a line in the middle, clear of any heading.
+pub fn Layout.columns(self) -> Size {
+  ends_line = @separators.map(separator => separator.has('\n'))
+  line_start =
+    1 + (@choices[..@choices.size / 2].find_last_where(choice => ends_line[choice]) else -1)
+  1 + (@choices[line_start..].find_where(choice => ends_line[choice]) else 0)
+}
+
 data Span { start: Size, end: Size }
 
 fn next_term(text: [u8], from: Size) -> Span? {

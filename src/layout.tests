@@ -19,6 +19,11 @@ test "signs and zeros that a number wouldn't be printed with aren't part of a te
   expect parse("no numbers").terms == []
 }
 
+test "columns are counted in the middle of the table" {
+  expect parse("Table 1\n1,2,3\n4,5,6\n7\n").layout.columns() == 3
+  expect parse(each("", "1\n2\n3\n", "1 2 3")).layout.columns() == 1
+}
+
 test "any bytes come back" (text: List<u8>) { expect comes_back(text) }
 
 table Piece | text: Str {

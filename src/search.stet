@@ -7,16 +7,23 @@
 import ./guesses
 import ./ruled
 import ./stretch { Stretch }
+import ./strides
 import ./term { Term }
 import ./walk { Guess }
 
 // A pass over fewer terms than this may work harder on each, by up to `max_boost` times.
-const allowance = 1 << 17
+const table_allowance = 1 << 17
 const max_boost = 64
 
 // A probe has a unit of work for each term between it and the next. With less, it finds nothing.
 const least_work = 16
 const max_order = 256
+
+// Strides up to this are tried, and so is the number of columns.
+const max_stride = 12
+
+// Looking at one strand takes about this much work.
+const work_per_strand = 64
 
 // In noise, probes are spread out by one more spacing after each so many failures, up to a limit.
 const failures_per_slowdown = 32
@@ -26,13 +33,21 @@ const max_slowdown = 16
 const margin = 64
 
 type Piece = open(start: Size, end: Size) | settled(Stretch)
-data Pass { spacing: Size, boost: Size }
+data Pass { spacing: Size, boost: Size, scope: Scope }
+
+// A strand isn't split into strands again.
+type Scope = whole(columns: Size) | strand
 data Find { start: Size, end: Size, stretch: Stretch, saving: Int }
 
-pub fn plan(terms: [Term]) -> List<Stretch> {
+// `columns` is how many terms there are on a line. It's only a hint.
+pub fn plan(terms: [Term], columns: Size = 1) -> List<Stretch> {
+  split(terms, :whole(columns), table_allowance)
+}
+
+fn split(terms: [Term], scope: Scope, allowance: Size) -> List<Stretch> {
   if terms.is_empty() { return [] }
   var pieces: List<Piece> = [:open(0, terms.size)], spacing = terms.size
-  while next_pass(pieces, spacing) is some(pass) {
+  while next_pass(pieces, spacing, scope, allowance) is some(pass) {
     var refined = List<Piece>()
     for piece in take pieces {
       if piece is :open(start, end) {
@@ -62,10 +77,10 @@ pub fn plan(terms: [Term]) -> List<Stretch> {
   }
 }
 
-fn next_pass(pieces: [Piece], spacing: Size) -> Pass? {
+fn next_pass(pieces: [Piece], spacing: Size, scope: Scope, allowance: Size) -> Pass? {
   open_terms = pieces.sum(piece => if piece is :open(start, end) { end - start } else { 0 })
   if open_terms == 0 or spacing < 2 { return none }
-  pass = Pass { spacing, boost: (allowance / open_terms).clamp(1, max_boost) }
+  pass = Pass { spacing, boost: (allowance / open_terms).clamp(1, max_boost), scope }
   if pass.work() >= least_work { pass } else { none }
 }
 
@@ -75,6 +90,19 @@ fn Pass.work(self) -> Size { @spacing * @boost }
 fn Pass.max_order(self) -> Size { min(@work().isqrt() / 2, max_order) }
 
 fn Pass.period_span(self) -> Size { 4 * @work() }
+
+// Returns the strides that a probe has time for, in ascending order.
+fn Pass.affordable_strides(self) -> List<Size> {
+  :whole(columns) = @scope else return []
+  strands = @work() / work_per_strand
+  var affordable = List<Size>()
+  for stride in 2..=min(strands.isqrt(), max_stride) { affordable.push(stride) }
+  if columns > 1 and min(columns, strides.max_strands_sampled) <= strands {
+    affordable.push_unique(columns)
+  }
+
+  affordable
+}
 
 // Shorter stretches are left for a later pass.
 fn Pass.least_count(self) -> Size { @spacing / 4 }
@@ -115,6 +143,7 @@ fn Pass.probe(self, terms: [Term], at: Size) -> Find? {
   }
 
   for guess in guesses.periodic(terms, at, @period_span()) { _ = @follow(guess, terms, edit finds) }
+  if @untangle(terms, at) is some(find) { finds.push(find) }
   finds.swap_remove(try finds.find_max_by(find => find.saving))
 }
 
@@ -127,6 +156,19 @@ fn Pass.follow(self, guess: Guess, terms: [Term], edit finds: List<Find>) -> Siz
   }
 
   reach.end
+}
+
+// Returns the interleaved stretch around `at`, with each of its strands split in turn.
+fn Pass.untangle(self, terms: [Term], at: Size) -> Find? {
+  weave = try strides.find(terms, at, @affordable_strides())
+  woven = terms[weave.start..weave.end]
+  if woven.size < @least_count() { return none }
+  strands = List.filled_by(weave.stride, first => {
+    strand = strides.strand(woven, first, weave.stride)
+    split(strand, :strand, @boost * strand.size)
+  })
+
+  weigh(:interleaved(woven.size, strands), terms, weave.start, weave.end)
 }
 
 // Works out the bytes saved by cutting a stretch out from the plain numbers around it. That can pay

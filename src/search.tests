@@ -17,8 +17,8 @@ fn outline(found: Stretch) -> Outline {
 }
 
 // Every plan that a test makes has to hold its terms, and use a rule only where that's shorter.
-fn planned(terms: [Term]) -> List<Outline> {
-  stretches = plan(terms)
+fn planned(terms: [Term], columns: Size = 1) -> List<Outline> {
+  stretches = plan(terms, columns)
   expect stretch.expand(stretches) == terms
   expect stretch.total_size(stretches) <= stretch.plain_size(terms)
   for found in stretches {
@@ -146,4 +146,43 @@ test "a table is split where only its modulus changes" {
     :ruled(400, modulo(1_000_003, recurrence([7, 9])), []),
     :ruled(90, modulo(999_983, recurrence([7, 9])), []),
   ]
+}
+
+fn woven(strands: [List<Int>]) -> List<Int> {
+  List.filled_by(strands.size * strands[0].size, i => strands[i % strands.size][i / strands.size])
+}
+
+test "interleaved sequences each get their own rule, or none" {
+  var reduced = recurrent([7, 9], 300, 1_000_003)
+  reduced[2] = 0
+  expect outlines(woven([squares(300), noise(300, 1 << 20), reduced])) == [
+    :interleaved([
+      [:ruled(300, polynomial(2), [])],
+      [:plain(300)],
+      [:ruled(300, modulo(1_000_003, recurrence([7, 9])), [2])],
+    ]),
+  ]
+}
+
+test "a strand is split where its rule changes" {
+  changing = squares(200) + noise(9, 1 << 30).repeat(20)
+  expect outlines(woven([List.filled_by(380, n => n), changing])) == [
+    :interleaved([
+      [:ruled(380, polynomial(1), [])],
+      [:ruled(200, polynomial(2), []), :ruled(180, period(9), [])],
+    ]),
+  ]
+}
+
+test "a table is split where the number of strands changes" {
+  strands = [1009, 5003, 70_001, 1_000_003, 715_827_883].map(prime => recurrent([7, 9], 200, prime))
+  found = outlines(woven(strands[..2]) + squares(100) + woven(strands[2..]))
+  expect found is [:interleaved([[_], [_]]), :ruled(100, _, []), :interleaved([[_], [_], [_]])]
+}
+
+test "a table with many columns is taken column by column" {
+  columns = List.filled_by(23, i => recurrent([i + 2, 9], 60, 1_000_003))
+  expected: List<List<Outline>> =
+    List.filled_by(23, i => [:ruled(60, modulo(1_000_003, recurrence([i + 2, 9])), [])])
+  expect planned(terms_of(woven(columns)), columns: 23) == [:interleaved(expected)]
 }

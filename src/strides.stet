@@ -1,0 +1,90 @@
+// Finds where a table interleaves several sequences, which are called strands, and how many.
+import ./guesses
+import ./stretch
+import ./term { Term }
+import ./walk { Guess }
+
+pub data Weave { stride: Size, start: Size, end: Size }
+
+// A stride is judged by the first terms of its first strands, and only simple rules are looked for.
+// Once it's chosen, each strand gets a search of its own.
+const sample_size = 128
+pub const max_strands_sampled = 16
+const max_order = 6
+
+// A misprint can hide a rule, so each sample is tried at several places. A short stride has fewer
+// strands, so it can afford more of them, and then it doesn't lose to its own multiples.
+const tries_per_stride = 6
+const terms_between_tries = 11
+
+// What was seen of one stride. `rules` has the number of each strand that has one, and that rule.
+data Sighting { stride: Size, rules: List<(Size, Guess)> }
+
+// Returns the stride that best explains the terms from `at` on, unless no stride at all does as
+// well.
+pub fn find(terms: [Term], at: Size, strides: [Size]) -> Weave? {
+  if strides.is_empty() { return none }
+  var best = sight(terms, at, 1)
+  for stride in strides {
+    // Each strand needs at least one starting term.
+    if best.share() == 1.0 and best.seed_count() <= stride { break }
+    sighting = sight(terms, at, stride)
+    if (sighting.share(), -sighting.seed_count()) > (best.share(), -best.seed_count()) {
+      best = sighting
+    }
+  }
+
+  if best.stride == 1 { none } else { best.weave(terms) }
+}
+
+// Returns the strand that begins with term number `first`.
+pub fn strand(terms: [Term], first: Size, stride: Size) -> List<Term> {
+  List.filled_by(stretch.strand_count(terms.size, first, stride), i => terms[first + i * stride])
+}
+
+fn Sighting.share(self) -> F64 { F64(@rules.size) / F64(min(@stride, max_strands_sampled)) }
+
+fn Sighting.seed_count(self) -> Int { @rules.sum(((_, guess)) => guess.seeds.size) }
+
+fn sight(terms: [Term], at: Size, stride: Size) -> Sighting {
+  var rules = List<(Size, Guess)>()
+  ahead = terms[at..].first_items(sample_size * stride)
+  for i in 0..min(stride, max_strands_sampled) {
+    guess = rule_in(strand(ahead, i, stride), tries_per_stride.ceil_div(stride)) else continue
+    rules.push(((at + i) % stride, Guess { ..guess, at: (at + i) / stride + guess.at }))
+  }
+
+  Sighting { stride, rules }
+}
+
+fn rule_in(sample: [Term], tries: Size) -> Guess? {
+  for at in 0..min(tries * terms_between_tries, sample.size) by terms_between_tries {
+    if guesses.simplest(sample, at, max_order) is some(guess) and is_convincing(guess, sample) {
+      return guess
+    }
+  }
+
+  guesses.periodic(sample, 0, sample.size).first_where(guess => is_convincing(guess, sample))
+}
+
+// A rule may cover just a few terms by chance.
+fn is_convincing(guess: Guess, sample: [Term]) -> Bool {
+  reach = walk.reach(guess, sample.size, i => sample[i])
+  reach.end - reach.start >= 2 * guess.seeds.size + 6
+}
+
+// The strands are taken to be interleaved as far as any one of their rules holds.
+fn Sighting.weave(self, terms: [Term]) -> Weave {
+  var start = terms.size, end = 0
+  for (first, guess) in @rules {
+    count = stretch.strand_count(terms.size, first, @stride)
+    reach = walk.reach(guess, count, i => terms[first + i * @stride])
+    start = min(start, if reach.start == 0 { 0 } else { first + reach.start * @stride })
+    end = max(
+      end,
+      if reach.end == count { terms.size } else { first + (reach.end - 1) * @stride + 1 },
+    )
+  }
+
+  Weave { stride: @stride, start, end }
+}
