@@ -29,6 +29,10 @@ const work_per_strand = 64
 const failures_per_slowdown = 32
 const max_slowdown = 16
 
+// Some tables have long stretches that nearly follow a rule, and every probe would follow it again.
+// So after this many times the table's length has been followed in vain, probes only look nearby.
+const patience_per_term = 4
+
 // How many terms on each side of a stretch are weighed, in deciding whether to cut it out.
 const margin = 64
 
@@ -37,7 +41,10 @@ data Pass { spacing: Size, boost: Size, scope: Scope }
 
 // A strand isn't split into strands again.
 type Scope = whole(columns: Size) | strand
+
 data Find { start: Size, end: Size, stretch: Stretch, saving: Int }
+
+fn Find.count(self) -> Size { @end - @start }
 
 // `columns` is how many terms there are on a line. It's only a hint.
 pub fn plan(terms: [Term], columns: Size = 1) -> List<Stretch> {
@@ -47,11 +54,12 @@ pub fn plan(terms: [Term], columns: Size = 1) -> List<Stretch> {
 fn split(terms: [Term], scope: Scope, allowance: Size) -> List<Stretch> {
   if terms.is_empty() { return [] }
   var pieces: List<Piece> = [:open(0, terms.size)], spacing = terms.size
+  var patience = patience_per_term * terms.size + allowance
   while next_pass(pieces, spacing, scope, allowance) is some(pass) {
     var refined = List<Piece>()
     for piece in take pieces {
       if piece is :open(start, end) {
-        pass.search(terms[start..end], start, edit refined)
+        pass.search(terms[start..end], start, edit refined, edit patience)
       } else {
         refined.push(piece)
       }
@@ -80,7 +88,7 @@ fn split(terms: [Term], scope: Scope, allowance: Size) -> List<Stretch> {
 fn next_pass(pieces: [Piece], spacing: Size, scope: Scope, allowance: Size) -> Pass? {
   open_terms = pieces.sum(piece => if piece is :open(start, end) { end - start } else { 0 })
   if open_terms == 0 or spacing < 2 { return none }
-  pass = Pass { spacing, boost: (allowance / open_terms).clamp(1, max_boost), scope }
+  pass = Pass { spacing, boost: allowance.ceil_div(open_terms).clamp(1, max_boost), scope }
   if pass.work() >= least_work { pass } else { none }
 }
 
@@ -108,32 +116,37 @@ fn Pass.affordable_strides(self) -> List<Size> {
 fn Pass.least_count(self) -> Size { @spacing / 4 }
 
 // Adds the pieces that these terms come to. `offset` is where they are in the whole sequence.
-fn Pass.search(self, terms: [Term], offset: Size, edit pieces: List<Piece>) {
+fn Pass.search(self, terms: [Term], offset: Size, edit pieces: List<Piece>, edit patience: Int) {
   var start = 0, at = 0, failures = 0
   while at < terms.size and terms.size - start >= @least_count() {
-    found = @probe(terms[start..], at - start)
-    if found is some(find) and find.saving > 0 {
-      if find.start > 0 {
-        pieces.push(:open(offset + start, offset + start + find.start))
+    sight = if patience > 0 { terms.size } else { 2 * @period_span() }
+    from = max(start, at - sight)
+    finds = @probe(terms[from..min(at + sight, terms.size)], at - from, may_untangle: patience > 0)
+    var used = 0
+    if finds.max_by(find => find.saving) is some(best) and best.saving > 0 {
+      if start < from + best.start {
+        pieces.push(:open(offset + start, offset + from + best.start))
       }
 
-      pieces.push(:settled(find.stretch))
-      start += find.end
+      pieces.push(:settled(best.stretch))
+      start = from + best.end
       at = start
       failures = 0
+      used = best.count()
     } else {
-      // Another probe inside a stretch that wasn't worth cutting out would only follow it again.
-      slowdown = min(1 + failures / failures_per_slowdown, max_slowdown)
-      at = max(at + @spacing * slowdown, start + (found?.end else 0))
+      at += @spacing * min(1 + failures / failures_per_slowdown, max_slowdown)
+      for find in finds { at = max(at, from + find.end) }
       failures += 1
     }
+
+    patience -= finds.sum(find => max(find.count() - used, 0))
   }
 
   if start < terms.size { pieces.push(:open(offset + start, offset + terms.size)) }
 }
 
-// Returns the stretch around `at` that saves the most.
-fn Pass.probe(self, terms: [Term], at: Size) -> Find? {
+// Returns the stretches that could be cut out around `at`, simplest first.
+fn Pass.probe(self, terms: [Term], at: Size, may_untangle: Bool) -> List<Find> {
   var finds = List<Find>()
   if guesses.simplest(terms, at, @max_order()) is some(guess) {
     end = @follow(guess, terms, edit finds)
@@ -143,8 +156,8 @@ fn Pass.probe(self, terms: [Term], at: Size) -> Find? {
   }
 
   for guess in guesses.periodic(terms, at, @period_span()) { _ = @follow(guess, terms, edit finds) }
-  if @untangle(terms, at) is some(find) { finds.push(find) }
-  finds.swap_remove(try finds.find_max_by(find => find.saving))
+  if may_untangle and @untangle(terms, at) is some(find) { finds.push(find) }
+  finds
 }
 
 // Adds the stretch that the guess covers, if it's long enough, and returns where it ends.

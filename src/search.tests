@@ -186,3 +186,9 @@ test "a table with many columns is taken column by column" {
     List.filled_by(23, i => [:ruled(60, modulo(1_000_003, recurrence([i + 2, 9])), [])])
   expect planned(terms_of(woven(columns)), columns: 23) == [:interleaved(expected)]
 }
+
+test "a rule is still found after a long stretch that nearly has one" {
+  nearly_constant = noise(40_000, 10).map(digit => Int(digit == 0))
+  found = outlines(nearly_constant + recurrent([7, 9], 100, 1_000_003))
+  expect found.last() == :ruled(100, modulo(1_000_003, recurrence([7, 9])), [])
+}

@@ -12,8 +12,10 @@ pub data Reach { start: Size, end: Size, seeds: List<Term> }
 // A correct term scores 1, so a rule is followed while fewer than one term in five is a misprint.
 const misprint_penalty = 4
 
-// The rule has changed once the score is this far below its best.
+// The rule has changed once the score is this far below its best, or has been below it for this
+// long.
 const greatest_fall = 16 * misprint_penalty
+const longest_fall = 1024
 
 // `term_at` gives the terms at positions from 0 up to `count`.
 pub fn reach(guess: Guess, count: Size, term_at: fn(Int) -> Term) -> Reach {
@@ -57,7 +59,7 @@ inline fn follow(
     if score >= best_score or (i == count - 1 and score >= best_score - misprint_penalty) {
       best_score = score
       best_size = terms.size
-    } else if score < best_score - greatest_fall {
+    } else if score < best_score - greatest_fall or terms.size > best_size + longest_fall {
       break
     }
   }
