@@ -1,3 +1,6 @@
+import ./samples { recurrent }
+import ./term { Term }
+
 fn sealed(contents: [u8]) -> List<u8> {
   var out = concat([signature, contents])
   out.put_le32(crc.crc32(0, out))
@@ -6,7 +9,7 @@ fn sealed(contents: [u8]) -> List<u8> {
 
 test "a file, worked by hand" {
   terms: List<u8> = [1, 0, 2, 255, 28, 2]
-  separators: List<u8> = [1, '#', 2, 1, ' ', 1, '\n']
+  separators: List<u8> = [1, '#', 0, 2, 1, ' ', 1, '\n']
   choices: List<u8> = [1, 0, 2, 255, 0, 4]
   expect pack("#7 -1\n") == sealed(terms + separators + choices)
 }
@@ -16,6 +19,13 @@ test "any bytes come back" (text: List<u8>) { expect unpack(pack(text)) == text 
 test "any terms come back" (terms: List<Term>) {
   text = terms.map(term => term.text()).join(", ")
   expect unpack(pack(text)) == text.bytes
+}
+
+test "aligning a table's columns costs only a few bytes" {
+  values = recurrent([7, 9], 3000, 1_000_003).map(value => "{value}")
+  fill: u8 = each(' ', '0')
+  rows = values.chunks(10).map(row => row.map(value => value.pad_start(8, fill)).join(" "))
+  expect pack(rows.join("\n")).size <= 70
 }
 
 test "a file with a flipped bit, or cut short, or with more after it, is refused" {
@@ -33,7 +43,7 @@ test "a file with a flipped bit, or cut short, or with more after it, is refused
 }
 
 test "a file whose parts disagree is refused, even with the right checksum" {
-  one_term: List<u8> = [1, 0, 1, 255, 28, 0, 1, 1, '\n']
+  one_term: List<u8> = [1, 0, 1, 255, 28, 0, 0, 1, 1, '\n']
   expect unpack(sealed(one_term + [1, 0, 1, 255, 0])) == "7\n".bytes
   expect unpack(sealed(one_term + [1, 0, 1, 255, 4])) fails :malformed  // no such separator
   expect unpack(sealed(one_term + [0])) fails :malformed  // no separator for the term

@@ -5,24 +5,45 @@
 // were.
 import ./term { Term }
 
+// In aligned columns, the padding before a term depends on its digits, and would look like noise.
+// So a layout can have the columns' widths instead.
+pub table Padding | fill: Str {
+  unpadded        | ""
+  spaces          | " "
+  zeros           | "0"
+}
+
+// The text after a term, and the width that the next term is padded to.
+pub data Separator { text: List<u8>, width: Size = 0 }
+
 pub data Layout {
-  opening: List<u8>,           // the text before the first term
-  separators: List<List<u8>>,  // each different text that follows a term
-  choices: List<Size>,         // for each term, which of those follows it
+  opening: List<u8>,  // the text before the first term
+  padding: Padding,
+  separators: List<Separator>,  // each different one
+  choices: List<Size>,          // for each term, which of those follows it
 }
 
 pub data Table { terms: List<Term>, layout: Layout }
 
 const digits = ascii_set("0123456789")
 
-pub fn parse(text: [u8]) -> Table {
+pub fn parse(text: [u8], padding: Padding = :unpadded) -> Table {
   var found = next_term(text, 0)
   opening = text[..found?.start else text.size]
-  var terms = List<Term>(), choices = List<Size>(), positions = Map<List<u8>, Size>()
+  var terms = List<Term>(), choices = List<Size>(), positions = Map<Separator, Size>()
+  var separator = Separator { text: [] }
   while found is some(span) {
     terms.push(term.parse(text[span.start..span.end]) else panic("a term is made of digits"))
     found = next_term(text, span.end)
-    separator = text[span.end..found?.start else text.size]
+    var end = found?.start else text.size
+    separator.width = 0
+    if padding != :unpadded and found is some(next) {
+      while end > span.end and text[end - 1] == padding.fill[0] { end -= 1 }
+      separator.width = next.end - end
+    }
+
+    separator.text.clear()
+    separator.text.extend(text[span.end..end])
     if positions.get(separator) is some(position) {
       choices.push(position)
     } else {
@@ -31,24 +52,38 @@ pub fn parse(text: [u8]) -> Table {
     }
   }
 
-  Table { terms, layout: Layout { opening, separators: positions.keys(), choices } }
+  Table { terms, layout: Layout { opening, padding, separators: positions.keys(), choices } }
 }
 
 pub fn Layout.render(self, terms: [Term]) -> List<u8> {
   require terms.size == @choices.size
 
-  var text = copy @opening
+  var text = copy @opening, width = 0
   for i, term in terms {
+    start = text.size
     term.write_decimal(edit text)
-    text.extend(@separators[@choices[i]])
+    missing = width - (text.size - start)
+    if missing > 0 and @padding != :unpadded {
+      text.grow_by(missing, @padding.fill[0])
+      text[start..].rotate_right(missing)
+    }
+
+    separator = @separators[@choices[i]]
+    text.extend(separator.text)
+    width = separator.width
   }
 
   text
 }
 
+// Returns whether this unpadded layout shows any sign of that padding.
+pub fn Layout.might_have(self, padding: Padding) -> Bool {
+  @separators.any(separator => separator.text.size > 1 and separator.text.ends_with(padding.fill))
+}
+
 // Returns how many terms there are on a line in the middle, clear of any heading.
 pub fn Layout.columns(self) -> Size {
-  ends_line = @separators.map(separator => separator.has('\n'))
+  ends_line = @separators.map(separator => separator.text.has('\n'))
   line_start =
     1 + (@choices[..@choices.size / 2].find_last_where(choice => ends_line[choice]) else -1)
   1 + (@choices[line_start..].find_where(choice => ends_line[choice]) else 0)

@@ -1,7 +1,7 @@
 import ./samples { terms_of }
 
 fn comes_back(text: [u8]) -> Bool {
-  parsed = parse(text)
+  parsed = parse(text, each(Padding.all))
   parsed.layout.render(parsed.terms) == text
 }
 
@@ -9,7 +9,7 @@ test "a table, taken apart by hand" {
   parsed = parse("n: 1, -2, 30\n")
   expect parsed.terms == terms_of([1, -2, 30])
   expect parsed.layout.opening == "n: ".bytes
-  expect parsed.layout.separators.join("|".bytes) == ", |\n".bytes
+  expect parsed.layout.separators.map(separator => separator.text).join("|".bytes) == ", |\n".bytes
   expect parsed.layout.choices == [0, 0, 1]
 }
 
@@ -17,6 +17,14 @@ test "signs and zeros that a number wouldn't be printed with aren't part of a te
   expect parse("007 000 -0 +4 -05").terms == terms_of([7, 0, 0, 4, 5])
   expect parse("-1 3-4 5--6").terms == terms_of([-1, 3, 4, 5, -6])
   expect parse("no numbers").terms == []
+}
+
+test "an aligned column has one separator, however long its terms are" {
+  (text, padding) =
+    each(("100\n  7\n-12\n999", Padding.spaces), ("100\n007\n012\n999", Padding.zeros))
+  layout = parse(text, padding).layout
+  expect layout.separators == [Separator { text: ['\n'], width: 3 }, Separator { text: [] }]
+  expect layout.choices == [0, 0, 0, 1]
 }
 
 test "columns are counted in the middle of the table" {

@@ -30,7 +30,7 @@ test "pack prints the rules, and `rules` prints them again" with scenarios {
 
       """
     expect run_command("pack squares packed")
-      == CommandResult { stdout: rules + "66 bytes packed into 34\n" }
+      == CommandResult { stdout: rules + "66 bytes packed into 35\n" }
     expect run_command("rules packed") == CommandResult { stdout: rules }
     expect run_command("rules squares").exit_code == 1
   })
