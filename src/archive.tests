@@ -1,4 +1,4 @@
-import ./samples { recurrent }
+import ./samples { noise, recurrent, squares }
 import ./term { Term }
 
 fn sealed(contents: [u8]) -> List<u8> {
@@ -48,4 +48,25 @@ test "a file whose parts disagree is refused, even with the right checksum" {
   expect unpack(sealed(one_term + [1, 0, 1, 255, 4])) fails :malformed  // no such separator
   expect unpack(sealed(one_term + [0])) fails :malformed  // no separator for the term
   expect unpack(sealed(one_term + [1, 0, 1, 255, 0, 0])) fails :malformed  // a byte left over
+}
+
+// Has every kind of stretch and rule, a misprint, a large term and padding.
+fn varied_table() -> Text {
+  var values = squares(40) + noise(5, 1000).repeat(8) + noise(9, 1 << 20)
+  for n, value in recurrent([7, 9], 40, 1_000_003) { values.extend([value, n * 1000 % 10_007]) }
+  values[20] = 5
+  values.map(value => "{value}".pad_start(8)).join("\n") + " " + "9".repeat(30)
+}
+
+test "no damage crashes the reader, even if the checksum has been made to match" {
+  packed = pack(varied_table())
+  contents = packed[signature.size..packed.size - checksum_size]
+  for at in 0..contents.size {
+    expect unpack(sealed(contents[..at])) fails _
+    for byte in [u8(0), 1, 2, 3, 64, 127, 128, 255, contents[at] ^ 1] {
+      var damaged = copy contents
+      damaged[at] = byte
+      _ = unpack(sealed(damaged)) catch _ { continue }
+    }
+  }
 }

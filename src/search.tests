@@ -192,3 +192,49 @@ test "a rule is still found after a long stretch that nearly has one" {
   found = outlines(nearly_constant + recurrent([7, 9], 100, 1_000_003))
   expect found.last() == :ruled(100, modulo(1_000_003, recurrence([7, 9])), [])
 }
+
+type Part =
+  | polynomial_part(scale: i16, degree: Degree)
+  | periodic_part(length: Degree)
+  | recurrent_part(coefficient: u16, prime: Prime)
+  | noisy_part(below: u8)
+
+type Degree = Int where 1 <= it <= 5
+
+table Prime | value: Int {
+  tiny      | 5
+  middle    | 10_007
+  large     | 1_000_000_007
+}
+
+fn Part.values(self, count: Size) -> List<Int> {
+  match self {
+    :polynomial_part(scale, degree) => List.filled_by(count, n => n.pow(degree) * scale)
+    :periodic_part(length) => noise(length, 1000).repeat(count)[..count]
+    :recurrent_part(coefficient, prime) => recurrent([coefficient, 1], count, prime.value)
+    :noisy_part(below) => noise(count, Int(below) + 1)
+  }
+}
+
+test "any mix of rules, strands and misprints has a plan" (
+  sections: [(Part, Part?, u8); 4],
+  misprints: List<(u16, Term)>,
+) {
+  var values = List<Int>()
+  for (first, second, count) in sections {
+    values.append(
+      if second is some(other) {
+        woven([first.values(Int(count) / 2 + 2), other.values(Int(count) / 2 + 2)])
+      } else {
+        first.values(count)
+      }
+    )
+  }
+
+  var terms = terms_of(values)
+  for (at, given) in misprints {
+    if not terms.is_empty() { terms[Int(at) % terms.size] = given }
+  }
+
+  _ = planned(terms)
+}

@@ -1,0 +1,40 @@
+#!/bin/sh
+# Packs tables of a million terms with the built program, $PROGRAM. It starts in an empty folder.
+set -eu
+
+# Takes the most bytes allowed, a line that should be among the rules, and awk code that prints term n.
+check() {
+  awk "BEGIN { a = 0; b = 1; for (n = 0; n < 1000000; n++) { $3 } }" > table
+  "$PROGRAM" pack table packed > rules
+  "$PROGRAM" unpack packed - | cmp table -
+  size=$(wc -c < packed)
+  if [ "$size" -gt "$1" ] || ! grep -qF -- "$2" rules; then
+    echo "expected at most $1 bytes and '$2', but got $size bytes and: $(head rules)"
+    exit 1
+  fi
+}
+
+fibonacci='c = (a + b) % 1000000007; a = b; b = c'
+
+check 36 'terms 1 to 1000000: polynomial of degree 2, starting 0, 1, 4' \
+  'printf "%.0f\n", n * n'
+check 60 'terms 1 to 1000000: polynomial of degree 1, starting 100000000000000000000000,' \
+  'printf "%d00000000000000000000000\n", n + 1'
+check 48 'terms 1 to 1000000: period 7, starting 3, 1, 4, 1, 5, 9, 2' \
+  'print substr("3141592", n % 7 + 1, 1)'
+check 48 'terms 1 to 1000000: a(n) = a(n-1) + a(n-2) (mod 1000000007), starting 0, 1' \
+  "print a; $fibonacci"
+check 48 'terms 1 to 1000000: a(n) = 31415 a(n-1) + 92653 a(n-2) (mod 715827883), starting 0, 1' \
+  'print a; c = (92653 * a + 31415 * b) % 715827883; a = b; b = c'
+check 60 'misprint: term 500001 is 7, but the rule gives 316366708' \
+  "print (n == 500000 ? 7 : a); $fibonacci"
+check 60 'terms 600001 to 1000000: polynomial of degree 1, starting 600000, 600001' \
+  "print (n < 600000 ? a : n); $fibonacci"
+check 72 'terms 2 to 1000000 by 2: a(n) = 3 a(n-1) (mod 1000003), starting 1' \
+  'if (n % 2) { print b; b = 3 * b % 1000003 } else { printf "%d,", n * n % 99991 }'
+
+# Terms of 20 random bits take 2,500,000 bytes, and blocks add a little to that.
+check 2550000 'terms 1 to 1000000: plain numbers' 'print int(rand() * 1048576)'
+
+# Every probe finds a constant with too many misprints to pay.
+check 145000 'plain numbers' 'print (rand() < 0.1)'
