@@ -5,6 +5,7 @@
 // probes a pass has, the deeper each one looks, which keeps a pass's time in proportion to the
 // number of terms, whatever they are.
 import ./guesses
+import ./rule { Rule }
 import ./ruled
 import ./stretch { Stretch }
 import ./strides
@@ -32,6 +33,10 @@ const max_slowdown = 16
 // Some tables have long stretches that nearly follow a rule, and every probe would follow it again.
 // So after this many times the table's length has been followed in vain, probes only look nearby.
 const patience_per_term = 4
+
+// A stretch that takes more bytes than this is probed at a few more places before it's accepted.
+const suspicious_size = 24
+const second_opinions = 6
 
 // How many terms on each side of a stretch are weighed, in deciding whether to cut it out.
 const margin = 64
@@ -145,19 +150,40 @@ fn Pass.search(self, terms: [Term], offset: Size, edit pieces: List<Piece>, edit
   if start < terms.size { pieces.push(:open(offset + start, offset + terms.size)) }
 }
 
-// Returns the stretches that could be cut out around `at`, simplest first.
+// Returns the stretches that could be cut out around `at`.
 fn Pass.probe(self, terms: [Term], at: Size, may_untangle: Bool) -> List<Find> {
-  var finds = List<Find>()
-  if guesses.simplest(terms, at, @max_order()) is some(guess) {
+  var finds = List<Find>(), tried = List<Rule>()
+  @try_rules(terms, at, edit finds, edit tried)
+  if may_untangle and @untangle(terms, at) is some(find) { finds.push(find) }
+
+  // A misprint near `at` can hide a simple rule, and leave a clumsy one that explains it away.
+  best = finds.max_by(find => find.saving) else return finds
+  if best.saving > 0 and best.stretch.size() > suspicious_size {
+    (start, count) = (best.start, best.count())
+    for i in 1..=second_opinions {
+      @try_rules(terms, start + count * i / (second_opinions + 1), edit finds, edit tried)
+    }
+  }
+
+  finds
+}
+
+// Follows each rule that's guessed at `at`, unless it has been tried already.
+fn Pass.try_rules(self, terms: [Term], at: Size, edit finds: List<Find>, edit tried: List<Rule>) {
+  if guesses.simplest(terms, at, @max_order()) is some(guess) and not tried.has(guess.rule) {
+    tried.push(guess.rule)
     end = @follow(guess, terms, edit finds)
     if guesses.wrapped(guess, terms, end) is some(reduced) {
+      tried.push(reduced.rule)
       _ = @follow(reduced, terms, edit finds)
     }
   }
 
-  for guess in guesses.periodic(terms, at, @period_span()) { _ = @follow(guess, terms, edit finds) }
-  if may_untangle and @untangle(terms, at) is some(find) { finds.push(find) }
-  finds
+  for guess in guesses.periodic(terms, at, @period_span()) {
+    if tried.has(guess.rule) { continue }
+    tried.push(guess.rule)
+    _ = @follow(guess, terms, edit finds)
+  }
 }
 
 // Adds the stretch that the guess covers, if it's long enough, and returns where it ends.

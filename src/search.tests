@@ -1,4 +1,3 @@
-import ./rule { Rule }
 import ./samples { noise, recurrent, squares, terms_of }
 
 // A stretch, without its terms.
@@ -191,6 +190,15 @@ test "a rule is still found after a long stretch that nearly has one" {
   nearly_constant = noise(40_000, 10).map(digit => Int(digit == 0))
   found = outlines(nearly_constant + recurrent([7, 9], 100, 1_000_003))
   expect found.last() == :ruled(100, modulo(1_000_003, recurrence([7, 9])), [])
+}
+
+test "misprints near the start don't leave a clumsy rule in place of a simple one" {
+  misprints: List<Size> = [1, 3, 9, 13, 57, 161, 297, 299]
+  var values = each(squares(300), List.filled(300, 5), recurrent([1, 2, 2, 1], 300, 13))
+  for at in misprints { values[at] += 900 }
+  expect outlines(values) is [:ruled(300, found, patched)]
+    and found.order() <= 4
+    and patched == misprints
 }
 
 type Part =

@@ -55,8 +55,9 @@ inline fn follow(
     score += if expected == given_at(i) { 1 } else { -misprint_penalty }
     terms.push(expected)
 
-    // Nothing comes after a misprint at the very end to make up for it, so one is let off.
-    if score >= best_score or (i == count - 1 and score >= best_score - misprint_penalty) {
+    // Misprints near the end have too few terms after them to make up the score, so they're let
+    // off.
+    if score >= best_score or (i == count - 1 and score > best_score - 2 * misprint_penalty) {
       best_score = score
       best_size = terms.size
     } else if score < best_score - greatest_fall or terms.size > best_size + longest_fall {
