@@ -3,7 +3,7 @@ import ./term { Term }
 import ./window { Window }
 
 // Up to this many repeats of a cycle vote on its terms.
-const max_voters = 7
+const max_voters = 11
 
 // Returns cycles that the terms seem to repeat, looking at shifts of less than `span`.
 pub fn find(terms: [Term], span: Size) -> List<List<Term>> {
@@ -42,7 +42,7 @@ fn match_lengths(terms: [Term]) -> List<Size> {
 
 // Returns the first `period` terms, corrected by their repeats. A misprint that was left in a cycle
 // would have to be patched in every repeat.
-fn vote(terms: [Term], period: Size) -> List<Term> {
+pub fn vote(terms: [Term], period: Size) -> List<Term> {
   require 1 <= period <= terms.size
 
   first = terms[..period]
@@ -53,8 +53,7 @@ fn vote(terms: [Term], period: Size) -> List<Term> {
   }
 
   List.filled_by(period, i => {
-    winner =
-      voters.first_where(voter => 2 * voters.count(other => other[i] == voter[i]) > voters.size)
+    winner = voters.max_by(voter => voters.count(other => other[i] == voter[i]))
     (winner else first)[i]
   })
 }

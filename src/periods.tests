@@ -13,6 +13,13 @@ test "a misprint in the first repeat is outvoted, and one in the second doesn't 
   expect find(terms_of(values), values.size) == [terms_of(cycle)]
 }
 
+test "the commonest term wins a vote, even without a majority" {
+  cycle = noise(20, 1000)
+  var values = cycle.repeat(5)
+  for at in [8, 28, 48] { values[at] = -at }
+  expect vote(terms_of(values), 20) == terms_of(cycle)
+}
+
 test "what follows a cycle has no vote" {
   cycle = noise(20, 1000)
   values = cycle.repeat(2) + List.filled(200, 0)

@@ -5,6 +5,7 @@
 // probes a pass has, the deeper each one looks, which keeps a pass's time in proportion to the
 // number of terms, whatever they are.
 import ./guesses
+import ./periods
 import ./rule { Rule }
 import ./ruled
 import ./stretch { Stretch }
@@ -190,7 +191,16 @@ fn Pass.try_rules(self, terms: [Term], at: Size, edit finds: List<Find>, edit tr
 fn Pass.follow(self, guess: Guess, terms: [Term], edit finds: List<Find>) -> Size {
   reach = walk.reach(guess, terms.size, i => terms[i])
   if reach.end - reach.start >= @least_count() {
-    fitted = ruled.fit(guess.rule, reach.seeds, terms[reach.start..reach.end])
+    covered = terms[reach.start..reach.end]
+
+    // The guess may have been made near the end, where a cycle has few repeats to correct it.
+    seeds = if guess.rule.pattern is :period(period) {
+      periods.vote(covered, period)
+    } else {
+      reach.seeds
+    }
+
+    fitted = ruled.fit(guess.rule, seeds, covered)
     finds.push(weigh(:ruled(fitted), terms, reach.start, reach.end))
   }
 
