@@ -29,6 +29,8 @@ pub fn pack(text: [u8]) -> List<u8> {
 }
 
 pub fn unpack(packed: [u8]) -> List<u8> {
+  claim if succeeds { is_sealed(packed) }
+
   archive = decode(packed)
   terms = stretch.expand(archive.terms)
   archive.layout.expand().render(terms)
@@ -62,6 +64,8 @@ fn Archive.encode(self) -> List<u8> {
 }
 
 pub fn decode(packed: [u8]) -> Archive {
+  claim if succeeds { is_sealed(packed) }
+
   var reader = wire.Reader(checked_contents(packed))
   terms = stretch.read_all(edit reader)
   stored_layout = packed_layout.read(edit reader)
@@ -75,9 +79,27 @@ pub fn decode(packed: [u8]) -> Archive {
 
 // Returns what lies between the signature and the checksum, if both are right.
 fn checked_contents(packed: [u8]) -> [u8] {
+  claim succeeds == is_sealed(packed)
+
   if not packed.starts_with(signature) { fail Damage.not_packed }
   end = packed.size - checksum_size
   if end < signature.size { fail Damage.truncated }
   if crc.crc32(0, packed[..end]) != packed.load_le32(end) { fail Damage.bad_checksum }
   packed[signature.size..end]
+}
+
+spec fn is_sealed(packed: [u8]) -> Bool {
+  end = packed.size - checksum_size
+  end >= signature.size
+    and packed.starts_with(signature)
+    and crc.crc32_of(0, packed[..end]) == packed.le32(end)
+}
+
+// If any one byte of a good file is changed, the file is no longer sealed, and so it's refused.
+pub proof fn changed_byte_is_noticed(packed: [u8], at: Size, byte: u8) {
+  require is_sealed(packed), at < packed.size, byte != packed[at]
+  claim not is_sealed(packed.with_item_at(at, byte))
+
+  end = packed.size - checksum_size
+  if at < end { crc.crc32_shows_change(0, packed[..end], at, byte) }
 }

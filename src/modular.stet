@@ -5,6 +5,7 @@ pub type Modulus = Int where it >= 2
 // Returns the remainder, which is never negative. This is quicker than an i128's own `floor_mod`.
 pub inline fn reduce(number: i128, modulus: Modulus) -> Int {
   require number > i128.min_value()
+  claim result == number.floor_mod(modulus)
 
   magnitude = number.abs()
   var high = u64(magnitude >> 64)

@@ -56,6 +56,7 @@ pub fn Rule.formula(self) -> Formula {
 // Returns the first `count` terms of the sequence that begins with `seeds`.
 pub fn Rule.generate(self, seeds: [Term], count: Size) -> List<Term> {
   require seeds.size == @order(), seeds.size <= count
+  claim result.size == count
 
   formula = @formula()
   var terms = copy seeds

@@ -19,26 +19,63 @@ pub type Ruled {
   pub readonly count: Size,
   pub readonly misprints: List<Misprint>,  // in order of position
 } where seeds.size == rule.order() and seeds.size <= count
+  claim every misprint in @misprints { misprint.at < @count }
 
 // Checks the rule against every term, and records each one that breaks it.
 pub fn fit(take rule: Rule, take seeds: List<Term>, terms: [Term]) -> Ruled {
   require seeds.size == rule.order(), seeds.size <= terms.size
 
-  expected = rule.generate(seeds, terms.size)
+  // The stretch has the rule that it was given, and gives back every term.
+  claim result.rule == old rule and result.seeds == old seeds and result.count == terms.size
+  claim if result.expand() returns restored { restored == terms }
+
+  // Only a term that breaks the rule is called a misprint.
+  claim every misprint in result.misprints {
+    misprint.at < terms.size and terms[misprint.at] != result.corrected()[misprint.at]
+  }
+
+  misprints = compare(rule.generate(seeds, terms.size), terms)
+  Ruled { rule, seeds, count: terms.size, misprints }
+}
+
+fn compare(expected: [Term], terms: [Term]) -> List<Misprint> {
+  require expected.size == terms.size
+  claim overlaid(expected, result) == terms
+  claim every misprint in result {
+    misprint.at < terms.size and terms[misprint.at] != expected[misprint.at]
+  }
+
   var misprints = List<Misprint>()
   for at, given in terms {
+    invariant overlaid(expected, misprints) == terms[..at] + expected[at..]
+
     if given != expected[at] { misprints.push(Misprint { at, given }) }
   }
 
-  Ruled { rule, seeds, count: terms.size, misprints }
+  misprints
+}
+
+spec fn overlaid(terms: [Term], misprints: [Misprint]) -> [Term] {
+  claim result.size == terms.size
+
+  last = misprints.last() else return terms
+  before = overlaid(terms, misprints[..misprints.size - 1])
+  if last.at < before.size { before.with_item_at(last.at, last.given) } else { before }
 }
 
 // Returns the terms that the rule gives, without the misprints.
 pub fn Ruled.corrected(self) -> List<Term> { @rule.generate(@seeds, @count) }
 
 pub fn Ruled.expand(self) -> List<Term> {
+  claim result == overlaid(@corrected(), @misprints)
+
   var terms = @corrected()
-  for misprint in @misprints { terms[misprint.at] = misprint.given }
+  for done, misprint in @misprints {
+    invariant terms == overlaid(@corrected(), @misprints[..done])
+
+    terms[misprint.at] = misprint.given
+  }
+
   terms
 }
 

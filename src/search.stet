@@ -58,6 +58,10 @@ pub fn plan(terms: [Term], columns: Size = 1) -> List<Stretch> {
 }
 
 fn split(terms: [Term], scope: Scope, allowance: Size) -> List<Stretch> {
+  claim terms.is_empty()
+    or result is [:plain(_)]
+    or stretch.total_size(result) < stretch.plain_size(terms)
+
   if terms.is_empty() { return [] }
   var pieces: List<Piece> = [:open(0, terms.size)], spacing = terms.size
   var patience = patience_per_term * terms.size + allowance

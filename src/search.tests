@@ -226,7 +226,7 @@ fn Part.values(self, count: Size) -> List<Int> {
 
 test "any mix of rules, strands and misprints has a plan" (
   sections: [(Part, Part?, u8); 4],
-  misprints: List<(u16, Term)>,
+  misprints: List<(u16, i128)>,
 ) {
   var values = List<Int>()
   for (first, second, count) in sections {
@@ -241,7 +241,7 @@ test "any mix of rules, strands and misprints has a plan" (
 
   var terms = terms_of(values)
   for (at, given) in misprints {
-    if not terms.is_empty() { terms[Int(at) % terms.size] = given }
+    if not terms.is_empty() { terms[Int(at) % terms.size] = term.from_wide(given) }
   }
 
   _ = planned(terms)

@@ -47,6 +47,9 @@ pub fn total_size(stretches: [Stretch]) -> Size { stretches.sum(stretch => stret
 
 // Returns the proposal, which has to hold these terms, unless plain numbers would be no longer.
 pub fn or_plain(take proposal: Stretch, terms: [Term]) -> Stretch {
+  claim result is :plain(_) or result.size() < plain_size(terms)
+  claim result == old proposal or (result is :plain(stored) and stored == terms)
+
   if proposal.size() < plain_size(terms) { proposal } else { :plain(terms) }
 }
 
