@@ -70,11 +70,7 @@ pub fn Ruled.expand(self) -> List<Term> {
   claim result == overlaid(@corrected(), @misprints)
 
   var terms = @corrected()
-  for done, misprint in @misprints {
-    invariant terms == overlaid(@corrected(), @misprints[..done])
-
-    terms[misprint.at] = misprint.given
-  }
+  for misprint in @misprints { terms[misprint.at] = misprint.given }
 
   terms
 }
