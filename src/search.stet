@@ -14,7 +14,7 @@ import ./term { Term }
 import ./walk { Guess }
 
 // A pass over fewer terms than this may work harder on each, by up to `max_boost` times.
-const table_allowance = 1 << 17
+const table_allowance = 1 << 18
 const max_boost = 64
 
 // A probe has a unit of work for each term between it and the next. With less, it finds nothing.

@@ -139,6 +139,13 @@ test "a long recurrence is found modulo a small prime, or one that contests like
     == [:ruled(2000, modulo(prime, recurrence(coefficients)), [])]
 }
 
+test "the greatest order is reached in a table of 4,096 terms" {
+  prime = each(1009, 1_000_000_009)
+  coefficients = List.filled_by(max_order, i => i % 7 + 1 + i / 100)
+  expect outlines(recurrent(coefficients, 4096, prime))
+    == [:ruled(4096, modulo(prime, recurrence(coefficients)), [])]
+}
+
 test "a table is split where only its modulus changes" {
   values = recurrent([7, 9], 400, 1_000_003) + recurrent([7, 9], 90, 999_983)
   expect outlines(values) == [
