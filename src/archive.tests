@@ -1,4 +1,4 @@
-import ./samples { noise, recurrent, squares }
+import ./samples { cubes, noise, recurrent, squares }
 import ./term { Term }
 
 fn sealed(contents: [u8]) -> List<u8> {
@@ -12,6 +12,16 @@ test "a file, worked by hand" {
   separators: List<u8> = [1, '#', 0, 2, 1, ' ', 1, '\n']
   choices: List<u8> = [1, 0, 2, 255, 0, 4]
   expect pack("#7 -1\n") == sealed(terms + separators + choices)
+}
+
+test "a file that stores a regular sequence as a period opens" {
+  packed: List<u8> = [
+    241, 1, 1, 1, 60, 1, 30, 0, 15, 0, 0, 128, 0, 0, 2, 96, 3, 0, 4, 232, 3, 96, 3, 174, 2, 0, 130,
+    108, 1, 250, 96, 166, 0, 108, 168, 68, 224, 42, 94, 26, 0, 144, 152, 9, 178, 101, 89, 3, 244,
+    105, 33, 97, 166, 14, 95, 0, 182, 132, 30, 42, 113, 156, 9, 92, 45, 250, 2, 0, 0, 0, 1, 1, 10,
+    1, 0, 60, 0, 0, 87, 147, 226, 150,
+  ]
+  expect unpack(packed) == cubes(30).repeat(2).map(cube => "{cube}\n").join("").bytes
 }
 
 test "any bytes come back" (text: List<u8>) { expect unpack(pack(text)) == text }

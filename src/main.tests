@@ -1,5 +1,6 @@
 // These tests run the real main on a simulated machine.
 import server/scenarios { CommandResult, check_all_or_nothing, read_file, run_command, write_file }
+import ./samples { cubes, fibonacci, squares }
 
 const digits_of_pi = "3 1 4 1 5 9 2 6\n"
 
@@ -33,6 +34,74 @@ test "pack prints the rules, and `rules` prints them again" with scenarios {
       == CommandResult { stdout: rules + "66 bytes packed into 35\n" }
     expect run_command("rules packed") == CommandResult { stdout: rules }
     expect run_command("rules squares").exit_code == 1
+  })
+}
+
+// Packs the values, one to a line, and checks what's printed and that they come back.
+fn expect_packing(values: [Int], printed: Str) {
+  text = values.map(value => "{value}\n").join("")
+  write_file("table", text)
+  expect run_command("pack table packed") == CommandResult { stdout: "{printed}\n" }
+  expect run_command("unpack packed -") == CommandResult { stdout: text }
+}
+
+const cubes_rule = "polynomial of degree 3, starting 0, 1, 8, 27"
+const fibonacci_rule = "a(n) = a(n-1) + a(n-2) (mod 1000000007), starting 0, 1"
+
+test "a sequence that appears again keeps its rule" with scenarios {
+  with_tool(() => {
+    expect_packing(cubes(30).repeat(2), """
+      terms 1 to 30: {cubes_rule}
+      terms 31 to 60: {cubes_rule}
+      280 bytes packed into 39
+      """)
+    expect_packing(fibonacci(100).repeat(3), """
+      terms 1 to 100: {fibonacci_rule}
+      terms 101 to 200: {fibonacci_rule}
+      terms 201 to 300: {fibonacci_rule}
+      2,403 bytes packed into 67
+      """)
+  })
+}
+
+test "a sequence between two copies keeps its rule" with scenarios {
+  with_tool(() => {
+    expect_packing(fibonacci(100) + cubes(100) + fibonacci(100), """
+      terms 1 to 100: {fibonacci_rule}
+      terms 101 to 200: {cubes_rule}
+      terms 201 to 300: {fibonacci_rule}
+      2,215 bytes packed into 63
+      """)
+
+    var values = (fibonacci(100) + cubes(100)).repeat(2)
+    values[259] += 1000
+    expect_packing(values, """
+      terms 1 to 100: {fibonacci_rule}
+      terms 101 to 200: {cubes_rule}
+      terms 201 to 300: {fibonacci_rule}
+        misprint: term 260 is 722020349, but the rule gives 722019349
+      terms 301 to 400: {cubes_rule}
+      2,828 bytes packed into 80
+      """)
+  })
+}
+
+test "a period stays where it's the shorter" with scenarios {
+  with_tool(() => {
+    expect_packing(squares(10).repeat(20), """
+      terms 1 to 200: period 10, starting 0, 1, 4, 9, 16, 25, 36, 49, 64, 81
+      520 bytes packed into 38
+      """)
+
+    irregular: List<Int> = [
+      253454709, 325664383, 110773681, 774400755, 425264298, 514191760, 166400214, 96744404,
+      71420044, 21278532, 431205069, 589915737,
+    ]
+    shown = irregular[..10].map(value => "{value}").join(", ")
+    expect_packing(irregular.repeat(3), """
+      terms 1 to 36: period 12, starting {shown}, ...
+      351 bytes packed into 73
+      """)
   })
 }
 

@@ -11,6 +11,15 @@ pub fn noise(count: Size, below: Int, seed: Int = 1) -> List<Int> {
 
 pub fn squares(count: Size) -> List<Int> { List.filled_by(count, n => n * n) }
 
+pub fn cubes(count: Size) -> List<Int> { List.filled_by(count, n => n * n * n) }
+
+// Returns Fibonacci numbers modulo 1000000007.
+pub fn fibonacci(count: Size) -> List<Int> {
+  var values: List<Int> = [0, 1]
+  for n in 2..count { values.push((values[n - 1] + values[n - 2]) % 1_000_000_007) }
+  values.first_items(count)
+}
+
 // Follows a recurrence from random starting terms, using none of the program's code.
 pub fn recurrent(coefficients: [Int], count: Size, modulus: Int) -> List<Int> {
   var values = noise(coefficients.size, modulus, seed: 2)

@@ -33,6 +33,14 @@ check 60 'terms 600001 to 1000000: polynomial of degree 1, starting 600000, 6000
 check 72 'terms 2 to 1000000 by 2: a(n) = 3 a(n-1) (mod 1000003), starting 1' \
   'if (n % 2) { print b; b = 3 * b % 1000003 } else { printf "%d,", n * n % 99991 }'
 
+# A sequence that appears again keeps its rule. awk's numbers are too short for these cubes, so each
+# is printed in two parts.
+check 49 'terms 500001 to 1000000: polynomial of degree 3, starting 0, 1, 8, 27' \
+  'm = n % 500000; low = m * m % 1000000 * m; high = int(m * m / 1000000) * m + int(low / 1000000)
+   if (high) { printf "%.0f%06d\n", high, low % 1000000 } else { print low }'
+check 91 'terms 750001 to 1000000: a(n) = a(n-1) + a(n-2) (mod 1000000007), starting 0, 1' \
+  "if (n % 250000 == 0) { a = 0; b = 1 } print a; $fibonacci"
+
 # Terms of 20 random bits take 2,500,000 bytes, and blocks add a little to that.
 check 2550000 'terms 1 to 1000000: plain numbers' 'print int(rand() * 1048576)'
 
