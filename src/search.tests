@@ -253,3 +253,66 @@ test "any mix of rules, strands and misprints has a plan" (
 
   _ = planned(terms)
 }
+
+// Checks each period against the sections that it covers, each packed alone. The sections are
+// `counts` terms long, and are how the table was really put together.
+fn expect_periods_shorter(stretches: [Stretch], counts: [Size]) {
+  terms = stretch.expand(stretches)
+  var start = 0
+  for found in stretches {
+    end = start + found.count()
+    if found is :ruled(fitted) and fitted.rule.pattern is :period(_) {
+      var at = 0, alone = 0, covered = 0
+      for count in counts {
+        (from, to) = (max(at, start), min(at + count, end))
+        if from < to {
+          alone += stretch.total_size(plan(terms[from..to]))
+          covered += 1
+        }
+
+        at += count
+      }
+
+      if covered > 1 { expect found.size() < alone }
+    }
+
+    start = end
+  }
+}
+
+type Copies = Int where 2 <= it <= 5
+
+test "a period is shorter than the sections that it covers, each packed alone" (
+  repeated: (Part, u8),
+  between: (Part, u8)?,
+  copies: Copies,
+  cut: u8,
+  misprints: [(u16, u32)?; 3],
+  is_strand: Bool,
+) {
+  sequence = repeated.0.values(Int(repeated.1) + 1)
+  var sections = List<List<Int>>()
+  for _ in 1..copies {
+    sections.push(sequence)
+    if between is some((part, count)) { sections.push(part.values(count)) }
+  }
+
+  sections.push(sequence[..sequence.size - Int(cut) % sequence.size])
+  var values = sections.flat_map(section => section)
+  for misprint in misprints {
+    if misprint is some((at, given)) { values[Int(at) % values.size] = given }
+  }
+
+  counts: List<Size> = sections.map(section => section.size)
+  if is_strand {
+    values = woven([values, recurrent([7, 9], values.size, 1_000_003)])
+  }
+
+  stretches = plan(terms_of(values))
+  expect stretch.expand(stretches) == terms_of(values)
+  if not is_strand {
+    expect_periods_shorter(stretches, counts)
+  } else if stretches is [:interleaved(_, [strand, _])] {
+    expect_periods_shorter(strand, counts)
+  }
+}
