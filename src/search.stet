@@ -4,6 +4,7 @@
 // time. So long stretches are found first, and a short coincidence can't cut one in two. The fewer
 // probes a pass has, the deeper each one looks, which keeps a pass's time in proportion to the
 // number of terms, whatever they are.
+import ./copies
 import ./guesses
 import ./periods
 import ./rule { Rule }
@@ -46,7 +47,7 @@ type Piece = open(start: Size, end: Size) | settled(Stretch)
 data Pass { spacing: Size, boost: Size, scope: Scope }
 
 // A strand isn't split into strands again.
-type Scope = whole(columns: Size) | strand
+pub type Scope = whole(columns: Size) | strand
 
 data Find { start: Size, end: Size, stretch: Stretch, saving: Int }
 
@@ -54,10 +55,11 @@ fn Find.count(self) -> Size { @end - @start }
 
 // `columns` is how many terms there are on a line. It's only a hint.
 pub fn plan(terms: [Term], columns: Size = 1) -> List<Stretch> {
-  split(terms, :whole(columns), table_allowance)
+  scope = Scope.whole(columns)
+  copies.review(split(terms, scope), scope)
 }
 
-fn split(terms: [Term], scope: Scope, allowance: Size) -> List<Stretch> {
+pub fn split(terms: [Term], scope: Scope, allowance: Size = table_allowance) -> List<Stretch> {
   claim terms.is_empty()
     or result is [:plain(_)]
     or stretch.total_size(result) < stretch.plain_size(terms)

@@ -1,4 +1,4 @@
-import ./samples { noise, recurrent, squares, terms_of }
+import ./samples { cubes, noise, recurrent, squares, terms_of }
 
 // A stretch, without its terms.
 type Outline =
@@ -315,4 +315,33 @@ test "a period is shorter than the sections that it covers, each packed alone" (
   } else if stretches is [:interleaved(_, [strand, _])] {
     expect_periods_shorter(strand, counts)
   }
+}
+
+fn cubic(count: Size, misprints: [Size] = []) -> Outline { :ruled(count, polynomial(3), misprints) }
+
+test "each copy has its rule, when the last is cut short or irregular terms lie between" {
+  expect outlines(cubes(100).repeat(3)[..240]) == [cubic(100), cubic(100), cubic(40)]
+  expect outlines(cubes(100) + noise(30, 1 << 20) + cubes(100))
+    == [cubic(100), :plain(30), cubic(100)]
+}
+
+test "a copy keeps a rule of high order" {
+  coefficients = List.filled_by(20, i => i + 1)
+  rule = modulo(1_000_000_007, recurrence(coefficients))
+  expect outlines(recurrent(coefficients, 200, 1_000_000_007).repeat(3))
+    == List.filled(3, Outline.ruled(200, rule, []))
+}
+
+test "copies within copies get their rules, and a period within them stays" {
+  found = outlines((cubes(100).repeat(2) + noise(5, 1000).repeat(40)).repeat(2))
+  expect found == [cubic(100), cubic(100), :ruled(200, period(5), [])].repeat(2)
+}
+
+test "a sequence that appears twice in a strand keeps its rule" {
+  expect outlines(woven([cubes(200).repeat(2), recurrent([7, 9], 400, 1_000_003)])) == [
+    :interleaved([
+      [cubic(200), cubic(200)],
+      [:ruled(400, modulo(1_000_003, recurrence([7, 9])), [])],
+    ]),
+  ]
 }
