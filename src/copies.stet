@@ -4,6 +4,7 @@
 // long and beats plain numbers, and so never looks inside. Here each copy is packed alone, and the
 // period stays only if it's shorter than they are.
 import ./ruled { Ruled }
+import ./seams
 import ./search { Scope }
 import ./stretch { Stretch }
 import ./term { Term }
@@ -19,20 +20,34 @@ pub fn review(stretches: [Stretch], scope: Scope) -> List<Stretch> {
 }
 
 fn review_with(stretches: [Stretch], scope: Scope, edit known: Known) -> List<Stretch> {
-  var reviewed = List<Stretch>()
-  for found in stretches {
+  var reviewed = List<Stretch>(), at = 0
+  while stretches.get(at) is some(found) {
+    at += 1
     if found is :interleaved(count, strands) {
       reviewed.push(
         :interleaved(count, strands.map(strand => review_with(strand, :strand, edit known)))
       )
-    } else if found is :ruled(fitted)
-        and fitted.rule.pattern is :period(_)
-        and unroll(fitted, found.size(), scope, edit known) is some(unrolled)
-        and stretch.total_size(unrolled) <= found.size() {
-      reviewed.append(unrolled)
-    } else {
-      reviewed.push(found)
+      continue
     }
+
+    if found is :ruled(fitted)
+        and found.is_period()
+        and unroll(fitted, found.size(), scope, edit known) is some(unrolled) {
+      // The first or last copy may go on outside the period. A next stretch that has yet to be
+      // reviewed is left for its own turn.
+      before = reviewed.last_items(1)
+      after = stretches[at..].first_items(1)
+        .filter(next => not next.is_period() and next is not :interleaved(_, _))
+      joined = seams.join(before + unrolled + after)
+      if stretch.total_size(joined) <= stretch.total_size(before + [found] + after) {
+        reviewed.truncate(reviewed.size - before.size)
+        reviewed.append(joined)
+        at += after.size
+        continue
+      }
+    }
+
+    reviewed.push(found)
   }
 
   reviewed
@@ -43,16 +58,13 @@ fn unroll(period: Ruled, size: Size, scope: Scope, edit known: Known) -> List<St
   cycle = period.seeds
   once = alone(cycle, scope, edit known)
 
-  // A copy takes what the cycle does, less at most the terms that its misprints replace.
+  // Each copy adds what one more cycle does, less at most the terms that its misprints replace. The
+  // first and the last aren't counted, as they may be joined to their neighbors.
+  per_copy = stretch.total_size(seams.join(once + once)) - stretch.total_size(seams.join(once))
   replaced = period.misprints.sum(misprint => wire.term_size(cycle[misprint.at % cycle.size]))
-  if (period.count / cycle.size - 1) * stretch.total_size(once) - replaced > size { return none }
+  if (period.count / cycle.size - 2) * per_copy - replaced > size { return none }
 
-  var unrolled = List<Stretch>()
-  for terms in period.expand().chunks(cycle.size) {
-    unrolled.append(alone(terms, scope, edit known))
-  }
-
-  unrolled
+  period.expand().chunks(cycle.size).list().flat_map(terms => alone(terms, scope, edit known))
 }
 
 // Returns the stretches that these terms would get if they were a table of their own.

@@ -345,3 +345,34 @@ test "a sequence that appears twice in a strand keeps its rule" {
     ]),
   ]
 }
+
+test "copies are told apart where the sequence starts again, wherever the period began" {
+  (from, to) = each((0, 40), (1, 100), (3, 100), (60, 100))
+  expect outlines(cubes(100)[from..to] + cubes(100).repeat(3))
+    == [cubic(to - from), cubic(100), cubic(100), cubic(100)]
+}
+
+test "a last copy that goes on further is one stretch" {
+  count = each(103, 150)
+  expect outlines(cubes(100).repeat(2) + cubes(count)) == [cubic(100), cubic(100), cubic(count)]
+}
+
+test "a number in a heading doesn't shift the copies" {
+  expect outlines([5] + cubes(100).repeat(3)) == [cubic(101, [0]), cubic(100), cubic(100)]
+}
+
+test "a misprint anywhere in any copy is patched in that copy" {
+  (which, at) = (each(0..3), each(0, 1, 20, 38, 39))
+  var values = cubes(40).repeat(3), expected = List.filled(3, cubic(40))
+  values[40 * which + at] += 7
+  expected[which] = cubic(40, [at])
+  expect outlines(values) == expected
+}
+
+test "a misprint near the end of a copy is patched, though another sequence follows it" {
+  at = each(98, 298)
+  var values = (cubes(100) + squares(100)).repeat(2)
+  values[at] += 7
+  expect outlines(values) is [:ruled(100, _, first), :ruled(100, _, []), :ruled(100, _, second), _]
+    and first + second == [98]
+}

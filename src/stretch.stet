@@ -31,6 +31,10 @@ pub fn Stretch.count(self) -> Size {
   }
 }
 
+pub fn Stretch.is_period(self) -> Bool {
+  self is :ruled(ruled) and ruled.rule.pattern is :period(_)
+}
+
 pub fn total_count(stretches: [Stretch]) -> Size { stretches.sum(stretch => stretch.count()) }
 
 // Returns how many bytes the stretch takes in a file.
