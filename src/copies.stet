@@ -30,18 +30,17 @@ fn review_with(stretches: [Stretch], scope: Scope, edit known: Known) -> List<St
       continue
     }
 
-    if found is :ruled(fitted)
-        and found.is_period()
-        and unroll(fitted, found.size(), scope, edit known) is some(unrolled) {
+    if found is :ruled(fitted) and found.is_period() {
       // The first or last copy may go on outside the period. A next stretch that has yet to be
       // reviewed is left for its own turn.
       before = reviewed.last_items(1)
-      after = stretches[at..].first_items(1)
-        .filter(next => not next.is_period() and next is not :interleaved(_, _))
-      joined = seams.join(before + unrolled + after)
-      if stretch.total_size(joined) <= stretch.total_size(before + [found] + after) {
+      after = stretches[at..].first_items(Int(stretches.get(at) is some(next) and is_final(next)))
+      ways =
+        unroll(fitted, found.size(), scope, edit known).map(way => seams.join(before + way + after))
+      if ways.min_by(way => stretch.total_size(way)) is some(best)
+          and stretch.total_size(best) <= stretch.total_size(before + [found] + after) {
         reviewed.truncate(reviewed.size - before.size)
-        reviewed.append(joined)
+        reviewed.append(best)
         at += after.size
         continue
       }
@@ -53,8 +52,10 @@ fn review_with(stretches: [Stretch], scope: Scope, edit known: Known) -> List<St
   reviewed
 }
 
-// Returns a period's terms with each copy packed alone, or none if that's far longer than `size`.
-fn unroll(period: Ruled, size: Size, scope: Scope, edit known: Known) -> List<Stretch>? {
+fn is_final(found: Stretch) -> Bool { not found.is_period() and found is not :interleaved(_, _) }
+
+// Returns ways to hold a period's terms without it, unless they'd be far longer than `size`.
+fn unroll(period: Ruled, size: Size, scope: Scope, edit known: Known) -> List<List<Stretch>> {
   cycle = period.seeds
   once = alone(cycle, scope, edit known)
 
@@ -62,9 +63,24 @@ fn unroll(period: Ruled, size: Size, scope: Scope, edit known: Known) -> List<St
   // first and the last aren't counted, as they may be joined to their neighbors.
   per_copy = stretch.total_size(seams.join(once + once)) - stretch.total_size(seams.join(once))
   replaced = period.misprints.sum(misprint => wire.term_size(cycle[misprint.at % cycle.size]))
-  if (period.count / cycle.size - 2) * per_copy - replaced > size { return none }
+  if (period.count / cycle.size - 2) * per_copy - replaced > size { return [] }
 
-  period.expand().chunks(cycle.size).list().flat_map(terms => alone(terms, scope, edit known))
+  terms = period.expand()
+  var ways: List<List<Stretch>> = [each_alone(terms.chunks(cycle.size).list(), scope, edit known)]
+
+  // If just the start of the cycle repeats, that may be a short sequence, whose rule would be
+  // missed among the many terms that lie between its two copies.
+  repeated = terms.size - cycle.size
+  if repeated < cycle.size and alone(terms[cycle.size..], scope, edit known) is not [:plain(_)] {
+    parts = [terms[..repeated], terms[repeated..cycle.size], terms[cycle.size..]]
+    ways.insert(0, each_alone(parts, scope, edit known))  // It comes first, to win a tie.
+  }
+
+  ways
+}
+
+fn each_alone(parts: [[Term]], scope: Scope, edit known: Known) -> List<Stretch> {
+  parts.flat_map(part => alone(part, scope, edit known))
 }
 
 // Returns the stretches that these terms would get if they were a table of their own.

@@ -376,3 +376,9 @@ test "a misprint near the end of a copy is patched, though another sequence foll
   expect outlines(values) is [:ruled(100, _, first), :ruled(100, _, []), :ruled(100, _, second), _]
     and first + second == [98]
 }
+
+test "a misprint near the end of a copy is patched, though irregular terms follow it" {
+  var values = cubes(100) + noise(30, 1 << 20) + cubes(100)
+  values[98] += 7
+  expect outlines(values) == [cubic(100, [98]), :plain(30), cubic(100)]
+}

@@ -41,6 +41,10 @@ check 49 'terms 500001 to 1000000: polynomial of degree 3, starting 0, 1, 8, 27'
 check 91 'terms 750001 to 1000000: a(n) = a(n-1) + a(n-2) (mod 1000000007), starting 0, 1' \
   "if (n % 250000 == 0) { a = 0; b = 1 } print a; $fibonacci"
 
+# Two copies of a short sequence keep its rule, however many irregular terms lie between them.
+check 2550000 'terms 1 to 12: polynomial of degree 3, starting 0, 1000, 8000, 27000' \
+  'm = n % 999988; print (m < 12 ? 1000 * m * m * m : int(rand() * 1048576))'
+
 # Terms of 20 random bits take 2,500,000 bytes, and blocks add a little to that.
 check 2550000 'terms 1 to 1000000: plain numbers' 'print int(rand() * 1048576)'
 
