@@ -3,11 +3,14 @@
 // A period stores a whole copy of its cycle as starting terms. The search takes it because it's
 // long and beats plain numbers, and so never looks inside. Here each copy is packed alone, and the
 // period stays only if it's shorter than they are.
+import ./periods
+import ./rule { Rule }
 import ./ruled { Ruled }
 import ./seams
 import ./search { Scope }
 import ./stretch { Stretch }
 import ./term { Term }
+import ./walk
 import ./wire
 
 // Copies are mostly equal, and may hold copies of their own, so each plan is kept for the next.
@@ -23,22 +26,21 @@ fn review_with(stretches: [Stretch], scope: Scope, edit known: Known) -> List<St
   var reviewed = List<Stretch>(), at = 0
   while stretches.get(at) is some(found) {
     at += 1
-    if found is :interleaved(count, strands) {
-      reviewed.push(
-        :interleaved(count, strands.map(strand => review_with(strand, :strand, edit known)))
-      )
-      continue
+    kept: Stretch = if found is :interleaved(count, strands) {
+      :interleaved(count, strands.map(strand => review_with(strand, :strand, edit known)))
+    } else {
+      found
     }
 
-    if found is :ruled(fitted) and found.is_period() {
+    if period_in(found) is some(period) {
       // The first or last copy may go on outside the period. A next stretch that has yet to be
       // reviewed is left for its own turn.
       before = reviewed.last_items(1)
       after = stretches[at..].first_items(Int(stretches.get(at) is some(next) and is_final(next)))
       ways =
-        unroll(fitted, found.size(), scope, edit known).map(way => seams.join(before + way + after))
+        unroll(period, kept.size(), scope, edit known).map(way => seams.join(before + way + after))
       if ways.min_by(way => stretch.total_size(way)) is some(best)
-          and stretch.total_size(best) <= stretch.total_size(before + [found] + after) {
+          and stretch.total_size(best) <= stretch.total_size(before + [kept] + after) {
         reviewed.truncate(reviewed.size - before.size)
         reviewed.append(best)
         at += after.size
@@ -46,13 +48,32 @@ fn review_with(stretches: [Stretch], scope: Scope, edit known: Known) -> List<St
       }
     }
 
-    reviewed.push(found)
+    reviewed.push(kept)
   }
 
   reviewed
 }
 
 fn is_final(found: Stretch) -> Bool { not found.is_period() and found is not :interleaved(_, _) }
+
+// Returns the stretch as a period, if it is one. Any period can pass for interleaved sequences that
+// all have the same, shorter period.
+fn period_in(found: Stretch) -> Ruled? {
+  if found is :ruled(fitted) and found.is_period() { return fitted }
+  :interleaved(count, strands) = found else return none
+  lengths = strands.map(main_period)
+  length = strands.size * try lengths[0]
+  if length >= count or lengths.any(other => other != lengths[0]) { return none }
+  terms = stretch.expand([found])
+  whole = ruled.fit(Rule { pattern: :period(length) }, periods.vote(terms, length), terms)
+  if walk.are_isolated(whole.misprints.size, count) { whole } else { none }
+}
+
+// Returns the length of the period that a strand's longest stretch has.
+fn main_period(strand: [Stretch]) -> Size? {
+  some(:ruled(fitted)) = strand.max_by(found => found.count()) else return none
+  if fitted.rule.pattern is :period(length) { length } else { none }
+}
 
 // Returns ways to hold a period's terms without it, unless they'd be far longer than `size`.
 fn unroll(period: Ruled, size: Size, scope: Scope, edit known: Known) -> List<List<Stretch>> {

@@ -12,6 +12,10 @@ pub data Reach { start: Size, end: Size, seeds: List<Term> }
 // A correct term scores 1, so a rule is followed while fewer than one term in five is a misprint.
 const misprint_penalty = 4
 
+pub fn are_isolated(misprints: Size, count: Size) -> Bool {
+  misprints * misprint_penalty < count - misprints
+}
+
 // The rule has changed once the score is this far below its best, or has been below it for this
 // long.
 const greatest_fall = 16 * misprint_penalty
