@@ -9,6 +9,7 @@ import ./ruled { Ruled }
 import ./seams
 import ./search { Scope }
 import ./stretch { Stretch }
+import ./strides
 import ./term { Term }
 import ./walk
 import ./wire
@@ -75,8 +76,43 @@ fn main_period(strand: [Stretch]) -> Size? {
   if fitted.rule.pattern is :period(length) { length } else { none }
 }
 
-// Returns ways to hold a period's terms without it, unless they'd be far longer than `size`.
+// Returns other ways to hold a period's terms, which now take `size` bytes.
 fn unroll(period: Ruled, size: Size, scope: Scope, edit known: Known) -> List<List<Stretch>> {
+  var ways = by_copies(period, size, scope, edit known)
+
+  // Going by strands takes fewer rules if one of them is best left as a period. Otherwise it only
+  // saves a few headers, and the copies are easier to read, if they'll do.
+  woven = by_strands(period, scope, edit known) else return ways
+  if ways.all(way => stretch.total_size(way) > size or leaf_count(way) > leaf_count(woven)) {
+    ways.push(woven)
+  }
+
+  ways
+}
+
+// Counts the rules and the plain stretches, in strands too.
+fn leaf_count(stretches: [Stretch]) -> Int {
+  stretches.sum(found => if found is :interleaved(_, strands) {
+    strands.sum(leaf_count)
+  } else {
+    1
+  })
+}
+
+// If the cycle is mostly interleaved sequences, returns the period with each of those packed alone.
+fn by_strands(period: Ruled, scope: Scope, edit known: Known) -> List<Stretch>? {
+  once = alone(period.seeds, scope, edit known)
+  some(:interleaved(_, strands)) = once.max_by(found => found.count()) else return none
+  terms = period.expand()
+  woven = List.filled_by(strands.size, first => {
+    alone(strides.strand(terms, first, strands.size), :strand, edit known)
+  })
+
+  [:interleaved(terms.size, woven)]
+}
+
+// Returns ways to pack a period's copies alone, unless they'd be far longer than `size`.
+fn by_copies(period: Ruled, size: Size, scope: Scope, edit known: Known) -> List<List<Stretch>> {
   cycle = period.seeds
   once = alone(cycle, scope, edit known)
 

@@ -382,3 +382,14 @@ test "a misprint near the end of a copy is patched, though irregular terms follo
   values[98] += 7
   expect outlines(values) == [cubic(100, [98]), :plain(30), cubic(100)]
 }
+
+test "interleaved sequences that appear twice keep their rules" {
+  pair = woven([recurrent([7, 9], 200, 1_000_003), recurrent([3, 5], 200, 999_983)])
+  expect outlines(pair.repeat(2)) == outlines(pair).repeat(2)
+}
+
+test "where interleaved sequences repeat, only an irregular one is left as a period" {
+  pair = woven([cubes(200), noise(200, 1 << 20)])
+  expect outlines(pair.repeat(3))
+    == [:interleaved([List.filled(3, cubic(200)), [:ruled(600, period(200), [])]])]
+}
