@@ -122,22 +122,21 @@ fn by_copies(period: Ruled, size: Size, scope: Scope, edit known: Known) -> List
   replaced = period.misprints.sum(misprint => wire.term_size(cycle[misprint.at % cycle.size]))
   if (period.count / cycle.size - 2) * per_copy - replaced > size { return [] }
 
+  // Where the last copy stops is often where the repeated sequence does, and something else lies
+  // between its copies. The rule of a short one could be missed in that company, so each copy is
+  // also tried in two parts. That comes first, to win a tie.
   terms = period.expand()
-  var ways: List<List<Stretch>> = [each_alone(terms.chunks(cycle.size).list(), scope, edit known)]
+  var cuts: List<Size> = [terms.size % cycle.size, 0]
+  cuts.dedup()
+  cuts.map(cut => {
+    var way = List<Stretch>()
+    for one in terms.chunks(cycle.size) {
+      way.append(alone(one[..cut], scope, edit known))
+      way.append(alone(one[cut..], scope, edit known))
+    }
 
-  // If just the start of the cycle repeats, that may be a short sequence, whose rule would be
-  // missed among the many terms that lie between its two copies.
-  repeated = terms.size - cycle.size
-  if repeated < cycle.size and alone(terms[cycle.size..], scope, edit known) is not [:plain(_)] {
-    parts = [terms[..repeated], terms[repeated..cycle.size], terms[cycle.size..]]
-    ways.insert(0, each_alone(parts, scope, edit known))  // It comes first, to win a tie.
-  }
-
-  ways
-}
-
-fn each_alone(parts: [[Term]], scope: Scope, edit known: Known) -> List<Stretch> {
-  parts.flat_map(part => alone(part, scope, edit known))
+    way
+  })
 }
 
 // Returns the stretches that these terms would get if they were a table of their own.

@@ -378,9 +378,10 @@ test "a misprint near the end of a copy is patched, though another sequence foll
 }
 
 test "a misprint near the end of a copy is patched, though irregular terms follow it" {
-  var values = cubes(100) + noise(30, 1 << 20) + cubes(100)
+  more = each(1, 2)
+  var values = cubes(100) + (noise(30, 1 << 20) + cubes(100)).repeat(more)
   values[98] += 7
-  expect outlines(values) == [cubic(100, [98]), :plain(30), cubic(100)]
+  expect outlines(values) == [cubic(100, [98])] + [Outline.plain(30), cubic(100)].repeat(more)
 }
 
 test "interleaved sequences that appear twice keep their rules" {
@@ -392,4 +393,9 @@ test "where interleaved sequences repeat, only an irregular one is left as a per
   pair = woven([cubes(200), noise(200, 1 << 20)])
   expect outlines(pair.repeat(3))
     == [:interleaved([List.filled(3, cubic(200)), [:ruled(600, period(200), [])]])]
+}
+
+test "irregular terms aren't a period if they're shorter apart from what lies between them" {
+  large = noise(14, 1 << 30)
+  expect outlines(large + noise(100, 10) + large) == [:plain(14), :plain(100), :plain(14)]
 }
