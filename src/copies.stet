@@ -139,11 +139,24 @@ fn by_copies(period: Ruled, size: Size, scope: Scope, edit known: Known) -> List
   })
 }
 
-// Returns the stretches that these terms would get if they were a table of their own.
+// Packs these terms as a table of their own. If that has several rules, so is each one's stretch,
+// which may have a simpler rule than was found beside its neighbors.
 fn alone(terms: [Term], scope: Scope, edit known: Known) -> List<Stretch> {
   key = (scope, copy terms)
   if known.get(key) is some(stretches) { return stretches }
-  stretches = review_with(search.split(terms, scope), scope, edit known)
+  var stretches = List<Stretch>()
+  for found in review_with(search.split(terms, scope), scope, edit known) {
+    if found is not :plain(_) and found.count() < terms.size {
+      own = alone(stretch.expand([found]), scope, edit known)
+      if stretch.total_size(own) < found.size() {
+        stretches.append(own)
+        continue
+      }
+    }
+
+    stretches.push(found)
+  }
+
   known[key] = stretches
   stretches
 }

@@ -262,18 +262,22 @@ fn expect_periods_shorter(stretches: [Stretch], counts: [Size]) {
   for found in stretches {
     end = start + found.count()
     if found is :ruled(fitted) and fitted.rule.pattern is :period(_) {
-      var at = 0, alone = 0, covered = 0
+      var at = 0, alone = List<List<Stretch>>()
       for count in counts {
         (from, to) = (max(at, start), min(at + count, end))
-        if from < to {
-          alone += stretch.total_size(plan(terms[from..to]))
-          covered += 1
-        }
-
+        if from < to { alone.push(plan(terms[from..to])) }
         at += count
       }
 
-      if covered > 1 { expect found.size() < alone }
+      // A section's own rule may run on through a few wrong terms, which makes them misprints.
+      runs_on = not fitted.misprints.is_empty()
+        and alone.any(section => section is [:ruled(own)] and own.rule == fitted.rule)
+
+      // If all the terms are irregular, nothing in them shows where a section ends.
+      has_rule = alone.any(section => section.any(part => part is not :plain(_)))
+      if alone.size > 1 and has_rule and not runs_on {
+        expect found.size() < alone.sum(section => stretch.total_size(section))
+      }
     }
 
     start = end
@@ -398,4 +402,16 @@ test "where interleaved sequences repeat, only an irregular one is left as a per
 test "irregular terms aren't a period if they're shorter apart from what lies between them" {
   large = noise(14, 1 << 30)
   expect outlines(large + noise(100, 10) + large) == [:plain(14), :plain(100), :plain(14)]
+}
+
+test "a period is still followed through 16 wrong terms in a row" {
+  sequence = noise(5, 1000).repeat(32)[..159]
+  found = outlines(sequence + recurrent([0, 1], 16, 5) + sequence)
+  expect found == [:ruled(334, period(5), List.filled_by(16, i => Size(159 + i)))]
+}
+
+test "a stretch within a copy gets the rule that it would get alone" {
+  reduced = recurrent([6, 1], 57, 5)
+  expected = [Outline.plain(4), :ruled(57, modulo(5, recurrence([1, 1])), [])]
+  expect outlines((squares(4) + reduced).repeat(2)) == expected.repeat(2)
 }
