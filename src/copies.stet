@@ -122,21 +122,44 @@ fn by_copies(period: Ruled, size: Size, scope: Scope, edit known: Known) -> List
   replaced = period.misprints.sum(misprint => wire.term_size(cycle[misprint.at % cycle.size]))
   if (period.count / cycle.size - 2) * per_copy - replaced > size { return [] }
 
+  terms = period.expand()
+  copies = terms.chunks(cycle.size).list()
+
   // Where the last copy stops is often where the repeated sequence does, and something else lies
   // between its copies. The rule of a short one could be missed in that company, so each copy is
   // also tried in two parts. That comes first, to win a tie.
-  terms = period.expand()
-  var cuts: List<Size> = [terms.size % cycle.size, 0]
-  cuts.dedup()
-  cuts.map(cut => {
-    var way = List<Stretch>()
-    for one in terms.chunks(cycle.size) {
-      way.append(alone(one[..cut], scope, edit known))
-      way.append(alone(one[cut..], scope, edit known))
-    }
+  var cuttings: List<List<Size>> = [[terms.size % cycle.size], [0]]
 
-    way
-  })
+  // A misprint can hide where a rule ends in one copy, and the copy that packs best shows where.
+  if not period.misprints.is_empty() {
+    plans = copies[..terms.size / cycle.size].map(one => alone(one, scope, edit known))
+    best = plans.min_by(plan => stretch.total_size(plan)) else panic("there's a whole copy")
+    cuttings.push(starts(best))
+  }
+
+  cuttings.dedup()
+  cuttings.map(cuts => copies.flat_map(one => in_parts(one, cuts, scope, edit known)))
+}
+
+fn starts(stretches: [Stretch]) -> List<Size> {
+  var positions = List<Size>(), at = 0
+  for found in stretches {
+    positions.push(at)
+    at += found.count()
+  }
+
+  positions
+}
+
+// Cuts the terms at these positions, as far as they reach, and packs each part alone.
+fn in_parts(terms: [Term], cuts: [Size], scope: Scope, edit known: Known) -> List<Stretch> {
+  var stretches = List<Stretch>(), start = 0
+  for end in cuts.filter(cut => cut < terms.size) + [terms.size] {
+    stretches.append(alone(terms[start..end], scope, edit known))
+    start = end
+  }
+
+  stretches
 }
 
 // Packs these terms as a table of their own. If that has several rules, so is each one's stretch,

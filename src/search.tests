@@ -415,3 +415,14 @@ test "a stretch within a copy gets the rule that it would get alone" {
   expected = [Outline.plain(4), :ruled(57, modulo(5, recurrence([1, 1])), [])]
   expect outlines((squares(4) + reduced).repeat(2)) == expected.repeat(2)
 }
+
+test "one copy shows where the rule ends in another, whose misprint hides it" {
+  var values = copy (cubes(200) + noise(30, 10)).repeat(3)[..500]
+  values[198] += 7
+  expect outlines(values) == [cubic(200, [198]), :plain(30), cubic(200), :plain(30), cubic(40)]
+
+  between = noise(22, 2)
+  var small = copy (squares(11).map(square => 3 * square) + between).repeat(3)[..76]
+  small[4] = 0
+  expect plan(terms_of(small)).all(found => not found.is_period())
+}
