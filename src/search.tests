@@ -261,17 +261,12 @@ fn expect_periods_shorter(stretches: [Stretch], counts: [Size]) {
   var start = 0
   for found in stretches {
     end = start + found.count()
-    if found is :ruled(fitted) and fitted.rule.pattern is :period(_) {
-      var at = 0, alone = List<List<Stretch>>()
-      for count in counts {
-        (from, to) = (max(at, start), min(at + count, end))
-        if from < to { alone.push(plan(terms[from..to])) }
-        at += count
-      }
+    if found is :ruled(fitted) and fitted.rule.pattern is :period(length) {
+      alone = sections_alone(terms, counts, start, end)
 
-      // A section's own rule may run on through a few wrong terms, which makes them misprints.
-      runs_on = not fitted.misprints.is_empty()
-        and alone.any(section => section is [:ruled(own)] and own.rule == fitted.rule)
+      // A period that's one section's own rule may run on through a few wrong terms, which makes
+      // them misprints.
+      runs_on = not fitted.misprints.is_empty() and counts.any(count => count > length)
 
       // If all the terms are irregular, nothing in them shows where a section ends.
       has_rule = alone.any(section => section.any(part => part is not :plain(_)))
@@ -282,6 +277,37 @@ fn expect_periods_shorter(stretches: [Stretch], counts: [Size]) {
 
     start = end
   }
+}
+
+// Plans what each section has between `start` and `end`. The search isn't told where a section
+// ends, so two neighbors count as one if it can't see that place even though no period is in the
+// way.
+fn sections_alone(terms: [Term], counts: [Size], start: Size, end: Size) -> List<List<Stretch>> {
+  var plans = List<List<Stretch>>(), at = 0
+  for count in counts {
+    (from, to) = (max(at, start), min(at + count, end))
+    at += count
+    if from >= to { continue }
+    own = plan(terms[from..to])
+    if plans.last() is some(last) {
+      apart = last + own
+      together = plan(stretch.expand(apart))
+      is_missed = stretch.total_size(together) > stretch.total_size(apart)
+      if is_missed and not together.any(has_period) {
+        plans[plans.size - 1] = together
+        continue
+      }
+    }
+
+    plans.push(own)
+  }
+
+  plans
+}
+
+fn has_period(found: Stretch) -> Bool {
+  found.is_period()
+    or (found is :interleaved(_, strands) and strands.any(strand => strand.any(has_period)))
 }
 
 type Copies = Int where 2 <= it <= 5
@@ -425,4 +451,13 @@ test "one copy shows where the rule ends in another, whose misprint hides it" {
   var small = copy (squares(11).map(square => 3 * square) + between).repeat(3)[..76]
   small[4] = 0
   expect plan(terms_of(small)).all(found => not found.is_period())
+}
+
+test "a misprint next to irregular terms is patched, even if every copy has it" {
+  at = each(2, 198)
+  var sequence = copy cubes(202)[2..]
+  sequence[at] += 1 << 40
+  cycle = if at == 2 { noise(5, 1000) + sequence } else { sequence + noise(5, 1000) }
+  expect outlines(cycle.repeat(3)).filter(found => found is not :plain(_))
+    == [cubic(200, [at])].repeat(3)
 }
