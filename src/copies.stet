@@ -108,7 +108,7 @@ fn by_strands(period: Ruled, scope: Scope, edit known: Known) -> List<Stretch>? 
     alone(strides.strand(terms, first, strands.size), :strand, edit known)
   })
 
-  [:interleaved(terms.size, woven)]
+  [stretch.or_plain(:interleaved(terms.size, woven), terms)]
 }
 
 // Returns ways to pack a period's copies alone, unless they'd be far longer than `size`.

@@ -4,6 +4,9 @@
 // time. So long stretches are found first, and a short coincidence can't cut one in two. The fewer
 // probes a pass has, the deeper each one looks, which keeps a pass's time in proportion to the
 // number of terms, whatever they are.
+//
+// A long period can hide the rules of the terms that it repeats, so copies.stet goes over the
+// result.
 import ./copies
 import ./guesses
 import ./periods
@@ -55,10 +58,16 @@ fn Find.count(self) -> Size { @end - @start }
 
 // `columns` is how many terms there are on a line. It's only a hint.
 pub fn plan(terms: [Term], columns: Size = 1) -> List<Stretch> {
+  claim terms.is_empty()
+    or result is [:plain(_)]
+    or stretch.total_size(result) < stretch.plain_size(terms)
+
+  if terms.is_empty() { return [] }
   scope = Scope.whole(columns)
-  copies.review(split(terms, scope), scope)
+  all_or_plain(copies.review(split(terms, scope), scope), terms)
 }
 
+// A period among these stretches has only been weighed against plain numbers so far.
 pub fn split(terms: [Term], scope: Scope, allowance: Size = table_allowance) -> List<Stretch> {
   claim terms.is_empty()
     or result is [:plain(_)]
@@ -89,7 +98,11 @@ pub fn split(terms: [Term], scope: Scope, allowance: Size = table_allowance) -> 
     })
   }
 
-  // Each cut was judged by its surroundings alone, so the whole is checked too.
+  all_or_plain(stretches, terms)
+}
+
+// Each cut was judged by its surroundings alone, so the whole is checked too.
+fn all_or_plain(take stretches: List<Stretch>, terms: [Term]) -> List<Stretch> {
   if stretch.total_size(stretches) < stretch.plain_size(terms) {
     stretches
   } else {
