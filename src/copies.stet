@@ -14,21 +14,29 @@ import ./term { Term }
 import ./walk
 import ./wire
 
-// Copies are mostly equal, and may hold copies of their own, so each plan is kept for the next.
-type Known = Map<(Scope, List<Term>), List<Stretch>>
+// What lies between two copies may hold two more, and so on, hundreds deep. Searching all that in
+// full would take minutes, so after this much work, the rest is searched in a hurry.
+const patience_per_term = 4
+const least_patience = 1 << 22
+
+type Reviewer {
+  known: Map<(Scope, List<Term>), List<Stretch>> = Map(),  // Most copies are equal.
+  patience: Int,
+}
 
 // Returns stretches that hold the same terms, without the periods that don't pay.
 pub fn review(stretches: [Stretch], scope: Scope) -> List<Stretch> {
-  var known = Known()
-  review_with(stretches, scope, edit known)
+  patience = least_patience + patience_per_term * stretch.total_count(stretches)
+  var reviewer = Reviewer { patience }
+  reviewer.review(stretches, scope)
 }
 
-fn review_with(stretches: [Stretch], scope: Scope, edit known: Known) -> List<Stretch> {
+fn Reviewer.review(edit self, stretches: [Stretch], scope: Scope) -> List<Stretch> {
   var reviewed = List<Stretch>(), at = 0
   while stretches.get(at) is some(found) {
     at += 1
     kept: Stretch = if found is :interleaved(count, strands) {
-      :interleaved(count, strands.map(strand => review_with(strand, :strand, edit known)))
+      :interleaved(count, strands.map(strand => @review(strand, :strand)))
     } else {
       found
     }
@@ -38,8 +46,7 @@ fn review_with(stretches: [Stretch], scope: Scope, edit known: Known) -> List<St
       // reviewed is left for its own turn.
       before = reviewed.last_items(1)
       after = stretches[at..].first_items(Int(stretches.get(at) is some(next) and is_final(next)))
-      ways =
-        unroll(period, kept.size(), scope, edit known).map(way => seams.join(before + way + after))
+      ways = @unroll(period, kept.size(), scope).map(way => seams.join(before + way + after))
       if ways.min_by(way => stretch.total_size(way)) is some(best)
           and stretch.total_size(best) <= stretch.total_size(before + [kept] + after) {
         reviewed.truncate(reviewed.size - before.size)
@@ -77,68 +84,61 @@ fn main_period(strand: [Stretch]) -> Size? {
 }
 
 // Returns other ways to hold a period's terms, which now take `size` bytes.
-fn unroll(period: Ruled, size: Size, scope: Scope, edit known: Known) -> List<List<Stretch>> {
-  var ways = by_copies(period, size, scope, edit known)
+fn Reviewer.unroll(edit self, period: Ruled, size: Size, scope: Scope) -> List<List<Stretch>> {
+  var ways = List<List<Stretch>>()
+  if @might_beat(period, size, scope) { ways = @by_copies(period, scope) }
+  if @is_too_costly(period) { return ways }
 
   // Going by strands takes fewer rules if one of them is best left as a period. Otherwise it only
   // saves a few headers, and the copies are easier to read, if they'll do.
-  woven = by_strands(period, scope, edit known) else return ways
-  if ways.all(way => stretch.total_size(way) > size or leaf_count(way) > leaf_count(woven)) {
+  woven = @by_strands(period, scope) else return ways
+  if ways.all(way => stretch.total_size(way) > size or leaves(way).size > leaves(woven).size) {
     ways.push(woven)
   }
 
   ways
 }
 
-// Counts the rules and the plain stretches, in strands too.
-fn leaf_count(stretches: [Stretch]) -> Int {
-  stretches.sum(found => if found is :interleaved(_, strands) {
-    strands.sum(leaf_count)
-  } else {
-    1
-  })
-}
-
-// If the cycle is mostly interleaved sequences, returns the period with each of those packed alone.
-fn by_strands(period: Ruled, scope: Scope, edit known: Known) -> List<Stretch>? {
-  once = alone(period.seeds, scope, edit known)
-  some(:interleaved(_, strands)) = once.max_by(found => found.count()) else return none
-  terms = period.expand()
-  woven = List.filled_by(strands.size, first => {
-    alone(strides.strand(terms, first, strands.size), :strand, edit known)
-  })
-
-  [stretch.or_plain(:interleaved(terms.size, woven), terms)]
-}
-
-// Returns ways to pack a period's copies alone, unless they'd be far longer than `size`.
-fn by_copies(period: Ruled, size: Size, scope: Scope, edit known: Known) -> List<List<Stretch>> {
+// Returns whether the copies could come to `size` bytes or less. Each adds what one more cycle
+// does, less at most the terms that its misprints replace. The first and the last aren't counted,
+// as they may be joined to their neighbors.
+fn Reviewer.might_beat(edit self, period: Ruled, size: Size, scope: Scope) -> Bool {
   cycle = period.seeds
-  once = alone(cycle, scope, edit known)
-
-  // Each copy adds what one more cycle does, less at most the terms that its misprints replace. The
-  // first and the last aren't counted, as they may be joined to their neighbors.
+  inner_copies = period.count / cycle.size - 2
+  if inner_copies <= 0 { return true }
+  once = @alone(cycle, scope)
   per_copy = stretch.total_size(seams.join(once + once)) - stretch.total_size(seams.join(once))
   replaced = period.misprints.sum(misprint => wire.term_size(cycle[misprint.at % cycle.size]))
-  if (period.count / cycle.size - 2) * per_copy - replaced > size { return [] }
+  inner_copies * per_copy - replaced <= size
+}
 
+// A cycle that isn't repeated in full may be nearly all of the terms, and so in a hurry it's only
+// packed one way.
+fn Reviewer.is_too_costly(self, period: Ruled) -> Bool {
+  @patience <= 0 and period.count < 2 * period.seeds.size
+}
+
+// Returns ways to pack a period's copies alone.
+fn Reviewer.by_copies(edit self, period: Ruled, scope: Scope) -> List<List<Stretch>> {
   terms = period.expand()
-  copies = terms.chunks(cycle.size).list()
+  length = period.seeds.size
+  copies = terms.chunks(length).list()
 
   // Where the last copy stops is often where the repeated sequence does, and something else lies
   // between its copies. The rule of a short one could be missed in that company, so each copy is
-  // also tried in two parts. That comes first, to win a tie.
-  var cuttings: List<List<Size>> = [[terms.size % cycle.size], [0]]
+  // first tried in two parts.
+  var ways: List<List<Stretch>> = [@in_parts(copies, [terms.size % length], scope)]
+  if @is_too_costly(period) { return ways }
+  if terms.size % length != 0 { ways.push(@in_parts(copies, [], scope)) }
 
   // A misprint can hide where a rule ends in one copy, and the copy that packs best shows where.
   if not period.misprints.is_empty() {
-    plans = copies[..terms.size / cycle.size].map(one => alone(one, scope, edit known))
+    plans = copies[..terms.size / length].map(one => @alone(one, scope))
     best = plans.min_by(plan => stretch.total_size(plan)) else panic("there's a whole copy")
-    cuttings.push(starts(best))
+    ways.push(@in_parts(copies, starts(best), scope))
   }
 
-  cuttings.dedup()
-  cuttings.map(cuts => copies.flat_map(one => in_parts(one, cuts, scope, edit known)))
+  ways
 }
 
 fn starts(stretches: [Stretch]) -> List<Size> {
@@ -151,26 +151,45 @@ fn starts(stretches: [Stretch]) -> List<Size> {
   positions
 }
 
-// Cuts the terms at these positions, as far as they reach, and packs each part alone.
-fn in_parts(terms: [Term], cuts: [Size], scope: Scope, edit known: Known) -> List<Stretch> {
-  var stretches = List<Stretch>(), start = 0
-  for end in cuts.filter(cut => cut < terms.size) + [terms.size] {
-    stretches.append(alone(terms[start..end], scope, edit known))
-    start = end
+// Cuts each copy at these positions, as far as it reaches, and packs each part alone.
+fn Reviewer.in_parts(edit self, copies: [[Term]], cuts: [Size], scope: Scope) -> List<Stretch> {
+  var stretches = List<Stretch>()
+  for terms in copies {
+    var start = 0
+    for end in cuts.filter(cut => cut < terms.size) + [terms.size] {
+      stretches.append(@alone(terms[start..end], scope))
+      start = end
+    }
   }
 
   stretches
 }
 
+// If the cycle is mostly interleaved sequences, returns the period with each of those packed alone.
+fn Reviewer.by_strands(edit self, period: Ruled, scope: Scope) -> List<Stretch>? {
+  once = @alone(period.seeds, scope)
+  some(:interleaved(_, strands)) = once.max_by(found => found.count()) else return none
+  terms = period.expand()
+  woven = List.filled_by(strands.size, first => {
+    @alone(strides.strand(terms, first, strands.size), :strand)
+  })
+
+  [stretch.or_plain(:interleaved(terms.size, woven), terms)]
+}
+
 // Packs these terms as a table of their own. If that has several rules, so is each one's stretch,
 // which may have a simpler rule than was found beside its neighbors.
-fn alone(terms: [Term], scope: Scope, edit known: Known) -> List<Stretch> {
+fn Reviewer.alone(edit self, terms: [Term], scope: Scope) -> List<Stretch> {
   key = (scope, copy terms)
-  if known.get(key) is some(stretches) { return stretches }
+  if @known.get(key) is some(stretches) { return stretches }
+  first_plan = search.split(terms, scope, is_hurried: @patience <= 0)
+  irregular = leaves(first_plan).sum(leaf => if leaf.is_plain { leaf.count } else { 0 })
+  @patience -= terms.size + search.work_in_vain(irregular)
+
   var stretches = List<Stretch>()
-  for found in review_with(search.split(terms, scope), scope, edit known) {
-    if found is not :plain(_) and found.count() < terms.size {
-      own = alone(stretch.expand([found]), scope, edit known)
+  for found in @review(first_plan, scope) {
+    if found is not :plain(_) and not found.is_period() and found.count() < terms.size {
+      own = @alone(stretch.expand([found]), scope)
       if stretch.total_size(own) < found.size() {
         stretches.append(own)
         continue
@@ -180,6 +199,16 @@ fn alone(terms: [Term], scope: Scope, edit known: Known) -> List<Stretch> {
     stretches.push(found)
   }
 
-  known[key] = stretches
+  @known[key] = stretches
   stretches
+}
+
+// A rule's stretch or a plain one, in the table or in a strand.
+data Leaf { count: Size, is_plain: Bool }
+
+fn leaves(stretches: [Stretch]) -> List<Leaf> {
+  stretches.flat_map(found => match found {
+    :interleaved(_, strands) => strands.flat_map(leaves)
+    else => List.filled(1, Leaf { count: found.count(), is_plain: found is :plain(_) })
+  })
 }

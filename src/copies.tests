@@ -1,4 +1,4 @@
-import ./samples { cubes, noise, terms_of }
+import ./samples { cubes, fibonacci, noise, recurrent, terms_of }
 import ./strides
 
 // Stores a cycle of 100 terms as two interleaved periods, as the search sometimes does.
@@ -19,4 +19,27 @@ test "copies that were taken for interleaved periods get their own rule" {
 test "interleaved periods stay where they're the shorter" {
   woven = as_two_periods(terms_of(noise(100, 1 << 30).repeat(4)))
   expect review([woven], :whole(1)) == [woven]
+}
+
+test "in a hurry, copies still get their rules, even one of high order" {
+  deep = recurrent(List.filled_by(20, i => i + 1), 100, 1_000_000_007)
+  terms = terms_of(
+    each(
+      deep.repeat(3),
+      fibonacci(100) + cubes(100) + fibonacci(100),
+      cubes(100).repeat(2)[..150],
+      (cubes(100) + noise(5, 1000).repeat(40)).repeat(2),
+    )
+  )
+
+  var reviewer = Reviewer { patience: 0 }
+  expect reviewer.review(search.split(terms, :whole(1)), :whole(1)) == search.plan(terms)
+}
+
+test "in a hurry, what lies between two copies isn't taken for two more" {
+  blocks = List.filled_by(30, i => noise(50, 1 << 30, seed: i))
+  terms = terms_of((blocks + blocks.reversed()).flat_map(block => block))
+  var reviewer = Reviewer { patience: 0 }
+  expect stretch.expand(reviewer.review(search.split(terms, :whole(1)), :whole(1))) == terms
+  expect reviewer.known.size < 10
 }

@@ -20,6 +20,7 @@ import ./walk { Guess }
 // A pass over fewer terms than this may work harder on each, by up to `max_boost` times.
 const table_allowance = 1 << 18
 const max_boost = 64
+const hurried_boost = 4
 
 // A probe has a unit of work for each term between it and the next. With less, it finds nothing.
 const least_work = 16
@@ -47,7 +48,7 @@ const second_opinions = 6
 const margin = 64
 
 type Piece = open(start: Size, end: Size) | settled(Stretch)
-data Pass { spacing: Size, boost: Size, scope: Scope }
+data Pass { spacing: Size, boost: Size, scope: Scope, is_hurried: Bool }
 
 // A strand isn't split into strands again.
 pub type Scope = whole(columns: Size) | strand
@@ -67,16 +68,22 @@ pub fn plan(terms: [Term], columns: Size = 1) -> List<Stretch> {
   all_or_plain(copies.review(split(terms, scope), scope), terms)
 }
 
-// A period among these stretches has only been weighed against plain numbers so far.
-pub fn split(terms: [Term], scope: Scope, allowance: Size = table_allowance) -> List<Stretch> {
+// A period among these stretches has only been weighed against plain numbers so far. In a hurry,
+// only the first pass looks as deeply as usual, and a period has to be repeated in full.
+pub fn split(
+  terms: [Term],
+  scope: Scope,
+  allowance: Size = table_allowance,
+  is_hurried: Bool = false,
+) -> List<Stretch> {
   claim terms.is_empty()
     or result is [:plain(_)]
     or stretch.total_size(result) < stretch.plain_size(terms)
 
   if terms.is_empty() { return [] }
   var pieces: List<Piece> = [:open(0, terms.size)], spacing = terms.size
-  var patience = patience_per_term * terms.size + allowance
-  while next_pass(pieces, spacing, scope, allowance) is some(pass) {
+  var patience = patience_per_term * terms.size + allowance, pass_allowance = allowance
+  while next_pass(pieces, spacing, scope, pass_allowance, is_hurried) is some(pass) {
     var refined = List<Piece>()
     for piece in take pieces {
       if piece is :open(start, end) {
@@ -88,6 +95,7 @@ pub fn split(terms: [Term], scope: Scope, allowance: Size = table_allowance) -> 
 
     pieces = refined
     spacing /= 2
+    if is_hurried { pass_allowance = min(allowance, hurried_boost * terms.size) }
   }
 
   var stretches = List<Stretch>()
@@ -110,12 +118,27 @@ fn all_or_plain(take stretches: List<Stretch>, terms: [Term]) -> List<Stretch> {
   }
 }
 
-fn next_pass(pieces: [Piece], spacing: Size, scope: Scope, allowance: Size) -> Pass? {
+fn next_pass(
+  pieces: [Piece],
+  spacing: Size,
+  scope: Scope,
+  allowance: Size,
+  is_hurried: Bool,
+) -> Pass? {
   open_terms = pieces.sum(piece => if piece is :open(start, end) { end - start } else { 0 })
   if open_terms == 0 or spacing < 2 { return none }
-  pass = Pass { spacing, boost: allowance.ceil_div(open_terms).clamp(1, max_boost), scope }
+  pass = Pass {
+    spacing,
+    boost: allowance.ceil_div(open_terms).clamp(1, max_boost),
+    scope,
+    is_hurried,
+  }
+
   if pass.work() >= least_work { pass } else { none }
 }
+
+// Returns the work that each pass spends on this many terms, if it finds no rule in them.
+pub fn work_in_vain(count: Size) -> Size { max(count, min(count * max_boost, table_allowance)) }
 
 fn Pass.work(self) -> Size { @spacing * @boost }
 
@@ -209,7 +232,8 @@ fn Pass.try_rules(self, terms: [Term], at: Size, edit finds: List<Find>, edit tr
 // Adds the stretch that the guess covers, if it's long enough, and returns where it ends.
 fn Pass.follow(self, guess: Guess, terms: [Term], edit finds: List<Find>) -> Size {
   reach = walk.reach(guess, terms.size, i => terms[i])
-  if reach.end - reach.start >= @least_count() {
+  repeats = if @is_hurried and guess.rule.pattern is :period(_) { 2 } else { 1 }
+  if reach.end - reach.start >= max(@least_count(), repeats * guess.seeds.size) {
     covered = terms[reach.start..reach.end]
 
     // The guess may have been made near the end, where a cycle has few repeats to correct it.
@@ -233,7 +257,7 @@ fn Pass.untangle(self, terms: [Term], at: Size) -> Find? {
   if woven.size < @least_count() { return none }
   strands = List.filled_by(weave.stride, first => {
     strand = strides.strand(woven, first, weave.stride)
-    split(strand, :strand, @boost * strand.size)
+    split(strand, :strand, @boost * strand.size, @is_hurried)
   })
 
   weigh(:interleaved(woven.size, strands), terms, weave.start, weave.end)

@@ -45,6 +45,10 @@ check 91 'terms 750001 to 1000000: a(n) = a(n-1) + a(n-2) (mod 1000000007), star
 check 2550000 'terms 1 to 12: polynomial of degree 3, starting 0, 1000, 8000, 27000' \
   'm = n % 999988; print (m < 12 ? 1000 * m * m * m : int(rand() * 1048576))'
 
+# 500 irregular sequences, and then the same ones in reverse order, put copies within copies 500 deep.
+check 2550000 'terms 1 to ' \
+  'k = int(n / 1000); if (n % 1000 == 0) { srand(k < 500 ? k + 1 : 1000 - k) } print int(rand() * 1048576)'
+
 # Terms of 20 random bits take 2,500,000 bytes, and blocks add a little to that.
 check 2550000 'terms 1 to 1000000: plain numbers' 'print int(rand() * 1048576)'
 
