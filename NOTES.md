@@ -1,9 +1,8 @@
 # Notes
 
 ## Open questions about the spec
-- **What does a table look like?** The spec doesn't say. Any file is taken: each run of digits is a term, and all that lies between terms is kept too. So `1,000` and `3.14` are two terms each, and a file with no numbers is packed rather than refused.
-- **Who supplies the prime?** Nobody. It's worked out from the terms.
-- **What's an isolated misprint?** A rule is followed while fewer than about one term in five breaks it, and through up to 16 wrong terms in a row. A term that's missing or added isn't a misprint: it splits the table.
+- **Which stretches does rule 8 mean?** Nobody tells the program where one sequence ends and the next begins, so it weighs a period against the stretches that it can find. If a misprint hides the end of a short sequence, a period can stay that's somewhat longer than the true sequences would be.
+- **How long may rule 8 take?** Searching every copy in full takes minutes if a table repeats hundreds of different irregular sequences. So after some 5 to 10 seconds' work on a million terms, the remaining copies are searched less deeply, and a period could stay where a full search would beat it.
 
 ## Rules that must always hold
 1. Unpacking gives back my table exactly as I gave it, misprints included.
@@ -13,11 +12,16 @@
 5. The rules that are printed are the ones that are stored.
 6. A damaged packed file is refused, and never unpacked into a wrong table.
 7. A run that fails never harms my table, or leaves half a file.
+8. A period is used only where it's shorter than storing the stretches that it covers by the rules that they'd get if each were packed alone.
+9. Files that are already packed still open.
 
 ## Other rules that a user would notice
+- Any file is a table: each run of digits is a term, and all that lies between terms is kept too. So `1,000` and `3.14` are two terms each, and a file with no numbers is packed rather than refused.
+- A misprint is isolated if fewer than about one term in five breaks the rule, and at most 16 in a row do. That goes for a sequence's own period too. A term that's missing or added isn't a misprint: it splits the table.
 - Terms are numbered from 1, in reading order. A number in a heading is a term too.
 - A dash is a minus sign unless it comes straight after a term, as in `3-4`, or before a 0.
 - Of the rules that were found, the one that saves the most is printed. So two interleaved sequences may be shown as one longer recurrence, and a few regular terms or a few hundred equal ones as plain numbers.
+- Interleaved sequences that repeat are printed copy by copy, unless one stretch for all the copies takes fewer rules and fewer bytes, or is all that beats the period.
 - In an interleaved sequence's rule, a(n-1) is the term before in that sequence, not in the table.
 - A coefficient modulo m is printed as the number nearest 0, so m - 1 is shown as -1. Only the first ten starting terms are printed.
 - A modulus that isn't prime is often found too, but may be missed.
