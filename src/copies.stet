@@ -19,15 +19,21 @@ import ./wire
 const patience_per_term = 4
 const least_patience = 1 << 22
 
+// Joining copies takes about twenty times as long as the rest of packing. It can save a few bytes
+// around a run of misprints, so a table that's shorter than this is always given that time.
+const long_table = 1 << 14
+
 type Reviewer {
   known: Map<(Scope, List<Term>), List<Stretch>> = Map(),  // Most copies are equal.
   patience: Int,
+  is_table_long: Bool = false,
 }
 
 // Returns stretches that hold the same terms, without the periods that don't pay.
 pub fn review(stretches: [Stretch], scope: Scope) -> List<Stretch> {
-  patience = least_patience + patience_per_term * stretch.total_count(stretches)
-  var reviewer = Reviewer { patience }
+  count = stretch.total_count(stretches)
+  patience = least_patience + patience_per_term * count
+  var reviewer = Reviewer { patience, is_table_long: count >= long_table }
   reviewer.review(stretches, scope)
 }
 
@@ -85,6 +91,7 @@ fn main_period(strand: [Stretch]) -> Size? {
 
 // Returns other ways to hold a period's terms, which now take `size` bytes.
 fn Reviewer.unroll(edit self, period: Ruled, size: Size, scope: Scope) -> List<List<Stretch>> {
+  if @under_one_rule(period, scope) is some(whole) and whole.size() <= size { return [[whole]] }
   var ways = List<List<Stretch>>()
   if @might_beat(period, size, scope) { ways = @by_copies(period, scope) }
   if @is_too_costly(period) { return ways }
@@ -97,6 +104,19 @@ fn Reviewer.unroll(edit self, period: Ruled, size: Size, scope: Scope) -> List<L
   }
 
   ways
+}
+
+// A rule with a small modulus repeats by itself, and then its copies join up into one stretch. This
+// returns that stretch, without the work of joining them.
+fn Reviewer.under_one_rule(edit self, period: Ruled, scope: Scope) -> Stretch? {
+  if not @is_table_long or period.count < 3 * period.seeds.size { return none }
+  once = @alone(period.seeds, scope)
+  twice = seams.join(once + once)
+
+  // A rule that gives two cycles without a misprint goes on giving them.
+  [:ruled(fitted)] = twice else return none
+  if twice[0].is_period() or not fitted.misprints.is_empty() { return none }
+  seams.under(fitted.rule, fitted.seeds, period.expand())
 }
 
 // Returns whether the copies could come to `size` bytes or less. Each adds what one more cycle

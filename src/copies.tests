@@ -43,3 +43,24 @@ test "in a hurry, what lies between two copies isn't taken for two more" {
   expect stretch.expand(reviewer.review(search.split(terms, :whole(1)), :whole(1))) == terms
   expect reviewer.known.size < 10
 }
+
+fn as_period(cycle: [Int], terms: [Term]) -> Stretch {
+  :ruled(ruled.fit(Rule { pattern: :period(cycle.size) }, terms_of(cycle), terms))
+}
+
+test "copies that one rule runs through come out the same whether or not they're joined" {
+  (modulus, length) = each((5, 20), (9, 24), (10, 60), (17, 36))
+  cycle = fibonacci(length, modulus)
+  var terms = terms_of(fibonacci(1000, modulus))
+  if each(false, true) { terms[500] = :small(99) }
+  var in_long_table = Reviewer { patience: least_patience, is_table_long: true }
+  found = in_long_table.review([as_period(cycle, terms)], :whole(1))
+  expect found is [:ruled(fitted)] and fitted.rule == Rule { pattern: :recurrence([1, 1]), modulus }
+  expect found == review([as_period(cycle, terms)], :whole(1))
+}
+
+test "a rule that doesn't come round with the cycle isn't run through a long table" {
+  cycle = each(fibonacci(30), noise(30, 1000))
+  period = as_period(cycle, terms_of(cycle.repeat(long_table / 30 + 1)))
+  expect review([period], :whole(1)) == [period]
+}

@@ -13,10 +13,9 @@ pub fn squares(count: Size) -> List<Int> { List.filled_by(count, n => n * n) }
 
 pub fn cubes(count: Size) -> List<Int> { List.filled_by(count, n => n * n * n) }
 
-// Returns Fibonacci numbers modulo 1000000007.
-pub fn fibonacci(count: Size) -> List<Int> {
+pub fn fibonacci(count: Size, modulus: Int = 1_000_000_007) -> List<Int> {
   var values: List<Int> = [0, 1]
-  for n in 2..count { values.push((values[n - 1] + values[n - 2]) % 1_000_000_007) }
+  for n in 2..count { values.push((values[n - 1] + values[n - 2]) % modulus) }
   values.first_items(count)
 }
 

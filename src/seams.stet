@@ -64,6 +64,7 @@ fn remainder(whole: Stretch, start: Size, terms: [Term]) -> List<Stretch> {
   [:plain(terms)]
 }
 
-fn under(rule: Rule, seeds: [Term], terms: [Term]) -> Stretch {
+// Puts the terms under a rule, unless plain numbers would be no longer.
+pub fn under(rule: Rule, seeds: [Term], terms: [Term]) -> Stretch {
   stretch.or_plain(:ruled(ruled.fit(rule, seeds, terms)), terms)
 }

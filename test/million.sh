@@ -2,17 +2,36 @@
 # Packs tables of a million terms with the built program, $PROGRAM. It starts in an empty folder.
 set -eu
 
+# Packs the table, and prints how many milliseconds of processor time that took.
+timed_pack() {
+  ("$PROGRAM" pack table packed > rules && times) > took
+  awk -F '[ms ]+' 'NR == 2 { printf "%d", 1000 * (60 * ($1 + $3) + $2 + $4) }' took
+}
+
+# Machines differ, so time is counted in units of what it takes to pack the numbers up to a million.
+seq 1000000 > table
+unit=$(($(timed_pack) + 50))
+
 # Takes the most bytes allowed, a line that should be among the rules, and awk code that prints term n.
+# It may take up to $units of time.
 check() {
   awk "BEGIN { a = 0; b = 1; for (n = 0; n < 1000000; n++) { $3 } }" > table
-  "$PROGRAM" pack table packed > rules
+  took=$(timed_pack)
   "$PROGRAM" unpack packed - | cmp table -
   size=$(wc -c < packed)
   if [ "$size" -gt "$1" ] || ! grep -qF -- "$2" rules; then
     echo "expected at most $1 bytes and '$2', but got $size bytes and: $(head rules)"
     exit 1
   fi
+  echo "$took ms: $2"
+  if [ "$took" -gt $((units * unit)) ]; then
+    echo "expected at most $((units * unit)) ms"
+    exit 1
+  fi
 }
+
+# Regular terms take 1 to 4 units.
+units=10
 
 fibonacci='c = (a + b) % 1000000007; a = b; b = c'
 
@@ -33,6 +52,18 @@ check 60 'terms 600001 to 1000000: polynomial of degree 1, starting 600000, 6000
 check 72 'terms 2 to 1000000 by 2: a(n) = 3 a(n-1) (mod 1000003), starting 1' \
   'if (n % 2) { print b; b = 3 * b % 1000003 } else { printf "%d,", n * n % 99991 }'
 
+# With a small modulus, a rule's terms are also thousands of copies of a cycle.
+for modulus in 5 6 9 10 12 13 17; do
+  check 36 "terms 1 to 1000000: a(n) = a(n-1) + a(n-2) (mod $modulus), starting 0, 1" \
+    "print a; c = (a + b) % $modulus; a = b; b = c"
+done
+check 3100 'terms 1 to 1000000: a(n) = a(n-1) + a(n-2) (mod 9), starting 0, 1' \
+  'print (n % 997 == 500 ? 11 : a); c = (a + b) % 9; a = b; b = c'
+check 60 'terms 2 to 1000000 by 2: a(n) = a(n-1) + a(n-2) (mod 10), starting 0, 1' \
+  'if (n % 2) { print a; c = (a + b) % 10; a = b; b = c } else { print n }'
+check 36 'terms 1 to 1000000: a(n) = a(n-1) + a(n-2) + a(n-3) (mod 10), starting 0, 0, 1' \
+  'print z + 0; c = (z + a + b) % 10; z = a; a = b; b = c'
+
 # A sequence that appears again keeps its rule. awk's numbers are too short for these cubes, so each
 # is printed in two parts.
 check 49 'terms 500001 to 1000000: polynomial of degree 3, starting 0, 1, 8, 27' \
@@ -40,6 +71,9 @@ check 49 'terms 500001 to 1000000: polynomial of degree 3, starting 0, 1, 8, 27'
    if (high) { printf "%.0f%06d\n", high, low % 1000000 } else { print low }'
 check 91 'terms 750001 to 1000000: a(n) = a(n-1) + a(n-2) (mod 1000000007), starting 0, 1' \
   "if (n % 250000 == 0) { a = 0; b = 1 } print a; $fibonacci"
+
+# Irregular terms are searched again and again, and take up to 40.
+units=120
 
 # Two copies of a short sequence keep its rule, however many irregular terms lie between them.
 check 2550000 'terms 1 to 12: polynomial of degree 3, starting 0, 1000, 8000, 27000' \
