@@ -5,7 +5,7 @@
 //   layout      the text around them, as in packed_layout.stet
 //   4 bytes     the CRC-32 of all that's above, lowest byte first
 import crc
-import ./layout { Padding }
+import ./layout { Layout, Padding }
 import ./packed_layout { PackedLayout }
 import ./search
 import ./stretch { Stretch }
@@ -31,9 +31,23 @@ pub fn pack(text: [u8]) -> List<u8> {
 pub fn unpack(packed: [u8]) -> List<u8> {
   claim if succeeds { is_sealed(packed) }
 
+  (terms, expanded) = open(packed)
+  expanded.render(stretch.expand(terms))
+}
+
+// Returns a packed table's stretches, without working out its terms.
+pub fn stretches(packed: [u8]) -> List<Stretch> {
+  // It refuses the same files as `unpack`.
+  claim if unpack(packed) fails _ { fails }
+  claim if unpack(packed) returns _ { succeeds }
+
+  open(packed).0
+}
+
+// Makes every check that a file can fail.
+fn open(packed: [u8]) -> (List<Stretch>, Layout) {
   archive = decode(packed)
-  terms = stretch.expand(archive.terms)
-  archive.layout.expand().render(terms)
+  (archive.terms, archive.layout.expand())
 }
 
 fn unpacks_to(packed: [u8], text: [u8]) -> Bool {

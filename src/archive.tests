@@ -1,11 +1,5 @@
-import ./samples { cubes, noise, recurrent, squares }
+import ./samples { cubes, noise, recurrent, sealed, squares }
 import ./term { Term }
-
-fn sealed(contents: [u8]) -> List<u8> {
-  var out = concat([signature, contents])
-  out.put_le32(crc.crc32(0, out))
-  out
-}
 
 test "a file, worked by hand" {
   terms: List<u8> = [1, 0, 2, 255, 28, 2]

@@ -27,17 +27,15 @@ fn require_different(input: cli.FileOrDash, output: cli.FileOrDash) {
   }
 }
 
-// Even `pack` reads the rules back from the packed bytes, so it prints only what was really stored.
-fn rules_in(packed: [u8]) -> Text { report.describe(archive.decode(packed).terms) }
-
 fn pack(input: cli.FileOrDash, output: cli.FileOrDash) {
   require_different(input, output)
   text = read(input)
   packed = archive.pack(text)
   write(output, packed)
 
-  summary =
-    "{rules_in(packed)}{text.size.with_noun("byte")} packed into {packed.size.with_commas()}"
+  // The rules are read back from the packed bytes, so that only what was really stored is printed.
+  rules = report.describe(archive.decode(packed).terms)
+  summary = "{rules}{text.size.with_noun("byte")} packed into {packed.size.with_commas()}"
   if is_stdout(output) { io.print_error(summary) } else { Console.print(summary) }
 }
 
@@ -50,7 +48,7 @@ fn run(command: Command) {
       require_different(packed, text)
       write(text, archive.unpack(read(packed)))
     }
-    :rules(packed) => io.write_stdout(rules_in(read(packed)))
+    :rules(packed) => io.write_stdout(report.describe(archive.stretches(read(packed))))
   }
 }
 

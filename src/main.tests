@@ -1,6 +1,6 @@
 // These tests run the real main on a simulated machine.
 import server/scenarios { CommandResult, check_all_or_nothing, read_file, run_command, write_file }
-import ./samples { cubes, fibonacci, squares }
+import ./samples { cubes, fibonacci, sealed, squares }
 
 const digits_of_pi = "3 1 4 1 5 9 2 6\n"
 
@@ -116,6 +116,19 @@ test "each refusal has its exit code, and writes nothing" with scenarios {
     expect run_command("pack pi ./pi") == refusal(2, "the output would overwrite the input")
     expect run_command("pack pi").exit_code == 2
     expect read_file("out") is none and read_file("pi") == digits_of_pi
+  })
+}
+
+test "`rules` refuses a file that `unpack` does, even with the right checksum" with scenarios {
+  with_tool(() => {
+    // The term 7 is followed by the second of one separators.
+    write_file("packed", sealed([1, 0, 1, 255, 28, 0, 0, 1, 1, '\n', 1, 0, 1, 255, 4]))
+    for command in ["unpack packed out", "rules packed"] {
+      expect run_command(command) == refusal(
+        1,
+        "can't read the input, as it's damaged: it holds something that the format doesn't allow",
+      )
+    }
   })
 }
 

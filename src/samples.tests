@@ -1,4 +1,5 @@
-// Sequences that several modules' tests use.
+// Sequences and files that several modules' tests use.
+import crc
 import random
 import ./term { Term }
 
@@ -32,4 +33,12 @@ pub fn recurrent(coefficients: [Int], count: Size, modulus: Int) -> List<Int> {
   }
 
   values
+}
+
+// Makes a packed file with the right checksum, whatever it holds.
+pub fn sealed(contents: [u8]) -> List<u8> {
+  var out: List<u8> = [0xf1, 1]
+  out.extend(contents)
+  out.put_le32(crc.crc32(0, out))
+  out
 }
