@@ -18,6 +18,12 @@ const checksum_size = 4
 // padding.
 const regular_layout_size = 24
 
+// Unpacking holds at least each term and its choice of separator at the same time.
+const least_memory_per_term = 16 + 8
+
+// The file isn't damaged, but its table wouldn't fit in memory.
+pub data TooLarge {}
+
 pub data Archive { terms: List<Stretch>, layout: PackedLayout }
 
 pub fn pack(text: [u8]) -> List<u8> {
@@ -28,26 +34,33 @@ pub fn pack(text: [u8]) -> List<u8> {
   packed
 }
 
-pub fn unpack(packed: [u8]) -> List<u8> {
+// A few bytes can stand for any number of terms, so this takes how many bytes of memory there are.
+pub fn unpack(packed: [u8], memory: Int? = none) -> List<u8> {
   claim if succeeds { is_sealed(packed) }
 
-  (terms, expanded) = open(packed)
+  (terms, expanded) = open(packed, memory)
   expanded.render(stretch.expand(terms))
 }
 
 // Returns a packed table's stretches, without working out its terms.
-pub fn stretches(packed: [u8]) -> List<Stretch> {
+pub fn stretches(packed: [u8], memory: Int? = none) -> List<Stretch> {
   // It refuses the same files as `unpack`.
-  claim if unpack(packed) fails _ { fails }
-  claim if unpack(packed) returns _ { succeeds }
+  claim if unpack(packed, memory) fails _ { fails }
+  claim if unpack(packed, memory) returns _ { succeeds }
 
-  open(packed).0
+  open(packed, memory).0
 }
 
 // Makes every check that a file can fail.
-fn open(packed: [u8]) -> (List<Stretch>, Layout) {
+fn open(packed: [u8], memory: Int?) -> (List<Stretch>, Layout) {
   archive = decode(packed)
-  (archive.terms, archive.layout.expand())
+  if memory is some(room) and stretch.total_count(archive.terms) > room / least_memory_per_term {
+    fail TooLarge {}
+  }
+
+  expanded = archive.layout.expand()
+  if memory is some(room) and expanded.least_text_size() > room { fail TooLarge {} }
+  (archive.terms, expanded)
 }
 
 fn unpacks_to(packed: [u8], text: [u8]) -> Bool {

@@ -74,3 +74,26 @@ test "no damage crashes the reader, even if the checksum has been made to match"
     }
   }
 }
+
+fn counted(count: Size) -> List<u8> {
+  var out = List<u8>()
+  wire.put_count(edit out, count)
+  out
+}
+
+// Holds this many zeros, each on its own line and padded with spaces.
+fn zeros(count: Size, width: Size) -> List<u8> {
+  constant = concat([[1, 1], counted(count), [0, 1, 0, 255, 0, 0]])
+  sealed(concat([constant, [0, 1, 1, 1, '\n'], counted(width), constant]))
+}
+
+test "a table that can't fit in memory is refused before it's worked out" {
+  packed = each(zeros(wire.max_count, 0), zeros(1 << 20, 0), zeros(3, 1 << 40), zeros(2000, 1000))
+  expect unpack(packed, memory: 1 << 20) fails TooLarge {}
+  expect stretches(packed, memory: 1 << 20) fails TooLarge {}
+}
+
+test "a table that can fit in memory isn't refused" {
+  expect unpack(zeros(3, 2), memory: 100) == "0\n 0\n 0\n".bytes
+  expect unpack(zeros(2, 997), memory: 1000).size == 1000
+}

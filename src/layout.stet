@@ -76,6 +76,18 @@ pub fn Layout.render(self, terms: [Term]) -> List<u8> {
   text
 }
 
+// Returns a size that the text has to reach, whatever its terms are.
+pub fn Layout.least_text_size(self) -> i128 {
+  var size = i128(@opening.size), width = 0
+  for choice in @choices {
+    separator = @separators[choice]
+    size += max(width, 1) + separator.text.size
+    width = separator.width
+  }
+
+  size
+}
+
 // Returns whether this unpadded layout shows any sign of that padding.
 pub fn Layout.might_have(self, padding: Padding) -> Bool {
   @separators.any(separator => separator.text.size > 1 and separator.text.ends_with(padding.fill))

@@ -2,7 +2,7 @@ import ./samples { terms_of }
 
 fn comes_back(text: [u8]) -> Bool {
   parsed = parse(text, each(Padding.all))
-  parsed.layout.render(parsed.terms) == text
+  parsed.layout.render(parsed.terms) == text and parsed.layout.least_text_size() <= text.size
 }
 
 test "a table, taken apart by hand" {

@@ -1,6 +1,8 @@
 // The command line. This is the only module that touches files.
 import cli
 import io
+import runtime
+import tasks
 import ./archive
 import ./report
 import ./wire
@@ -41,14 +43,28 @@ fn pack(input: cli.FileOrDash, output: cli.FileOrDash) {
 
 fn is_stdout(file: cli.FileOrDash) -> Bool { file.text() is "-" | "/dev/stdout" | "/dev/fd/1" }
 
+// Passes `work` the memory that there is. How fast a rule's terms grow isn't known until they're
+// worked out, so it's also stopped if it comes near that.
+fn within_memory<R: Copy + Owned, E: Copy>(work: concurrent fn(Int?) -> R fails E) -> R {
+  memory = runtime.read(:memory_limit)
+  tasks.isolated(f: () => work(memory)) catch tasks.StopReport(stop) {
+    if stop.reason is not :memory { panic("reading a packed table was stopped") }
+    fail archive.TooLarge {}
+  }
+}
+
 fn run(command: Command) {
   match command {
     :pack(text, packed) => pack(text, packed)
     :unpack(packed, text) => {
       require_different(packed, text)
-      write(text, archive.unpack(read(packed)))
+      bytes = read(packed)
+      write(text, within_memory(memory => archive.unpack(bytes, memory)))
     }
-    :rules(packed) => io.write_stdout(report.describe(archive.stretches(read(packed))))
+    :rules(packed) => {
+      bytes = read(packed)
+      io.write_stdout(within_memory(memory => report.describe(archive.stretches(bytes, memory))))
+    }
   }
 }
 
@@ -57,6 +73,7 @@ fn main() -> u8 {
   run(command) catch e {
     return match e {
       wire.Damage(damage) => io.report(1, "recpack: can't read the input, as {damage.message}")
+      archive.TooLarge(_) => io.report(2, "recpack: the table is too large to hold in memory")
       SameFile(_) => io.report(2, "recpack: the output would overwrite the input")
       io.Error(reason) => io.report(2, "recpack: {reason}")
     }
