@@ -6,11 +6,30 @@ import ./modular { Modulus }
 pub type Term = small(Int) | large(Frozen<Large>)
 pub type Large = big.Integer where it.to_int() is none
 
+pub spec fn Term.value(self) -> Int {
+  match self {
+    :small(value) => value
+    :large(number) => number.value()
+  }
+}
+
+pub spec fn values(terms: [Term]) -> [Int] { terms.map(term => term.value()) }
+
+pub proof fn has_one_form(a: Term, b: Term) {
+  claim (a == b) == (a.value() == b.value())
+
+  if a is :large(x) and b is :large(y) { x.equals_by_value(y) }
+}
+
 pub fn from_big(take number: big.Integer) -> Term {
+  claim result.value() == (old number).value()
+
   if number.to_int() is some(value) { :small(value) } else { :large(Frozen.of(number)) }
 }
 
 pub fn from_wide(number: i128) -> Term {
+  claim result.value() == number
+
   if Int.of(number) is some(value) {
     :small(value)
   } else {
@@ -19,6 +38,8 @@ pub fn from_wide(number: i128) -> Term {
 }
 
 pub fn Term.to_big(self) -> big.Integer {
+  claim result.value() == @value()
+
   match self {
     :small(value) => big.Integer.from_int(value)
     :large(number) => number
