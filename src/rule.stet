@@ -34,18 +34,95 @@ pub fn Rule.order(self) -> Size {
   }
 }
 
+// What a rule means: the first `count` terms of the sequence that begins with `seeds`.
+pub spec fn Rule.sequence(self, seeds: [Int], count: Int) -> [Int] {
+  claim result.size == max(count, seeds.size)
+
+  if count <= seeds.size { return seeds }
+  earlier = @sequence(seeds, count - 1)
+  earlier + [reduced(@unreduced_next(earlier), @modulus)]
+}
+
+spec fn Rule.unreduced_next(self, earlier: [Int]) -> Int {
+  match @pattern {
+    :differences(order) => by_differences(order, order, earlier)
+    :period(period) => back(earlier, period)
+    :recurrence(coefficients) =>
+      range_list(0, coefficients.size).sum(i => coefficients[i] * back(earlier, i + 1))
+  }
+}
+
+// This is a(n - lag).
+spec fn back(earlier: [Int], lag: Int) -> Int { earlier.get(earlier.size - lag) else 0 }
+
+spec fn reduced(number: Int, modulus: Modulus?) -> Int {
+  if modulus is some(divisor) { number.floor_mod(divisor) } else { number }
+}
+
+// The next term has to cancel what the last `lags` terms add to a difference of this order.
+spec fn by_differences(order: Int, lags: Int, earlier: [Int]) -> Int {
+  if lags <= 0 { return 0 }
+  by_differences(order, lags - 1, earlier) + (-signed_binomial(order, lags)) * back(earlier, lags)
+}
+
+// How many times a(n - lag) counts in a difference of this order. Each difference is one of the
+// order below, less the one before that.
+spec fn signed_binomial(order: Int, lag: Int) -> Int {
+  if order <= 0 { return Int(lag == 0) }
+  signed_binomial(order - 1, lag) - signed_binomial(order - 1, lag - 1)
+}
+
+proof fn binomial_step(order: Int, lag: Int) {
+  require order >= 0
+  claim signed_binomial(order, lag) * lag == -signed_binomial(order, lag - 1) * (order - lag + 1)
+
+  if order > 0 {
+    binomial_step(order - 1, lag)
+    binomial_step(order - 1, lag - 1)
+  }
+}
+
+proof fn binomial_start(order: Int, lag: Int) {
+  require lag <= 0
+  claim signed_binomial(order, lag) == Int(lag == 0)
+
+  if order > 0 {
+    binomial_start(order - 1, lag)
+    binomial_start(order - 1, lag - 1)
+  }
+}
+
 pub fn Rule.formula(self) -> Formula {
+  claim result.modulus == @modulus
+  claim every earlier: List<Term> {
+    weighted(result.taps, term.values(earlier)) == @unreduced_next(term.values(earlier))
+  }
+
   var taps = List<Tap>()
   match @pattern {
     :differences(order) => {
       var coefficient = -1
-      for lag in 1..=order {
+      proof binomial_start(order, 0)
+      for lag in 1..order + 1 {
+        invariant coefficient == -signed_binomial(order, lag - 1)
+        invariant every earlier: List<Term> {
+          weighted(taps, term.values(earlier))
+            == by_differences(order, lag - 1, term.values(earlier))
+        }
+
+        proof binomial_step(order, lag)
         coefficient = Int(-i128(coefficient) * (order - lag + 1) / lag)
+        prove coefficient == -signed_binomial(order, lag)
         taps.push(Tap { lag, coefficient })
       }
     }
     :period(period) => taps.push(Tap { lag: period, coefficient: 1 })
     :recurrence(coefficients) => for i, coefficient in coefficients {
+      invariant every earlier: List<Term> {
+        weighted(taps, term.values(earlier))
+          == range_list(0, i).sum(k => coefficients[k] * back(term.values(earlier), k + 1))
+      }
+
       if coefficient != 0 { taps.push(Tap { lag: i + 1, coefficient }) }
     }
   }
@@ -57,11 +134,18 @@ pub fn Rule.formula(self) -> Formula {
 pub fn Rule.generate(self, seeds: [Term], count: Size) -> List<Term> {
   require seeds.size == @order(), seeds.size <= count
   claim result.size == count
+  claim term.values(result) == @sequence(term.values(seeds), count)
 
   formula = @formula()
   var terms = copy seeds
   terms.reserve(count - seeds.size)
-  while terms.size < count { terms.push(formula.next(terms)) }
+  while terms.size < count {
+    invariant seeds.size <= terms.size <= count
+    invariant term.values(terms) == @sequence(term.values(seeds), terms.size)
+
+    terms.push(formula.next(terms))
+  }
+
   terms
 }
 
@@ -69,14 +153,43 @@ pub fn Rule.generate(self, seeds: [Term], count: Size) -> List<Term> {
 pub data Formula { taps: List<Tap>, modulus: Modulus? }
 pub data Tap { lag: Size, coefficient: Int }
 
+spec fn weighted(taps: [Tap], earlier: [Int]) -> Int {
+  taps.sum(tap => tap.coefficient * back(earlier, tap.lag))
+}
+
+proof fn adding_keeps_remainder(a: Int, b: Int, more: Int, modulus: Modulus?) {
+  require reduced(a, modulus) == reduced(b, modulus)
+  claim reduced(a + more, modulus) == reduced(b + more, modulus)
+  claim reduced(reduced(a + more, modulus), modulus) == reduced(a + more, modulus)
+
+  if modulus is some(m) {
+    multiple_keeps_remainder(a.floor_mod(m) + more, a.floor_div(m), m)
+    multiple_keeps_remainder(b.floor_mod(m) + more, b.floor_div(m), m)
+  }
+}
+
+proof fn multiple_keeps_remainder(number: Int, times: Int, modulus: Modulus) {
+  claim (number + times * modulus).floor_mod(modulus) == number.floor_mod(modulus)
+
+  prove (number + times * modulus).floor_div(modulus) == number.floor_div(modulus) + times
+}
+
 // One more product can be added to a sum that's within this, without overflow.
 const safe_sum = i128(1) << 126
 
 // Returns the term that follows these.
 pub fn Formula.next(self, earlier: [Term]) -> Term {
+  claim result.value() == reduced(weighted(@taps, term.values(earlier)), @modulus)
+
   var sum = i128(0)
-  for tap in @taps {
+  for i, tap in @taps {
+    invariant reduced(sum, @modulus)
+      == reduced(weighted(@taps[..i], term.values(earlier)), @modulus)
+
     :small(value) = earlier[earlier.size - tap.lag] else return @next_of_any_size(earlier)
+    spec so_far = weighted(@taps[..i], term.values(earlier))
+    prove weighted(@taps[..i + 1], term.values(earlier)) == so_far + tap.coefficient * value
+    proof adding_keeps_remainder(sum, so_far, tap.coefficient * value, @modulus)
     sum += i128(tap.coefficient) * value
     if not (-safe_sum < sum < safe_sum) {
       modulus = @modulus else return @next_of_any_size(earlier)
@@ -88,8 +201,12 @@ pub fn Formula.next(self, earlier: [Term]) -> Term {
 }
 
 fn Formula.next_of_any_size(self, earlier: [Term]) -> Term {
+  claim result.value() == reduced(weighted(@taps, term.values(earlier)), @modulus)
+
   var sum = big.Integer.from_int(0)
-  for tap in @taps {
+  for i, tap in @taps {
+    invariant sum.value() == weighted(@taps[..i], term.values(earlier))
+
     sum = sum.add(earlier[earlier.size - tap.lag].to_big().mul_int(tap.coefficient))
   }
 
@@ -97,7 +214,26 @@ fn Formula.next_of_any_size(self, earlier: [Term]) -> Term {
   if @modulus is some(modulus) { :small(exact.reduce(modulus)) } else { exact }
 }
 
+pub spec fn Rule.encoding(self) -> List<u8> {
+  pattern_bytes(@pattern) + wire.signed_bytes(@modulus else 0)
+}
+
+spec fn pattern_bytes(pattern: Pattern) -> List<u8> {
+  match pattern {
+    :differences(order) => [u8(differences_kind)] + wire.count_bytes(order)
+    :period(period) => [u8(period_kind)] + wire.count_bytes(period)
+    :recurrence(coefficients) => [u8(recurrence_kind)] + coefficient_bytes(coefficients)
+  }
+}
+
+spec fn coefficient_bytes(coefficients: Coefficients) -> List<u8> {
+  wire.count_bytes(coefficients.size)
+    + plain.encoding(coefficients.map(coefficient => Term.small(coefficient)))
+}
+
 pub fn Rule.write(self, edit out: List<u8>) {
+  claim out == old out + @encoding()
+
   match @pattern {
     :differences(order) => {
       out.push(differences_kind)
@@ -118,24 +254,50 @@ pub fn Rule.write(self, edit out: List<u8>) {
 }
 
 pub fn read(edit reader: wire.Reader) -> Rule {
-  pattern: Pattern = match reader.byte() {
+  claim every written: Rule {
+    if (old reader.rest()).starts_with(written.encoding()) {
+      succeeds and result == written and old reader.rest() == written.encoding() + reader.rest()
+    }
+  }
+
+  pattern = read_pattern(edit reader)
+  modulus = reader.signed()
+  if modulus == 0 { return Rule { pattern } }
+  Rule { pattern, modulus: Modulus.of(modulus) else fail Damage.malformed }
+}
+
+fn read_pattern(edit reader: wire.Reader) -> Pattern {
+  claim every written: Pattern {
+    if (old reader.rest()).starts_with(pattern_bytes(written)) {
+      succeeds and result == written and old reader.rest() == pattern_bytes(written) + reader.rest()
+    }
+  }
+
+  match reader.byte() {
     rule.differences_kind =>
       :differences(DifferenceOrder.of(reader.count()) else fail Damage.malformed)
     rule.period_kind => :period(Period.of(reader.count()) else fail Damage.malformed)
     rule.recurrence_kind => :recurrence(read_coefficients(edit reader))
     else => fail Damage.malformed
   }
-
-  modulus = reader.signed()
-  if modulus == 0 { return Rule { pattern } }
-  Rule { pattern, modulus: Modulus.of(modulus) else fail Damage.malformed }
 }
 
 fn read_coefficients(edit reader: wire.Reader) -> Coefficients {
+  claim every written: Coefficients {
+    if (old reader.rest()).starts_with(coefficient_bytes(written)) {
+      succeeds
+        and result == written
+        and old reader.rest() == coefficient_bytes(written) + reader.rest()
+    }
+  }
+
   count = reader.count()
+  stored = plain.read(edit reader, count)
   var coefficients = List<Int>()
-  for stored in plain.read(edit reader, count) {
-    :small(coefficient) = stored else fail Damage.malformed
+  for i, found in stored {
+    invariant coefficients == term.values(stored[..i])
+
+    :small(coefficient) = found else fail Damage.malformed
     coefficients.push(coefficient)
   }
 

@@ -63,6 +63,8 @@ pub fn Term.gcd(self, other: Term) -> Term {
 
 // Returns the remainder, which is never negative.
 pub fn Term.reduce(self, modulus: Modulus) -> Int {
+  claim result == @value().floor_mod(modulus)
+
   match self {
     :small(value) => if 0 <= value < modulus { value } else { value.floor_mod(modulus) }
     :large(number) => {
