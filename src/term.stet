@@ -21,6 +21,14 @@ pub proof fn has_one_form(a: Term, b: Term) {
   if a is :large(x) and b is :large(y) { x.equals_by_value(y) }
 }
 
+pub proof fn lists_have_one_form(a: [Term], b: [Term]) {
+  claim if values(a) == values(b) { a == b }
+
+  if values(a) == values(b) {
+    prove every i in 0..a.size { a[i] == b[i] } by { has_one_form(a[i], b[i]) }
+  }
+}
+
 pub fn from_big(take number: big.Integer) -> Term {
   claim result.value() == (old number).value()
 
