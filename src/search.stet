@@ -6,7 +6,7 @@
 // number of terms, whatever they are.
 //
 // A long period can hide the rules of the terms that it repeats, so copies.stet goes over the
-// result.
+// result. Then vetting.stet decides what's stored.
 import ./copies
 import ./guesses
 import ./periods
@@ -15,6 +15,7 @@ import ./ruled
 import ./stretch { Stretch }
 import ./strides
 import ./term { Term }
+import ./vetting
 import ./walk { Guess }
 
 // A pass over fewer terms than this may work harder on each, by up to `max_boost` times.
@@ -59,13 +60,13 @@ fn Find.count(self) -> Size { @end - @start }
 
 // `columns` is how many terms there are on a line. It's only a hint.
 pub fn plan(terms: [Term], columns: Size = 1) -> List<Stretch> {
-  claim terms.is_empty()
-    or result is [:plain(_)]
-    or stretch.total_size(result) < stretch.plain_size(terms)
+  claim vetting.is_sound(result, terms, false)
 
-  if terms.is_empty() { return [] }
-  scope = Scope.whole(columns)
-  all_or_plain(copies.review(split(terms, scope), scope), terms)
+  vetting.vet(propose(terms, :whole(columns)), terms)
+}
+
+fn propose(terms: [Term], scope: Scope) -> List<Stretch> {
+  copies.review(split(terms, scope), scope)
 }
 
 // A period among these stretches has only been weighed against plain numbers so far. In a hurry,

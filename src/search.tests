@@ -17,7 +17,10 @@ fn outline(found: Stretch) -> Outline {
 
 // Every plan that a test makes has to hold its terms, and use a rule only where that's shorter.
 fn planned(terms: [Term], columns: Size = 1) -> List<Outline> {
-  stretches = plan(terms, columns)
+  // Vetting would pass the search's mistakes off as misprints, so this looks at both steps.
+  proposals = propose(terms, :whole(columns))
+  expect stretch.expand(proposals) == terms
+  stretches = vetting.vet(proposals, terms)
   expect stretch.expand(stretches) == terms
   expect stretch.total_size(stretches) <= stretch.plain_size(terms)
   for found in stretches {
@@ -338,8 +341,9 @@ test "a period is shorter than the sections that it covers, each packed alone" (
     values = woven([values, recurrent([7, 9], values.size, 1_000_003)])
   }
 
-  stretches = plan(terms_of(values))
-  expect stretch.expand(stretches) == terms_of(values)
+  proposals = propose(terms_of(values), :whole(1))
+  expect stretch.expand(proposals) == terms_of(values)
+  stretches = vetting.vet(proposals, terms_of(values))
   if not is_strand {
     expect_periods_shorter(stretches, counts)
   } else if stretches is [:interleaved(_, [strand, _])] {

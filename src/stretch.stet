@@ -64,6 +64,24 @@ spec fn woven_at(strands: [List<Int>], at: Int) -> Int {
   }
 }
 
+pub spec fn strand_of(sequence: [Int], first: Int, stride: Int) -> [Int] {
+  require 0 <= first < stride
+  claim result.size == (sequence.size - first + stride - 1) / stride
+
+  range_list(0, (sequence.size - first + stride - 1) / stride)
+    .map(i => sequence.get(first + i * stride) else 0)
+}
+
+pub proof fn strands_weave_back(sequence: [Int], strands: [List<Int>]) {
+  require strands.size > 0, sequence.size <= wire.max_count
+  require every first, strand in strands { strand == strand_of(sequence, first, strands.size) }
+  claim woven(sequence.size, strands) == sequence
+
+  prove every at in 0..sequence.size { woven_at(strands, at) == sequence[at] } by {
+    prove at / strands.size < (sequence.size - at % strands.size + strands.size - 1) / strands.size
+  }
+}
+
 // Whether the format allows these stretches.
 pub spec fn is_allowed(stretches: [Stretch], is_strand: Bool) -> Bool {
   values(stretches).size <= wire.max_count

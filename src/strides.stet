@@ -39,6 +39,9 @@ pub fn find(terms: [Term], at: Size, strides: [Size]) -> Weave? {
 
 // Returns the strand that begins with term number `first`.
 pub fn strand(terms: [Term], first: Size, stride: Size) -> List<Term> {
+  require first < stride
+  claim term.values(result) == stretch.strand_of(term.values(terms), first, stride)
+
   List.filled_by(stretch.strand_count(terms.size, first, stride), i => terms[first + i * stride])
 }
 
