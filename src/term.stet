@@ -94,13 +94,24 @@ pub fn Term.divide_exactly(self, divisor: Int) -> Term? {
   if division.remainder.is_zero() { from_big(division.quotient) } else { none }
 }
 
+// Whether this is a number written in the usual way, with no plus sign, leading zero or -0.
+pub spec fn is_usual(text: [u8]) -> Bool {
+  digits = text[Int(text.starts_with("-"))..]
+  digits.size > 0 and (digits[0] != '0' or text.size == 1) and every c in digits { '0' <= c <= '9' }
+}
+
 // Reads digits, which may follow a minus sign.
 pub fn parse(digits: [u8]) -> Term? {
+  claim if is_usual(digits) and result is some(found) { signed_decimal(found.value()) == digits }
+
+  proof one_decimal(digits[Int(digits.starts_with("-"))..])
   if digits.to_int() is some(value) { return :small(value) }
   from_big(try big.Integer.parse_decimal(try digits.utf8(), digits.size))
 }
 
 pub fn Term.write_decimal(self, edit out: List<u8>) {
+  claim out == old out + signed_decimal(@value())
+
   match self {
     :small(value) => out.extend_number(value, 10)
     :large(number) => out.extend(number.decimal())
