@@ -5,10 +5,12 @@
 //   layout      the text around them, as in packed_layout.stet
 //   4 bytes     the CRC-32 of all that's above, lowest byte first
 import crc
-import ./layout { Layout, Padding }
+import ./layout { Layout, Padding, Table }
 import ./packed_layout { PackedLayout }
 import ./search
 import ./stretch { Stretch }
+import ./term
+import ./vetting
 import ./wire { Damage }
 
 const signature: [u8; 2] = [0xf1, 1]
@@ -26,10 +28,37 @@ pub data TooLarge {}
 
 pub data Archive { terms: List<Stretch>, layout: PackedLayout }
 
+spec fn Archive.text(self) -> [u8] { @layout.text(stretch.values(@terms)) }
+
+// Whether the format allows this archive, and these bytes are its file.
+spec fn Archive.is_stored_in(self, packed: [u8]) -> Bool {
+  @is_allowed() and is_sealed(packed) and contents_of(packed) == @contents()
+}
+
+spec fn Archive.is_allowed(self) -> Bool {
+  stretch.is_allowed(@terms, false) and @layout.is_allowed(stretch.values(@terms).size)
+}
+
+spec fn Archive.contents(self) -> [u8] { stretch.encoding(@terms) + @layout.encoding() }
+
+spec fn Archive.pays(self) -> Bool { vetting.all_pay(@terms) and vetting.all_pay(@layout.choices) }
+
+// Unpacking undoes packing, even without the check in `pack`. This is only here to be proved.
+pub fn comes_back(text: [u8]) -> Bool {
+  claim succeeds and result
+
+  unpack(describe(text).encode()) == text
+}
+
 pub fn pack(text: [u8]) -> List<u8> {
   claim unpacks_to(result, text)
 
+  // In the file, a rule is only used where it's shorter than plain numbers.
+  claim decode(result).pays()
+
   packed = describe(text).encode()
+
+  // The proofs don't show that unpacking never panics, and don't cover a fault in the machine.
   if not unpacks_to(packed, text) { panic("the packed table doesn't unpack to the original") }
   packed
 }
@@ -37,6 +66,11 @@ pub fn pack(text: [u8]) -> List<u8> {
 // A few bytes can stand for any number of terms, so this takes how many bytes of memory there are.
 pub fn unpack(packed: [u8], memory: Int? = none) -> List<u8> {
   claim if succeeds { is_sealed(packed) }
+  claim every written: Archive {
+    if written.is_stored_in(packed) {
+      if succeeds { result == written.text() } else { memory is not none and fails TooLarge {} }
+    }
+  }
 
   (terms, expanded) = open(packed, memory)
   expanded.render(stretch.expand(terms))
@@ -47,6 +81,7 @@ pub fn stretches(packed: [u8], memory: Int? = none) -> List<Stretch> {
   // It refuses the same files as `unpack`.
   claim if unpack(packed, memory) fails _ { fails }
   claim if unpack(packed, memory) returns _ { succeeds }
+  claim if succeeds { result == decode(packed).terms }
 
   open(packed, memory).0
 }
@@ -69,19 +104,27 @@ fn unpacks_to(packed: [u8], text: [u8]) -> Bool {
 }
 
 fn describe(text: [u8]) -> Archive {
-  parsed = layout.parse(text)
-  var best = packed_layout.of(parsed.layout)
+  claim result.text() == text and result.is_allowed() and result.pays()
+
+  Table { terms, layout: unpadded } = take layout.parse(text)
+  var best = packed_layout.of(unpadded), best_terms = terms
   for padding in [Padding.spaces, Padding.zeros] {
+    invariant best.text(term.values(best_terms)) == text
+    invariant best.is_allowed(best_terms.size) and vetting.all_pay(best.choices)
+
     if stretch.total_size(best.choices) <= regular_layout_size { break }
-    if not parsed.layout.might_have(padding) { continue }
-    padded = packed_layout.of(layout.parse(text, padding).layout)
-    if padded.size() < best.size() { best = padded }
+    if not unpadded.might_have(padding) { continue }
+    parsed = layout.parse(text, padding)
+    padded = packed_layout.of(parsed.layout)
+    if padded.size() < best.size() { (best, best_terms) = (padded, parsed.terms) }
   }
 
-  Archive { terms: search.plan(parsed.terms, parsed.layout.columns()), layout: best }
+  Archive { terms: search.plan(best_terms, unpadded.columns()), layout: best }
 }
 
 fn Archive.encode(self) -> List<u8> {
+  claim is_sealed(result) and contents_of(result) == @contents()
+
   var out = List<u8>()
   out.extend(signature)
   stretch.write_all(@terms, edit out)
@@ -92,6 +135,9 @@ fn Archive.encode(self) -> List<u8> {
 
 pub fn decode(packed: [u8]) -> Archive {
   claim if succeeds { is_sealed(packed) }
+  claim every written: Archive {
+    if written.is_stored_in(packed) { succeeds and result == written }
+  }
 
   var reader = wire.Reader(checked_contents(packed))
   terms = stretch.read_all(edit reader)
@@ -107,12 +153,19 @@ pub fn decode(packed: [u8]) -> Archive {
 // Returns what lies between the signature and the checksum, if both are right.
 fn checked_contents(packed: [u8]) -> [u8] {
   claim succeeds == is_sealed(packed)
+  claim if succeeds { result == contents_of(packed) }
 
   if not packed.starts_with(signature) { fail Damage.not_packed }
   end = packed.size - checksum_size
   if end < signature.size { fail Damage.truncated }
   if crc.crc32(0, packed[..end]) != packed.load_le32(end) { fail Damage.bad_checksum }
   packed[signature.size..end]
+}
+
+spec fn contents_of(packed: [u8]) -> [u8] {
+  require is_sealed(packed)
+
+  packed[signature.size..packed.size - checksum_size]
 }
 
 spec fn is_sealed(packed: [u8]) -> Bool {
