@@ -5,6 +5,7 @@
 //   layout      the text around them, as in packed_layout.stet
 //   4 bytes     the CRC-32 of all that's above, lowest byte first
 import crc
+import ./footprint { Budget, TooLarge }
 import ./layout { Layout, Padding, Table }
 import ./packed_layout { PackedLayout }
 import ./search
@@ -19,12 +20,6 @@ const checksum_size = 4
 // If the choice of separators packs into this many bytes, it's not worth trying to explain it as
 // padding.
 const regular_layout_size = 24
-
-// Unpacking holds at least each term and its choice of separator at the same time.
-const least_memory_per_term = 16 + 8
-
-// The file isn't damaged, but its table wouldn't fit in memory.
-pub data TooLarge {}
 
 pub data Archive { terms: List<Stretch>, layout: PackedLayout }
 
@@ -63,7 +58,7 @@ pub fn pack(text: [u8]) -> List<u8> {
   packed
 }
 
-// A few bytes can stand for any number of terms, so this takes how many bytes of memory there are.
+// Refuses a table that would take more than about `memory` bytes.
 pub fn unpack(packed: [u8], memory: Int? = none) -> List<u8> {
   claim if succeeds { is_sealed(packed) }
   claim every written: Archive {
@@ -89,12 +84,12 @@ pub fn stretches(packed: [u8], memory: Int? = none) -> List<Stretch> {
 // Makes every check that a file can fail.
 fn open(packed: [u8], memory: Int?) -> (List<Stretch>, Layout) {
   archive = decode(packed)
-  if memory is some(room) and stretch.total_count(archive.terms) > room / least_memory_per_term {
-    fail TooLarge {}
-  }
-
+  room = memory else return (archive.terms, archive.layout.expand())
+  var budget = Budget(room)
+  budget.charge_for(archive.terms)
+  budget.charge_for(archive.layout.choices)
   expanded = archive.layout.expand()
-  if memory is some(room) and expanded.least_text_size() > room { fail TooLarge {} }
+  budget.charge(expanded.least_text_size())
   (archive.terms, expanded)
 }
 

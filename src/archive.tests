@@ -94,6 +94,6 @@ test "a table that can't fit in memory is refused before it's worked out" {
 }
 
 test "a table that can fit in memory isn't refused" {
-  expect unpack(zeros(3, 2), memory: 100) == "0\n 0\n 0\n".bytes
-  expect unpack(zeros(2, 997), memory: 1000).size == 1000
+  expect unpack(zeros(3, 2), memory: 130) == "0\n 0\n 0\n".bytes
+  expect unpack(zeros(2, 997), memory: 1080).size == 1000
 }

@@ -2,8 +2,8 @@
 import cli
 import io
 import runtime
-import tasks
 import ./archive
+import ./footprint
 import ./report
 import ./wire
 
@@ -43,28 +43,17 @@ fn pack(input: cli.FileOrDash, output: cli.FileOrDash) {
 
 fn is_stdout(file: cli.FileOrDash) -> Bool { file.text() is "-" | "/dev/stdout" | "/dev/fd/1" }
 
-// Passes `work` the memory that there is. How fast a rule's terms grow isn't known until they're
-// worked out, so it's also stopped if it comes near that.
-fn within_memory<R: Copy + Owned, E: Copy>(work: concurrent fn(Int?) -> R fails E) -> R {
-  memory = runtime.read(:memory_limit)
-  tasks.isolated(f: () => work(memory)) catch tasks.StopReport(stop) {
-    if stop.reason is not :memory { panic("reading a packed table was stopped") }
-    fail archive.TooLarge {}
-  }
-}
+// This is the machine's memory, or STET_MEMORY if that's set.
+fn memory() -> Int? { runtime.read(:memory_limit) }
 
 fn run(command: Command) {
   match command {
     :pack(text, packed) => pack(text, packed)
     :unpack(packed, text) => {
       require_different(packed, text)
-      bytes = read(packed)
-      write(text, within_memory(memory => archive.unpack(bytes, memory)))
+      write(text, archive.unpack(read(packed), memory()))
     }
-    :rules(packed) => {
-      bytes = read(packed)
-      io.write_stdout(within_memory(memory => report.describe(archive.stretches(bytes, memory))))
-    }
+    :rules(packed) => io.write_stdout(report.describe(archive.stretches(read(packed), memory())))
   }
 }
 
@@ -73,7 +62,7 @@ fn main() -> u8 {
   run(command) catch e {
     return match e {
       wire.Damage(damage) => io.report(1, "recpack: can't read the input, as {damage.message}")
-      archive.TooLarge(_) => io.report(2, "recpack: the table is too large to hold in memory")
+      footprint.TooLarge(_) => io.report(2, "recpack: the table is too large to hold in memory")
       SameFile(_) => io.report(2, "recpack: the output would overwrite the input")
       io.Error(reason) => io.report(2, "recpack: {reason}")
     }
