@@ -77,10 +77,6 @@ pub fn split(
   allowance: Size = table_allowance,
   is_hurried: Bool = false,
 ) -> List<Stretch> {
-  claim terms.is_empty()
-    or result is [:plain(_)]
-    or stretch.total_size(result) < stretch.plain_size(terms)
-
   if terms.is_empty() { return [] }
   var pieces: List<Piece> = [:open(0, terms.size)], spacing = terms.size
   var patience = patience_per_term * terms.size + allowance, pass_allowance = allowance
@@ -112,7 +108,7 @@ pub fn split(
 
 // Each cut was judged by its surroundings alone, so the whole is checked too.
 fn all_or_plain(take stretches: List<Stretch>, terms: [Term]) -> List<Stretch> {
-  if stretch.total_size(stretches) < stretch.plain_size(terms) {
+  if stretches.size == 1 or stretch.total_size(stretches) < stretch.plain_size(terms) {
     stretches
   } else {
     [:plain(terms)]
@@ -267,10 +263,12 @@ fn Pass.untangle(self, terms: [Term], at: Size) -> Find? {
 // Works out the bytes saved by cutting a stretch out from the plain numbers around it. That can pay
 // even if it's left plain itself, as a short run of zeros among large terms is.
 fn weigh(take proposal: Stretch, terms: [Term], start: Size, end: Size) -> Find {
-  chosen = stretch.or_plain(proposal, terms[start..end])
+  (size, plain_size) = (proposal.size(), stretch.plain_size(terms[start..end]))
+  chosen: Stretch = if size < plain_size { proposal } else { :plain(terms[start..end]) }
   from = max(start - margin, 0)
   to = min(end + margin, terms.size)
-  var saving = stretch.plain_size(terms[from..to]) - chosen.size()
+  uncut = if to - from == end - start { plain_size } else { stretch.plain_size(terms[from..to]) }
+  var saving = uncut - min(size, plain_size)
   if from < start { saving -= stretch.plain_size(terms[from..start]) }
   if end < to { saving -= stretch.plain_size(terms[end..to]) }
   Find { start, end, stretch: chosen, saving }
