@@ -23,15 +23,21 @@ fn read(file: cli.FileOrDash) -> List<u8> { io.reader_or_stdin(file.path()).read
 // A file is replaced whole or not at all.
 fn write(file: cli.FileOrDash, bytes: [u8]) { io.save_or_print(file.path(), add => add(bytes)) }
 
-fn require_different(input: cli.FileOrDash, output: cli.FileOrDash) {
-  if input.path() is some(from) and output.path() is some(to) and io.is_same_file(from, to) {
-    fail SameFile {}
+// Reads the input, unless it's the same file as the output. It may be so by `- table < table` too.
+fn read_apart_from(input: cli.FileOrDash, output: cli.FileOrDash) -> List<u8> {
+  to = output.path() else return read(input)
+  if input.path() is some(from) {
+    if io.is_same_file(from, to) { fail SameFile {} }
+  } else if io.open_stdin() is some(file) {
+    if io.stat(to) is some(existing) and existing.is_same_file(file.stat()) { fail SameFile {} }
+    return file.read_all()
   }
+
+  read(input)
 }
 
 fn pack(input: cli.FileOrDash, output: cli.FileOrDash) {
-  require_different(input, output)
-  text = read(input)
+  text = read_apart_from(input, output)
   packed = archive.pack(text)
   write(output, packed)
 
@@ -49,10 +55,7 @@ fn memory() -> Int? { runtime.read(:memory_limit) }
 fn run(command: Command) {
   match command {
     :pack(text, packed) => pack(text, packed)
-    :unpack(packed, text) => {
-      require_different(packed, text)
-      write(text, archive.unpack(read(packed), memory()))
-    }
+    :unpack(packed, text) => write(text, archive.unpack(read_apart_from(packed, text), memory()))
     :rules(packed) => io.write_stdout(report.describe(archive.stretches(read(packed), memory())))
   }
 }

@@ -18,3 +18,25 @@ code=0
 test "$code" = 1
 grep -q "isn't a packed table" error
 cmp table copy
+
+# The input isn't overwritten, whatever name it goes by.
+expect_kept() {
+  code=0
+  "$PROGRAM" "$@" 2> error || code=$?
+  test "$code" = 2
+  grep -q 'would overwrite the input' error
+  cmp table copy
+  "$PROGRAM" unpack packed - | cmp table -
+}
+
+ln -s table link
+ln table hard_link
+expect_kept pack table link
+expect_kept pack hard_link table
+expect_kept pack - table < table
+expect_kept unpack packed packed
+expect_kept unpack - packed < packed
+
+# Any other file is replaced, when standard input is a file too.
+"$PROGRAM" pack - copy < table
+cmp packed copy
