@@ -18,13 +18,25 @@ Command is cli.Cli
 
 type SameFile {}
 
+// Files are only changed by `write`, and only after the output was found not to be the input.
+claim never uses files except [files.read, write]
+claim before write(output, _) { read_apart_from(_, output) returned _ }
+
 fn read(file: cli.FileOrDash) -> List<u8> { io.reader_or_stdin(file.path()).read_all() }
 
 // A file is replaced whole or not at all.
-fn write(file: cli.FileOrDash, bytes: [u8]) { io.save_or_print(file.path(), add => add(bytes)) }
+fn write(file: cli.FileOrDash, bytes: [u8]) {
+  claim never uses files except [io.save_or_print]
+
+  io.save_or_print(file.path(), add => add(bytes))
+}
 
 // Reads the input, unless it's the same file as the output. It may be so by `- table < table` too.
 fn read_apart_from(input: cli.FileOrDash, output: cli.FileOrDash) -> List<u8> {
+  claim if succeeds and input.path() is some(from) and output.path() is some(to) {
+    io.is_same_file(from, to) returned false
+  }
+
   to = output.path() else return read(input)
   if input.path() is some(from) {
     if io.is_same_file(from, to) { fail SameFile {} }
@@ -37,6 +49,19 @@ fn read_apart_from(input: cli.FileOrDash, output: cli.FileOrDash) -> List<u8> {
 }
 
 fn pack(input: cli.FileOrDash, output: cli.FileOrDash) {
+  claim before write(_, bytes) {
+    any read_apart_from(_, _) returned text { archive.pack(text) returned bytes }
+  }
+
+  claim if succeeds { write(output, _) returned _ }
+
+  // The rules that are described are those in the bytes that were written.
+  claim before report.describe(stretches) {
+    any write(_, bytes) returned _ {
+      any archive.decode(given) returned stored { given == bytes and stored.terms == stretches }
+    }
+  }
+
   text = read_apart_from(input, output)
   packed = archive.pack(text)
   write(output, packed)
@@ -47,6 +72,16 @@ fn pack(input: cli.FileOrDash, output: cli.FileOrDash) {
   if is_stdout(output) { io.print_error(summary) } else { Console.print(summary) }
 }
 
+fn unpack(input: cli.FileOrDash, output: cli.FileOrDash) {
+  claim before write(_, bytes) {
+    any read_apart_from(_, _) returned packed { archive.unpack(packed, _) returned bytes }
+  }
+
+  claim if succeeds { write(output, _) returned _ }
+
+  write(output, archive.unpack(read_apart_from(input, output), memory()))
+}
+
 fn is_stdout(file: cli.FileOrDash) -> Bool { file.text() is "-" | "/dev/stdout" | "/dev/fd/1" }
 
 // This is the machine's memory, or STET_MEMORY if that's set.
@@ -55,7 +90,7 @@ fn memory() -> Int? { runtime.read(:memory_limit) }
 fn run(command: Command) {
   match command {
     :pack(text, packed) => pack(text, packed)
-    :unpack(packed, text) => write(text, archive.unpack(read_apart_from(packed, text), memory()))
+    :unpack(packed, text) => unpack(packed, text)
     :rules(packed) => io.write_stdout(report.describe(archive.stretches(read(packed), memory())))
   }
 }
