@@ -129,6 +129,8 @@ fn Archive.encode(self) -> List<u8> {
 }
 
 pub fn decode(packed: [u8]) -> Archive {
+  // It only recurses into strands, which hold no strands themselves.
+  claim never panics except ["deep recursion"]
   claim if succeeds { is_sealed(packed) }
   claim every written: Archive {
     if written.is_stored_in(packed) { succeeds and result == written }

@@ -1,3 +1,4 @@
+import ./report
 import ./samples { cubes, noise, recurrent, sealed, squares }
 import ./term { Term }
 
@@ -73,6 +74,40 @@ test "no damage crashes the reader, even if the checksum has been made to match"
       _ = unpack(sealed(damaged)) catch _ { continue }
     }
   }
+}
+
+const varied_file: List<u8> = pack(varied_table())
+
+type Edit =
+  | replace(at: u16, byte: u8)
+  | insert(at: u16, byte: u8)
+  | replace_by_count(at: u16, bits: Bits)
+
+type Bits = Int where 0 <= it <= 48
+
+test "however a file is crafted, it's both unpacked and described, or else refused by both" (
+  first: Edit,
+  second: Edit?,
+) {
+  var contents = copy varied_file[signature.size..varied_file.size - checksum_size]
+  for change in [some(first), second] {
+    match change else continue {
+      :replace(at, byte) => contents[Int(at) % contents.size] = byte
+      :insert(at, byte) => contents.insert(Int(at) % contents.size, byte)
+      :replace_by_count(at, bits) => {
+        start = Int(at) % contents.size
+        contents = contents[..start] + counted(1 << bits) + contents[start + 1..]
+      }
+    }
+  }
+
+  packed = sealed(contents)
+  _ = unpack(packed, memory: 1 << 20) catch _ {
+    expect stretches(packed, memory: 1 << 20) fails _
+    return
+  }
+
+  expect not report.describe(stretches(packed, memory: 1 << 20)).is_empty()
 }
 
 fn counted(count: Size) -> List<u8> {

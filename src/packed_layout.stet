@@ -121,6 +121,7 @@ pub fn PackedLayout.write(self, edit out: List<u8>) {
 }
 
 pub fn read(edit reader: wire.Reader) -> PackedLayout {
+  claim if succeeds { stretch.is_allowed(result.choices, false) }
   claim every written: PackedLayout {
     if written.is_readable() and (old reader.rest()).starts_with(written.encoding()) {
       succeeds and result == written and old reader.rest() == written.encoding() + reader.rest()

@@ -123,7 +123,14 @@ spec fn strand_bytes(strands: [Strand]) -> List<u8> {
 pub fn total_count(stretches: [Stretch]) -> Size {
   claim result == values(stretches).size
 
-  stretches.sum(stretch => stretch.count())
+  var total = 0
+  for i, stretch in stretches {
+    invariant total + values(stretches[i..]).size == values(stretches).size
+
+    total += stretch.count()
+  }
+
+  total
 }
 
 // Returns how many bytes the stretch takes in a file.
