@@ -132,3 +132,28 @@ test "a table that can fit in memory isn't refused" {
   expect unpack(zeros(3, 2), memory: 130) == "0\n 0\n 0\n".bytes
   expect unpack(zeros(2, 997), memory: 1080).size == 1000
 }
+
+// The proofs would still hold if the writer and the reader changed together. These files were
+// packed by an earlier version, so never make them again.
+const packed_before = embed "packed_before/"
+
+fn earlier_file(wanted: Str) -> List<u8> {
+  found =
+    packed_before.first_where(((name, _)) => name == wanted) else panic("there's no such file")
+  copy found.1
+}
+
+test "files that an earlier version packed still open, whatever they hold" {
+  (name, padding) = each(
+    ("rules", Padding.unpadded),
+    ("plain", Padding.unpadded),
+    ("large", Padding.unpadded),
+    ("spaces", Padding.spaces),
+    ("zeros", Padding.zeros),
+  )
+
+  packed = earlier_file("{name}.rp")
+  expect unpack(packed) == earlier_file("{name}.txt")
+  expect report.describe(stretches(packed)).bytes == earlier_file("{name}.rules")
+  expect decode(packed).layout.padding == padding
+}

@@ -1,0 +1,1 @@
+terms 1 to 140: plain numbers
