@@ -51,6 +51,8 @@ test "a file whose parts disagree is refused, even with the right checksum" {
   one_term: List<u8> = [1, 0, 1, 255, 28, 0, 0, 1, 1, '\n']
   expect unpack(sealed(one_term + [1, 0, 1, 255, 0])) == "7\n".bytes
   expect unpack(sealed(one_term + [1, 0, 1, 255, 4])) fails :malformed  // no such separator
+  huge_choice: List<u8> = [1, 0, 1, 255, 19, 1, 0, 0, 0, 0, 0, 0, 0, 0]
+  expect unpack(sealed(one_term + huge_choice)) fails :malformed
   expect unpack(sealed(one_term + [0])) fails :malformed  // no separator for the term
   expect unpack(sealed(one_term + [1, 0, 1, 255, 0, 0])) fails :malformed  // a byte left over
 }

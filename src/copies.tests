@@ -60,7 +60,9 @@ test "copies that one rule runs through come out the same whether or not they're
 }
 
 test "a rule that doesn't come round with the cycle isn't run through a long table" {
-  cycle = each(fibonacci(30), noise(30, 1000))
-  period = as_period(cycle, terms_of(cycle.repeat(long_table / 30 + 1)))
+  var misprinted = fibonacci(60, 10)
+  misprinted[40] = 77
+  cycle = each(fibonacci(30), noise(30, 1000), misprinted)
+  period = as_period(cycle, terms_of(cycle.repeat(long_table / cycle.size + 1)))
   expect review([period], :whole(1)) == [period]
 }

@@ -1,3 +1,4 @@
+import big
 import ./samples { cubes, noise, recurrent, squares, terms_of }
 
 // A stretch, without its terms.
@@ -147,6 +148,23 @@ test "the greatest order is reached in a table of 4,096 terms" {
   coefficients = List.filled_by(max_order, i => i % 7 + 1 + i / 100)
   expect outlines(recurrent(coefficients, 4096, prime))
     == [:ruled(4096, modulo(prime, recurrence(coefficients)), [])]
+}
+
+test "the search reaches as far as README.md says" {
+  powers = List.filled_by(4096, n => term.from_big(big.Integer.from_int(n).pow(65)))
+  expect planned(powers) == [:ruled(4096, polynomial(65), [])]
+
+  steep = recurrence([(1 << 62) - 20])
+  expect planned(steep.generate(terms_of([1]), 50)) == [:ruled(50, steep, [])]
+
+  coefficients = List.filled_by(32, i => i + 1)
+  expect outlines(recurrent(coefficients, 4096, 715_827_883))
+    == [:ruled(4096, modulo(715_827_883, recurrence(coefficients)), [])]
+
+  strands = List.filled_by(12, i => recurrent([i + 2, 9], 342, 1_000_003))
+  expected: List<List<Outline>> =
+    List.filled_by(12, i => [:ruled(342, modulo(1_000_003, recurrence([i + 2, 9])), [])])
+  expect outlines(woven(strands)) == [:interleaved(expected)]
 }
 
 test "a table is split where only its modulus changes" {
