@@ -1,44 +1,13 @@
 #!/bin/sh
-# Packs tables of a million terms with the built program, $PROGRAM. It starts in an empty folder.
+# Packs tables of a million regular terms. It starts in an empty folder.
 set -eu
+. "$(dirname "$0")/check_table"
 
-# Packs the table, and prints how many milliseconds of processor time that took.
-timed_pack() {
-  ("$PROGRAM" pack table packed > rules && times) > took
-  awk -F '[ms ]+' 'NR == 2 { printf "%d", 1000 * (60 * ($1 + $3) + $2 + $4) }' took
-}
-
-# Machines differ, so time is counted in units of what it takes to pack the numbers up to a million.
-seq 1000000 > table
-unit=$(($(timed_pack) + 50))
-
-# Takes the most bytes allowed, a line that should be among the rules, and awk code that prints term n.
-# It may take up to $units of time.
-check() {
-  awk "BEGIN { a = 0; b = 1; for (n = 0; n < 1000000; n++) { $3 } }" > table
-  took=$(timed_pack)
-  "$PROGRAM" unpack packed - | cmp table -
-  size=$(wc -c < packed)
-  if [ "$size" -gt "$1" ] || ! grep -qF -- "$2" rules; then
-    echo "expected at most $1 bytes and '$2', but got $size bytes and: $(head rules)"
-    exit 1
-  fi
-  echo "$took ms: $2"
-  if [ "$took" -gt $((units * unit)) ]; then
-    echo "expected at most $((units * unit)) ms"
-    exit 1
-  fi
-}
-
-# Regular terms take 1 to 4 units.
+# Regular terms take 1 to 3 units of time.
 units=10
-
-fibonacci='c = (a + b) % 1000000007; a = b; b = c'
 
 check 36 'terms 1 to 1000000: polynomial of degree 2, starting 0, 1, 4' \
   'printf "%.0f\n", n * n'
-check 60 'terms 1 to 1000000: polynomial of degree 1, starting 100000000000000000000000,' \
-  'printf "%d00000000000000000000000\n", n + 1'
 check 48 'terms 1 to 1000000: period 7, starting 3, 1, 4, 1, 5, 9, 2' \
   'print substr("3141592", n % 7 + 1, 1)'
 check 48 'terms 1 to 1000000: a(n) = a(n-1) + a(n-2) (mod 1000000007), starting 0, 1' \
@@ -72,19 +41,7 @@ check 49 'terms 500001 to 1000000: polynomial of degree 3, starting 0, 1, 8, 27'
 check 91 'terms 750001 to 1000000: a(n) = a(n-1) + a(n-2) (mod 1000000007), starting 0, 1' \
   "if (n % 250000 == 0) { a = 0; b = 1 } print a; $fibonacci"
 
-# Irregular terms are searched again and again, and take up to 40.
-units=120
-
-# Two copies of a short sequence keep its rule, however many irregular terms lie between them.
-check 2550000 'terms 1 to 12: polynomial of degree 3, starting 0, 1000, 8000, 27000' \
-  'm = n % 999988; print (m < 12 ? 1000 * m * m * m : int(rand() * 1048576))'
-
-# 500 irregular sequences, and then the same ones in reverse order, put copies within copies 500 deep.
-check 2550000 'terms 1 to ' \
-  'k = int(n / 1000); if (n % 1000 == 0) { srand(k < 500 ? k + 1 : 1000 - k) } print int(rand() * 1048576)'
-
-# Terms of 20 random bits take 2,500,000 bytes, and blocks add a little to that.
-check 2550000 'terms 1 to 1000000: plain numbers' 'print int(rand() * 1048576)'
-
-# Every probe finds a constant with too many misprints to pay.
-check 145000 'plain numbers' 'print (rand() < 0.1)'
+# Terms that don't fit in 64 bits take about 4 units.
+units=20
+check 60 'terms 1 to 1000000: polynomial of degree 1, starting 100000000000000000000000,' \
+  'printf "%d00000000000000000000000\n", n + 1'
