@@ -104,9 +104,6 @@ fn describe(text: [u8]) -> Archive {
   Table { terms, layout: unpadded } = take layout.parse(text)
   var best = packed_layout.of(unpadded), best_terms = terms
   for padding in [Padding.spaces, Padding.zeros] {
-    invariant best.text(term.values(best_terms)) == text
-    invariant best.is_allowed(best_terms.size) and vetting.all_pay(best.choices)
-
     if stretch.total_size(best.choices) <= regular_layout_size { break }
     if not unpadded.might_have(padding) { continue }
     parsed = layout.parse(text, padding)

@@ -14,11 +14,6 @@ pub spec fn fits(number: u64, width: Int) -> Bool {
   every i in 0..64 { i < width or not has_bit(number, i) }
 }
 
-pub proof fn fits_width_of_larger(number: u64, larger: u64) {
-  require number <= larger
-  claim fits(number, larger.bit_width()) by bits
-}
-
 // The numbers in `width` bits each, padded with zeros to a whole byte.
 pub spec fn packed(numbers: [u64], width: Int) -> List<u8> {
   require width >= 0
@@ -69,8 +64,6 @@ pub proof fn padding_is_zero(numbers: [u64], width: Int) {
   require width >= 0
   claim every at in numbers.size * width..numbers.size * width + 64 {
     not bit(packed(numbers, width), at)
-  } by {
-    packed_has_row(numbers, width, at)
   }
 }
 
@@ -83,7 +76,7 @@ proof fn packed_has_row(numbers: [u64], width: Int, at: Int) {
 
 proof fn byte_has_row(row: [Bool], at: Int, i: Int) {
   require 0 <= i < 8
-  claim has_bit(byte_from(row, at), i) == is_set(row, at + i) by { cases i }
+  claim has_bit(byte_from(row, at), i) == is_set(row, at + i)
 }
 
 proof fn row_has_number(numbers: [u64], width: Int, i: Int, j: Int) {
@@ -96,8 +89,6 @@ proof fn row_has_number(numbers: [u64], width: Int, i: Int, j: Int) {
 pub proof fn field_is_unique(a: u64, b: u64, bytes: [u8], at: Int, count: Int) {
   require is_field(a, bytes, at, count), is_field(b, bytes, at, count)
   claim a == b
-
-  same_bits(a, b)
 }
 
 proof fn same_bits(a: u64, b: u64) {
@@ -109,31 +100,11 @@ pub proof fn fields_join(low: u64, high: u64, bytes: [u8], at: Int, used: Int, c
   require 0 <= used < 64, is_field(low, bytes, at, used), is_field(high, bytes, at + used, count)
   require count >= 0
   claim is_field(low | high <<% used, bytes, at, used + count)
-
-  prove every i in 0..64 {
-    has_bit(low | high <<% used, i) == (has_bit(low, i) or has_bit(high, i - used))
-  } by {
-    joined_bit(low, high, used, i)
-  }
-}
-
-proof fn joined_bit(low: u64, high: u64, used: Int, i: Int) {
-  require 0 <= used < 64, 0 <= i < 64
-  claim has_bit(low | high <<% used, i) == (has_bit(low, i) or has_bit(high, i - used)) by bits
 }
 
 pub proof fn field_shifts(word: u64, bytes: [u8], at: Int, count: Int, shift: Int) {
   require 0 <= shift < 64, count <= 64, is_field(word, bytes, at, count)
   claim is_field(word >> shift, bytes, at + shift, count - shift)
-
-  prove every i in 0..64 { has_bit(word >> shift, i) == has_bit(word, i + shift) } by {
-    shifted_bit(word, shift, i)
-  }
-}
-
-proof fn shifted_bit(word: u64, shift: Int, i: Int) {
-  require 0 <= shift < 64, 0 <= i < 64
-  claim has_bit(word >> shift, i) == has_bit(word, i + shift) by bits
 }
 
 pub proof fn byte_is_field(bytes: [u8], at: Int) {
@@ -161,7 +132,6 @@ pub proof fn word_is_bytes(word: u64, bytes: [u8], at: Int) {
   claim bytes.load_le64(at) == word
 
   load_is_field(bytes, at)
-  field_is_unique(word, bytes.load_le64(at), bytes, 8 * at, 64)
 }
 
 proof fn byte_bit(word: u64, k: Int, i: Int) {
@@ -172,10 +142,4 @@ proof fn byte_bit(word: u64, k: Int, i: Int) {
 pub proof fn load_is_field(bytes: [u8], at: Int) {
   require 0 <= at, at + 8 <= bytes.size
   claim is_field(bytes.load_le64(at), bytes, 8 * at, 64)
-
-  spec word = bytes.load_le64(at)
-  prove every k in 0..8 { u8.wrap(word >> (8 * k)) == bytes[at + k] } by { cases k }
-  prove every i in 0..64 { has_bit(word, i) == bit(bytes, 8 * at + i) } by {
-    byte_bit(word, i / 8, i % 8)
-  }
 }

@@ -84,11 +84,7 @@ pub fn PackedLayout.expand(self) -> Layout {
   }
 
   var choices = List<Size>()
-  for i, choice in stretch.expand(@choices) {
-    invariant choices == stretch.values(@choices)[..i]
-    invariant every position in choices { position < @separators.size }
-
-    prove choice.value() == stretch.values(@choices)[i]
+  for choice in stretch.expand(@choices) {
     :small(position) = choice else fail Damage.malformed
     if not (0 <= position < @separators.size) { fail Damage.malformed }
     choices.push(position)

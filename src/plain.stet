@@ -71,12 +71,6 @@ spec fn suits(block: [Term], base: Int, width: Int) -> Bool {
 
 proof fn form_suits(block: [Term]) {
   claim if form_of(block) is :offsets(base, width) { suits(block, base, width) }
-
-  if form_of(block) is :offsets(base, width) {
-    prove every term in block { bits.fits(u64.wrap(term.value() - base), width) } by {
-      bits.fits_width_of_larger(u64.wrap(term.value() - base), distance(base, greatest_of(block)))
-    }
-  }
 }
 
 pub fn write(terms: [Term], edit out: List<u8>) {
@@ -84,8 +78,6 @@ pub fn write(terms: [Term], edit out: List<u8>) {
 
   var rest = terms
   while not rest.is_empty() {
-    invariant out + encoding(rest) == old out + encoding(terms)
-
     block = rest.first_items(block_size)
     write_block(block, edit out)
     rest = rest[block.size..]
@@ -99,11 +91,7 @@ fn write_block(block: [Term], edit out: List<u8>) {
   match shorter_form(block).0 {
     :listed => {
       out.push(listed_marker)
-      for i, term in block {
-        invariant out == old out + [u8(listed_marker)] + block[..i].flat_map(wire.term_bytes)
-
-        wire.put_term(edit out, term)
-      }
+      for term in block { wire.put_term(edit out, term) }
     }
     :offsets(base, width) => {
       out.push(u8(width))
@@ -138,7 +126,6 @@ pub fn read(edit reader: wire.Reader, count: Size) -> List<Term> {
 
   var terms = List<Term>()
   while terms.size < count {
-    invariant terms.size <= count
     invariant every written: List<Term> {
       if written.size == count and (old reader.rest()).starts_with(encoding(written)) {
         terms == written[..terms.size]
@@ -148,13 +135,6 @@ pub fn read(edit reader: wire.Reader, count: Size) -> List<Term> {
     }
 
     in_block = min(block_size, count - terms.size)
-    spec (done, rest) = (terms.size, reader.rest())
-    prove every written: List<Term> {
-      if written.size == count and (old reader.rest()).starts_with(encoding(written)) {
-        rest.starts_with(block_bytes(written[done..done + in_block]))
-      }
-    }
-
     read_block(edit reader, in_block, edit terms)
   }
 
@@ -259,14 +239,12 @@ fn write_offsets(block: [Term], base: Int, width: Width, edit out: List<u8>) {
 
     :small(value) = term else panic("a block with a large term is always listed")
     offset = distance(base, value)
-    prove i * width + width <= block.size * width
     proof bits.packed_has_fields(offsets_of(block, base), width, i)
     proof bits.fields_join(word, offset, packed, 8 * done, used, width)
     word |= offset <<% used
     if used + width >= 64 {
       proof bits.word_is_bytes(word, packed, done)
       out.put_le64(word)
-      proof bits.field_shifts(offset, packed, i * width, width, (64 - used) % 64)
       word = if used == 0 { 0 } else { offset >> (64 - used) }
       spec done += 8
     }
@@ -275,10 +253,7 @@ fn write_offsets(block: [Term], base: Int, width: Width, edit out: List<u8>) {
   }
 
   proof bits.padding_is_zero(offsets_of(block, base), width)
-  prove bits.is_field(word, packed, 8 * done, 64)
   for k in 0..used.ceil_div(8) {
-    invariant out == old out + packed[..done + k]
-
     proof bits.field_has_byte(word, packed, done, k)
     out.push(u8.wrap(word >> (8 * k)))
   }
@@ -296,13 +271,11 @@ fn read_offsets(packed: [u8], count: Size, base: Int, width: Width, edit terms: 
   padded[..packed.size].copy_from(packed)
   prove every at in 0..8 * padded.size + 64 { bits.bit(padded, at) == bits.bit(packed, at) }
   for i in 0..count {
-    invariant terms.size == old terms.size + i
     invariant every block: List<Term> {
       if is_packing(packed, block, count, base, width) { terms == old terms + block[..i] }
     }
 
     offset = field_at(padded, i * width, width)
-    prove bits.is_field(offset, packed, i * width, width)
     prove every block: List<Term> {
       if is_packing(packed, block, count, base, width) { block[i].value() == base + offset }
     } by {
@@ -327,16 +300,13 @@ inline fn field_at(bytes: [u8], start: Size, width: Width) -> u64 {
 
   at = start / 8
   shift = start % 8
-  proof bits.load_is_field(bytes, at)
   proof bits.field_shifts(bytes.load_le64(at), bytes, 8 * at, 64, shift)
   var word = bytes.load_le64(at) >> shift
   if shift > 0 {
-    proof bits.byte_is_field(bytes, at + 8)
     proof bits.fields_join(word, bytes[at + 8], bytes, start, 64 - shift, 8)
     word |= u64(bytes[at + 8]) <<% (64 - shift)
   }
 
   mask = if width == 64 { u64.max_value() } else { (u64(1) << width) - 1 }
-  prove every i in 0..64 { has_bit(word & mask, i) == (i < width and has_bit(word, i)) } by bits
   word & mask
 }

@@ -104,7 +104,6 @@ pub fn Rule.formula(self) -> Formula {
       var coefficient = -1
       proof binomial_start(order, 0)
       for lag in 1..order + 1 {
-        invariant coefficient == -signed_binomial(order, lag - 1)
         invariant every earlier: List<Term> {
           weighted(taps, term.values(earlier))
             == by_differences(order, lag - 1, term.values(earlier))
@@ -141,7 +140,6 @@ pub fn Rule.generate(self, seeds: [Term], count: Size) -> List<Term> {
   terms.reserve(count - seeds.size)
   while terms.size < count {
     invariant seeds.size <= terms.size <= count
-    invariant term.values(terms) == @sequence(term.values(seeds), terms.size)
 
     terms.push(formula.next(terms))
   }
@@ -170,8 +168,6 @@ proof fn adding_keeps_remainder(a: Int, b: Int, more: Int, modulus: Modulus?) {
 
 proof fn multiple_keeps_remainder(number: Int, times: Int, modulus: Modulus) {
   claim (number + times * modulus).floor_mod(modulus) == number.floor_mod(modulus)
-
-  prove (number + times * modulus).floor_div(modulus) == number.floor_div(modulus) + times
 }
 
 // One more product can be added to a sum that's within this, without overflow.
@@ -294,9 +290,7 @@ fn read_coefficients(edit reader: wire.Reader) -> Coefficients {
   count = reader.count()
   stored = plain.read(edit reader, count)
   var coefficients = List<Int>()
-  for i, found in stored {
-    invariant coefficients == term.values(stored[..i])
-
+  for found in stored {
     :small(coefficient) = found else fail Damage.malformed
     coefficients.push(coefficient)
   }

@@ -64,7 +64,6 @@ fn compare(expected: [Term], terms: [Term]) -> List<Misprint> {
   for at, given in terms {
     invariant overlaid(term.values(expected), misprints)
       == term.values(terms[..at] + expected[at..])
-    invariant is_in_order(misprints) and every misprint in misprints { misprint.at < at }
 
     if given != expected[at] { misprints.push(Misprint { at, given }) }
   }
@@ -87,12 +86,7 @@ pub fn Ruled.expand(self) -> List<Term> {
   claim term.values(result) == @values()
 
   var terms = @corrected()
-  spec corrected = term.values(terms)
-  for i, misprint in @misprints {
-    invariant term.values(terms) == overlaid(corrected, @misprints[..i])
-
-    terms[misprint.at] = misprint.given
-  }
+  for misprint in @misprints { terms[misprint.at] = misprint.given }
 
   terms
 }

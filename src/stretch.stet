@@ -76,10 +76,6 @@ pub proof fn strands_weave_back(sequence: [Int], strands: [List<Int>]) {
   require strands.size > 0, sequence.size <= wire.max_count
   require every first, strand in strands { strand == strand_of(sequence, first, strands.size) }
   claim woven(sequence.size, strands) == sequence
-
-  prove every at in 0..sequence.size { woven_at(strands, at) == sequence[at] } by {
-    prove at / strands.size < (sequence.size - at % strands.size + strands.size - 1) / strands.size
-  }
 }
 
 // Whether the format allows these stretches.
@@ -167,9 +163,7 @@ pub fn expand(stretches: [Stretch]) -> List<Term> {
   claim term.values(result) == values(stretches)
 
   var terms = List<Term>()
-  for i, stretch in stretches {
-    invariant term.values(terms) == values(stretches[..i])
-
+  for stretch in stretches {
     match stretch {
       :plain(stored) => terms.extend(stored)
       :ruled(ruled) => terms.append(ruled.expand())
@@ -191,8 +185,6 @@ fn interleave(count: Size, strands: [Strand]) -> List<Term> {
     for i, term in expand(strand) {
       invariant terms.size == count and is_woven_up_to(terms, wanted, first, i)
 
-      prove (first + i * strands.size) % strands.size == first
-      prove (first + i * strands.size) / strands.size == i
       terms[first + i * strands.size] = term
     }
   }

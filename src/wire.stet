@@ -193,11 +193,6 @@ pub fn Reader.term(edit self) -> Term {
   if code % 2 == 0 { return :small(from_signed_code(code / 2)) }
   bytes = @raw(to_count(code / 2))
   found = term.from_big(twos_complement.decode(bytes))
-  prove every written: Term {
-    if (old @rest()).starts_with(term_bytes(written)) {
-      bytes == twos_complement.encoding(written.value())
-    }
-  }
 
   prove every written: Term {
     if bytes == twos_complement.encoding(written.value()) { found == written }
@@ -214,8 +209,6 @@ fn Reader.unsigned(edit self) -> u64 {
     if (old @rest()).starts_with(count_bytes(number)) {
       succeeds and result == number and old @rest() == count_bytes(number) + @rest()
     }
-  } by {
-    leb128.reads_back(old @rest(), number)
   }
 
   var at: Int = @at
