@@ -26,5 +26,6 @@
 - A coefficient modulo m is printed as the number nearest 0, so m - 1 is shown as -1. Only the first ten starting terms are printed.
 - A modulus that isn't prime is often found too, but may be missed.
 - Columns padded on the left with spaces or zeros cost only a few bytes. Other uneven spacing is kept exactly, but costs some bits for each term.
-- An output file that already exists is replaced, unless it's the input.
+- An output file that already exists is replaced, unless it's the input, by any name or by `< file`. Standard output isn't checked, so `pack table - >> table` adds to the table.
+- `rules` refuses every file that `unpack` does, even one that's only too large for this machine's memory.
 - When the packed bytes go to standard output, the rules go to standard error.
