@@ -105,6 +105,45 @@ test "a period stays where it's the shorter" with scenarios {
   })
 }
 
+test "a special opening term is left outside the rule" with scenarios {
+  with_tool(() => {
+    expect_packing([1] + List.filled_by(59, n => 4 * (n + 1)), """
+      term 1: plain numbers
+      terms 2 to 60: polynomial of degree 1, starting 4, 8
+      212 bytes packed into 30
+      """)
+    expect_packing([1] + List.filled_by(60, n => (1 << n) % 1_000_000_007), """
+      term 1: plain numbers
+      terms 2 to 61: a(n) = 2 a(n-1) (mod 1000000007), starting 1
+      474 bytes packed into 35
+      """)
+    expect_packing(cubes(30) + [1] + List.filled_by(29, n => 6 * (n + 1) * (n + 1) + 2), """
+      terms 1 to 30: {cubes_rule}
+      term 31: plain numbers
+      terms 32 to 60: polynomial of degree 2, starting 8, 26, 56
+      270 bytes packed into 43
+      """)
+  })
+}
+
+test "a wrong last term is left outside the rule, unless it ends the table" with scenarios {
+  with_tool(() => {
+    expect_packing([5] + cubes(29)[1..] + [24398] + fibonacci(70), """
+      term 1: plain numbers
+      terms 2 to 29: polynomial of degree 3, starting 1, 8, 27, 64
+      term 30: plain numbers
+      terms 31 to 100: {fibonacci_rule}
+      647 bytes packed into 53
+      """)
+    expect_packing([0, 7] + squares(59)[2..] + [3491], """
+      terms 1 to 60: polynomial of degree 2, starting 0, 1, 4
+        misprint: term 2 is 7, but the rule gives 1
+        misprint: term 60 is 3491, but the rule gives 3481
+      254 bytes packed into 32
+      """)
+  })
+}
+
 test "each refusal has its exit code, and writes nothing" with scenarios {
   with_tool(() => {
     expect run_command("unpack pi out")
