@@ -5,6 +5,7 @@
 //   layout      the text around them, as in packed_layout.stet
 //   4 bytes     the CRC-32 of all that's above, lowest byte first
 import crc
+import ./edges
 import ./footprint { Budget, TooLarge }
 import ./layout { Layout, Padding, Table }
 import ./packed_layout { PackedLayout }
@@ -50,6 +51,9 @@ pub fn pack(text: [u8]) -> List<u8> {
 
   // In the file, a rule is only used where it's shorter than plain numbers.
   claim decode(result).pays()
+
+  // No stretch begins with a misprint, or ends with one before the table's end.
+  claim edges.are_right(decode(result).terms, true)
 
   packed = describe(text).encode()
 
@@ -100,6 +104,7 @@ fn unpacks_to(packed: [u8], text: [u8]) -> Bool {
 
 fn describe(text: [u8]) -> Archive {
   claim result.text() == text and result.is_allowed() and result.pays()
+  claim edges.are_right(result.terms, true)
 
   Table { terms, layout: unpadded } = take layout.parse(text)
   var best = packed_layout.of(unpadded), best_terms = terms
