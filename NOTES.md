@@ -1,8 +1,7 @@
 # Notes
 
 ## Open questions about the spec
-- **Which stretches does rule 8 mean?** Nobody tells the program where one sequence ends and the next begins, so it weighs a period against the stretches that it can find. If a misprint hides the end of a short sequence, a period can stay that's somewhat longer than the true sequences would be.
-- **How long may rule 8 take?** Searching every copy in full takes minutes if a table repeats hundreds of different irregular sequences. So after some 5 to 10 seconds' work on a million terms, the remaining copies are searched less deeply, and a period could stay where a full search would beat it.
+- **Where does the table end, for an interleaved sequence?** It's taken to be the table's very last term, so only the sequence that holds that term can end with a misprint. A wrong term elsewhere in the last row is left outside its rule. The other reading would call it a misprint.
 
 ## Rules that must always hold
 1. Unpacking gives back my table exactly as I gave it, misprints included.
@@ -12,12 +11,15 @@
 5. The rules that are printed are the ones that are stored.
 6. A damaged packed file is refused, and never unpacked into a wrong table.
 7. A run that fails never harms my table, or leaves half a file.
-8. A period is used only where it's shorter than storing the stretches that it covers by the rules that they'd get if each were packed alone.
-9. Files that are already packed still open.
+8. A period is used only where it's shorter than storing the stretches that it covers by the rules that they'd get if each were packed alone. Those are the stretches that the search can find, and after a fixed amount of work (some 5 to 10 seconds on a million terms) it may look less deeply.
+9. Files that are already packed still open, and keep the rules and misprints that they hold.
+10. In a newly packed table, no stretch begins with a misprint, or ends with one before the table's end. That goes for each interleaved sequence too.
 
 ## Other rules that a user would notice
 - Any file is a table: each run of digits is a term, and all that lies between terms is kept too. So `1,000` and `3.14` are two terms each, and a file with no numbers is packed rather than refused.
 - A misprint is isolated if fewer than about one term in five breaks the rule, and at most 16 in a row do. That goes for a sequence's own period too. A term that's missing or added isn't a misprint: it splits the table.
+- Terms that are left outside a rule at its edge join any plain numbers beside them, unless they're shorter apart. If the rule then no longer saves anything, all its terms are plain numbers, by rule 3.
+- Rule 10 is about terms. The spacing between them is packed by rules too, but those are never printed, so they stay as short as they can be.
 - Terms are numbered from 1, in reading order. A number in a heading is a term too.
 - A dash is a minus sign unless it comes straight after a term, as in `3-4`, or before a 0.
 - Of the rules that were found, the one that saves the most is printed. So two interleaved sequences may be shown as one longer recurrence, and a few regular terms or a few hundred equal ones as plain numbers.

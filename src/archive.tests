@@ -33,6 +33,11 @@ test "aligning a table's columns costs only a few bytes" {
   expect pack(rows.join("\n")).size <= 70
 }
 
+test "a first separator that's unlike the rest is still a misprint, as that's shorter" {
+  text = "0: " + squares(200)[1..].map(square => "{square}\n").join("")
+  expect decode(pack(text)).layout.choices is [:ruled(fitted)] and fitted.misprints[0].at == 0
+}
+
 test "a file with a flipped bit, or cut short, or with more after it, is refused" {
   packed = pack("3 1 4 1 5 9 2 6\n")
   for at in 0..packed.size {

@@ -1,5 +1,6 @@
 // No table can show whether a term that breaks a rule at the edge of its stretch is special or
 // mistyped. So it isn't called a misprint, unless it's the last term of the table.
+import ./ruled { Ruled }
 import ./stretch { Stretch }
 
 // Whether no stretch begins with a misprint, or ends with one before the table's last term, in a
@@ -18,4 +19,47 @@ pub spec fn is_right(found: Stretch, ends_table: Bool) -> Bool {
       are_right(strand, ends_table and first == (count - 1) % strands.size)
     }
   }
+}
+
+// Which edges of some stretches may be misprints. A layout's stretches are never printed, so any of
+// theirs may be.
+pub type Leeway = no_edge | last_term | any_edge
+
+pub spec fn Leeway.admits(self, stretches: [Stretch]) -> Bool {
+  self is :any_edge or are_right(stretches, self is :last_term)
+}
+
+// Returns the leeway of a stretch or a strand that holds some of the terms.
+pub fn Leeway.of_part(self, has_last_term: Bool) -> Leeway {
+  if self is :last_term and not has_last_term { :no_edge } else { self }
+}
+
+// Returns how many terms have to be left out at the start of the stretch.
+pub fn Leeway.cut_at_start(self, fitted: Ruled) -> Size {
+  claim result <= fitted.count
+  claim self is :any_edge or result > 0 or every misprint in fitted.misprints { misprint.at != 0 }
+
+  if self is :any_edge { return 0 }
+  var cut = 0
+  for misprint in fitted.misprints {
+    if misprint.at == cut { cut += 1 }
+  }
+
+  cut
+}
+
+// Returns how many terms have to be left out at its end.
+pub fn Leeway.cut_at_end(self, fitted: Ruled) -> Size {
+  claim result <= fitted.count
+  claim self is not :no_edge
+    or result > 0
+    or every misprint in fitted.misprints { misprint.at != fitted.count - 1 }
+
+  if self is not :no_edge { return 0 }
+  var cut = 0
+  for misprint in reverse fitted.misprints {
+    if misprint.at == fitted.count - 1 - cut { cut += 1 }
+  }
+
+  cut
 }

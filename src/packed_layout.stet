@@ -64,7 +64,8 @@ pub fn of(layout: Layout) -> PackedLayout {
     result.text(term.values(terms)) == layout.text(term.values(terms))
   }
 
-  choices = search.plan(layout.choices.map(position => Term.small(position)), layout.columns())
+  positions = layout.choices.map(position => Term.small(position))
+  choices = search.plan(positions, layout.columns(), :any_edge)
   prove stretch.values(choices) == layout.choices
   PackedLayout {
     opening: layout.opening,

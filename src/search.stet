@@ -8,6 +8,7 @@
 // A long period can hide the rules of the terms that it repeats, so copies.stet goes over the
 // result. Then vetting.stet decides what's stored.
 import ./copies
+import ./edges { Leeway }
 import ./guesses
 import ./periods
 import ./rule { Rule }
@@ -59,10 +60,10 @@ data Find { start: Size, end: Size, stretch: Stretch, saving: Int }
 fn Find.count(self) -> Size { @end - @start }
 
 // `columns` is how many terms there are on a line. It's only a hint.
-pub fn plan(terms: [Term], columns: Size = 1) -> List<Stretch> {
-  claim vetting.is_sound(result, terms, false)
+pub fn plan(terms: [Term], columns: Size = 1, leeway: Leeway = :last_term) -> List<Stretch> {
+  claim vetting.is_sound(result, terms, false) and leeway.admits(result)
 
-  vetting.vet(propose(terms, :whole(columns)), terms)
+  vetting.vet(propose(terms, :whole(columns)), terms, leeway)
 }
 
 fn propose(terms: [Term], scope: Scope) -> List<Stretch> {

@@ -55,11 +55,16 @@ test "a table is split where its rule changes" {
   ]
 }
 
-test "a misprint is patched wherever it is" {
+// What becomes of a table of `count` terms that follow the rule, apart from the one at `at`.
+fn with_wrong_term(count: Size, rule: Rule, at: Size) -> List<Outline> {
+  if at == 0 { [:plain(1), :ruled(count - 1, rule, [])] } else { [:ruled(count, rule, [at])] }
+}
+
+test "a misprint is patched wherever it is, after the first term" {
   at = each(0..40)
   var values = squares(40)
   values[at] += 1
-  expect outlines(values) == [:ruled(40, polynomial(2), [at])]
+  expect outlines(values) == with_wrong_term(40, polynomial(2), at)
 }
 
 test "noise, and a rule that's no shorter, are stored plain" {
@@ -100,7 +105,7 @@ test "Fibonacci numbers are found at any size, through a misprint" {
   expect terms[300].text() == "222232244629420445529739893461909967206666939096499764990979600"
   at = each(0, 1, 3, 150, 300)
   terms[at] = :small(77)
-  expect planned(terms) == [:ruled(301, recurrence([1, 1]), [at])]
+  expect planned(terms) == with_wrong_term(301, recurrence([1, 1]), at)
 }
 
 test "a rule that has to be divided to run backward still reaches the start" {
@@ -462,15 +467,20 @@ test "a last copy that goes on further is one stretch" {
 }
 
 test "a number in a heading doesn't shift the copies" {
-  expect outlines([5] + cubes(100).repeat(3)) == [cubic(101, [0]), cubic(100), cubic(100)]
+  expect outlines([5] + cubes(100).repeat(3)) == [:plain(1), cubic(100), cubic(100), cubic(100)]
 }
 
-test "a misprint anywhere in any copy is patched in that copy" {
+test "a wrong term anywhere in any copy is patched in that copy, or left outside its edge" {
   (which, at) = (each(0..3), each(0, 1, 20, 38, 39))
-  var values = cubes(40).repeat(3), expected = List.filled(3, cubic(40))
+  var values = cubes(40).repeat(3), expected = List.filled(3, List.filled(1, cubic(40)))
   values[40 * which + at] += 7
-  expected[which] = cubic(40, [at])
-  expect outlines(values) == expected
+  expected[which] = if at == 39 and which < 2 {
+    [cubic(39), :plain(1)]
+  } else {
+    with_wrong_term(40, polynomial(3), at)
+  }
+
+  expect outlines(values) == expected.flat_map(one => one)
 }
 
 test "a misprint near the end of a copy is patched, though another sequence follows it" {

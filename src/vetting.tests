@@ -31,3 +31,54 @@ test "a cut or a weave that's no shorter is undone" {
     each([listed([1, 2]), listed([3, 4])], [Stretch.interleaved(4, halves)])
   expect vet(proposals, terms_of([1, 2, 3, 4])) == [listed([1, 2, 3, 4])]
 }
+
+// The squares from `from` squared on, with wrong terms at these positions.
+fn spoiled(from: Size, count: Size, wrong: [Size]) -> List<Int> {
+  List.filled_by(count, i => if wrong.has(from + i) { -1 } else { (from + i) * (from + i) })
+}
+
+fn as_squares(from: Size, count: Size, wrong: [Size]) -> Stretch {
+  seeds = terms_of(spoiled(from, 3, []))
+  :ruled(ruled.fit(Rule { pattern: :differences(3) }, seeds, terms_of(spoiled(from, count, wrong))))
+}
+
+fn vetted(proposals: [Stretch], leeway: Leeway = :last_term) -> List<Stretch> {
+  vet(proposals, stretch.expand(proposals), leeway)
+}
+
+test "a run of wrong terms is cut off an edge, and the misprints next to it stay" {
+  wrong: List<Size> = [0, 1, 3, 56, 58, 59]
+  whole = as_squares(0, 60, wrong)
+  expect vetted([whole], :no_edge) == [listed([-1, -1]), as_squares(2, 56, wrong), listed([-1, -1])]
+  expect vetted([whole], :last_term) == [listed([-1, -1]), as_squares(2, 58, wrong)]
+  expect vetted([whole], :any_edge) == [whole]
+}
+
+test "terms that are cut off join each other, and plain numbers that they're shorter with" {
+  expect vetted([as_squares(0, 40, [39]), as_squares(0, 40, [0])])
+    == [as_squares(0, 39, []), listed([-1, -1]), as_squares(1, 39, [])]
+
+  both_ends = as_squares(0, 40, [0, 39])
+  expect vetted([listed([7]), both_ends, listed([8])])
+    == [listed([7, -1]), as_squares(1, 38, []), listed([-1, 8])]
+
+  zeros = listed([0; 100])
+  expect vetted([zeros, both_ends, zeros])
+    == [zeros, listed([-1]), as_squares(1, 38, []), listed([-1]), zeros]
+}
+
+test "a rule that has too few terms left after the cut is stored plain" {
+  wrong: List<Size> = each([0], [0, 1, 2])
+  short = as_squares(0, each(3, 4, 6), wrong)
+  expect vetted([short]) == [:plain(stretch.expand([short]))]
+}
+
+test "a strand ends with a misprint only if that's the table's last term" {
+  (kept, cut): (Strand, Strand) = ([as_squares(0, 40, [39])], [as_squares(0, 39, []), listed([-1])])
+  woven = Stretch.interleaved(80, [kept, kept])
+  expect vetted([woven]) == [:interleaved(80, [cut, kept])]
+  expect vetted([woven, listed([7])]) == [:interleaved(80, [cut, cut]), listed([7])]
+
+  shorter: Strand = [as_squares(0, 39, [])]
+  expect vetted([:interleaved(79, [kept, shorter])]) == [:interleaved(79, [kept, shorter])]
+}
