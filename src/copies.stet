@@ -3,6 +3,7 @@
 // A period stores a whole copy of its cycle as starting terms. The search takes it because it's
 // long and beats plain numbers, and so never looks inside. Here each copy is packed alone, and the
 // period stays only if it's shorter than they are.
+import ./edges { Leeway }
 import ./periods
 import ./rule { Rule }
 import ./ruled { Ruled }
@@ -11,6 +12,7 @@ import ./search { Scope }
 import ./stretch { Stretch }
 import ./strides
 import ./term { Term }
+import ./vetting
 import ./walk
 import ./wire
 
@@ -27,13 +29,14 @@ type Reviewer {
   known: Map<(Scope, List<Term>), List<Stretch>> = Map(),  // Most copies are equal.
   patience: Int,
   is_table_long: Bool = false,
+  leeway: Leeway = :last_term,
 }
 
 // Returns stretches that hold the same terms, without the periods that don't pay.
-pub fn review(stretches: [Stretch], scope: Scope) -> List<Stretch> {
+pub fn review(stretches: [Stretch], scope: Scope, leeway: Leeway = :last_term) -> List<Stretch> {
   count = stretch.total_count(stretches)
   patience = least_patience + patience_per_term * count
-  var reviewer = Reviewer { patience, is_table_long: count >= long_table }
+  var reviewer = Reviewer { patience, is_table_long: count >= long_table, leeway }
   reviewer.review(stretches, scope)
 }
 
@@ -53,8 +56,8 @@ fn Reviewer.review(edit self, stretches: [Stretch], scope: Scope) -> List<Stretc
       before = reviewed.last_items(1)
       after = stretches[at..].first_items(Int(stretches.get(at) is some(next) and is_final(next)))
       ways = @unroll(period, kept.size(), scope).map(way => seams.join(before + way + after))
-      if ways.min_by(way => stretch.total_size(way)) is some(best)
-          and stretch.total_size(best) <= stretch.total_size(before + [kept] + after) {
+      if ways.min_by(way => @size(way)) is some(best)
+          and @size(best) <= @size(before + [kept] + after) {
         reviewed.truncate(reviewed.size - before.size)
         reviewed.append(best)
         at += after.size
@@ -67,6 +70,10 @@ fn Reviewer.review(edit self, stretches: [Stretch], scope: Scope) -> List<Stretc
 
   reviewed
 }
+
+// Edges are only cut by vetting, since copies may yet be joined across a misprint. But what that
+// will cost is counted here.
+fn Reviewer.size(self, stretches: [Stretch]) -> Size { vetting.size_when_cut(stretches, @leeway) }
 
 fn is_final(found: Stretch) -> Bool { not found.is_period() and found is not :interleaved(_, _) }
 

@@ -63,3 +63,12 @@ pub fn Leeway.cut_at_end(self, fitted: Ruled) -> Size {
 
   cut
 }
+
+// Returns whether terms would be left out of the stretch or its strands, if more terms followed it.
+pub fn Leeway.might_cut(self, found: Stretch) -> Bool {
+  match found {
+    :plain(_) => false
+    :ruled(fitted) => @cut_at_start(fitted) + @of_part(false).cut_at_end(fitted) > 0
+    :interleaved(_, strands) => strands.any(strand => strand.any(part => @might_cut(part)))
+  }
+}

@@ -63,11 +63,11 @@ fn Find.count(self) -> Size { @end - @start }
 pub fn plan(terms: [Term], columns: Size = 1, leeway: Leeway = :last_term) -> List<Stretch> {
   claim vetting.is_sound(result, terms, false) and leeway.admits(result)
 
-  vetting.vet(propose(terms, :whole(columns)), terms, leeway)
+  vetting.vet(propose(terms, :whole(columns), leeway), terms, leeway)
 }
 
-fn propose(terms: [Term], scope: Scope) -> List<Stretch> {
-  copies.review(split(terms, scope), scope)
+fn propose(terms: [Term], scope: Scope, leeway: Leeway = :last_term) -> List<Stretch> {
+  copies.review(split(terms, scope), scope, leeway)
 }
 
 // A period among these stretches has only been weighed against plain numbers so far. In a hurry,

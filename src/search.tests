@@ -1,5 +1,5 @@
 import big
-import ./samples { cubes, noise, recurrent, squares, terms_of }
+import ./samples { cubes, fibonacci, noise, recurrent, squares, terms_of }
 
 // A stretch, without its terms.
 type Outline =
@@ -544,4 +544,17 @@ test "a misprint next to irregular terms is patched, even if every copy has it" 
   cycle = if at == 2 { noise(5, 1000) + sequence } else { sequence + noise(5, 1000) }
   expect outlines(cycle.repeat(3)).filter(found => found is not :plain(_))
     == [cubic(200, [at])].repeat(3)
+}
+
+test "copies are weighed against a period with their special opening terms left outside" {
+  sequence = [1] + List.filled_by(29, n => 4 * (n + 1))
+  expect outlines(sequence.repeat(2)) == [Outline.plain(1), :ruled(29, polynomial(1), [])].repeat(2)
+  expect outlines(sequence.repeat(3)) == [:ruled(90, period(30), [])]
+}
+
+test "a misprint is patched where one rule runs on from one copy into the next" {
+  at = each(59, 60, 119, 120)
+  var values = fibonacci(300, 10)
+  values[at] = 77
+  expect outlines(values) == [:ruled(300, modulo(10, recurrence([1, 1])), [at])]
 }

@@ -86,6 +86,12 @@ pub fn vet(
   stretches
 }
 
+// Returns how many bytes the proposals take once their edges have been cut.
+pub fn size_when_cut(proposals: [Stretch], leeway: Leeway) -> Size {
+  if not proposals.any(found => leeway.might_cut(found)) { return stretch.total_size(proposals) }
+  stretch.total_size(vet(proposals, stretch.expand(proposals), leeway))
+}
+
 spec fn is_each_sound(stretches: [Stretch], terms: [Term], is_strand: Bool) -> Bool {
   stretch.values(stretches) == term.values(terms) and can_be_stored(stretches, is_strand)
 }
