@@ -1,6 +1,6 @@
 // These tests run the real main on a simulated machine.
 import server/scenarios { CommandResult, check_all_or_nothing, read_file, run_command, write_file }
-import ./samples { cubes, fibonacci, sealed, squares }
+import ./samples { cubes, fibonacci, powers, sealed, squares }
 
 const digits_of_pi = "3 1 4 1 5 9 2 6\n"
 
@@ -101,6 +101,19 @@ test "a period stays where it's the shorter" with scenarios {
     expect_packing(irregular.repeat(3), """
       terms 1 to 36: period 12, starting {shown}, ...
       351 bytes packed into 73
+      """)
+  })
+}
+
+test "the last digits of powers get their own rule" with scenarios {
+  with_tool(() => {
+    expect_packing(powers(2, 10), """
+      terms 1 to 100: a(n) = 2 a(n-1) (mod 10), starting 1
+      200 bytes packed into 27
+      """)
+    expect_packing(powers(4, 100), """
+      terms 1 to 100: a(n) = 4 a(n-1) (mod 100), starting 1
+      289 bytes packed into 28
       """)
   })
 }

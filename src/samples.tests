@@ -20,6 +20,12 @@ pub fn fibonacci(count: Size, modulus: Int = 1_000_000_007) -> List<Int> {
   values.first_items(count)
 }
 
+pub fn powers(base: Int, modulus: Int, count: Size = 100) -> List<Int> {
+  var values: List<Int> = [1]
+  for n in 1..count { values.push(values[n - 1] * base % modulus) }
+  values
+}
+
 // Follows a recurrence from random starting terms, using none of the program's code.
 pub fn recurrent(coefficients: [Int], count: Size, modulus: Int) -> List<Int> {
   var values = noise(coefficients.size, modulus, seed: 2)
