@@ -1,5 +1,5 @@
 import big
-import ./samples { cubes, fibonacci, noise, recurrent, squares, terms_of }
+import ./samples { cubes, fibonacci, noise, powers, recurrent, squares, terms_of }
 
 // A stretch, without its terms.
 type Outline =
@@ -139,6 +139,34 @@ test "a recurrence is found modulo a prime of any size, through misprints" {
   for at in [2, 300, 301, 599] { values[at] += 1 }
   expect outlines(values)
     == [:ruled(600, modulo(prime, recurrence(coefficients)), [2, 300, 301, 599])]
+}
+
+// The table has to get its own rule, or an answer that's as short, and nothing is a misprint.
+fn expect_own_rule(base: Int, modulus: Int, count: Size) {
+  terms = terms_of(powers(base, modulus, count))
+  found = plan(terms)
+  expect not roles(found).has(:misprinted)
+  if terms[count - 1].is_zero() { return }
+  nearest = if 2 * base > modulus { base - modulus } else { base }
+  own = ruled.fit(modulo(modulus, recurrence([nearest])), terms[..1], terms)
+  expect stretch.total_size(found) <= Stretch.ruled(own).size()
+}
+
+type SmallModulus = Int where 2 <= it <= 1000
+type PowerCount = Int where 100 <= it <= 2500
+
+test "powers modulo any number up to 1,000 get their own rule" (
+  base: u16,
+  modulus: SmallModulus,
+  count: PowerCount,
+) {
+  expect_own_rule(Int(base) % modulus, modulus, count)
+}
+
+test "the powers of every base get their own rule, modulo numbers with many factors" {
+  for modulus in [10, 12, 36, 100, 210, 768, 1000] {
+    for base in 0..modulus { expect_own_rule(base, modulus, 100) }
+  }
 }
 
 test "a long recurrence is found modulo a small prime, or one that contests like" {
