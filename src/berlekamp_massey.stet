@@ -61,7 +61,6 @@ fn Solver.add(edit self, term: Int) {
 fn Solver.coefficients(self) -> List<Int>? {
   scale = try modular.inverse(@relation[0], @modulus)
   @relation[1..].map(weight => {
-    coefficient = modular.multiply(-weight, scale, @modulus)
-    if coefficient > @modulus / 2 { coefficient - @modulus } else { coefficient }
+    modular.nearest_zero(modular.multiply(-weight, scale, @modulus), @modulus)
   })
 }

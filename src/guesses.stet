@@ -14,6 +14,9 @@ import ./window { Window }
 // coefficients come out unchanged. This is the largest that fits in an Int.
 const large_prime = (1 << 63) - 25
 
+// This is enough for any modulus up to 1,000.
+const max_base = 1000
+
 // Returns the simplest rule that the terms from `at` on seem to follow.
 pub fn simplest(terms: [Term], at: Size, max_order: Size) -> Guess? {
   window = Window(terms[at..], max_order)
@@ -57,13 +60,28 @@ pub fn wrapped(exact: Guess, terms: [Term], end: Size) -> Guess? {
   order = exact.rule.order()
   window = Window(terms[end - order..], order)
   needed = try window.confirmations_after(order + 1)
-  formula = exact.rule.formula()
-  errors = List.filled_by(window.terms.size - order, i => {
-    window.terms[order + i].minus(formula.next(window.terms[..order + i]))
-  })
-
-  modulus = try moduli.dividing(errors, window.terms, order, needed + 1)
+  modulus = try moduli.dividing(errors(exact.rule, window.terms), window.terms, order, needed + 1)
   Guess { ..exact, rule: Rule { ..exact.rule, modulus } }
+}
+
+// Returns how far each term after the first few is from what the rule makes of those before it.
+fn errors(exact: Rule, terms: [Term]) -> List<Term> {
+  (order, formula) = (exact.order(), exact.formula())
+  List.filled_by(terms.size - order, i => terms[order + i].minus(formula.next(terms[..order + i])))
+}
+
+// Returns the rule of any powers that start from a 1 at `at`. The next term is their base, so this
+// needs no division, and works where the base shares a factor with the modulus.
+pub fn powers(terms: [Term], at: Size, max_order: Size) -> Guess? {
+  [:small(1), :small(base), ..] = terms[at..] else return none
+  if not (2 <= base <= max_base) { return none }
+  window = Window(terms[at..], max_order)
+  needed = try window.confirmations_after(2)
+  multiples = errors(Rule { pattern: :recurrence([base]) }, window.terms)
+
+  // The errors of a short cycle can share a stray factor that's nearly as large as the base.
+  modulus = try moduli.dividing(multiples, window.terms, 1, needed + 1, max_factor: base)
+  guess(Rule { pattern: :recurrence([modular.nearest_zero(base, modulus)]), modulus }, terms, at)
 }
 
 // Returns the periods shorter than `span` that the terms from `at` on seem to have.

@@ -16,6 +16,11 @@ pub inline fn reduce(number: i128, modulus: Modulus) -> Int {
 
 pub inline fn multiply(a: Int, b: Int, modulus: Modulus) -> Int { reduce(i128(a) * b, modulus) }
 
+// Returns the number nearest 0 that leaves this remainder.
+pub fn nearest_zero(remainder: Int, modulus: Modulus) -> Int {
+  if remainder > modulus / 2 { remainder - modulus } else { remainder }
+}
+
 // Uses the extended Euclidean algorithm. Returns none if the number shares a factor with the
 // modulus.
 pub fn inverse(number: Int, modulus: Modulus) -> Int? {

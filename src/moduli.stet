@@ -54,7 +54,13 @@ fn is_prime(number: Modulus) -> Bool {
 // they're all multiples of. `multiples[i]` was made from the terms up to `terms[lead + i]`.
 // Counting from the first that isn't 0, at least `needed` have to agree. One after that may be
 // spoiled by a misprint.
-pub fn dividing(multiples: [Term], terms: [Term], lead: Size, needed: Size) -> Modulus? {
+pub fn dividing(
+  multiples: [Term],
+  terms: [Term],
+  lead: Size,
+  needed: Size,
+  max_factor: Size = max_stray_factor,
+) -> Modulus? {
   require lead + multiples.size <= terms.size
 
   var common = Term.small(0), largest = try largest_remainder(terms[..lead]), agreed = 0
@@ -67,7 +73,7 @@ pub fn dividing(multiples: [Term], terms: [Term], lead: Size, needed: Size) -> M
   }
 
   if agreed < needed { return none }
-  for factor in reverse 1..=max_stray_factor {
+  for factor in reverse 1..=max_factor {
     if common.divide_exactly(factor) is some(:small(modulus)) and modulus > largest {
       return Modulus.of(modulus)
     }

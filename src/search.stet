@@ -46,6 +46,9 @@ const patience_per_term = 4
 const suspicious_size = 24
 const second_opinions = 6
 
+// Powers modulo a number up to 1,000 enter their cycle within this many terms.
+const max_lead_in = 9
+
 // How many terms on each side of a stretch are weighed, in deciding whether to cut it out.
 const margin = 64
 
@@ -58,6 +61,10 @@ pub type Scope = whole(columns: Size) | strand
 data Find { start: Size, end: Size, stretch: Stretch, saving: Int }
 
 fn Find.count(self) -> Size { @end - @start }
+
+fn Find.saving_when_cut(self) -> Int {
+  @saving + @stretch.size() - vetting.size_when_cut([@stretch], :last_term)
+}
 
 // `columns` is how many terms there are on a line. It's only a hint.
 pub fn plan(terms: [Term], columns: Size = 1, leeway: Leeway = :last_term) -> List<Stretch> {
@@ -197,6 +204,15 @@ fn Pass.probe(self, terms: [Term], at: Size, may_untangle: Bool) -> List<Find> {
   @try_rules(terms, at, edit finds, edit tried)
   if may_untangle and @untangle(terms, at) is some(find) { finds.push(find) }
 
+  // The rule of powers may not run backward, so it has to be caught at their 1. That's looked for
+  // at the first term, and near the start of a stretch that could be their cycle.
+  if at == 0 { @try_powers(terms, 0, edit finds, edit tried) }
+  if finds.max_by(find => find.saving)?.start is some(near) {
+    for start in max(near - max_lead_in, 0)..min(near + max_lead_in + 1, terms.size) {
+      @try_powers(terms, start, edit finds, edit tried)
+    }
+  }
+
   // A misprint near `at` can hide a simple rule, and leave a clumsy one that explains it away.
   best = finds.max_by(find => find.saving) else return finds
   if best.saving > 0 and best.stretch.size() > suspicious_size {
@@ -225,6 +241,19 @@ fn Pass.try_rules(self, terms: [Term], at: Size, edit finds: List<Find>, edit tr
     tried.push(guess.rule)
     _ = @follow(guess, terms, edit finds)
   }
+}
+
+// A rival may only look better than the powers because it takes their 1 for a misprint, which
+// vetting would cut off. Such a rival is dropped.
+fn Pass.try_powers(self, terms: [Term], at: Size, edit finds: List<Find>, edit tried: List<Rule>) {
+  guess = guesses.powers(terms, at, @max_order()) else return
+  if tried.has(guess.rule) { return }
+  tried.push(guess.rule)
+  var followed = List<Find>()
+  _ = @follow(guess, terms, edit followed)
+  own = followed.pop() else return
+  finds.retain(rival => rival.saving_when_cut() >= own.saving)
+  finds.push(own)
 }
 
 // Adds the stretch that the guess covers, if it's long enough, and returns where it ends.

@@ -164,9 +164,28 @@ test "powers modulo any number up to 1,000 get their own rule" (
 }
 
 test "the powers of every base get their own rule, modulo numbers with many factors" {
-  for modulus in [10, 12, 36, 100, 210, 768, 1000] {
+  for modulus in [10, 12, 36, 100, 210, 672, 768, 1000] {
     for base in 0..modulus { expect_own_rule(base, modulus, 100) }
   }
+}
+
+test "powers get their rule under a heading, in a column, and through a misprint" {
+  own = modulo(10, recurrence([2]))
+  expect outlines([1, 2, 10] + powers(2, 10)) == [:plain(3), :ruled(100, own, [])]
+  expect outlines([3] + powers(700, 894, 200))
+    == [:plain(1), :ruled(200, modulo(894, recurrence([-194])), [])]
+  expect outlines(woven([cubes(100), powers(2, 10)]))
+    == [:interleaved([[cubic(100)], [:ruled(100, own, [])]])]
+
+  var values = powers(2, 10)
+  values[50] = 7
+  expect outlines(values) == [:ruled(100, own, [50])]
+}
+
+test "a 1 that's a misprint isn't taken for the start of powers" {
+  var values = List.filled(90, 40)
+  values[2] = 1
+  expect outlines(values) == [:ruled(90, polynomial(0), [2])]
 }
 
 test "a long recurrence is found modulo a small prime, or one that contests like" {

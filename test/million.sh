@@ -33,6 +33,13 @@ check 60 'terms 2 to 1000000 by 2: a(n) = a(n-1) + a(n-2) (mod 10), starting 0, 
 check 36 'terms 1 to 1000000: a(n) = a(n-1) + a(n-2) + a(n-3) (mod 10), starting 0, 0, 1' \
   'print z + 0; c = (z + a + b) % 10; z = a; a = b; b = c'
 
+# Powers that never come back to 1.
+check 36 'terms 1 to 1000000: a(n) = 2 a(n-1) (mod 10), starting 1' 'print b; b = 2 * b % 10'
+check 37 'terms 1 to 1000000: a(n) = -194 a(n-1) (mod 894), starting 1' 'print b; b = 700 * b % 894'
+
+# A special opening term is left outside its rule.
+check 48 'terms 2 to 1000000: polynomial of degree 1, starting 4, 8' 'print (n ? 4 * n : 1)'
+
 # A sequence that appears again keeps its rule. awk's numbers are too short for these cubes, so each
 # is printed in two parts.
 check 49 'terms 500001 to 1000000: polynomial of degree 3, starting 0, 1, 8, 27' \
