@@ -91,6 +91,13 @@ test "a cycle that's nearly all zeros is a period, and not a constant with mispr
   expect outlines(List.filled_by(5000, n => Int(n % 100 == 99))) == [:ruled(5000, period(100), [])]
 }
 
+test "a special opening term isn't taken into a cycle whose repeats agree against it" {
+  count = each(81, 100, 119, 120, 400)
+  var values = copy noise(40, 1 << 20).repeat(10)[..count]
+  values[0] = 5
+  expect outlines(values) == [:plain(1), :ruled(count - 1, period(40), [])]
+}
+
 test "a period is found when no repeat is free of misprints" {
   var values = noise(200, 1000).repeat(20)
   misprints = List.filled_by(57, i => Size(70 * i + 9))
