@@ -25,3 +25,16 @@ test "what follows a cycle has no vote" {
   values = cycle.repeat(2) + List.filled(200, 0)
   expect find(terms_of(values), values.size) == [terms_of(cycle)]
 }
+
+type CycleLength = Int where 2 <= it <= 50
+
+test "an opening term never outvotes the terms in its place, if it's alone and they agree" (
+  length: CycleLength,
+  opening: Int,
+  more: u8,
+) {
+  cycle = noise(length, 1000)
+  var values = copy cycle.repeat(200)[..2 * length + 1 + Int(more)]
+  values[0] = opening
+  expect vote(terms_of(values), length) == terms_of(cycle)
+}
