@@ -19,6 +19,7 @@
 - Any file is a table: each run of digits is a term, and all that lies between terms is kept too. So `1,000` and `3.14` are two terms each, and a file with no numbers is packed rather than refused.
 - A misprint is isolated if fewer than about one term in five breaks the rule, and at most 16 in a row do. That goes for a sequence's own period too. A term that's missing or added isn't a misprint: it splits the table.
 - Terms that are left outside a rule at its edge join any plain numbers beside them, unless they're shorter apart. If the rule then no longer saves anything, all its terms are plain numbers, by rule 3.
+- If a cycle comes round fewer than three times in full, its first round is taken to be right, and later terms that differ are the misprints. Only its opening term gives way, to two later ones that agree.
 - Rule 10 is about terms. The spacing between them is packed by rules too, but those are never printed, so they stay as short as they can be.
 - Terms are numbered from 1, in reading order. A number in a heading is a term too.
 - A dash is a minus sign unless it comes straight after a term, as in `3-4`, or before a 0.

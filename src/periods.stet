@@ -52,10 +52,15 @@ pub fn vote(terms: [Term], period: Size) -> List<Term> {
     voters.push(repeat)
   }
 
-  List.filled_by(period, i => {
+  var cycle = List.filled_by(period, i => {
     winner = voters.max_by(voter => voters.count(other => other[i] == voter[i]))
     (winner else first)[i]
   })
+
+  // The first repeat wins a tie. But its opening term may be special, so there a third repeat
+  // decides, even if it's cut short.
+  if voters.size == 2 and terms.get(2 * period) == terms[period] { cycle[0] = terms[period] }
+  cycle
 }
 
 fn is_mostly_same(a: [Term], b: [Term]) -> Bool {
