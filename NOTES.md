@@ -27,7 +27,7 @@
 - Interleaved sequences that repeat are printed copy by copy, unless one stretch for all the copies takes fewer rules and fewer bytes, or is all that beats the period.
 - In an interleaved sequence's rule, a(n-1) is the term before in that sequence, not in the table.
 - A coefficient modulo m is printed as the number nearest 0, so m - 1 is shown as -1. Only the first ten starting terms are printed.
-- A modulus that isn't prime is often found too, but may be missed, except for the powers that README.md names. If several moduli give the same powers, the printed one may not be the one that the table was made with.
+- A modulus that isn't prime is often found too, but may be missed, except for the powers that README.md names. Their 1 has to be the table's first term for that, so under a heading with a number in it they may be missed too. If several moduli give the same powers, the printed one may not be the one that the table was made with.
 - Columns padded on the left with spaces or zeros cost only a few bytes. Other uneven spacing is kept exactly, but costs some bits for each term.
 - An output file that already exists is replaced, unless it's the input, by any name or by `< file`. Standard output isn't checked, so `pack table - >> table` adds to the table.
 - `rules` refuses every file that `unpack` does, even one that's only too large for this machine's memory.

@@ -9,7 +9,7 @@ pub spec fn are_right(stretches: [Stretch], ends_table: Bool) -> Bool {
   every i, found in stretches { is_right(found, ends_table and i == stretches.size - 1) }
 }
 
-pub spec fn is_right(found: Stretch, ends_table: Bool) -> Bool {
+spec fn is_right(found: Stretch, ends_table: Bool) -> Bool {
   match found {
     :plain(_) => true
     :ruled(fitted) => every misprint in fitted.misprints {

@@ -62,6 +62,8 @@ data Find { start: Size, end: Size, stretch: Stretch, saving: Int }
 
 fn Find.count(self) -> Size { @end - @start }
 
+fn Find.has_rule(self, rule: Rule) -> Bool { @stretch is :ruled(fitted) and fitted.rule == rule }
+
 fn Find.saving_when_cut(self) -> Int {
   @saving + @stretch.size() - vetting.size_when_cut([@stretch], :last_term)
 }
@@ -206,10 +208,10 @@ fn Pass.probe(self, terms: [Term], at: Size, may_untangle: Bool) -> List<Find> {
 
   // The rule of powers may not run backward, so it has to be caught at their 1. That's looked for
   // at the first term, and near the start of a stretch that could be their cycle.
-  if at == 0 { @try_powers(terms, 0, edit finds, edit tried) }
+  if at == 0 { @try_powers(terms, 0, edit finds) }
   if finds.max_by(find => find.saving)?.start is some(near) {
     for start in max(near - max_lead_in, 0)..min(near + max_lead_in + 1, terms.size) {
-      @try_powers(terms, start, edit finds, edit tried)
+      @try_powers(terms, start, edit finds)
     }
   }
 
@@ -245,10 +247,9 @@ fn Pass.try_rules(self, terms: [Term], at: Size, edit finds: List<Find>, edit tr
 
 // A rival may only look better than the powers because it takes their 1 for a misprint, which
 // vetting would cut off. Such a rival is dropped.
-fn Pass.try_powers(self, terms: [Term], at: Size, edit finds: List<Find>, edit tried: List<Rule>) {
+fn Pass.try_powers(self, terms: [Term], at: Size, edit finds: List<Find>) {
   guess = guesses.powers(terms, at, @max_order()) else return
-  if tried.has(guess.rule) { return }
-  tried.push(guess.rule)
+  if finds.any(find => find.start <= at < find.end and find.has_rule(guess.rule)) { return }
   var followed = List<Find>()
   _ = @follow(guess, terms, edit followed)
   own = followed.pop() else return

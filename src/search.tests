@@ -181,6 +181,8 @@ test "powers get their rule under a heading, in a column, and through a misprint
   expect outlines([1, 2, 10] + powers(2, 10)) == [:plain(3), :ruled(100, own, [])]
   expect outlines([3] + powers(700, 894, 200))
     == [:plain(1), :ruled(200, modulo(894, recurrence([-194])), [])]
+  expect outlines([360, 455] + powers(294, 801))
+    == [:plain(2), :ruled(100, modulo(801, recurrence([294])), [])]
   expect outlines(woven([cubes(100), powers(2, 10)]))
     == [:interleaved([[cubic(100)], [:ruled(100, own, [])]])]
 
