@@ -118,6 +118,15 @@ test "the last digits of powers get their own rule" with scenarios {
   })
 }
 
+test "quarter-squares get their own rule" with scenarios {
+  with_tool(() => {
+    expect_packing(squares(100).map(square => square / 4), """
+      terms 1 to 100: a(n) = 2 a(n-1) - 2 a(n-3) + a(n-4), starting 0, 0, 1, 2
+      409 bytes packed into 30
+      """)
+  })
+}
+
 test "a special opening term is left outside the rule" with scenarios {
   with_tool(() => {
     expect_packing([1] + List.filled_by(59, n => 4 * (n + 1)), """

@@ -37,6 +37,10 @@ check 36 'terms 1 to 1000000: a(n) = a(n-1) + a(n-2) + a(n-3) (mod 10), starting
 check 36 'terms 1 to 1000000: a(n) = 2 a(n-1) (mod 10), starting 1' 'print b; b = 2 * b % 10'
 check 37 'terms 1 to 1000000: a(n) = -194 a(n-1) (mod 894), starting 1' 'print b; b = 700 * b % 894'
 
+# Terms that are rounded down. Their differences look as if they'd been reduced by a modulus.
+check 40 'terms 1 to 1000000: a(n) = 2 a(n-1) - 2 a(n-3) + a(n-4), starting 0, 0, 1, 2' \
+  'printf "%.0f\n", int(n * n / 4)'
+
 # A special opening term is left outside its rule.
 check 48 'terms 2 to 1000000: polynomial of degree 1, starting 4, 8' 'print (n ? 4 * n : 1)'
 
