@@ -614,3 +614,12 @@ test "a misprint is patched where one rule runs on from one copy into the next" 
   values[at] = 77
   expect outlines(values) == [:ruled(300, modulo(10, recurrence([1, 1])), [at])]
 }
+
+test "a power that's divided and rounded down is one stretch, and every term follows its rule" {
+  (scale, degree, divisor) = (each(1, 2), each(1..=3), each(2..=12))
+  exact = List.filled_by(100, n => scale * (n + 1).pow(degree) / divisor)
+  for values in [exact, exact.map(value => value % 10_007)] {
+    found = plan(terms_of(values))
+    expect found.size == 1 and roles(found).all(role => role is :follows_rule)
+  }
+}
