@@ -17,10 +17,23 @@ const large_prime = (1 << 63) - 25
 // This is enough for any modulus up to 1,000.
 const max_base = 1000
 
-// Returns the simplest rule that the terms from `at` on seem to follow.
-pub fn simplest(terms: [Term], at: Size, max_order: Size) -> Guess? {
+// Returns the simplest rules that the terms from `at` on seem to follow.
+pub fn simplest(terms: [Term], at: Size, max_order: Size) -> List<Guess> {
   window = Window(terms[at..], max_order)
-  if differences.find(window) is some(rule) { return guess(rule, terms, at) }
+  var found = List<Guess>()
+  if differences.find(window) is some(rule) {
+    found.push(guess(rule, terms, at))
+    if rule.modulus is none { return found }
+  }
+
+  // A polynomial with a modulus may be a coincidence. The differences of n / 2, rounded down,
+  // double each time, so they soon look like multiples of one.
+  other = any_recurrence(window, terms, at) else return found
+  if found.is_empty() or other.rule.pattern is :recurrence(_) { found.push(other) }
+  found
+}
+
+fn any_recurrence(window: Window, terms: [Term], at: Size) -> Guess? {
   if recurrence(window, none, terms, at) is some(exact) { return exact }
   if hankel.find_modulus(window) is some(modulus)
       and recurrence(window, modulus, terms, at) is some(found) {

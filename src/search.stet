@@ -229,7 +229,8 @@ fn Pass.probe(self, terms: [Term], at: Size, may_untangle: Bool) -> List<Find> {
 
 // Follows each rule that's guessed at `at`, unless it has been tried already.
 fn Pass.try_rules(self, terms: [Term], at: Size, edit finds: List<Find>, edit tried: List<Rule>) {
-  if guesses.simplest(terms, at, @max_order()) is some(guess) and not tried.has(guess.rule) {
+  for guess in guesses.simplest(terms, at, @max_order()) {
+    if tried.has(guess.rule) { continue }
     tried.push(guess.rule)
     end = @follow(guess, terms, edit finds)
     if guesses.wrapped(guess, terms, end) is some(reduced) {

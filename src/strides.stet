@@ -62,8 +62,8 @@ fn sight(terms: [Term], at: Size, stride: Size) -> Sighting {
 
 fn rule_in(sample: [Term], tries: Size) -> Guess? {
   for at in 0..min(tries * terms_between_tries, sample.size) by terms_between_tries {
-    if guesses.simplest(sample, at, max_order) is some(guess) and is_convincing(guess, sample) {
-      return guess
+    for guess in guesses.simplest(sample, at, max_order) {
+      if is_convincing(guess, sample) { return guess }
     }
   }
 
