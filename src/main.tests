@@ -148,6 +148,20 @@ test "a special opening term is left outside the rule" with scenarios {
   })
 }
 
+test "powers beside their exponents have no misprint" with scenarios {
+  with_tool(() => {
+    digits = powers(2, 10)
+    write_file("table", List.filled_by(100, n => "{n} {digits[n]}\n").join(""))
+    expect run_command("pack table packed").stdout == """
+      terms 1 to 200: 2 interleaved sequences
+        terms 1 to 199 by 2: polynomial of degree 1, starting 0, 1
+        terms 2 to 200 by 2: a(n) = 2 a(n-1) (mod 10), starting 1
+      490 bytes packed into 50
+
+      """
+  })
+}
+
 test "a wrong last term is left outside the rule, unless it ends the table" with scenarios {
   with_tool(() => {
     expect_packing([5] + cubes(29)[1..] + [24398] + fibonacci(70), """
