@@ -388,6 +388,48 @@ test "a wrong term is a misprint inside a sequence or at the table's end, and el
   expect roles(plan(terms_of(values))) == expected
 }
 
+// Sequences so alike that, interleaved, they also follow one rule.
+type Family = lines | parabolas | fibonaccis | cycles
+
+fn Family.member(self, which: Int, count: Size) -> List<Int> {
+  match self {
+    :lines => List.filled_by(count, n => (1000 * which + 7) * (n + 1))
+    :parabolas => List.filled_by(count, n => (which * which + 3) * (n + 50 * which + 9).pow(2))
+    :fibonaccis => fibonacci(count + 100 * which + 50).last_items(count)
+    :cycles => noise(5, 1 << 20, seed: which).repeat(count)[..count]
+  }
+}
+
+test "a wrong term at the edge of any column is left out, and one inside it is a misprint" {
+  (family, stride, row) = (each(Family.all), each(2, 3, 6), each(0, 59))
+  (at_edge, inside) = (row * stride + each(0..stride), 30 * stride + 1)
+  var values = woven(List.filled_by(stride, which => family.member(which, 60))) + cubes(60)
+  (values[at_edge], values[inside]) = (-5, -6)
+
+  // One to a line, only cycles don't show that they're several sequences.
+  columns = if family is :cycles { stride } else { each(stride, 1) }
+  for at, role in roles(plan(terms_of(values), columns)) {
+    if at == at_edge {
+      expect role is :outside
+    } else if at / stride == row {
+      // A rule that the columns share stops short of the rest of that row.
+      expect role is not :misprinted
+    } else {
+      expect role == if at == inside { Role.misprinted } else { Role.follows_rule }
+    }
+  }
+}
+
+test "one sequence keeps the misprints on its first line" {
+  var values = each(fibonacci(200), cubes(200), recurrent([7, 9, 4], 200, 1_000_003))
+  values[1] = -1
+  expect planned(terms_of(values), columns: each(2, 10)) is [:ruled(200, _, [1])]
+
+  var cycle = noise(7, 1000).repeat(30)
+  cycle[1] = -1
+  expect planned(terms_of(cycle), columns: each(2, 7)) is [:ruled(210, _, [1])]
+}
+
 // Checks each period against the sections that it covers, each packed alone. The sections are
 // `counts` terms long, and are how the table was really put together.
 fn expect_periods_shorter(stretches: [Stretch], counts: [Size]) {
