@@ -1,7 +1,8 @@
 # Notes
 
 ## Open questions about the spec
-- **Where does the table end, for an interleaved sequence?** It's taken to be the table's very last term, so only the sequence that holds that term can end with a misprint. A wrong term elsewhere in the last row is left outside its rule. The other reading would call it a misprint.
+- **Where does the table end, for an interleaved sequence?** It's taken to be the table's very last term, so only the sequence that holds that term can end with a misprint. A wrong term elsewhere in the last row is left outside its rule. The other reading would call it a misprint, as happens now where the sequences are printed as one longer rule.
+- **Is a cycle that's printed in columns one sequence or several?** If its length is twice the number of columns or a higher multiple, each column is taken to be a sequence, as in a table of powers. So a wrong term in its first row is left outside, and isn't called a misprint. The other reading would "correct" a first row of 1s.
 
 ## Rules that must always hold
 1. Unpacking gives back my table exactly as I gave it, misprints included.
@@ -24,6 +25,7 @@
 - Terms are numbered from 1, in reading order. A number in a heading is a term too.
 - A dash is a minus sign unless it comes straight after a term, as in `3-4`, or before a 0.
 - Of the rules that were found, the one that saves the most is printed. So two interleaved sequences may be shown as one longer recurrence, and a few regular terms or a few hundred equal ones as plain numbers.
+- Interleaved sequences that share one rule are still printed apart if one has a wrong term at its edge. They're recognized if there are 8 rows or more, and the rule only looks back by multiples of their number, or they're in columns with simpler rules. Otherwise, as with cycles interleaved one to a line or columns that are all constant, they count as one sequence. Where they stay under one rule, the rest of that row may be left outside too.
 - Interleaved sequences that repeat are printed copy by copy, unless one stretch for all the copies takes fewer rules and fewer bytes, or is all that beats the period.
 - In an interleaved sequence's rule, a(n-1) is the term before in that sequence, not in the table.
 - A coefficient modulo m is printed as the number nearest 0, so m - 1 is shown as -1. Only the first ten starting terms are printed.

@@ -6,10 +6,12 @@
 // number of terms, whatever they are.
 //
 // A long period can hide the rules of the terms that it repeats, so copies.stet goes over the
-// result. Then vetting.stet decides what's stored.
+// result. So does hidden_strands.stet, for interleaved sequences that one rule hides. Then
+// vetting.stet decides what's stored.
 import ./copies
 import ./edges { Leeway }
 import ./guesses
+import ./hidden_strands
 import ./periods
 import ./rule { Rule }
 import ./ruled
@@ -75,8 +77,13 @@ pub fn plan(terms: [Term], columns: Size = 1, leeway: Leeway = :last_term) -> Li
   vetting.vet(propose(terms, :whole(columns), leeway), terms, leeway)
 }
 
-fn propose(terms: [Term], scope: Scope, leeway: Leeway = :last_term) -> List<Stretch> {
-  copies.review(split(terms, scope), scope, leeway)
+pub fn propose(terms: [Term], scope: Scope, leeway: Leeway = :last_term) -> List<Stretch> {
+  reviewed = copies.review(split(terms, scope), scope, leeway)
+  if scope is :whole(columns) and leeway is not :any_edge {
+    hidden_strands.separate(reviewed, columns)
+  } else {
+    reviewed
+  }
 }
 
 // A period among these stretches has only been weighed against plain numbers so far. In a hurry,

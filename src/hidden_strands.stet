@@ -1,0 +1,118 @@
+// Interleaved sequences also follow one longer rule, which often takes fewer bytes than theirs do.
+// But their edges are then inside its stretch, where a special opening term passes for a misprint.
+import ./edges { Leeway }
+import ./guesses
+import ./ruled { Ruled }
+import ./search
+import ./stretch { Stretch }
+import ./strides
+import ./vetting
+
+// With fewer terms than this in each, sequences can't be told from chance.
+const least_rows = 8
+
+// Returns the stretches, with such sequences taken apart wherever one has a misprint at its edge.
+// `columns` is how many terms there are on a line.
+pub fn separate(take stretches: List<Stretch>, columns: Size) -> List<Stretch> {
+  for i in 0..stretches.size {
+    stride = hidden_stride(stretches[i], columns, ends_table: i == stretches.size - 1) else continue
+    stretches[i] = by_strands(stretches[i], stride) else continue
+  }
+
+  stretches
+}
+
+// Returns none if the strands' own rules would blame a term that isn't blamed now.
+fn by_strands(found: Stretch, stride: Size) -> Stretch? {
+  terms = stretch.expand([found])
+  strands = List.filled_by(stride, first => {
+    search.propose(strides.strand(terms, first, stride), :strand)
+  })
+
+  woven = Stretch.interleaved(terms.size, strands)
+  blamed = Set.of(misprinted([found]))
+  if misprinted(vetting.vet([woven], terms)).all(at => blamed.has(at)) { woven } else { none }
+}
+
+// Returns the positions of the misprints.
+fn misprinted(stretches: [Stretch]) -> List<Size> {
+  var positions = List<Size>(), start = 0
+  for found in stretches {
+    match found {
+      :plain(_) => {}
+      :ruled(fitted) => for misprint in fitted.misprints { positions.push(start + misprint.at) }
+      :interleaved(_, strands) => for first, strand in strands {
+        for at in misprinted(strand) { positions.push(start + first + at * strands.size) }
+      }
+    }
+
+    start += found.count()
+  }
+
+  positions
+}
+
+// Returns how many sequences there really are, if a hidden one has a misprint at its edge.
+fn hidden_stride(found: Stretch, columns: Size, ends_table: Bool) -> Size? {
+  match found {
+    :plain(_) => none
+    :ruled(fitted) => {
+      if has_misprinted_edge(fitted, columns, ends_table) and has_own_columns(fitted, columns) {
+        return columns
+      }
+
+      stride = common_lag(fitted)
+      if has_misprinted_edge(fitted, stride, ends_table) { stride } else { none }
+    }
+    :interleaved(_, strands) => {
+      // Each strand may hold several sequences in turn.
+      own_columns = if columns % strands.size == 0 { columns / strands.size } else { 1 }
+      for strand in strands {
+        for i, part in strand {
+          is_last = ends_table and i == strand.size - 1
+          if hidden_stride(part, own_columns, is_last) is some(each_holds) {
+            return each_holds * strands.size
+          }
+        }
+      }
+
+      none
+    }
+  }
+}
+
+// The stretch's own edges will be cut anyway, so this looks at the first and last row between them.
+fn has_misprinted_edge(fitted: Ruled, stride: Size, ends_table: Bool) -> Bool {
+  if stride < 2 or fitted.count / stride < least_rows { return false }
+  start = Leeway.no_edge.cut_at_start(fitted)
+  end = fitted.count - Leeway.no_edge.cut_at_end(fitted)
+  fitted.misprints.any(misprint => {
+    start <= misprint.at < start + stride or (not ends_table and end - stride <= misprint.at < end)
+  })
+}
+
+// If a recurrence only looks back by multiples of a number, it has that many separate sequences.
+// Any cycle can be written that way, so one that just repeats or negates its terms doesn't count.
+fn common_lag(fitted: Ruled) -> Size {
+  if fitted.rule.pattern is not :recurrence(_) { return 1 }
+  taps = fitted.rule.formula().taps
+  if taps is [only] and only.coefficient is 1 | -1 { return 1 }
+  var common = 0
+  for tap in taps { common = common.gcd(tap.lag) }
+  common
+}
+
+// One sequence may be printed several terms to a line too, but then its columns are no simpler than
+// it is. Nor does a line that's just repeated count.
+fn has_own_columns(fitted: Ruled, columns: Size) -> Bool {
+  order = fitted.rule.order()
+  if order <= columns { return false }
+  if fitted.rule.pattern is :period(length) { return length % columns == 0 }
+  terms = fitted.corrected()
+  for first in 0..columns {
+    column = strides.strand(terms, first, columns)
+    if guesses.simplest(column, 0, order - 1).is_empty() { return false }
+  }
+
+  true
+}
