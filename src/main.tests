@@ -118,6 +118,15 @@ test "the last digits of powers get their own rule" with scenarios {
   })
 }
 
+test "a term that's reduced isn't a misprint, even if no other is" with scenarios {
+  with_tool(() => {
+    expect_packing(powers(2, 1_000_000_007, 31), """
+      terms 1 to 31: a(n) = 2 a(n-1) (mod 1000000007), starting 1
+      186 bytes packed into 31
+      """)
+  })
+}
+
 test "quarter-squares get their own rule" with scenarios {
   with_tool(() => {
     expect_packing(squares(100).map(square => square / 4), """
