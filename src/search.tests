@@ -665,3 +665,34 @@ test "a power that's divided and rounded down is one stretch, and every term fol
     expect found.size == 1 and roles(found).all(role => role is :follows_rule)
   }
 }
+
+test "a table modulo a prime that contests like has no misprint, wherever it stops" {
+  prime = each(998_244_353, 1_000_000_007, 1_000_000_009)
+  values = each(
+    fibonacci(60, prime),
+    powers(2, prime, 60),
+    powers(3, prime, 60),
+    List.filled_by(60, n => n.pow(6) % prime),
+  )
+
+  for count in 1..=60 {
+    expect not roles(plan(terms_of(values[..count]))).has(:misprinted)
+  }
+}
+
+test "where a reduced polynomial is negative, only a wrong term is a misprint" {
+  (prime, dip, wrong) = (each(905_068_309, 1_000_000_007), each(1..=8), each(5, 11, 77))
+  (linear, constant) = (2 * dip, dip * dip - each(1, 2))
+  var values = List.filled_by(100, n => (n * n - linear * n + constant).floor_mod(prime))
+  values[wrong] += 10
+  for at, role in roles(plan(terms_of(values))) { expect role is not :misprinted or at == wrong }
+}
+
+test "no modulus is made up to explain one term that's mistyped too small" {
+  var values = powers(3, Int.max_value(), 30)
+  values[29] /= 10
+  expect outlines(values) == [:ruled(30, recurrence([3]), [29])]
+
+  // A number that follows a countdown would fit a modulus too.
+  expect outlines(List.filled_by(50, n => 49 - n) + [2027]) == [:ruled(51, polynomial(1), [50])]
+}
