@@ -3,6 +3,7 @@
 ## Open questions about the spec
 - **Where does the table end, for an interleaved sequence?** It's taken to be the table's very last term, so only the sequence that holds that term can end with a misprint. A wrong term elsewhere in the last row is left outside its rule. The other reading would call it a misprint, as happens now where the sequences are printed as one longer rule.
 - **Is a cycle that's printed in columns one sequence or several?** If its length is twice the number of columns or a higher multiple, each column is taken to be a sequence, as in a table of powers. So a wrong term in its first row is left outside, and isn't called a misprint. The other reading would "correct" a first row of 1s.
+- **Is a last term that's too small a misprint, or the first to be reduced?** It's taken to be reduced only if the modulus would be 998244353, 10^9+7 or 10^9+9. So the correct table of the squares up to 100², modulo 9973, ends with a misprint. Allowing any prime would hide some real misprints. An option that gives the modulus would settle it.
 
 ## Rules that must always hold
 1. Unpacking gives back my table exactly as I gave it, misprints included.
@@ -29,6 +30,7 @@
 - Interleaved sequences that repeat are printed copy by copy, unless one stretch for all the copies takes fewer rules and fewer bytes, or is all that beats the period.
 - In an interleaved sequence's rule, a(n-1) is the term before in that sequence, not in the table.
 - A coefficient modulo m is printed as the number nearest 0, so m - 1 is shown as -1. Only the first ten starting terms are printed.
+- Terms that differ from an exact rule by a modulus aren't misprints, if there are two of them, or the rule is negative there, or it's one of the three primes above. The rule gets that modulus, even if it costs a few bytes.
 - A modulus that isn't prime is often found too, but may be missed, except for the powers that README.md names. Their 1 has to be the table's first term for that, so under a heading with a number in it they may be missed too. If several moduli give the same powers, the printed one may not be the one that the table was made with.
 - Columns padded on the left with spaces or zeros cost only a few bytes. Other uneven spacing is kept exactly, but costs some bits for each term.
 - An output file that already exists is replaced, unless it's the input, by any name or by `< file`. Standard output isn't checked, so `pack table - >> table` adds to the table.

@@ -12,6 +12,8 @@ const nearby_primes_tried = 3
 
 const contest_primes: [Modulus; 3] = [998_244_353, 1_000_000_007, 1_000_000_009]
 
+pub fn is_contest_prime(modulus: Modulus) -> Bool { contest_primes.has(modulus) }
+
 // Returns primes that suit the size of the terms: those just above the largest, if it's small, or
 // else the ones that contests like.
 pub fn likely_primes(window: Window) -> List<Modulus> {

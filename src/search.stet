@@ -20,6 +20,7 @@ import ./strides
 import ./term { Term }
 import ./vetting
 import ./walk { Guess }
+import ./wraps
 
 // A pass over fewer terms than this may work harder on each, by up to `max_boost` times.
 const table_allowance = 1 << 18
@@ -280,6 +281,10 @@ fn Pass.follow(self, guess: Guess, terms: [Term], edit finds: List<Find>) -> Siz
     }
 
     fitted = ruled.fit(guess.rule, seeds, covered)
+    if wraps.explain(fitted, covered, reach.start) is some(reduced) {
+      return @follow(reduced, terms, edit finds)
+    }
+
     finds.push(weigh(:ruled(fitted), terms, reach.start, reach.end))
   }
 
