@@ -696,3 +696,9 @@ test "no modulus is made up to explain one term that's mistyped too small" {
   // A number that follows a countdown would fit a modulus too.
   expect outlines(List.filled_by(50, n => 49 - n) + [2027]) == [:ruled(51, polynomial(1), [50])]
 }
+
+test "a wrong term in a cycle's first round is the misprint, if two later rounds agree" {
+  var values = copy noise(40, 1 << 20).repeat(3)[..100]
+  values[10] = 5
+  expect outlines(values) == [:ruled(100, period(40), [10])]
+}
