@@ -38,3 +38,17 @@ test "an opening term never outvotes the terms in its place, if it's alone and t
   values[0] = opening
   expect vote(terms_of(values), length) == terms_of(cycle)
 }
+
+test "no term outvotes the others in its place, if it's alone and they agree" (
+  length: CycleLength,
+  wrong: (u16, Int),
+  more: u8,
+) {
+  cycle = noise(length, 1000)
+  var values = copy cycle.repeat(200)[..2 * length + 1 + Int(more)]
+  at = Int(wrong.0) % values.size
+  values[at] = wrong.1
+  if at % length + 2 * length < values.size {
+    expect vote(terms_of(values), length) == terms_of(cycle)
+  }
+}
