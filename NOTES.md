@@ -4,6 +4,7 @@
 - **Where does the table end, for an interleaved sequence?** It's taken to be the table's very last term, so only the sequence that holds that term can end with a misprint. A wrong term elsewhere in the last row is left outside its rule. The other reading would call it a misprint, as happens now where the sequences are printed as one longer rule.
 - **Is a cycle that's printed in columns one sequence or several?** If its length is twice the number of columns or a higher multiple, each column is taken to be a sequence, as in a table of powers. So a wrong term in its first row is left outside, and isn't called a misprint. The other reading would "correct" a first row of 1s.
 - **Is a last term that's too small a misprint, or the first to be reduced?** It's taken to be reduced only if the modulus would be 998244353, 10^9+7 or 10^9+9. So the correct table of the squares up to 100², modulo 9973, ends with a misprint. Allowing any prime would hide some real misprints. An option that gives the modulus would settle it.
+- **Which of two rounds of a cycle is right, if they differ and there's no third?** The first wins any tie, so if the mistake is there, its correct repeat is called the misprint. The report could say instead that the two disagree.
 
 ## Rules that must always hold
 1. Unpacking gives back my table exactly as I gave it, misprints included.
@@ -21,7 +22,7 @@
 - Any file is a table: each run of digits is a term, and all that lies between terms is kept too. So `1,000` and `3.14` are two terms each, and a file with no numbers is packed rather than refused.
 - A misprint is isolated if fewer than about one term in five breaks the rule, and at most 16 in a row do. That goes for a sequence's own period too. A term that's missing or added isn't a misprint: it splits the table.
 - Terms that are left outside a rule at its edge join any plain numbers beside them, unless they're shorter apart. If the rule then no longer saves anything, all its terms are plain numbers, by rule 3.
-- If a cycle comes round fewer than three times in full, its first round is taken to be right, and later terms that differ are the misprints. Only its opening term gives way, to two later ones that agree.
+- Each term of a cycle is the commonest in its place, among the first 11 rounds, even if the last is cut short.
 - Rule 10 is about terms. The spacing between them is packed by rules too, but those are never printed, so they stay as short as they can be.
 - Terms are numbered from 1, in reading order. A number in a heading is a term too.
 - A dash is a minus sign unless it comes straight after a term, as in `3-4`, or before a 0.

@@ -48,19 +48,16 @@ pub fn vote(terms: [Term], period: Size) -> List<Term> {
   first = terms[..period]
   var voters = List<[Term]>()
   for repeat in terms.first_items(max_voters * period).chunks(period) {
-    if repeat.size < period or not is_mostly_same(repeat, first) { break }
+    if repeat.size == period and not is_mostly_same(repeat, first) { break }
     voters.push(repeat)
   }
 
-  var cycle = List.filled_by(period, i => {
-    winner = voters.max_by(voter => voters.count(other => other[i] == voter[i]))
-    (winner else first)[i]
+  // The last repeat may be cut short, and votes as far as it goes. The first wins a tie.
+  List.filled_by(period, i => {
+    present = voters[..voters.size - Int(i >= voters[voters.size - 1].size)]
+    winner = present.max_by(voter => present.count(other => other[i] == voter[i]))
+    (winner else panic("the first repeat is whole"))[i]
   })
-
-  // The first repeat wins a tie. But its opening term may be special, so there a third repeat
-  // decides, even if it's cut short.
-  if voters.size == 2 and terms.get(2 * period) == terms[period] { cycle[0] = terms[period] }
-  cycle
 }
 
 fn is_mostly_same(a: [Term], b: [Term]) -> Bool {

@@ -632,7 +632,11 @@ test "one copy shows where the rule ends in another, whose misprint hides it" {
   between = noise(22, 2)
   var small = copy (squares(11).map(square => 3 * square) + between).repeat(3)[..76]
   small[4] = 0
-  expect plan(terms_of(small)).all(found => not found.is_period())
+  expect plan(terms_of(small[..70])).all(found => not found.is_period())
+
+  // Once a third copy outvotes the misprint, the period is the shorter.
+  expect outlines(small) == [:ruled(76, period(33), [4])]
+  expect_periods_shorter(plan(terms_of(small)), [11, 22, 11, 22, 10])
 }
 
 test "a misprint next to irregular terms is patched, even if every copy has it" {
