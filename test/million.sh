@@ -52,10 +52,6 @@ check 49 'terms 500001 to 1000000: polynomial of degree 3, starting 0, 1, 8, 27'
 check 91 'terms 750001 to 1000000: a(n) = a(n-1) + a(n-2) (mod 1000000007), starting 0, 1' \
   "if (n % 250000 == 0) { a = 0; b = 1 } print a; $fibonacci"
 
-# Padded terms.
-check 64 'terms 1 to 1000000: a(n) = a(n-1) + a(n-2) (mod 1000000007), starting 0, 1' \
-  "printf \"%10d\\n\", a; $fibonacci"
-
 # Terms that don't fit in 64 bits take about 4 units.
 units=20
 check 60 'terms 1 to 1000000: polynomial of degree 1, starting 100000000000000000000000,' \

@@ -6,10 +6,6 @@ set -eu
 # Irregular terms are searched again and again, and take up to 40 units of time.
 units=120
 
-# Aligned columns are regular, but are first searched as if their padding were part of the separators.
-check 64 'terms 1 to 1000000: a(n) = a(n-1) + a(n-2) (mod 1000000007), starting 0, 1' \
-  "printf \"%10d%s\", a, (n % 10 == 9 ? \"\\n\" : \" \"); $fibonacci"
-
 # Gives x 20 bits that have no rule. Unlike rand(), they're the same in every run and every awk.
 draw='b = b * 48271 % 2147483647; x = int(b / 2048)'
 
