@@ -18,7 +18,7 @@ import ./wire { Damage }
 const signature: [u8; 2] = [0xf1, 1]
 const checksum_size = 4
 
-// If the choice of separators packs into this many bytes, it's not worth trying to explain it as
+// If the choice of separators packs into this many bytes, it's not worth trying another
 // padding.
 const regular_layout_size = 24
 
@@ -106,17 +106,31 @@ fn describe(text: [u8]) -> Archive {
   claim result.text() == text and result.is_allowed() and result.pays()
   claim edges.are_right(result.terms, true)
 
-  Table { terms, layout: unpadded } = take layout.parse(text)
-  var best = packed_layout.of(unpadded), best_terms = terms
-  for padding in [Padding.spaces, Padding.zeros] {
+  var tables = readings(text)
+  Table { terms, layout: likeliest } = take tables.remove(0)
+  var best = packed_layout.of(likeliest), best_terms = terms
+  for parsed in take tables {
     if stretch.total_size(best.choices) <= regular_layout_size { break }
-    if not unpadded.might_have(padding) { continue }
-    parsed = layout.parse(text, padding)
-    padded = packed_layout.of(parsed.layout)
-    if padded.size() < best.size() { (best, best_terms) = (padded, parsed.terms) }
+    other = packed_layout.of(parsed.layout)
+    if other.size() < best.size() { (best, best_terms) = (other, parsed.terms) }
   }
 
-  Archive { terms: search.plan(best_terms, unpadded.columns()), layout: best }
+  Archive { terms: search.plan(best_terms, likeliest.columns()), layout: best }
+}
+
+// Takes the text apart with each padding that it might have. With a wrong one the separators are
+// like noise, which is slow to search, so the reading with the fewest different ones comes first.
+fn readings(text: [u8]) -> List<Table> {
+  claim result.size > 0 and every parsed in result { parsed.is_reading_of(text) }
+
+  var tables: List<Table> = [layout.parse(text)]
+  for padding in [Padding.spaces, Padding.zeros] {
+    if tables[0].layout.might_have(padding) { tables.push(layout.parse(text, padding)) }
+  }
+
+  fewest = tables.find_min_by(parsed => parsed.layout.separators.size) else panic("there's one")
+  tables.swap(0, fewest)
+  tables
 }
 
 fn Archive.encode(self) -> List<u8> {

@@ -65,9 +65,14 @@ pub spec fn Layout.is_allowed(self) -> Bool {
     and every choice in @choices { choice < @separators.size }
 }
 
+pub spec fn Table.is_reading_of(self, text: [u8]) -> Bool {
+  @layout.text(term.values(@terms)) == text
+    and @layout.is_allowed()
+    and @layout.choices.size == @terms.size
+}
+
 pub fn parse(text: [u8], padding: Padding = :unpadded) -> Table {
-  claim result.layout.text(term.values(result.terms)) == text
-  claim result.layout.is_allowed() and result.layout.choices.size == result.terms.size
+  claim result.is_reading_of(text)
 
   var found = next_term(text, 0)
   opening = text[..found?.start else text.size]
