@@ -36,6 +36,7 @@ expect_kept pack hard_link table
 expect_kept pack - table < table
 expect_kept unpack packed packed
 expect_kept unpack - packed < packed
+(read -r heading && expect_kept pack - table) < table
 
 # Any other file is replaced, when standard input is a file too.
 "$PROGRAM" pack - copy < table
