@@ -37,6 +37,11 @@ fn read_apart_from(input: cli.FileOrDash, output: cli.FileOrDash) -> List<u8> {
     io.is_same_file(from, to) returned false
   }
 
+  claim if succeeds {
+    io.is_same_file(source(input), target(output)) returned false
+      or is_stored(source(input)) returned false
+  }
+
   to = output.path() else return read(input)
   if input.path() is some(from) {
     if io.is_same_file(from, to) { fail SameFile {} }
@@ -47,6 +52,13 @@ fn read_apart_from(input: cli.FileOrDash, output: cli.FileOrDash) -> List<u8> {
 
   read(input)
 }
+
+fn source(input: cli.FileOrDash) -> Path { input.path() else "/dev/stdin" }
+
+fn target(output: cli.FileOrDash) -> Path { output.path() else "/dev/stdout" }
+
+// A terminal or a socket can be read and written at once without harm.
+fn is_stored(path: Path) -> Bool { io.stat(path)?.kind is some(:file | :block_device) }
 
 fn pack(input: cli.FileOrDash, output: cli.FileOrDash) {
   claim before write(_, bytes) {

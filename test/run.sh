@@ -38,6 +38,17 @@ expect_kept unpack packed packed
 expect_kept unpack - packed < packed
 (read -r heading && expect_kept pack - table) < table
 
+# Nor is it by any way of giving the input, with any way of giving the output.
+for input in table - /dev/stdin; do
+  for output in table - /dev/stdout; do
+    expect_kept pack "$input" "$output" < table >> table
+    expect_kept pack "$input" "$output" <> table 1<> table
+  done
+done
+
+# A terminal or another device may be both.
+"$PROGRAM" pack - - < /dev/null > /dev/null 2> rules
+
 # Any other file is replaced, when standard input is a file too.
 "$PROGRAM" pack - copy < table
 cmp packed copy
