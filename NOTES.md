@@ -34,6 +34,6 @@
 - Terms that differ from an exact rule by a modulus aren't misprints, if there are two of them, or the rule is negative there, or it's one of the three primes above. The rule gets that modulus, even if it costs a few bytes.
 - A modulus that isn't prime is often found too, but may be missed, except for the powers that README.md names. Their 1 has to be the table's first term for that, so under a heading with a number in it they may be missed too. If several moduli give the same powers, the printed one may not be the one that the table was made with.
 - Columns padded on the left with spaces or zeros cost only a few bytes. Other uneven spacing is kept exactly, but costs some bits for each term.
-- An output file that already exists is replaced, unless it's the input, by any name or by `< file`. Standard output isn't checked, so `pack table - >> table` adds to the table.
+- An output file that already exists is replaced, unless it's the input, by any name or by a redirect, as in `pack table - >> table`.
 - `rules` refuses every file that `unpack` does, even one that's only too large for this machine's memory.
 - When the packed bytes go to standard output, the rules go to standard error.

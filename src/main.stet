@@ -31,7 +31,7 @@ fn write(file: cli.FileOrDash, bytes: [u8]) {
   io.save_or_print(file.path(), add => add(bytes))
 }
 
-// Reads the input, unless it's the same file as the output. It may be so by `- table < table` too.
+// Reads the input, unless it's the same file as the output. It may be so by a redirect too.
 fn read_apart_from(input: cli.FileOrDash, output: cli.FileOrDash) -> List<u8> {
   claim if succeeds and input.path() is some(from) and output.path() is some(to) {
     io.is_same_file(from, to) returned false
@@ -42,12 +42,9 @@ fn read_apart_from(input: cli.FileOrDash, output: cli.FileOrDash) -> List<u8> {
       or is_stored(source(input)) returned false
   }
 
-  to = output.path() else return read(input)
-  if input.path() is some(from) {
-    if io.is_same_file(from, to) { fail SameFile {} }
-  } else if io.open_stdin() is some(file) {
-    if io.stat(to) is some(existing) and existing.is_same_file(file.stat()) { fail SameFile {} }
-    return file.read_all()
+  are_named = input.path() is not none and output.path() is not none
+  if io.is_same_file(source(input), target(output)) and (are_named or is_stored(source(input))) {
+    fail SameFile {}
   }
 
   read(input)
