@@ -8,7 +8,8 @@ printf 'n\ta(n)\r\n1\t007\r\n2\t-123456789012345678901234567890' > table
 cmp table copy
 
 # When the packed bytes go to standard output, the rules go to standard error.
-for output in - /dev/stdout; do
+ln -s /dev/stdout stream
+for output in - /dev/stdout /dev/fd/1 stream; do
   "$PROGRAM" pack - "$output" < table 2> rules | "$PROGRAM" unpack - - | cmp table -
   grep -q 'terms 1 to 4: plain numbers' rules
 done
