@@ -72,13 +72,14 @@ fn pack(input: cli.FileOrDash, output: cli.FileOrDash) {
   }
 
   text = read_apart_from(input, output)
+  takes_stdout = is_stdout(output)
   packed = archive.pack(text)
   write(output, packed)
 
   // The rules are read back from the packed bytes, so that only what was really stored is printed.
   rules = report.describe(archive.decode(packed).terms)
   summary = "{rules}{text.size.with_noun("byte")} packed into {packed.size.with_commas()}"
-  if is_stdout(output) { io.print_error(summary) } else { Console.print(summary) }
+  if takes_stdout { io.print_error(summary) } else { Console.print(summary) }
 }
 
 fn unpack(input: cli.FileOrDash, output: cli.FileOrDash) {
@@ -91,7 +92,9 @@ fn unpack(input: cli.FileOrDash, output: cli.FileOrDash) {
   write(output, archive.unpack(read_apart_from(input, output), memory()))
 }
 
-fn is_stdout(file: cli.FileOrDash) -> Bool { file.text() is "-" | "/dev/stdout" | "/dev/fd/1" }
+fn is_stdout(file: cli.FileOrDash) -> Bool {
+  file.text() is "-" | "/dev/stdout" | "/dev/fd/1" or io.is_same_file(target(file), "/dev/stdout")
+}
 
 // This is the machine's memory, or STET_MEMORY if that's set.
 fn memory() -> Int? { runtime.read(:memory_limit) }
