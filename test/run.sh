@@ -20,6 +20,16 @@ test "$code" = 1
 grep -q "isn't a packed table" error
 cmp table copy
 
+# Output that can't be written is reported like any other file.
+if [ -w /dev/full ]; then
+  for command in 'pack table packed' 'pack table -' 'unpack packed -' 'rules packed'; do
+    code=0
+    "$PROGRAM" $command > /dev/full 2> error || code=$?
+    test "$code" = 2
+    grep -q '^recpack: .*the disk is full' error
+  done
+fi
+
 # The input isn't overwritten, whatever name it goes by.
 expect_kept() {
   code=0
