@@ -79,7 +79,7 @@ fn pack(input: cli.FileOrDash, output: cli.FileOrDash) {
   // The rules are read back from the packed bytes, so that only what was really stored is printed.
   rules = report.describe(archive.decode(packed).terms)
   summary = "{rules}{text.size.with_noun("byte")} packed into {packed.size.with_commas()}"
-  if takes_stdout { io.print_error(summary) } else { Console.print(summary) }
+  if takes_stdout { io.print_error(summary) } else { io.with_stdout(add => add("{summary}\n")) }
 }
 
 fn unpack(input: cli.FileOrDash, output: cli.FileOrDash) {
