@@ -5,6 +5,10 @@
 - **Is a cycle that's printed in columns one sequence or several?** If its length is twice the number of columns or a higher multiple, each column is taken to be a sequence, as in a table of powers. So a wrong term in its first row is left outside, and isn't called a misprint. The other reading would "correct" a first row of 1s.
 - **Is a last term that's too small a misprint, or the first to be reduced?** It's taken to be reduced only if the modulus would be 998244353, 10^9+7 or 10^9+9. So the correct table of the squares up to 100², modulo 9973, ends with a misprint. Allowing any prime would hide some real misprints. An option that gives the modulus would settle it.
 - **Which of two rounds of a cycle is right, if they differ and there's no third?** The first wins any tie, so if the mistake is there, its correct repeat is called the misprint. The report could say instead that the two disagree.
+- **Should `-007` be read as negative?** It's read as 7, and the dash is kept as spacing. The table comes back exactly, but its rules and misprints are about the terms without their signs. The same goes for the Unicode minus sign. Reading them as negative needs an addition to the format.
+- **Should columns padded on the right be as cheap as those padded on the left?** A million regular terms take about 200 KB that way, and not a few dozen bytes. That needs an addition to the format too.
+- **Should a number in a heading be a term?** It is, and it can change the rule: `2027` above 0, 1, 2 and so on is printed as a line modulo 2028. Skipping headings would need a way to tell them from the table.
+- **Should a stranger's file be limited in time?** It isn't, and a crafted one of 432 bytes takes half a minute to unpack. A limit could also refuse a real table of high order.
 
 ## Rules that must always hold
 1. Unpacking gives back my table exactly as I gave it, misprints included.
