@@ -7,7 +7,6 @@
 - **Which of two rounds of a cycle is right, if they differ and there's no third?** The first wins any tie, so if the mistake is there, its correct repeat is called the misprint. The report could say instead that the two disagree.
 - **Should `-007` be read as negative?** It's read as 7, and the dash is kept as spacing. The table comes back exactly, but its rules and misprints are about the terms without their signs. The same goes for the Unicode minus sign. Reading them as negative needs an addition to the format.
 - **Should columns padded on the right be as cheap as those padded on the left?** A million regular terms take about 200 KB that way, and not a few dozen bytes. That needs an addition to the format too.
-- **Should a number in a heading be a term?** It is, and it can change the rule: `2027` above 0, 1, 2 and so on is printed as a line modulo 2028. Skipping headings would need a way to tell them from the table.
 - **Should a stranger's file be limited in time?** It isn't, and a crafted one of 432 bytes takes half a minute to unpack. A limit could also refuse a real table of high order.
 
 ## Rules that must always hold
@@ -28,7 +27,7 @@
 - Terms that are left outside a rule at its edge join any plain numbers beside them, unless they're shorter apart. If the rule then no longer saves anything, all its terms are plain numbers, by rule 3.
 - Each term of a cycle is the commonest in its place, among the first 11 rounds, even if the last is cut short.
 - Rule 10 is about terms. The spacing between them is packed by rules too, but those are never printed, so they stay as short as they can be.
-- Terms are numbered from 1, in reading order. A number in a heading is a term too.
+- Terms are numbered from 1, in reading order. A number in a heading is a term too, and can change the rule: `2027` above 0, 1, 2 and so on is printed as a line modulo 2028.
 - A dash is a minus sign unless it comes straight after a term, as in `3-4`, or before a 0.
 - Of the rules that were found, the one that saves the most is printed. So two interleaved sequences may be shown as one longer recurrence, and a few regular terms or a few hundred equal ones as plain numbers.
 - Interleaved sequences that share one rule are still printed apart if one has a wrong term at its edge. They're recognized if there are 8 rows or more, and the rule only looks back by multiples of their number, or they're in columns with simpler rules. Otherwise, as with cycles interleaved one to a line or columns that are all constant, they count as one sequence. Where they stay under one rule, the rest of that row may be left outside too.
