@@ -157,6 +157,11 @@ test "files that an earlier version packed still open, whatever they hold" {
     ("large", Padding.unpadded),
     ("spaces", Padding.spaces),
     ("zeros", Padding.zeros),
+
+    // These read -007 and −7 as 7, and their rules say so.
+    ("typeset", Padding.unpadded),
+    ("padded_signs", Padding.zeros),
+    ("mixed_signs", Padding.unpadded),
   )
 
   packed = earlier_file("{name}.rp")
