@@ -189,6 +189,73 @@ test "a wrong last term is left outside the rule, unless it ends the table" with
   })
 }
 
+// Packs the text, and checks its rules and that it comes back.
+fn expect_rules(text: Str, rules: Str) {
+  write_file("table", text)
+  expect run_command("pack table packed").exit_code == 0
+  expect run_command("rules packed") == CommandResult { stdout: "{rules}\n" }
+  expect run_command("unpack packed -") == CommandResult { stdout: text }
+}
+
+test "a term that has lost its typeset minus sign is a misprint" with scenarios {
+  with_tool(() => {
+    var values = List.filled_by(60, n => (-2).pow(n))
+    values[21] = values[21].abs()
+    expect_rules(values.map(value => "{value}\n").join("").replace("-", "−"), """
+      terms 1 to 60: a(n) = -2 a(n-1), starting 1
+        misprint: term 22 is 2097152, but the rule gives -2097152
+      """)
+  })
+}
+
+test "a line that's padded with zeros is one line on both sides of 0" with scenarios {
+  with_tool(() => {
+    text = List.filled_by(100, n => "{(3 * n - 150).zero_pad(4)}\n").join("")
+    expect text.contains("-003\n0000\n0003")
+    expect_rules(text, "terms 1 to 100: polynomial of degree 1, starting -150, -147")
+  })
+}
+
+test "a table may mix signs, zeros and spaces" with scenarios {
+  with_tool(() => {
+    rows = [
+      "−000    -039     −152    −00333    -576\n",
+      "-875    -1224    -1617   -2048     -2511\n",
+      "-3000   -3509    -4032   -4563     -5096\n",
+      "-5625   -6144    -6647   -7128     -7581\n",
+      "-8000   -8379    -8712   -8993     -9216 \n",
+      "-9375   -9464    -9477   -9408     -9251\n",
+      "-9000   -8649    -8192   -7623     -6936\n",
+      "-6125   -5184    -4107   -2888     -1521\n",
+      "0       1681     3528    5547      000000007744\n",
+      "10125   12696    15463   18432     21609\n",
+      "25000   28611    32448   36517     40824\n",
+      "45375   50176    55233   60552     66139\n",
+    ]
+    expect_rules(
+      rows.join(""),
+      "terms 1 to 60: polynomial of degree 3, starting 0, -39, -152, -333",
+    )
+  })
+}
+
+test "a dash straight after a term isn't a sign" with scenarios {
+  with_tool(() => {
+    write_file("ranges", List.filled_by(50, n => "{2 * n}−{2 * n + 1}\n").join(""))
+    expect run_command("pack ranges packed").stdout == """
+      terms 1 to 100: polynomial of degree 1, starting 0, 1
+      390 bytes packed into 35
+
+      """
+    write_file("dates", List.filled_by(31, n => "2027-01-{(n + 1).zero_pad(2)}\n").join(""))
+    expect run_command("pack dates packed").stdout == """
+      terms 1 to 93: a(n) = 2 a(n-3) - a(n-6), starting 2027, 1, 1, 2027, 1, 2
+      341 bytes packed into 54
+
+      """
+  })
+}
+
 test "each refusal has its exit code, and writes nothing" with scenarios {
   with_tool(() => {
     expect run_command("unpack pi out")
