@@ -1,5 +1,5 @@
 import ./report
-import ./samples { cubes, noise, recurrent, sealed, squares }
+import ./samples { cubes, noise, recurrent, sealed, squares, terms_of }
 import ./term { Term }
 
 test "a file, worked by hand" {
@@ -31,6 +31,22 @@ test "aligning a table's columns costs only a few bytes" {
   fill: u8 = each(' ', '0')
   rows = values.chunks(10).map(row => row.map(value => value.pad_start(8, fill)).join(" "))
   expect pack(rows.join("\n")).size <= 70
+}
+
+test "signs cost only a few bytes if they're written alike, wherever they fall" {
+  (seed, least) = (each(1..4), each(-1_000_000, -2_000_000))
+  values = noise(3000, 2_000_000, seed).map(value => least + value)
+  (minus, fill, columns) = (each("-", "−"), each("", " ", "0"), each(1, 10))
+  cells = values.map(value => match fill {
+    " " => "{value}".pad_start(8)
+    "0" => value.zero_pad(8)
+    else => "{value}"
+  })
+
+  text = cells.chunks(columns).map(row => row.join(" ")).join("\n").replace("-", minus)
+  stored = decode(pack(text))
+  expect stretch.expand(stored.terms) == terms_of(values)
+  expect stored.layout.size() <= 45
 }
 
 test "a first separator that's unlike the rest is still a misprint, as that's shorter" {

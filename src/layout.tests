@@ -39,10 +39,42 @@ table Piece | text: Str {
   seven     | "7"
   long      | "9223372036854775808"
   minus     | "-"
+  typeset   | "−"
   space     | " "
   line_end  | "\r\n"
 }
 
 test "any mix of digits, signs and spaces comes back" (pieces: List<Piece>) {
   expect comes_back(pieces.map(piece => piece.text).join(""))
+}
+
+// None of these changes the terms on either side of it.
+table Spacing   | text: Str {
+  space         | " "
+  gap           | "   "
+  line_end      | "\n"
+  hyphen        | "-"
+  typeset       | "−"
+  loose_hyphen  | " - "
+  loose_typeset | " − "
+  plus          | " +"
+  en_dash       | " –"
+  em_dash       | " —"
+}
+
+type Zeros = Int where 0 <= it <= 3
+
+data Printed { term: Term, is_typeset: Bool, zeros: Zeros, is_zero_signed: Bool, after: Spacing }
+
+fn Printed.text(self) -> Text {
+  usual = @term.text()
+  is_signed = usual.starts_with("-") or (@term.is_zero() and @is_zero_signed)
+  sign = if not is_signed { "" } else if @is_typeset { "−" } else { "-" }
+  "{sign}{"0".repeat(@zeros)}{usual.trim_prefix("-")}{@after.text}"
+}
+
+test "terms are read as they were meant, however each is written" (printed: List<Printed>) {
+  text = printed.map(one => one.text()).join("")
+  expect parse(text, each(Padding.all)).terms == printed.map(one => one.term)
+  expect comes_back(text)
 }
