@@ -5,20 +5,19 @@
 - **Is a cycle that's printed in columns one sequence or several?** If its length is twice the number of columns or a higher multiple, each column is taken to be a sequence, as in a table of powers. So a wrong term in its first row is left outside, and isn't called a misprint. The other reading would "correct" a first row of 1s.
 - **Is a last term that's too small a misprint, or the first to be reduced?** It's taken to be reduced only if the modulus would be 998244353, 10^9+7 or 10^9+9. So the correct table of the squares up to 100², modulo 9973, ends with a misprint. Allowing any prime would hide some real misprints. An option that gives the modulus would settle it.
 - **Which of two rounds of a cycle is right, if they differ and there's no third?** The first wins any tie, so if the mistake is there, its correct repeat is called the misprint. The report could say instead that the two disagree.
-- **Should `-007` be read as negative?** It's read as 7, and the dash is kept as spacing. The table comes back exactly, but its rules and misprints are about the terms without their signs. The same goes for the Unicode minus sign. Reading them as negative needs an addition to the format.
 - **Should columns padded on the right be as cheap as those padded on the left?** A million regular terms take about 200 KB that way, and not a few dozen bytes. That needs an addition to the format too.
 - **Should a stranger's file be limited in time?** It isn't, and a crafted one of 432 bytes takes half a minute to unpack. A limit could also refuse a real table of high order.
 
 ## Rules that must always hold
-1. Unpacking gives back my table exactly as I gave it, misprints included.
+1. Unpacking gives back my table exactly as I gave it, with its own misprints, signs, zeros and spaces.
 2. No rule is used until it has been checked against every term that it covers, and each term that breaks it is listed as a misprint.
 3. A stretch is stored as plain packed numbers unless a rule that was found is shorter.
 4. A million regular terms shrink to a few dozen bytes.
-5. The rules that are printed are the ones that are stored.
+5. The rules that are printed are the ones that are stored. They and the misprints are true of the terms with their signs, however those are written.
 6. A damaged packed file is refused, and never unpacked into a wrong table.
 7. A run that fails never harms my table, or leaves half a file.
 8. A period is used only where it's shorter than storing the stretches that it covers by the rules that they'd get if each were packed alone. Those are the stretches that the search can find, and after a fixed amount of work (some 5 to 10 seconds on a million terms) it may look less deeply.
-9. Files that are already packed still open, and keep the rules and misprints that they hold.
+9. Files that are already packed still open, and keep the rules and misprints that they hold, even where `-007` was read as 7.
 10. In a newly packed table, no stretch begins with a misprint, or ends with one before the table's end. That goes for each interleaved sequence too.
 
 ## Other rules that a user would notice
@@ -28,7 +27,7 @@
 - Each term of a cycle is the commonest in its place, among the first 11 rounds, even if the last is cut short.
 - Rule 10 is about terms. The spacing between them is packed by rules too, but those are never printed, so they stay as short as they can be.
 - Terms are numbered from 1, in reading order. A number in a heading is a term too, and can change the rule: `2027` above 0, 1, 2 and so on is printed as a line modulo 2028.
-- A dash is a minus sign unless it comes straight after a term, as in `3-4`, or before a 0.
+- In a column's width, `−` counts as one character, as `-` does.
 - Of the rules that were found, the one that saves the most is printed. So two interleaved sequences may be shown as one longer recurrence, and a few regular terms or a few hundred equal ones as plain numbers.
 - Interleaved sequences that share one rule are still printed apart if one has a wrong term at its edge. They're recognized if there are 8 rows or more, and the rule only looks back by multiples of their number, or they're in columns with simpler rules. Otherwise, as with cycles interleaved one to a line or columns that are all constant, they count as one sequence. Where they stay under one rule, the rest of that row may be left outside too.
 - Interleaved sequences that repeat are printed copy by copy, unless one stretch for all the copies takes fewer rules and fewer bytes, or is all that beats the period.

@@ -9,6 +9,13 @@ test "a file, worked by hand" {
   expect pack("#7 -1\n") == sealed(terms + separators + choices)
 }
 
+test "a file with spelled signs, worked by hand" {
+  terms: List<u8> = [1, 0, 2, 255, 26, 2]
+  separators: List<u8> = [1, '#', 128, 2, 1, ' ', 1, 1, '\n', 4]
+  choices: List<u8> = [1, 0, 2, 255, 0, 4]
+  expect pack("#−7 -001\n") == sealed(terms + separators + choices)
+}
+
 test "a file that stores a regular sequence as a period opens" {
   packed: List<u8> = [
     241, 1, 1, 1, 60, 1, 30, 0, 15, 0, 0, 128, 0, 0, 2, 96, 3, 0, 4, 232, 3, 96, 3, 174, 2, 0, 130,
@@ -78,12 +85,12 @@ test "a file whose parts disagree is refused, even with the right checksum" {
   expect unpack(sealed(one_term + [1, 0, 1, 255, 0, 0])) fails :malformed  // a byte left over
 }
 
-// Has every kind of stretch and rule, a misprint, a large term and padding.
+// Has every kind of stretch and rule, a misprint, a large term, a spelled sign and padding.
 fn varied_table() -> Text {
   var values = squares(40) + noise(5, 1000).repeat(8) + noise(9, 1 << 20)
   for n, value in recurrent([7, 9], 40, 1_000_003) { values.extend([value, n * 1000 % 10_007]) }
   values[20] = 5
-  values.map(value => "{value}".pad_start(8)).join("\n") + " " + "9".repeat(30)
+  values.map(value => "{value}".pad_start(8)).join("\n") + " −0" + "9".repeat(30)
 }
 
 test "no damage crashes the reader, even if the checksum has been made to match" {
@@ -149,6 +156,14 @@ test "a table that can't fit in memory is refused before it's worked out" {
   packed = each(zeros(wire.max_count, 0), zeros(1 << 20, 0), zeros(3, 1 << 40), zeros(2000, 1000))
   expect unpack(packed, memory: 1 << 20) fails TooLarge {}
   expect stretches(packed, memory: 1 << 20) fails TooLarge {}
+}
+
+test "the zeros after a sign count toward memory too" {
+  minus_one: List<u8> = [1, 0, 1, 255, 2, 0, 128, 1, 0]
+  choices: List<u8> = [1, 0, 1, 255, 0]
+  expect unpack(sealed(minus_one + counted(2 * 3) + choices), memory: 1 << 20) == "-0001".bytes
+  expect unpack(sealed(minus_one + counted(1 << 40) + choices), memory: 1 << 20) fails TooLarge {}
+  expect unpack(sealed(minus_one + counted(1 << 50) + choices)) fails :malformed
 }
 
 test "a table that can fit in memory isn't refused" {

@@ -1,21 +1,30 @@
 // Takes a table's text apart into its terms and the text around them, and puts it back together.
 //
-// A term is a number written in the usual way. Whatever else there is, such as a comma, a heading,
-// a plus sign or a leading zero, is part of a separator. So any bytes at all come back as they
-// were.
+// A term is a run of digits, with any minus sign. Whatever else there is, such as a comma, a
+// heading, a plus sign or a positive term's leading zero, is part of a separator. So any bytes at
+// all come back as they were.
 import ./term { Term }
 import ./wire
 
 // In aligned columns, the padding before a term depends on its digits, and would look like noise.
-// So a layout can have the columns' widths instead.
+// So a layout can have the columns' widths instead. Either minus sign counts as one character, and
+// comes after the spaces or before the zeros.
 pub table Padding | fill: Str {
   unpadded        | ""
   spaces          | " "
   zeros           | "0"
 }
 
-// The text after a term, and the width that the next term is padded to.
-pub data Separator { text: List<u8>, width: Size = 0 }
+pub table Minus | text: Str {
+  hyphen        | "-"
+  typeset       | "−"
+}
+
+// A term's minus sign, if it needs one, and how many zeros follow that, apart from any padding.
+pub data Spelling { minus: Minus = :hyphen, zeros: Size = 0 }
+
+// The text after a term, how that term is spelled, and the width that the next one is padded to.
+pub data Separator { text: List<u8>, spelling: Spelling = Spelling {}, width: Size = 0 }
 
 pub data Layout {
   opening: List<u8>,  // the text before the first term
@@ -41,23 +50,32 @@ pub spec fn chosen(separators: [Separator], choices: [Int]) -> [Separator] {
 pub spec fn joined(opening: [u8], padding: Padding, terms: [Int], following: [Separator]) -> [u8] {
   if terms.size == 0 or terms.size != following.size { return opening }
   last = terms.size - 1
-  number = signed_decimal(terms[last])
   joined(opening, padding, terms[..last], following[..last])
-    + padding_after(following[..last], padding, number.size)
-    + number
+    + cell(
+      signed_decimal(terms[last]),
+      following[last].spelling,
+      padding,
+      next_width(following[..last]),
+    )
     + following[last].text
 }
 
-// What goes between these separators' terms and a next one of `size` bytes.
-spec fn padding_after(earlier: [Separator], padding: Padding, size: Int) -> [u8] {
-  last = earlier.last() else return []
-  if padding == :unpadded or last.width <= size { return [] }
-  repeated_byte(padding.fill[0], last.width - size)
+spec fn next_width(earlier: [Separator]) -> Int { earlier.last()?.width else 0 }
+
+// Spells and pads a number that's written in the usual way.
+spec fn cell(number: [u8], spelling: Spelling, padding: Padding, width: Int) -> [u8] {
+  is_negative = number.starts_with("-")
+  missing = width - spelling.zeros - number.size
+  repeated_byte(' ', if padding == :spaces { missing } else { 0 })
+    + (if is_negative { spelling.minus.text.bytes } else { [] })
+    + repeated_byte('0', spelling.zeros + if padding == :zeros { max(missing, 0) } else { 0 })
+    + number[Int(is_negative)..]
 }
 
 // Whether a file can hold the separator.
 pub spec fn Separator.is_allowed(self, padding: Padding) -> Bool {
-  @width <= if padding == :unpadded { 0 } else { wire.max_count }
+  @spelling.zeros <= wire.max_count
+    and @width <= if padding == :unpadded { 0 } else { wire.max_count }
 }
 
 pub spec fn Layout.is_allowed(self) -> Bool {
@@ -77,7 +95,8 @@ pub fn parse(text: [u8], padding: Padding = :unpadded) -> Table {
   var found = next_term(text, 0)
   opening = text[..found?.start else text.size]
   var terms = List<Term>(), choices = List<Size>(), positions = Map<Separator, Size>()
-  var separator = Separator { text: [] }
+  var separator = Separator { text: [], spelling: Spelling { minus: first_minus(text) } }
+  var number = List<u8>()
   spec var following = List<Separator>()
   while found is some(span) {
     invariant choices.size == terms.size == following.size
@@ -86,16 +105,27 @@ pub fn parse(text: [u8], padding: Padding = :unpadded) -> Table {
       positions.keys().get(position) == key and key.is_allowed(padding)
     }
 
-    invariant if found is some(next) { next.is_term_of(text) }
+    invariant separator.width == next_width(following)
+    invariant if found is some(next) {
+      next.is_term_of(text) and next.can_have(padding, separator.width)
+    }
+
     invariant joined(opening, padding, term.values(terms), following)
-        + (if found is some(next) {
-          padding_after(following, padding, next.end - next.start)
-        } else {
-          []
-        })
+        + (if found is some(next) { next.fill(padding, separator.width) } else { [] })
       == text[..found?.start else text.size]
 
-    terms.push(term.parse(text[span.start..span.end]) else panic("a term is made of digits"))
+    number.clear()
+    if span.minus is some(minus) {
+      number.push('-')
+
+      // The terms that have no sign keep the last one, or the spellings would look like noise.
+      separator.spelling.minus = minus
+    }
+
+    number.extend(text[span.digits..span.end])
+    terms.push(term.parse(number) else panic("a term is made of digits"))
+    are_zeros_padding = padding == :zeros and separator.width > 0
+    separator.spelling.zeros = if are_zeros_padding { 0 } else { span.zeros() }
     found = next_term(text, span.end)
     var end = found?.start else text.size
     separator.width = 0
@@ -107,7 +137,7 @@ pub fn parse(text: [u8], padding: Padding = :unpadded) -> Table {
         end -= 1
       }
 
-      separator.width = next.end - end
+      separator.width = next.start - end + next.width()
     }
 
     separator.text.clear()
@@ -128,22 +158,17 @@ pub fn Layout.render(self, terms: [Term]) -> List<u8> {
   require terms.size == @choices.size
   claim result == @text(term.values(terms))
 
-  var text = copy @opening, width = 0
+  var text = copy @opening, number = List<u8>(), width = 0
   spec following = chosen(@separators, @choices)
   spec numbers = term.values(terms)
   for i, term in terms {
     invariant text == joined(@opening, @padding, numbers[..i], following[..i])
     invariant width == if i == 0 { 0 } else { following[i - 1].width }
 
-    start = text.size
-    term.write_decimal(edit text)
-    missing = width - (text.size - start)
-    if missing > 0 and @padding != :unpadded {
-      text.grow_by(missing, @padding.fill[0])
-      text[start..].rotate_right(missing)
-    }
-
     separator = @separators[@choices[i]]
+    number.clear()
+    term.write_decimal(edit number)
+    write_cell(number, separator.spelling, @padding, width, edit text)
     text.extend(separator.text)
     width = separator.width
   }
@@ -151,12 +176,23 @@ pub fn Layout.render(self, terms: [Term]) -> List<u8> {
   text
 }
 
+fn write_cell(number: [u8], spelling: Spelling, padding: Padding, width: Size, edit out: List<u8>) {
+  claim out == old out + cell(number, spelling, padding, width)
+
+  is_negative = number.starts_with("-")
+  missing = max(width - spelling.zeros - number.size, 0)
+  if padding == :spaces { out.grow_by(missing, ' ') }
+  if is_negative { out.extend(spelling.minus.text) }
+  out.grow_by(spelling.zeros + if padding == :zeros { missing } else { 0 }, '0')
+  out.extend(number[Int(is_negative)..])
+}
+
 // Returns a size that the text has to reach, whatever its terms are.
 pub fn Layout.least_text_size(self) -> i128 {
   var size = i128(@opening.size), width = 0
   for choice in @choices {
     separator = @separators[choice]
-    size += max(width, 1) + separator.text.size
+    size += max(width, separator.spelling.zeros + 1) + separator.text.size
     width = separator.width
   }
 
@@ -165,7 +201,10 @@ pub fn Layout.least_text_size(self) -> i128 {
 
 // Returns whether this unpadded layout shows any sign of that padding.
 pub fn Layout.might_have(self, padding: Padding) -> Bool {
-  @separators.any(separator => separator.text.size > 1 and separator.text.ends_with(padding.fill))
+  @separators.any(separator => {
+    (separator.text.size > 1 and separator.text.ends_with(padding.fill))
+      or (padding == :zeros and separator.spelling.zeros > 0)
+  })
 }
 
 // Returns how many terms there are on a line in the middle, clear of any heading.
@@ -176,24 +215,67 @@ pub fn Layout.columns(self) -> Size {
   1 + (@choices[line_start..].find_where(choice => ends_line[choice]) else 0)
 }
 
-data Span { start: Size, end: Size }
+// Where a term is. Its `digits` begin after any leading zeros, and so does a term with no sign.
+data Span { minus: Minus?, start: Size, digits: Size, end: Size }
+
+fn Span.zeros(self) -> Size { @digits - @start - (@minus?.text.size else 0) }
+
+fn Span.width(self) -> Size { Int(@minus is not none) + @zeros() + @end - @digits }
 
 spec fn Span.is_term_of(self, text: [u8]) -> Bool {
-  @start < @end <= text.size and term.is_usual(text[@start..@end])
+  @start <= @digits < @end <= text.size
+    and text[@digits] != '-'
+    and term.is_usual(text[@digits..@end])
+    and if @minus is some(minus) {
+      @start + minus.text.size <= @digits
+        and text[@start..@digits] == minus.text.bytes + repeated_byte('0', @zeros())
+        and text[@digits] != '0'
+    } else {
+      @start == @digits
+    }
+}
+
+// Zeros can't come before a sign, so a negative term's own zeros have to make up the width.
+spec fn Span.can_have(self, padding: Padding, width: Int) -> Bool {
+  width == 0 or padding != :zeros or @minus is none or width == @width()
+}
+
+// The padding that comes before the term.
+spec fn Span.fill(self, padding: Padding, width: Int) -> [u8] {
+  if padding == :unpadded { [] } else { repeated_byte(padding.fill[0], width - @width()) }
 }
 
 fn next_term(text: [u8], from: Size) -> Span? {
   claim if result is some(span) { span.start >= from and span.is_term_of(text) }
+  claim if result is some(span) and span.minus is not none and span.start > from {
+    text[span.start - 1] != '0'
+  }
 
-  var start = from + (try text[from..].find_in(digits))
-  end = text.skip(start, digits)
+  first = from + (try text[from..].find_in(digits))
+  end = text.skip(first, digits)
+  var start = first
   while start + 1 < end and text[start] == '0' { start += 1 }
 
   // A dash straight after a term, as in 3-4, isn't a minus sign. Nor is the one in -0.
-  follows_term = from > 0 and start == from + 1
-  if start > from and text[start - 1] == '-' and text[start] != '0' and not follows_term {
-    start -= 1
+  before = text[from..first]
+  for minus in Minus.all {
+    follows_term = from > 0 and before.size == minus.text.size
+    if before.ends_with(minus.text) and text[start] != '0' and not follows_term {
+      return Span { minus, start: first - minus.text.size, digits: start, end }
+    }
   }
 
-  Span { start, end }
+  Span { minus: none, start, digits: start, end }
+}
+
+// Returns the sign of the first negative term, or a hyphen if there's none.
+fn first_minus(text: [u8]) -> Minus {
+  if not text.contains(Minus.typeset.text) { return :hyphen }
+  var from = 0
+  while next_term(text, from) is some(span) {
+    if span.minus is some(minus) { return minus }
+    from = span.end
+  }
+
+  :hyphen
 }

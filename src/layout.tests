@@ -13,9 +13,10 @@ test "a table, taken apart by hand" {
   expect parsed.layout.choices == [0, 0, 1]
 }
 
-test "signs and zeros that a number wouldn't be printed with aren't part of a term" {
-  expect parse("007 000 -0 +4 -05").terms == terms_of([7, 0, 0, 4, 5])
+test "a minus sign comes straight before digits that aren't all zeros, and not after a term" {
+  expect parse("007 000 -0 +4 -05").terms == terms_of([7, 0, 0, 4, -5])
   expect parse("-1 3-4 5--6").terms == terms_of([-1, 3, 4, 5, -6])
+  expect parse("−1 3−4 5−−06 −000 –7").terms == terms_of([-1, 3, 4, 5, -6, 0, 7])
   expect parse("no numbers").terms == []
 }
 

@@ -1,22 +1,41 @@
 // A table's layout, as it's stored:
 //
 //   bytes      the text before the first term
-//   1 byte     what terms are padded with: 0 for nothing, 1 for spaces or 2 for zeros
-//   count      how many different separators there are. Then each one's bytes, and if there's
-//              padding, its width as a count
+//   1 byte     what terms are padded with: 0 for nothing, 1 for spaces or 2 for zeros. 128 is added
+//              if the separators have spellings, and without it a sign is a hyphen with no zeros
+//   count      how many different separators there are. Then each one's bytes, its width as a count
+//              if there's padding, and any spelling as a signed number. That's its count of zeros,
+//              or with a typeset minus, -1 less that count
 //   stretches  which separator follows each term. That's a sequence too, and usually a regular one
-import ./layout { Layout, Padding, Separator }
+import ./layout { Layout, Padding, Separator, Spelling }
 import ./search
 import ./stretch { Stretch }
 import ./term { Term }
 import ./vetting
 import ./wire { Damage }
 
+const spelled_flag: u8 = 128
+
+// Says which parts each separator has in the file.
+data Form { padding: Padding, is_spelled: Bool }
+
 pub data PackedLayout {
   opening: List<u8>,
   padding: Padding,
   separators: List<Separator>,
   choices: List<Stretch>,
+}
+
+fn PackedLayout.form(self) -> Form {
+  Form { padding: @padding, is_spelled: @separators.any(one => one.spelling != Spelling {}) }
+}
+
+fn Form.byte(self) -> u8 {
+  u8(Int(@padding)) + if @is_spelled { spelled_flag } else { 0 }
+}
+
+spec fn Form.holds(self, separator: Separator) -> Bool {
+  separator.is_allowed(@padding) and (@is_spelled or separator.spelling == Spelling {})
 }
 
 // The text that the layout makes of these terms.
@@ -30,11 +49,11 @@ pub spec fn PackedLayout.is_allowed(self, count: Int) -> Bool {
 }
 
 spec fn PackedLayout.is_readable(self) -> Bool {
-  stretch.is_allowed(@choices, false) and are_allowed(@separators, @padding)
+  stretch.is_allowed(@choices, false) and are_allowed(@separators, @form())
 }
 
-spec fn are_allowed(separators: [Separator], padding: Padding) -> Bool {
-  every separator in separators { separator.is_allowed(padding) }
+spec fn are_allowed(separators: [Separator], form: Form) -> Bool {
+  every separator in separators { form.holds(separator) }
 }
 
 spec fn PackedLayout.has_every_choice(self) -> Bool {
@@ -43,18 +62,23 @@ spec fn PackedLayout.has_every_choice(self) -> Bool {
 
 pub spec fn PackedLayout.encoding(self) -> List<u8> {
   wire.run_bytes(@opening)
-    + [u8(Int(@padding))]
-    + list_bytes(@separators, @padding)
+    + [@form().byte()]
+    + list_bytes(@separators, @form())
     + stretch.encoding(@choices)
 }
 
-spec fn list_bytes(separators: [Separator], padding: Padding) -> List<u8> {
-  wire.count_bytes(separators.size) + separators.flat_map(one => separator_bytes(one, padding))
+spec fn list_bytes(separators: [Separator], form: Form) -> List<u8> {
+  wire.count_bytes(separators.size) + separators.flat_map(one => separator_bytes(one, form))
 }
 
-spec fn separator_bytes(separator: Separator, padding: Padding) -> List<u8> {
-  text = wire.run_bytes(separator.text)
-  if padding == :unpadded { text } else { text + wire.count_bytes(separator.width) }
+spec fn separator_bytes(separator: Separator, form: Form) -> List<u8> {
+  wire.run_bytes(separator.text)
+    + (if form.padding != :unpadded { wire.count_bytes(separator.width) } else { [] })
+    + (if form.is_spelled { wire.signed_bytes(spelling_code(separator.spelling)) } else { [] })
+}
+
+fn spelling_code(spelling: Spelling) -> Int {
+  if spelling.minus == :hyphen { spelling.zeros } else { -1 - spelling.zeros }
 }
 
 pub fn of(layout: Layout) -> PackedLayout {
@@ -103,15 +127,17 @@ pub fn PackedLayout.size(self) -> Size {
 pub fn PackedLayout.write(self, edit out: List<u8>) {
   claim out == old out + @encoding()
 
+  form = @form()
   wire.put_bytes(edit out, @opening)
-  out.push(u8(Int(@padding)))
+  out.push(form.byte())
   wire.put_count(edit out, @separators.size)
   spec header = out
   for i, separator in @separators {
-    invariant out == header + @separators[..i].flat_map(one => separator_bytes(one, @padding))
+    invariant out == header + @separators[..i].flat_map(one => separator_bytes(one, form))
 
     wire.put_bytes(edit out, separator.text)
     if @padding != :unpadded { wire.put_count(edit out, separator.width) }
+    if form.is_spelled { wire.put_signed(edit out, spelling_code(separator.spelling)) }
   }
 
   stretch.write_all(@choices, edit out)
@@ -126,18 +152,18 @@ pub fn read(edit reader: wire.Reader) -> PackedLayout {
   }
 
   opening = copy reader.bytes()
-  padding = Padding.all.get(reader.byte()) else fail Damage.malformed
-  separators = read_separators(edit reader, padding)
+  byte = reader.byte()
+  padding = Padding.all.get(byte % spelled_flag) else fail Damage.malformed
+  separators = read_separators(edit reader, Form { padding, is_spelled: byte >= spelled_flag })
   PackedLayout { opening, padding, separators, choices: stretch.read_all(edit reader) }
 }
 
-fn read_separators(edit reader: wire.Reader, padding: Padding) -> List<Separator> {
+fn read_separators(edit reader: wire.Reader, form: Form) -> List<Separator> {
   claim every written: List<Separator> {
-    if are_allowed(written, padding)
-        and (old reader.rest()).starts_with(list_bytes(written, padding)) {
+    if are_allowed(written, form) and (old reader.rest()).starts_with(list_bytes(written, form)) {
       succeeds
         and result == written
-        and old reader.rest() == list_bytes(written, padding) + reader.rest()
+        and old reader.rest() == list_bytes(written, form) + reader.rest()
     }
   }
 
@@ -145,33 +171,39 @@ fn read_separators(edit reader: wire.Reader, padding: Padding) -> List<Separator
   count = reader.count()
   for i in 0..count {
     invariant every written: List<Separator> {
-      if are_allowed(written, padding)
-          and (old reader.rest()).starts_with(list_bytes(written, padding)) {
+      if are_allowed(written, form) and (old reader.rest()).starts_with(list_bytes(written, form)) {
         count == written.size
           and separators == written[..i]
           and old reader.rest()
             == wire.count_bytes(count)
-              + written[..i].flat_map(one => separator_bytes(one, padding))
+              + written[..i].flat_map(one => separator_bytes(one, form))
               + reader.rest()
       }
     }
 
-    separators.push(read_separator(edit reader, padding))
+    separators.push(read_separator(edit reader, form))
   }
 
   separators
 }
 
-fn read_separator(edit reader: wire.Reader, padding: Padding) -> Separator {
+fn read_separator(edit reader: wire.Reader, form: Form) -> Separator {
   claim every written: Separator {
-    if written.is_allowed(padding)
-        and (old reader.rest()).starts_with(separator_bytes(written, padding)) {
+    if form.holds(written) and (old reader.rest()).starts_with(separator_bytes(written, form)) {
       succeeds
         and result == written
-        and old reader.rest() == separator_bytes(written, padding) + reader.rest()
+        and old reader.rest() == separator_bytes(written, form) + reader.rest()
     }
   }
 
   text = copy reader.bytes()
-  Separator { text, width: if padding == :unpadded { 0 } else { reader.count() } }
+  width = if form.padding == :unpadded { 0 } else { reader.count() }
+  code = if form.is_spelled { reader.signed() } else { 0 }
+  zeros = if code >= 0 { code } else { -1 - code }
+  if zeros > wire.max_count { fail Damage.malformed }
+  Separator {
+    text,
+    spelling: Spelling { minus: if code >= 0 { :hyphen } else { :typeset }, zeros },
+    width,
+  }
 }
