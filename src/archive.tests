@@ -1,5 +1,5 @@
 import ./report
-import ./samples { cubes, noise, recurrent, sealed, squares, terms_of }
+import ./samples { cubes, fibonacci, noise, recurrent, sealed, squares, terms_of }
 import ./term { Term }
 
 test "a file, worked by hand" {
@@ -38,6 +38,11 @@ test "aligning a table's columns costs only a few bytes" {
   fill: u8 = each(' ', '0')
   rows = values.chunks(10).map(row => row.map(value => value.pad_start(8, fill)).join(" "))
   expect pack(rows.join("\n")).size <= 70
+}
+
+test "columns that are padded on the right cost only a few bytes" {
+  rows = fibonacci(3000).chunks(10).map(row => row.map(value => "{value}".pad_end(12)).join(""))
+  expect pack(rows.join("\n") + "\n").size < 100
 }
 
 test "signs cost only a few bytes if they're written alike, wherever they fall" {
