@@ -1,3 +1,4 @@
+import random
 import ./report
 import ./samples { cubes, fibonacci, noise, recurrent, sealed, squares, terms_of }
 import ./term { Term }
@@ -43,6 +44,53 @@ test "aligning a table's columns costs only a few bytes" {
 test "columns that are padded on the right cost only a few bytes" {
   rows = fibonacci(3000).chunks(10).map(row => row.map(value => "{value}".pad_end(12)).join(""))
   expect pack(rows.join("\n") + "\n").size < 100
+}
+
+table Divider | text: Str {
+  space       | " "
+  gap         | "  "
+  comma       | ","
+  bar         | " | "
+}
+
+type Digits = Int where 1 <= it <= 12
+type Slack = Int where 0 <= it <= 3
+type ColumnCount = Int where 1 <= it <= 10
+
+// A table as a formatter prints it. Each column is at least as wide as its longest term.
+data Grid {
+  columns: [(Digits, Slack); 10],
+  column_count: ColumnCount,
+  divider: Divider,
+  is_left_aligned: Bool,
+  is_trimmed: Bool,
+  is_signed: Bool,
+  is_typeset: Bool,
+  seed: u8,
+}
+
+fn Grid.text(self, rows: Size) -> Text {
+  var rng = random.new(@seed), text = ""
+  for _ in 0..rows {
+    cells = @columns[..@column_count].map(((digits, slack)) => {
+      value = rng.below(10.pow(digits)) * if @is_signed { rng.below(3) - 1 } else { 1 }
+      width = Int(@is_signed) + digits + slack
+      if @is_left_aligned { "{value}".pad_end(width) } else { "{value}".pad_start(width) }
+    })
+
+    line = cells.join(@divider.text)
+    text.add("{if @is_trimmed { line.trim_end() } else { line }}\n")
+  }
+
+  if @is_typeset { text.replace("-", "−") } else { text }
+}
+
+test "however columns are aligned, their spacing costs nothing for each row" (grid: Grid) {
+  text = grid.text(rows: 200)
+  stored = describe(text)
+  expect stretch.total_size(stored.layout.choices) <= regular_layout_size
+  expect stored.layout.size() <= 36 + 6 * grid.column_count
+  expect unpack(stored.encode()) == text.bytes
 }
 
 test "signs cost only a few bytes if they're written alike, wherever they fall" {
