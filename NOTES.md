@@ -5,7 +5,6 @@
 - **Is a cycle that's printed in columns one sequence or several?** If its length is twice the number of columns or a higher multiple, each column is taken to be a sequence, as in a table of powers. So a wrong term in its first row is left outside, and isn't called a misprint. The other reading would "correct" a first row of 1s.
 - **Is a last term that's too small a misprint, or the first to be reduced?** It's taken to be reduced only if the modulus would be 998244353, 10^9+7 or 10^9+9. So the correct table of the squares up to 100², modulo 9973, ends with a misprint. Allowing any prime would hide some real misprints. An option that gives the modulus would settle it.
 - **Which of two rounds of a cycle is right, if they differ and there's no third?** The first wins any tie, so if the mistake is there, its correct repeat is called the misprint. The report could say instead that the two disagree.
-- **Should columns padded on the right be as cheap as those padded on the left?** A million regular terms take about 200 KB that way, and not a few dozen bytes. That needs an addition to the format too.
 - **Should a stranger's file be limited in time?** It isn't, and a crafted one of 432 bytes takes half a minute to unpack. A limit could also refuse a real table of high order.
 
 ## Rules that must always hold
@@ -35,7 +34,7 @@
 - A coefficient modulo m is printed as the number nearest 0, so m - 1 is shown as -1. Only the first ten starting terms are printed.
 - Terms that differ from an exact rule by a modulus aren't misprints, if there are two of them, or the rule is negative there, or it's one of the three primes above. The rule gets that modulus, even if it costs a few bytes.
 - A modulus that isn't prime is often found too, but may be missed, except for the powers that README.md names. Their 1 has to be the table's first term for that, so under a heading with a number in it they may be missed too. If several moduli give the same powers, the printed one may not be the one that the table was made with.
-- Columns padded on the left with spaces or zeros cost only a few bytes. Other uneven spacing is kept exactly, but costs some bits for each term.
+- Columns that are all padded on the left with spaces or zeros, or all on the right with spaces, cost only a few bytes each. A small table's padding on the right may go unnoticed. Other uneven spacing is kept exactly, but costs some bits for each term.
 - An output file that already exists is replaced, unless it's the input, by any name or by a redirect, as in `pack table - >> table`.
 - `rules` refuses every file that `unpack` does, even one that's only too large for this machine's memory.
 - When the packed bytes go to standard output, the rules go to standard error.

@@ -22,6 +22,12 @@ const checksum_size = 4
 // padding.
 const regular_layout_size = 24
 
+// This many bytes are enough to show that most tables aren't padded on the right.
+const sample_size = 1 << 14
+
+// A small table that isn't padded on the right may look this much cheaper as if it were.
+const chance_saving = 16
+
 pub data Archive { terms: List<Stretch>, layout: PackedLayout }
 
 spec fn Archive.text(self) -> [u8] { @layout.text(stretch.values(@terms)) }
@@ -119,7 +125,8 @@ fn describe(text: [u8]) -> Archive {
 }
 
 // Takes the text apart with each padding that it might have. With a wrong one the separators are
-// like noise, which is slow to search, so the reading with the fewest different ones comes first.
+// like noise, which is slow to search, so the reading with the fewest different ones comes first,
+// unless the columns are found to be padded on the right.
 fn readings(text: [u8]) -> List<Table> {
   claim result.size > 0 and every parsed in result { parsed.is_reading_of(text) }
 
@@ -128,9 +135,28 @@ fn readings(text: [u8]) -> List<Table> {
     if tables[0].layout.might_have(padding) { tables.push(layout.parse(text, padding)) }
   }
 
+  might_be_right = tables[0].layout.might_have(:right)
   fewest = tables.find_min_by(parsed => parsed.layout.separators.size) else panic("there's one")
   tables.swap(0, fewest)
+  if might_be_right and right_padded(text, tables[0].layout) is some(parsed) {
+    tables.insert(0, parsed)
+  }
+
   tables
+}
+
+// Returns the reading with padding on the right, if it looks less than half as costly as its rival.
+// It can't be judged by its number of separators, since each column may have its own.
+fn right_padded(text: [u8], rival: Layout) -> Table? {
+  claim if result is some(parsed) { parsed.is_reading_of(text) }
+
+  limit = (rival.rough_cost() - chance_saving) / 2
+  if layout.parse(text.first_items(sample_size), :right).layout.rough_cost() >= limit {
+    return none
+  }
+
+  parsed = layout.parse(text, :right)
+  if parsed.layout.rough_cost() >= limit { none } else { parsed }
 }
 
 fn Archive.encode(self) -> List<u8> {

@@ -17,6 +17,13 @@ test "a file with spelled signs, worked by hand" {
   expect pack("#−7 -001\n") == sealed(terms + separators + choices)
 }
 
+test "a file that's padded on the right, worked by hand" {
+  terms: List<u8> = [1, 0, 4, 255, 4, 40, 4, 40]
+  separators: List<u8> = [0, 3, 1, 1, '\n', 4]
+  choices: List<u8> = [1, 0, 4, 0, 0]
+  expect unpack(sealed(terms + separators + choices)) == "1   \n10  \n1   \n10  \n".bytes
+}
+
 test "a file that stores a regular sequence as a period opens" {
   packed: List<u8> = [
     241, 1, 1, 1, 60, 1, 30, 0, 15, 0, 0, 128, 0, 0, 2, 96, 3, 0, 4, 232, 3, 96, 3, 174, 2, 0, 130,
@@ -44,6 +51,11 @@ test "aligning a table's columns costs only a few bytes" {
 test "columns that are padded on the right cost only a few bytes" {
   rows = fibonacci(3000).chunks(10).map(row => row.map(value => "{value}".pad_end(12)).join(""))
   expect pack(rows.join("\n") + "\n").size < 100
+}
+
+test "wide columns are cheap even if all their terms have the same length" {
+  cells = List.filled_by(3000, n => "{10_000 + n}".pad_end(12 + n % 10))
+  expect pack(cells.chunks(10).map(row => row.join("") + "\n").join("")).size < 100
 }
 
 table Divider | text: Str {

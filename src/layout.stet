@@ -3,17 +3,21 @@
 // A term is a run of digits, with any minus sign. Whatever else there is, such as a comma, a
 // heading, a plus sign or a positive term's leading zero, is part of a separator. So any bytes at
 // all come back as they were.
+import ./row { Row }
 import ./term { Term }
 import ./wire
 
-// In aligned columns, the padding before a term depends on its digits, and would look like noise.
-// So a layout can have the columns' widths instead. Either minus sign counts as one character, and
-// comes after the spaces or before the zeros.
+// In aligned columns, the padding beside a term depends on its digits, and would look like noise.
+// So a layout can have the columns' widths instead. On the left, spaces come before a minus sign,
+// and zeros after it. Either sign counts as one character.
 pub table Padding | fill: Str {
   unpadded        | ""
   spaces          | " "
   zeros           | "0"
+  right           | " "
 }
+
+fn Padding.is_left(self) -> Bool { self is :spaces | :zeros }
 
 pub table Minus | text: Str {
   hyphen        | "-"
@@ -23,7 +27,8 @@ pub table Minus | text: Str {
 // A term's minus sign, if it needs one, and how many zeros follow that, apart from any padding.
 pub data Spelling { minus: Minus = :hyphen, zeros: Size = 0 }
 
-// The text after a term, how that term is spelled, and the width that the next one is padded to.
+// The text after a term, how that term is spelled, and the width that its padding makes up. That's
+// the next term's width, or this one's if the padding is on the right.
 pub data Separator { text: List<u8>, spelling: Spelling = Spelling {}, width: Size = 0 }
 
 pub data Layout {
@@ -50,13 +55,9 @@ pub spec fn chosen(separators: [Separator], choices: [Int]) -> [Separator] {
 pub spec fn joined(opening: [u8], padding: Padding, terms: [Int], following: [Separator]) -> [u8] {
   if terms.size == 0 or terms.size != following.size { return opening }
   last = terms.size - 1
+  width = if padding == :right { following[last].width } else { next_width(following[..last]) }
   joined(opening, padding, terms[..last], following[..last])
-    + cell(
-      signed_decimal(terms[last]),
-      following[last].spelling,
-      padding,
-      next_width(following[..last]),
-    )
+    + cell(signed_decimal(terms[last]), following[last].spelling, padding, width)
     + following[last].text
 }
 
@@ -70,6 +71,7 @@ spec fn cell(number: [u8], spelling: Spelling, padding: Padding, width: Int) -> 
     + (if is_negative { spelling.minus.text.bytes } else { [] })
     + repeated_byte('0', spelling.zeros + if padding == :zeros { max(missing, 0) } else { 0 })
     + number[Int(is_negative)..]
+    + repeated_byte(' ', if padding == :right { missing } else { 0 })
 }
 
 // Whether a file can hold the separator.
@@ -97,6 +99,7 @@ pub fn parse(text: [u8], padding: Padding = :unpadded) -> Table {
   var terms = List<Term>(), choices = List<Size>(), positions = Map<Separator, Size>()
   var separator = Separator { text: [], spelling: Spelling { minus: first_minus(text) } }
   var number = List<u8>()
+  var widths = if padding == :right { last_widths(text) } else { Row() }
   spec var following = List<Separator>()
   while found is some(span) {
     invariant choices.size == terms.size == following.size
@@ -127,9 +130,12 @@ pub fn parse(text: [u8], padding: Padding = :unpadded) -> Table {
     are_zeros_padding = padding == :zeros and separator.width > 0
     separator.spelling.zeros = if are_zeros_padding { 0 } else { span.zeros() }
     found = next_term(text, span.end)
-    var end = found?.start else text.size
+    var start = span.end, end = found?.start else text.size
     separator.width = 0
-    if padding != :unpadded and found is some(next) {
+    if padding == :right {
+      separator.width = measure(span.width(), text[start..end], edit widths)
+      start += max(separator.width - span.width(), 0)
+    } else if padding.is_left() and found is some(next) {
       while end > span.end and text[end - 1] == padding.fill[0] {
         invariant span.end <= end <= next.start
         invariant text[end..next.start] == repeated_byte(padding.fill[0], next.start - end)
@@ -141,7 +147,7 @@ pub fn parse(text: [u8], padding: Padding = :unpadded) -> Table {
     }
 
     separator.text.clear()
-    separator.text.extend(text[span.end..end])
+    separator.text.extend(text[start..end])
     spec following += [separator]
     if positions.get(separator) is some(position) {
       choices.push(position)
@@ -152,6 +158,32 @@ pub fn parse(text: [u8], padding: Padding = :unpadded) -> Table {
   }
 
   Table { terms, layout: Layout { opening, padding, separators: positions.keys(), choices } }
+}
+
+// Returns the width of a term's column, given the term's own width and the text after it.
+fn measure(own_width: Size, after: [u8], edit widths: Row) -> Size {
+  claim result <= own_width + after.size
+  claim after.starts_with(repeated_byte(' ', result - own_width))
+
+  // A term with no spaces after it may just fill its column, or the column may not be padded. The
+  // terms above it show which.
+  spaces = after.skip(0, " ")
+  above = widths.above()
+  width = if spaces > 0 { own_width + spaces } else if above <= own_width { above } else { 0 }
+  widths.add(width, ends_line: after.has('\n'))
+  width
+}
+
+// The first line has no terms above it, so it goes by the widths that the table ends with.
+fn last_widths(text: [u8]) -> Row {
+  var widths = Row(), found = next_term(text, 0)
+  while found is some(span) {
+    found = next_term(text, span.end)
+    _ = measure(span.width(), text[span.end..found?.start else text.size], edit widths)
+  }
+
+  widths.end_line()
+  widths
 }
 
 pub fn Layout.render(self, terms: [Term]) -> List<u8> {
@@ -166,6 +198,7 @@ pub fn Layout.render(self, terms: [Term]) -> List<u8> {
     invariant width == if i == 0 { 0 } else { following[i - 1].width }
 
     separator = @separators[@choices[i]]
+    if @padding == :right { width = separator.width }
     number.clear()
     term.write_decimal(edit number)
     write_cell(number, separator.spelling, @padding, width, edit text)
@@ -185,6 +218,7 @@ fn write_cell(number: [u8], spelling: Spelling, padding: Padding, width: Size, e
   if is_negative { out.extend(spelling.minus.text) }
   out.grow_by(spelling.zeros + if padding == :zeros { missing } else { 0 }, '0')
   out.extend(number[Int(is_negative)..])
+  if padding == :right { out.grow_by(missing, ' ') }
 }
 
 // Returns a size that the text has to reach, whatever its terms are.
@@ -192,6 +226,7 @@ pub fn Layout.least_text_size(self) -> i128 {
   var size = i128(@opening.size), width = 0
   for choice in @choices {
     separator = @separators[choice]
+    if @padding == :right { width = separator.width }
     size += max(width, separator.spelling.zeros + 1) + separator.text.size
     width = separator.width
   }
@@ -201,10 +236,24 @@ pub fn Layout.least_text_size(self) -> i128 {
 
 // Returns whether this unpadded layout shows any sign of that padding.
 pub fn Layout.might_have(self, padding: Padding) -> Bool {
-  @separators.any(separator => {
-    (separator.text.size > 1 and separator.text.ends_with(padding.fill))
-      or (padding == :zeros and separator.spelling.zeros > 0)
+  @separators.any(separator => match padding {
+    :unpadded => true
+    :spaces => separator.text is [_, .., ' ']
+    :zeros => separator.text is [_, .., '0'] or separator.spelling.zeros > 0
+    :right => separator.text is [' ', _, ..]
   })
+}
+
+// Counts the separators' bytes, and the terms whose separator isn't that of the term above them.
+pub fn Layout.rough_cost(self) -> Size {
+  ends_line = @separators.map(separator => separator.text.has('\n'))
+  var row = Row(), cost = @separators.sum(separator => separator.text.size)
+  for choice in @choices {
+    cost += Int(choice != row.above())
+    row.add(choice, ends_line[choice])
+  }
+
+  cost
 }
 
 // Returns how many terms there are on a line in the middle, clear of any heading.
@@ -242,7 +291,7 @@ spec fn Span.can_have(self, padding: Padding, width: Int) -> Bool {
 
 // The padding that comes before the term.
 spec fn Span.fill(self, padding: Padding, width: Int) -> [u8] {
-  if padding == :unpadded { [] } else { repeated_byte(padding.fill[0], width - @width()) }
+  if padding.is_left() { repeated_byte(padding.fill[0], width - @width()) } else { [] }
 }
 
 fn next_term(text: [u8], from: Size) -> Span? {

@@ -28,6 +28,16 @@ test "an aligned column has one separator, however long its terms are" {
   expect layout.choices == [0, 0, 0, 1]
 }
 
+test "a column that's padded on the right has one separator, even where a term fills it" {
+  layout = parse("100,5 ,1\n7  ,66,22\n−12,77,333\n", :right).layout
+  expect layout.separators.map(separator => separator.width) == [3, 2, 0]
+  expect layout.choices == [0, 1, 2].repeat(3)
+}
+
+test "a term that's too wide for its column, or a stray space, comes back" {
+  expect comes_back("1   22  3\n44444 5   6 \n7    8   999\n")
+}
+
 test "columns are counted in the middle of the table" {
   expect parse("Table 1\n1,2,3\n4,5,6\n7\n").layout.columns() == 3
   expect parse(each("", "1\n2\n3\n", "1 2 3")).layout.columns() == 1

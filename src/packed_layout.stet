@@ -1,8 +1,9 @@
 // A table's layout, as it's stored:
 //
 //   bytes      the text before the first term
-//   1 byte     what terms are padded with: 0 for nothing, 1 for spaces or 2 for zeros. 128 is added
-//              if the separators have spellings, and without it a sign is a hyphen with no zeros
+//   1 byte     what terms are padded with: 0 for nothing, 1 for spaces, 2 for zeros or 3 for spaces
+//              on the right. 128 is added if the separators have spellings, and without it a sign
+//              is a hyphen with no zeros
 //   count      how many different separators there are. Then each one's bytes, its width as a count
 //              if there's padding, and any spelling as a signed number. That's its count of zeros,
 //              or with a typeset minus, -1 less that count
