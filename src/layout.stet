@@ -98,7 +98,6 @@ pub fn parse(text: [u8], padding: Padding = :unpadded) -> Table {
   opening = text[..found?.start else text.size]
   var terms = List<Term>(), choices = List<Size>(), positions = Map<Separator, Size>()
   var separator = Separator { text: [], spelling: Spelling { minus: first_minus(text) } }
-  var number = List<u8>()
   var widths = if padding == :right { last_widths(text) } else { Row() }
   spec var following = List<Separator>()
   while found is some(span) {
@@ -117,16 +116,10 @@ pub fn parse(text: [u8], padding: Padding = :unpadded) -> Table {
         + (if found is some(next) { next.fill(padding, separator.width) } else { [] })
       == text[..found?.start else text.size]
 
-    number.clear()
-    if span.minus is some(minus) {
-      number.push('-')
+    terms.push(span.term(text))
 
-      // The terms that have no sign keep the last one, or the spellings would look like noise.
-      separator.spelling.minus = minus
-    }
-
-    number.extend(text[span.digits..span.end])
-    terms.push(term.parse(number) else panic("a term is made of digits"))
+    // A term that has no sign keeps the last one, or the spellings would look like noise.
+    separator.spelling.minus = span.minus else separator.spelling.minus
     are_zeros_padding = padding == :zeros and separator.width > 0
     separator.spelling.zeros = if are_zeros_padding { 0 } else { span.zeros() }
     found = next_term(text, span.end)
@@ -199,9 +192,14 @@ pub fn Layout.render(self, terms: [Term]) -> List<u8> {
 
     separator = @separators[@choices[i]]
     if @padding == :right { width = separator.width }
-    number.clear()
-    term.write_decimal(edit number)
-    write_cell(number, separator.spelling, @padding, width, edit text)
+    if width == 0 and separator.spelling == Spelling {} {
+      term.write_decimal(edit text)
+    } else {
+      number.clear()
+      term.write_decimal(edit number)
+      write_cell(number, separator.spelling, @padding, width, edit text)
+    }
+
     text.extend(separator.text)
     width = separator.width
   }
@@ -216,7 +214,8 @@ fn write_cell(number: [u8], spelling: Spelling, padding: Padding, width: Size, e
   missing = max(width - spelling.zeros - number.size, 0)
   if padding == :spaces { out.grow_by(missing, ' ') }
   if is_negative { out.extend(spelling.minus.text) }
-  out.grow_by(spelling.zeros + if padding == :zeros { missing } else { 0 }, '0')
+  zeros = spelling.zeros + if padding == :zeros { missing } else { 0 }
+  if zeros > 0 { out.grow_by(zeros, '0') }
   out.extend(number[Int(is_negative)..])
   if padding == :right { out.grow_by(missing, ' ') }
 }
@@ -266,6 +265,11 @@ pub fn Layout.columns(self) -> Size {
 
 // Where a term is. Its `digits` begin after any leading zeros, and so does a term with no sign.
 data Span { minus: Minus?, start: Size, digits: Size, end: Size }
+
+fn Span.term(self, text: [u8]) -> Term {
+  magnitude = term.parse(text[@digits..@end]) else panic("a term is made of digits")
+  if @minus is none { magnitude } else { Term.small(0).minus(magnitude) }
+}
 
 fn Span.zeros(self) -> Size { @digits - @start - (@minus?.text.size else 0) }
 
