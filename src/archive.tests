@@ -10,6 +10,13 @@ test "a file, worked by hand" {
   expect pack("#7 -1\n") == sealed(terms + separators + choices)
 }
 
+test "a file with typeset signs, worked by hand" {
+  terms: List<u8> = [1, 0, 2, 255, 28, 2]
+  separators: List<u8> = [1, '#', 64, 2, 1, ' ', 1, '\n']
+  choices: List<u8> = [1, 0, 2, 255, 0, 4]
+  expect pack("#7 −1\n") == sealed(terms + separators + choices)
+}
+
 test "a file with spelled signs, worked by hand" {
   terms: List<u8> = [1, 0, 2, 255, 26, 2]
   separators: List<u8> = [1, '#', 128, 2, 1, ' ', 1, 1, '\n', 4]
@@ -103,6 +110,11 @@ test "however columns are aligned, their spacing costs nothing for each row" (gr
   expect stretch.total_size(stored.layout.choices) <= regular_layout_size
   expect stored.layout.size() <= 36 + 6 * grid.column_count
   expect unpack(stored.encode()) == text.bytes
+}
+
+test "a typeset minus costs no more than a hyphen, if it's used throughout" (grid: Grid) {
+  (plain, typeset) = (Grid { ..grid, is_typeset: false }, Grid { ..grid, is_typeset: true })
+  expect pack(typeset.text(rows: 20)).size == pack(plain.text(rows: 20)).size
 }
 
 test "signs cost only a few bytes if they're written alike, wherever they fall" {

@@ -2,8 +2,8 @@
 //
 //   bytes      the text before the first term
 //   1 byte     what terms are padded with: 0 for nothing, 1 for spaces, 2 for zeros or 3 for spaces
-//              on the right. 128 is added if the separators have spellings, and without it a sign
-//              is a hyphen with no zeros
+//              on the right. 64 is added if every sign is a typeset minus, or 128 if each separator
+//              has its own spelling. Otherwise every sign is a hyphen
 //   count      how many different separators there are. Then each one's bytes, its width as a count
 //              if there's padding, and any spelling as a signed number. That's its count of zeros,
 //              or with a typeset minus, -1 less that count
@@ -15,10 +15,17 @@ import ./term { Term }
 import ./vetting
 import ./wire { Damage }
 
-const spelled_flag: u8 = 128
+// The spelling that all the separators have, unless each has its own.
+table Signs | shared: Spelling? {
+  hyphens   | Spelling {}
+  typeset   | Spelling { minus: :typeset }
+  spelled   | none
+}
+
+const signs_step: u8 = 64
 
 // Says which parts each separator has in the file.
-data Form { padding: Padding, is_spelled: Bool }
+data Form { padding: Padding, signs: Signs }
 
 pub data PackedLayout {
   opening: List<u8>,
@@ -28,15 +35,14 @@ pub data PackedLayout {
 }
 
 fn PackedLayout.form(self) -> Form {
-  Form { padding: @padding, is_spelled: @separators.any(one => one.spelling != Spelling {}) }
+  signs = Signs.all.first_where(signs => @separators.all(one => one.spelling == signs.shared))
+  Form { padding: @padding, signs: signs else :spelled }
 }
 
-fn Form.byte(self) -> u8 {
-  u8(Int(@padding)) + if @is_spelled { spelled_flag } else { 0 }
-}
+fn Form.byte(self) -> u8 { u8(Int(@padding)) + signs_step * u8(Int(@signs)) }
 
 spec fn Form.holds(self, separator: Separator) -> Bool {
-  separator.is_allowed(@padding) and (@is_spelled or separator.spelling == Spelling {})
+  separator.is_allowed(@padding) and (@signs == :spelled or separator.spelling == @signs.shared)
 }
 
 // The text that the layout makes of these terms.
@@ -75,7 +81,11 @@ spec fn list_bytes(separators: [Separator], form: Form) -> List<u8> {
 spec fn separator_bytes(separator: Separator, form: Form) -> List<u8> {
   wire.run_bytes(separator.text)
     + (if form.padding != :unpadded { wire.count_bytes(separator.width) } else { [] })
-    + (if form.is_spelled { wire.signed_bytes(spelling_code(separator.spelling)) } else { [] })
+    + (if form.signs == :spelled {
+      wire.signed_bytes(spelling_code(separator.spelling))
+    } else {
+      []
+    })
 }
 
 fn spelling_code(spelling: Spelling) -> Int {
@@ -138,7 +148,7 @@ pub fn PackedLayout.write(self, edit out: List<u8>) {
 
     wire.put_bytes(edit out, separator.text)
     if @padding != :unpadded { wire.put_count(edit out, separator.width) }
-    if form.is_spelled { wire.put_signed(edit out, spelling_code(separator.spelling)) }
+    if form.signs == :spelled { wire.put_signed(edit out, spelling_code(separator.spelling)) }
   }
 
   stretch.write_all(@choices, edit out)
@@ -154,8 +164,9 @@ pub fn read(edit reader: wire.Reader) -> PackedLayout {
 
   opening = copy reader.bytes()
   byte = reader.byte()
-  padding = Padding.all.get(byte % spelled_flag) else fail Damage.malformed
-  separators = read_separators(edit reader, Form { padding, is_spelled: byte >= spelled_flag })
+  padding = Padding.all.get(byte % signs_step) else fail Damage.malformed
+  signs = Signs.all.get(byte / signs_step) else fail Damage.malformed
+  separators = read_separators(edit reader, Form { padding, signs })
   PackedLayout { opening, padding, separators, choices: stretch.read_all(edit reader) }
 }
 
@@ -199,12 +210,11 @@ fn read_separator(edit reader: wire.Reader, form: Form) -> Separator {
 
   text = copy reader.bytes()
   width = if form.padding == :unpadded { 0 } else { reader.count() }
-  code = if form.is_spelled { reader.signed() } else { 0 }
+  Separator { text, spelling: form.signs.shared else spelling_of(reader.signed()), width }
+}
+
+fn spelling_of(code: Int) -> Spelling {
   zeros = if code >= 0 { code } else { -1 - code }
   if zeros > wire.max_count { fail Damage.malformed }
-  Separator {
-    text,
-    spelling: Spelling { minus: if code >= 0 { :hyphen } else { :typeset }, zeros },
-    width,
-  }
+  Spelling { minus: if code >= 0 { :hyphen } else { :typeset }, zeros }
 }
