@@ -1,11 +1,7 @@
 # Notes
 
 ## Open questions about the spec
-- **Where does the table end, for an interleaved sequence?** It's taken to be the table's very last term, so only the sequence that holds that term can end with a misprint. A wrong term elsewhere in the last row is left outside its rule. The other reading would call it a misprint, as happens now where the sequences are printed as one longer rule.
-- **Is a cycle that's printed in columns one sequence or several?** If its length is twice the number of columns or a higher multiple, each column is taken to be a sequence, as in a table of powers. So a wrong term in its first row is left outside, and isn't called a misprint. The other reading would "correct" a first row of 1s.
-- **Is a last term that's too small a misprint, or the first to be reduced?** It's taken to be reduced only if the modulus would be 998244353, 10^9+7 or 10^9+9. So the correct table of the squares up to 100², modulo 9973, ends with a misprint. Allowing any prime would hide some real misprints. An option that gives the modulus would settle it.
-- **Which of two rounds of a cycle is right, if they differ and there's no third?** The first wins any tie, so if the mistake is there, its correct repeat is called the misprint. The report could say instead that the two disagree.
-- **Should a stranger's file be limited in time?** It isn't, and a crafted one of 432 bytes takes half a minute to unpack. A limit could also refuse a real table of high order.
+None.
 
 ## Rules that must always hold
 1. Unpacking gives back my table exactly as I gave it, with its own misprints, signs, zeros and spaces.
