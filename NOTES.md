@@ -14,6 +14,8 @@ None.
 8. A period is used only where it's shorter than storing the stretches that it covers by the rules that they'd get if each were packed alone. Those are the stretches that the search can find, and after a fixed amount of work (some 5 to 10 seconds on a million terms) it may look less deeply.
 9. Files that are already packed still open, and keep the rules and misprints that they hold, even where `-007` was read as 7.
 10. In a newly packed table, no stretch begins with a misprint, or ends with one before the table's end. That goes for each interleaved sequence too.
+11. A rule with n covers a term only if it gives exactly one value there, never by dividing by zero or dropping a remainder. A file that says otherwise is damaged.
+12. A rule with n, worked by hand as it's printed, gives every term that it covers, except the listed misprints.
 
 ## Other rules that a user would notice
 - Any file is a table: each run of digits is a term, and all that lies between terms is kept too. So `1,000` and `3.14` are two terms each, and a file with no numbers is packed rather than refused.
@@ -26,7 +28,12 @@ None.
 - Of the rules that were found, the one that saves the most is printed. So two interleaved sequences may be shown as one longer recurrence, and a few regular terms or a few hundred equal ones as plain numbers.
 - Interleaved sequences that share one rule are still printed apart if one has a wrong term at its edge. They're recognized if there are 8 rows or more, and the rule only looks back by multiples of their number, or they're in columns with simpler rules. Otherwise, as with cycles interleaved one to a line or columns that are all constant, they count as one sequence. Where they stay under one rule, the rest of that row may be left outside too.
 - Interleaved sequences that repeat are printed copy by copy, unless one stretch for all the copies takes fewer rules and fewer bytes, or is all that beats the period.
-- In an interleaved sequence's rule, a(n-1) is the term before in that sequence, not in the table.
+- In an interleaved sequence's rule, a(n-1) is the term before in that sequence, not in the table, and n counts only its own terms.
+- Where a rule with n gives no term, its stretch ends, and what follows is searched afresh. That isn't a misprint.
+- A stretch never begins with a term that its rule only multiplies by 0.
+- A polynomial or a recurrence that's found stays, if it covers all the same terms as a rule with n, even if that's shorter.
+- Of the rules with n that cover the same terms, the one that looks back least is printed, and then the one of lowest degree.
+- A rule with n is printed with each polynomial multiplied out, in falling powers, and its leading sign outside. The numbers have no common factor, and the first is positive. Modulo a prime the first is 1, unless the prime is above ten million and a multiple of the rule has every number from -1,000 to 1,000. Then the least such multiple is printed.
 - A coefficient modulo m is printed as the number nearest 0, so m - 1 is shown as -1. Only the first ten starting terms are printed.
 - Terms that differ from an exact rule by a modulus aren't misprints, if there are two of them, or the rule is negative there, or it's one of the three primes above. The rule gets that modulus, even if it costs a few bytes.
 - A modulus that isn't prime is often found too, but may be missed, except for the powers that README.md names. Their 1 has to be the table's first term for that, so under a heading with a number in it they may be missed too. If several moduli give the same powers, the printed one may not be the one that the table was made with.
