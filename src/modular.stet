@@ -2,6 +2,14 @@
 
 pub type Modulus = Int where it >= 2
 
+pub spec fn reduced(number: Int, modulus: Modulus?) -> Int {
+  if modulus is some(divisor) { number.floor_mod(divisor) } else { number }
+}
+
+pub proof fn multiple_keeps_remainder(number: Int, times: Int, modulus: Modulus) {
+  claim (number + times * modulus).floor_mod(modulus) == number.floor_mod(modulus)
+}
+
 // Returns the remainder, which is never negative. This is quicker than an i128's own `floor_mod`.
 pub inline fn reduce(number: i128, modulus: Modulus) -> Int {
   require number > i128.min_value()

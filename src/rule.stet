@@ -7,7 +7,7 @@
 //   1  period       a count: each term equals the one that many before it
 //   2  recurrence   a count, and the coefficients of a(n-1), a(n-2)... as plain packed numbers
 import big
-import ./modular { Modulus }
+import ./modular { Modulus, multiple_keeps_remainder, reduced }
 import ./plain
 import ./term { Term }
 import ./wire { Damage }
@@ -54,10 +54,6 @@ spec fn Rule.unreduced_next(self, earlier: [Int]) -> Int {
 
 // This is a(n - lag).
 spec fn back(earlier: [Int], lag: Int) -> Int { earlier.get(earlier.size - lag) else 0 }
-
-spec fn reduced(number: Int, modulus: Modulus?) -> Int {
-  if modulus is some(divisor) { number.floor_mod(divisor) } else { number }
-}
 
 // The next term has to cancel what the last `lags` terms add to a difference of this order.
 spec fn by_differences(order: Int, lags: Int, earlier: [Int]) -> Int {
@@ -164,10 +160,6 @@ proof fn adding_keeps_remainder(a: Int, b: Int, more: Int, modulus: Modulus?) {
     multiple_keeps_remainder(a.floor_mod(m) + more, a.floor_div(m), m)
     multiple_keeps_remainder(b.floor_mod(m) + more, b.floor_div(m), m)
   }
-}
-
-proof fn multiple_keeps_remainder(number: Int, times: Int, modulus: Modulus) {
-  claim (number + times * modulus).floor_mod(modulus) == number.floor_mod(modulus)
 }
 
 // One more product can be added to a sum that's within this, without overflow.

@@ -2,6 +2,7 @@
 import crc
 import random
 import ./term { Term }
+import ./varying { Shape, Varying }
 
 pub fn terms_of(values: [Int]) -> List<Term> { values.map(value => Term.small(value)) }
 
@@ -39,6 +40,14 @@ pub fn recurrent(coefficients: [Int], count: Size, modulus: Int) -> List<Int> {
   }
 
   values
+}
+
+// Takes the polynomial of a(n), then that of a(n-1) and so on, all of one length.
+pub fn factors(polynomials: [List<Int>]) -> Varying {
+  Varying {
+    shape: Shape { order: polynomials.size - 1, degree: polynomials[0].size - 1 },
+    coefficients: polynomials.flat_map(polynomial => terms_of(polynomial)),
+  }
 }
 
 // Makes a packed file with the right checksum, whatever it holds.

@@ -15,6 +15,10 @@ pub spec fn Term.value(self) -> Int {
 
 pub spec fn values(terms: [Term]) -> [Int] { terms.map(term => term.value()) }
 
+pub spec fn value_if_any(found: Term?) -> Int? {
+  if found is some(term) { term.value() } else { none }
+}
+
 pub proof fn has_one_form(a: Term, b: Term) {
   claim (a == b) == (a.value() == b.value())
 

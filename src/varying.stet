@@ -1,0 +1,67 @@
+// A rule whose coefficients depend on n, which is 0 at its first starting term:
+//
+//   factor 0 * a(n) = factor 1 * a(n-1) + factor 2 * a(n-2) + ...
+//
+// Each factor is a polynomial in n. Unlike the other rules, it may give no term at some n.
+import ./arithmetic { multiply_add }
+import ./modular { Modulus, reduced }
+import ./term { Term }
+
+pub const max_order = 4
+pub const max_degree = 3
+
+pub type Order = Int where 1 <= it <= max_order
+pub type Degree = Int where 0 <= it <= max_degree
+pub data Shape { order: Order, degree: Degree }
+
+// How many coefficients a rule of this shape has.
+pub fn Shape.size(self) -> Size { (@order + 1) * (@degree + 1) }
+
+// The coefficients go factor by factor, in falling powers, as they're printed.
+pub data Varying { shape: Shape, coefficients: List<Term> } where coefficients.size == shape.size()
+
+// Returns the polynomial that a(n - lag) is multiplied by.
+pub fn Varying.factor(self, lag: Size) -> [Term] {
+  require lag <= @shape.order
+
+  width = @shape.degree + 1
+  @coefficients[lag * width..(lag + 1) * width]
+}
+
+// What the rule means: the term at n, if there is one, after these earlier terms.
+pub spec fn Varying.term_at(self, n: Int, earlier: [Int], modulus: Modulus?) -> Int? {
+  arithmetic.quotient(@right_side(n, earlier, @shape.order), value_at(@factor(0), n), modulus)
+}
+
+// Adds up the first `lags` parts of the right-hand side.
+spec fn Varying.right_side(self, n: Int, earlier: [Int], lags: Int) -> Int {
+  if not (1 <= lags <= @shape.order) { return 0 }
+  back = earlier.get(earlier.size - lags) else 0
+  value_at(@factor(lags), n) * back + @right_side(n, earlier, lags - 1)
+}
+
+spec fn value_at(polynomial: [Term], n: Int) -> Int {
+  constant = polynomial.last() else return 0
+  value_at(polynomial[..polynomial.size - 1], n) * n + constant.value()
+}
+
+pub fn Varying.factor_at(self, lag: Size, n: Int, modulus: Modulus?) -> Term {
+  require lag <= @shape.order
+  claim result.value() == reduced(value_at(@factor(lag), n), modulus)
+
+  var value = Term.small(0)
+  for coefficient in @factor(lag) { value = multiply_add(value, :small(n), coefficient, modulus) }
+  value
+}
+
+// Returns the term at n, which follows these.
+pub fn Varying.next(self, n: Int, earlier: [Term], modulus: Modulus?) -> Term? {
+  claim term.value_if_any(result) == @term_at(n, term.values(earlier), modulus)
+
+  var sum = Term.small(0)
+  for lag in 1..@shape.order + 1 {
+    sum = multiply_add(@factor_at(lag, n, modulus), earlier[earlier.size - lag], sum, modulus)
+  }
+
+  arithmetic.divide(sum, @factor_at(0, n, modulus), modulus)
+}
