@@ -62,25 +62,61 @@ fn rule_text(rule: Rule) -> Text {
     :differences(1) => "constant"
     :differences(order) => "polynomial of degree {order - 1}"
     :period(period) => "period {period}"
-    :recurrence(coefficients) => "a(n) = {sum_text(coefficients)}"
+    :recurrence(coefficients) =>
+      equation_text(([1] + coefficients).map(constant => List.filled(1, Term.small(constant))))
   }
 
   if rule.modulus is some(modulus) { "{pattern} (mod {modulus})" } else { pattern }
 }
 
-fn sum_text(coefficients: [Int]) -> Text {
-  var text = ""
-  for i, coefficient in coefficients {
-    if coefficient == 0 { continue }
-    if not text.is_empty() {
-      text.add(if coefficient < 0 { " - " } else { " + " })
-    } else if coefficient < 0 {
-      text.add("-")
-    }
+// Takes the polynomial that multiplies a(n), then that of a(n-1) and so on.
+fn equation_text(factors: [List<Term>]) -> Text {
+  var products = List<Text>()
+  for lag, factor in factors {
+    products.push(product_text(factor, if lag == 0 { "a(n)" } else { "a(n-{lag})" }))
+  }
 
-    magnitude = i128(coefficient).abs()
-    if magnitude != 1 { text.add("{magnitude} ") }
-    text.add("a(n-{i + 1})")
+  "{sum_text(products[..1])} = {sum_text(products[1..])}"
+}
+
+// The polynomial's leading sign goes outside it. The text is empty if the polynomial is 0.
+fn product_text(polynomial: [Term], name: Str) -> Text {
+  leading = polynomial.first_where(number => not number.is_zero()) else return ""
+  is_negative = leading.to_big().negative
+  var parts = List<Text>()
+  for i, number in polynomial {
+    if number.is_zero() { continue }
+    inside = if is_negative { Term.small(0).minus(number) } else { number }
+    parts.push(match polynomial.size - 1 - i {
+      0 => inside.text()
+      1 => multiple_text(inside.text(), "n")
+      power => multiple_text(inside.text(), "n^{power}")
+    })
+  }
+
+  factor = if parts is [only] { copy only } else { "({sum_text(parts)})" }
+  multiple_text(if is_negative { "-{factor}" } else { factor }, name)
+}
+
+fn multiple_text(factor: Str, name: Str) -> Text {
+  match factor {
+    "1" => name
+    "-1" => "-{name}"
+    else => "{factor} {name}"
+  }
+}
+
+// A part may begin with a minus sign, and is left out if it's empty.
+fn sum_text(parts: [Text]) -> Text {
+  var text = ""
+  for part in parts {
+    if text.is_empty() or part.is_empty() {
+      text.add(part)
+    } else if part.strip_prefix("-") is some(magnitude) {
+      text.add(" - {magnitude}")
+    } else {
+      text.add(" + {part}")
+    }
   }
 
   if text.is_empty() { "0" } else { text }

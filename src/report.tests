@@ -40,6 +40,18 @@ test "each kind of rule, in words" {
     == "polynomial of degree 3 (mod 7)"
 }
 
+fn equation(polynomials: [List<Int>]) -> Text { equation_text(polynomials.map(terms_of)) }
+
+test "polynomials are multiplied out, with their leading signs outside" {
+  expect equation([[1, 1], [4, -2]]) == "(n + 1) a(n) = (4 n - 2) a(n-1)"
+  expect equation([[1, 0], [-1, 201]]) == "n a(n) = -(n - 201) a(n-1)"
+  expect equation([[0, 2], [0, 3]]) == "2 a(n) = 3 a(n-1)"
+  expect equation([[0, 0, 1], [3, -1, 5], [0, 0, 0], [-1, 0, 0], [0, 0, -1]])
+    == "a(n) = (3 n^2 - n + 5) a(n-1) - n^2 a(n-3) - a(n-4)"
+  expect equation([[2, 0, 0, 0], [0, 0, -7, 0], [-1, -1, 0, 1]])
+    == "2 n^3 a(n) = -7 n a(n-1) - (n^3 + n^2 - 1) a(n-2)"
+}
+
 test "a long list of starting terms is cut short" {
   expect seeds_text(terms_of([0; 10])) == "0, 0, 0, 0, 0, 0, 0, 0, 0, 0"
   expect seeds_text(terms_of([0; 11])) == "0, 0, 0, 0, 0, 0, 0, 0, 0, 0, ..."
