@@ -38,7 +38,9 @@ spec fn Archive.is_stored_in(self, packed: [u8]) -> Bool {
 }
 
 spec fn Archive.is_allowed(self) -> Bool {
-  stretch.is_allowed(@terms, false) and @layout.is_allowed(stretch.values(@terms).size)
+  stretch.is_allowed(@terms, false)
+    and stretch.are_given(@terms)
+    and @layout.is_allowed(stretch.values(@terms).size)
 }
 
 spec fn Archive.contents(self) -> [u8] { stretch.encoding(@terms) + @layout.encoding() }
@@ -70,7 +72,10 @@ pub fn pack(text: [u8]) -> List<u8> {
 
 // Refuses a table that would take more than about `memory` bytes.
 pub fn unpack(packed: [u8], memory: Int? = none) -> List<u8> {
-  claim if succeeds { is_sealed(packed) }
+  claim if succeeds {
+    is_sealed(packed) and stretch.are_given(decode(packed).terms)
+  }
+
   claim every written: Archive {
     if written.is_stored_in(packed) {
       if succeeds { result == written.text() } else { memory is not none and fails TooLarge {} }
@@ -81,7 +86,7 @@ pub fn unpack(packed: [u8], memory: Int? = none) -> List<u8> {
   expanded.render(stretch.expand(terms))
 }
 
-// Returns a packed table's stretches, without working out its terms.
+// Returns a packed table's stretches, without writing out its text.
 pub fn stretches(packed: [u8], memory: Int? = none) -> List<Stretch> {
   // It refuses the same files as `unpack`.
   claim if unpack(packed, memory) fails _ { fails }
@@ -94,10 +99,15 @@ pub fn stretches(packed: [u8], memory: Int? = none) -> List<Stretch> {
 // Makes every check that a file can fail.
 fn open(packed: [u8], memory: Int?) -> (List<Stretch>, Layout) {
   archive = decode(packed)
-  room = memory else return (archive.terms, archive.layout.expand())
+  room = memory else {
+    stretch.check_given(archive.terms)
+    return (archive.terms, archive.layout.expand())
+  }
+
   var budget = Budget(room)
   budget.charge_for(archive.terms)
   budget.charge_for(archive.layout.choices)
+  stretch.check_given(archive.terms)
   expanded = archive.layout.expand()
   budget.charge(expanded.least_text_size())
   (archive.terms, expanded)

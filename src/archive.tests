@@ -235,6 +235,58 @@ test "a table that can't fit in memory is refused before it's worked out" {
   expect stretches(packed, memory: 1 << 20) fails TooLarge {}
 }
 
+// Holds `count` terms of (a n + b) a(n) = (c n + d) a(n-1), starting with 1.
+fn first_order(count: Size, coefficients: [Int; 4], modulus: Int = 0) -> List<u8> {
+  var out = concat([[1, 1], counted(count), [3, 1, 1, 255]])
+  for coefficient in coefficients { wire.put_term(edit out, :small(coefficient)) }
+  wire.put_signed(edit out, modulus)
+  out + [255, 4, 0]
+}
+
+fn one_to_a_line(stretches: [u8], count: Size) -> List<u8> {
+  sealed(concat([stretches, [0, 0, 1, 1, '\n', 1, 1], counted(count), [0, 1, 0, 255, 0, 0]]))
+}
+
+test "a file with a rule with n, worked by hand" {
+  packed = one_to_a_line([1, 1, 6, 3, 1, 1, 255, 4, 4, 16, 6, 0, 255, 4, 0], 6)
+  expect unpack(packed) == "1\n1\n2\n5\n14\n42\n".bytes
+  expect report.describe(stretches(packed))
+    == "terms 1 to 6: (n + 1) a(n) = (4 n - 2) a(n-1), starting at n = 0 with 1\n"
+}
+
+test "a file is refused if its rule fails to give a term, wherever that rule is" {
+  // Each gives just `most` terms.
+  (coefficients, modulus, most) = each(
+    ([1, -5, 1, -5], 0, 5),
+    ([1, 0, 0, 1], 0, 2),
+    ([1, 1, 4, -2], 1009, 1008),
+    ([1, 0, 0, 1], 35, 5),
+  )
+
+  memory = each(none, some(1 << 20))
+  expect unpack(one_to_a_line(first_order(most, coefficients, modulus), most), memory).size > 0
+
+  count = most + 1
+  failing = first_order(count, coefficients, modulus)
+  sound = first_order(count, [0, 1, 0, 1])
+  packed = each(
+    one_to_a_line(failing, count),
+    one_to_a_line(failing[..failing.size - 1] + [1] + counted(most) + [28], count),  // a misprint
+    one_to_a_line(concat([[1, 2], counted(2 * count), [2], sound, failing]), 2 * count),
+    sealed(concat([sound, [0, 0, 1, 1, '\n'], failing])),
+  )
+
+  expect unpack(packed, memory) fails :missing_term
+  expect stretches(packed, memory) fails :missing_term
+}
+
+test "factorials that would outgrow memory are refused, unless they're reduced" {
+  exact = one_to_a_line(first_order(5000, [0, 1, 1, 0]), 5000)
+  expect unpack(exact, memory: 1 << 20) fails TooLarge {}
+  expect stretches(exact, memory: 1 << 20) fails TooLarge {}
+  expect unpack(one_to_a_line(first_order(5000, [0, 1, 1, 0], 10_007), 5000), 1 << 20).size > 0
+}
+
 test "the zeros after a sign count toward memory too" {
   minus_one: List<u8> = [1, 0, 1, 255, 2, 0, 128, 1, 0]
   choices: List<u8> = [1, 0, 1, 255, 0]

@@ -53,16 +53,20 @@ fn Budget.charge_for_rule(edit self, fitted: Ruled) {
       largest = fitted.seeds.map(bits).max() else panic("a rule has a starting term")
       @charge(count * (largest + (order - 1) * bits(:small(fitted.count))) / bits_per_byte)
     }
-    :recurrence(_) => @charge_term_by_term(fitted)
+    :recurrence(_) => {
+      formula = fitted.rule.formula()
+      @charge_term_by_term(fitted, (_, recent) => formula.next(recent))
+    }
+    :varying(factors) => @charge_term_by_term(fitted, (n, recent) => factors.next(n, recent, none))
   }
 }
 
-// Whether a recurrence grows depends on its starting terms too, so this works it out.
-fn Budget.charge_term_by_term(edit self, fitted: Ruled) {
-  formula = fitted.rule.formula()
+// Whether a recurrence grows depends on its starting terms too, so this works it out. If it stops
+// giving terms, the file will be refused as damaged, and the rest are never made.
+fn Budget.charge_term_by_term(edit self, fitted: Ruled, term_at: fn(Int, [Term]) -> Term?) {
   var recent = copy fitted.seeds
-  for _ in fitted.seeds.size..fitted.count {
-    next = formula.next(recent)
+  for n in fitted.seeds.size..fitted.count {
+    next = term_at(n, recent) else return
     @charge(bits(next) / bits_per_byte)
     recent.push(next)
     if recent.size == fitted.seeds.size + terms_dropped { recent.remove_range(0, terms_dropped) }

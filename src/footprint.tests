@@ -1,5 +1,5 @@
 import ./rule { Pattern, Rule }
-import ./samples { terms_of }
+import ./samples { terms_of, with_n }
 
 fn estimate(stretches: [Stretch]) -> i128 {
   var budget = Budget(Int.max_value())
@@ -17,6 +17,11 @@ test "the estimate for a rule is near that for the terms that it gives" {
     (Rule { pattern: :recurrence([1, 1]), modulus: 1_000_000_007 }, terms_of([0, 1])),
     (Rule { pattern: :recurrence([1001, -1000]) }, terms_of([5, 5])),
     (Rule { pattern: :recurrence([1001, -1000]) }, terms_of([5, 6])),
+    (with_n([[0, 1], [1, 0]]), terms_of([1])),
+    (with_n([[0, 1], [1, 0]], 1_000_000_007), terms_of([1])),
+    (with_n([[1, 1], [4, -2]]), terms_of([1])),
+    (with_n([[0, 0, 0, 1], [1_000_000_000, 0, 0, 0]]), terms_of([1])),
+    (with_n([[1, 0], [-1, 201]]), terms_of([1])),
   )
 
   terms = rule.generate(seeds, 600)

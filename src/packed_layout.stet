@@ -64,7 +64,8 @@ spec fn are_allowed(separators: [Separator], form: Form) -> Bool {
 }
 
 spec fn PackedLayout.has_every_choice(self) -> Bool {
-  every choice in stretch.values(@choices) { 0 <= choice < @separators.size }
+  stretch.are_given(@choices)
+    and every choice in stretch.values(@choices) { 0 <= choice < @separators.size }
 }
 
 pub spec fn PackedLayout.encoding(self) -> List<u8> {
@@ -119,6 +120,7 @@ pub fn PackedLayout.expand(self) -> Layout {
       and result.separators == @separators
   }
 
+  stretch.check_given(@choices)
   var choices = List<Size>()
   for choice in stretch.expand(@choices) {
     :small(position) = choice else fail Damage.malformed

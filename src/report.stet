@@ -48,7 +48,8 @@ fn add_stretches(stretches: [Stretch], start: Place, edit out: Text) {
 }
 
 fn add_ruled(fitted: Ruled, place: Place, edit out: Text) {
-  out.add("{rule_text(fitted.rule)}, starting {seeds_text(fitted.seeds)}\n")
+  starting = if fitted.rule.pattern is :varying(_) { "starting at n = 0 with" } else { "starting" }
+  out.add("{rule_text(fitted.rule)}, {starting} {seeds_text(fitted.seeds)}\n")
   if fitted.misprints.is_empty() { return }
   corrected = fitted.corrected()
   for misprint in fitted.misprints {
@@ -64,6 +65,8 @@ fn rule_text(rule: Rule) -> Text {
     :period(period) => "period {period}"
     :recurrence(coefficients) =>
       equation_text(([1] + coefficients).map(constant => List.filled(1, Term.small(constant))))
+    :varying(factors) =>
+      equation_text(List.filled_by(factors.shape.order + 1, lag => copy factors.factor(lag)))
   }
 
   if rule.modulus is some(modulus) { "{pattern} (mod {modulus})" } else { pattern }

@@ -6,10 +6,12 @@
 //   0  differences  a count: the differences of this order are all zero
 //   1  period       a count: each term equals the one that many before it
 //   2  recurrence   a count, and the coefficients of a(n-1), a(n-2)... as plain packed numbers
+//   3  varying      coefficients that depend on n, as in varying.stet
 import big
 import ./modular { Modulus, multiple_keeps_remainder, reduced }
 import ./plain
 import ./term { Term }
+import ./varying { Varying }
 import ./wire { Damage }
 
 // The formula for differences has binomial coefficients, and these are the last that fit in an Int.
@@ -18,12 +20,19 @@ pub const max_difference_order = 66
 pub type DifferenceOrder = Int where 1 <= it <= max_difference_order
 pub type Period = Int where 1 <= it <= wire.max_count
 pub type Coefficients = List<Int> where it.size >= 1
-pub type Pattern = differences(DifferenceOrder) | period(Period) | recurrence(Coefficients)
+
+pub type Pattern =
+  | differences(DifferenceOrder)
+  | period(Period)
+  | recurrence(Coefficients)
+  | varying(Varying)
+
 pub data Rule { pattern: Pattern, modulus: Modulus? = none }
 
 const differences_kind = 0
 const period_kind = 1
 const recurrence_kind = 2
+const varying_kind = 3
 
 // Returns how far back the rule looks, which is how many starting terms it needs.
 pub fn Rule.order(self) -> Size {
@@ -31,16 +40,28 @@ pub fn Rule.order(self) -> Size {
     :differences(order) => order
     :period(period) => period
     :recurrence(coefficients) => coefficients.size
+    :varying(factors) => factors.shape.order
   }
 }
 
-// What a rule means: the first `count` terms of the sequence that begins with `seeds`.
+// What a rule means: the first `count` terms of the sequence that begins with `seeds`. That
+// only makes sense if it `gives` them.
 pub spec fn Rule.sequence(self, seeds: [Int], count: Int) -> [Int] {
   claim result.size == max(count, seeds.size)
 
   if count <= seeds.size { return seeds }
   earlier = @sequence(seeds, count - 1)
-  earlier + [reduced(@unreduced_next(earlier), @modulus)]
+  earlier + [@next(earlier) else 0]
+}
+
+// Whether the rule has a value for each of those terms.
+pub spec fn Rule.gives(self, seeds: [Int], count: Int) -> Bool {
+  every n in seeds.size..count { @next(@sequence(seeds, n)) is not none }
+}
+
+spec fn Rule.next(self, earlier: [Int]) -> Int? {
+  if @pattern is :varying(factors) { return factors.term_at(earlier.size, earlier, @modulus) }
+  reduced(@unreduced_next(earlier), @modulus)
 }
 
 spec fn Rule.unreduced_next(self, earlier: [Int]) -> Int {
@@ -49,6 +70,7 @@ spec fn Rule.unreduced_next(self, earlier: [Int]) -> Int {
     :period(period) => back(earlier, period)
     :recurrence(coefficients) =>
       range_list(0, coefficients.size).sum(i => coefficients[i] * back(earlier, i + 1))
+    :varying(_) => 0
   }
 }
 
@@ -89,6 +111,7 @@ proof fn binomial_start(order: Int, lag: Int) {
 }
 
 pub fn Rule.formula(self) -> Formula {
+  require @pattern is not :varying(_)
   claim result.modulus == @modulus
   claim every earlier: List<Term> {
     weighted(result.taps, term.values(earlier)) == @unreduced_next(term.values(earlier))
@@ -120,20 +143,35 @@ pub fn Rule.formula(self) -> Formula {
 
       if coefficient != 0 { taps.push(Tap { lag: i + 1, coefficient }) }
     }
+    :varying(_) => panic("its coefficients aren't fixed")
   }
 
   Formula { taps, modulus: @modulus }
 }
 
-// Returns the first `count` terms of the sequence that begins with `seeds`.
-pub fn Rule.generate(self, seeds: [Term], count: Size) -> List<Term> {
+// Returns the first `count` terms of the sequence that begins with `seeds`, or none if the rule
+// fails to give one of them.
+pub fn Rule.try_generate(self, seeds: [Term], count: Size) -> List<Term>? {
   require seeds.size == @order(), seeds.size <= count
-  claim result.size == count
-  claim term.values(result) == @sequence(term.values(seeds), count)
+  claim (result is not none) == @gives(term.values(seeds), count)
+  claim if result is some(terms) {
+    terms.size == count and term.values(terms) == @sequence(term.values(seeds), count)
+  }
 
-  formula = @formula()
   var terms = copy seeds
   terms.reserve(count - seeds.size)
+  if @pattern is :varying(factors) {
+    while terms.size < count {
+      invariant seeds.size <= terms.size <= count and @gives(term.values(seeds), terms.size)
+      invariant term.values(terms) == @sequence(term.values(seeds), terms.size)
+
+      terms.push(try factors.next(terms.size, terms, @modulus))
+    }
+
+    return terms
+  }
+
+  formula = @formula()
   while terms.size < count {
     invariant seeds.size <= terms.size <= count
 
@@ -143,7 +181,16 @@ pub fn Rule.generate(self, seeds: [Term], count: Size) -> List<Term> {
   terms
 }
 
-// Every pattern comes down to a sum of multiples of earlier terms, with one tap for each.
+// This is for a rule that has been found to give that many terms.
+pub fn Rule.generate(self, seeds: [Term], count: Size) -> List<Term> {
+  require seeds.size == @order(), seeds.size <= count
+  claim result.size == count and @gives(term.values(seeds), count)
+  claim term.values(result) == @sequence(term.values(seeds), count)
+
+  @try_generate(seeds, count) else panic("the rule gives every term that it covers")
+}
+
+// A pattern without n comes down to a sum of multiples of earlier terms, with one tap for each.
 pub data Formula { taps: List<Tap>, modulus: Modulus? }
 pub data Tap { lag: Size, coefficient: Int }
 
@@ -211,6 +258,7 @@ spec fn pattern_bytes(pattern: Pattern) -> List<u8> {
     :differences(order) => [u8(differences_kind)] + wire.count_bytes(order)
     :period(period) => [u8(period_kind)] + wire.count_bytes(period)
     :recurrence(coefficients) => [u8(recurrence_kind)] + coefficient_bytes(coefficients)
+    :varying(factors) => [u8(varying_kind)] + factors.encoding()
   }
 }
 
@@ -235,6 +283,10 @@ pub fn Rule.write(self, edit out: List<u8>) {
       out.push(recurrence_kind)
       wire.put_count(edit out, coefficients.size)
       plain.write(coefficients.map(coefficient => Term.small(coefficient)), edit out)
+    }
+    :varying(factors) => {
+      out.push(varying_kind)
+      factors.write(edit out)
     }
   }
 
@@ -266,6 +318,7 @@ fn read_pattern(edit reader: wire.Reader) -> Pattern {
       :differences(DifferenceOrder.of(reader.count()) else fail Damage.malformed)
     rule.period_kind => :period(Period.of(reader.count()) else fail Damage.malformed)
     rule.recurrence_kind => :recurrence(read_coefficients(edit reader))
+    rule.varying_kind => :varying(varying.read(edit reader))
     else => fail Damage.malformed
   }
 }

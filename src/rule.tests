@@ -1,4 +1,4 @@
-import ./samples { terms_of }
+import ./samples { terms_of, with_n }
 
 test "differences give polynomials" {
   expect Rule { pattern: :differences(1) }.generate(terms_of([7]), 3) == terms_of([7, 7, 7])
@@ -17,6 +17,19 @@ test "differences of every order carry a straight line on" {
 test "terms grow past an Int" {
   terms = Rule { pattern: :differences(2) }.generate(terms_of([0, Int.max_value()]), 4)
   expect terms[3].text() == "27670116110564327421"
+}
+
+test "a rule with n gives terms until its factor of a(n) is 0, or leaves a remainder" {
+  catalan = with_n([[1, 1], [4, -2]])
+  expect catalan.try_generate(terms_of([1]), 7) == terms_of([1, 1, 2, 5, 14, 42, 132])
+
+  reduced = Rule { ..catalan, modulus: 1009 }
+  expect reduced.try_generate(terms_of([1]), 1008) is not none
+  expect reduced.try_generate(terms_of([1]), 1009) is none
+
+  dividing = with_n([[1, 0], [0, 1]])
+  expect dividing.try_generate(terms_of([24]), 5) == terms_of([24, 24, 12, 4, 1])
+  expect dividing.try_generate(terms_of([24]), 6) is none
 }
 
 fn formula_of(pairs: [(Int, Int)], modulus: Modulus?) -> (Formula, List<Term>) {
@@ -45,6 +58,12 @@ test "a rule is read back" (rule: Rule) {
 test "an impossible rule is refused" {
   bytes: [u8; 3] =
     each([9, 1, 0], [0, 0, 0], [0, 67, 0], [0, 1, 1], [0, 1, 2], [1, 0, 0], [2, 0, 0])
+  var reader = wire.Reader(bytes)
+  expect read(edit reader) fails :malformed
+}
+
+test "a rule with n is refused if its order or its degree is out of range" {
+  bytes: [u8; 3] = each([3, 0, 1], [3, 5, 1], [3, 1, 4])
   var reader = wire.Reader(bytes)
   expect read(edit reader) fails :malformed
 }

@@ -33,13 +33,17 @@ pub spec fn Ruled.values(self) -> [Int] {
   overlaid(@rule.sequence(term.values(@seeds), @count), @misprints)
 }
 
-// Checks the rule against every term, and records each one that breaks it.
+// Whether the rule has a value for every term, even one that's misprinted.
+pub spec fn Ruled.is_given(self) -> Bool { @rule.gives(term.values(@seeds), @count) }
+
+// Checks the rule against every term, and records each one that breaks it. The rule has to give
+// that many terms.
 pub fn fit(take rule: Rule, take seeds: List<Term>, terms: [Term]) -> Ruled {
   require seeds.size == rule.order(), seeds.size <= terms.size
 
   // The stretch has the rule that it was given, and gives back every term.
   claim result.rule == old rule and result.seeds == old seeds and result.count == terms.size
-  claim result.values() == term.values(terms)
+  claim result.values() == term.values(terms) and result.is_given()
   claim if result.expand() returns restored { restored == terms } by {
     if result.expand() returns restored { term.lists_have_one_form(restored, terms) }
   }

@@ -23,7 +23,9 @@ test "misprints are recorded, even among the starting terms, and spoil nothing a
 
 test "any terms come back from under any rule" (any_rule: Rule, seed: Term, terms: List<Term>) {
   if any_rule.order() > terms.size { return }
-  stretch = fit(any_rule, List.filled(any_rule.order(), seed), terms)
+  seeds = List.filled(any_rule.order(), seed)
+  if any_rule.pattern is :varying(_) and any_rule.try_generate(seeds, terms.size) is none { return }
+  stretch = fit(any_rule, seeds, terms)
   expect read_back(written(stretch), terms.size).expand() == terms
 }
 

@@ -1,6 +1,7 @@
 // Sequences and files that several modules' tests use.
 import crc
 import random
+import ./rule { Rule }
 import ./term { Term }
 import ./varying { Shape, Varying }
 
@@ -48,6 +49,10 @@ pub fn factors(polynomials: [List<Int>]) -> Varying {
     shape: Shape { order: polynomials.size - 1, degree: polynomials[0].size - 1 },
     coefficients: polynomials.flat_map(polynomial => terms_of(polynomial)),
   }
+}
+
+pub fn with_n(polynomials: [List<Int>], modulus: Int? = none) -> Rule {
+  Rule { pattern: :varying(factors(polynomials)), modulus }
 }
 
 // Makes a packed file with the right checksum, whatever it holds.

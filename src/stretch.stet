@@ -99,6 +99,34 @@ pub spec fn are_allowed(count: Size, strands: [Strand]) -> Bool {
   }
 }
 
+// Whether each rule gives every term that it covers.
+pub spec fn are_given(stretches: [Stretch]) -> Bool {
+  every stretch in stretches { stretch.is_given() }
+}
+
+pub spec fn Stretch.is_given(self) -> Bool {
+  match self {
+    :plain(_) => true
+    :ruled(ruled) => ruled.is_given()
+    :interleaved(_, strands) => every strand in strands { are_given(strand) }
+  }
+}
+
+// Only a rule with n can fail this, and its terms have to be worked out to tell.
+pub fn check_given(stretches: [Stretch]) {
+  claim succeeds == are_given(stretches)
+
+  for stretch in stretches {
+    match stretch {
+      :plain(_) => {}
+      :ruled(ruled) => if ruled.rule.pattern is :varying(_) {
+        _ = ruled.rule.try_generate(ruled.seeds, ruled.count) else fail Damage.missing_term
+      }
+      :interleaved(_, strands) => for strand in strands { check_given(strand) }
+    }
+  }
+}
+
 pub spec fn encoding(stretches: [Stretch]) -> List<u8> {
   wire.count_bytes(stretches.size) + stretches.flat_map(stretch => stretch.encoding())
 }

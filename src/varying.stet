@@ -3,9 +3,14 @@
 //   factor 0 * a(n) = factor 1 * a(n-1) + factor 2 * a(n-2) + ...
 //
 // Each factor is a polynomial in n. Unlike the other rules, it may give no term at some n.
+//
+// In a file it's a count for its order, one for its degree, and then all its coefficients as plain
+// packed numbers.
 import ./arithmetic { multiply_add }
 import ./modular { Modulus, reduced }
+import ./plain
 import ./term { Term }
+import ./wire { Damage }
 
 pub const max_order = 4
 pub const max_degree = 3
@@ -64,4 +69,29 @@ pub fn Varying.next(self, n: Int, earlier: [Term], modulus: Modulus?) -> Term? {
   }
 
   arithmetic.divide(sum, @factor_at(0, n, modulus), modulus)
+}
+
+pub spec fn Varying.encoding(self) -> List<u8> {
+  wire.count_bytes(@shape.order) + wire.count_bytes(@shape.degree) + plain.encoding(@coefficients)
+}
+
+pub fn Varying.write(self, edit out: List<u8>) {
+  claim out == old out + @encoding()
+
+  wire.put_count(edit out, @shape.order)
+  wire.put_count(edit out, @shape.degree)
+  plain.write(@coefficients, edit out)
+}
+
+pub fn read(edit reader: wire.Reader) -> Varying {
+  claim every written: Varying {
+    if (old reader.rest()).starts_with(written.encoding()) {
+      succeeds and result == written and old reader.rest() == written.encoding() + reader.rest()
+    }
+  }
+
+  order = Order.of(reader.count()) else fail Damage.malformed
+  degree = Degree.of(reader.count()) else fail Damage.malformed
+  shape = Shape { order, degree }
+  Varying { shape, coefficients: plain.read(edit reader, shape.size()) }
 }

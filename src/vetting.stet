@@ -14,6 +14,7 @@ import ./wire
 pub spec fn is_sound(stretches: [Stretch], terms: [Term], is_strand: Bool) -> Bool {
   stretch.values(stretches) == term.values(terms)
     and stretch.is_allowed(stretches, is_strand)
+    and stretch.are_given(stretches)
     and all_pay(stretches)
 }
 
@@ -97,7 +98,9 @@ spec fn is_each_sound(stretches: [Stretch], terms: [Term], is_strand: Bool) -> B
 }
 
 spec fn can_be_stored(stretches: [Stretch], is_strand: Bool) -> Bool {
-  every found in stretches { found.is_allowed(is_strand) and pays(found) }
+  every found in stretches {
+    found.is_allowed(is_strand) and found.is_given() and pays(found)
+  }
 }
 
 // Adds the parts, and joins each plain one to plain numbers before it, unless they're shorter
@@ -183,7 +186,8 @@ fn vet_strands(proposals: [Strand], terms: [Term], leeway: Leeway) -> List<Stran
   require proposals.size >= 2
   claim stretch.woven(terms.size, result.map(strand => stretch.values(strand)))
     == term.values(terms)
-  claim stretch.are_allowed(terms.size, result) and every strand in result { all_pay(strand) }
+  claim stretch.are_allowed(terms.size, result)
+  claim every strand in result { stretch.are_given(strand) and all_pay(strand) }
   claim every first, strand in result {
     leeway.of_part(first == (terms.size - 1) % result.size).admits(strand)
   }
@@ -193,6 +197,7 @@ fn vet_strands(proposals: [Strand], terms: [Term], leeway: Leeway) -> List<Stran
     invariant strands.size == first and every i, strand in strands {
       stretch.values(strand) == stretch.strand_of(term.values(terms), i, proposals.size)
         and stretch.is_allowed(strand, true)
+        and stretch.are_given(strand)
         and all_pay(strand)
         and leeway.of_part(i == (terms.size - 1) % proposals.size).admits(strand)
     }

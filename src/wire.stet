@@ -18,6 +18,7 @@ pub table Damage | message: LogLine {
   bad_checksum   | "it's damaged: the checksum doesn't match"
   truncated      | "it's damaged: it ends too soon"
   malformed      | "it's damaged: it holds something that the format doesn't allow"
+  missing_term   | "it's damaged: a rule fails to give a term that it covers"
 }
 
 // No list can be longer than this.
