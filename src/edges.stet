@@ -1,10 +1,12 @@
 // No table can show whether a term that breaks a rule at the edge of its stretch is special or
-// mistyped. So it isn't called a misprint, unless it's the last term of the table.
+// mistyped. So it isn't called a misprint, unless it's the last term of the table. Nor does a
+// stretch begin with a term that its rule says nothing about.
 import ./ruled { Ruled }
 import ./stretch { Stretch }
 
-// Whether no stretch begins with a misprint, or ends with one before the table's last term, in a
-// strand or not. `ends_table` is whether these stretches' last term is the table's.
+// Whether no stretch begins with a misprint or an ignored term, or ends with a misprint before the
+// table's last term, in a strand or not. `ends_table` is whether these stretches' last term is the
+// table's.
 pub spec fn are_right(stretches: [Stretch], ends_table: Bool) -> Bool {
   every i, found in stretches { is_right(found, ends_table and i == stretches.size - 1) }
 }
@@ -12,7 +14,7 @@ pub spec fn are_right(stretches: [Stretch], ends_table: Bool) -> Bool {
 spec fn is_right(found: Stretch, ends_table: Bool) -> Bool {
   match found {
     :plain(_) => true
-    :ruled(fitted) => every misprint in fitted.misprints {
+    :ruled(fitted) => not fitted.rule.ignores_first_term() and every misprint in fitted.misprints {
       misprint.at != 0 and (misprint.at != fitted.count - 1 or ends_table)
     }
     :interleaved(count, strands) => every first, strand in strands {
@@ -38,9 +40,10 @@ pub fn Leeway.of_part(self, has_last_term: Bool) -> Leeway {
 pub fn Leeway.cut_at_start(self, fitted: Ruled) -> Size {
   claim result <= fitted.count
   claim self is :any_edge or result > 0 or every misprint in fitted.misprints { misprint.at != 0 }
+  claim self is :any_edge or result > 0 or not fitted.rule.ignores_first_term()
 
   if self is :any_edge { return 0 }
-  var cut = 0
+  var cut = Int(fitted.rule.ignores_first_term())
   for misprint in fitted.misprints {
     if misprint.at == cut { cut += 1 }
   }

@@ -44,6 +44,24 @@ pub fn Rule.order(self) -> Size {
   }
 }
 
+// Returns the rule for a stretch that begins `start` terms later, or earlier if that's negative.
+pub fn Rule.counted_from(self, start: Int) -> Rule {
+  claim result.order() == @order()
+
+  :varying(factors) = @pattern else return self
+  Rule { pattern: :varying(factors.counted_from(start, @modulus)), modulus: @modulus }
+}
+
+pub fn Rule.modulo(self, modulus: Modulus) -> Rule {
+  :varying(factors) = @pattern else return Rule { ..self, modulus }
+  Rule { pattern: :varying(factors.in_lowest_terms(modulus)), modulus }
+}
+
+// Whether the rule only multiplies its first starting term by 0, so that any number would do there.
+pub fn Rule.ignores_first_term(self) -> Bool {
+  @pattern is :varying(factors) and factors.factor_at(@order(), @order(), @modulus).is_zero()
+}
+
 // What a rule means: the first `count` terms of the sequence that begins with `seeds`. That
 // only makes sense if it `gives` them.
 pub spec fn Rule.sequence(self, seeds: [Int], count: Int) -> [Int] {

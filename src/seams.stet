@@ -58,7 +58,7 @@ fn remainder(whole: Stretch, start: Size, terms: [Term]) -> List<Stretch> {
   if terms.is_empty() { return [] }
   if whole is :ruled(fitted) and not whole.is_period() and fitted.seeds.size <= terms.size {
     seeds = fitted.corrected()[start..start + fitted.seeds.size]
-    return [under(fitted.rule, seeds, terms)]
+    return [under(fitted.rule.counted_from(start), seeds, terms)]
   }
 
   [:plain(terms)]

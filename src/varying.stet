@@ -15,6 +15,10 @@ import ./wire { Damage }
 pub const max_order = 4
 pub const max_degree = 3
 
+// Modulo a prime above this, a rule whose numbers are all small is unlikely to be a coincidence.
+const least_modulus_for_multiples = 10_000_000
+const greatest_small_number = 1000
+
 pub type Order = Int where 1 <= it <= max_order
 pub type Degree = Int where 0 <= it <= max_degree
 pub data Shape { order: Order, degree: Degree }
@@ -69,6 +73,63 @@ pub fn Varying.next(self, n: Int, earlier: [Term], modulus: Modulus?) -> Term? {
   }
 
   arithmetic.divide(sum, @factor_at(0, n, modulus), modulus)
+}
+
+// Returns the same rule, with n = 0 where it's now `start`.
+pub fn Varying.counted_from(self, start: Int, modulus: Modulus?) -> Varying {
+  var shifted = copy @coefficients
+  degree = @shape.degree
+  for first in 0..shifted.size by degree + 1 {
+    // Each round divides the polynomial by n - start, and leaves the remainder in its last place.
+    for last in reverse 1..=degree {
+      for i in first + 1..=first + last {
+        shifted[i] = multiply_add(shifted[i - 1], :small(start), shifted[i], modulus)
+      }
+    }
+  }
+
+  Varying { shape: @shape, coefficients: shifted }.in_lowest_terms(modulus)
+}
+
+// Returns the multiple of the rule that's stored and printed.
+pub fn Varying.in_lowest_terms(self, modulus: Modulus?) -> Varying {
+  coefficients = if modulus is some(divisor) {
+    least_multiple(@coefficients.map(number => number.reduce(divisor)), divisor)
+      .map(number => Term.small(number))
+  } else {
+    without_common_factor(@coefficients)
+  }
+
+  Varying { shape: @shape, coefficients }
+}
+
+fn without_common_factor(numbers: [Term]) -> List<Term> {
+  first = numbers.first_where(number => not number.is_zero()) else return numbers
+  var common = Term.small(0)
+  for number in numbers { common = common.gcd(number) }
+  if first.to_big().negative { common = Term.small(0).minus(common) }
+  numbers.map(number => arithmetic.divide(number, common, none) else panic("it's a factor"))
+}
+
+fn least_multiple(remainders: [Int], modulus: Modulus) -> List<Int> {
+  first = remainders.first_where(remainder => remainder != 0) else return remainders
+
+  // Only a modulus that isn't prime can leave no way to make the first number 1.
+  scale = modular.inverse(first, modulus) else 1
+  scaled = remainders.map(remainder => times(remainder, scale, modulus))
+  if modulus > least_modulus_for_multiples {
+    for multiple in 1..=greatest_small_number {
+      if scaled.all(number => times(number, multiple, modulus).abs() <= greatest_small_number) {
+        return scaled.map(number => times(number, multiple, modulus))
+      }
+    }
+  }
+
+  scaled
+}
+
+fn times(a: Int, b: Int, modulus: Modulus) -> Int {
+  modular.nearest_zero(modular.multiply(a, b, modulus), modulus)
 }
 
 pub spec fn Varying.encoding(self) -> List<u8> {

@@ -163,7 +163,8 @@ fn vet_rule(rule: Rule, seeds: [Term], terms: [Term], leeway: Leeway) -> List<St
   if end - start < seeds.size { return [:plain(terms)] }
   if start > 0 {
     later_seeds = rule.generate(seeds, start + seeds.size)[start..]
-    [:plain(terms[..start])] + vet_rule(rule, later_seeds, terms[start..], leeway)
+    [:plain(terms[..start])]
+      + vet_rule(rule.counted_from(start), later_seeds, terms[start..], leeway)
   } else if end < terms.size {
     vet_rule(rule, seeds, terms[..end], leeway) + [:plain(terms[end..])]
   } else {

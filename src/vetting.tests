@@ -1,5 +1,5 @@
 import ./rule { Rule }
-import ./samples { noise, squares, terms_of }
+import ./samples { noise, squares, terms_of, with_n }
 
 fn listed(values: [Int]) -> Stretch { :plain(terms_of(values)) }
 
@@ -81,4 +81,23 @@ test "a strand ends with a misprint only if that's the table's last term" {
 
   shorter: Strand = [as_squares(0, 39, [])]
   expect vetted([:interleaved(79, [kept, shorter])]) == [:interleaved(79, [kept, shorter])]
+}
+
+fn under(rule: Rule, seeds: [Int], terms: [Term]) -> Stretch {
+  :ruled(ruled.fit(rule, terms_of(seeds), terms))
+}
+
+test "n is counted afresh when an edge is cut, and a term that's only multiplied by 0 is cut too" {
+  derangements = with_n([[0, 1], [1, -1], [1, -1]])
+  terms = derangements.generate(terms_of([1, 0]), 40)
+  expected = under(derangements, [1, 0], terms)
+
+  // The heading is either the rule's own first term, or a misprint in its place.
+  early = with_n([[0, 1], [1, -2], [1, -2]])
+  headed = terms_of([2027]) + early.generate(terms_of([0, 1]), 41)[1..]
+  expect vetted([under(early, [each(2027, 5), 1], headed)]) == [listed([2027]), expected]
+
+  spoiled = terms_of([7]) + terms[1..]
+  expect vetted([under(derangements, [1, 0], spoiled)])
+    == [listed([7]), under(with_n([[0, 1], [1, 0], [1, 0]]), [0, 1], terms[1..])]
 }

@@ -28,7 +28,7 @@ pub fn explain(fitted: Ruled, terms: [Term], at: Size) -> Guess? {
   }
 
   seeds = fitted.seeds.map(seed => Term.small(seed.reduce(modulus)))
-  Guess { rule: Rule { ..fitted.rule, modulus }, at, seeds }
+  Guess { rule: fitted.rule.modulo(modulus), at, seeds }
 }
 
 fn explained_by(modulus: Modulus, wraps: [Wrap]) -> Size {
