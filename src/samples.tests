@@ -28,6 +28,27 @@ pub fn powers(base: Int, modulus: Int, count: Size = 100) -> List<Int> {
   values
 }
 
+// These sequences are made without the rules that they're expected to get.
+pub fn catalans(count: Size, modulus: Int = 1_000_000_007) -> List<Int> {
+  var values: List<Int> = [1]
+  for n in 1..count {
+    var sum = i128(0)
+    for i in 0..n { sum = (sum + i128(values[i]) * values[n - 1 - i]) % modulus }
+    values.push(Int(sum))
+  }
+
+  values
+}
+
+pub fn derangements(count: Size, modulus: Int = 1_000_000_007) -> List<Int> {
+  var values: List<Int> = [1]
+  for n in 1..count {
+    values.push(Int((i128(values[n - 1]) * n + 1 - 2 * (n % 2)).floor_mod(modulus)))
+  }
+
+  values
+}
+
 // Follows a recurrence from random starting terms, using none of the program's code.
 pub fn recurrent(coefficients: [Int], count: Size, modulus: Int) -> List<Int> {
   var values = noise(coefficients.size, modulus, seed: 2)

@@ -49,7 +49,7 @@ fn backward(left: Stretch, right: Stretch, terms: [Term], sight: Size) -> List<S
   reach = walk.reach(guess, guess.at + fitted.seeds.size, i => terms[from + i])
   start = from + reach.start
   if start == seam { return none }
-  remainder(left, 0, terms[..start]) + [under(fitted.rule, reach.seeds, terms[start..])]
+  remainder(left, 0, terms[..start]) + [under(reach.rule, reach.seeds, terms[start..])]
 }
 
 // Returns what's left of a stretch, which is these terms, from its position `start` on. A period

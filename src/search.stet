@@ -280,7 +280,7 @@ fn Pass.follow(self, guess: Guess, terms: [Term], edit finds: List<Find>) -> Siz
       reach.seeds
     }
 
-    fitted = ruled.fit(guess.rule, seeds, covered)
+    fitted = ruled.fit(reach.rule, seeds, covered)
     if wraps.explain(fitted, covered, reach.start) is some(reduced) {
       return @follow(reduced, terms, edit finds)
     }

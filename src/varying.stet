@@ -75,6 +75,28 @@ pub fn Varying.next(self, n: Int, earlier: [Term], modulus: Modulus?) -> Term? {
   arithmetic.divide(sum, @factor_at(0, n, modulus), modulus)
 }
 
+// Solves the rule at n for its earliest term. `later` ends with the others, from a(n) downward. If
+// that term is only multiplied by 0, the rule either allows any number there or none, and `given`
+// stands in for any.
+pub fn Varying.previous(self, n: Int, later: [Term], given: Term, modulus: Modulus?) -> Term? {
+  order = @shape.order
+  others = later.last_items(order)
+  leading = @factor_at(0, n, modulus)
+  if leading.is_zero() or (modulus is some(m) and leading.reduce(m).gcd(m) != 1) { return none }
+  var rest = multiply_add(leading, others[0], :small(0), modulus)
+  for lag in 1..order {
+    rest =
+      multiply_add(Term.small(0).minus(@factor_at(lag, n, modulus)), others[lag], rest, modulus)
+  }
+
+  trailing = @factor_at(order, n, modulus)
+  if trailing.is_zero() and rest.is_zero() {
+    given
+  } else {
+    arithmetic.divide(rest, trailing, modulus)
+  }
+}
+
 // Returns the same rule, with n = 0 where it's now `start`.
 pub fn Varying.counted_from(self, start: Int, modulus: Modulus?) -> Varying {
   var shifted = copy @coefficients

@@ -2,12 +2,13 @@
 import ./modular
 import ./rule { Formula, Rule, Tap }
 import ./term { Term }
+import ./varying { Varying }
 
-// The seeds are the rule's starting terms at position `at`.
+// The seeds are the rule's starting terms at position `at`, where any n in it is 0.
 pub data Guess { rule: Rule, at: Size, seeds: List<Term> }
 
-// The seeds are the rule's starting terms at position `start`.
-pub data Reach { start: Size, end: Size, seeds: List<Term> }
+// The seeds are the rule's starting terms at position `start`, where any n in it is 0.
+pub data Reach { rule: Rule, start: Size, end: Size, seeds: List<Term> }
 
 // A correct term scores 1, so a rule is followed while fewer than one term in five is a misprint.
 const misprint_penalty = 4
@@ -22,7 +23,8 @@ const greatest_fall = 16 * misprint_penalty
 const longest_fall = 1024
 
 // `term_at` gives the terms at positions from 0 up to `count`.
-pub fn reach(guess: Guess, count: Size, term_at: fn(Int) -> Term) -> Reach {
+pub fn reach(guess: Guess, count: Size, term_at: readonly fn(Int) -> Term) -> Reach {
+  if guess.rule.pattern is :varying(factors) { return reach_with_n(guess, factors, count, term_at) }
   formula = guess.rule.formula()
   order = guess.seeds.size
   after_seeds = guess.at + order
@@ -34,7 +36,8 @@ pub fn reach(guess: Guess, count: Size, term_at: fn(Int) -> Term) -> Reach {
   )
 
   end = guess.at + forward.size
-  back = reverse_of(formula, order) else return Reach { start: guess.at, end, seeds: guess.seeds }
+  back = reverse_of(formula, order)
+    else return Reach { rule: guess.rule, start: guess.at, end, seeds: guess.seeds }
   backward = follow(
     guess.seeds.reversed(),
     guess.at,
@@ -42,26 +45,77 @@ pub fn reach(guess: Guess, count: Size, term_at: fn(Int) -> Term) -> Reach {
     later => back.formula.next(later).divide_exactly(back.divisor),
   )
 
-  Reach { start: after_seeds - backward.size, end, seeds: backward.last_items(order).reversed() }
+  seeds = backward.last_items(order).reversed()
+  Reach { rule: guess.rule, start: after_seeds - backward.size, end, seeds }
+}
+
+fn reach_with_n(
+  guess: Guess,
+  factors: Varying,
+  count: Size,
+  term_at: readonly fn(Int) -> Term,
+) -> Reach {
+  (order, modulus) = (guess.seeds.size, guess.rule.modulus)
+  after_seeds = guess.at + order
+  forward = follow(
+    guess.seeds,
+    count - after_seeds,
+    i => term_at(after_seeds + i),
+    earlier => factors.next(earlier.size, earlier, modulus),
+    has_own_end: true,
+  )
+
+  var backward = follow(
+    guess.seeds.reversed(),
+    guess.at,
+    i => term_at(guess.at - 1 - i),
+    later => {
+      earliest = order - 1 - later.size
+      factors.previous(earliest + order, later, term_at(guess.at + earliest), modulus)
+    },
+    has_own_end: true,
+  )
+
+  // A term that's only multiplied by 0 belongs to the stretch only if earlier terms give it.
+  while backward.size > order
+      and factors.factor_at(order, 2 * order - backward.size, modulus).is_zero() {
+    _ = backward.pop()
+  }
+
+  start = after_seeds - backward.size
+  Reach {
+    rule: guess.rule.counted_from(start - guess.at),
+    start,
+    end: guess.at + forward.size,
+    seeds: backward.last_items(order).reversed(),
+  }
 }
 
 // Extends `terms` by the rule, and returns them up to the point where they best matched the given
-// ones.
+// ones. If the rule `has_own_end`, the place where it gives no term is like the end of the table.
 inline fn follow(
   take terms: List<Term>,
   count: Size,
   given_at: fn(Int) -> Term,
   next: fn([Term]) -> Term?,
+  has_own_end: Bool = false,
 ) -> List<Term> {
-  var score = 0, best_score = 0, best_size = terms.size
+  var score = 0, best_score = 0, best_size = terms.size, nearly_best_size = terms.size
   for i in 0..count {
-    expected = next(terms) else break
-    score += if expected == given_at(i) { 1 } else { -misprint_penalty }
+    expected = next(terms) else {
+      if has_own_end { best_size = nearly_best_size }
+      break
+    }
+
+    is_right = expected == given_at(i)
+    score += if is_right { 1 } else { -misprint_penalty }
     terms.push(expected)
+    is_nearly_best = score > best_score - 2 * misprint_penalty
+    if is_right and is_nearly_best { nearly_best_size = terms.size }
 
     // Misprints near the end have too few terms after them to make up the score, so they're let
     // off.
-    if score >= best_score or (i == count - 1 and score > best_score - 2 * misprint_penalty) {
+    if score >= best_score or (i == count - 1 and is_nearly_best) {
       best_score = score
       best_size = terms.size
     } else if score < best_score - greatest_fall or terms.size > best_size + longest_fall {
