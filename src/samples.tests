@@ -76,6 +76,17 @@ pub fn with_n(polynomials: [List<Int>], modulus: Int? = none) -> Rule {
   Rule { pattern: :varying(factors(polynomials)), modulus }
 }
 
+// Has coefficients up to a billion. It's exact only if it never divides.
+pub fn drawn_rule(shape: Shape, modulus: Int?, seed: Int) -> Rule {
+  var numbers = noise(shape.size(), 2_000_000_001, seed + 7).map(number => number - 1_000_000_000)
+  if modulus is none {
+    for i in 0..=shape.degree { numbers[i] = Int(i == shape.degree) }
+  }
+
+  drawn = Varying { shape, coefficients: terms_of(numbers) }
+  Rule { pattern: :varying(drawn.in_lowest_terms(modulus)), modulus }
+}
+
 // Makes a packed file with the right checksum, whatever it holds.
 pub fn sealed(contents: [u8]) -> List<u8> {
   var out: List<u8> = [0xf1, 1]
