@@ -33,6 +33,26 @@ pub fn simplest(terms: [Term], at: Size, max_order: Size) -> List<Guess> {
   found
 }
 
+// Returns whether all these terms follow a rule that `simplest` can find. Their modulus is known,
+// which makes this much quicker. A run of zeros doesn't count, as a rule with n may end in one.
+pub fn has_rule(terms: [Term], modulus: Modulus?, max_order: Size) -> Bool {
+  if terms.all(term => term.is_zero()) { return false }
+  window = Window(terms, max_order)
+  if differences.find(window) is some(rule) and gives(Rule { ..rule, modulus }, terms) {
+    return true
+  }
+
+  found = recurrence(window, modulus, terms, 0) else return false
+  is_hidden = modulus is some(prime)
+    and found.rule.order() > hankel.max_order
+    and not moduli.likely_primes(window).has(prime)
+  not is_hidden and gives(Rule { ..found.rule, modulus }, terms)
+}
+
+fn gives(rule: Rule, terms: [Term]) -> Bool {
+  rule.generate(terms[..rule.order()], terms.size) == terms
+}
+
 fn any_recurrence(window: Window, terms: [Term], at: Size) -> Guess? {
   if recurrence(window, none, terms, at) is some(exact) { return exact }
   if hankel.find_modulus(window) is some(modulus)
@@ -62,7 +82,7 @@ fn recurrence(window: Window, modulus: Modulus?, terms: [Term], at: Size) -> Gue
   guess(Rule { pattern: :recurrence(coefficients), modulus }, terms, start)
 }
 
-fn guess(take rule: Rule, terms: [Term], at: Size) -> Guess {
+pub fn guess(take rule: Rule, terms: [Term], at: Size) -> Guess {
   Guess { seeds: terms[at..at + rule.order()], rule, at }
 }
 

@@ -67,12 +67,19 @@ pub fn Varying.factor_at(self, lag: Size, n: Int, modulus: Modulus?) -> Term {
 pub fn Varying.next(self, n: Int, earlier: [Term], modulus: Modulus?) -> Term? {
   claim term.value_if_any(result) == @term_at(n, term.values(earlier), modulus)
 
+  arithmetic.divide(@sum(n, earlier, modulus), @factor_at(0, n, modulus), modulus)
+}
+
+// Returns the right-hand side at n.
+pub fn Varying.sum(self, n: Int, earlier: [Term], modulus: Modulus?) -> Term {
+  claim result.value() == reduced(@right_side(n, term.values(earlier), @shape.order), modulus)
+
   var sum = Term.small(0)
   for lag in 1..@shape.order + 1 {
     sum = multiply_add(@factor_at(lag, n, modulus), earlier[earlier.size - lag], sum, modulus)
   }
 
-  arithmetic.divide(sum, @factor_at(0, n, modulus), modulus)
+  sum
 }
 
 // Solves the rule at n for its earliest term. `later` ends with the others, from a(n) downward. If

@@ -10,6 +10,11 @@ pub data Guess { rule: Rule, at: Size, seeds: List<Term> }
 // The seeds are the rule's starting terms at position `start`, where any n in it is 0.
 pub data Reach { rule: Rule, start: Size, end: Size, seeds: List<Term> }
 
+pub fn Reach.count(self) -> Size { @end - @start }
+
+// Returns the terms that the rule gives, without the misprints.
+pub fn Reach.corrected(self) -> List<Term> { @rule.generate(@seeds, @count()) }
+
 // A correct term scores 1, so a rule is followed while fewer than one term in five is a misprint.
 const misprint_penalty = 4
 
