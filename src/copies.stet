@@ -120,9 +120,13 @@ fn Reviewer.under_one_rule(edit self, period: Ruled, scope: Scope) -> Stretch? {
   once = @alone(period.seeds, scope)
   twice = seams.join(once + once)
 
-  // A rule that gives two cycles without a misprint goes on giving them.
+  // A rule that gives two cycles without a misprint goes on giving them, unless it has n.
   [:ruled(fitted)] = twice else return none
   if twice[0].is_period() or not fitted.misprints.is_empty() { return none }
+  if fitted.rule.pattern is :varying(_) {
+    _ = try fitted.rule.try_generate(fitted.seeds, period.count)
+  }
+
   seams.under(fitted.rule, fitted.seeds, period.expand())
 }
 

@@ -29,6 +29,12 @@ pub fn powers(base: Int, modulus: Int, count: Size = 100) -> List<Int> {
 }
 
 // These sequences are made without the rules that they're expected to get.
+pub fn factorials(count: Size, modulus: Int = 1_000_000_007) -> List<Int> {
+  var values: List<Int> = [1]
+  for n in 1..count { values.push(Int(i128(values[n - 1]) * n % modulus)) }
+  values
+}
+
 pub fn catalans(count: Size, modulus: Int = 1_000_000_007) -> List<Int> {
   var values: List<Int> = [1]
   for n in 1..count {

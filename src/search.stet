@@ -11,6 +11,7 @@
 import ./copies
 import ./edges { Leeway }
 import ./guesses
+import ./guesses_with_n { Depth }
 import ./hidden_strands
 import ./periods
 import ./rule { Rule }
@@ -19,7 +20,7 @@ import ./stretch { Stretch }
 import ./strides
 import ./term { Term }
 import ./vetting
-import ./walk { Guess }
+import ./walk { Guess, Reach }
 import ./wraps
 
 // A pass over fewer terms than this may work harder on each, by up to `max_boost` times.
@@ -51,6 +52,11 @@ const second_opinions = 6
 
 // Powers modulo a number up to 1,000 enter their cycle within this many terms.
 const max_lead_in = 9
+
+// A rule with n is only taken for at least this many terms. It's sought this far before a run of
+// zeros, and isn't sought where a polynomial or a recurrence holds this far ahead.
+const least_count_with_n = 16
+const sight_with_n = 32
 
 // How many terms on each side of a stretch are weighed, in deciding whether to cut it out.
 const margin = 64
@@ -158,7 +164,14 @@ pub fn work_in_vain(count: Size) -> Size { max(count, min(count * max_boost, tab
 fn Pass.work(self) -> Size { @spacing * @boost }
 
 // Looking for a rule takes time in proportion to the square of its order.
-fn Pass.max_order(self) -> Size { min(@work().isqrt() / 2, max_order) }
+fn order_for(work: Size) -> Size { min(work.isqrt() / 2, max_order) }
+
+fn Pass.max_order(self) -> Size { order_for(@work()) }
+
+// A rule with n gives way to any recurrence that a later pass might find.
+fn Pass.depth(self) -> Depth {
+  Depth { work: @work(), max_order: order_for(@spacing * max_boost) }
+}
 
 fn Pass.period_span(self) -> Size { 4 * @work() }
 
@@ -184,7 +197,13 @@ fn Pass.search(self, terms: [Term], offset: Size, edit pieces: List<Piece>, edit
   while at < terms.size and terms.size - start >= @least_count() {
     sight = if patience > 0 { terms.size } else { 2 * @period_span() }
     from = max(start, at - sight)
-    finds = @probe(terms[from..min(at + sight, terms.size)], at - from, may_untangle: patience > 0)
+    finds = @probe(
+      terms[from..min(at + sight, terms.size)],
+      at - from,
+      may_untangle: patience > 0,
+      is_repeat: failures > 0 and failures % 2 == 0,
+    )
+
     var used = 0
     if finds.max_by(find => find.saving) is some(best) and best.saving > 0 {
       if start < from + best.start {
@@ -208,10 +227,20 @@ fn Pass.search(self, terms: [Term], offset: Size, edit pieces: List<Piece>, edit
   if start < terms.size { pieces.push(:open(offset + start, offset + terms.size)) }
 }
 
-// Returns the stretches that could be cut out around `at`.
-fn Pass.probe(self, terms: [Term], at: Size, may_untangle: Bool) -> List<Find> {
+// Returns the stretches that could be cut out around `at`. Every other probe is a repeat, in about
+// the same place as one of the pass before. Rules with n are too slow to look for twice.
+fn Pass.probe(self, terms: [Term], at: Size, may_untangle: Bool, is_repeat: Bool) -> List<Find> {
   var finds = List<Find>(), tried = List<Rule>()
   @try_rules(terms, at, edit finds, edit tried)
+  fixed = fixed_rule_at(terms, at, finds)
+  with_n = if fixed is some(found) {
+    @try_before_zeros(terms, at, found.start)
+  } else if is_repeat {
+    []
+  } else {
+    @try_with_n(terms, at)
+  }
+
   if may_untangle and @untangle(terms, at) is some(find) { finds.push(find) }
 
   // The rule of powers may not run backward, so it has to be caught at their 1. That's looked for
@@ -224,13 +253,38 @@ fn Pass.probe(self, terms: [Term], at: Size, may_untangle: Bool) -> List<Find> {
   }
 
   // A misprint near `at` can hide a simple rule, and leave a clumsy one that explains it away.
-  best = finds.max_by(find => find.saving) else return finds
-  if best.saving > 0 and best.stretch.size() > suspicious_size {
+  if finds.max_by(find => find.saving) is some(best)
+      and best.saving > 0
+      and best.stretch.size() > suspicious_size {
     (start, count) = (best.start, best.count())
     for i in 1..=second_opinions {
       @try_rules(terms, start + count * i / (second_opinions + 1), edit finds, edit tried)
     }
   }
+
+  finds + with_n
+}
+
+// Returns a stretch whose polynomial or recurrence holds for some way from `at`.
+fn fixed_rule_at(terms: [Term], at: Size, finds: [Find]) -> read Find? {
+  end = min(at + sight_with_n, terms.size)
+  finds.first_where(find => find.start <= at and end <= find.end and not find.stretch.is_period())
+}
+
+// Factorials modulo a prime end in zeros, which would otherwise be cut off from them. So if the
+// stretch from `start` to beyond `at` is zeros, this looks just before it.
+fn Pass.try_before_zeros(self, terms: [Term], at: Size, start: Size) -> List<Find> {
+  are_zeros = terms[at..].first_items(sight_with_n).all(one => one.is_zero())
+  if are_zeros and start > 0 { @try_with_n(terms, max(start - sight_with_n, 0)) } else { [] }
+}
+
+// Returns the stretches near `at` that a rule with n would make shorter.
+fn Pass.try_with_n(self, terms: [Term], at: Size) -> List<Find> {
+  var finds = List<Find>()
+  for guess in guesses_with_n.near(terms, at, @depth()) { _ = @follow(guess, terms, edit finds) }
+  finds.retain(find => {
+    find.stretch is :ruled(_) and find.saving > 0 and find.count() >= least_count_with_n
+  })
 
   finds
 }
@@ -240,7 +294,7 @@ fn Pass.try_rules(self, terms: [Term], at: Size, edit finds: List<Find>, edit tr
   for guess in guesses.simplest(terms, at, @max_order()) {
     if tried.has(guess.rule) { continue }
     tried.push(guess.rule)
-    end = @follow(guess, terms, edit finds)
+    end = @follow(guess, terms, edit finds).end
     if guesses.wrapped(guess, terms, end) is some(reduced) {
       tried.push(reduced.rule)
       _ = @follow(reduced, terms, edit finds)
@@ -266,11 +320,11 @@ fn Pass.try_powers(self, terms: [Term], at: Size, edit finds: List<Find>) {
   finds.push(own)
 }
 
-// Adds the stretch that the guess covers, if it's long enough, and returns where it ends.
-fn Pass.follow(self, guess: Guess, terms: [Term], edit finds: List<Find>) -> Size {
+// Adds the stretch that the guess covers, if it's long enough, and returns how far it reaches.
+fn Pass.follow(self, guess: Guess, terms: [Term], edit finds: List<Find>) -> Reach {
   reach = walk.reach(guess, terms.size, i => terms[i])
   repeats = if @is_hurried and guess.rule.pattern is :period(_) { 2 } else { 1 }
-  if reach.end - reach.start >= max(@least_count(), repeats * guess.seeds.size) {
+  if reach.count() >= max(@least_count(), repeats * guess.seeds.size) {
     covered = terms[reach.start..reach.end]
 
     // The guess may have been made near the end, where a cycle has few repeats to correct it.
@@ -288,7 +342,7 @@ fn Pass.follow(self, guess: Guess, terms: [Term], edit finds: List<Find>) -> Siz
     finds.push(weigh(:ruled(fitted), terms, reach.start, reach.end))
   }
 
-  reach.end
+  reach
 }
 
 // Returns the interleaved stretch around `at`, with each of its strands split in turn.

@@ -1,5 +1,7 @@
 import big
-import ./samples { cubes, fibonacci, noise, powers, recurrent, squares, terms_of }
+import ./samples { catalans, cubes, derangements, drawn_rule, factorials, fibonacci, noise }
+import ./samples { powers, recurrent, squares, terms_of, with_n }
+import ./varying { Shape }
 
 // A stretch, without its terms.
 type Outline =
@@ -705,4 +707,117 @@ test "a wrong term in a cycle's first round is the misprint, if two later rounds
   var values = copy noise(40, 1 << 20).repeat(3)[..100]
   values[10] = 5
   expect outlines(values) == [:ruled(100, period(40), [10])]
+}
+
+const usual_prime = 1_000_000_007
+
+fn factorial_rule(modulus: Int? = usual_prime) -> Rule { with_n([[0, 1], [1, 0]], modulus) }
+
+fn catalan_rule(modulus: Int? = usual_prime) -> Rule { with_n([[1, 1], [4, -2]], modulus) }
+
+fn derangement_rule(modulus: Int? = usual_prime) -> Rule {
+  with_n([[0, 1], [1, -1], [1, -1]], modulus)
+}
+
+test "the commonest tables get their rules, modulo any prime from 1,000 to 2^63" {
+  prime = each(1009, 65_537, 10_000_019, usual_prime, (1 << 61) - 1, (1 << 63) - 25)
+  expect outlines(factorials(100, prime)) == [:ruled(100, factorial_rule(prime), [])]
+  expect outlines(catalans(100, prime)) == [:ruled(100, catalan_rule(prime), [])]
+  expect outlines(derangements(100, prime)) == [:ruled(100, derangement_rule(prime), [])]
+}
+
+type Place = Int where 1 <= it < 100
+
+test "a rule with n of any shape is found in 100 terms, through a misprint" (
+  shape: Shape,
+  seed: u16,
+  at: Place,
+) {
+  if shape.degree == 0 { return }  // That's a recurrence.
+  modulus = each(none, some(715_827_883), some((1 << 63) - 25))
+  rule = drawn_rule(shape, modulus, seed)
+  var terms = rule.generate(terms_of(noise(shape.order, 1 << 29, seed)), 100)
+  terms[at] = :small(-7)
+  expect planned(terms) == [:ruled(100, rule, [at])]
+}
+
+test "a wrong term among Catalan numbers is patched wherever it is, after the first" {
+  (at, prime) = (each(0..100), each(1009, usual_prime))
+  var values = catalans(100, prime)
+  values[at] += 1
+  expect outlines(values)
+    == with_wrong_term(100, catalan_rule(prime).counted_from(Int(at == 0)), at)
+}
+
+test "exact rules are found at any size, and with fractions" {
+  huge = term.parse("7".repeat(3000)) else panic("it's a number")
+  (rule, seed) = each(
+    (factorial_rule(none), huge),
+    (with_n([[1, 0], [-1, 201]]), Term.small(1)),
+    (with_n([[2], [3]]), term.from_wide(i128(1) << 120)),
+  )
+
+  expect planned(rule.generate([seed], 120)) == [:ruled(120, rule, [])]
+}
+
+test "a stretch ends where a division would leave a remainder" {
+  halving = with_n([[2], [3]])
+  terms = halving.generate([term.from_wide(i128(1) << 99)], 100)
+  expect planned(terms + terms_of([5])) == [:ruled(100, halving, []), :plain(1)]
+}
+
+test "a stretch ends where its factor of a(n) is 0, and what follows is searched afresh" {
+  later = catalan_rule(1009).counted_from(1008)
+  expected: List<Outline> = [:ruled(1008, catalan_rule(1009), []), :ruled(1009, later, [])]
+  expect outlines(catalans(2217, 1009)) == expected + [Outline.ruled(200, later, [])]
+  expect outlines([2027] + catalans(2017, 1009)) == [Outline.plain(1)] + expected
+}
+
+test "factorials keep the zeros that they end in" {
+  before = each(List<Int>(), [2027], squares(300))
+  expect outlines(before + factorials(5000, 1009)).last() == :ruled(5000, factorial_rule(1009), [])
+}
+
+test "the numbers in a heading stay outside a rule with n" {
+  heading = copy [2027, 3, 14, 15, 92, 65][..each(1..=6)]
+  (values, rule) = each(
+    (derangements(100), derangement_rule()),
+    (catalans(100), catalan_rule()),
+    (factorials(100), factorial_rule()),
+  )
+
+  expect outlines(heading + values) == [:plain(heading.size), :ruled(100, rule, [])]
+}
+
+test "a polynomial stays, though a rule with n would be shorter" {
+  binomials = with_n([[1, 0], [1, 20]]).generate(terms_of([1]), 200)
+  (modulus, at) = (each(none, some(715_827_883)), each(1, 10, 150))
+  var terms = binomials.map(one => if modulus is some(m) { Term.small(one.reduce(m)) } else { one })
+  terms[at] = :small(7)
+  expect planned(terms) == [:ruled(200, Rule { ..polynomial(20), modulus }, [at])]
+}
+
+test "binomials of too high a degree for a polynomial get a rule with n" {
+  rule = with_n([[1, 0], [1, 80]], each(none, some(usual_prime)))
+  expect planned(rule.generate(terms_of([1]), 200)) == [:ruled(200, rule, [])]
+}
+
+test "a table is split between rules with n, and each copy gets its rule" {
+  values = factorials(120) + catalans(100) + noise(30, 1 << 30) + derangements(150)
+  expected = [
+    Outline.ruled(120, factorial_rule(), []),
+    :ruled(100, catalan_rule(), []),
+    :plain(30),
+    :ruled(150, derangement_rule(), []),
+  ]
+
+  expect outlines(values) == expected
+  expect outlines(values.repeat(2)).filter(found => found is not :plain(_)).size == 6
+  expect outlines(catalans(100).repeat(3)) == List.filled(3, expected[1])
+}
+
+test "a rule with n runs through the cycles of a small prime" {
+  expect outlines([2027] + derangements(each(5000, 20_000), 1009))
+      is [:plain(1), :ruled(_, rule, [])]
+    and rule == derangement_rule(1009)
 }
