@@ -95,13 +95,34 @@ fn refined(guess: Guess, terms: [Term], max_order: Size) -> List<Guess> {
   for start in starts {
     sample = corrected[start - reach.start..]
     if guesses.has_rule(sample, reach.rule.modulus, max_order) { return [] }
-    rule = elimination.least_rule(sample, reach.rule.modulus) else continue
-    if not found.any(other => other.rule.counted_from(from + start - other.at) == rule) {
-      found.push(Guess { seeds: sample[..rule.order()], rule, at: from + start })
+    least = guess_for(sample, reach.rule.modulus, from + start) else continue
+    if not found.any(other => other.rule.counted_from(least.at - other.at) == least.rule) {
+      found.push(least)
     }
   }
 
   found
+}
+
+// If the rule stopped where it multiplies a term by 0, a larger one may give that term too. This
+// returns the least that does, for one more term at the end or else at the start.
+pub fn wider(reach: Reach, terms: [Term]) -> Guess? {
+  :varying(factors) = reach.rule.pattern else return none
+  (order, modulus) = (reach.seeds.size, reach.rule.modulus)
+  if reach.end < terms.size and factors.factor_at(0, reach.count(), modulus).is_zero() {
+    longer = reach.corrected() + [terms[reach.end]]
+    if guess_for(longer, modulus, reach.start) is some(guess) { return guess }
+  }
+
+  is_stopped = [0, order].any(lag => factors.factor_at(lag, order - 1, modulus).is_zero())
+  if reach.start == 0 or not is_stopped { return none }
+  guess_for([terms[reach.start - 1]] + reach.corrected(), modulus, reach.start - 1)
+}
+
+// Returns the least rule that gives all these terms, which begin at `at`.
+fn guess_for(terms: [Term], modulus: Modulus?, at: Size) -> Guess? {
+  rule = try elimination.least_rule(terms, modulus)
+  Guess { seeds: terms[..rule.order()], rule, at }
 }
 
 // A reduced table follows an exact rule until its terms first reach the modulus. So if an exact

@@ -281,12 +281,27 @@ fn Pass.try_before_zeros(self, terms: [Term], at: Size, start: Size) -> List<Fin
 // Returns the stretches near `at` that a rule with n would make shorter.
 fn Pass.try_with_n(self, terms: [Term], at: Size) -> List<Find> {
   var finds = List<Find>()
-  for guess in guesses_with_n.near(terms, at, @depth()) { _ = @follow(guess, terms, edit finds) }
+  for guess in guesses_with_n.near(terms, at, @depth()) {
+    finds.append(@follow_and_widen(guess, terms))
+  }
+
   finds.retain(find => {
     find.stretch is :ruled(_) and find.saving > 0 and find.count() >= least_count_with_n
   })
 
   finds
+}
+
+// Returns the stretches of a rule with n, and of larger ones that go on where it gives no term. A
+// larger one that takes in all the terms is the only one, even if it costs a few bytes.
+fn Pass.follow_and_widen(self, guess: Guess, terms: [Term]) -> List<Find> {
+  var finds = List<Find>(), reach = @follow(guess, terms, edit finds)
+  while guesses_with_n.wider(reach, terms) is some(larger) {
+    shorter = replace(edit reach, @follow(larger, terms, edit finds))
+    if reach.count() <= shorter.count() { break }
+  }
+
+  if finds.first_where(find => find.count() == terms.size) is some(whole) { [whole] } else { finds }
 }
 
 // Follows each rule that's guessed at `at`, unless it has been tried already.

@@ -821,3 +821,18 @@ test "a rule with n runs through the cycles of a small prime" {
       is [:plain(1), :ruled(_, rule, [])]
     and rule == derangement_rule(1009)
 }
+
+test "a table that follows one rule isn't split where a smaller rule gives no term" {
+  // These are (n - root) n!. The rule that looks back by one term divides by n - root - 1.
+  root = each(0, 1, 50, 97, 98)
+  values = factorials(100)
+  terms = List.filled_by(100, n => (values[n] * (n - root)).floor_mod(usual_prime))
+  expect outlines(terms) is [:ruled(100, rule, [])] and rule.order() == 2
+}
+
+test "a rule that looks back less is chosen if it covers the same terms" {
+  terms = with_n([[0, 1], [1, 2], [-1, 1]], usual_prime).generate(terms_of([0, 1]), 101)[1..]
+  least = Outline.ruled(100, with_n([[0, 1, 0], [1, 2, 1]], usual_prime), [])
+  expect planned(terms) == [least]
+  expect planned(terms_of([2027]) + terms) == [:plain(1), least]
+}
