@@ -17,7 +17,7 @@ import ./periods
 import ./rule { Rule }
 import ./ruled
 import ./stretch { Stretch }
-import ./strides
+import ./strides { Effort }
 import ./term { Term }
 import ./vetting
 import ./walk { Guess, Reach }
@@ -241,7 +241,8 @@ fn Pass.probe(self, terms: [Term], at: Size, may_untangle: Bool, is_repeat: Bool
     @try_with_n(terms, at)
   }
 
-  if may_untangle and @untangle(terms, at) is some(find) { finds.push(find) }
+  is_open_to_n = fixed is none and with_n.is_empty() and not is_repeat
+  if may_untangle and @untangle(terms, at, is_open_to_n) is some(find) { finds.push(find) }
 
   // The rule of powers may not run backward, so it has to be caught at their 1. That's looked for
   // at the first term, and near the start of a stretch that could be their cycle.
@@ -361,8 +362,11 @@ fn Pass.follow(self, guess: Guess, terms: [Term], edit finds: List<Find>) -> Rea
 }
 
 // Returns the interleaved stretch around `at`, with each of its strands split in turn.
-fn Pass.untangle(self, terms: [Term], at: Size) -> Find? {
-  weave = try strides.find(terms, at, @affordable_strides())
+fn Pass.untangle(self, terms: [Term], at: Size, is_open_to_n: Bool) -> Find? {
+  // The first probe of a table can afford the most, as the pass has hardly any others.
+  effort = Effort { depth: @depth(), for_each_stride: at == 0 and terms.size < 2 * @spacing }
+  weave =
+    try strides.find(terms, at, @affordable_strides(), if is_open_to_n { effort } else { none })
   woven = terms[weave.start..weave.end]
   if woven.size < @least_count() { return none }
   strands = List.filled_by(weave.stride, first => {

@@ -836,3 +836,20 @@ test "a rule that looks back less is chosen if it covers the same terms" {
   expect planned(terms) == [least]
   expect planned(terms_of([2027]) + terms) == [:plain(1), least]
 }
+
+test "interleaved sequences each get their own rule with n, through a misprint in any row" {
+  at = each(1, 5, 12, 14, 40, 98)
+  var spoiled = catalans(100, 715_827_883)
+  spoiled[at] = 7
+  (other, rule) = each((squares(100), polynomial(2)), (derangements(100), derangement_rule()))
+  expect outlines(woven([other, spoiled]))
+    == [:interleaved([[:ruled(100, rule, [])], [:ruled(100, catalan_rule(715_827_883), [at])]])]
+}
+
+test "the largest rule with n is found in any one of twelve interleaved sequences" {
+  rule = drawn_rule(Shape { order: 4, degree: 3 }, 715_827_883, 1)
+  which = each(0, 7)
+  var terms = terms_of(noise(1200, 715_827_883))
+  for i, one in rule.generate(terms_of([1, 2, 3, 4]), 100) { terms[12 * i + which] = one }
+  expect planned(terms) is [:interleaved(strands)] and strands[which] == [:ruled(100, rule, [])]
+}

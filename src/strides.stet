@@ -1,5 +1,6 @@
 // Finds where a table interleaves several sequences, which are called strands, and how many.
 import ./guesses
+import ./guesses_with_n { Depth }
 import ./stretch
 import ./term { Term }
 import ./walk { Guess }
@@ -17,23 +18,38 @@ const max_order = 6
 const tries_per_stride = 6
 const terms_between_tries = 11
 
+// A rule with n is slower to find. It's sought in strands of at least this many terms, and at first
+// only in one place, which is past any heading. A second look tries all these places.
+const least_rows_with_n = 64
+const places_with_n = [11, 37, 63, 89, 0]
+
+// How hard to look for rules with n. A stride's strands share the work, and the strides share it
+// too unless it's `for_each_stride`.
+pub data Effort { depth: Depth, for_each_stride: Bool }
+
+fn Effort.for_strand(self, stride: Size) -> Depth {
+  shares = if @for_each_stride { stride } else { 8 * stride * stride }
+  Depth { work: @depth.work / shares, max_order: max(@depth.max_order / stride, max_order) }
+}
+
 // What was seen of one stride. `rules` has the number of each strand that has one, and that rule.
 data Sighting { stride: Size, rules: List<(Size, Guess)> }
 
 // Returns the stride that best explains the terms from `at` on, unless no stride at all does as
 // well.
-pub fn find(terms: [Term], at: Size, strides: [Size]) -> Weave? {
+pub fn find(terms: [Term], at: Size, strides: [Size], effort: Effort?) -> Weave? {
   if strides.is_empty() { return none }
-  var best = sight(terms, at, 1)
+  var best = sight(terms, at, 1, none)
   for stride in strides {
     // Each strand needs at least one starting term.
     if best.share() == 1.0 and best.seed_count() <= stride { break }
-    sighting = sight(terms, at, stride)
+    sighting = sight(terms, at, stride, effort)
     if (sighting.share(), -sighting.seed_count()) > (best.share(), -best.seed_count()) {
       best = sighting
     }
   }
 
+  if effort is some(first) and best.has_rule_with_n() { best = best.second_look(terms, at, first) }
   if best.stride == 1 { none } else { best.weave(terms) }
 }
 
@@ -49,11 +65,33 @@ fn Sighting.share(self) -> F64 { F64(@rules.size) / F64(min(@stride, max_strands
 
 fn Sighting.seed_count(self) -> Int { @rules.sum(((_, guess)) => guess.seeds.size) }
 
-fn sight(terms: [Term], at: Size, stride: Size) -> Sighting {
+fn Sighting.has_rule_with_n(self) -> Bool {
+  @rules.any(((_, guess)) => guess.rule.pattern is :varying(_))
+}
+
+// The stride may be a multiple of the real one, if a misprint hid a rule with n there.
+fn Sighting.second_look(self, terms: [Term], at: Size, effort: Effort) -> Sighting {
+  for stride in 1..@stride {
+    if @stride % stride != 0 { continue }
+    sighting =
+      sight(terms, at, stride, Effort { ..effort, for_each_stride: true }, places_with_n.size)
+    if sighting.share() >= @share() { return sighting }
+  }
+
+  self
+}
+
+fn sight(terms: [Term], at: Size, stride: Size, effort: Effort?, places: Size = 1) -> Sighting {
   var rules = List<(Size, Guess)>()
   ahead = terms[at..].first_items(sample_size * stride)
   for i in 0..min(stride, max_strands_sampled) {
-    guess = rule_in(strand(ahead, i, stride), tries_per_stride.ceil_div(stride)) else continue
+    sample = strand(ahead, i, stride)
+    var found = rule_in(sample, tries_per_stride.ceil_div(stride))
+    if found is none and effort is some(allowed) and terms.size / stride >= least_rows_with_n {
+      found = rule_with_n_in(sample, allowed.for_strand(stride), places)
+    }
+
+    guess = found else continue
     rules.push(((at + i) % stride, Guess { ..guess, at: (at + i) / stride + guess.at }))
   }
 
@@ -68,6 +106,16 @@ fn rule_in(sample: [Term], tries: Size) -> Guess? {
   }
 
   guesses.periodic(sample, 0, sample.size).first_where(guess => is_convincing(guess, sample))
+}
+
+fn rule_with_n_in(sample: [Term], depth: Depth, places: Size) -> Guess? {
+  for at in places_with_n[..places] {
+    for guess in guesses_with_n.near(sample, at, depth) {
+      if is_convincing(guess, sample) { return guess }
+    }
+  }
+
+  none
 }
 
 // A rule may cover just a few terms by chance.
