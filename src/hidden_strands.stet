@@ -94,10 +94,18 @@ fn has_misprinted_edge(fitted: Ruled, stride: Size, ends_table: Bool) -> Bool {
 // If a recurrence only looks back by multiples of a number, it has that many separate sequences.
 // Any cycle can be written that way, so one that just repeats or negates its terms doesn't count.
 fn common_lag(fitted: Ruled) -> Size {
+  var common = 0
+  if fitted.rule.pattern is :varying(factors) {
+    for lag in 1..=factors.shape.order {
+      if factors.factor(lag).any(number => not number.is_zero()) { common = common.gcd(lag) }
+    }
+
+    return common
+  }
+
   if fitted.rule.pattern is not :recurrence(_) { return 1 }
   taps = fitted.rule.formula().taps
   if taps is [only] and only.coefficient is 1 | -1 { return 1 }
-  var common = 0
   for tap in taps { common = common.gcd(tap.lag) }
   common
 }

@@ -853,3 +853,17 @@ test "the largest rule with n is found in any one of twelve interleaved sequence
   for i, one in rule.generate(terms_of([1, 2, 3, 4]), 100) { terms[12 * i + which] = one }
   expect planned(terms) is [:interleaved(strands)] and strands[which] == [:ruled(100, rule, [])]
 }
+
+test "sequences that share a rule with n are printed apart if one has a wrong term at its edge" {
+  double_factorials = with_n([[0, 1], [0, 0], [1, 0]], usual_prime)
+  var terms = double_factorials.generate(terms_of([1, 1]), 200)
+  expect planned(terms) == [:ruled(200, double_factorials, [])]
+
+  terms[1] = :small(7)
+  expect planned(terms) == [
+    :interleaved([
+      [:ruled(100, with_n([[0, 1], [2, 0]], usual_prime), [])],
+      [:plain(1), :ruled(99, with_n([[0, 1], [2, 3]], usual_prime), [])],
+    ]),
+  ]
+}
