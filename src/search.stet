@@ -77,6 +77,20 @@ fn Find.saving_when_cut(self) -> Int {
   @saving + @stretch.size() - vetting.size_when_cut([@stretch], :last_term)
 }
 
+// Interleaved sequences may also follow one rule with n, which says much less than theirs do. This
+// is whether each strand has a rule, and those need fewer starting terms between them.
+fn Find.is_simpler_than(self, other: Find) -> Bool {
+  :interleaved(count, strands) = @stretch else return false
+  orders = strands.flat_map(strand => strand.map(order_of))
+  count >= other.count()
+    and strands.all(strand => strand.any(part => part is :ruled(_)))
+    and orders.sum() < order_of(other.stretch)
+}
+
+fn order_of(found: Stretch) -> Size {
+  if found is :ruled(fitted) { fitted.rule.order() } else { 0 }
+}
+
 // `columns` is how many terms there are on a line. It's only a hint.
 pub fn plan(terms: [Term], columns: Size = 1, leeway: Leeway = :last_term) -> List<Stretch> {
   claim vetting.is_sound(result, terms, false) and leeway.admits(result)
@@ -233,7 +247,7 @@ fn Pass.probe(self, terms: [Term], at: Size, may_untangle: Bool, is_repeat: Bool
   var finds = List<Find>(), tried = List<Rule>()
   @try_rules(terms, at, edit finds, edit tried)
   fixed = fixed_rule_at(terms, at, finds)
-  with_n = if fixed is some(found) {
+  var with_n = if fixed is some(found) {
     @try_before_zeros(terms, at, found.start)
   } else if is_repeat {
     []
@@ -241,8 +255,12 @@ fn Pass.probe(self, terms: [Term], at: Size, may_untangle: Bool, is_repeat: Bool
     @try_with_n(terms, at)
   }
 
-  is_open_to_n = fixed is none and with_n.is_empty() and not is_repeat
-  if may_untangle and @untangle(terms, at, is_open_to_n) is some(find) { finds.push(find) }
+  // Two sequences need a starting term each, so only a rule that needs more can be hiding them.
+  is_open_to_n = fixed is none and not is_repeat and with_n.all(find => order_of(find.stretch) > 2)
+  if may_untangle and @untangle(terms, at, is_open_to_n) is some(woven) {
+    with_n.retain(find => not woven.is_simpler_than(find))
+    finds.push(woven)
+  }
 
   // The rule of powers may not run backward, so it has to be caught at their 1. That's looked for
   // at the first term, and near the start of a stretch that could be their cycle.

@@ -867,3 +867,10 @@ test "sequences that share a rule with n are printed apart if one has a wrong te
     ]),
   ]
 }
+
+test "interleaved sequences keep their own rules, though one rule with n would be shorter" {
+  doubling = Outline.ruled(100, modulo(usual_prime, recurrence([2])), [])
+  own = Outline.ruled(100, factorial_rule(), [])
+  expect outlines(woven([powers(2, usual_prime), factorials(100)]))
+    == [:interleaved([[doubling], [own]])]
+}

@@ -44,9 +44,7 @@ pub fn find(terms: [Term], at: Size, strides: [Size], effort: Effort?) -> Weave?
     // Each strand needs at least one starting term.
     if best.share() == 1.0 and best.seed_count() <= stride { break }
     sighting = sight(terms, at, stride, effort)
-    if (sighting.share(), -sighting.seed_count()) > (best.share(), -best.seed_count()) {
-      best = sighting
-    }
+    if sighting.is_better_than(best) { best = sighting }
   }
 
   if effort is some(first) and best.has_rule_with_n() { best = best.second_look(terms, at, first) }
@@ -65,6 +63,10 @@ fn Sighting.share(self) -> F64 { F64(@rules.size) / F64(min(@stride, max_strands
 
 fn Sighting.seed_count(self) -> Int { @rules.sum(((_, guess)) => guess.seeds.size) }
 
+fn Sighting.is_better_than(self, other: Sighting) -> Bool {
+  (@share(), -@seed_count()) > (other.share(), -other.seed_count())
+}
+
 fn Sighting.has_rule_with_n(self) -> Bool {
   @rules.any(((_, guess)) => guess.rule.pattern is :varying(_))
 }
@@ -75,7 +77,7 @@ fn Sighting.second_look(self, terms: [Term], at: Size, effort: Effort) -> Sighti
     if @stride % stride != 0 { continue }
     sighting =
       sight(terms, at, stride, Effort { ..effort, for_each_stride: true }, places_with_n.size)
-    if sighting.share() >= @share() { return sighting }
+    if not @is_better_than(sighting) { return sighting }
   }
 
   self
