@@ -82,7 +82,7 @@ fn recurrence(window: Window, modulus: Modulus?, terms: [Term], at: Size) -> Gue
   guess(Rule { pattern: :recurrence(coefficients), modulus }, terms, start)
 }
 
-pub fn guess(take rule: Rule, terms: [Term], at: Size) -> Guess {
+fn guess(take rule: Rule, terms: [Term], at: Size) -> Guess {
   Guess { seeds: terms[at..at + rule.order()], rule, at }
 }
 

@@ -12,8 +12,8 @@ import ./walk { Guess, Reach }
 import ./window { max_confirmations }
 
 // How hard a probe may look. Terms that follow a polynomial or a recurrence of up to `max_order`
-// are left for guesses.stet.
-pub data Depth { work: Size, max_order: Size }
+// are left for guesses.stet. If it `looks_around`, it tries both sides of a misprint.
+pub data Depth { work: Size, max_order: Size, looks_around: Bool = true }
 
 // Each shape finds the smaller rules too, but needs more time, and more terms without a misprint.
 const shapes = [
@@ -26,7 +26,7 @@ const shapes = [
 // This is about the time that a shape takes, in the units of search.stet.
 fn work_for(shape: Shape) -> Size { 4 * shape.size() * shape.size() }
 
-// Small terms, such as digits, often fit some rule by chance. A real one soon passes this.
+// A real rule's terms soon pass this, unlike digits.
 const least_magnitude = 128
 
 // A new rule is first followed this far each way, or as far as a recurrence would need.
@@ -40,37 +40,90 @@ const wrap_offsets = [0, 11, 22]
 
 // Returns rules for the terms from `at` on, or for the last ones if too few are left.
 pub fn near(terms: [Term], at: Size, depth: Depth) -> List<Guess> {
-  for shape in shapes {
-    count = minors.terms_needed(shape)
-    if work_for(shape) > depth.work or count > terms.size { break }
-    start = min(at, terms.size - count)
-    rule = rule_within(shape, terms[start..]) else continue
-    return refined(guesses.guess(rule, terms, start), terms, depth.max_order)
+  affordable = shapes.filter(shape => {
+    work_for(shape) <= depth.work and minors.terms_needed(shape) <= terms.size
+  })
+
+  for i, shape in affordable {
+    // The last finds what the others would, so they're only tried if they take next to no time.
+    is_last = i == affordable.size - 1
+    if not is_last and shape.degree > 1 { continue }
+    start = min(at, terms.size - minors.terms_needed(shape))
+    guess = guess_within(shape, terms, start, is_last and depth.looks_around) else continue
+    return refined(guess, terms, depth.max_order)
   }
 
   []
 }
 
-fn rule_within(shape: Shape, ahead: [Term]) -> Rule? {
-  window = ahead[..minors.terms_needed(shape)]
-  if window.all(one => one is :small(value) and -least_magnitude < value < least_magnitude) {
-    return none
-  }
-
+fn guess_within(shape: Shape, terms: [Term], at: Size, looks_around: Bool) -> Guess? {
+  count = minors.terms_needed(shape)
+  window = terms[at..at + count]
+  if not is_lively(window) { return none }
   if elimination.might_be_exact(window, shape)
-      and elimination.least_rule(window, none) is some(rule) {
-    return rule
+      and guess_around(terms, at, count, none, looks_around) is some(exact) {
+    return exact
   }
 
-  elimination.least_rule(window, try modulus_for(shape, ahead))
+  guess_around(terms, at, count, try modulus_for(shape, terms[at..]), looks_around)
+}
+
+// Terms often fit some rule by chance if they're small or sparse, or they or their steps repeat.
+fn is_lively(window: [Term]) -> Bool {
+  not window.all(one => one is :small(value) and -least_magnitude < value < least_magnitude)
+    and (not has_many_zeros(window) or has_regular_zeros(window))
+    and mostly_differ(window)
+    and mostly_differ(List.filled_by(window.size - 1, i => window[i + 1].minus(window[i])))
+}
+
+fn has_many_zeros(window: [Term]) -> Bool { 3 * window.count(one => one.is_zero()) >= window.size }
+
+// A rule that only looks back by multiples of some number may keep a starting 0 in that place.
+fn has_regular_zeros(window: [Term]) -> Bool {
+  for lag in 2..=varying.max_order {
+    if (every i in lag..window.size { window[i].is_zero() == window[i - lag].is_zero() }) {
+      return true
+    }
+  }
+
+  false
+}
+
+// Zeros don't count, and terms may come in pairs.
+fn mostly_differ(terms: [Term]) -> Bool {
+  var lead = 0
+  for i, one in terms {
+    if not one.is_zero() {
+      lead += if terms[..i].has(one) { -1 } else { 1 }
+    }
+  }
+
+  lead >= 0
+}
+
+// The equations of these `count` terms have a solution. If it's no rule, it may be a smaller one
+// times a polynomial that's 0 at a misprint, so fewer terms may be tried on each side.
+fn guess_around(
+  terms: [Term],
+  at: Size,
+  count: Size,
+  modulus: Modulus?,
+  looks_around: Bool,
+) -> Guess? {
+  if guess_for(terms[at..at + count], modulus, at) is some(guess) { return guess }
+  if not looks_around { return none }
+  fewer = count - (varying.max_order + 1)
+  for start in max(at - fewer, 0)..=min(at + count, terms.size - fewer) by varying.max_order {
+    if guess_for(terms[start..start + fewer], modulus, start) is some(guess) { return guess }
+  }
+
+  none
 }
 
 // If every other term is 0, so are the minors. But the terms in between have the same modulus.
 fn modulus_for(shape: Shape, ahead: [Term]) -> Modulus? {
   count = minors.terms_needed(shape)
-  if 3 * ahead[..count].count(one => one.is_zero()) < count {
-    return minors.find_modulus(ahead, shape)
-  }
+  if not has_many_zeros(ahead[..count]) { return minors.find_modulus(ahead, shape) }
 
   others = ahead.first_items(varying.max_order * count).filter(one => not one.is_zero())
   if others.size < count { none } else { minors.find_modulus(others, shape) }
@@ -83,9 +136,7 @@ fn refined(guess: Guess, terms: [Term], max_order: Size) -> List<Guess> {
   from = max(guess.at - sight, 0)
   nearby = terms[from..min(guess.at + sight, terms.size)]
   at = guess.at - from
-  var reach = walk.reach(Guess { ..guess, at }, nearby.size, i => nearby[i])
-  if wrapped(reach, nearby) is some(longer) { reach = longer }
-
+  reach = walk.reach(Guess { ..guess, at }, nearby.size, i => nearby[i])
   corrected = reach.corrected()
   var first = reach.start
   while first < at and nearby[first] != corrected[first - reach.start] { first += 1 }
@@ -95,13 +146,33 @@ fn refined(guess: Guess, terms: [Term], max_order: Size) -> List<Guess> {
   for start in starts {
     sample = corrected[start - reach.start..]
     if guesses.has_rule(sample, reach.rule.modulus, max_order) { return [] }
-    least = guess_for(sample, reach.rule.modulus, from + start) else continue
-    if not found.any(other => other.rule.counted_from(least.at - other.at) == least.rule) {
-      found.push(least)
+
+    // Terms that haven't wrapped yet follow their rule with any modulus.
+    least = guess_for(sample, none, from + start)
+      else guess_for(sample, reach.rule.modulus, from + start)
+      else continue
+    if is_recurrence(least.rule) { return [] }
+    reduced = wrapped(least, terms, from + reach.end)
+    for one in if reduced is some(longer) { refined(longer, terms, max_order) } else { [least] } {
+      if not found.any(other => other.rule.counted_from(one.at - other.at) == one.rule) {
+        found.push(one)
+      }
     }
   }
 
   found
+}
+
+// A large rule fits nearly any few terms, so it has to cover twice as many as it was made from.
+pub fn is_convincing(rule: Rule, count: Size) -> Bool {
+  rule.pattern is :varying(factors) and count >= 2 * minors.terms_needed(factors.shape)
+}
+
+// An exact rule of degree 0 is only new if it divides.
+fn is_recurrence(rule: Rule) -> Bool {
+  rule.pattern is :varying(factors)
+    and factors.shape.degree == 0
+    and (rule.modulus is not none or factors.coefficients[0] is :small(1))
 }
 
 // If the rule stopped where it multiplies a term by 0, a larger one may give that term too. This
@@ -126,23 +197,21 @@ fn guess_for(terms: [Term], modulus: Modulus?, at: Size) -> Guess? {
 }
 
 // A reduced table follows an exact rule until its terms first reach the modulus. So if an exact
-// rule broke, this follows it further with the modulus that would explain its errors.
-fn wrapped(exact: Reach, terms: [Term]) -> Reach? {
+// rule broke at `end`, this returns it with a modulus that explains its errors there.
+fn wrapped(exact: Guess, terms: [Term], end: Size) -> Guess? {
   (:varying(factors), none) = (exact.rule.pattern, exact.rule.modulus) else return none
   order = exact.seeds.size
   for offset in wrap_offsets {
-    end = min(exact.end + offset + max_confirmations, terms.size)
-    start = min(exact.end + offset, end)
-    errors = List.filled_by(end - start, i => {
-      error(factors, start + i - exact.start, terms[..start + i], terms[start + i])
+    start = min(end + offset, terms.size)
+    window = terms[start - order..].first_items(order + max_confirmations)
+    errors = List.filled_by(window.size - order, i => {
+      error(factors, start + i - exact.at, window[..order + i], window[order + i])
     })
 
-    needed = elimination.confirmations
-    modulus = moduli.dividing(errors, terms[start - order..end], order, needed) else continue
+    modulus = moduli.dividing(errors, window, order, elimination.confirmations) else continue
     seeds = exact.seeds.map(seed => Term.small(seed.reduce(modulus)))
-    guess = Guess { rule: exact.rule.modulo(modulus), at: exact.start, seeds }
-    reach = walk.reach(guess, terms.size, i => terms[i])
-    if reach.end > exact.end { return reach }
+    guess = Guess { rule: exact.rule.modulo(modulus), at: exact.at, seeds }
+    if walk.reach(guess, start - order + window.size, i => terms[i]).end > end { return guess }
   }
 
   none

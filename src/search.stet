@@ -53,10 +53,12 @@ const second_opinions = 6
 // Powers modulo a number up to 1,000 enter their cycle within this many terms.
 const max_lead_in = 9
 
-// A rule with n is only taken for at least this many terms. It's sought this far before a run of
-// zeros, and isn't sought where a polynomial or a recurrence holds this far ahead.
-const least_count_with_n = 16
+// A rule with n isn't sought where a polynomial or a recurrence holds this far ahead. It's sought
+// this far before a run of zeros.
 const sight_with_n = 32
+
+// The third pass that reaches some terms has room for at most this many probes in them.
+const third_pass_probes = 5
 
 // How many terms on each side of a stretch are weighed, in deciding whether to cut it out.
 const margin = 64
@@ -72,6 +74,10 @@ data Find { start: Size, end: Size, stretch: Stretch, saving: Int }
 fn Find.count(self) -> Size { @end - @start }
 
 fn Find.has_rule(self, rule: Rule) -> Bool { @stretch is :ruled(fitted) and fitted.rule == rule }
+
+fn Find.holds_ahead_of(self, at: Size, count: Size) -> Bool {
+  @start <= at and min(at + sight_with_n, count) <= @end
+}
 
 fn Find.saving_when_cut(self) -> Int {
   @saving + @stretch.size() - vetting.size_when_cut([@stretch], :last_term)
@@ -182,9 +188,14 @@ fn order_for(work: Size) -> Size { min(work.isqrt() / 2, max_order) }
 
 fn Pass.max_order(self) -> Size { order_for(@work()) }
 
-// A rule with n gives way to any recurrence that a later pass might find.
-fn Pass.depth(self) -> Depth {
-  Depth { work: @work(), max_order: order_for(@spacing * max_boost) }
+// A rule with n gives way to any recurrence that a later pass might find. Looking around a misprint
+// is only worth it while these `count` terms get few probes.
+fn Pass.depth(self, count: Size) -> Depth {
+  Depth {
+    work: @work(),
+    max_order: order_for(@spacing * max_boost),
+    looks_around: count / @spacing <= third_pass_probes,
+  }
 }
 
 fn Pass.period_span(self) -> Size { 4 * @work() }
@@ -246,9 +257,10 @@ fn Pass.search(self, terms: [Term], offset: Size, edit pieces: List<Piece>, edit
 fn Pass.probe(self, terms: [Term], at: Size, may_untangle: Bool, is_repeat: Bool) -> List<Find> {
   var finds = List<Find>(), tried = List<Rule>()
   @try_rules(terms, at, edit finds, edit tried)
-  fixed = fixed_rule_at(terms, at, finds)
-  var with_n = if fixed is some(found) {
-    @try_before_zeros(terms, at, found.start)
+  fixed =
+    finds.find_where(find => find.holds_ahead_of(at, terms.size) and not find.stretch.is_period())
+  var with_n = if fixed is some(i) {
+    @try_before_zeros(terms, at, finds[i].start)
   } else if is_repeat {
     []
   } else {
@@ -256,7 +268,9 @@ fn Pass.probe(self, terms: [Term], at: Size, may_untangle: Bool, is_repeat: Bool
   }
 
   // Two sequences need a starting term each, so only a rule that needs more can be hiding them.
-  is_open_to_n = fixed is none and not is_repeat and with_n.all(find => order_of(find.stretch) > 2)
+  is_open_to_n = not is_repeat
+    and not finds.any(find => find.holds_ahead_of(at, terms.size))
+    and with_n.all(find => order_of(find.stretch) > 2)
   if may_untangle and @untangle(terms, at, is_open_to_n) is some(woven) {
     with_n.retain(find => not woven.is_simpler_than(find))
     finds.push(woven)
@@ -284,12 +298,6 @@ fn Pass.probe(self, terms: [Term], at: Size, may_untangle: Bool, is_repeat: Bool
   finds + with_n
 }
 
-// Returns a stretch whose polynomial or recurrence holds for some way from `at`.
-fn fixed_rule_at(terms: [Term], at: Size, finds: [Find]) -> read Find? {
-  end = min(at + sight_with_n, terms.size)
-  finds.first_where(find => find.start <= at and end <= find.end and not find.stretch.is_period())
-}
-
 // Factorials modulo a prime end in zeros, which would otherwise be cut off from them. So if the
 // stretch from `start` to beyond `at` is zeros, this looks just before it.
 fn Pass.try_before_zeros(self, terms: [Term], at: Size, start: Size) -> List<Find> {
@@ -300,12 +308,14 @@ fn Pass.try_before_zeros(self, terms: [Term], at: Size, start: Size) -> List<Fin
 // Returns the stretches near `at` that a rule with n would make shorter.
 fn Pass.try_with_n(self, terms: [Term], at: Size) -> List<Find> {
   var finds = List<Find>()
-  for guess in guesses_with_n.near(terms, at, @depth()) {
+  for guess in guesses_with_n.near(terms, at, @depth(terms.size)) {
     finds.append(@follow_and_widen(guess, terms))
   }
 
   finds.retain(find => {
-    find.stretch is :ruled(_) and find.saving > 0 and find.count() >= least_count_with_n
+    find.saving > 0
+      and find.stretch is :ruled(fitted)
+      and guesses_with_n.is_convincing(fitted.rule, fitted.count)
   })
 
   finds
@@ -381,8 +391,13 @@ fn Pass.follow(self, guess: Guess, terms: [Term], edit finds: List<Find>) -> Rea
 
 // Returns the interleaved stretch around `at`, with each of its strands split in turn.
 fn Pass.untangle(self, terms: [Term], at: Size, is_open_to_n: Bool) -> Find? {
-  // The first probe of a table can afford the most, as the pass has hardly any others.
-  effort = Effort { depth: @depth(), for_each_stride: at == 0 and terms.size < 2 * @spacing }
+  // One probe of these terms works much harder. It waits for their third pass, as most rules have
+  // been found by then.
+  effort = Effort {
+    depth: @depth(terms.size),
+    is_thorough: at == 0 and 2 < terms.size / @spacing <= third_pass_probes,
+  }
+
   weave =
     try strides.find(terms, at, @affordable_strides(), if is_open_to_n { effort } else { none })
   woven = terms[weave.start..weave.end]

@@ -874,3 +874,12 @@ test "interleaved sequences keep their own rules, though one rule with n would b
   expect outlines(woven([powers(2, usual_prime), factorials(100)]))
     == [:interleaved([[doubling], [own]])]
 }
+
+test "a rule is found between misprints that are too close for the largest shape" {
+  shape = each(Shape { order: 4, degree: 1 }, Shape { order: 3, degree: 2 })
+  rule = drawn_rule(shape, each(none, some(715_827_883)), 1)
+  misprints: List<Size> = each([24, 49, 74], [14, 44, 74])
+  var terms = rule.generate(terms_of(noise(shape.order, 1000)), 100)
+  for at in misprints { terms[at] = :small(7) }
+  expect planned(terms) == [:ruled(100, rule, misprints)]
+}

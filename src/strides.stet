@@ -18,18 +18,20 @@ const max_order = 6
 const tries_per_stride = 6
 const terms_between_tries = 11
 
-// A rule with n is slower to find. It's sought in strands of at least this many terms, and at first
-// only in one place, which is past any heading. A second look tries all these places.
-const least_rows_with_n = 64
+// A rule with n has to cover this many terms of a sample. It's slow to find, so at first it's only
+// sought in one place, which is past any heading. A second look tries all these places.
+const least_reach_with_n = 40
 const places_with_n = [11, 37, 63, 89, 0]
 
-// How hard to look for rules with n. A stride's strands share the work, and the strides share it
-// too unless it's `for_each_stride`.
-pub data Effort { depth: Depth, for_each_stride: Bool }
+// How hard to look for rules with n. A stride's strands share the work. The strides share it too,
+// unless the look `is_thorough` and their strands are long.
+pub data Effort { depth: Depth, is_thorough: Bool }
 
-fn Effort.for_strand(self, stride: Size) -> Depth {
-  shares = if @for_each_stride { stride } else { 8 * stride * stride }
-  Depth { work: @depth.work / shares, max_order: max(@depth.max_order / stride, max_order) }
+const long_strand = 96
+
+fn Effort.for_strand(self, stride: Size, count: Size) -> Depth {
+  shares = if @is_thorough and count >= long_strand { stride } else { 16 * stride * stride }
+  Depth { ..@depth, work: 2 * @depth.work / shares, looks_around: false }
 }
 
 // What was seen of one stride. `rules` has the number of each strand that has one, and that rule.
@@ -39,15 +41,17 @@ data Sighting { stride: Size, rules: List<(Size, Guess)> }
 // well.
 pub fn find(terms: [Term], at: Size, strides: [Size], effort: Effort?) -> Weave? {
   if strides.is_empty() { return none }
-  var best = sight(terms, at, 1, none)
+  var best = sight(terms, at, 1)
   for stride in strides {
-    // Each strand needs at least one starting term.
-    if best.share() == 1.0 and best.seed_count() <= stride { break }
-    sighting = sight(terms, at, stride, effort)
+    if best.cannot_lose_to(stride) { break }
+    sighting = sight(terms, at, stride)
     if sighting.is_better_than(best) { best = sighting }
   }
 
-  if effort is some(first) and best.has_rule_with_n() { best = best.second_look(terms, at, first) }
+  if effort is some(allowed) and (best.stride == 1 or best.share() < 1.0) {
+    best = best.with_n(terms, at, strides, allowed)
+  }
+
   if best.stride == 1 { none } else { best.weave(terms) }
 }
 
@@ -67,33 +71,56 @@ fn Sighting.is_better_than(self, other: Sighting) -> Bool {
   (@share(), -@seed_count()) > (other.share(), -other.seed_count())
 }
 
-fn Sighting.has_rule_with_n(self) -> Bool {
-  @rules.any(((_, guess)) => guess.rule.pattern is :varying(_))
+// Each strand needs at least one starting term.
+fn Sighting.cannot_lose_to(self, stride: Size) -> Bool {
+  @share() == 1.0 and @seed_count() <= stride
 }
 
-// The stride may be a multiple of the real one, if a misprint hid a rule with n there.
-fn Sighting.second_look(self, terms: [Term], at: Size, effort: Effort) -> Sighting {
-  for stride in 1..@stride {
-    if @stride % stride != 0 { continue }
-    sighting =
-      sight(terms, at, stride, Effort { ..effort, for_each_stride: true }, places_with_n.size)
-    if not @is_better_than(sighting) { return sighting }
+// Returns the best of this stride and its multiples, once rules with n are counted too.
+fn Sighting.with_n(self, terms: [Term], at: Size, strides: [Size], effort: Effort) -> Sighting {
+  var best = if @stride > 1 { copy self } else { Sighting { stride: 1, rules: [] } }
+  var is_changed = false
+  for stride in strides {
+    if best.cannot_lose_to(stride) { break }
+    rows = terms.size / stride
+    if stride % @stride != 0 or rows < least_reach_with_n { continue }
+    depth = effort.for_strand(stride, rows)
+    sighting = sight_with_n(terms, at, stride, depth, places_with_n[..1]) else continue
+    if sighting.is_better_than(best) { (best, is_changed) = (sighting, true) }
   }
 
-  self
+  if not is_changed { return self }
+
+  // That may be a multiple of the real stride, if a misprint hid a rule with n there.
+  for stride in 1..best.stride {
+    if best.stride % stride != 0 { continue }
+    sighting = sight_with_n(terms, at, stride, effort.depth, places_with_n) else continue
+    if not best.is_better_than(sighting) { return sighting }
+  }
+
+  best
 }
 
-fn sight(terms: [Term], at: Size, stride: Size, effort: Effort?, places: Size = 1) -> Sighting {
+fn sight(terms: [Term], at: Size, stride: Size) -> Sighting {
+  sight_by(terms, at, stride, sample => rule_in(sample, tries_per_stride.ceil_div(stride)))
+}
+
+// Returns none unless some strand has a rule with n.
+fn sight_with_n(terms: [Term], at: Size, stride: Size, depth: Depth, places: [Int]) -> Sighting? {
+  var found = sight_by(terms, at, stride, sample => rule_with_n_in(sample, depth, places))
+  if found.rules.is_empty() { return none }
+  for (first, guess) in sight(terms, at, stride).rules {
+    if found.rules.all(((other, _)) => other != first) { found.rules.push((first, guess)) }
+  }
+
+  found
+}
+
+fn sight_by(terms: [Term], at: Size, stride: Size, rule_for: fn([Term]) -> Guess?) -> Sighting {
   var rules = List<(Size, Guess)>()
   ahead = terms[at..].first_items(sample_size * stride)
   for i in 0..min(stride, max_strands_sampled) {
-    sample = strand(ahead, i, stride)
-    var found = rule_in(sample, tries_per_stride.ceil_div(stride))
-    if found is none and effort is some(allowed) and terms.size / stride >= least_rows_with_n {
-      found = rule_with_n_in(sample, allowed.for_strand(stride), places)
-    }
-
-    guess = found else continue
+    guess = rule_for(strand(ahead, i, stride)) else continue
     rules.push(((at + i) % stride, Guess { ..guess, at: (at + i) / stride + guess.at }))
   }
 
@@ -110,10 +137,12 @@ fn rule_in(sample: [Term], tries: Size) -> Guess? {
   guesses.periodic(sample, 0, sample.size).first_where(guess => is_convincing(guess, sample))
 }
 
-fn rule_with_n_in(sample: [Term], depth: Depth, places: Size) -> Guess? {
-  for at in places_with_n[..places] {
+fn rule_with_n_in(sample: [Term], depth: Depth, places: [Int]) -> Guess? {
+  for at in places {
     for guess in guesses_with_n.near(sample, at, depth) {
-      if is_convincing(guess, sample) { return guess }
+      if walk.reach(guess, sample.size, i => sample[i]).count() >= least_reach_with_n {
+        return guess
+      }
     }
   }
 
