@@ -2,6 +2,7 @@ import big
 import ./modular { Modulus }
 import ./ruled
 import ./samples { terms_of }
+import ./varying { Shape, Varying }
 
 test "each stretch and each misprint has a line, numbered through the whole table" {
   line = ruled.fit(Rule { pattern: :differences(2) }, terms_of([1, 2]), terms_of([1, 2, 9, 4]))
@@ -203,4 +204,78 @@ test "all that's printed is true of the table, and each term is described once" 
     drawn[4].stretch(9),
   ]
   expect_true_of(stretch.expand(stretches), describe(stretches))
+}
+
+// Takes text such as "-(3 n^2 - n + 5)", "- 7 n" or "+".
+fn factor_by_hand(text: Str, n: Int) -> big.Integer {
+  if text.strip_prefix("-") is some(rest) { return factor_by_hand(rest.trim(), n).neg() }
+  parts = text.trim_chars(ascii_set("+() ")).replace(" - ", " + -")
+  var total = number("0")
+  for part in parts.split_text(" + ") {
+    (multiple, power) = part.cut('n')
+    coefficient = number(if multiple is "" | "-" { "{multiple}1" } else { "{multiple.trim()}" })
+    exponent = match power {
+      none => 0
+      some("") => 1
+      some(raised) => small(raised.trim_prefix("^"))
+    }
+
+    total = total.add(coefficient.mul_int(n.pow(exponent)))
+  }
+
+  total
+}
+
+// Works out one side of a printed equation, where `back(k)` is a(n-k).
+fn side_by_hand(side: Str, n: Int, back: fn(Int) -> big.Integer) -> big.Integer {
+  var total = number("0"), rest = side
+  while rest.cut_text("a(n") is (factor, some(after)) {
+    (lag, some(more)) = after.cut(')') else panic("the bracket is closed")
+    value = back(if lag.is_empty() { 0 } else { -small(lag) })
+    total = total.add(factor_by_hand(factor.trim(), n).mul(value))
+    rest = more
+  }
+
+  total
+}
+
+test "a rule with n, worked by hand as it's printed, gives just one value for each term" (
+  shape: Shape,
+  numbers: [Term; 20],
+  seeds: [Term; 4],
+  modulus: Modulus?,
+  never_divides: Bool,
+) {
+  var coefficients = copy numbers[..shape.size()]
+  if never_divides {
+    for i in 0..=shape.degree { coefficients[i] = :small(Int(i == shape.degree)) }
+  }
+
+  rule = Rule { pattern: :varying(Varying { shape, coefficients }), modulus }
+  var count = 12
+  while rule.try_generate(seeds[..shape.order], count) is none { count -= 1 }
+  terms = rule.generate(seeds[..shape.order], count)
+  printed = describe([:ruled(ruled.fit(rule, terms[..shape.order], terms))])
+
+  (_, some(description)) = printed.trim().cut_text(": ") else panic("it has a range")
+  (whole_rule, some(start)) = description.cut_text(", starting at n = 0 with ") else {
+    panic("it has a start")
+  }
+
+  sequence = terms.map(one => number(one.text()))
+  expect start.split_text(", ").map(number) == sequence[..shape.order]
+  (equation, reduced_by) = whole_rule.cut_text(" (mod ")
+  (left, some(right)) = equation.cut_text(" = ") else panic("it's an equation")
+  for n in shape.order..count {
+    factor = side_by_hand(left, n, _ => number("1"))
+    error = factor.mul(sequence[n]).sub(side_by_hand(right, n, lag => sequence[n - lag]))
+    if reduced_by is some(digits) {
+      divisor = number(digits.trim_suffix(")"))
+      expect factor.magnitude.gcd(divisor.magnitude).to_u64() == 1
+      expect error.div_rem_floor(divisor) is some(division) and division.remainder.is_zero()
+      expect sequence[n].sign() >= 0 and sequence[n].compare(divisor) < 0
+    } else {
+      expect not factor.is_zero() and error.is_zero()
+    }
+  }
 }
