@@ -1,6 +1,6 @@
 import random
 import ./report
-import ./samples { cubes, fibonacci, noise, recurrent, sealed, squares, terms_of }
+import ./samples { catalans, cubes, fibonacci, noise, recurrent, sealed, squares, terms_of }
 import ./term { Term }
 
 test "a file, worked by hand" {
@@ -166,6 +166,7 @@ test "a file whose parts disagree is refused, even with the right checksum" {
 fn varied_table() -> Text {
   var values = squares(40) + noise(5, 1000).repeat(8) + noise(9, 1 << 20)
   for n, value in recurrent([7, 9], 40, 1_000_003) { values.extend([value, n * 1000 % 10_007]) }
+  values.append(catalans(40, 1_000_003))
   values[20] = 5
   values.map(value => "{value}".pad_start(8)).join("\n") + " −0" + "9".repeat(30)
 }

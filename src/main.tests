@@ -1,6 +1,7 @@
 // These tests run the real main on a simulated machine.
+import big
 import server/scenarios { CommandResult, check_all_or_nothing, read_file, run_command, write_file }
-import ./samples { cubes, fibonacci, powers, sealed, squares }
+import ./samples { catalans, cubes, derangements, fibonacci, powers, sealed, squares }
 
 const digits_of_pi = "3 1 4 1 5 9 2 6\n"
 
@@ -253,6 +254,109 @@ test "a dash straight after a term isn't a sign" with scenarios {
       341 bytes packed into 54
 
       """
+  })
+}
+
+fn lines_of(values: [Int]) -> Text { values.map(value => "{value}\n").join("") }
+
+test "Catalan numbers get their rule, and show their misprint" with scenarios {
+  with_tool(() => {
+    var values = catalans(100)
+    values[39] = 998_321_628
+    expect_rules(lines_of(values), """
+      terms 1 to 100: (n + 1) a(n) = (4 n - 2) a(n-1) (mod 1000000007), starting at n = 0 with 1
+        misprint: term 40 is 998321628, but the rule gives 998231628
+      """)
+  })
+}
+
+// Returns the binomial coefficient.
+fn choose(n: Int, k: Int) -> big.Integer {
+  var product = big.Integer.from_int(1)
+  for i in 1..=k {
+    division = product.mul_int(n - k + i).div_rem_floor(big.Integer.from_int(i))
+    product = (division else panic("it isn't 0")).quotient
+  }
+
+  product
+}
+
+test "a heading stays outside the derangements, and binomials stay a polynomial" with scenarios {
+  with_tool(() => {
+    binomials = List.filled_by(100, n => "{choose(n + 5, 5)}\n").join("")
+    rule = "a(n) = (n - 1) a(n-1) + (n - 1) a(n-2) (mod 1000000007)"
+    expect_rules("Camp 2027\n" + lines_of(derangements(100)) + binomials, """
+      term 1: plain numbers
+      terms 2 to 101: {rule}, starting at n = 0 with 1, 0
+      terms 102 to 201: polynomial of degree 5, starting 1, 6, 21, 56, 126, 252
+      """)
+  })
+}
+
+test "a row of binomials gets its rule" with scenarios {
+  with_tool(() => {
+    expect_rules(
+      List.filled_by(201, k => "{choose(200, k)}").join(" "),
+      "terms 1 to 201: n a(n) = -(n - 201) a(n-1), starting at n = 0 with 1",
+    )
+  })
+}
+
+fn apery(n: Int) -> big.Integer {
+  var sum = big.Integer.from_int(0)
+  for k in 0..=n { sum = sum.add(choose(n, k).mul(choose(n + k, k)).pow(2)) }
+  sum
+}
+
+test "Apéry's numbers get their rule beside their index" with scenarios {
+  with_tool(() => {
+    right = "(34 n^3 - 51 n^2 + 27 n - 5) a(n-1) - (n^3 - 3 n^2 + 3 n - 1) a(n-2)"
+    expect_rules(List.filled_by(100, n => "{n} {apery(n)}\n").join(""), """
+      terms 1 to 200: 2 interleaved sequences
+        terms 1 to 199 by 2: polynomial of degree 1, starting 0, 1
+        terms 2 to 200 by 2: n^3 a(n) = {right}, starting at n = 0 with 1, 5
+      """)
+  })
+}
+
+test "inverses are split at the 0 that has none" with scenarios {
+  with_tool(() => {
+    inverses = List.filled_by(201, i => {
+      List.filled_by(1009, x => (x * (i - 100)).floor_mod(1009)).find(1) else 0
+    })
+
+    expect_rules(lines_of(inverses), """
+      terms 1 to 100: (n - 100) a(n) = (n - 101) a(n-1) (mod 1009), starting at n = 0 with 898
+      term 101: plain numbers
+      terms 102 to 201: (n + 1) a(n) = n a(n-1) (mod 1009), starting at n = 0 with 1
+      """)
+  })
+}
+
+test "a thousand exact factorials take a few dozen bytes" with scenarios {
+  with_tool(() => {
+    var text = "", factorial = big.Integer.from_int(1)
+    for n in 1..=1000 {
+      text.add("{factorial}\n")
+      factorial = factorial.mul_int(n)
+    }
+
+    expect_rules(text, "terms 1 to 1000: a(n) = n a(n-1), starting at n = 0 with 1")
+    expect archive.pack(text).size < 100
+  })
+}
+
+test "both commands refuse a file whose rule fails to give a term" with scenarios {
+  with_tool(() => {
+    // This has three terms of n a(n) = a(n-1), starting with 1.
+    terms: List<u8> = [1, 1, 3, 3, 1, 1, 255, 4, 0, 0, 4, 0, 255, 4, 0]
+    write_file("packed", sealed(terms + [0, 0, 1, 1, '\n', 1, 0, 3, 0, 0]))
+    for command in ["unpack packed out", "rules packed"] {
+      expect run_command(command) == refusal(
+        1,
+        "can't read the input, as it's damaged: a rule fails to give a term that it covers",
+      )
+    }
   })
 }
 
