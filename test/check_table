@@ -11,9 +11,9 @@ seq 1000000 > table
 unit=$(($(timed_pack) + 50))
 
 # Takes the most bytes allowed, a line that should be among the rules, and awk code that prints term n.
-# It may take up to $units of time.
+# It may take up to $units of time, and call any awk $functions.
 check() {
-  awk "BEGIN { a = 0; b = 1; for (n = 0; n < 1000000; n++) { $3 } }" > table
+  awk "${functions-} BEGIN { a = 0; b = 1; for (n = 0; n < 1000000; n++) { $3 } }" > table
   took=$(timed_pack)
   "$PROGRAM" unpack packed - | cmp table -
   size=$(wc -c < packed)
