@@ -23,7 +23,7 @@ fn multiply_add_of_any_size(a: Term, b: Term, c: Term, modulus: Modulus?) -> Ter
 // What division means. With a modulus, it's multiplying by the divisor's inverse, if it has one.
 pub spec fn quotient(number: Int, divisor: Int, modulus: Modulus?) -> Int? {
   if modulus is some(m) {
-    inverse = try range_list(0, m).find_where(other => (divisor * other).floor_mod(m) == 1)
+    inverse = try inverse_of(divisor, m)
     (number * inverse).floor_mod(m)
   } else if divisor != 0 and number % divisor == 0 {
     number / divisor
@@ -32,12 +32,70 @@ pub spec fn quotient(number: Int, divisor: Int, modulus: Modulus?) -> Int? {
   }
 }
 
+spec fn inverse_of(number: Int, m: Modulus) -> Int? {
+  claim if result is some(found) { 0 <= found < m and (number * found).floor_mod(m) == 1 }
+  claim every other in 0..m {
+    if (number * other).floor_mod(m) == 1 { result is not none }
+  }
+
+  range_list(0, m).find_where(other => (number * other).floor_mod(m) == 1)
+}
+
+// A quotient is the one number that gives the dividend back, so it never comes from dividing by 0
+// or dropping a remainder.
+pub proof fn quotient_is_only_answer(number: Int, divisor: Int, modulus: Modulus?, other: Int) {
+  claim if quotient(number, divisor, modulus) is some(found) {
+    (reduced(other * divisor, modulus) == reduced(number, modulus))
+      == (reduced(other, modulus) == found)
+  }
+
+  if modulus is some(m) and inverse_of(divisor, m) is some(inverse) {
+    inverse_cancels(other, divisor, inverse, m)
+    inverse_cancels(number, inverse, divisor, m)
+    modular.reducing_keeps_sum(number, inverse, 0, m)
+    modular.reducing_keeps_sum(other, divisor, 0, m)
+  }
+}
+
+pub proof fn reducing_keeps_quotient(number: Int, divisor: Int, modulus: Modulus?) {
+  claim quotient(reduced(number, modulus), reduced(divisor, modulus), modulus)
+    == quotient(number, divisor, modulus)
+
+  if modulus is some(m) {
+    a = inverse_of(divisor, m) else 0
+    b = inverse_of(divisor.floor_mod(m), m) else 0
+    modular.reducing_keeps_sum(divisor, a, 0, m)
+    modular.reducing_keeps_sum(divisor, b, 0, m)
+    has_one_inverse(divisor, a, b, m)
+    modular.reducing_keeps_sum(number, a, 0, m)
+  }
+}
+
+proof fn inverse_cancels(number: Int, a: Int, b: Int, m: Modulus) {
+  require (a * b).floor_mod(m) == 1
+  claim ((number * a).floor_mod(m) * b).floor_mod(m) == number.floor_mod(m)
+
+  modular.reducing_keeps_sum(number * a, b, 0, m)
+  modular.reducing_keeps_sum(a * b, number, 0, m)
+}
+
+proof fn has_one_inverse(number: Int, a: Int, b: Int, m: Modulus) {
+  claim if (number * a).floor_mod(m) == 1 and (number * b).floor_mod(m) == 1 {
+    a.floor_mod(m) == b.floor_mod(m)
+  }
+
+  if (number * a).floor_mod(m) == 1 and (number * b).floor_mod(m) == 1 {
+    inverse_cancels(a, number, b, m)
+  }
+}
+
 // Returns none unless there's exactly one answer.
 pub fn divide(number: Term, divisor: Term, modulus: Modulus?) -> Term? {
   claim term.value_if_any(result) == quotient(number.value(), divisor.value(), modulus)
 
   if modulus is some(m) {
-    inverse = if divisor is :small(1) { 1 } else { try modular.inverse(divisor.reduce(m), m) }
+    inverse = try invert(divisor, m)
+    proof modular.reducing_keeps_sum(number.value(), inverse, 0, m)
     return :small(modular.multiply(number.reduce(m), inverse, m))
   }
 
@@ -47,6 +105,17 @@ pub fn divide(number: Term, divisor: Term, modulus: Modulus?) -> Term? {
 
   division = number.to_big().div_rem_floor(divisor.to_big()) else panic("it isn't 0")
   if division.remainder.is_zero() { term.from_big(division.quotient) } else { none }
+}
+
+fn invert(number: Term, m: Modulus) -> Int? {
+  claim result == inverse_of(number.value(), m)
+
+  found = if number is :small(1) { some(1) } else { modular.inverse(number.reduce(m), m) }
+  spec first = inverse_of(number.value(), m) else 0
+  proof modular.reducing_keeps_sum(number.value(), first, 0, m)
+  proof modular.reducing_keeps_sum(number.value(), found else 0, 0, m)
+  proof has_one_inverse(number.value(), first, found else 0, m)
+  found
 }
 
 test "dividing undoes multiplying" (a: Term, b: Term) {

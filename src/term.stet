@@ -89,6 +89,8 @@ pub fn Term.reduce(self, modulus: Modulus) -> Int {
 // Returns none if there would be a remainder.
 pub fn Term.divide_exactly(self, divisor: Int) -> Term? {
   require divisor != 0
+  claim (result is not none) == (@value() % divisor == 0)
+  claim if result is some(quotient) { quotient.value() * divisor == @value() }
 
   if self is :small(value) and value != Int.min_value() {
     return if value % divisor == 0 { Term.small(value / divisor) } else { none }

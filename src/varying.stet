@@ -67,6 +67,11 @@ pub fn Varying.factor_at(self, lag: Size, n: Int, modulus: Modulus?) -> Term {
 pub fn Varying.next(self, n: Int, earlier: [Term], modulus: Modulus?) -> Term? {
   claim term.value_if_any(result) == @term_at(n, term.values(earlier), modulus)
 
+  proof arithmetic.reducing_keeps_quotient(
+    @right_side(n, term.values(earlier), @shape.order),
+    value_at(@factor(0), n),
+    modulus,
+  )
   arithmetic.divide(@sum(n, earlier, modulus), @factor_at(0, n, modulus), modulus)
 }
 
@@ -76,7 +81,16 @@ pub fn Varying.sum(self, n: Int, earlier: [Term], modulus: Modulus?) -> Term {
 
   var sum = Term.small(0)
   for lag in 1..@shape.order + 1 {
-    sum = multiply_add(@factor_at(lag, n, modulus), earlier[earlier.size - lag], sum, modulus)
+    invariant sum.value() == reduced(@right_side(n, term.values(earlier), lag - 1), modulus)
+
+    back = earlier[earlier.size - lag]
+    proof modular.reducing_keeps_sum(
+      value_at(@factor(lag), n),
+      back.value(),
+      @right_side(n, term.values(earlier), lag - 1),
+      modulus,
+    )
+    sum = multiply_add(@factor_at(lag, n, modulus), back, sum, modulus)
   }
 
   sum
