@@ -66,7 +66,6 @@ pub proof fn reducing_keeps_quotient(number: Int, divisor: Int, modulus: Modulus
     b = inverse_of(divisor.floor_mod(m), m) else 0
     modular.reducing_keeps_sum(divisor, a, 0, m)
     modular.reducing_keeps_sum(divisor, b, 0, m)
-    has_one_inverse(divisor, a, b, m)
     modular.reducing_keeps_sum(number, a, 0, m)
   }
 }
@@ -74,9 +73,6 @@ pub proof fn reducing_keeps_quotient(number: Int, divisor: Int, modulus: Modulus
 proof fn inverse_cancels(number: Int, a: Int, b: Int, m: Modulus) {
   require (a * b).floor_mod(m) == 1
   claim ((number * a).floor_mod(m) * b).floor_mod(m) == number.floor_mod(m)
-
-  modular.reducing_keeps_sum(number * a, b, 0, m)
-  modular.reducing_keeps_sum(a * b, number, 0, m)
 }
 
 proof fn has_one_inverse(number: Int, a: Int, b: Int, m: Modulus) {

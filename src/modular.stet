@@ -90,6 +90,7 @@ proof fn shared_factor_stays(shared: Int, a: Int, b: Int) {
   require shared > 1, b * shared >= 2
   claim (a * shared).floor_mod(b * shared) != 1
 
+  // The remainder is a multiple of the shared factor too.
   times = (a * shared).floor_div(b * shared)
   prove (a * shared).floor_mod(b * shared) == (a - times * b) * shared
 }
