@@ -184,7 +184,8 @@ test "no damage crashes the reader, even if the checksum has been made to match"
   }
 }
 
-const varied_file: List<u8> = pack(varied_table())
+// This is that table, which is too slow to pack while the tests are being built.
+const varied_file: List<u8> = earlier_file("varied.rp")
 
 type Edit =
   | replace(at: u16, byte: u8)
@@ -318,6 +319,7 @@ test "files that an earlier version packed still open, whatever they hold" {
     ("large", Padding.unpadded),
     ("spaces", Padding.spaces),
     ("zeros", Padding.zeros),
+    ("varied", Padding.spaces),
 
     // These read -007 and −7 as 7, and their rules say so.
     ("typeset", Padding.unpadded),
