@@ -296,6 +296,7 @@ type Part =
   | polynomial_part(scale: i16, degree: Degree)
   | periodic_part(length: Degree)
   | recurrent_part(coefficient: u16, prime: Prime)
+  | part_with_n(root: u8, prime: Prime)
   | noisy_part(below: u8)
 
 type Degree = Int where 1 <= it <= 5
@@ -311,6 +312,10 @@ fn Part.values(self, count: Size) -> List<Int> {
     :polynomial_part(scale, degree) => List.filled_by(count, n => n.pow(degree) * scale)
     :periodic_part(length) => noise(length, 1000).repeat(count)[..count]
     :recurrent_part(coefficient, prime) => recurrent([coefficient, 1], count, prime.value)
+    :part_with_n(root, prime) => {
+      values = factorials(count + 1, prime.value)
+      List.filled_by(count, n => (values[n] * (n - root)).floor_mod(prime.value))
+    }
     :noisy_part(below) => noise(count, Int(below) + 1)
   }
 }

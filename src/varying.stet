@@ -162,7 +162,9 @@ fn least_multiple(remainders: [Int], modulus: Modulus) -> List<Int> {
   scaled = remainders.map(remainder => times(remainder, scale, modulus))
   if modulus > least_modulus_for_multiples {
     for multiple in 1..=greatest_small_number {
-      if scaled.all(number => times(number, multiple, modulus).abs() <= greatest_small_number) {
+      is_small =
+        scaled.all(number => times(number, multiple, modulus).abs() <= greatest_small_number)
+      if is_small and multiple.gcd(modulus) == 1 {
         return scaled.map(number => times(number, multiple, modulus))
       }
     }

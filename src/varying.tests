@@ -49,3 +49,8 @@ test "modulo a prime the first number is 1, unless the prime is large and a mult
   expect factors([[2], [1001]]).in_lowest_terms(1_000_000_007) == factors([[1], [-499_999_503]])
   expect factors([[1001], [2]]).in_lowest_terms(1_000_000_007).coefficients[0] == :small(1)
 }
+
+test "a multiple that shares a factor with the modulus isn't taken, as it would give no terms" {
+  rule = factors([[1], [-499_999_999]])
+  expect rule.in_lowest_terms(1_000_000_000) == rule
+}
