@@ -45,7 +45,7 @@ pub fn has_rule(terms: [Term], modulus: Modulus?, max_order: Size) -> Bool {
   found = recurrence(window, modulus, terms, 0) else return false
   is_hidden = modulus is some(prime)
     and found.rule.order() > hankel.max_order
-    and not moduli.likely_primes(window).has(prime)
+    and not moduli.might_be_guessed(prime)
   not is_hidden and gives(Rule { ..found.rule, modulus }, terms)
 }
 

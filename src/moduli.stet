@@ -14,6 +14,11 @@ const contest_primes: [Modulus; 3] = [998_244_353, 1_000_000_007, 1_000_000_009]
 
 pub fn is_contest_prime(modulus: Modulus) -> Bool { contest_primes.has(modulus) }
 
+// Whether `likely_primes` can come up with this prime, given the right terms.
+pub fn might_be_guessed(prime: Modulus) -> Bool {
+  prime <= next_prime(max_nearby_prime) or is_contest_prime(prime)
+}
+
 // Returns primes that suit the size of the terms: those just above the largest, if it's small, or
 // else the ones that contests like.
 pub fn likely_primes(window: Window) -> List<Modulus> {

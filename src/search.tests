@@ -802,6 +802,13 @@ test "a polynomial stays, though a rule with n would be shorter" {
   expect planned(terms) == [:ruled(200, Rule { ..polynomial(20), modulus }, [at])]
 }
 
+test "a long recurrence stays too, though its strands have rules with n" {
+  modulus = each(none, some(10_007))
+  terms = terms_of([0; 35]) + with_n([[1, 0], [2, 70]], modulus).generate(terms_of([1]), 965)
+  found = planned(terms)
+  expect found.last() is some(:ruled(count, rule, [])) and count >= 965 and rule.order() == 36
+}
+
 test "binomials of too high a degree for a polynomial get a rule with n" {
   rule = with_n([[1, 0], [1, 80]], each(none, some(usual_prime)))
   expect planned(rule.generate(terms_of([1]), 200)) == [:ruled(200, rule, [])]

@@ -91,10 +91,12 @@ fn Sighting.with_n(self, terms: [Term], at: Size, strides: [Size], effort: Effor
 
   if not is_changed { return self }
 
-  // That may be a multiple of the real stride, if a misprint hid a rule with n there.
+  // That may be a multiple of the real stride, if a misprint hid a rule with n there. Here one
+  // counts even if a recurrence would do, since that has to stay.
+  closer = Depth { ..effort.depth, max_order: 0 }
   for stride in 1..best.stride {
     if best.stride % stride != 0 { continue }
-    sighting = sight_with_n(terms, at, stride, effort.depth, places_with_n) else continue
+    sighting = sight_with_n(terms, at, stride, closer, places_with_n) else continue
     if not best.is_better_than(sighting) { return sighting }
   }
 
