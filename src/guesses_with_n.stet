@@ -26,6 +26,9 @@ const shapes = [
 // This is about the time that a shape takes, in the units of search.stet.
 fn work_for(shape: Shape) -> Size { 4 * shape.size() * shape.size() }
 
+// Any probe can spare this much, since few of the shallowest ones are ever made in irregular terms.
+pub const least_work = work_for(shapes[0])
+
 // A real rule's terms soon pass this, unlike digits.
 const least_magnitude = 128
 

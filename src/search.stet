@@ -253,7 +253,8 @@ fn Pass.search(self, terms: [Term], offset: Size, edit pieces: List<Piece>, edit
 }
 
 // Returns the stretches that could be cut out around `at`. Every other probe is a repeat, in about
-// the same place as one of the pass before. Rules with n are too slow to look for twice.
+// the same place as one of the pass before. Only the smallest rules with n are worth looking for
+// twice.
 fn Pass.probe(self, terms: [Term], at: Size, may_untangle: Bool, is_repeat: Bool) -> List<Find> {
   var finds = List<Find>(), tried = List<Rule>()
   @try_rules(terms, at, edit finds, edit tried)
@@ -261,10 +262,8 @@ fn Pass.probe(self, terms: [Term], at: Size, may_untangle: Bool, is_repeat: Bool
     finds.find_where(find => find.holds_ahead_of(at, terms.size) and not find.stretch.is_period())
   var with_n = if fixed is some(i) {
     @try_before_zeros(terms, at, finds[i].start)
-  } else if is_repeat {
-    []
   } else {
-    @try_with_n(terms, at)
+    @try_with_n(terms, at, if is_repeat { 0 } else { @work() })
   }
 
   // Two sequences need a starting term each, so only a rule that needs more can be hiding them.
@@ -302,13 +301,18 @@ fn Pass.probe(self, terms: [Term], at: Size, may_untangle: Bool, is_repeat: Bool
 // stretch from `start` to beyond `at` is zeros, this looks just before it.
 fn Pass.try_before_zeros(self, terms: [Term], at: Size, start: Size) -> List<Find> {
   are_zeros = terms[at..].first_items(sight_with_n).all(one => one.is_zero())
-  if are_zeros and start > 0 { @try_with_n(terms, max(start - sight_with_n, 0)) } else { [] }
+  if are_zeros and start > 0 {
+    @try_with_n(terms, max(start - sight_with_n, 0), @work())
+  } else {
+    []
+  }
 }
 
 // Returns the stretches near `at` that a rule with n would make shorter.
-fn Pass.try_with_n(self, terms: [Term], at: Size) -> List<Find> {
+fn Pass.try_with_n(self, terms: [Term], at: Size, work: Size) -> List<Find> {
   var finds = List<Find>()
-  for guess in guesses_with_n.near(terms, at, @depth(terms.size)) {
+  depth = Depth { ..@depth(terms.size), work: max(work, guesses_with_n.least_work) }
+  for guess in guesses_with_n.near(terms, at, depth) {
     finds.append(@follow_and_widen(guess, terms))
   }
 

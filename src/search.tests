@@ -828,6 +828,13 @@ test "a table is split between rules with n, and each copy gets its rule" {
   expect outlines(catalans(100).repeat(3)) == List.filled(3, expected[1])
 }
 
+test "a small rule with n is found in a short stretch of a long table" {
+  at = each(3456, 11_111, 17_000)
+  around = noise(20_000, usual_prime)
+  expect outlines(around[..at] + catalans(100) + around[at..])
+    == [:plain(at), :ruled(100, catalan_rule(), []), :plain(20_000 - at)]
+}
+
 test "a rule with n runs through the cycles of a small prime" {
   expect outlines([2027] + derangements(each(5000, 20_000), 1009))
       is [:plain(1), :ruled(_, rule, [])]
