@@ -1,7 +1,7 @@
 # Notes
 
 ## Open questions about the spec
-None.
+- If the least rule with n stops at a factor of 0, but one that looks back further goes on, which is wanted? For now the larger one is printed if it covers the whole table, or is shorter. So n times n!, from 0, gets `a(n) = (n + 2) a(n-1) - (n - 1) a(n-2)`, and not a plain 0 and then `n a(n) = (n^2 + 2 n + 1) a(n-1)`.
 
 ## Rules that must always hold
 1. Unpacking gives back my table exactly as I gave it, with its own misprints, signs, zeros and spaces.
@@ -25,13 +25,14 @@ None.
 - Rule 10 is about terms. The spacing between them is packed by rules too, but those are never printed, so they stay as short as they can be.
 - Terms are numbered from 1, in reading order. A number in a heading is a term too, and can change the rule: `2027` above 0, 1, 2 and so on is printed as a line modulo 2028.
 - In a column's width, `−` counts as one character, as `-` does.
-- Of the rules that were found, the one that saves the most is printed. So two interleaved sequences may be shown as one longer recurrence, and a few regular terms or a few hundred equal ones as plain numbers.
+- Of the rules that were found, the one that saves the most is printed. So two interleaved sequences may be shown as one longer recurrence, and a few regular terms or a few hundred equal ones as plain numbers. They're only shown as one rule with n if their own rules need as many starting terms as it does.
 - Interleaved sequences that share one rule are still printed apart if one has a wrong term at its edge. They're recognized if there are 8 rows or more, and the rule only looks back by multiples of their number, or they're in columns with simpler rules. Otherwise, as with cycles interleaved one to a line or columns that are all constant, they count as one sequence. Where they stay under one rule, the rest of that row may be left outside too.
 - Interleaved sequences that repeat are printed copy by copy, unless one stretch for all the copies takes fewer rules and fewer bytes, or is all that beats the period.
 - In an interleaved sequence's rule, a(n-1) is the term before in that sequence, not in the table, and n counts only its own terms.
-- Where a rule with n gives no term, its stretch ends, and what follows is searched afresh. That isn't a misprint.
+- A term that a rule with n fails to give isn't a misprint.
 - A stretch never begins with a term that its rule only multiplies by 0.
 - A polynomial or a recurrence that's found stays, if it covers all the same terms as a rule with n, even if that's shorter.
+- A rule of degree 0 is printed as a rule with n only if it's exact and divides, as `2 a(n) = 3 a(n-1)` does. Otherwise it's a recurrence.
 - Of the rules with n that cover the same terms, the one that looks back least is printed, and then the one of lowest degree.
 - A rule with n is printed with each polynomial multiplied out, in falling powers, and its leading sign outside. The numbers have no common factor, and the first is positive. Modulo a prime the first is 1, unless the prime is above ten million and a multiple of the rule has every number from -1,000 to 1,000. Then the least such multiple is printed.
 - A coefficient modulo m is printed as the number nearest 0, so m - 1 is shown as -1. Only the first ten starting terms are printed.

@@ -5,6 +5,8 @@
 // probes a pass has, the deeper each one looks, which keeps a pass's time in proportion to the
 // number of terms, whatever they are.
 //
+// A probe gets its rules from guesses.stet, and those with n from guesses_with_n.stet.
+//
 // A long period can hide the rules of the terms that it repeats, so copies.stet goes over the
 // result. So does hidden_strands.stet, for interleaved sequences that one rule hides. Then
 // vetting.stet decides what's stored.
