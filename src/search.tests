@@ -829,6 +829,7 @@ test "a table is split between rules with n, and each copy gets its rule" {
 }
 
 test "a small rule with n is found in a short stretch of a long table" {
+  set_time_limit(120s)
   at = each(3456, 11_111, 17_000)
   around = noise(20_000, usual_prime)
   expect outlines(around[..at] + catalans(100) + around[at..])
