@@ -133,8 +133,9 @@ fn modulus_for(shape: Shape, ahead: [Term]) -> Modulus? {
 }
 
 // A rule that was made from a few terms may not be the least. So it's followed a little way, and
-// solved for again, both with its first terms and without them.
-fn refined(guess: Guess, terms: [Term], max_order: Size) -> List<Guess> {
+// solved for again, both with its first terms and without them. If it `has_wrapped`, its modulus is
+// needed, even if that only shows further on.
+fn refined(guess: Guess, terms: [Term], max_order: Size, has_wrapped: Bool = false) -> List<Guess> {
   sight = max(least_sight, 2 * max_order + max_confirmations + max_stray_terms)
   from = max(guess.at - sight, 0)
   nearby = terms[from..min(guess.at + sight, terms.size)]
@@ -151,12 +152,16 @@ fn refined(guess: Guess, terms: [Term], max_order: Size) -> List<Guess> {
     if guesses.has_rule(sample, reach.rule.modulus, max_order) { return [] }
 
     // Terms that haven't wrapped yet follow their rule with any modulus.
-    least = guess_for(sample, none, from + start)
-      else guess_for(sample, reach.rule.modulus, from + start)
-      else continue
+    exact = if has_wrapped { none } else { guess_for(sample, none, from + start) }
+    least = exact else guess_for(sample, reach.rule.modulus, from + start) else continue
     if is_recurrence(least.rule) { return [] }
-    reduced = wrapped(least, terms, from + reach.end)
-    for one in if reduced is some(longer) { refined(longer, terms, max_order) } else { [least] } {
+    best: List<Guess> = if wrapped(least, terms, from + reach.end) is some(longer) {
+      refined(longer, terms, max_order, has_wrapped: true)
+    } else {
+      [least]
+    }
+
+    for one in best {
       if not found.any(other => other.rule.counted_from(one.at - other.at) == one.rule) {
         found.push(one)
       }

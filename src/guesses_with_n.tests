@@ -44,3 +44,13 @@ test "noise has no rule, and a shallow probe finds only a small one" {
   expect rules_near(catalans(100), 50, Depth { ..deep, work: 64 }) == [catalan]
   expect rules_near(catalans(100), 50, Depth { ..deep, work: 63 }) == []
 }
+
+test "terms that first wrap just out of sight get their rule" {
+  rule = with_n([[1, 0], [1, 10]], (1 << 63) - 25)
+  terms = rule.generate(terms_of([1]), 600)
+  found = near(terms, each(60, 70, 80, 90), Depth { ..deep, max_order: 3 })
+  expect found
+    .map(guess => guess.rule.counted_from(-guess.at))
+    .all(one => one.pattern == rule.pattern)
+  expect not found.is_empty()
+}
