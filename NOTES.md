@@ -1,7 +1,7 @@
 # Notes
 
 ## Open questions about the spec
-- If the least rule with n stops at a factor of 0, but one that looks back further goes on, which is wanted? For now the larger one is printed if it covers the whole table, or is shorter. So n times n!, from 0, gets `a(n) = (n + 2) a(n-1) - (n - 1) a(n-2)`, and not a plain 0 and then `n a(n) = (n^2 + 2 n + 1) a(n-1)`.
+- What should `term` say of a file that was packed when `−7` and `-007` were still read as 7? For now a term in the table is -7, as it is in the unpacked text (rule 13), though `rules` shows 7. What "the rule gives", at a misprint or past the end, comes from the rule that the file holds (rule 9), which never saw those signs.
 
 ## Rules that must always hold
 1. Unpacking gives back my table exactly as I gave it, with its own misprints, signs, zeros and spaces.
@@ -16,6 +16,8 @@
 10. In a newly packed table, no stretch begins with a misprint, or ends with one before the table's end. That goes for each interleaved sequence too.
 11. A rule with n covers a term only if it gives exactly one value there, never by dividing by zero or dropping a remainder. A file that says otherwise is damaged.
 12. A rule with n, worked by hand as it's printed, gives every term that it covers, except the listed misprints.
+13. A term that's looked up inside the table is the one that unpacking gives in that place, and it's shown as a misprint just when `rules` lists it as one.
+14. Looking up a term changes no file.
 
 ## Other rules that a user would notice
 - Any file is a table: each run of digits is a term, and all that lies between terms is kept too. So `1,000` and `3.14` are two terms each, and a file with no numbers is packed rather than refused.
@@ -34,11 +36,15 @@
 - A polynomial or a recurrence that's found stays, if it covers all the same terms as a rule with n, even if that's shorter.
 - A rule of degree 0 is printed as a rule with n only if it's exact and divides, as `2 a(n) = 3 a(n-1)` does. Otherwise it's a recurrence.
 - Of the rules with n that cover the same terms, the one that looks back least is printed, and then the one of lowest degree.
+- If the least rule with n stops at a factor of 0, but one that looks back further goes on, the larger one is printed if it covers the whole table, or is shorter. So n times n!, from 0, gets `a(n) = (n + 2) a(n-1) - (n - 1) a(n-2)`.
 - A rule with n is printed with each polynomial multiplied out, in falling powers, and its leading sign outside. The numbers have no common factor, and the first is positive. Modulo a prime the first is 1, unless the prime is above ten million and a multiple of the rule has every number from -1,000 to 1,000. Then the least such multiple is printed.
 - A coefficient modulo m is printed as the number nearest 0, so m - 1 is shown as -1. Only the first ten starting terms are printed.
 - Terms that differ from an exact rule by a modulus aren't misprints, if there are two of them, or the rule is negative there, or it's one of the three primes above. The rule gets that modulus, even if it costs a few bytes.
 - A modulus that isn't prime is often found too, but may be missed, except for the powers that README.md names. Their 1 has to be the table's first term for that, so under a heading with a number in it they may be missed too. If several moduli give the same powers, the printed one may not be the one that the table was made with.
 - Columns that are all padded on the left with spaces or zeros, or all on the right with spaces, cost only a few bytes each. A small table's padding on the right may go unnoticed. Other uneven spacing is kept exactly, but costs some bits for each term.
 - An output file that already exists is replaced, unless it's the input, by any name or by a redirect, as in `pack table - >> table`.
-- `rules` refuses every file that `unpack` does, even one that's only too large for this machine's memory.
+- `rules` and `term` refuse every file that `unpack` does, even one that's only too large for this machine's memory.
+- Past the end, a rule with n stops at the first term that it fails to give, by rule 11. That term and the rest of its sequence are refused with the words "no rule" and exit code 2. The file isn't damaged.
+- The 100,000 terms past the end are counted in the table, and not in each interleaved sequence. Where plain numbers leave no rule to carry on, the message says so for a term that's further out too.
+- `term` is refused if its output is redirected to the packed file, as in `term table.rp 5 >> table.rp`.
 - When the packed bytes go to standard output, the rules go to standard error.
