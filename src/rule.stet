@@ -208,6 +208,31 @@ pub fn Rule.generate(self, seeds: [Term], count: Size) -> List<Term> {
   @try_generate(seeds, count) else panic("the rule gives every term that it covers")
 }
 
+// Returns the term at `index` in the sequence that begins with `seeds`, or none if the rule fails
+// to give it or an earlier one.
+pub fn Rule.term_at(self, seeds: [Term], index: Size) -> Term? {
+  require seeds.size == @order()
+
+  if index < seeds.size { return seeds[index] }
+  if @pattern is :varying(factors) {
+    return step_to(index, seeds, (n, recent) => factors.next(n, recent, @modulus))
+  }
+
+  formula = @formula()
+  step_to(index, seeds, (_, recent) => formula.next(recent))
+}
+
+// Only the latest terms are kept, since exact ones can grow to gigabytes in all.
+fn step_to(index: Size, seeds: [Term], next: fn(Int, [Term]) -> Term?) -> Term? {
+  var recent = copy seeds
+  for n in seeds.size..index {
+    recent.push(try next(n, recent))
+    if recent.size == 2 * seeds.size { recent.remove_range(0, seeds.size) }
+  }
+
+  next(index, recent)
+}
+
 // A pattern without n comes down to a sum of multiples of earlier terms, with one tap for each.
 pub data Formula { taps: List<Tap>, modulus: Modulus? }
 pub data Tap { lag: Size, coefficient: Int }

@@ -32,6 +32,23 @@ test "a rule with n gives terms until its factor of a(n) is 0, or leaves a remai
   expect dividing.try_generate(terms_of([24]), 6) is none
 }
 
+test "one term is the same as the last of all the terms up to it" (
+  rule: Rule,
+  seeds: [Term; 5],
+  index: u8,
+) {
+  if rule.order() > 300 { return }
+  start = List.filled_by(rule.order(), i => seeds[i % seeds.size])
+  terms = rule.try_generate(start, max(Int(index) + 1, start.size))
+  expect rule.term_at(start, index) == terms.map(all => all[index])
+}
+
+test "a rule with n gives no term after one that it fails to give" {
+  catalan = with_n([[1, 1], [4, -2]], 1009)
+  expect catalan.term_at(terms_of([1]), 1007) is not none
+  expect catalan.term_at(terms_of([1]), each(1008, 1009, 2000)) is none
+}
+
 fn formula_of(pairs: [(Int, Int)], modulus: Modulus?) -> (Formula, List<Term>) {
   taps = List.filled_by(pairs.size, i => Tap { lag: i + 1, coefficient: pairs[i].0 })
   (Formula { taps, modulus }, terms_of(pairs.map(pair => pair.1)))
