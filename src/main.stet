@@ -4,6 +4,7 @@ import io
 import runtime
 import ./archive
 import ./footprint
+import ./lookup { TermNumber }
 import ./report
 import ./wire
 
@@ -13,6 +14,7 @@ type Command =
   | pack(text: cli.FileOrDash, packed: cli.FileOrDash)    // pack a table, and print its rules
   | unpack(packed: cli.FileOrDash, text: cli.FileOrDash)  // get the table back
   | rules(packed: cli.FileOrDash)                         // print a packed table's rules
+  | term(packed: cli.FileOrDash, n: TermNumber)           // print term N
 
 Command is cli.Cli
 
@@ -92,6 +94,14 @@ fn unpack(input: cli.FileOrDash, output: cli.FileOrDash) {
   write(output, archive.unpack(read_apart_from(input, output), memory()))
 }
 
+fn print_term(input: cli.FileOrDash, number: TermNumber) {
+  claim never uses files except [files.read]
+
+  if io.is_same_file(source(input), "/dev/stdout") and is_stored(source(input)) { fail SameFile {} }
+  answer = lookup.answer(archive.stretches(read(input), memory()), number)
+  io.write_stdout(report.answer_line(number, answer))
+}
+
 fn is_stdout(file: cli.FileOrDash) -> Bool {
   file.text() is "-" | "/dev/stdout" | "/dev/fd/1" or io.is_same_file(target(file), "/dev/stdout")
 }
@@ -104,6 +114,7 @@ fn run(command: Command) {
     :pack(text, packed) => pack(text, packed)
     :unpack(packed, text) => unpack(packed, text)
     :rules(packed) => io.write_stdout(report.describe(archive.stretches(read(packed), memory())))
+    :term(packed, number) => print_term(packed, number)
   }
 }
 
@@ -113,6 +124,7 @@ fn main() -> u8 {
     return match e {
       wire.Damage(damage) => io.report(1, "recpack: can't read the input, as {damage.message}")
       footprint.TooLarge(_) => io.report(2, "recpack: the table is too large to hold in memory")
+      lookup.Refusal(refusal) => io.report(2, "recpack: {refusal.message}")
       SameFile(_) => io.report(2, "recpack: the output would overwrite the input")
       io.Error(reason) => io.report(2, "recpack: {reason}")
     }

@@ -1,7 +1,7 @@
 // These tests run the real main on a simulated machine.
 import big
 import server/scenarios { CommandResult, check_all_or_nothing, read_file, run_command, write_file }
-import ./samples { catalans, cubes, derangements, fibonacci, powers, sealed, squares }
+import ./samples { catalans, cubes, derangements, factorials, fibonacci, powers, sealed, squares }
 
 const digits_of_pi = "3 1 4 1 5 9 2 6\n"
 
@@ -346,12 +346,12 @@ test "a thousand exact factorials take a few dozen bytes" with scenarios {
   })
 }
 
-test "both commands refuse a file whose rule fails to give a term" with scenarios {
+test "each command refuses a file whose rule fails to give a term" with scenarios {
   with_tool(() => {
     // This has three terms of n a(n) = a(n-1), starting with 1.
     terms: List<u8> = [1, 1, 3, 3, 1, 1, 255, 4, 0, 0, 4, 0, 255, 4, 0]
     write_file("packed", sealed(terms + [0, 0, 1, 1, '\n', 1, 0, 3, 0, 0]))
-    for command in ["unpack packed out", "rules packed"] {
+    for command in ["unpack packed out", "rules packed", "term packed 1"] {
       expect run_command(command) == refusal(
         1,
         "can't read the input, as it's damaged: a rule fails to give a term that it covers",
@@ -374,11 +374,12 @@ test "each refusal has its exit code, and writes nothing" with scenarios {
   })
 }
 
-test "`rules` refuses a file that `unpack` does, even with the right checksum" with scenarios {
+test "`rules` and `term` refuse a file that `unpack` does, even with the right checksum"
+    with scenarios {
   with_tool(() => {
     // The term 7 is followed by the second of one separators.
     write_file("packed", sealed([1, 0, 1, 255, 28, 0, 0, 1, 1, '\n', 1, 0, 1, 255, 4]))
-    for command in ["unpack packed out", "rules packed"] {
+    for command in ["unpack packed out", "rules packed", "term packed 1"] {
       expect run_command(command) == refusal(
         1,
         "can't read the input, as it's damaged: it holds something that the format doesn't allow",
@@ -391,5 +392,52 @@ test "whatever fails, the output is the old file or the new one" with scenarios 
   with_tool(() => {
     write_file("packed", archive.pack("1 2"))
     check_all_or_nothing("pack pi packed", reads: ["unpack packed -"])
+  })
+}
+
+fn expect_term(number: Int, rest: Str) {
+  expect run_command("term packed {number}") == CommandResult { stdout: "term {number} {rest}\n" }
+}
+
+test "a term is looked up beside its index, and shows its misprint" with scenarios {
+  with_tool(() => {
+    var values = factorials(100)
+    values[99] += 100
+    expect_rules("n n!\n" + List.filled_by(100, n => "{n} {values[n]}\n").join(""), """
+      terms 1 to 200: 2 interleaved sequences
+        terms 1 to 199 by 2: polynomial of degree 1, starting 0, 1
+        terms 2 to 200 by 2: a(n) = n a(n-1) (mod 1000000007), starting at n = 0 with 1
+          misprint: term 200 is 104379282, but the rule gives 104379182
+      """)
+    expect_term(22, "is 3628800")
+    expect_term(200, "is 104379282, but the rule gives 104379182")
+  })
+}
+
+test "a term is printed with a hyphen and no padding" with scenarios {
+  with_tool(() => {
+    values = List.filled_by(40, n => (-2).pow(n)) + [73, 5, 911, 46, 280]
+    expect_rules(values.map(value => "{value.zero_pad(6)}\n").join("").replace("-", "−"), """
+      terms 1 to 40: a(n) = -2 a(n-1), starting 1
+      terms 41 to 45: plain numbers
+      """)
+    expect_term(8, "is -128")
+    expect_term(45, "is 280")
+  })
+}
+
+test "a term is looked up in standard input" with scenarios {
+  with_tool(() => {
+    expect run_command("term - 6", input: archive.pack(digits_of_pi))
+      == CommandResult { stdout: "term 6 is 9\n" }
+  })
+}
+
+test "a term's number has to be a whole number from 1 up" with scenarios {
+  with_tool(() => {
+    write_file("packed", archive.pack(digits_of_pi))
+    for number in ["0", "-1", "1.5", "1e0", "0x1", "one", "''", "", "18446744073709551617"] {
+      expect run_command("term packed {number}") is CommandResult { exit_code: 2, stdout: "", .. }
+    }
   })
 }

@@ -1,4 +1,5 @@
-// Describes stretches for a person. Terms are numbered from 1.
+// Describes stretches, or one term, for a person. Terms are numbered from 1.
+import ./lookup { Answer, TermNumber }
 import ./rule { Rule }
 import ./ruled { Ruled }
 import ./stretch { Stretch }
@@ -22,6 +23,13 @@ pub fn describe(stretches: [Stretch]) -> Text {
   var out = ""
   add_stretches(stretches, Place { first: 1, step: 1, indent: "" }, edit out)
   out
+}
+
+pub fn answer_line(number: TermNumber, answer: Answer) -> Text {
+  match answer {
+    :in_table(given) => "term {number} is {given}\n"
+    :misprint(given, corrected) => "term {number} is {given}, but the rule gives {corrected}\n"
+  }
 }
 
 fn add_stretches(stretches: [Stretch], start: Place, edit out: Text) {

@@ -22,7 +22,7 @@ cmp table copy
 
 # Output that can't be written is reported like any other file.
 if [ -w /dev/full ]; then
-  for command in 'pack table packed' 'pack table -' 'unpack packed -' 'rules packed'; do
+  for command in 'pack table packed' 'pack table -' 'unpack packed -' 'rules packed' 'term packed 1'; do
     code=0
     "$PROGRAM" $command > /dev/full 2> error || code=$?
     test "$code" = 2
@@ -56,6 +56,12 @@ for input in table - /dev/stdin; do
     expect_kept pack "$input" "$output" <> table 1<> table
   done
 done
+
+# Looking up a term changes no file, even if its output is sent to the packed one.
+test "$("$PROGRAM" term - 2 < packed)" = 'term 2 is 7'
+test ! -e 2
+expect_kept term packed 2 >> packed
+expect_kept term - 2 < packed >> packed
 
 # A terminal or another device may be both.
 "$PROGRAM" pack - - < /dev/null > /dev/null 2> rules
