@@ -88,3 +88,65 @@ test "each term is the unpacked one, and a misprint just when the report lists i
     }
   }
 }
+
+fn expect_carried_on(stretches: [Stretch], number: Int, last: Drawn, count: Size, index: Size) {
+  if last.stretch(count) is :plain(_) {
+    expect answer(stretches, number) fails :no_rule
+  } else {
+    expect answer(stretches, number) == :past_end(last.terms(index + 1)[index])
+  }
+}
+
+test "past the end, the last rule goes on from its own terms" (
+  weave: Weave,
+  last: Drawn,
+  count: Length,
+) {
+  stretches: List<Stretch> = [weave.stretch(), last.stretch(count)]
+  for index in count..count + 12 {
+    expect_carried_on(stretches, stretches[0].count() + index + 1, last, count, index)
+  }
+}
+
+test "past the end, interleaved sequences go on taking turns, each by its last rule" (
+  first: (Drawn, Length),
+  weave: Weave,
+) {
+  stretches: List<Stretch> = [first.0.stretch(first.1), weave.stretch()]
+
+  // This deals out the terms that follow the change of rule, one to each strand in turn.
+  var number = first.1 + weave.rows * weave.stride, counts = [0; 4]
+  for index in 0..12 {
+    for i, (_, last) in weave.strands[..weave.stride] {
+      number += 1
+      if number <= stretch.total_count(stretches) {
+        counts[i] += 1
+      } else {
+        expect_carried_on(stretches, number, last, counts[i], index)
+      }
+    }
+  }
+}
+
+test "a rule is carried on for 100,000 of the table's terms, and no further" {
+  line = under(straight_line, [1, 3], [1, 3, 5])
+  expect answer([line], 100_003) == :past_end(:small(200_005))
+  expect answer([line], each(100_004, Int.max_value())) fails :too_far
+
+  woven = Stretch.interleaved(5, [[line], [listed([2, 4])]])
+  expect answer([woven], 100_005) == :past_end(:small(100_005))
+  expect answer([woven], 100_007) fails :too_far
+  expect answer([woven], each(6, 100_006)) fails :no_rule
+}
+
+test "a table or a sequence with no terms has no rule" {
+  expect answer([], each(1, 2, Int.max_value())) fails :no_rule
+  expect answer([:interleaved(1, [[listed([7])], []])], 2) fails :no_rule
+}
+
+test "a rule with n stops where it would divide by 0 or leave a remainder" {
+  rule = each(with_n([[1, -5], [1, -5]]), with_n([[1, 0], [0, 1]]))
+  stretches: List<Stretch> = [under(rule, [24], [24, 24])]
+  expect answer(stretches, 5) is :past_end(_)
+  expect answer(stretches, each(6, 7, 1000)) fails :rule_stops
+}

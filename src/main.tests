@@ -395,6 +395,8 @@ test "whatever fails, the output is the old file or the new one" with scenarios 
   })
 }
 
+const no_rule = "that term is past the end, and there's no rule to carry on"
+
 fn expect_term(number: Int, rest: Str) {
   expect run_command("term packed {number}") == CommandResult { stdout: "term {number} {rest}\n" }
 }
@@ -411,6 +413,10 @@ test "a term is looked up beside its index, and shows its misprint" with scenari
       """)
     expect_term(22, "is 3628800")
     expect_term(200, "is 104379282, but the rule gives 104379182")
+    expect_term(201, "is past the end, and the rule gives 100")
+    expect_term(100_200, "is past the end, and the rule gives 591305504")
+    expect run_command("term packed 100201")
+      == refusal(2, "that term is more than 100,000 terms past the end")
   })
 }
 
@@ -423,6 +429,7 @@ test "a term is printed with a hyphen and no padding" with scenarios {
       """)
     expect_term(8, "is -128")
     expect_term(45, "is 280")
+    expect run_command("term packed 46") == refusal(2, no_rule)
   })
 }
 
@@ -439,5 +446,21 @@ test "a term's number has to be a whole number from 1 up" with scenarios {
     for number in ["0", "-1", "1.5", "1e0", "0x1", "one", "''", "", "18446744073709551617"] {
       expect run_command("term packed {number}") is CommandResult { exit_code: 2, stdout: "", .. }
     }
+  })
+}
+
+test "a table with no terms has no rule to carry on" with scenarios {
+  with_tool(() => {
+    expect run_command("term - 1", input: archive.pack("no numbers")) == refusal(2, no_rule)
+  })
+}
+
+test "past the end, a rule with n isn't carried through a division by 0" with scenarios {
+  with_tool(() => {
+    values = catalans(1008, 1009)
+    write_file("packed", archive.pack(lines_of(values[..100])))
+    expect_term(1008, "is past the end, and the rule gives {values[1007]}")
+    expect run_command("term packed 1009")
+      == refusal(2, "that term is past the end, and no rule gives it, as the last one stops short")
   })
 }

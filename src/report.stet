@@ -29,6 +29,7 @@ pub fn answer_line(number: TermNumber, answer: Answer) -> Text {
   match answer {
     :in_table(given) => "term {number} is {given}\n"
     :misprint(given, corrected) => "term {number} is {given}, but the rule gives {corrected}\n"
+    :past_end(next) => "term {number} is past the end, and the rule gives {next}\n"
   }
 }
 
