@@ -92,6 +92,9 @@ pub fn Term.divide_exactly(self, divisor: Int) -> Term? {
   claim (result is not none) == (@value() % divisor == 0)
   claim if result is some(quotient) { quotient.value() * divisor == @value() }
 
+  // Many rules with n only divide by 1, and that would be most of the work on a large term.
+  if divisor == 1 { return self }
+
   if self is :small(value) and value != Int.min_value() {
     return if value % divisor == 0 { Term.small(value / divisor) } else { none }
   }
