@@ -8,6 +8,7 @@ import crc
 import ./edges
 import ./footprint { Budget, TooLarge }
 import ./layout { Layout, Padding, Table }
+import ./lookup { Answer, TermNumber }
 import ./packed_layout { PackedLayout }
 import ./search
 import ./stretch { Stretch }
@@ -94,6 +95,16 @@ pub fn stretches(packed: [u8], memory: Int? = none) -> List<Stretch> {
   claim if succeeds { result == decode(packed).terms }
 
   open(packed, memory).0
+}
+
+// Returns one term of a packed table, without writing out its text.
+pub fn look_up(packed: [u8], number: TermNumber, memory: Int? = none) -> Answer {
+  (terms, expanded) = open(packed, memory)
+  match lookup.answer(terms, number) {
+    :in_table(given) => :in_table(expanded.as_written(number - 1, given))
+    :misprint(given, corrected) => :misprint(expanded.as_written(number - 1, given), corrected)
+    :past_end(next) => :past_end(next)
+  }
 }
 
 // Makes every check that a file can fail.

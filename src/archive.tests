@@ -194,9 +194,10 @@ type Edit =
 
 type Bits = Int where 0 <= it <= 48
 
-test "however a file is crafted, it's both unpacked and described, or else refused by both" (
+test "however a file is crafted, it's unpacked, described and looked up, or refused by all" (
   first: Edit,
   second: Edit?,
+  index: u8,
 ) {
   var contents = copy varied_file[signature.size..varied_file.size - checksum_size]
   for change in [some(first), second] {
@@ -213,10 +214,14 @@ test "however a file is crafted, it's both unpacked and described, or else refus
   packed = sealed(contents)
   _ = unpack(packed, memory: 1 << 20) catch _ {
     expect stretches(packed, memory: 1 << 20) fails _
+    expect look_up(packed, Int(index) + 1, memory: 1 << 20) fails _
     return
   }
 
   expect not report.describe(stretches(packed, memory: 1 << 20)).is_empty()
+  found = some(look_up(packed, Int(index) + 1, memory: 1 << 20)) catch lookup.Refusal(_) { none }
+  is_inside = index < stretch.total_count(decode(packed).terms)
+  expect is_inside == (found is some(:in_table(_) | :misprint(_, _)))
 }
 
 fn counted(count: Size) -> List<u8> {
@@ -331,4 +336,24 @@ test "files that an earlier version packed still open, whatever they hold" {
   expect unpack(packed) == earlier_file("{name}.txt")
   expect report.describe(stretches(packed)).bytes == earlier_file("{name}.rules")
   expect decode(packed).layout.padding == padding
+}
+
+test "in an earlier version's file, each term is looked up as it reads in the unpacked text" {
+  for (name, packed) in packed_before {
+    if not name.ends_with(".rp") { continue }
+    printed = report.describe(stretches(packed))
+    for i, unpacked in layout.parse(unpack(packed)).terms {
+      if printed.contains("misprint: term {i + 1} is ") {
+        expect look_up(packed, i + 1) is :misprint(given, _) and given == unpacked
+      } else {
+        expect look_up(packed, i + 1) == :in_table(unpacked)
+      }
+    }
+  }
+}
+
+test "a file that read its terms without their signs carries on the rule that it holds" {
+  packed = earlier_file("typeset.rp")
+  expect look_up(packed, 60) == :in_table(:small(-(1 << 59)))
+  expect look_up(packed, 62) == :past_end(:small(1 << 61))
 }

@@ -220,6 +220,28 @@ fn write_cell(number: [u8], spelling: Spelling, padding: Padding, width: Size, e
   if padding == :right { out.grow_by(missing, ' ') }
 }
 
+// Returns the term at `index` as it reads in the text, given the one that's stored there. Earlier
+// versions stored `−7` and `-007` as 7, and left the sign in the text before the term.
+pub fn Layout.as_written(self, index: Size, stored: Term) -> Term {
+  if @has_sign_before(index, stored) { Term.small(0).minus(stored) } else { stored }
+}
+
+fn Layout.has_sign_before(self, index: Size, stored: Term) -> Bool {
+  previous = if index == 0 {
+    Separator { text: @opening }
+  } else {
+    @separators[@choices[index - 1]]
+  }
+
+  var end = previous.text.size
+  while end > 0 and previous.text[end - 1] == '0' { end -= 1 }
+  before = previous.text[..end]
+  minus = Minus.all.first_where(one => before.ends_with(one.text)) else return false
+  follows_term = index > 0 and before.size == minus.text.size
+  if follows_term or stored.to_big().sign() <= 0 { return false }
+  @padding != :spaces or previous.width <= stored.text().size
+}
+
 // Returns a size that the text has to reach, whatever its terms are.
 pub fn Layout.least_text_size(self) -> i128 {
   var size = i128(@opening.size), width = 0

@@ -89,3 +89,25 @@ test "terms are read as they were meant, however each is written" (printed: List
   expect parse(text, each(Padding.all)).terms == printed.map(one => one.term)
   expect comes_back(text)
 }
+
+fn expect_as_written(parsed: Table, wanted: [Term]) {
+  for i, stored in parsed.terms { expect parsed.layout.as_written(i, stored) == wanted[i] }
+}
+
+test "a term that was read with its sign is already as it's written" (printed: List<Printed>) {
+  parsed = parse(printed.map(one => one.text()).join(""), each(Padding.all))
+  expect_as_written(parsed, parsed.terms)
+}
+
+test "a sign that was left in a separator belongs to the next term" (printed: List<Printed>) {
+  text = printed.map(one => one.text()).join("")
+
+  // With its signs disguised, the text is taken apart as if they weren't signs.
+  var parsed = parse(text.replace("-", "h").replace("−", "t"), each(:unpadded, :spaces, :zeros))
+  parsed.layout.opening = with_signs(parsed.layout.opening)
+  for edit separator in parsed.layout.separators { separator.text = with_signs(separator.text) }
+  expect parsed.layout.render(parsed.terms) == text.bytes
+  expect_as_written(parsed, printed.map(one => one.term))
+}
+
+fn with_signs(disguised: [u8]) -> List<u8> { disguised.replace("h", "-").replace("t", "−") }

@@ -98,7 +98,7 @@ fn print_term(input: cli.FileOrDash, number: TermNumber) {
   claim never uses files except [files.read]
 
   if io.is_same_file(source(input), "/dev/stdout") and is_stored(source(input)) { fail SameFile {} }
-  answer = lookup.answer(archive.stretches(read(input), memory()), number)
+  answer = archive.look_up(read(input), number, memory())
   io.write_stdout(report.answer_line(number, answer))
 }
 
