@@ -99,6 +99,19 @@ pub fn stretches(packed: [u8], memory: Int? = none) -> List<Stretch> {
 
 // Returns one term of a packed table, without writing out its text.
 pub fn look_up(packed: [u8], number: TermNumber, memory: Int? = none) -> Answer {
+  // It refuses the files that `unpack` does, and has every term of the others.
+  claim if unpack(packed, memory) fails _ { fails }
+  claim if unpack(packed, memory) returns _
+      and number <= stretch.values(decode(packed).terms).size {
+    succeeds and result is not :past_end(_)
+  }
+
+  // Apart from its sign, the term is the stored one. It's a misprint just if one is listed there.
+  claim if succeeds and result is :in_table(given) | :misprint(given, _) {
+    given.value().abs() == stretch.values(decode(packed).terms)[number - 1].abs()
+      and lookup.marks(decode(packed).terms)[number - 1] == Int(result is :misprint(_, _))
+  }
+
   (terms, expanded) = open(packed, memory)
   match lookup.answer(terms, number) {
     :in_table(given) => :in_table(expanded.as_written(number - 1, given))
@@ -194,7 +207,10 @@ fn Archive.encode(self) -> List<u8> {
 pub fn decode(packed: [u8]) -> Archive {
   // It only recurses into strands, which hold no strands themselves.
   claim never panics except ["deep recursion"]
-  claim if succeeds { is_sealed(packed) }
+  claim if succeeds {
+    is_sealed(packed) and stretch.is_allowed(result.terms, false)
+  }
+
   claim every written: Archive {
     if written.is_stored_in(packed) { succeeds and result == written }
   }

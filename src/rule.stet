@@ -72,6 +72,12 @@ pub spec fn Rule.sequence(self, seeds: [Int], count: Int) -> [Int] {
   earlier + [@next(earlier) else 0]
 }
 
+pub proof fn Rule.sequence_keeps_terms(self, seeds: [Int], count: Int, at: Size) {
+  claim if at < count { @sequence(seeds, count)[at] == @sequence(seeds, at + 1)[at] }
+
+  if at + 1 < count { @sequence_keeps_terms(seeds, count - 1, at) }
+}
+
 // Whether the rule has a value for each of those terms.
 pub spec fn Rule.gives(self, seeds: [Int], count: Int) -> Bool {
   every n in seeds.size..count { @next(@sequence(seeds, n)) is not none }
@@ -212,25 +218,62 @@ pub fn Rule.generate(self, seeds: [Term], count: Size) -> List<Term> {
 // to give it or an earlier one.
 pub fn Rule.term_at(self, seeds: [Term], index: Size) -> Term? {
   require seeds.size == @order()
+  claim (result is not none) == @gives(term.values(seeds), index + 1)
+  claim if result is some(found) {
+    found.value() == @sequence(term.values(seeds), index + 1)[index]
+  }
 
   if index < seeds.size { return seeds[index] }
+  var recent = copy seeds
   if @pattern is :varying(factors) {
-    return step_to(index, seeds, (n, recent) => factors.next(n, recent, @modulus))
+    for n in seeds.size..index + 1 {
+      invariant @gives(term.values(seeds), n)
+      invariant is_tail(term.values(recent), @sequence(term.values(seeds), n), seeds.size)
+
+      proof factors.looks_back_by_order(
+        n,
+        term.values(recent),
+        @sequence(term.values(seeds), n),
+        seeds.size,
+      )
+      slide(edit recent, try factors.next(n, recent, @modulus), seeds.size)
+    }
+  } else {
+    formula = @formula()
+    for n in seeds.size..index + 1 {
+      invariant is_tail(term.values(recent), @sequence(term.values(seeds), n), seeds.size)
+
+      proof @looks_back_by_order(term.values(recent), @sequence(term.values(seeds), n))
+      slide(edit recent, formula.next(recent), seeds.size)
+    }
   }
 
-  formula = @formula()
-  step_to(index, seeds, (_, recent) => formula.next(recent))
+  recent[recent.size - 1]
 }
 
-// Only the latest terms are kept, since exact ones can grow to gigabytes in all.
-fn step_to(index: Size, seeds: [Term], next: fn(Int, [Term]) -> Term?) -> Term? {
-  var recent = copy seeds
-  for n in seeds.size..index {
-    recent.push(try next(n, recent))
-    if recent.size == 2 * seeds.size { recent.remove_range(0, seeds.size) }
-  }
+// Adds a term, and drops those that are no longer needed. Exact ones can grow to gigabytes in all.
+fn slide(edit recent: List<Term>, take next: Term, order: Size) {
+  recent.push(next)
+  if recent.size == 2 * order { recent.remove_range(0, order) }
+}
 
-  next(index, recent)
+// Whether `recent` has the last terms of `all`, and at least `order` of them.
+spec fn is_tail(recent: [Int], all: [Int], order: Int) -> Bool {
+  order <= recent.size <= all.size and recent == all[all.size - recent.size..]
+}
+
+proof fn Rule.looks_back_by_order(self, recent: [Int], all: [Int]) {
+  require is_tail(recent, all, @order())
+  claim @unreduced_next(recent) == @unreduced_next(all)
+
+  if @pattern is :differences(order) { differences_look_back(order, order, recent, all) }
+}
+
+proof fn differences_look_back(order: Int, lags: Int, recent: [Int], all: [Int]) {
+  require is_tail(recent, all, lags)
+  claim by_differences(order, lags, recent) == by_differences(order, lags, all)
+
+  if lags > 0 { differences_look_back(order, lags - 1, recent, all) }
 }
 
 // A pattern without n comes down to a sum of multiples of earlier terms, with one tap for each.

@@ -36,6 +36,37 @@ pub spec fn Ruled.values(self) -> [Int] {
 // Whether the rule has a value for every term, even one that's misprinted.
 pub spec fn Ruled.is_given(self) -> Bool { @rule.gives(term.values(@seeds), @count) }
 
+pub spec fn Ruled.has_misprint(self, at: Int) -> Bool {
+  any misprint in @misprints { misprint.at == at }
+}
+
+// One term is its misprint, if it has one, and otherwise the last of the rule's terms up to it.
+pub proof fn Ruled.value_at(self, at: Size) {
+  claim every misprint in @misprints {
+    if misprint.at == at { @values()[at] == misprint.given.value() }
+  }
+
+  claim if at < @count and not @has_misprint(at) {
+    @values()[at] == @rule.sequence(term.values(@seeds), at + 1)[at]
+  }
+
+  overlaid_at(@rule.sequence(term.values(@seeds), @count), @misprints, at)
+  @rule.sequence_keeps_terms(term.values(@seeds), @count, at)
+}
+
+proof fn overlaid_at(terms: [Int], misprints: [Misprint], at: Size) {
+  require is_in_order(misprints)
+  claim every misprint in misprints {
+    if misprint.at == at < terms.size { overlaid(terms, misprints)[at] == misprint.given.value() }
+  }
+
+  claim if at < terms.size and every misprint in misprints { misprint.at != at } {
+    overlaid(terms, misprints)[at] == terms[at]
+  }
+
+  if misprints.size > 0 { overlaid_at(terms, misprints[..misprints.size - 1], at) }
+}
+
 // Checks the rule against every term, and records each one that breaks it. The rule has to give
 // that many terms.
 pub fn fit(take rule: Rule, take seeds: List<Term>, terms: [Term]) -> Ruled {

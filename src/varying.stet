@@ -49,6 +49,14 @@ spec fn Varying.right_side(self, n: Int, earlier: [Int], lags: Int) -> Int {
   value_at(@factor(lags), n) * back + @right_side(n, earlier, lags - 1)
 }
 
+// The right-hand side is the same after just the last few of the earlier terms.
+pub proof fn Varying.looks_back_by_order(self, n: Int, recent: [Int], all: [Int], lags: Int) {
+  require lags <= recent.size <= all.size, recent == all[all.size - recent.size..]
+  claim @right_side(n, recent, lags) == @right_side(n, all, lags)
+
+  if lags > 0 { @looks_back_by_order(n, recent, all, lags - 1) }
+}
+
 spec fn value_at(polynomial: [Term], n: Int) -> Int {
   constant = polynomial.last() else return 0
   value_at(polynomial[..polynomial.size - 1], n) * n + constant.value()
