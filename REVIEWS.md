@@ -1,0 +1,73 @@
+# Reviews
+
+## 2027-01-09, at fa12a24
+
+### What was tried
+- Over 15,000 tables built from known sequences, exact and reduced, in 1 to 8 columns, with and without misprints. The answers of `term` past the end were compared with the real sequence for about half of them.
+- 1,500 tables with odd signs, padding and separators, and the files in src/packed_before/, with their terms looked up one by one. Those tables all came back, and `term` always agreed with the text.
+- About 200 large or awkward tables, of up to a million terms or 94 MB, and the time of `term` against `unpack`. It was never slower.
+- Odd values of N, the 100,000 limit, files cut short or doubled, links, pipes, redirects, a full output, and the program piped into itself.
+
+Nothing panicked, and no table came back changed. The four bugs are all in which rules are found. Each example writes a table `t`, and then runs `recpack pack t t.rp`.
+
+### Bugs, worst first
+
+**1. The ways to make change get no rule, or wrong answers past the end.**
+
+    coins() { python3 -c "
+    a = [1] + [0] * ($1 - 1)
+    for c in $2:
+        for i in range(c, $1): a[i] += a[i - c]
+    print(*a, sep='\n')"; }
+
+Right: one stretch of about a hundred bytes. These tables follow an exact recurrence from their first term, whose order is the sum of the coins and whose coefficients are 0, 1 and -1. README.md promises order 256, and SPEC.md a few dozen bytes for a million regular terms. With random starting terms, the same two rules are found, and 100,000 terms take 82 and 134 bytes.
+
+| Table | Order | What the program did |
+|-|-|-|
+| `coins 1000000 1,5,10,25 > t` | 41 | `terms 1 to 1000000: plain numbers`, in 4,209,096 bytes. `term t.rp 1000001` says "no rule", and should give 133342333510001 |
+| `coins 100000 1,5,10,25 > t` | 41 | About 20,000 stretches, in 173,976 bytes |
+| `coins 10000 1,2,5,10,20,50 > t` | 88 | About 1,500 stretches, in 36,332 bytes. `term t.rp 10001` gives 8518079396350 with exit code 0, and should give 8518079396351 |
+
+It's the same modulo 10^9+7. Other recurrences that look simpler for a while fail too. Modulo 10^9+7 and starting from ones, 5,000 terms of a(n) = a(n-1) + a(n-100) are printed as some 50 polynomials, and term 5001 is given as 477695681, not 477695682. 100,000 terms of a(n) = a(n-1) + a(n-200) take 362,095 bytes.
+
+**2. Correct negative terms are called misprints, and "corrected" by another column's modulus.**
+
+    python3 -c "for n in range(1000): print(n, n * (n - 10), pow(2, n, 10**9 + 7))" > t
+
+Right: no misprint, and `term 17 is -25`, since 5 × (5 - 10) is -25. Each column follows a rule that README.md says is found, and the first two get no misprint without the third.
+
+The program puts all three under one recurrence `(mod 1000000007), starting 0, 0, 1, 1, -9, …`, and lists six misprints. `term t.rp 17` prints `term 17 is -25, but the rule gives 999999982`. The two numbers are equal by that very modulus, and a student who wrote -25 would be marked wrong. It happened to 851 tables in a sweep of n² + bn + c that dip below 0, beside Fibonacci numbers, tribonacci numbers or powers.
+
+**3. A column of factorials loses its rule beside the last two digits of powers.**
+
+    python3 -c "
+    f = 1
+    for n in range(333333): print(n, pow(2, n, 100), f); f = f * (n + 1) % (10**9 + 7)" > t
+
+Right: three interleaved sequences in about a hundred bytes, the last being `a(n) = n a(n-1) (mod 1000000007)`. README.md says that a table's columns are each searched, and any two of these columns take 57 to 112 bytes. Term 1000002 should be 277540578.
+
+The program prints `12 interleaved sequences`, leaves every factorial as plain numbers, and takes 1,262,847 bytes. `term t.rp 1000002` says "no rule". The first 1,000 rows fail in the same way, in 3,924 bytes.
+
+**4. Six columns are taken as three sequences, and correct terms are called misprints.**
+
+    python3 -c "
+    a, b = 0, 1
+    for n in range(200):
+        print(n, pow(2, n, 10**9 + 7), a, pow(2, n, 101), pow(2, n, 1000), pow(2, n, 7))
+        a, b = b, (a + b) % 7" > t
+
+Right: six sequences and no misprint. README.md promises as many strands as the table has columns, and each column alone gets its rule, in at most 35 bytes.
+
+The program prints `3 interleaved sequences`, with over 30 stretches and four misprints, in 1,237 bytes. `term t.rp 1169` prints `term 1169 is 584, but the rule gives 84`, though 2^194 does end in 584. Even the column of n has "no rule" past the end. A table with four sequences, one term to a line, was likewise taken as two: n, F(n) mod 1009, n - 1 and F(n) mod 10^9+7, for n from 0 to 999, get misprints and take 4,903 bytes.
+
+### For the owner to decide
+README.md or NOTES.md allows each of these, but each was tried, and could hurt a user.
+
+- **An exact column takes on its neighbor's modulus past the end.** For rows of n, n³ and 2^n mod 10^9+7, with n from 1 to 1,000, `term` gives 1001³ as 3002994. For rows of n and 2^n mod 101, up to 100, the next n is 0. A heading does the same: under `2027`, the numbers 0 to 1999 go on to 2027 and then 0. Should columns keep their own rules, now that they're carried on?
+- **`term` doesn't show how little a rule rests on.** In `coins 100000 1,2,5,10,20,50`, the last stretch is a line through 7 terms, and its wrong answer is worded like any other. Should it name the stretch?
+- **A misprint at an edge gets no warning from `term`.** With 7 for the first Fibonacci number, it prints `term 1 is 7`. One in the last row of a table, in any column but the last, also leaves that column with "no rule" past the end, though the ticket says that a misprint doesn't spoil it.
+- **A constant column has "no rule" past the end,** if it has only a few hundred terms, since plain numbers are shorter. So does a table of 200 sevens.
+- **Some correct terms are "corrected".** The squares up to 100² modulo 9973 give `term 100 is 27, but the rule gives 10000`, and go on unreduced. gcd(n, 97) gives `term 97 is 97, but the rule gives 1`. In a cycle with two rounds, a misprint in the first is offered as the right value for the second.
+- **Old files lose their signs past the end.** src/packed_before/typeset.rp holds the powers of -2. Term 60 is negative, but term 62 is given as positive. This is the open question in NOTES.md.
+- **What's printed can be added to the input.** `rules t.rp >> t.rp` exits with 0, and leaves a file that's refused as damaged. So does the refusal's own message in `term t.rp 5 >> t.rp 2>&1`, though with exit code 2. `pack t t.rp >> t` adds the rules to the table.
+- **Time.** A crafted file of 203 bytes kept `term` busy for 25 s. Going 100,000 past the end of an exact recurrence of order 100 took 20 s. A million regular terms, the partitions into at most 20 parts, took 35 s to pack on a busy machine, where README.md says about 1 s.
