@@ -21,3 +21,53 @@ expect 2 packed 'rules packed >> packed'
 expect 2 table 'pack table - > out 2>&1'
 expect 2 table 'pack table out >> table'
 expect 2 packed 'term packed 5 >> packed 2>&1'
+
+# Whatever a command would print, and wherever that's sent, none of it reaches the input. Takes the
+# input, and the exit codes with no redirect and with standard output sent to the input.
+sweep() {
+  for given in "$1" "$1.link" "- < $1" "/dev/stdin < $1"; do
+    usual=$2
+    command=$(echo "$4" | sed "s|INPUT|$given|")
+    expect "$usual" "$1" "$command"
+    expect "$usual" "$1" "$command > log 2>&1"
+    expect "$3" "$1" "$command >> $1"
+    expect "$3" "$1" "$command 1<> $1"
+    expect 2 "$1" "$command 2>> $1"
+    expect 2 "$1" "$command >> $1 2>&1"
+  done
+}
+
+ln -s table table.link
+ln -s packed packed.link
+expect 2 packed 'rules packed --help >> packed'
+sweep table 0 2 'pack INPUT out'
+sweep table 2 2 'pack INPUT missing/out'
+sweep packed 2 2 'unpack INPUT'
+sweep packed 0 0 'unpack INPUT out'
+sweep packed 0 2 'unpack INPUT -'
+sweep packed 0 2 'rules INPUT'
+sweep packed 2 2 'rules INPUT --wrong'
+sweep packed 2 2 'rules INPUT extra'
+sweep table 1 2 'rules INPUT'
+sweep packed 0 2 'term INPUT 5'
+sweep packed 2 2 'term INPUT 0'
+sweep packed 2 2 'term INPUT 9999999'
+
+# The rules aren't printed into the packed file either, by any name for standard output.
+ln -s /dev/stdout stream
+for output in - /dev/stdout /dev/fd/1 stream; do
+  expect 2 table "pack table $output > out 2>&1"
+  expect 2 table "pack table $output > out 2>> table"
+  expect 0 table "pack table $output > out"
+  cmp out good_packed
+
+  # A pipe or a device may take both.
+  "$PROGRAM" pack table "$output" 2>&1 | grep -aq 'bytes packed into'
+  expect 0 table "pack table $output > /dev/null 2>&1"
+done
+
+# A file that's named is replaced, so nothing that's printed can reach the new one.
+for redirect in '> out' '>> out' '2> out' '> out 2>&1'; do
+  expect 0 table "pack table out $redirect"
+  cmp out good_packed
+done
