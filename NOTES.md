@@ -1,7 +1,7 @@
 # Notes
 
 ## Open questions about the spec
-- What should `term` say of a file that was packed when `−7` and `-007` were still read as 7? For now a term in the table is -7, as it is in the unpacked text (rule 13), though `rules` shows 7. What "the rule gives", at a misprint or past the end, comes from the rule that the file holds (rule 9), which never saw those signs.
+None.
 
 ## Rules that must always hold
 1. Unpacking gives back my table exactly as I gave it, with its own misprints, signs, zeros and spaces.
@@ -18,6 +18,7 @@
 12. A rule with n, worked by hand as it's printed, gives every term that it covers, except the listed misprints.
 13. A term that's looked up inside the table is the one that unpacking gives in that place, and it's shown as a misprint just when `rules` lists it as one.
 14. Looking up a term changes no file.
+15. Nothing that's printed is written into the file that's being read.
 
 ## Other rules that a user would notice
 - Any file is a table: each run of digits is a term, and all that lies between terms is kept too. So `1,000` and `3.14` are two terms each, and a file with no numbers is packed rather than refused.
@@ -46,5 +47,6 @@
 - `rules` and `term` refuse every file that `unpack` does, even one that's only too large for this machine's memory.
 - Past the end, a rule with n stops at the first term that it fails to give, by rule 11. That term and the rest of its sequence are refused with the words "no rule" and exit code 2. The file isn't damaged.
 - The 100,000 terms past the end are counted in the table, and not in each interleaved sequence. Where plain numbers leave no rule to carry on, the message says so for a term that's further out too.
-- `term` is refused if its output is redirected to the packed file, as in `term table.rp 5 >> table.rp`.
-- When the packed bytes go to standard output, the rules go to standard error.
+- `pack`, `rules` and `term` are refused if standard output is redirected to their input. Every command is refused if standard error is, with exit code 2 and no message, even if it would have printed nothing there.
+- A wrong command line has no input. Its message, or the help, is kept out of any packed file, but not out of a table, as in `pack table 2>> table`.
+- When the packed bytes go to standard output, the rules go to standard error. If that's the same file, `pack` is refused, and the file gets only the message.

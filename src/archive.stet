@@ -16,7 +16,7 @@ import ./term
 import ./vetting
 import ./wire { Damage }
 
-const signature: [u8; 2] = [0xf1, 1]
+pub const signature: [u8; 2] = [0xf1, 1]
 const checksum_size = 4
 
 // If the choice of separators packs into this many bytes, it's not worth trying another

@@ -1,5 +1,6 @@
 // The command line. This is the only module that touches files.
 import cli
+import file_details
 import io
 import runtime
 import ./archive
@@ -18,7 +19,17 @@ type Command =
 
 Command is cli.Cli
 
-type SameFile {}
+fn Command.input(self) -> cli.FileOrDash {
+  match self {
+    :pack(text, _) => text
+    :unpack(packed, _) | :rules(packed) | :term(packed, _) => packed
+  }
+}
+
+table Clash | message: LogLine {
+  same_file | "the output would overwrite the input"
+  mixed     | "the rules would be printed into the packed file"
+}
 
 // Files are only changed by `write`, and only after the output was found not to be the input.
 claim never uses files except [files.read, write]
@@ -46,10 +57,25 @@ fn read_apart_from(input: cli.FileOrDash, output: cli.FileOrDash) -> List<u8> {
 
   are_named = input.path() is not none and output.path() is not none
   if io.is_same_file(source(input), target(output)) and (are_named or is_stored(source(input))) {
-    fail SameFile {}
+    fail Clash.same_file
   }
 
   read(input)
+}
+
+type Stream = stdout | stderr
+
+fn Stream.path(self) -> Path {
+  if self is :stdout { "/dev/stdout" } else { "/dev/stderr" }
+}
+
+// Whether what's printed to the stream would be written into this file.
+fn prints_into(stream: Stream, file: Path) -> Bool {
+  claim if succeeds and not result {
+    io.is_same_file(file, stream.path()) returned false or is_stored(file) returned false
+  }
+
+  io.is_same_file(file, stream.path()) and is_stored(file)
 }
 
 fn source(input: cli.FileOrDash) -> Path { input.path() else "/dev/stdin" }
@@ -73,8 +99,16 @@ fn pack(input: cli.FileOrDash, output: cli.FileOrDash) {
     }
   }
 
+  // They aren't printed into the table.
+  claim before io.with_stdout(_) { prints_into(:stdout, source(input)) returned false }
+
+  if prints_into(:stdout, source(input)) { fail Clash.same_file }
   text = read_apart_from(input, output)
   takes_stdout = is_stdout(output)
+  if takes_stdout and is_stream(output) and prints_into(:stderr, target(output)) {
+    fail Clash.mixed
+  }
+
   packed = archive.pack(text)
   write(output, packed)
 
@@ -94,16 +128,29 @@ fn unpack(input: cli.FileOrDash, output: cli.FileOrDash) {
   write(output, archive.unpack(read_apart_from(input, output), memory()))
 }
 
+fn print_rules(input: cli.FileOrDash) {
+  claim before io.write_stdout(_) { prints_into(:stdout, source(input)) returned false }
+
+  if prints_into(:stdout, source(input)) { fail Clash.same_file }
+  io.write_stdout(report.describe(archive.stretches(read(input), memory())))
+}
+
 fn print_term(input: cli.FileOrDash, number: TermNumber) {
   claim never uses files except [files.read]
+  claim before io.write_stdout(_) { prints_into(:stdout, source(input)) returned false }
 
-  if io.is_same_file(source(input), "/dev/stdout") and is_stored(source(input)) { fail SameFile {} }
+  if prints_into(:stdout, source(input)) { fail Clash.same_file }
   answer = archive.look_up(read(input), number, memory())
   io.write_stdout(report.answer_line(number, answer))
 }
 
 fn is_stdout(file: cli.FileOrDash) -> Bool {
   file.text() is "-" | "/dev/stdout" | "/dev/fd/1" or io.is_same_file(target(file), "/dev/stdout")
+}
+
+// A file that's named directly is replaced by a new one, which no redirect leads to.
+fn is_stream(file: cli.FileOrDash) -> Bool {
+  file_details.metadata(target(file), follow: false)?.kind is not some(:file)
 }
 
 // This is the machine's memory, or STET_MEMORY if that's set.
@@ -113,19 +160,45 @@ fn run(command: Command) {
   match command {
     :pack(text, packed) => pack(text, packed)
     :unpack(packed, text) => unpack(packed, text)
-    :rules(packed) => io.write_stdout(report.describe(archive.stretches(read(packed), memory())))
+    :rules(packed) => print_rules(packed)
     :term(packed, number) => print_term(packed, number)
   }
 }
 
+// A file that can't be looked at can't be read either, which is reported when it's tried.
+fn has_messages_in_input(command: Command) -> Bool {
+  claim result
+    or prints_into(:stderr, source(command.input())) returned false
+    or prints_into(:stderr, source(command.input())) failed _
+
+  prints_into(:stderr, source(command.input())) catch _ { false }
+}
+
+// A wrong command line has no input, and the limits let none of its files be looked at. But its
+// message, or the help, can still be kept out of any packed file.
+fn report_usage(problem: cli.Error) -> u8 {
+  stream: Stream = if problem.reason is :help { :stdout } else { :stderr }
+  is_packed = holds_packed_table(stream.path()) catch _ { false }
+  if is_packed { 2 } else { cli.report(problem) }
+}
+
+fn holds_packed_table(path: Path) -> Bool {
+  is_stored(path) and io.open(path).read_exact(0, archive.signature.size) == archive.signature[..]
+}
+
 fn main() -> u8 {
-  command = cli.read<Command>("recpack") catch e { return cli.report(e) }
+  claim before run(command) { has_messages_in_input(command) returned false }
+
+  command = cli.read<Command>("recpack", prints_help: false) catch e { return report_usage(e) }
+
+  // Any run may end with a message, if only a crash's. So this refusal comes first, and has none.
+  if has_messages_in_input(command) { return 2 }
   run(command) catch e {
     return match e {
       wire.Damage(damage) => io.report(1, "recpack: can't read the input, as {damage.message}")
       footprint.TooLarge(_) => io.report(2, "recpack: the table is too large to hold in memory")
       lookup.Refusal(refusal) => io.report(2, "recpack: {refusal.message}")
-      SameFile(_) => io.report(2, "recpack: the output would overwrite the input")
+      Clash(clash) => io.report(2, "recpack: {clash.message}")
       io.Error(reason) => io.report(2, "recpack: {reason}")
     }
   }

@@ -61,10 +61,11 @@ for output in - /dev/stdout /dev/fd/1 stream; do
   expect 0 table "pack table $output > out"
   cmp out good_packed
 
-  # A pipe or a device may take both.
+  # A pipe may take both.
   "$PROGRAM" pack table "$output" 2>&1 | grep -aq 'bytes packed into'
-  expect 0 table "pack table $output > /dev/null 2>&1"
 done
+
+expect 0 table 'pack table - > /dev/null 2>&1'
 
 # A file that's named is replaced, so nothing that's printed can reach the new one.
 for redirect in '> out' '>> out' '2> out' '> out 2>&1'; do
