@@ -1,7 +1,8 @@
 // These tests run the real main on a simulated machine.
 import big
 import server/scenarios { CommandResult, check_all_or_nothing, read_file, run_command, write_file }
-import ./samples { catalans, cubes, derangements, factorials, fibonacci, powers, sealed, squares }
+import ./samples { catalans, change, cubes, derangements, factorials, fibonacci, powers, sealed }
+import ./samples { squares }
 
 const digits_of_pi = "3 1 4 1 5 9 2 6\n"
 
@@ -462,5 +463,14 @@ test "past the end, a rule with n isn't carried through a division by 0" with sc
     expect_term(1008, "is past the end, and the rule gives {values[1007]}")
     expect run_command("term packed 1009")
       == refusal(2, "that term is past the end, and no rule gives it, as the last one stops short")
+  })
+}
+
+test "the ways to make change get their rule, and the right next term" with scenarios {
+  with_tool(() => {
+    write_file("table", lines_of(change([1, 2, 5, 10, 20, 50], 5000)))
+    expect run_command("pack table packed").exit_code == 0
+    expect run_command("rules packed").stdout.lines().size == 1
+    expect_term(5001, "is past the end, and the rule gives 272052141926")
   })
 }

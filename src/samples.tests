@@ -55,6 +55,16 @@ pub fn derangements(count: Size, modulus: Int = 1_000_000_007) -> List<Int> {
   values
 }
 
+// The ways to make each amount from 0 up, with any number of each of these coins.
+pub fn change(coins: [Int], count: Size) -> List<Int> {
+  var ways = List.filled_by(count, amount => Int(amount == 0))
+  for coin in coins {
+    for amount in coin..count { ways[amount] += ways[amount - coin] }
+  }
+
+  ways
+}
+
 // Follows a recurrence from random starting terms, using none of the program's code.
 pub fn recurrent(coefficients: [Int], count: Size, modulus: Int) -> List<Int> {
   var values = noise(coefficients.size, modulus, seed: 2)

@@ -41,6 +41,12 @@ check 37 'terms 1 to 1000000: a(n) = -194 a(n-1) (mod 894), starting 1' 'print b
 check 40 'terms 1 to 1000000: a(n) = 2 a(n-1) - 2 a(n-3) + a(n-4), starting 0, 0, 1, 2' \
   'printf "%.0f\n", int(n * n / 4)'
 
+# The ways to make change with coins of 1, 5, 10 and 25 look simpler for a while, and take 4 units.
+units=20
+check 149 'terms 1 to 1000000: a(n) = a(n-1) + a(n-5) - a(n-6) + a(n-10) - a(n-11) - a(n-15) +' \
+  'x[n] = 1 + x[n - 5]; y[n] = x[n] + y[n - 10]; z[n] = y[n] + z[n - 25]; printf "%.0f\n", z[n]'
+units=10
+
 # A special opening term is left outside its rule.
 check 48 'terms 2 to 1000000: polynomial of degree 1, starting 4, 8' 'print (n ? 4 * n : 1)'
 
