@@ -20,6 +20,23 @@ pub fn find(window: Window, modulus: Modulus) -> List<Int>? {
   none
 }
 
+// A long recurrence may open with terms that follow shorter ones. So this goes on through the whole
+// window, and returns each rule that's confirmed on the way, if it holds from the first term.
+pub fn find_all(window: Window, modulus: Modulus) -> List<List<Int>> {
+  var solver = Solver { modulus }, found = List<List<Int>>()
+  for term in window.terms {
+    solver.add(term.reduce(modulus))
+    order = solver.order()
+    if order > window.max_order { break }
+    is_confirmed = solver.terms.size == 2 * order + window.confirmations
+    if is_confirmed and order > 0 and solver.relation[order] != 0 {
+      found.push(solver.coefficients() else continue)
+    }
+  }
+
+  found
+}
+
 // The sum of `relation[lag] * a(n - lag)` is 0 throughout the terms so far. The relation is scaled
 // at each step and not divided, since an inverse costs as much as dozens of products.
 type Solver {

@@ -17,6 +17,12 @@ test "a rule is found at the greatest order asked for, and not above it" {
   expect found_in(recurrent(coefficients + [1], 60, 1009), 1009) is none
 }
 
+test "each rule that the opening terms follow is found, and then the one for them all" {
+  steps = terms_of(List.filled_by(100, n => 1 + n / 30))
+  longest = List.filled_by(31, i => Int(i is 0 | 29) - Int(i == 30))
+  expect find_all(Window(steps, 40), 1009) == [[1], longest]
+}
+
 fn holds(coefficients: [Int], values: [Int]) -> Bool {
   for n in coefficients.size..values.size {
     var sum = 0

@@ -4,6 +4,7 @@
 // long and beats plain numbers, and so never looks inside. Here each copy is packed alone, and the
 // period stays only if it's shorter than they are.
 import ./edges { Leeway }
+import ./long_rules
 import ./periods
 import ./rule { Rule }
 import ./ruled { Ruled }
@@ -228,6 +229,10 @@ fn Reviewer.alone(edit self, terms: [Term], scope: Scope) -> List<Stretch> {
     }
 
     stretches.push(found)
+  }
+
+  if @patience > 0 {
+    stretches = long_rules.review(stretches, terms, scope, @leeway)
   }
 
   @known[key] = stretches

@@ -17,6 +17,10 @@ const large_prime = (1 << 63) - 25
 // This is enough for any modulus up to 1,000.
 const max_base = 1000
 
+// A long recurrence's modulus is guessed from this many terms, and from this many other rules.
+const modulus_sample_size = 4096
+const max_known_moduli = 3
+
 // Returns the simplest rules that the terms from `at` on seem to follow.
 pub fn simplest(terms: [Term], at: Size, max_order: Size) -> List<Guess> {
   window = Window(terms[at..], max_order)
@@ -80,6 +84,39 @@ fn recurrence(window: Window, modulus: Modulus?, terms: [Term], at: Size) -> Gue
 
   coefficients.truncate(order)
   guess(Rule { pattern: :recurrence(coefficients), modulus }, terms, start)
+}
+
+// Returns every recurrence with this modulus that the terms from `at` on seem to follow, and not
+// just the simplest. Its starting terms have to be remainders too.
+pub fn recurrences(terms: [Term], at: Size, max_order: Size, modulus: Modulus?) -> List<Guess> {
+  window = Window(terms[at..], max_order)
+  berlekamp_massey.find_all(window, modulus else large_prime)
+    .map(coefficients => guess(Rule { pattern: :recurrence(coefficients), modulus }, terms, at))
+    .filter(found => {
+      divisor = modulus else return true
+      found.seeds.all(seed => seed == :small(seed.reduce(divisor)))
+    })
+}
+
+// Returns the moduli that a recurrence for the first terms may have, beginning with none. Some come
+// from the rules that are `known` in the same table.
+pub fn likely_moduli(terms: [Term], max_order: Size, known: [Rule]) -> List<Modulus?> {
+  var likely: List<Modulus?> = [none]
+  for rule in known {
+    if likely.size <= max_known_moduli { likely.push_unique(rule.modulus) }
+  }
+
+  window = Window(terms, max_order)
+  sample = Window { ..window, terms: terms.first_items(modulus_sample_size) }
+  likely.push_unique(hankel.find_modulus(window))
+  for prime in moduli.likely_primes(sample) { likely.push_unique(prime) }
+
+  // The largest term may stand for -1. The first is left out, as it may belong to a heading.
+  if moduli.largest_remainder(sample.terms[1..])?.checked_add(1) is some(above) {
+    likely.push_unique(Modulus.of(above))
+  }
+
+  likely
 }
 
 fn guess(take rule: Rule, terms: [Term], at: Size) -> Guess {

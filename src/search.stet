@@ -8,13 +8,15 @@
 // A probe gets its rules from guesses.stet, and those with n from guesses_with_n.stet.
 //
 // A long period can hide the rules of the terms that it repeats, so copies.stet goes over the
-// result. So does hidden_strands.stet, for interleaved sequences that one rule hides. Then
-// vetting.stet decides what's stored.
+// result. So does long_rules.stet, for a recurrence that simpler ones hide, and
+// hidden_strands.stet, for interleaved sequences that one rule hides. Then vetting.stet decides
+// what's stored.
 import ./copies
 import ./edges { Leeway }
 import ./guesses
 import ./guesses_with_n { Depth }
 import ./hidden_strands
+import ./long_rules
 import ./periods
 import ./rule { Rule }
 import ./ruled
@@ -32,7 +34,7 @@ const hurried_boost = 4
 
 // A probe has a unit of work for each term between it and the next. With less, it finds nothing.
 const least_work = 16
-const max_order = 256
+pub const max_order = 256
 
 // Strides up to this are tried, and so is the number of columns.
 const max_stride = 12
@@ -107,7 +109,8 @@ pub fn plan(terms: [Term], columns: Size = 1, leeway: Leeway = :last_term) -> Li
 }
 
 pub fn propose(terms: [Term], scope: Scope, leeway: Leeway = :last_term) -> List<Stretch> {
-  reviewed = copies.review(split(terms, scope), scope, leeway)
+  var reviewed = copies.review(split(terms, scope), scope, leeway)
+  reviewed = long_rules.review(reviewed, terms, scope, leeway)
   if scope is :whole(columns) and leeway is not :any_edge {
     hidden_strands.separate(reviewed, columns)
   } else {

@@ -8,6 +8,7 @@
 //   2  interleaved  a count of strands, which take turns to give a term, and each one's list of
 //                   stretches. Those can't be interleaved themselves
 import ./plain
+import ./rule { Rule }
 import ./ruled { Ruled }
 import ./term { Term }
 import ./wire { Damage }
@@ -33,6 +34,15 @@ pub fn Stretch.count(self) -> Size {
 
 pub fn Stretch.is_period(self) -> Bool {
   self is :ruled(ruled) and ruled.rule.pattern is :period(_)
+}
+
+// Returns the rules of the stretches, and of their strands.
+pub fn rules_in(stretches: [Stretch]) -> List<Rule> {
+  stretches.flat_map(stretch => match stretch {
+    :plain(_) => List<Rule>()
+    :ruled(ruled) => [ruled.rule]
+    :interleaved(_, strands) => strands.flat_map(rules_in)
+  })
 }
 
 // The terms that the stretches stand for.
