@@ -474,3 +474,12 @@ test "the ways to make change get their rule, and the right next term" with scen
     expect_term(5001, "is past the end, and the rule gives 272052141926")
   })
 }
+
+test "Catalan numbers keep their rule before factorials" with scenarios {
+  with_tool(() => {
+    expect_rules(lines_of(catalans(500, 10_007) + factorials(500)), """
+      terms 1 to 500: (n + 1) a(n) = (4 n - 2) a(n-1) (mod 10007), starting at n = 0 with 1
+      terms 501 to 1000: a(n) = n a(n-1) (mod 1000000007), starting at n = 0 with 1
+      """)
+  })
+}

@@ -27,3 +27,7 @@ check 99 "terms 1 to 1000000: a(n) = (n - 1) a(n-1) + (n - 1) a(n-2) $start, 0" 
 check 99 'misprint: term 3 is 7, but the rule gives 2' "print (n == 2 ? 7 : b); $factorial"
 check 99 "terms 2 to 1000000 by 2: a(n) = n a(n-1) $start" \
   "if (n % 2) { print b; b = b * (n + 1) / 2 % $p } else { printf \"%d \", n / 2 }"
+
+# The terms that follow these factorials begin 1, 1, 2 somewhere too.
+check 99 "terms 1 to 500000: a(n) = n a(n-1) $start" \
+  "if (n < 501000) { print (n < 500000 ? b : int((n - 500000) / 10)); $factorial }"
