@@ -888,6 +888,66 @@ test "a table is split between rules with n, and each copy gets its rule" {
   expect outlines(catalans(100).repeat(3)) == List.filled(3, expected[1])
 }
 
+// Sequences from a camp's tables. Many of them open with the same few terms.
+type Known =
+  | factorial_numbers
+  | catalan_numbers
+  | derangement_numbers
+  | fibonacci_numbers
+  | sums_of_ten
+  | powers_of_two
+  | tenths
+  | quarter_squares
+
+fn Known.values(self, count: Size, modulus: Int) -> List<Int> {
+  match self {
+    :factorial_numbers => factorials(count, modulus)
+    :catalan_numbers => catalans(count, modulus)
+    :derangement_numbers => derangements(count, modulus)
+    :fibonacci_numbers => fibonacci(count, modulus)
+    :sums_of_ten => {
+      var values = Opening.last_only.seeds(10)
+      while values.size < count { values.push(values.last_items(10).sum() % modulus) }
+      values
+    }
+    :powers_of_two => powers(2, modulus, count)
+    :tenths => List.filled_by(count, n => n / 10)
+    :quarter_squares => List.filled_by(count, n => n * n / 4)
+  }
+}
+
+test "the sequence that opens a table keeps the rule that it gets alone, whichever follows" {
+  first = each(Known.all)
+  (count, more) = each((500, 500), (100, 1170), (1000, 100))
+  opening = first.values(count, each(10_007, usual_prime))
+  [:ruled(_, own, [])] = outlines(opening) else panic("each has a rule")
+  for second in Known.all {
+    // The same sequence again may really be the first one's remainders.
+    if second == first { continue }
+    found = outlines(opening + second.values(more, usual_prime))
+
+    // Its last few terms may fit the next sequence too.
+    expect found[0] is :ruled(kept, rule, _) and rule == own and kept >= count - 10
+  }
+}
+
+test "a constant keeps its rule before terms that nearly follow it" {
+  sparse = noise(5000, 10).map(digit => Int(digit == 0))
+  expect outlines(List.filled(5000, 0) + [1] + sparse)[0] == :ruled(5000, polynomial(0), [])
+}
+
+test "a sequence takes no modulus from the next one's opening terms" {
+  tenths = Known.tenths.values(1000, usual_prime)
+  next = each(List.filled_by(1000, n => n / 5), Known.sums_of_ten.values(1000, usual_prime))
+  expect outlines(tenths + next) is [:ruled(1000, rule, []), :ruled(1000, _, [])]
+    and rule.modulus is none
+}
+
+test "a later sequence isn't lost to the next one either" {
+  expect outlines(cubes(3000) + catalans(500, 10_007) + factorials(500))
+    == [cubic(3000), :ruled(500, catalan_rule(10_007), []), :ruled(500, factorial_rule(), [])]
+}
+
 test "a small rule with n is found in a short stretch of a long table" {
   set_time_limit(120s)
   at = each(3456, 11_111, 17_000)
