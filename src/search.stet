@@ -392,10 +392,21 @@ fn Pass.follow(self, guess: Guess, terms: [Term], edit finds: List<Find>) -> Rea
       return @follow(reduced, terms, edit finds)
     }
 
-    finds.push(weigh(:ruled(fitted), terms, reach.start, reach.end))
+    find = weigh(:ruled(fitted), terms, reach.start, reach.end)
+    if not @is_in_the_way(find, reach.rule, covered) { finds.push(find) }
   }
 
   reach
+}
+
+// Two sequences that open alike pass for a period, with all of the first as its cycle. If that's
+// left plain, nothing would look at its terms again. So it's dropped, unless it's worth cutting out
+// and they have no rule.
+fn Pass.is_in_the_way(self, find: Find, rule: Rule, covered: [Term]) -> Bool {
+  (:plain(_), :period(length)) = (find.stretch, rule.pattern) else return false
+  if covered.size >= 2 * length { return false }
+  find.saving <= 0
+    or split(covered, @scope, @boost * covered.size, @is_hurried).any(part => part is not :plain(_))
 }
 
 // Returns the interleaved stretch around `at`, with each of its strands split in turn.
