@@ -3,13 +3,14 @@
 // This tries every recurrence at a few places, and puts one in wherever it's shorter.
 import ./edges { Leeway }
 import ./guesses
+import ./rule { Rule }
 import ./ruled { Ruled }
 import ./search { Scope }
 import ./splices
 import ./stretch { Stretch }
 import ./term { Term }
 import ./vetting
-import ./walk { Reach }
+import ./walk { Guess, Reach }
 import ./wraps
 
 // A rule has to cover this many terms. Shorter stretches are left as the search found them.
@@ -22,12 +23,21 @@ data Placed { start: Size, fitted: Ruled }
 
 fn Placed.end(self) -> Size { @start + @fitted.count }
 
-fn Placed.is_clean(self) -> Bool {
-  @fitted.count >= least_count and @fitted.misprints.is_empty()
+// Returns the first place from `at` on where the rule is broken, or else its end.
+fn Placed.next_break(self, at: Size) -> Size {
+  @start + (@fitted.misprints.first_where(one => @start + one.at >= at)?.at else @fitted.count)
 }
 
-fn Placed.is_same_as(self, reach: Reach) -> Bool {
-  (@start, @end()) == (reach.start, reach.end) and @fitted.rule == reach.rule
+// Following a guess is slow. It's only worth it if it's simpler, or goes on where this rule breaks.
+fn Placed.might_lose_to(self, guess: Guess, terms: [Term]) -> Bool {
+  end = @next_break(guess.at + guess.seeds.size)
+  bare_size(guess.rule, guess.seeds) < bare_size(@fitted.rule, @fitted.seeds)
+    or (guess.seeds.size <= end < terms.size
+      and guess.rule.formula().next(terms[..end]) == terms[end])
+}
+
+fn bare_size(rule: Rule, seeds: [Term]) -> Size {
+  Stretch.ruled(ruled.fit(rule, seeds, seeds)).size()
 }
 
 fn Placed.saving(self, terms: [Term]) -> Int {
@@ -47,44 +57,52 @@ pub fn review(
     present = ruled_at(at, stretches)
     rivals = reaches_from(terms, at, stretches, present).map(reach => fit(reach, terms))
     at += terms.size.ceil_div(tries)
-    if present is some(own) and own.is_clean() { at = max(at, own.end()) }
+    if present is some(own) and own.fitted.misprints.is_empty() { at = max(at, own.end()) }
     best = rivals.max_by(rival => rival.saving(terms)) else continue
     way = splices.put(:ruled(best.fitted), best.start, stretches, terms, scope)
     if vetting.size_when_cut(way, leeway) < vetting.size_when_cut(stretches, leeway) {
       (stretches, at) = (way, best.end())
+    } else if best.fitted.misprints.is_empty() {
+      at = max(at, best.end())
     }
   }
 
   stretches
 }
 
-// Returns the stretch that holds the term at `at`, if it has a rule.
+// Returns the stretch that holds the term at `at`, if it has a rule and is long.
 fn ruled_at(at: Size, stretches: [Stretch]) -> Placed? {
   (index, start) = splices.holder_of(at, stretches)
-  if stretches[index] is :ruled(fitted) { Placed { start, fitted } } else { none }
+  :ruled(fitted) = stretches[index] else return none
+  if fitted.count >= least_count { Placed { start, fitted } } else { none }
 }
 
-// Follows each recurrence that's seen at `at`. Returns those that reach far enough, and might be
-// shorter than the `present` rule there.
+// Follows each recurrence that's seen at `at`, unless the `present` rule there is sure to be
+// better. Returns those that reach far enough.
 fn reaches_from(terms: [Term], at: Size, stretches: [Stretch], present: Placed?) -> List<Reach> {
   // The least recurrence for a stretch with no misprint looks back no further than its rule does.
   var max_order: Size = search.max_order
-  if present is some(own) and own.is_clean() { max_order = min(max_order, own.fitted.rule.order()) }
+  if present is some(own) and own.fitted.misprints.is_empty() {
+    max_order = min(max_order, own.fitted.rule.order())
+  }
 
-  size = stretch.total_size(stretches)
   var moduli = guesses.likely_moduli(terms[at..], max_order, stretch.rules_in(stretches))
   var reaches = List<Reach>(), tried = 0
   while moduli.get(tried) is some(modulus) {
     tried += 1
     for guess in guesses.recurrences(terms, at, max_order, modulus) {
-      if Stretch.ruled(ruled.fit(guess.rule, guess.seeds, guess.seeds)).size() >= size { continue }
-      reach = walk.reach(guess, terms.size, i => terms[i])
-      if guesses.wrapped(guess, terms, reach.end) is some(reduced) {
-        moduli.push_unique(reduced.rule.modulus)
+      var end = guess.at + guess.seeds.size
+      if present is some(own) and not own.might_lose_to(guess, terms) {
+        end = max(end, own.next_break(end))
+      } else {
+        reach = walk.reach(guess, terms.size, i => terms[i])
+        end = reach.end
+        if reach.count() >= least_count { reaches.push(reach) }
       }
 
-      is_present = present is some(own) and own.is_same_as(reach)
-      if reach.count() >= least_count and not is_present { reaches.push(reach) }
+      if guesses.wrapped(guess, terms, end) is some(reduced) {
+        moduli.push_unique(reduced.rule.modulus)
+      }
     }
   }
 
