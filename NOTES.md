@@ -41,6 +41,7 @@ None.
 - A rule with n is printed with each polynomial multiplied out, in falling powers, and its leading sign outside. The numbers have no common factor, and the first is positive. Modulo a prime the first is 1, unless the prime is above ten million and a multiple of the rule has every number from -1,000 to 1,000. Then the least such multiple is printed.
 - A coefficient modulo m is printed as the number nearest 0, so m - 1 is shown as -1. Only the first ten starting terms are printed.
 - Terms that differ from an exact rule by a modulus aren't misprints, if there are two of them, or the rule is negative there, or it's one of the three primes above. The rule gets that modulus, even if it costs a few bytes.
+- The first sequence's rule stays exact, even if that costs a few bytes, where a modulus would only explain terms that begin the next rule's stretch, or that are all the same. That goes only if other terms follow them.
 - A modulus that isn't prime is often found too, but may be missed, except for the powers that README.md names. Their 1 has to be the table's first term for that, so under a heading with a number in it they may be missed too. If several moduli give the same powers, the printed one may not be the one that the table was made with.
 - Columns that are all padded on the left with spaces or zeros, or all on the right with spaces, cost only a few bytes each. A small table's padding on the right may go unnoticed. Other uneven spacing is kept exactly, but costs some bits for each term.
 - An output file that already exists is replaced, unless it's the input, by any name or by a redirect, as in `pack table - >> table`.

@@ -8,15 +8,16 @@
 // A probe gets its rules from guesses.stet, and those with n from guesses_with_n.stet.
 //
 // A long period can hide the rules of the terms that it repeats, so copies.stet goes over the
-// result. So does long_rules.stet, for a recurrence that simpler ones hide, and
-// hidden_strands.stet, for interleaved sequences that one rule hides. Then vetting.stet decides
-// what's stored.
+// result. So does long_rules.stet, for a recurrence that simpler ones hide, openings.stet, for
+// the first sequence's own rule, and hidden_strands.stet, for interleaved sequences that one rule
+// hides. Then vetting.stet decides what's stored.
 import ./copies
 import ./edges { Leeway }
 import ./guesses
 import ./guesses_with_n { Depth }
 import ./hidden_strands
 import ./long_rules
+import ./openings
 import ./periods
 import ./rule { Rule }
 import ./ruled
@@ -111,6 +112,7 @@ pub fn plan(terms: [Term], columns: Size = 1, leeway: Leeway = :last_term) -> Li
 pub fn propose(terms: [Term], scope: Scope, leeway: Leeway = :last_term) -> List<Stretch> {
   var reviewed = copies.review(split(terms, scope), scope, leeway)
   reviewed = long_rules.review(reviewed, terms, scope, leeway)
+  reviewed = openings.review(reviewed, terms, scope, leeway)
   if scope is :whole(columns) and leeway is not :any_edge {
     hidden_strands.separate(reviewed, columns)
   } else {
@@ -189,7 +191,7 @@ pub fn work_in_vain(count: Size) -> Size { max(count, min(count * max_boost, tab
 fn Pass.work(self) -> Size { @spacing * @boost }
 
 // Looking for a rule takes time in proportion to the square of its order.
-fn order_for(work: Size) -> Size { min(work.isqrt() / 2, max_order) }
+pub fn order_for(work: Size) -> Size { min(work.isqrt() / 2, max_order) }
 
 fn Pass.max_order(self) -> Size { order_for(@work()) }
 
@@ -401,12 +403,12 @@ fn Pass.follow(self, guess: Guess, terms: [Term], edit finds: List<Find>) -> Rea
 
 // Two sequences that open alike pass for a period, with all of the first as its cycle. If that's
 // left plain, nothing would look at its terms again. So it's dropped, unless it's worth cutting out
-// and they have no rule.
+// and a quick look finds no rule in them.
 fn Pass.is_in_the_way(self, find: Find, rule: Rule, covered: [Term]) -> Bool {
   (:plain(_), :period(length)) = (find.stretch, rule.pattern) else return false
   if covered.size >= 2 * length { return false }
   find.saving <= 0
-    or split(covered, @scope, @boost * covered.size, @is_hurried).any(part => part is not :plain(_))
+    or split(covered, @scope, covered.size, is_hurried: true).any(part => part is not :plain(_))
 }
 
 // Returns the interleaved stretch around `at`, with each of its strands split in turn.

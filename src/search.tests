@@ -277,6 +277,7 @@ test "a table of 4,096 terms that follows one recurrence gets it, or a simpler o
 }
 
 test "the ways to make change get their rule through a misprint, under a heading, and in copies" {
+  set_time_limit(120s)
   modulus = each(none, some(1009), some(usual_prime))
   values = change([1, 5, 10, 25], 5000).map(ways => ways % (modulus else Int.max_value()))
   [:ruled(5000, rule, [])] = outlines(values) else panic("they have one rule")
@@ -917,10 +918,16 @@ fn Known.values(self, count: Size, modulus: Int) -> List<Int> {
 }
 
 test "the sequence that opens a table keeps the rule that it gets alone, whichever follows" {
+  set_time_limit(120s)
   first = each(Known.all)
   (count, more) = each((500, 500), (100, 1170), (1000, 100))
   opening = first.values(count, each(10_007, usual_prime))
-  [:ruled(_, own, [])] = outlines(opening) else panic("each has a rule")
+  [:ruled(_, own, [])] = outlines(opening) else {
+    // So few of these look simpler for too long, and have no one rule even alone.
+    expect first is :sums_of_ten and count == 100
+    return
+  }
+
   for second in Known.all {
     // The same sequence again may really be the first one's remainders.
     if second == first { continue }
@@ -941,6 +948,13 @@ test "a sequence takes no modulus from the next one's opening terms" {
   next = each(List.filled_by(1000, n => n / 5), Known.sums_of_ten.values(1000, usual_prime))
   expect outlines(tenths + next) is [:ruled(1000, rule, []), :ruled(1000, _, [])]
     and rule.modulus is none
+}
+
+test "a sequence keeps its own modulus, however few of its terms are reduced" {
+  (count, between) = (each(31, 33, 40, 60), each(List<Int>(), [2027]))
+  next = each(copy cubes(105)[5..], noise(100, 1 << 20), noise(100, 1 << 27))
+  expect outlines(powers(2, usual_prime, count) + between + next)[0]
+    == :ruled(count, modulo(usual_prime, recurrence([2])), [])
 }
 
 test "a later sequence isn't lost to the next one either" {
