@@ -483,3 +483,12 @@ test "Catalan numbers keep their rule before factorials" with scenarios {
       """)
   })
 }
+
+test "a table of powers gets a rule for each column" with scenarios {
+  with_tool(() => {
+    rows = List.filled_by(200, n => List.filled_by(8, k => "{(n + 1).pow(k + 1)}").join(" "))
+    write_file("table", rows.join("\n"))
+    expect run_command("pack table packed").stdout.lines().size == 10
+    expect_term(1601, "is past the end, and the rule gives 201")
+  })
+}
