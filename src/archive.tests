@@ -1,6 +1,7 @@
 import random
 import ./report
-import ./samples { catalans, cubes, fibonacci, noise, recurrent, sealed, squares, terms_of }
+import ./samples { catalans, cubes, factorials, fibonacci, noise, powers, recurrent, sealed }
+import ./samples { squares, terms_of }
 import ./term { Term }
 
 test "a file, worked by hand" {
@@ -136,6 +137,88 @@ test "signs cost only a few bytes if they're written alike, wherever they fall" 
 test "a first separator that's unlike the rest is still a misprint, as that's shorter" {
   text = "0: " + squares(200)[1..].map(square => "{square}\n").join("")
   expect decode(pack(text)).layout.choices is [:ruled(fitted)] and fitted.misprints[0].at == 0
+}
+
+table Reduction | modulus: Int {
+  digit         | 10
+  small         | 101
+  middle        | 1009
+  contest       | 1_000_000_007
+}
+
+type Power = Int where 1 <= it <= 7
+
+type Column =
+  | power(Power)
+  | dipping(root: u8)
+  | reduced_power(Power, Reduction)
+  | growth(base: Power, Reduction)
+  | fibonacci_numbers(Reduction)
+  | factorial_numbers
+  | rounded(divisor: Power)
+  | irregular(Reduction)
+
+fn Column.values(self, count: Size) -> List<Int> {
+  match self {
+    :power(degree) => List.filled_by(count, n => n.pow(degree))
+    :dipping(root) => List.filled_by(count, n => n * (n - root))
+    :reduced_power(degree, by) => List.filled_by(count, n => n.pow(degree) % by.modulus)
+    :growth(base, by) => powers(base + 1, by.modulus, count)
+    :fibonacci_numbers(by) => fibonacci(count, by.modulus)
+    :factorial_numbers => factorials(count)
+    :rounded(divisor) => List.filled_by(count, n => n / (divisor + 4))
+    :irregular(by) => noise(count, by.modulus)
+  }
+}
+
+type Width = Int where 2 <= it <= 8
+type RowCount = Int where 100 <= it <= 140
+
+// A table whose last row lacks up to `missing` terms. Any misprint is above that row.
+data Sheet { columns: [Column; 8], width: Width, rows: RowCount, missing: u8, misprint: u16? }
+
+fn Sheet.values(self) -> List<Int> {
+  own = @columns[..@width].map(column => column.values(@rows))
+  count = @rows * @width - Int(@missing) % @width
+  var values = List.filled_by(count, at => own[at % @width][at / @width])
+  if @misprint is some(at) { values[Int(at) % (count - @width)] += 7 }
+  values
+}
+
+fn rows_of(values: [Int], width: Size) -> Text {
+  values.chunks(width).map(row => row.map(value => "{value}").join(" ") + "\n").join("")
+}
+
+// Returns what each column gets as a table of its own, unless one is taken for interleaved ones.
+fn columns_alone(values: [Int], width: Size) -> List<List<Stretch>>? {
+  plans = List.filled_by(width, first => {
+    column =
+      List.filled_by((values.size - first).ceil_div(width), row => values[row * width + first])
+    describe(rows_of(column, 1)).terms
+  })
+
+  if plans.any(plan => plan.any(found => found is :interleaved(_, _))) { none } else { plans }
+}
+
+test "a table is no longer than its columns, each with the rules that it gets alone" (
+  sheet: Sheet,
+) {
+  values = sheet.values()
+  own = columns_alone(values, sheet.width) else return
+  stored = describe(rows_of(values, sheet.width)).terms
+  expect stretch.expand(stored) == terms_of(values)
+
+  // Alone, a column's last term may be taken for a misprint. In the table it's then left outside.
+  edges = own.count(plan => {
+    plan.last() is some(:ruled(fitted)) and fitted.misprints.last()?.at == fitted.count - 1
+  })
+
+  expect stretch.total_size(stored) <= Stretch.interleaved(values.size, own).size() + 3 * edges
+}
+
+test "one sequence that's printed in rows keeps its one rule" {
+  values = each(fibonacci(1200), factorials(1200), cubes(1200))
+  expect describe(rows_of(values, each(2, 3, 10))).terms is [:ruled(_)]
 }
 
 test "a file with a flipped bit, or cut short, or with more after it, is refused" {
