@@ -1,7 +1,8 @@
 # Notes
 
 ## Open questions about the spec
-None.
+- Which matters more in a wide table of irregular terms: that it's no longer than its columns' own rules (rule 16), or that it packs in at most twice the time that it took before columns were tried? Only searching a column shows that it has no rule. For now rule 16 wins, and the columns share the machine's cores. On four cores, a million random terms that took 2 s take about 3.5 s in 10 columns, 9 s in 100 and 25 s in 1,000.
+- Should a heading with numbers in it, such as `n n^2 n^3`, be set aside, so that rule 16 holds for the rows below it? For now it's a row of another length, and such a table is searched only as a whole.
 
 ## Rules that must always hold
 1. Unpacking gives back my table exactly as I gave it, with its own misprints, signs, zeros and spaces.
@@ -19,6 +20,7 @@ None.
 13. A term that's looked up inside the table is the one that unpacking gives in that place, and it's shown as a misprint just when `rules` lists it as one.
 14. Looking up a term changes no file.
 15. Nothing that's printed is written into the file that's being read.
+16. A table of 100 rows or more, each with as many terms but for a short last one, gets an answer no longer than one sequence for each column, by the rules that each gets alone. A misprint in the last row may cost its few bytes, and a column that alone looks like interleaved sequences can't be split again.
 
 ## Other rules that a user would notice
 - Any file is a table: each run of digits is a term, and all that lies between terms is kept too. So `1,000` and `3.14` are two terms each, and a file with no numbers is packed rather than refused.
@@ -27,10 +29,11 @@ None.
 - Each term of a cycle is the commonest in its place, among the first 11 rounds, even if the last is cut short.
 - Rule 10 is about terms. The spacing between them is packed by rules too, but those are never printed, so they stay as short as they can be.
 - Terms are numbered from 1, in reading order. A number in a heading is a term too, and can change the rule: `2027` above 0, 1, 2 and so on is printed as a line modulo 2028.
+- A row is a line with at least one term, and a label is a term. Where the columns' own rules are just as long as another answer, that one stays.
 - In a column's width, `−` counts as one character, as `-` does.
 - Of the rules that were found, the one that saves the most is printed. So two interleaved sequences may be shown as one longer recurrence, and a few regular terms or a few hundred equal ones as plain numbers. They're only shown as one rule with n if their own rules need as many starting terms as it does.
 - Interleaved sequences that share one rule are still printed apart if one has a wrong term at its edge. They're recognized if there are 8 rows or more, and the rule only looks back by multiples of their number, or they're in columns with simpler rules. Otherwise, as with cycles interleaved one to a line or columns that are all constant, they count as one sequence. Where they stay under one rule, the rest of that row may be left outside too.
-- Interleaved sequences that repeat are printed copy by copy, unless one stretch for all the copies takes fewer rules and fewer bytes, or is all that beats the period.
+- Interleaved sequences that repeat are printed copy by copy, unless one stretch for all the copies takes fewer rules and fewer bytes, or is all that beats the period, or rule 16 calls for it.
 - In an interleaved sequence's rule, a(n-1) is the term before in that sequence, not in the table, and n counts only its own terms.
 - A term that a rule with n fails to give isn't a misprint.
 - A stretch never begins with a term that its rule only multiplies by 0.

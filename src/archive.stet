@@ -5,6 +5,7 @@
 //   layout      the text around them, as in packed_layout.stet
 //   4 bytes     the CRC-32 of all that's above, lowest byte first
 import crc
+import ./columns
 import ./edges
 import ./footprint { Budget, TooLarge }
 import ./layout { Layout, Padding, Table }
@@ -155,7 +156,13 @@ fn describe(text: [u8]) -> Archive {
     if other.size() < best.size() { (best, best_terms) = (other, parsed.terms) }
   }
 
-  Archive { terms: search.plan(best_terms, likeliest.columns()), layout: best }
+  planned = if likeliest.row_width() is some(width) and columns.suits(best_terms, width) {
+    columns.plan(best_terms, width)
+  } else {
+    search.plan(best_terms, likeliest.columns())
+  }
+
+  Archive { terms: planned, layout: best }
 }
 
 // Takes the text apart with each padding that it might have. With a wrong one the separators are

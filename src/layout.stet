@@ -285,6 +285,17 @@ pub fn Layout.columns(self) -> Size {
   1 + (@choices[line_start..].find_where(choice => ends_line[choice]) else 0)
 }
 
+// Returns how many terms each line has, if all that have any have as many. The last may have fewer.
+pub fn Layout.row_width(self) -> Size? {
+  ends_line = @separators.map(separator => separator.text.has('\n'))
+  width = 1 + (try @choices.find_where(choice => ends_line[choice]))
+  for i in 0..@choices.size - 1 {
+    if ends_line[@choices[i]] != ((i + 1) % width == 0) { return none }
+  }
+
+  width
+}
+
 // Where a term is. Its `digits` begin after any leading zeros, and so does a term with no sign.
 data Span { minus: Minus?, start: Size, digits: Size, end: Size }
 

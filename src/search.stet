@@ -26,6 +26,7 @@ import ./strides { Effort }
 import ./term { Term }
 import ./vetting
 import ./walk { Guess, Reach }
+import ./wire
 import ./wraps
 
 // A pass over fewer terms than this may work harder on each, by up to `max_boost` times.
@@ -110,7 +111,18 @@ pub fn plan(terms: [Term], columns: Size = 1, leeway: Leeway = :last_term) -> Li
 }
 
 pub fn propose(terms: [Term], scope: Scope, leeway: Leeway = :last_term) -> List<Stretch> {
-  var reviewed = copies.review(split(terms, scope), scope, leeway)
+  review(split(terms, scope), terms, scope, leeway)
+}
+
+// After each pass, this asks whether it `is_beaten`, with the bytes so far, and gives up if it is.
+pub fn propose_unless(terms: [Term], columns: Size, is_beaten: fn(Size) -> Bool) -> List<Stretch>? {
+  scope = Scope.whole(columns)
+  stretches = try split_unless(terms, scope, table_allowance, false, is_beaten)
+  review(stretches, terms, scope, :last_term)
+}
+
+fn review(stretches: [Stretch], terms: [Term], scope: Scope, leeway: Leeway) -> List<Stretch> {
+  var reviewed = copies.review(stretches, scope, leeway)
   reviewed = long_rules.review(reviewed, terms, scope, leeway)
   reviewed = openings.review(reviewed, terms, scope, leeway)
   if scope is :whole(columns) and leeway is not :any_edge {
@@ -128,7 +140,17 @@ pub fn split(
   allowance: Size = table_allowance,
   is_hurried: Bool = false,
 ) -> List<Stretch> {
-  if terms.is_empty() { return [] }
+  split_unless(terms, scope, allowance, is_hurried, _ => false) else panic("it has no rival")
+}
+
+fn split_unless(
+  terms: [Term],
+  scope: Scope,
+  allowance: Size,
+  is_hurried: Bool,
+  is_beaten: fn(Size) -> Bool,
+) -> List<Stretch>? {
+  if terms.is_empty() { return List<Stretch>() }
   var pieces: List<Piece> = [:open(0, terms.size)], spacing = terms.size
   var patience = patience_per_term * terms.size + allowance, pass_allowance = allowance
   while next_pass(pieces, spacing, scope, pass_allowance, is_hurried) is some(pass) {
@@ -142,6 +164,8 @@ pub fn split(
     }
 
     pieces = refined
+    size = pieces.sum(piece => if piece is :settled(found) { lasting_size(found) } else { 0 })
+    if is_beaten(size) { return none }
     spacing /= 2
     if is_hurried { pass_allowance = min(allowance, hurried_boost * terms.size) }
   }
@@ -155,6 +179,20 @@ pub fn split(
   }
 
   all_or_plain(stretches, terms)
+}
+
+// A period's cycle isn't counted, as it may yet give way to far shorter rules.
+fn lasting_size(found: Stretch) -> Size {
+  match found {
+    :ruled(fitted) if found.is_period() => fitted.misprints.sum(one => wire.term_size(one.given))
+    :interleaved(_, strands) => strands.sum(strand => strand.sum(lasting_size))
+    else => found.size()
+  }
+}
+
+// Whether the first terms look like interleaved sequences.
+pub fn opens_interleaved(terms: [Term]) -> Bool {
+  strides.find(terms, 0, List.filled_by(max_stride - 1, i => Size(i + 2)), none) is not none
 }
 
 // Each cut was judged by its surroundings alone, so the whole is checked too.

@@ -1,0 +1,101 @@
+// Weighs a table's columns, each packed alone, against what the search makes of all its terms. The
+// search only sees columns whose rules are simple, and only where the rows have no rule.
+//
+// The two take turns, so that neither does much work once it has lost. Columns are only packed
+// while they might be the shorter, and the search stops once it's longer than all of them.
+import parallel
+import ./edges { Leeway }
+import ./search
+import ./stretch { Strand, Stretch }
+import ./strides
+import ./term { Term }
+import ./vetting
+import ./wire
+
+const least_rows = 100
+
+// In a table with more terms than this, a column may get a quick search first.
+const long_table = 1 << 15
+
+// Whether there are enough rows of `width` terms. The last may have fewer.
+pub fn suits(terms: [Term], width: Size) -> Bool {
+  width >= 2 and terms.size.ceil_div(width) >= least_rows
+}
+
+pub fn plan(terms: [Term], width: Size) -> List<Stretch> {
+  require suits(terms, width)
+  claim vetting.is_sound(result, terms, false) and edges.are_right(result, true)
+
+  var columns = Columns { terms, width }
+  if search.propose_unless(terms, width, size => columns.are_shorter_than(size))
+      is some(proposals) {
+    together = vetting.vet(proposals, terms)
+    if not columns.are_shorter_than(list_size(together)) { return together }
+  }
+
+  vetting.vet([:interleaved(terms.size, columns.packed)], terms)
+}
+
+// The first few columns are `packed`, and take `size` bytes.
+type Columns { terms: [Term], width: Size, packed: List<Strand> = [], size: Size = 0 }
+
+// If this is true, they have all been packed.
+fn Columns.are_shorter_than(edit self, size: Size) -> Bool {
+  while @least_size() < size and @packed.size < @width {
+    // Several are packed at once, if about that many will be needed to tell.
+    usual = if @packed.is_empty() {
+      stretch.plain_size(strides.strand(@terms, 0, @width))
+    } else {
+      @size / @packed.size
+    }
+
+    @pack(((size - @least_size()) / usual).clamp(1, @width - @packed.size))
+  }
+
+  @least_size() < size
+}
+
+// Returns the bytes that the table takes by columns, if those that are left take the least they
+// can.
+fn Columns.least_size(self) -> Size {
+  header = 2 + wire.count_size(@terms.size) + wire.count_size(@width)
+  header + @size + (@width - @packed.size) * least_list_size(@terms.size / @width)
+}
+
+// No terms take fewer bytes than zeros do, as plain numbers or as a constant.
+fn least_list_size(count: Size) -> Size {
+  2 + wire.count_size(count) + min(2 * count.ceil_div(128), 6)
+}
+
+fn list_size(stretches: [Stretch]) -> Size {
+  wire.count_size(stretches.size) + stretch.total_size(stretches)
+}
+
+fn Columns.pack(edit self, more: Size) {
+  (terms, width, done) = (@terms, @width, @packed.size)
+  for strand in take parallel.filled_by(more, i => strand_for(terms, done + i, width)) {
+    @size += list_size(strand)
+    @packed.push(strand)
+  }
+}
+
+// Returns the column that begins with term number `first`, as it would be stored.
+fn strand_for(terms: [Term], first: Size, width: Size) -> Strand {
+  column = strides.strand(terms, first, width)
+  leeway = Leeway.last_term.of_part(first == (terms.size - 1) % width)
+  vetting.vet(alone(column, terms.size > long_table), column, leeway, is_strand: true)
+}
+
+// A column can't be stored as interleaved sequences. Looking for those is most of the work on
+// irregular terms, but now and then it leads to a rule, or shows where to cut.
+fn alone(column: [Term], is_table_long: Bool) -> Strand {
+  if is_table_long {
+    quick = search.propose(column, :strand)
+    if quick is [:ruled(_)] or (quick is [:plain(_)] and not search.opens_interleaved(column)) {
+      return quick
+    }
+  }
+
+  own = search.propose(column, :whole(1))
+  if own.any(found => found is :interleaved(_, _)) { search.propose(column, :strand) } else { own }
+}
