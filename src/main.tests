@@ -492,3 +492,21 @@ test "a table of powers gets a rule for each column" with scenarios {
     expect_term(1601, "is past the end, and the rule gives 201")
   })
 }
+
+test "an exact column doesn't take its neighbor's modulus" with scenarios {
+  with_tool(() => {
+    doubling = powers(2, 1_000_000_007, 200)
+    expect_rules(List.filled_by(200, n => "{n} {n * (n - 10)} {doubling[n]}\n").join(""), """
+      terms 1 to 600: 3 interleaved sequences
+        terms 1 to 598 by 3: polynomial of degree 1, starting 0, 1
+        terms 2 to 599 by 3: polynomial of degree 2, starting 0, -9, -16
+        terms 3 to 600 by 3: a(n) = 2 a(n-1) (mod 1000000007), starting 1
+      """)
+    expect_term(17, "is -25")
+
+    reduced = powers(2, 101, 101)
+    write_file("table", List.filled_by(100, n => "{n + 1} {reduced[n + 1]}\n").join(""))
+    expect run_command("pack table packed").exit_code == 0
+    expect_term(201, "is past the end, and the rule gives 101")
+  })
+}
