@@ -216,6 +216,27 @@ test "a table is no longer than its columns, each with the rules that it gets al
   expect stretch.total_size(stored) <= Stretch.interleaved(values.size, own).size() + 3 * edges
 }
 
+test "an exact column has no misprint and is carried on exactly, beside any reduced one" {
+  (rows, by, is_first) = (100, each(Reduction.all), each(true, false))
+  exact = each(Column.power(1), Column.power(3), Column.dipping(10)).values(2 * rows)
+  reduced = each(Column.growth(1, by), Column.fibonacci_numbers(by), Column.reduced_power(5, by))
+  var own: List<List<Int>> = [reduced.values(rows)]
+  if each(false, true) { own.push(Column.power(1).values(rows)) }
+  place = if is_first { 0 } else { own.size }
+  own.insert(place, exact)
+  width = own.size
+  packed = pack(rows_of(List.filled_by(rows * width, at => own[at % width][at / width]), width))
+  for row in 0..2 * rows by 7 {
+    expect look_up(packed, 1 + row * width + place) is :in_table(given) | :past_end(given)
+      and given == :small(exact[row])
+  }
+}
+
+test "columns that are all reduced may share a rule" {
+  own = [fibonacci(300)[100..200], fibonacci(300)[200..]]
+  expect describe(rows_of(List.filled_by(200, at => own[at % 2][at / 2]), 2)).terms is [:ruled(_)]
+}
+
 test "one sequence that's printed in rows keeps its one rule" {
   values = each(fibonacci(1200), factorials(1200), cubes(1200))
   expect describe(rows_of(values, each(2, 3, 10))).terms is [:ruled(_)]
