@@ -232,6 +232,23 @@ test "an exact column has no misprint and is carried on exactly, beside any redu
   }
 }
 
+test "an exact column is kept apart where the shared rule doesn't look back by whole rows" {
+  own = [
+    powers(2, 998_244_353),
+    squares(100),
+    List.filled_by(100, n => n * n - 6 * n - 9),
+    List.filled_by(100, n => n),
+  ]
+  packed = pack(rows_of(List.filled_by(400, at => own[at % 4][at / 4]), 4))
+  expect look_up(packed, 19) == :in_table(:small(-17))
+}
+
+test "one reduced sequence keeps its rule, though a column of it is exact" {
+  values =
+    each(List.filled_by(5000, n => n % 10), cubes(200).map(cube => 127 * cube % 1_000_000_007))
+  expect describe(rows_of(values, 2)).terms is [:ruled(_)]
+}
+
 test "columns that are all reduced may share a rule" {
   own = [fibonacci(300)[100..200], fibonacci(300)[200..]]
   expect describe(rows_of(List.filled_by(200, at => own[at % 2][at / 2]), 2)).terms is [:ruled(_)]

@@ -5,6 +5,8 @@
 // while they might be the shorter, and the search stops once it's longer than all of them.
 import parallel
 import ./edges { Leeway }
+import ./hidden_strands
+import ./ruled { Ruled }
 import ./search
 import ./stretch { Strand, Stretch }
 import ./strides
@@ -30,10 +32,28 @@ pub fn plan(terms: [Term], width: Size) -> List<Stretch> {
   if search.propose_unless(terms, width, size => columns.are_shorter_than(size))
       is some(proposals) {
     together = vetting.vet(proposals, terms)
-    if not columns.are_shorter_than(list_size(together)) { return together }
+    lends_modulus = shares_modulus(together, width) and columns.have_exact_rule()
+    if not lends_modulus and not columns.are_shorter_than(list_size(together)) { return together }
   }
 
   vetting.vet([:interleaved(terms.size, columns.packed)], terms)
+}
+
+// Whether one rule with a modulus holds several columns that are separate sequences. The stretches'
+// terms are `step` apart in the table.
+fn shares_modulus(stretches: [Stretch], width: Size, step: Size = 1) -> Bool {
+  held = width / width.gcd(step)
+  held > 1 and stretches.any(found => match found {
+    :plain(_) => false
+    :ruled(fitted) => fitted.rule.modulus is not none and are_separate(fitted, held)
+    :interleaved(_, strands) => strands.any(strand => shares_modulus(strand, width, strands.size))
+  })
+}
+
+// Their rule only looks back by whole rows, unless a factor of it happens to cancel. Even then,
+// they have simpler rules than one sequence's columns would.
+fn are_separate(fitted: Ruled, columns: Size) -> Bool {
+  fitted.rule.common_lag() % columns == 0 or hidden_strands.has_own_columns(fitted, columns)
 }
 
 // The first few columns are `packed`, and take `size` bytes.
@@ -53,6 +73,14 @@ fn Columns.are_shorter_than(edit self, size: Size) -> Bool {
   }
 
   @least_size() < size
+}
+
+// Packs them all, and returns whether any has an exact polynomial or recurrence.
+fn Columns.have_exact_rule(edit self) -> Bool {
+  @pack(@width - @packed.size)
+  @packed.flat_map(stretch.rules_in).any(rule => {
+    rule.modulus is none and rule.pattern is :differences(_) | :recurrence(_)
+  })
 }
 
 // Returns the bytes that the table takes by columns, if those that are left take the least they

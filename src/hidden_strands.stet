@@ -94,25 +94,15 @@ fn has_misprinted_edge(fitted: Ruled, stride: Size, ends_table: Bool) -> Bool {
 // If a recurrence only looks back by multiples of a number, it has that many separate sequences.
 // Any cycle can be written that way, so one that just repeats or negates its terms doesn't count.
 fn common_lag(fitted: Ruled) -> Size {
-  var common = 0
-  if fitted.rule.pattern is :varying(factors) {
-    for lag in 1..=factors.shape.order {
-      if factors.factor(lag).any(number => not number.is_zero()) { common = common.gcd(lag) }
-    }
-
-    return common
-  }
-
-  if fitted.rule.pattern is not :recurrence(_) { return 1 }
-  taps = fitted.rule.formula().taps
-  if taps is [only] and only.coefficient is 1 | -1 { return 1 }
-  for tap in taps { common = common.gcd(tap.lag) }
-  common
+  just_repeats = fitted.rule.pattern is not :varying(_)
+    and fitted.rule.formula().taps is [only]
+    and only.coefficient is 1 | -1
+  if just_repeats { 1 } else { fitted.rule.common_lag() }
 }
 
 // One sequence may be printed several terms to a line too, but then its columns are no simpler than
 // it is. Nor does a line that's just repeated count.
-fn has_own_columns(fitted: Ruled, columns: Size) -> Bool {
+pub fn has_own_columns(fitted: Ruled, columns: Size) -> Bool {
   order = fitted.rule.order()
   if order <= columns { return false }
   if fitted.rule.pattern is :period(length) { return length % columns == 0 }

@@ -62,6 +62,20 @@ pub fn Rule.ignores_first_term(self) -> Bool {
   @pattern is :varying(factors) and factors.factor_at(@order(), @order(), @modulus).is_zero()
 }
 
+// Returns the greatest number that the rule only looks back by multiples of.
+pub fn Rule.common_lag(self) -> Size {
+  var common = 0
+  if @pattern is :varying(factors) {
+    for lag in 1..=factors.shape.order {
+      if factors.factor(lag).any(number => not number.is_zero()) { common = common.gcd(lag) }
+    }
+  } else {
+    for tap in @formula().taps { common = common.gcd(tap.lag) }
+  }
+
+  common
+}
+
 // What a rule means: the first `count` terms of the sequence that begins with `seeds`. That
 // only makes sense if it `gives` them.
 pub spec fn Rule.sequence(self, seeds: [Int], count: Int) -> [Int] {
