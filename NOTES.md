@@ -1,7 +1,7 @@
 # Notes
 
 ## Open questions about the spec
-- Which matters more in a wide table of irregular terms: that it's no longer than its columns' own rules (rule 16), or that it packs in at most twice the time that it took before columns were tried? Only searching a column shows that it has no rule. For now rule 16 wins, and the columns share the machine's cores. On four cores, a million random terms that took 2 s take about 3.5 s in 10 columns, 9 s in 100 and 25 s in 1,000.
+- Which matters more in a wide table of irregular terms: that it's no longer than its columns' own rules (rule 16), or that it packs in at most twice the time that it took before columns were tried? Only searching a column shows that it has no rule. For now rule 16 wins, and the columns share the machine's cores. On four cores, a million random terms that took 2 s take about 3.5 s in 10 columns, 9 s in 100 and 20 s in 1,000.
 - Should a heading with numbers in it, such as `n n^2 n^3`, be set aside, so that rule 16 holds for the rows below it? For now it's a row of another length, and such a table is searched only as a whole.
 
 ## Rules that must always hold

@@ -1,7 +1,7 @@
 import random
 import ./report
-import ./samples { catalans, cubes, factorials, fibonacci, noise, powers, recurrent, sealed }
-import ./samples { squares, terms_of }
+import ./samples { catalans, change, cubes, factorials, fibonacci, noise, powers, recurrent }
+import ./samples { sealed, squares, terms_of }
 import ./term { Term }
 
 test "a file, worked by hand" {
@@ -252,6 +252,13 @@ test "one reduced sequence keeps its rule, though a column of it is exact" {
 test "columns that are all reduced may share a rule" {
   own = [fibonacci(300)[100..200], fibonacci(300)[200..]]
   expect describe(rows_of(List.filled_by(200, at => own[at % 2][at / 2]), 2)).terms is [:ruled(_)]
+}
+
+test "a long recurrence that's printed in rows gets its rule, though its scraps lose to columns" {
+  set_time_limit(120s)
+  (values, width) = (change([1, 5, 10, 25], 5000), each(2, 10, 20))
+  expect describe(rows_of(values, width)).terms is [:ruled(_)]
+  expect describe(rows_of(values + factorials(2000), width)).terms is [:ruled(_), :ruled(_)]
 }
 
 test "one sequence that's printed in rows keeps its one rule" {

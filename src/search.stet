@@ -117,7 +117,13 @@ pub fn propose(terms: [Term], scope: Scope, leeway: Leeway = :last_term) -> List
 // After each pass, this asks whether it `is_beaten`, with the bytes so far, and gives up if it is.
 pub fn propose_unless(terms: [Term], columns: Size, is_beaten: fn(Size) -> Bool) -> List<Stretch>? {
   scope = Scope.whole(columns)
-  stretches = try split_unless(terms, scope, table_allowance, false, is_beaten)
+  var stretches = split_until(terms, scope, table_allowance, false, is_beaten)
+  if is_beaten(stretches.sum(lasting_size)) {
+    // These may only be the scraps of a long recurrence.
+    stretches = long_rules.review(stretches, terms, scope, :last_term)
+    if is_beaten(stretches.sum(lasting_size)) { return none }
+  }
+
   review(stretches, terms, scope, :last_term)
 }
 
@@ -140,17 +146,18 @@ pub fn split(
   allowance: Size = table_allowance,
   is_hurried: Bool = false,
 ) -> List<Stretch> {
-  split_unless(terms, scope, allowance, is_hurried, _ => false) else panic("it has no rival")
+  split_until(terms, scope, allowance, is_hurried, _ => false)
 }
 
-fn split_unless(
+// Once it `is_beaten`, the terms that have no rule yet are left plain.
+fn split_until(
   terms: [Term],
   scope: Scope,
   allowance: Size,
   is_hurried: Bool,
   is_beaten: fn(Size) -> Bool,
-) -> List<Stretch>? {
-  if terms.is_empty() { return List<Stretch>() }
+) -> List<Stretch> {
+  if terms.is_empty() { return [] }
   var pieces: List<Piece> = [:open(0, terms.size)], spacing = terms.size
   var patience = patience_per_term * terms.size + allowance, pass_allowance = allowance
   while next_pass(pieces, spacing, scope, pass_allowance, is_hurried) is some(pass) {
@@ -165,7 +172,7 @@ fn split_unless(
 
     pieces = refined
     size = pieces.sum(piece => if piece is :settled(found) { lasting_size(found) } else { 0 })
-    if is_beaten(size) { return none }
+    if is_beaten(size) { break }
     spacing /= 2
     if is_hurried { pass_allowance = min(allowance, hurried_boost * terms.size) }
   }
