@@ -30,7 +30,7 @@
 - Rule 10 is about terms. The spacing between them is packed by rules too, but those are never printed, so they stay as short as they can be.
 - Terms are numbered from 1, in reading order. A number in a heading is a term too, and can change the rule: `2027` above 0, 1, 2 and so on is printed as a line modulo 2028.
 - A row is a line with at least one term, and a label is a term. Where the columns' own rules are just as long as another answer, that one stays.
-- In such a table, the columns are printed apart, even if that's longer, if one rule with a modulus would hold several of them, and some column alone gets an exact polynomial or recurrence. The shared rule has to look back only by whole rows, or else by more than a row and further than any column's own rule. The exact rule may be for just a part of its column. A column that's shorter as plain numbers, like 200 sevens, doesn't count.
+- In such a table, the columns are printed apart, even if that's longer, if one rule with a modulus would hold several of them, and some column alone gets an exact polynomial or recurrence. That has to cover at least half as many rows as the shared rule. The shared rule has to look back only by whole rows, unless every column's own rule is simpler and the exact one is a polynomial that isn't constant. A column that's shorter as plain numbers, like 200 sevens, doesn't count.
 - In a column's width, `−` counts as one character, as `-` does.
 - Of the rules that were found, the one that saves the most is printed. So two interleaved sequences may be shown as one longer recurrence, and a few regular terms or a few hundred equal ones as plain numbers. They're only shown as one rule with n if their own rules need as many starting terms as it does.
 - Interleaved sequences that share one rule are also printed apart if one has a wrong term at its edge. They're recognized if there are 8 rows or more, and the rule only looks back by multiples of their number, or they're in columns with simpler rules. Otherwise, as with cycles interleaved one to a line or columns that are all constant, they count as one sequence. Where they stay under one rule, the rest of that row may be left outside too.

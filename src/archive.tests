@@ -249,6 +249,16 @@ test "one reduced sequence keeps its rule, though a column of it is exact" {
   expect describe(rows_of(values, 2)).terms is [:ruled(_)]
 }
 
+test "a long reduced recurrence keeps its rule in rows, though its columns open with exact ones" {
+  (lag, width) = each((1, 10), (2, 2))
+  var values = List.filled(126, 1)
+  while values.size < 4096 {
+    values.push((values[values.size - lag] + values[values.size - 126]) % 1_000_000_007)
+  }
+
+  expect describe(rows_of(values, width)).terms is [:ruled(_)]
+}
+
 test "columns that are all reduced may share a rule" {
   own = [fibonacci(300)[100..200], fibonacci(300)[200..]]
   expect describe(rows_of(List.filled_by(200, at => own[at % 2][at / 2]), 2)).terms is [:ruled(_)]

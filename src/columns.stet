@@ -6,6 +6,7 @@
 import parallel
 import ./edges { Leeway }
 import ./hidden_strands
+import ./rule { Pattern }
 import ./ruled { Ruled }
 import ./search
 import ./stretch { Strand, Stretch }
@@ -32,28 +33,12 @@ pub fn plan(terms: [Term], width: Size) -> List<Stretch> {
   if search.propose_unless(terms, width, size => columns.are_shorter_than(size))
       is some(proposals) {
     together = vetting.vet(proposals, terms)
-    lends_modulus = shares_modulus(together, width) and columns.have_exact_rule()
-    if not lends_modulus and not columns.are_shorter_than(list_size(together)) { return together }
+    if not (columns.would_borrow(together) or columns.are_shorter_than(list_size(together))) {
+      return together
+    }
   }
 
   vetting.vet([:interleaved(terms.size, columns.packed)], terms)
-}
-
-// Whether one rule with a modulus holds several columns that are separate sequences. The stretches'
-// terms are `step` apart in the table.
-fn shares_modulus(stretches: [Stretch], width: Size, step: Size = 1) -> Bool {
-  held = width / width.gcd(step)
-  held > 1 and stretches.any(found => match found {
-    :plain(_) => false
-    :ruled(fitted) => fitted.rule.modulus is not none and are_separate(fitted, held)
-    :interleaved(_, strands) => strands.any(strand => shares_modulus(strand, width, strands.size))
-  })
-}
-
-// Their rule only looks back by whole rows, unless a factor of it happens to cancel. Even then,
-// they have simpler rules than one sequence's columns would.
-fn are_separate(fitted: Ruled, columns: Size) -> Bool {
-  fitted.rule.common_lag() % columns == 0 or hidden_strands.has_own_columns(fitted, columns)
 }
 
 // The first few columns are `packed`, and take `size` bytes.
@@ -75,12 +60,40 @@ fn Columns.are_shorter_than(edit self, size: Size) -> Bool {
   @least_size() < size
 }
 
-// Packs them all, and returns whether any has an exact polynomial or recurrence.
-fn Columns.have_exact_rule(edit self) -> Bool {
-  @pack(@width - @packed.size)
-  @packed.flat_map(stretch.rules_in).any(rule => {
-    rule.modulus is none and rule.pattern is :differences(_) | :recurrence(_)
+// Whether these stretches would put an exact column under other columns' modulus. Their terms are
+// `step` apart in the table.
+fn Columns.would_borrow(edit self, stretches: [Stretch], step: Size = 1) -> Bool {
+  held = @width / @width.gcd(step)
+  held > 1 and stretches.any(found => match found {
+    :plain(_) => false
+    :ruled(fitted) => fitted.rule.modulus is not none and @would_borrow_from(fitted, held)
+    :interleaved(_, strands) => strands.any(strand => @would_borrow(strand, strands.size))
   })
+}
+
+// A rule for `held` separate columns only looks back by whole rows, unless a factor of it happens
+// to cancel. Then it takes more to tell them from one sequence: their own rules have to be simpler,
+// and one has to be a polynomial that grows.
+fn Columns.would_borrow_from(edit self, shared: Ruled, held: Size) -> Bool {
+  rows = shared.count / held
+  if shared.rule.common_lag() % held == 0 {
+    @has_exact(rows, pattern => pattern is :differences(_) | :recurrence(_))
+  } else {
+    hidden_strands.has_own_columns(shared, held)
+      and @has_exact(rows, pattern => pattern is :differences(order) and order > 1)
+  }
+}
+
+// Packs them all, and returns whether one has such an exact rule for at least half this many rows.
+// A reduced column may have short ones too, before its terms reach the modulus.
+fn Columns.has_exact(edit self, rows: Size, is_wanted: fn(Pattern) -> Bool) -> Bool {
+  @pack(@width - @packed.size)
+  @packed.any(strand => strand.any(found => {
+    found is :ruled(own)
+      and own.rule.modulus is none
+      and is_wanted(own.rule.pattern)
+      and 2 * own.count >= rows
+  }))
 }
 
 // Returns the bytes that the table takes by columns, if those that are left take the least they
