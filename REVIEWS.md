@@ -1,5 +1,7 @@
 # Reviews
 
+Of the bugs below, these still stand: the one-to-a-line table in the first review's bug 4, and the second review's bugs 3 and 4. The others have been fixed, and so have the printed lines that reached the input or the packed file.
+
 ## 2027-01-09, at fa12a24
 
 ### What was tried

@@ -157,6 +157,9 @@ fn is_stream(file: cli.FileOrDash) -> Bool {
 fn memory() -> Int? { runtime.read(:memory_limit) }
 
 fn run(command: Command) {
+  // There's no way to standard output but those that are checked against the input.
+  claim never uses Stdout except [write, io.with_stdout, io.write_stdout]
+
   match command {
     :pack(text, packed) => pack(text, packed)
     :unpack(packed, text) => unpack(packed, text)
