@@ -276,6 +276,51 @@ test "one sequence that's printed in rows keeps its one rule" {
   expect describe(rows_of(values, each(2, 3, 10))).terms is [:ruled(_)]
 }
 
+// Returns the rows of these columns, which all have as many terms.
+fn side_by_side(own: [List<Int>]) -> Text {
+  rows_of(List.filled_by(own.size * own[0].size, at => own[at % own.size][at / own.size]), own.size)
+}
+
+test "cubes are carried on exactly under a heading with numbers in it" {
+  own = [List.filled_by(1000, n => n + 1), cubes(1001)[1..], powers(2, 1_000_000_007, 1001)[1..]]
+  packed = pack("n n^3 2^n\n" + side_by_side(own))
+  expect look_up(packed, 3004) == :past_end(:small(1_003_003_001))
+  expect report.describe(stretches(packed)) == """
+    terms 1 to 2: plain numbers
+    terms 3 to 3002: 3 interleaved sequences
+      terms 3 to 3000 by 3: polynomial of degree 1, starting 1, 2
+      terms 4 to 3001 by 3: polynomial of degree 3, starting 1, 8, 27, 64
+      terms 5 to 3002 by 3: a(n) = 2 a(n-1) (mod 1000000007), starting 2
+
+    """
+}
+
+test "under such a heading, a negative term isn't a misprint, and a wrong one is" {
+  var own = [Column.power(1), Column.dipping(10), Column.growth(1, :contest)].map(column => {
+    column.values(200)
+  })
+
+  expect look_up(pack("n n(n-10) 2^n\n" + side_by_side(own)), 19) == :in_table(:small(-25))
+  own[1][60] += 9
+  expect report.describe(describe("Camp 2027\nn n(n-10) 2^n\n" + side_by_side(own)).terms) == """
+    terms 1 to 3: plain numbers
+    terms 4 to 603: 3 interleaved sequences
+      terms 4 to 601 by 3: polynomial of degree 1, starting 0, 1
+      terms 5 to 602 by 3: polynomial of degree 2, starting 0, -9, -16
+        misprint: term 185 is 3009, but the rule gives 3000
+      terms 6 to 603 by 3: a(n) = 2 a(n-1) (mod 1000000007), starting 1
+
+    """
+}
+
+test "labelled rows get their columns under such a heading" {
+  values = cubes(2000).map(cube => cube % 1009)
+  rows = List.filled_by(100, row => "{20 * row}: " + rows_of(values[20 * row..][..20], 20))
+  packed = pack("Cubes modulo 1009\n" + rows.join(""))
+  expect look_up(packed, 2102) == :past_end(:small(2000))
+  expect not report.describe(stretches(packed)).contains("misprint")
+}
+
 test "a file with a flipped bit, or cut short, or with more after it, is refused" {
   packed = pack("3 1 4 1 5 9 2 6\n")
   for at in 0..packed.size {
