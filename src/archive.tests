@@ -200,20 +200,26 @@ fn columns_alone(values: [Int], width: Size) -> List<List<Stretch>>? {
   if plans.any(plan => plan.any(found => found is :interleaved(_, _))) { none } else { plans }
 }
 
-test "a table is no longer than its columns, each with the rules that it gets alone" (
-  sheet: Sheet,
-) {
-  values = sheet.values()
-  own = columns_alone(values, sheet.width) else return
-  stored = describe(rows_of(values, sheet.width)).terms
-  expect stretch.expand(stored) == terms_of(values)
+// Returns the most bytes that these terms may take in rows, going by their columns.
+fn size_by_columns(values: [Int], width: Size) -> Size? {
+  own = try columns_alone(values, width)
 
   // Alone, a column's last term may be taken for a misprint. In the table it's then left outside.
   edges = own.count(plan => {
     plan.last() is some(:ruled(fitted)) and fitted.misprints.last()?.at == fitted.count - 1
   })
 
-  expect stretch.total_size(stored) <= Stretch.interleaved(values.size, own).size() + 3 * edges
+  Stretch.interleaved(values.size, own).size() + 3 * edges
+}
+
+test "a table is no longer than its columns, each with the rules that it gets alone" (
+  sheet: Sheet,
+) {
+  values = sheet.values()
+  limit = size_by_columns(values, sheet.width) else return
+  stored = describe(rows_of(values, sheet.width)).terms
+  expect stretch.expand(stored) == terms_of(values)
+  expect stretch.total_size(stored) <= limit
 }
 
 test "an exact column has no misprint and is carried on exactly, beside any reduced one" {
@@ -319,6 +325,85 @@ test "labelled rows get their columns under such a heading" {
   packed = pack("Cubes modulo 1009\n" + rows.join(""))
   expect look_up(packed, 2102) == :past_end(:small(2000))
   expect not report.describe(stretches(packed)).contains("misprint")
+}
+
+type RowLength = Int where 1 <= it <= 9
+type HeadingRows = Int where 1 <= it <= 10
+
+data Heading { lines: [(RowLength, [i16; 9]); 10], count: HeadingRows }
+
+// The last is never as long as the rows below, or it would be one of them.
+fn Heading.rows(self, width: Size) -> List<List<Int>> {
+  var rows = @lines[..@count].map(((length, numbers)) => numbers[..length].map(one => Int(one)))
+  if rows[@count - 1].size == width { _ = rows[@count - 1].pop() }
+  rows
+}
+
+test "under a heading, a table is no longer than that as plain numbers, and then its columns" (
+  heading: Heading,
+  sheet: Sheet,
+) {
+  (above, values) = (heading.rows(sheet.width), sheet.values())
+  limit = size_by_columns(values, sheet.width) else return
+  title = above.map(row => "Part " + rows_of(row, row.size)).join("no numbers\n")
+  numbers = above.flat_map(row => row)
+  stored = describe(title + rows_of(values, sheet.width)).terms
+  expect stretch.expand(stored) == terms_of(numbers + values)
+  expect stretch.total_size(stored) <= stretch.plain_size(terms_of(numbers)) + limit
+}
+
+// These have fewer terms than a row, or more, or as many above a shorter line, or take ten rows.
+fn some_heading() -> Text {
+  each("Camp 2027\n", "1 2 3 4 5\n\n", "3, 2\n3, 2, 0\nn^3\n", "Part -1\n".repeat(10))
+}
+
+test "under a heading, an exact column has no misprint and is carried on exactly" {
+  (heading, by) = (some_heading(), each(Reduction.small, Reduction.contest))
+  exact = each(Column.power(1), Column.power(3), Column.dipping(10)).values(200)
+  reduced = each(Column.growth(1, by), Column.fibonacci_numbers(by)).values(100)
+  place = each(0, 2)
+  var own: List<List<Int>> = if place == 0 { [reduced] } else { [reduced, reduced.reversed()] }
+  own.insert(place, exact[..100])
+  packed = pack(heading + side_by_side(own))
+  first = 1 + layout.parse(heading).terms.size + place
+  for row in 0..200 by 7 {
+    expect look_up(packed, first + row * own.size) is :in_table(given) | :past_end(given)
+      and given == :small(exact[row])
+  }
+}
+
+test "columns that are kept apart without a heading are the same with it, and it comes first" {
+  heading = some_heading()
+  own: List<List<Int>> = each(
+    [squares(100), fibonacci(100)],
+    [Column.power(1).values(100), Column.dipping(10).values(100), powers(2, 1_000_000_007)],
+    [powers(2, 101), Column.power(1).values(100)],
+
+    // Under a heading, the search finds a shared rule that doesn't show its columns.
+    [powers(7, 7, 1000), powers(5, 1000, 1000)],
+  )
+
+  rows = side_by_side(own)
+  apart = describe(rows).terms
+  expect apart is [:interleaved(_, strands)] and strands.size == own.size
+  expect describe(heading + rows).terms == [:plain(layout.parse(heading).terms)] + apart
+}
+
+test "one sequence whose first row is short keeps its one rule" {
+  values = each(fibonacci(1210), factorials(1210), cubes(1210), powers(3, 1000, 1210))
+  (short, width) = each((1, 2), (2, 3), (1, 10), (9, 10))
+  stored = describe(rows_of(values[..short], width) + rows_of(values[short..], width)).terms
+  expect stored == describe(rows_of(values, 1)).terms and stored is [:ruled(_)]
+}
+
+test "a short first row stays in its columns, if that's shorter" {
+  rows = side_by_side([cubes(150), factorials(150)])
+  expect describe(rows.trim_prefix("0 ")).terms is [:interleaved(299, [[:ruled(_)], [:ruled(_)]])]
+}
+
+test "a short first row takes no bytes of its own" {
+  values = fibonacci(1010)[1..]
+  expect pack(rows_of(values[..9], 10) + rows_of(values[9..], 10)).size == 41
 }
 
 test "a file with a flipped bit, or cut short, or with more after it, is refused" {
