@@ -8,6 +8,7 @@ import crc
 import ./columns
 import ./edges
 import ./footprint { Budget, TooLarge }
+import ./headings
 import ./layout { Layout, Padding, Table }
 import ./lookup { Answer, TermNumber }
 import ./packed_layout { PackedLayout }
@@ -156,8 +157,8 @@ fn describe(text: [u8]) -> Archive {
     if other.size() < best.size() { (best, best_terms) = (other, parsed.terms) }
   }
 
-  planned = if likeliest.row_width() is some(width) and columns.suits(best_terms, width) {
-    columns.plan(best_terms, width)
+  planned = if headings.body(likeliest.row_lengths()) is some(body) {
+    columns.plan(best_terms, body, likeliest.columns())
   } else {
     search.plan(best_terms, likeliest.columns())
   }

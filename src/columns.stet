@@ -3,49 +3,74 @@
 //
 // The two take turns, so that neither does much work once it has lost. Columns are only packed
 // while they might be the shorter, and the search stops once it's longer than all of them.
+//
+// A heading is set aside for that, so the rows get the answer that they would without it. Then
+// it's searched along with them, since it may only be a short first row.
 import parallel
 import ./edges { Leeway }
+import ./headings { Body }
 import ./hidden_strands
 import ./rule { Pattern }
 import ./ruled { Ruled }
 import ./search
+import ./splices
 import ./stretch { Strand, Stretch }
 import ./strides
 import ./term { Term }
 import ./vetting
 import ./wire
 
-const least_rows = 100
-
 // In a table with more terms than this, a column may get a quick search first.
 const long_table = 1 << 15
 
-// Whether there are enough rows of `width` terms. The last may have fewer.
-pub fn suits(terms: [Term], width: Size) -> Bool {
-  width >= 2 and terms.size.ceil_div(width) >= least_rows
-}
-
-pub fn plan(terms: [Term], width: Size) -> List<Stretch> {
-  require suits(terms, width)
+// `hint` is how many terms there are on a line in the middle, which may be one of a long heading.
+pub fn plan(terms: [Term], body: Body, hint: Size) -> List<Stretch> {
   claim vetting.is_sound(result, terms, false) and edges.are_right(result, true)
 
-  var columns = Columns { terms, width }
-  if search.propose_unless(terms, width, size => columns.are_shorter_than(size))
+  heading: List<Stretch> = if body.start == 0 { [] } else { [:plain(terms[..body.start])] }
+  rows = terms[body.start..]
+  var columns = Columns { terms: rows, width: body.width }
+  if search.propose_unless(rows, body.width, size => columns.are_shorter_than(size))
       is some(proposals) {
-    together = vetting.vet(proposals, terms)
-    if not (columns.would_borrow(together) or columns.are_shorter_than(list_size(together))) {
-      return together
+    together = vetting.vet(heading + proposals, terms)
+    if columns.would_borrow(together) { return vetting.vet(heading + [columns.woven()], terms) }
+    if not columns.are_shorter_than(list_size(together) - stretch.total_size(heading)) {
+      return columns.with_heading(terms, body, hint, together) else together
     }
   }
 
-  vetting.vet([:interleaved(terms.size, columns.packed)], terms)
+  apart = vetting.vet(heading + [columns.woven()], terms)
+  columns.with_heading(terms, body, hint, apart) else apart
 }
 
 // The first few columns are `packed`, and take `size` bytes.
 type Columns { terms: [Term], width: Size, packed: List<Strand> = [], size: Size = 0 }
 
+// Searches a heading along with the rows. Returns that answer if it's shorter than the one that
+// sets the heading `aside`, unless an exact column would borrow a modulus in it.
+fn Columns.with_heading(
+  edit self,
+  terms: [Term],
+  body: Body,
+  hint: Size,
+  aside: [Stretch],
+) -> List<Stretch>? {
+  claim if result is some(whole) {
+    vetting.is_sound(whole, terms, false) and edges.are_right(whole, true)
+  }
+
+  if body.start == 0 { return none }
+  limit = list_size(aside)
+  whole = vetting.vet(try search.propose_unless(terms, hint, size => size >= limit), terms)
+  (first, _) = splices.holder_of(body.start, whole)
+  if list_size(whole) >= limit or @would_borrow(whole[first..]) { none } else { whole }
+}
+
+// They have to have all been packed.
+fn Columns.woven(self) -> Stretch { :interleaved(@terms.size, @packed) }
+
 // If this is true, they have all been packed.
-fn Columns.are_shorter_than(edit self, size: Size) -> Bool {
+fn Columns.are_shorter_than(edit self, size: Int) -> Bool {
   while @least_size() < size and @packed.size < @width {
     // Several are packed at once, if about that many will be needed to tell.
     usual = if @packed.is_empty() {

@@ -285,15 +285,18 @@ pub fn Layout.columns(self) -> Size {
   1 + (@choices[line_start..].find_where(choice => ends_line[choice]) else 0)
 }
 
-// Returns how many terms each line has, if all that have any have as many. The last may have fewer.
-pub fn Layout.row_width(self) -> Size? {
+// Returns how many terms each line has, if it has any.
+pub fn Layout.row_lengths(self) -> List<Size> {
   ends_line = @separators.map(separator => separator.text.has('\n'))
-  width = 1 + (try @choices.find_where(choice => ends_line[choice]))
-  for i in 0..@choices.size - 1 {
-    if ends_line[@choices[i]] != ((i + 1) % width == 0) { return none }
+  var lengths = List<Size>(), start = 0
+  for i, choice in @choices {
+    if ends_line[choice] or i == @choices.size - 1 {
+      lengths.push(i + 1 - start)
+      start = i + 1
+    }
   }
 
-  width
+  lengths
 }
 
 // Where a term is. Its `digits` begin after any leading zeros, and so does a term with no sign.

@@ -112,10 +112,9 @@ test "a sign that was left in a separator belongs to the next term" (printed: Li
 
 fn with_signs(disguised: [u8]) -> List<u8> { disguised.replace("h", "-").replace("t", "−") }
 
-test "rows have a width if all but the last are as long" {
-  expect parse("n x\n1 2\n\n3 4\r\n5").layout.row_width() == 2
-  expect parse("1\n2\n").layout.row_width() == 1
-  for uneven in ["", "1 2", "1 2\n3\n4 5\n", "1 2\n3 4 5\n", "2027\n1 2\n3 4\n"] {
-    expect parse(uneven).layout.row_width() is none
-  }
+test "a row is a line with terms on it, however it ends" {
+  expect parse("n x\n1 2\n\n3 4\r\n5").layout.row_lengths() == [2, 2, 1]
+  expect parse("2027\n1 2\nand\n3 4 5\n").layout.row_lengths() == [1, 2, 3]
+  expect parse("1 2").layout.row_lengths() == [2]
+  expect parse("").layout.row_lengths() == []
 }
