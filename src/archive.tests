@@ -372,6 +372,11 @@ test "under a heading, an exact column has no misprint and is carried on exactly
   }
 }
 
+test "100 in a heading doesn't put 0, 1, 2 under a neighbor's modulus of 101" {
+  rows = side_by_side([powers(2, 101), factorials(100), List.filled_by(100, n => n)])
+  expect look_up(pack("n up to 100\n" + rows), 307) == :past_end(:small(101))
+}
+
 test "columns that are kept apart without a heading are the same with it, and it comes first" {
   heading = some_heading()
   own: List<List<Int>> = each(
