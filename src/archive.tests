@@ -377,6 +377,16 @@ test "100 in a heading doesn't put 0, 1, 2 under a neighbor's modulus of 101" {
   expect look_up(pack("n up to 100\n" + rows), 307) == :past_end(:small(101))
 }
 
+test "nor does any heading whose numbers are an exact column's earlier terms, reduced" {
+  (modulus, step) = each((101, 1), (1009, 7))
+  var own: List<List<Int>> = [powers(2, modulus), factorials(100)]
+  (place, lead) = (each(0, 1, 2), each(1, 2, 4))
+  own.insert(place, List.filled_by(100, n => step * n))
+  numbers = List.filled_by(lead, i => modulus - step * (lead - i).ceil_div(3))
+  packed = pack(rows_of(numbers, lead) + side_by_side(own))
+  expect look_up(packed, lead + 3 * 200 + place + 1) == :past_end(:small(step * 200))
+}
+
 test "columns that are kept apart without a heading are the same with it, and it comes first" {
   heading = some_heading()
   own: List<List<Int>> = each(
