@@ -62,8 +62,11 @@ fn Columns.with_heading(
   if body.start == 0 { return none }
   limit = list_size(aside)
   whole = vetting.vet(try search.propose_unless(terms, hint, size => size >= limit), terms)
-  (first, _) = splices.holder_of(body.start, whole)
-  if list_size(whole) >= limit or @would_borrow(whole[first..]) { none } else { whole }
+  (first, start) = splices.holder_of(body.start, whole)
+  is_worse = list_size(whole) >= limit
+    or @would_borrow(whole[first..])
+    or @would_borrow_through(whole[first], body.start - start)
+  if is_worse { none } else { whole }
 }
 
 // They have to have all been packed.
@@ -108,6 +111,27 @@ fn Columns.would_borrow_from(edit self, shared: Ruled, held: Size) -> Bool {
       and @has_exact(rows, pattern => pattern is :differences(order) and order > 1)
   }
 }
+
+// A heading's number can pass for a remainder in the column below it, as 100 does above 0, 1, 2.
+// This is whether an exact column gets another's modulus that way, in a stretch that opens with
+// `lead` terms of the heading.
+fn Columns.would_borrow_through(edit self, found: Stretch, lead: Size) -> Bool {
+  :interleaved(_, strands) = found else return false
+  if strands.size % @width != 0 { return false }
+  @pack(@width - @packed.size)
+  all_moduli = Set.of(@packed.flat_map(moduli_in))
+  for i, strand in strands {
+    own = moduli_in(@packed[(i - lead).floor_mod(@width)])
+    if own.has(none) and moduli_in(strand).any(one => all_moduli.has(one) and not own.has(one)) {
+      return true
+    }
+  }
+
+  false
+}
+
+// An exact rule's is none.
+fn moduli_in(strand: Strand) -> List<Int?> { stretch.rules_in(strand).map(rule => rule.modulus) }
 
 // Packs them all, and returns whether one has such an exact rule for at least half this many rows.
 // A reduced column may have short ones too, before its terms reach the modulus.
