@@ -20,7 +20,8 @@ import ./term { Term }
 import ./vetting
 import ./wire
 
-// In a table with more terms than this, a column may get a quick search first.
+// In a table with more terms than this, a column may get a quick search first, and a heading isn't
+// always searched with the rows.
 const long_table = 1 << 15
 
 // `hint` is how many terms there are on a line in the middle, which may be one of a long heading.
@@ -60,6 +61,7 @@ fn Columns.with_heading(
   }
 
   if body.start == 0 { return none }
+  if terms.size > long_table and not body.might_join(terms, aside) { return none }
   limit = list_size(aside)
   whole = vetting.vet(try search.propose_unless(terms, hint, size => size >= limit), terms)
   (first, start) = splices.holder_of(body.start, whole)

@@ -1,7 +1,17 @@
 // A table's even rows may come under a heading, whose numbers are terms too.
+import ./search
+import ./stretch { Stretch }
+import ./term { Term }
+import ./vetting
 
 const least_rows = 100
 const max_heading_rows = 10
+
+// This many terms after a heading show whether it belongs with them.
+const sample_size = 1 << 12
+
+// A rule may cover fewer terms than this by chance.
+const least_count = 24
 
 // Rows of `width` terms, which `start` after those of any heading. The last may be short.
 pub data Body { start: Size, width: Size }
@@ -14,4 +24,32 @@ pub fn body(lengths: [Size]) -> Body? {
   above = 1 + (lengths[..lengths.size - 1].find_last_where(length => length != width) else -1)
   if above > max_heading_rows or lengths.size - above < least_rows { return none }
   Body { start: lengths[..above].sum(), width }
+}
+
+// Whether searching the heading with the rows might gain more than a chance saving, over the answer
+// that sets it `aside`. That's so if the rows have a long rule of their own, or one begins in the
+// heading.
+pub fn Body.might_join(self, terms: [Term], aside: [Stretch]) -> Bool {
+  if aside.any(found => found is :ruled(fitted) and fitted.count >= sample_size) { return true }
+  opening = terms.first_items(@start + sample_size)
+  proposals = search.split(opening, :whole(@width), is_hurried: true)
+  has_rule_before(vetting.vet(proposals, opening), @start)
+}
+
+fn has_rule_before(stretches: [Stretch], end: Size) -> Bool {
+  var left: Int = end
+  for found in stretches {
+    if left <= 0 { break }
+    match found {
+      :plain(_) => {}
+      :ruled(fitted) => if fitted.count >= least_count { return true }
+      :interleaved(_, strands) => for first, strand in strands {
+        if has_rule_before(strand, stretch.strand_count(left, first, strands.size)) { return true }
+      }
+    }
+
+    left -= found.count()
+  }
+
+  false
 }

@@ -1,3 +1,5 @@
+import ./samples { factorials, noise, powers, squares, terms_of }
+
 fn rows(count: Size, length: Size) -> List<Size> { List.filled(count, length) }
 
 test "a body has 100 rows or more, of two terms or more" {
@@ -18,4 +20,17 @@ test "a heading has up to ten rows, and ends with the last one that's uneven" {
   expect body([1, 3] + rows(100, 3)) == Body { start: 1, width: 3 }
   expect body(rows(11, 1) + rows(100, 3)) is none
   expect body(rows(10, 3) + [2] + rows(100, 3)) is none
+}
+
+fn might_join(heading: [Int], below: [Int]) -> Bool {
+  aside: List<Stretch> = [:plain(terms_of(heading)), :plain(terms_of(below))]
+  Body { start: heading.size, width: 2 }.might_join(terms_of(heading + below), aside)
+}
+
+test "a heading might join the rows if a rule begins in it, even in one column" {
+  (counts, reduced) = (squares(200), factorials(200))
+  woven = List.filled_by(400, at => if at % 2 == 0 { counts[at / 2] } else { reduced[at / 2] })
+  values = each(powers(3, 1000, 400), woven, squares(50) + noise(400, 1000))
+  expect might_join(values[..1], values[1..])
+  expect not might_join([2027], values)
 }
