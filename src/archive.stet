@@ -13,6 +13,7 @@ import ./layout { Layout, Padding, Table }
 import ./lookup { Answer, TermNumber }
 import ./packed_layout { PackedLayout }
 import ./search
+import ./splices
 import ./stretch { Stretch }
 import ./term
 import ./vetting
@@ -148,17 +149,25 @@ fn describe(text: [u8]) -> Archive {
   claim result.text() == text and result.is_allowed() and result.pays()
   claim edges.are_right(result.terms, true)
 
-  var tables = readings(text)
+  unpadded = layout.parse(text)
+  body = headings.body(unpadded.layout.row_lengths())
+
+  // A heading's odd spacing can mislead the search, which takes a while if the table is long.
+  aside = if unpadded.terms.size > columns.long_table { body?.start else 0 } else { 0 }
+  var tables = readings(text, unpadded, aside)
   Table { terms, layout: likeliest } = take tables.remove(0)
-  var best = packed_layout.of(likeliest), best_terms = terms
+  var best = packed_layout.of(likeliest, aside), best_terms = terms
   for parsed in take tables {
-    if stretch.total_size(best.choices) <= regular_layout_size { break }
-    other = packed_layout.of(parsed.layout)
+    invariant best.text(term.values(best_terms)) == text and best.is_allowed(best_terms.size)
+    invariant vetting.all_pay(best.choices)
+
+    if stretch.total_size(splices.from(aside, best.choices)) <= regular_layout_size { break }
+    other = packed_layout.of(parsed.layout, aside)
     if other.size() < best.size() { (best, best_terms) = (other, parsed.terms) }
   }
 
-  planned = if headings.body(likeliest.row_lengths()) is some(body) {
-    columns.plan(best_terms, body, likeliest.columns())
+  planned = if body is some(rows) {
+    columns.plan(best_terms, rows, likeliest.columns())
   } else {
     search.plan(best_terms, likeliest.columns())
   }
@@ -168,16 +177,18 @@ fn describe(text: [u8]) -> Archive {
 
 // Takes the text apart with each padding that it might have. With a wrong one the separators are
 // like noise, which is slow to search, so the reading with the fewest different ones comes first,
-// unless the columns are found to be padded on the right.
-fn readings(text: [u8]) -> List<Table> {
+// unless the columns are found to be padded on the right. The first terms, which are set `aside`,
+// don't suggest a padding.
+fn readings(text: [u8], take unpadded: Table, aside: Size) -> List<Table> {
+  proved require unpadded.is_reading_of(text)
   claim result.size > 0 and every parsed in result { parsed.is_reading_of(text) }
 
-  var tables: List<Table> = [layout.parse(text)]
+  var tables: List<Table> = [unpadded]
   for padding in [Padding.spaces, Padding.zeros] {
-    if tables[0].layout.might_have(padding) { tables.push(layout.parse(text, padding)) }
+    if tables[0].layout.might_have(padding, aside) { tables.push(layout.parse(text, padding)) }
   }
 
-  might_be_right = tables[0].layout.might_have(:right)
+  might_be_right = tables[0].layout.might_have(:right, aside)
   fewest = tables.find_min_by(parsed => parsed.layout.separators.size) else panic("there's one")
   tables.swap(0, fewest)
   if might_be_right and right_padded(text, tables[0].layout) is some(parsed) {

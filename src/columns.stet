@@ -22,7 +22,7 @@ import ./wire
 
 // In a table with more terms than this, a column may get a quick search first, and a heading isn't
 // always searched with the rows.
-const long_table = 1 << 15
+pub const long_table = 1 << 15
 
 // `hint` is how many terms there are on a line in the middle, which may be one of a long heading.
 pub fn plan(terms: [Term], body: Body, hint: Size) -> List<Stretch> {

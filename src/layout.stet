@@ -255,14 +255,16 @@ pub fn Layout.least_text_size(self) -> i128 {
   size
 }
 
-// Returns whether this unpadded layout shows any sign of that padding.
-pub fn Layout.might_have(self, padding: Padding) -> Bool {
-  @separators.any(separator => match padding {
+// Returns whether this unpadded layout shows any sign of that padding, from this term on.
+pub fn Layout.might_have(self, padding: Padding, from: Size) -> Bool {
+  is_sign = @separators.map(separator => match padding {
     :unpadded => true
     :spaces => separator.text is [_, .., ' ']
     :zeros => separator.text is [_, .., '0'] or separator.spelling.zeros > 0
     :right => separator.text is [' ', _, ..]
   })
+
+  is_sign.has(true) and @choices[from..].any(choice => is_sign[choice])
 }
 
 // Counts the separators' bytes, and the terms whose separator isn't that of the term above them.

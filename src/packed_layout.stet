@@ -9,7 +9,8 @@
 //              or with a typeset minus, -1 less that count
 //   stretches  which separator follows each term. That's a sequence too, and usually a regular one
 import ./layout { Layout, Padding, Separator, Spelling }
-import ./search
+import ./seams
+import ./search { Scope }
 import ./stretch { Stretch }
 import ./term { Term }
 import ./vetting
@@ -93,7 +94,8 @@ fn spelling_code(spelling: Spelling) -> Int {
   if spelling.minus == :hyphen { spelling.zeros } else { -1 - spelling.zeros }
 }
 
-pub fn of(layout: Layout) -> PackedLayout {
+// The separators of the first terms, which are set `aside`, are searched apart from the rest.
+pub fn of(layout: Layout, aside: Size) -> PackedLayout {
   proved require layout.is_allowed()
   claim result.is_allowed(layout.choices.size) and vetting.all_pay(result.choices)
   claim every terms: List<Term> {
@@ -101,7 +103,13 @@ pub fn of(layout: Layout) -> PackedLayout {
   }
 
   positions = layout.choices.map(position => Term.small(position))
-  choices = search.plan(positions, layout.columns(), :any_edge)
+  scope = Scope.whole(layout.columns())
+  var proposals = search.propose(positions[aside..], scope, :any_edge)
+  if aside > 0 {
+    proposals = seams.append(search.propose(positions[..aside], scope, :any_edge), proposals)
+  }
+
+  choices = vetting.vet(proposals, positions, :any_edge)
   prove stretch.values(choices) == layout.choices
   PackedLayout {
     opening: layout.opening,

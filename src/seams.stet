@@ -9,8 +9,11 @@ import ./walk { Guess }
 // Goes by halves, so that a rule that runs through every stretch isn't followed again for each.
 pub fn join(stretches: [Stretch]) -> List<Stretch> {
   if stretches.size <= 1 { return copy stretches }
-  left = join(stretches[..stretches.size / 2])
-  right = join(stretches[stretches.size / 2..])
+  append(join(stretches[..stretches.size / 2]), join(stretches[stretches.size / 2..]))
+}
+
+// Only moves the cut between the two lists. Neither may be empty.
+pub fn append(left: [Stretch], right: [Stretch]) -> List<Stretch> {
   last = left.size - 1
   left[..last] + mend(left[last], right[0]) + right[1..]
 }

@@ -104,10 +104,10 @@ fn order_of(found: Stretch) -> Size {
 }
 
 // `columns` is how many terms there are on a line. It's only a hint.
-pub fn plan(terms: [Term], columns: Size = 1, leeway: Leeway = :last_term) -> List<Stretch> {
-  claim vetting.is_sound(result, terms, false) and leeway.admits(result)
+pub fn plan(terms: [Term], columns: Size = 1) -> List<Stretch> {
+  claim vetting.is_sound(result, terms, false) and edges.are_right(result, true)
 
-  vetting.vet(propose(terms, :whole(columns), leeway), terms, leeway)
+  vetting.vet(propose(terms, :whole(columns)), terms)
 }
 
 pub fn propose(terms: [Term], scope: Scope, leeway: Leeway = :last_term) -> List<Stretch> {

@@ -41,6 +41,11 @@ pub fn holder_of(at: Size, stretches: [Stretch]) -> (Size, Size) {
   (index, start)
 }
 
+// Returns the stretches that hold the terms from `at` on.
+pub fn from(at: Size, stretches: [Stretch]) -> [Stretch] {
+  if at == 0 { stretches } else { stretches[holder_of(at, stretches).0..] }
+}
+
 // What's left of a stretch that was cut is searched afresh, unless it had no rule.
 fn left_of(cut: Stretch, terms: [Term], scope: Scope) -> List<Stretch> {
   if cut is :plain(_) and not terms.is_empty() { return [:plain(terms)] }
