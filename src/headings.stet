@@ -19,11 +19,29 @@ pub data Body { start: Size, width: Size }
 // Takes how many terms each row has. Returns the even rows that end the table, if there are enough
 // of them, and few enough above them.
 pub fn body(lengths: [Size]) -> Body? {
+  claim every above: Size, width: Size {
+    if is_split(lengths, above, width) { result == Body { start: lengths[..above].sum(), width } }
+  }
+
+  claim if result is some(found) {
+    any above in 0..=10 { is_split(lengths, above, found.width) }
+  }
+
   [.., width, last] = lengths else return none
   if width < 2 or last > width { return none }
   above = 1 + (lengths[..lengths.size - 1].find_last_where(length => length != width) else -1)
   if above > max_heading_rows or lengths.size - above < least_rows { return none }
   Body { start: lengths[..above].sum(), width }
+}
+
+// Whether counting back through the rows of `width` terms leaves a heading of this many `above`.
+spec fn is_split(lengths: [Size], above: Size, width: Size) -> Bool {
+  above <= 10
+    and lengths.size - above >= 100
+    and width >= 2
+    and (above == 0 or lengths[above - 1] != width)
+    and lengths[lengths.size - 1] <= width
+    and every row in above..lengths.size - 1 { lengths[row] == width }
 }
 
 // Whether searching the heading with the rows might gain more than a chance saving, over the answer
