@@ -32,7 +32,7 @@
 - Terms are numbered from 1, in reading order. A number in a heading is a term too, and can change the rule: `2027` above 0, 1, 2 and so on is printed as a line modulo 2028.
 - A row is a line with at least one term, and a label is a term. Where the columns' own rules are just as long as another answer for the same rows, that one stays.
 - In such a table, the columns are printed apart, even if that's longer, if one rule with a modulus would hold several of them, and some column alone gets an exact polynomial or recurrence. That has to cover at least half as many rows as the shared rule. The shared rule has to look back only by whole rows, unless every column's own rule is simpler and the exact one is a polynomial that isn't constant. A column that's shorter as plain numbers, like 200 sevens, doesn't count.
-- Under a heading, the columns are printed apart wherever they would be for that reason without it. The heading's terms then come first, as plain numbers. Otherwise the table gets the shorter of two answers: one from searching all its terms, and one that has the heading as plain numbers, and then what the rows get without it. In a tie, the heading is set aside.
+- Under a heading, the columns are printed apart wherever they would be for that reason without it. The heading's terms then come first, as plain numbers. Otherwise the table gets the shorter of two answers: one from searching all its terms, and one that has the heading as plain numbers, and then what the rows get without it. In a tie, the heading is set aside. README.md says when a long table only gets the second.
 - A heading ends with the last row of another length. So a line of column titles that has just as many numbers as a row is the columns' first row.
 - In a column's width, `−` counts as one character, as `-` does.
 - Of the rules that were found, the one that saves the most is printed. So two interleaved sequences may be shown as one longer recurrence, and a few regular terms or a few hundred equal ones as plain numbers. They're only shown as one rule with n if their own rules need as many starting terms as it does.
