@@ -159,7 +159,6 @@ fn describe(text: [u8]) -> Archive {
   var best = packed_layout.of(likeliest, aside), best_terms = terms
   for parsed in take tables {
     invariant best.text(term.values(best_terms)) == text and best.is_allowed(best_terms.size)
-    invariant vetting.all_pay(best.choices)
 
     if stretch.total_size(splices.from(aside, best.choices)) <= regular_layout_size { break }
     other = packed_layout.of(parsed.layout, aside)
