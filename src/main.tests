@@ -397,6 +397,7 @@ test "whatever fails, the output is the old file or the new one" with scenarios 
 }
 
 const no_rule = "that term is past the end, and there's no rule to carry on"
+const rule_stops = "that term is past the end, and no rule gives it, as the last one stops short"
 
 fn expect_term(number: Int, rest: Str) {
   expect run_command("term packed {number}") == CommandResult { stdout: "term {number} {rest}\n" }
@@ -461,8 +462,7 @@ test "past the end, a rule with n isn't carried through a division by 0" with sc
     values = catalans(1008, 1009)
     write_file("packed", archive.pack(lines_of(values[..100])))
     expect_term(1008, "is past the end, and the rule gives {values[1007]}")
-    expect run_command("term packed 1009")
-      == refusal(2, "that term is past the end, and no rule gives it, as the last one stops short")
+    expect run_command("term packed 1009") == refusal(2, rule_stops)
   })
 }
 
@@ -508,5 +508,57 @@ test "an exact column doesn't take its neighbor's modulus" with scenarios {
     write_file("table", List.filled_by(100, n => "{n + 1} {reduced[n + 1]}\n").join(""))
     expect run_command("pack table packed").exit_code == 0
     expect_term(201, "is past the end, and the rule gives 101")
+  })
+}
+
+test "columns are found under ten rows of heading, and above a short last row" with scenarios {
+  with_tool(() => {
+    notes = [2027, 5, 91, 14, 660, 3, 48, 1009, 27, 302].map(number => "Note {number}\n").join("")
+    doubling = powers(2, 1_000_000_007)
+    rows = List.filled_by(99, i => "{i + 1} {(i + 1).pow(3)} {doubling[i + 1]}\n").join("")
+    write_file("table", notes + rows + "100 1000000\n")
+    expect run_command("pack table packed") == CommandResult {
+      stdout: """
+        terms 1 to 10: plain numbers
+        terms 11 to 309: 3 interleaved sequences
+          terms 11 to 308 by 3: polynomial of degree 1, starting 1, 2
+          terms 12 to 309 by 3: polynomial of degree 3, starting 1, 8, 27, 64
+          terms 13 to 307 by 3: a(n) = 2 a(n-1) (mod 1000000007), starting 2
+        1,863 bytes packed into 106
+
+        """,
+    }
+
+    expect_term(310, "is past the end, and the rule gives 976371285")
+  })
+}
+
+test "Catalan numbers keep the zeros that they end in, and then their rule stops" with scenarios {
+  with_tool(() => {
+    expect_packing(catalans(1000, 1009), """
+      terms 1 to 1000: (n + 1) a(n) = (4 n - 2) a(n-1) (mod 1009), starting at n = 0 with 1
+      2,952 bytes packed into 37
+      """)
+    expect run_command("term packed 1009") == refusal(2, rule_stops)
+  })
+}
+
+test "a file with no numbers is packed, and has no rules to print" with scenarios {
+  with_tool(() => {
+    text = "No numbers here\r\n\t- only words -"
+    expect run_command("pack - packed", input: text)
+      == CommandResult { stdout: "32 bytes packed into 43\n" }
+    expect run_command("unpack packed -") == CommandResult { stdout: text }
+  })
+}
+
+test "a table has no rules until it's packed, and isn't packed over itself" with scenarios {
+  with_tool(() => {
+    text = lines_of(List.filled_by(20, n => n + 1))
+    write_file("table", text)
+    expect run_command("rules table")
+      == refusal(1, "can't read the input, as it isn't a packed table")
+    expect run_command("pack table table") == refusal(2, "the output would overwrite the input")
+    expect read_file("table") == text
   })
 }
