@@ -10,6 +10,7 @@ import parallel
 import ./edges { Leeway }
 import ./headings { Body }
 import ./hidden_strands
+import ./passes
 import ./rule { Pattern }
 import ./ruled { Ruled }
 import ./search
@@ -183,7 +184,7 @@ fn strand_for(terms: [Term], first: Size, width: Size) -> Strand {
 fn alone(column: [Term], is_table_long: Bool) -> Strand {
   if is_table_long {
     quick = search.propose(column, :strand)
-    if quick is [:ruled(_)] or (quick is [:plain(_)] and not search.opens_interleaved(column)) {
+    if quick is [:ruled(_)] or (quick is [:plain(_)] and not passes.opens_interleaved(column)) {
       return quick
     }
   }

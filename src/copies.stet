@@ -5,11 +5,11 @@
 // period stays only if it's shorter than they are.
 import ./edges { Leeway }
 import ./long_rules
+import ./passes { Scope }
 import ./periods
 import ./rule { Rule }
 import ./ruled { Ruled }
 import ./seams
-import ./search { Scope }
 import ./stretch { Stretch }
 import ./strides
 import ./term { Term }
@@ -214,9 +214,9 @@ fn Reviewer.by_strands(edit self, period: Ruled, scope: Scope) -> List<Stretch>?
 fn Reviewer.alone(edit self, terms: [Term], scope: Scope) -> List<Stretch> {
   key = (scope, copy terms)
   if @known.get(key) is some(stretches) { return stretches }
-  first_plan = search.split(terms, scope, is_hurried: @patience <= 0)
+  first_plan = passes.split(terms, scope, is_hurried: @patience <= 0)
   irregular = leaves(first_plan).sum(leaf => if leaf.is_plain { leaf.count } else { 0 })
-  @patience -= terms.size + search.work_in_vain(irregular)
+  @patience -= terms.size + passes.work_in_vain(irregular)
 
   var stretches = List<Stretch>()
   for found in @review(first_plan, scope) {

@@ -1,4 +1,5 @@
 import ./samples { cubes, fibonacci, noise, recurrent, terms_of }
+import ./search
 import ./strides
 
 // Stores a cycle of 100 terms as two interleaved periods, as the search sometimes does.
@@ -33,14 +34,14 @@ test "in a hurry, copies still get their rules, even one of high order" {
   )
 
   var reviewer = Reviewer { patience: 0 }
-  expect reviewer.review(search.split(terms, :whole(1)), :whole(1)) == search.plan(terms)
+  expect reviewer.review(passes.split(terms, :whole(1)), :whole(1)) == search.plan(terms)
 }
 
 test "in a hurry, what lies between two copies isn't taken for two more" {
   blocks = List.filled_by(30, i => noise(50, 1 << 30, seed: i))
   terms = terms_of((blocks + blocks.reversed()).flat_map(block => block))
   var reviewer = Reviewer { patience: 0 }
-  expect stretch.expand(reviewer.review(search.split(terms, :whole(1)), :whole(1))) == terms
+  expect stretch.expand(reviewer.review(passes.split(terms, :whole(1)), :whole(1))) == terms
   expect reviewer.known.size < 10
 }
 

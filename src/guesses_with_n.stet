@@ -23,7 +23,7 @@ const shapes = [
   Shape { order: 4, degree: 3 },
 ]
 
-// This is about the time that a shape takes, in the units of search.stet.
+// This is about the time that a shape takes, in the units of passes.stet.
 fn work_for(shape: Shape) -> Size { 4 * shape.size() * shape.size() }
 
 // Any probe can spare this much, since few of the shallowest ones are ever made in irregular terms.

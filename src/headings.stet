@@ -1,5 +1,5 @@
 // A table's even rows may come under a heading, whose numbers are terms too.
-import ./search
+import ./passes
 import ./stretch { Stretch }
 import ./term { Term }
 import ./vetting
@@ -50,7 +50,7 @@ spec fn is_split(lengths: [Size], above: Size, width: Size) -> Bool {
 pub fn Body.might_join(self, terms: [Term], aside: [Stretch]) -> Bool {
   if aside.any(found => found is :ruled(fitted) and fitted.count >= sample_size) { return true }
   opening = terms.first_items(@start + sample_size)
-  proposals = search.split(opening, :whole(@width), is_hurried: true)
+  proposals = passes.split(opening, :whole(@width), is_hurried: true)
   has_rule_before(vetting.vet(proposals, opening), @start)
 }
 

@@ -3,9 +3,9 @@
 // This tries every recurrence at a few places, and puts one in wherever it's shorter.
 import ./edges { Leeway }
 import ./guesses
+import ./passes { Scope }
 import ./rule { Rule }
 import ./ruled { Ruled }
-import ./search { Scope }
 import ./splices
 import ./stretch { Stretch }
 import ./term { Term }
@@ -81,7 +81,7 @@ fn ruled_at(at: Size, stretches: [Stretch]) -> Placed? {
 // better. Returns those that reach far enough.
 fn reaches_from(terms: [Term], at: Size, stretches: [Stretch], present: Placed?) -> List<Reach> {
   // The least recurrence for a stretch with no misprint looks back no further than its rule does.
-  var max_order: Size = search.max_order
+  var max_order: Size = passes.max_order
   if present is some(own) and own.fitted.misprints.is_empty() {
     max_order = min(max_order, own.fitted.rule.order())
   }

@@ -5,7 +5,7 @@ import ./edges { Leeway }
 import ./guesses
 import ./long_rules
 import ./moduli
-import ./search { Scope }
+import ./passes { Scope }
 import ./splices
 import ./stretch { Stretch }
 import ./term { Term }
@@ -41,12 +41,12 @@ pub fn review(
 }
 
 fn alone(terms: [Term], scope: Scope) -> List<Stretch> {
-  long_rules.review(copies.review(search.split(terms, scope), scope), terms, scope, :last_term)
+  long_rules.review(copies.review(passes.split(terms, scope), scope), terms, scope, :last_term)
 }
 
 // The sequence may end where a rule for its first terms is first broken, or with its stretch.
 fn likely_ends(terms: [Term], stretches: [Stretch]) -> List<Size> {
-  max_order = search.order_for(search.work_in_vain(terms.size))
+  max_order = passes.order_for(passes.work_in_vain(terms.size))
   var ends = List<Size>(), opening = guesses.simplest(terms, 0, max_order)
   for modulus in guesses.likely_moduli(terms, max_order, stretch.rules_in(stretches)) {
     opening.append(guesses.recurrences(terms, 0, max_order, modulus))

@@ -9,8 +9,9 @@
 //              or with a typeset minus, -1 less that count
 //   stretches  which separator follows each term. That's a sequence too, and usually a regular one
 import ./layout { Layout, Padding, Separator, Spelling }
+import ./passes { Scope }
 import ./seams
-import ./search { Scope }
+import ./search
 import ./stretch { Stretch }
 import ./term { Term }
 import ./vetting

@@ -1,4 +1,6 @@
 import big
+import ./rule { Rule }
+import ./ruled
 import ./samples { catalans, change, cubes, derangements, drawn_rule, factorials, fibonacci }
 import ./samples { noise, powers, recurrent, squares, terms_of, with_n }
 import ./varying { Shape }
@@ -208,7 +210,7 @@ test "a long recurrence is found modulo a small prime, or one that contests like
 
 test "the greatest order is reached in a table of 4,096 terms" {
   prime = each(1009, 1_000_000_009)
-  coefficients = List.filled_by(max_order, i => i % 7 + 1 + i / 100)
+  coefficients = List.filled_by(passes.max_order, i => i % 7 + 1 + i / 100)
   expect outlines(recurrent(coefficients, 4096, prime))
     == [:ruled(4096, modulo(prime, recurrence(coefficients)), [])]
 }

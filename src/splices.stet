@@ -1,6 +1,6 @@
 // Puts a stretch that was found after the search in place of those that hold its terms.
 import ./copies
-import ./search { Scope }
+import ./passes { Scope }
 import ./stretch { Stretch }
 import ./term { Term }
 
@@ -49,5 +49,5 @@ pub fn from(at: Size, stretches: [Stretch]) -> [Stretch] {
 // What's left of a stretch that was cut is searched afresh, unless it had no rule.
 fn left_of(cut: Stretch, terms: [Term], scope: Scope) -> List<Stretch> {
   if cut is :plain(_) and not terms.is_empty() { return [:plain(terms)] }
-  copies.review(search.split(terms, scope), scope)
+  copies.review(passes.split(terms, scope), scope)
 }

@@ -1,0 +1,233 @@
+// Looks for stretches around one place. It gets its rules from guesses.stet, and those with n from
+// guesses_with_n.stet. It's a part of passes.stet because each strand that it finds is split by
+// passes of its own.
+part of passes
+
+// A stretch that takes more bytes than this is probed at a few more places before it's accepted.
+const suspicious_size = 24
+const second_opinions = 6
+
+// Powers modulo a number up to 1,000 enter their cycle within this many terms.
+const max_lead_in = 9
+
+// A rule with n isn't sought where a polynomial or a recurrence holds this far ahead. It's sought
+// this far before a run of zeros.
+const sight_with_n = 32
+
+// How many terms on each side of a stretch are weighed, in deciding whether to cut it out.
+const margin = 64
+
+data Find { start: Size, end: Size, stretch: Stretch, saving: Int }
+
+fn Find.count(self) -> Size { @end - @start }
+
+fn Find.has_rule(self, rule: Rule) -> Bool { @stretch is :ruled(fitted) and fitted.rule == rule }
+
+fn Find.holds_ahead_of(self, at: Size, count: Size) -> Bool {
+  @start <= at and min(at + sight_with_n, count) <= @end
+}
+
+fn Find.saving_when_cut(self) -> Int {
+  @saving + @stretch.size() - vetting.size_when_cut([@stretch], :last_term)
+}
+
+// Interleaved sequences may also follow one rule with n, which says much less than theirs do. This
+// is whether each strand has a rule, and those need fewer starting terms between them.
+fn Find.is_simpler_than(self, other: Find) -> Bool {
+  :interleaved(count, strands) = @stretch else return false
+  orders = strands.flat_map(strand => strand.map(order_of))
+  count >= other.count()
+    and strands.all(strand => strand.any(part => part is :ruled(_)))
+    and orders.sum() < order_of(other.stretch)
+}
+
+fn order_of(found: Stretch) -> Size {
+  if found is :ruled(fitted) { fitted.rule.order() } else { 0 }
+}
+
+// Returns the stretches that could be cut out around `at`. Every other probe is a repeat, in about
+// the same place as one of the pass before. Only the smallest rules with n are worth looking for
+// twice.
+fn Pass.probe(self, terms: [Term], at: Size, may_untangle: Bool, is_repeat: Bool) -> List<Find> {
+  var finds = List<Find>(), tried = List<Rule>()
+  @try_rules(terms, at, edit finds, edit tried)
+  fixed =
+    finds.find_where(find => find.holds_ahead_of(at, terms.size) and not find.stretch.is_period())
+  var with_n = if fixed is some(i) {
+    @try_before_zeros(terms, at, finds[i].start)
+  } else {
+    @try_with_n(terms, at, if is_repeat { 0 } else { @work() })
+  }
+
+  // Two sequences need a starting term each, so only a rule that needs more can be hiding them.
+  is_open_to_n = not is_repeat
+    and not finds.any(find => find.holds_ahead_of(at, terms.size))
+    and with_n.all(find => order_of(find.stretch) > 2)
+  if may_untangle and @untangle(terms, at, is_open_to_n) is some(woven) {
+    with_n.retain(find => not woven.is_simpler_than(find))
+    finds.push(woven)
+  }
+
+  // The rule of powers may not run backward, so it has to be caught at their 1. That's looked for
+  // at the first term, and near the start of a stretch that could be their cycle.
+  if at == 0 { @try_powers(terms, 0, edit finds) }
+  if finds.max_by(find => find.saving)?.start is some(near) {
+    for start in max(near - max_lead_in, 0)..min(near + max_lead_in + 1, terms.size) {
+      @try_powers(terms, start, edit finds)
+    }
+  }
+
+  // A misprint near `at` can hide a simple rule, and leave a clumsy one that explains it away.
+  if finds.max_by(find => find.saving) is some(best)
+      and best.saving > 0
+      and best.stretch.size() > suspicious_size {
+    (start, count) = (best.start, best.count())
+    for i in 1..=second_opinions {
+      @try_rules(terms, start + count * i / (second_opinions + 1), edit finds, edit tried)
+    }
+  }
+
+  finds + with_n
+}
+
+// Factorials modulo a prime end in zeros, which would otherwise be cut off from them. So if the
+// stretch from `start` to beyond `at` is zeros, this looks just before it.
+fn Pass.try_before_zeros(self, terms: [Term], at: Size, start: Size) -> List<Find> {
+  are_zeros = terms[at..].first_items(sight_with_n).all(one => one.is_zero())
+  if are_zeros and start > 0 {
+    @try_with_n(terms, max(start - sight_with_n, 0), @work())
+  } else {
+    []
+  }
+}
+
+// Returns the stretches near `at` that a rule with n would make shorter.
+fn Pass.try_with_n(self, terms: [Term], at: Size, work: Size) -> List<Find> {
+  var finds = List<Find>()
+  depth = Depth { ..@depth(terms.size), work: max(work, guesses_with_n.least_work) }
+  for guess in guesses_with_n.near(terms, at, depth) {
+    finds.append(@follow_and_widen(guess, terms))
+  }
+
+  finds.retain(find => {
+    find.saving > 0
+      and find.stretch is :ruled(fitted)
+      and guesses_with_n.is_convincing(fitted.rule, fitted.count)
+  })
+
+  finds
+}
+
+// Returns the stretches of a rule with n, and of larger ones that go on where it gives no term. A
+// larger one that takes in all the terms is the only one, even if it costs a few bytes.
+fn Pass.follow_and_widen(self, guess: Guess, terms: [Term]) -> List<Find> {
+  var finds = List<Find>(), reach = @follow(guess, terms, edit finds)
+  while guesses_with_n.wider(reach, terms) is some(larger) {
+    shorter = replace(edit reach, @follow(larger, terms, edit finds))
+    if reach.count() <= shorter.count() { break }
+  }
+
+  if finds.first_where(find => find.count() == terms.size) is some(whole) { [whole] } else { finds }
+}
+
+// Follows each rule that's guessed at `at`, unless it has been tried already.
+fn Pass.try_rules(self, terms: [Term], at: Size, edit finds: List<Find>, edit tried: List<Rule>) {
+  for guess in guesses.simplest(terms, at, @max_order()) {
+    if tried.has(guess.rule) { continue }
+    tried.push(guess.rule)
+    end = @follow(guess, terms, edit finds).end
+    if guesses.wrapped(guess, terms, end) is some(reduced) {
+      tried.push(reduced.rule)
+      _ = @follow(reduced, terms, edit finds)
+    }
+  }
+
+  for guess in guesses.periodic(terms, at, @period_span()) {
+    if tried.has(guess.rule) { continue }
+    tried.push(guess.rule)
+    _ = @follow(guess, terms, edit finds)
+  }
+}
+
+// A rival may only look better than the powers because it takes their 1 for a misprint, which
+// vetting would cut off. Such a rival is dropped.
+fn Pass.try_powers(self, terms: [Term], at: Size, edit finds: List<Find>) {
+  guess = guesses.powers(terms, at, @max_order()) else return
+  if finds.any(find => find.start <= at < find.end and find.has_rule(guess.rule)) { return }
+  var followed = List<Find>()
+  _ = @follow(guess, terms, edit followed)
+  own = followed.pop() else return
+  finds.retain(rival => rival.saving_when_cut() >= own.saving)
+  finds.push(own)
+}
+
+// Adds the stretch that the guess covers, if it's long enough, and returns how far it reaches.
+fn Pass.follow(self, guess: Guess, terms: [Term], edit finds: List<Find>) -> Reach {
+  reach = walk.reach(guess, terms.size, i => terms[i])
+  repeats = if @is_hurried and guess.rule.pattern is :period(_) { 2 } else { 1 }
+  if reach.count() >= max(@least_count(), repeats * guess.seeds.size) {
+    covered = terms[reach.start..reach.end]
+
+    // The guess may have been made near the end, where a cycle has few repeats to correct it.
+    seeds = if guess.rule.pattern is :period(period) {
+      periods.vote(covered, period)
+    } else {
+      reach.seeds
+    }
+
+    fitted = ruled.fit(reach.rule, seeds, covered)
+    if wraps.explain(fitted, covered, reach.start) is some(reduced) {
+      return @follow(reduced, terms, edit finds)
+    }
+
+    find = weigh(:ruled(fitted), terms, reach.start, reach.end)
+    if not @is_in_the_way(find, reach.rule, covered) { finds.push(find) }
+  }
+
+  reach
+}
+
+// Two sequences that open alike pass for a period, with all of the first as its cycle. If that's
+// left plain, nothing would look at its terms again. So it's dropped, unless it's worth cutting out
+// and a quick look finds no rule in them.
+fn Pass.is_in_the_way(self, find: Find, rule: Rule, covered: [Term]) -> Bool {
+  (:plain(_), :period(length)) = (find.stretch, rule.pattern) else return false
+  if covered.size >= 2 * length { return false }
+  find.saving <= 0
+    or split(covered, @scope, covered.size, is_hurried: true).any(part => part is not :plain(_))
+}
+
+// Returns the interleaved stretch around `at`, with each of its strands split in turn.
+fn Pass.untangle(self, terms: [Term], at: Size, is_open_to_n: Bool) -> Find? {
+  // One probe of these terms works much harder. It waits for their third pass, as most rules have
+  // been found by then.
+  effort = Effort {
+    depth: @depth(terms.size),
+    is_thorough: at == 0 and 2 < terms.size / @spacing <= third_pass_probes,
+  }
+
+  weave =
+    try strides.find(terms, at, @affordable_strides(), if is_open_to_n { effort } else { none })
+  woven = terms[weave.start..weave.end]
+  if woven.size < @least_count() { return none }
+  strands = List.filled_by(weave.stride, first => {
+    strand = strides.strand(woven, first, weave.stride)
+    split(strand, :strand, @boost * strand.size, @is_hurried)
+  })
+
+  weigh(:interleaved(woven.size, strands), terms, weave.start, weave.end)
+}
+
+// Works out the bytes saved by cutting a stretch out from the plain numbers around it. That can pay
+// even if it's left plain itself, as a short run of zeros among large terms is.
+fn weigh(take proposal: Stretch, terms: [Term], start: Size, end: Size) -> Find {
+  (size, plain_size) = (proposal.size(), stretch.plain_size(terms[start..end]))
+  chosen: Stretch = if size < plain_size { proposal } else { :plain(terms[start..end]) }
+  from = max(start - margin, 0)
+  to = min(end + margin, terms.size)
+  uncut = if to - from == end - start { plain_size } else { stretch.plain_size(terms[from..to]) }
+  var saving = uncut - min(size, plain_size)
+  if from < start { saving -= stretch.plain_size(terms[from..start]) }
+  if end < to { saving -= stretch.plain_size(terms[end..to]) }
+  Find { start, end, stretch: chosen, saving }
+}
