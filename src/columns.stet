@@ -176,12 +176,13 @@ fn Columns.pack(edit self, more: Size) {
 fn strand_for(terms: [Term], first: Size, width: Size) -> Strand {
   column = strides.strand(terms, first, width)
   leeway = Leeway.last_term.of_part(first == (terms.size - 1) % width)
-  vetting.vet(alone(column, terms.size > long_table), column, leeway, is_strand: true)
+  vetting.vet(propose_column(column, terms.size > long_table), column, leeway, is_strand: true)
 }
 
-// A column can't be stored as interleaved sequences. Looking for those is most of the work on
-// irregular terms, but now and then it leads to a rule, or shows where to cut.
-fn alone(column: [Term], is_table_long: Bool) -> Strand {
+// Chooses the scope for a column's search. It can't be stored as interleaved sequences, and looking
+// for those is most of the work on irregular terms. But now and then that leads to a rule, or shows
+// where to cut.
+fn propose_column(column: [Term], is_table_long: Bool) -> Strand {
   if is_table_long {
     quick = search.propose(column, :strand)
     if quick is [:ruled(_)] or (quick is [:plain(_)] and not passes.opens_interleaved(column)) {

@@ -4,7 +4,6 @@
 // long and beats plain numbers, and so never looks inside. Here each copy is packed alone, and the
 // period stays only if it's shorter than they are.
 import ./edges { Leeway }
-import ./long_rules
 import ./passes { Scope }
 import ./periods
 import ./rule { Rule }
@@ -26,18 +25,27 @@ const least_patience = 1 << 22
 // around a run of misprints, so a table that's shorter than this is always given that time.
 const long_table = 1 << 14
 
+// Takes a draft of some terms that were packed alone, and those terms. Returns a better one.
+pub type Finish = fn(take List<Stretch>, [Term], Scope) -> List<Stretch>
+
 type Reviewer {
   known: Map<(Scope, List<Term>), List<Stretch>> = Map(),  // Most copies are equal.
   patience: Int,
   is_table_long: Bool = false,
   leeway: Leeway = :last_term,
+  finish: Finish? = none,
 }
 
 // Returns stretches that hold the same terms, without the periods that don't pay.
-pub fn review(stretches: [Stretch], scope: Scope, leeway: Leeway = :last_term) -> List<Stretch> {
+pub fn review(
+  stretches: [Stretch],
+  scope: Scope,
+  leeway: Leeway,
+  take finish: Finish?,
+) -> List<Stretch> {
   count = stretch.total_count(stretches)
   patience = least_patience + patience_per_term * count
-  var reviewer = Reviewer { patience, is_table_long: count >= long_table, leeway }
+  var reviewer = Reviewer { patience, is_table_long: count >= long_table, leeway, finish }
   reviewer.review(stretches, scope)
 }
 
@@ -211,6 +219,9 @@ fn Reviewer.by_strands(edit self, period: Ruled, scope: Scope) -> List<Stretch>?
 
 // Packs these terms as a table of their own. If that has several rules, so is each one's stretch,
 // which may have a simpler rule than was found beside its neighbors.
+//
+// This can't be left to `search.propose`, which would start afresh each time. Copies within copies
+// have to share what's `known` and the `patience`, or they'd take minutes.
 fn Reviewer.alone(edit self, terms: [Term], scope: Scope) -> List<Stretch> {
   key = (scope, copy terms)
   if @known.get(key) is some(stretches) { return stretches }
@@ -231,10 +242,7 @@ fn Reviewer.alone(edit self, terms: [Term], scope: Scope) -> List<Stretch> {
     stretches.push(found)
   }
 
-  if @patience > 0 {
-    stretches = long_rules.review(stretches, terms, scope, @leeway)
-  }
-
+  if @patience > 0 and @finish is some(finish) { stretches = finish(stretches, terms, scope) }
   @known[key] = stretches
   stretches
 }

@@ -2,6 +2,10 @@ import ./samples { cubes, fibonacci, noise, recurrent, terms_of }
 import ./search
 import ./strides
 
+fn reviewed(draft: [Stretch]) -> List<Stretch> {
+  search.Review.copies.apply(draft, stretch.expand(draft), :whole(1))
+}
+
 // Stores a cycle of 100 terms as two interleaved periods, as the search sometimes does.
 fn as_two_periods(terms: [Term]) -> Stretch {
   strands = List.filled_by(2, first => {
@@ -14,12 +18,12 @@ fn as_two_periods(terms: [Term]) -> Stretch {
 
 test "copies that were taken for interleaved periods get their own rule" {
   terms = terms_of(cubes(100))
-  expect review([as_two_periods(terms.repeat(4))], :whole(1)) == search.plan(terms).repeat(4)
+  expect reviewed([as_two_periods(terms.repeat(4))]) == search.plan(terms).repeat(4)
 }
 
 test "interleaved periods stay where they're the shorter" {
   woven = as_two_periods(terms_of(noise(100, 1 << 30).repeat(4)))
-  expect review([woven], :whole(1)) == [woven]
+  expect reviewed([woven]) == [woven]
 }
 
 test "in a hurry, copies still get their rules, even one of high order" {
@@ -57,7 +61,7 @@ test "copies that one rule runs through come out the same whether or not they're
   var in_long_table = Reviewer { patience: least_patience, is_table_long: true }
   found = in_long_table.review([as_period(cycle, terms)], :whole(1))
   expect found is [:ruled(fitted)] and fitted.rule == Rule { pattern: :recurrence([1, 1]), modulus }
-  expect found == review([as_period(cycle, terms)], :whole(1))
+  expect found == reviewed([as_period(cycle, terms)])
 }
 
 test "a rule that doesn't come round with the cycle isn't run through a long table" {
@@ -65,5 +69,5 @@ test "a rule that doesn't come round with the cycle isn't run through a long tab
   misprinted[40] = 77
   cycle = each(fibonacci(30), noise(30, 1000), misprinted)
   period = as_period(cycle, terms_of(cycle.repeat(long_table / cycle.size + 1)))
-  expect review([period], :whole(1)) == [period]
+  expect reviewed([period]) == [period]
 }

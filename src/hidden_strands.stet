@@ -3,9 +3,9 @@
 import ./edges { Leeway }
 import ./guesses
 import ./ruled { Ruled }
-import ./search
 import ./stretch { Stretch }
 import ./strides
+import ./term { Term }
 import ./vetting
 
 // With fewer terms than this in each, sequences can't be told from chance.
@@ -13,22 +13,23 @@ const least_rows = 8
 
 // Returns the stretches, with such sequences taken apart wherever one has a misprint at its edge.
 // `columns` is how many terms there are on a line.
-pub fn separate(take stretches: List<Stretch>, columns: Size) -> List<Stretch> {
+pub fn separate(
+  take stretches: List<Stretch>,
+  columns: Size,
+  pack_strand: fn([Term]) -> List<Stretch>,
+) -> List<Stretch> {
   for i in 0..stretches.size {
     stride = hidden_stride(stretches[i], columns, ends_table: i == stretches.size - 1) else continue
-    stretches[i] = by_strands(stretches[i], stride) else continue
+    stretches[i] = by_strands(stretches[i], stride, pack_strand) else continue
   }
 
   stretches
 }
 
 // Returns none if the strands' own rules would blame a term that isn't blamed now.
-fn by_strands(found: Stretch, stride: Size) -> Stretch? {
+fn by_strands(found: Stretch, stride: Size, pack_strand: fn([Term]) -> List<Stretch>) -> Stretch? {
   terms = stretch.expand([found])
-  strands = List.filled_by(stride, first => {
-    search.propose(strides.strand(terms, first, stride), :strand)
-  })
-
+  strands = List.filled_by(stride, first => pack_strand(strides.strand(terms, first, stride)))
   woven = Stretch.interleaved(terms.size, strands)
   blamed = Set.of(misprinted([found]))
   if misprinted(vetting.vet([woven], terms)).all(at => blamed.has(at)) { woven } else { none }

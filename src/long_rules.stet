@@ -1,9 +1,8 @@
 // A long recurrence may look simpler for a while, as the ways to make change look like a line. Each
 // probe stops at the simpler rule, so the search breaks the table into scraps, or leaves it plain.
 // This tries every recurrence at a few places, and puts one in wherever it's shorter.
-import ./edges { Leeway }
 import ./guesses
-import ./passes { Scope }
+import ./passes
 import ./rule { Rule }
 import ./ruled { Ruled }
 import ./splices
@@ -44,14 +43,14 @@ fn Placed.saving(self, terms: [Term]) -> Int {
   stretch.plain_size(terms[@start..@end()]) - Stretch.ruled(@fitted).size()
 }
 
-// The stretches hold `terms`. Returns others that do, in no more bytes.
+// The stretches hold `terms`. Returns others that do, in no more bytes. `pack_rest` is for
+// what's left of a stretch that a long rule cuts.
 pub fn review(
   take stretches: List<Stretch>,
   terms: [Term],
-  scope: Scope,
-  leeway: Leeway,
+  pack_rest: fn([Term]) -> List<Stretch>,
 ) -> List<Stretch> {
-  if terms.size < least_count or leeway is :any_edge { return stretches }
+  if terms.size < least_count { return stretches }
   var at = 0
   while terms.size - at >= least_count / tries {
     present = ruled_at(at, stretches)
@@ -59,8 +58,8 @@ pub fn review(
     at += terms.size.ceil_div(tries)
     if present is some(own) and own.fitted.misprints.is_empty() { at = max(at, own.end()) }
     best = rivals.max_by(rival => rival.saving(terms)) else continue
-    way = splices.put(:ruled(best.fitted), best.start, stretches, terms, scope)
-    if vetting.size_when_cut(way, leeway) < vetting.size_when_cut(stretches, leeway) {
+    way = splices.put(:ruled(best.fitted), best.start, stretches, terms, pack_rest)
+    if vetting.size_when_cut(way, :last_term) < vetting.size_when_cut(stretches, :last_term) {
       (stretches, at) = (way, best.end())
     } else if best.fitted.misprints.is_empty() {
       at = max(at, best.end())

@@ -1,11 +1,9 @@
 // The sequence that opens a table can lose its rule to what follows it, which moves the probes, and
 // may pass for its misprints or its remainders. So this looks for its end, and packs it alone.
-import ./copies
 import ./edges { Leeway }
 import ./guesses
-import ./long_rules
 import ./moduli
-import ./passes { Scope }
+import ./passes
 import ./splices
 import ./stretch { Stretch }
 import ./term { Term }
@@ -18,30 +16,27 @@ const least_count = 24
 // A rule is no rival to one whose stretch is more than this many times as long.
 const max_shortfall = 3
 
-// The stretches hold `terms`. Returns others that do.
+// The stretches hold `terms`. Returns others that do. `pack_rest` is for what's left of a stretch
+// that the opening cuts.
 pub fn review(
   take stretches: List<Stretch>,
   terms: [Term],
-  scope: Scope,
-  leeway: Leeway,
+  pack_opening: fn([Term]) -> List<Stretch>,
+  pack_rest: fn([Term]) -> List<Stretch>,
 ) -> List<Stretch> {
-  if leeway is :any_edge or stretches is [] | [:ruled(_) | :interleaved(_, _)] { return stretches }
+  if stretches is [] | [:ruled(_) | :interleaved(_, _)] { return stretches }
   for end in likely_ends(terms, stretches) {
     if end < least_count or end == terms.size { continue }
-    [own] = alone(terms[..end], scope) else continue
+    [own] = pack_opening(terms[..end]) else continue
     if own is :plain(_) or is_kept_by(own, stretches[0]) { continue }
-    way = splices.put(own, 0, stretches, terms, scope)
+    way = splices.put(own, 0, stretches, terms, pack_rest)
     if regains_modulus(own, stretches[0]) or returns_modulus(way, stretches, terms) { return way }
-    if vetting.size_when_cut(way, leeway) <= vetting.size_when_cut(stretches, leeway) {
+    if vetting.size_when_cut(way, :last_term) <= vetting.size_when_cut(stretches, :last_term) {
       stretches = way
     }
   }
 
   stretches
-}
-
-fn alone(terms: [Term], scope: Scope) -> List<Stretch> {
-  long_rules.review(copies.review(passes.split(terms, scope), scope), terms, scope, :last_term)
 }
 
 // The sequence may end where a rule for its first terms is first broken, or with its stretch.

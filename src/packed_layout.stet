@@ -9,7 +9,6 @@
 //              or with a typeset minus, -1 less that count
 //   stretches  which separator follows each term. That's a sequence too, and usually a regular one
 import ./layout { Layout, Padding, Separator, Spelling }
-import ./passes { Scope }
 import ./seams
 import ./search
 import ./stretch { Stretch }
@@ -104,10 +103,10 @@ pub fn of(layout: Layout, aside: Size) -> PackedLayout {
   }
 
   positions = layout.choices.map(position => Term.small(position))
-  scope = Scope.whole(layout.columns())
-  var proposals = search.propose(positions[aside..], scope, :any_edge)
+  columns = layout.columns()
+  var proposals = search.propose_spacing(positions[aside..], columns)
   if aside > 0 {
-    proposals = seams.append(search.propose(positions[..aside], scope, :any_edge), proposals)
+    proposals = seams.append(search.propose_spacing(positions[..aside], columns), proposals)
   }
 
   choices = vetting.vet(proposals, positions, :any_edge)

@@ -1,11 +1,10 @@
-// Finds a sequence's stretches. passes.stet makes a draft of them.
+// Finds a sequence's stretches. passes.stet makes a draft, each review improves on it in turn, and
+// then vetting.stet decides what's stored.
 //
-// A long period can hide the rules of the terms that it repeats, so copies.stet goes over the
-// result. So does long_rules.stet, for a recurrence that simpler ones hide, openings.stet, for
-// the first sequence's own rule, and hidden_strands.stet, for interleaved sequences that one rule
-// hides. Then vetting.stet decides what's stored.
+// A review often has to pack some of the terms alone. `Review.apply` tells it how, so this is the
+// only module that knows their order.
 import ./copies
-import ./edges { Leeway }
+import ./edges
 import ./hidden_strands
 import ./long_rules
 import ./openings
@@ -14,6 +13,13 @@ import ./stretch { Stretch }
 import ./term { Term }
 import ./vetting
 
+// They're made in this order, and each has a module of the same name.
+pub type Review =
+  | copies          // A long period can hide the rules of the terms that it repeats.
+  | long_rules      // Simpler rules can hide a long recurrence.
+  | openings        // What follows the first sequence can hide its rule.
+  | hidden_strands  // One rule can hide interleaved sequences.
+
 // `columns` is how many terms there are on a line. It's only a hint.
 pub fn plan(terms: [Term], columns: Size = 1) -> List<Stretch> {
   claim vetting.is_sound(result, terms, false) and edges.are_right(result, true)
@@ -21,8 +27,16 @@ pub fn plan(terms: [Term], columns: Size = 1) -> List<Stretch> {
   vetting.vet(propose(terms, :whole(columns)), terms)
 }
 
-pub fn propose(terms: [Term], scope: Scope, leeway: Leeway = :last_term) -> List<Stretch> {
-  review(passes.split(terms, scope), terms, scope, leeway)
+// Packs these terms alone, with the reviews up to the `last`.
+pub fn propose(terms: [Term], scope: Scope, last: Review = :hidden_strands) -> List<Stretch> {
+  review(passes.split(terms, scope), terms, scope, last)
+}
+
+// Packs the choices of separator. Their rules are never printed, so any edge may be a misprint.
+// They only get the first review. The others would take time, and only save a few bytes of spacing.
+pub fn propose_spacing(choices: [Term], columns: Size) -> List<Stretch> {
+  scope = Scope.whole(columns)
+  copies.review(passes.split(choices, scope), scope, :any_edge, finish: none)
 }
 
 // After each pass, this asks whether it `is_beaten`, with the bytes so far, and gives up if it is.
@@ -31,20 +45,44 @@ pub fn propose_unless(terms: [Term], columns: Size, is_beaten: fn(Size) -> Bool)
   var stretches = passes.split_until(terms, scope, passes.table_allowance, false, is_beaten)
   if is_beaten(stretches.sum(lasting_size)) {
     // These may only be the scraps of a long recurrence.
-    stretches = long_rules.review(stretches, terms, scope, :last_term)
+    stretches = Review.long_rules.apply(stretches, terms, scope)
     if is_beaten(stretches.sum(lasting_size)) { return none }
   }
 
-  review(stretches, terms, scope, :last_term)
+  review(stretches, terms, scope)
 }
 
-fn review(stretches: [Stretch], terms: [Term], scope: Scope, leeway: Leeway) -> List<Stretch> {
-  var reviewed = copies.review(stretches, scope, leeway)
-  reviewed = long_rules.review(reviewed, terms, scope, leeway)
-  reviewed = openings.review(reviewed, terms, scope, leeway)
-  if scope is :whole(columns) and leeway is not :any_edge {
-    hidden_strands.separate(reviewed, columns)
-  } else {
-    reviewed
+// Makes each review of a draft of these terms, up to the `last`.
+pub fn review(
+  take draft: List<Stretch>,
+  terms: [Term],
+  scope: Scope,
+  last: Review = :hidden_strands,
+) -> List<Stretch> {
+  for next in Review.all[..Int(last) + 1] { draft = next.apply(draft, terms, scope) }
+  draft
+}
+
+// The terms that a review packs alone get the reviews before it, so that it never calls itself.
+// There are two exceptions:
+//
+// - Each copy is looked at for a long recurrence too. By that review's own turn, the copies would
+//   have lost to their period, which can take thousands of bytes more.
+// - What's left of a stretch that the opening cuts isn't looked at for one. It seldom has one, but
+//   looking would change a few answers.
+pub fn Review.apply(self, take draft: List<Stretch>, terms: [Term], scope: Scope) -> List<Stretch> {
+  match self {
+    :copies => copies.review(draft, scope, :last_term, finish: Review.apply(:long_rules, _, _, _))
+    :long_rules => long_rules.review(draft, terms, rest => propose(rest, scope, :copies))
+    :openings => openings.review(
+      draft,
+      terms,
+      opening => propose(opening, scope, :long_rules),
+      rest => propose(rest, scope, :copies),
+    )
+    :hidden_strands => {
+      :whole(columns) = scope else return draft
+      hidden_strands.separate(draft, columns, strand => propose(strand, :strand, :openings))
+    }
   }
 }

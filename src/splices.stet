@@ -1,16 +1,15 @@
 // Puts a stretch that was found after the search in place of those that hold its terms.
-import ./copies
-import ./passes { Scope }
 import ./stretch { Stretch }
 import ./term { Term }
 
-// The stretches hold `terms`, and the new one holds those from `start` on.
+// The stretches hold `terms`, and the new one holds those from `start` on. What's left of a
+// stretch that it cuts is searched afresh, by `pack_rest`, unless it had no rule.
 pub fn put(
   new: Stretch,
   start: Size,
   stretches: [Stretch],
   terms: [Term],
-  scope: Scope,
+  pack_rest: fn([Term]) -> List<Stretch>,
 ) -> List<Stretch> {
   end = start + new.count()
   (first, from) = holder_of(start, stretches)
@@ -24,9 +23,9 @@ pub fn put(
   }
 
   stretches[..first]
-    + left_of(stretches[first], terms[from..start], scope)
+    + left_of(stretches[first], terms[from..start], pack_rest)
     + [new]
-    + left_of(stretches[last], terms[end..to], scope)
+    + left_of(stretches[last], terms[end..to], pack_rest)
     + stretches[next..]
 }
 
@@ -46,8 +45,6 @@ pub fn from(at: Size, stretches: [Stretch]) -> [Stretch] {
   if at == 0 { stretches } else { stretches[holder_of(at, stretches).0..] }
 }
 
-// What's left of a stretch that was cut is searched afresh, unless it had no rule.
-fn left_of(cut: Stretch, terms: [Term], scope: Scope) -> List<Stretch> {
-  if cut is :plain(_) and not terms.is_empty() { return [:plain(terms)] }
-  copies.review(passes.split(terms, scope), scope)
+fn left_of(cut: Stretch, terms: [Term], pack_rest: fn([Term]) -> List<Stretch>) -> List<Stretch> {
+  if cut is :plain(_) and not terms.is_empty() { [:plain(terms)] } else { pack_rest(terms) }
 }
