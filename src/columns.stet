@@ -10,10 +10,10 @@ import parallel
 import ./edges { Leeway }
 import ./headings { Body }
 import ./hidden_strands
-import ./passes
+import ./passes { Scope, lasting_size }
 import ./rule { Pattern }
 import ./ruled { Ruled }
-import ./search
+import ./search { Review }
 import ./splices
 import ./stretch { Strand, Stretch }
 import ./strides
@@ -32,8 +32,7 @@ pub fn plan(terms: [Term], body: Body, hint: Size) -> List<Stretch> {
   heading: List<Stretch> = if body.start == 0 { [] } else { [:plain(terms[..body.start])] }
   rows = terms[body.start..]
   var columns = Columns { terms: rows, width: body.width }
-  if search.propose_unless(rows, body.width, size => columns.are_shorter_than(size))
-      is some(proposals) {
+  if race(rows, body.width, size => columns.are_shorter_than(size)) is some(proposals) {
     together = vetting.vet(heading + proposals, terms)
     if columns.would_borrow(together) { return vetting.vet(heading + [columns.woven()], terms) }
     if not columns.are_shorter_than(list_size(together) - stretch.total_size(heading)) {
@@ -43,6 +42,20 @@ pub fn plan(terms: [Term], body: Body, hint: Size) -> List<Stretch> {
 
   apart = vetting.vet(heading + [columns.woven()], terms)
   columns.with_heading(terms, body, hint, apart) else apart
+}
+
+// Searches all these terms together, against a rival answer. Returns none as soon as the bytes so
+// far show that the search `is_beaten`.
+fn race(terms: [Term], width: Size, is_beaten: fn(Size) -> Bool) -> List<Stretch>? {
+  scope = Scope.whole(width)
+  var draft = passes.split(terms, scope, is_beaten: is_beaten)
+  if is_beaten(draft.sum(lasting_size)) {
+    // These may only be the scraps of a long recurrence.
+    draft = Review.long_rules.apply(draft, terms, scope)
+    if is_beaten(draft.sum(lasting_size)) { return none }
+  }
+
+  search.review(draft, terms, scope)
 }
 
 // The first few columns are `packed`, and take `size` bytes.
@@ -64,7 +77,7 @@ fn Columns.with_heading(
   if body.start == 0 { return none }
   if terms.size > long_table and not body.might_join(terms, aside) { return none }
   limit = list_size(aside)
-  whole = vetting.vet(try search.propose_unless(terms, hint, size => size >= limit), terms)
+  whole = vetting.vet(try race(terms, hint, size => size >= limit), terms)
   (first, start) = splices.holder_of(body.start, whole)
   is_worse = list_size(whole) >= limit
     or @would_borrow(whole[first..])

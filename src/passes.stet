@@ -20,7 +20,7 @@ import ./wire
 import ./wraps
 
 // A pass over fewer terms than this may work harder on each, by up to `max_boost` times.
-pub const table_allowance = 1 << 18
+const table_allowance = 1 << 18
 const max_boost = 64
 const hurried_boost = 4
 
@@ -53,22 +53,15 @@ pub type Scope = whole(columns: Size) | strand
 
 // A period among these stretches has only been weighed against plain numbers so far. In a hurry,
 // only the first pass looks as deeply as usual, and a period has to be repeated in full.
+//
+// After each pass, this asks whether it `is_beaten`, with the bytes so far. If it is, the terms
+// that have no rule yet are left plain.
 pub fn split(
   terms: [Term],
   scope: Scope,
   allowance: Size = table_allowance,
   is_hurried: Bool = false,
-) -> List<Stretch> {
-  split_until(terms, scope, allowance, is_hurried, _ => false)
-}
-
-// Once it `is_beaten`, the terms that have no rule yet are left plain.
-pub fn split_until(
-  terms: [Term],
-  scope: Scope,
-  allowance: Size,
-  is_hurried: Bool,
-  is_beaten: fn(Size) -> Bool,
+  is_beaten: fn(Size) -> Bool = has_no_rival,
 ) -> List<Stretch> {
   if terms.is_empty() { return [] }
   var pieces: List<Piece> = [:open(0, terms.size)], spacing = terms.size
@@ -100,6 +93,8 @@ pub fn split_until(
 
   all_or_plain(stretches, terms)
 }
+
+pub fn has_no_rival(_size: Size) -> Bool { false }
 
 // A period's cycle isn't counted, as it may yet give way to far shorter rules.
 pub fn lasting_size(found: Stretch) -> Size {

@@ -8,7 +8,7 @@ import ./edges
 import ./hidden_strands
 import ./long_rules
 import ./openings
-import ./passes { Scope, lasting_size }
+import ./passes { Scope }
 import ./stretch { Stretch }
 import ./term { Term }
 import ./vetting
@@ -37,19 +37,6 @@ pub fn propose(terms: [Term], scope: Scope, last: Review = :hidden_strands) -> L
 pub fn propose_spacing(choices: [Term], columns: Size) -> List<Stretch> {
   scope = Scope.whole(columns)
   copies.review(passes.split(choices, scope), scope, :any_edge, finish: none)
-}
-
-// After each pass, this asks whether it `is_beaten`, with the bytes so far, and gives up if it is.
-pub fn propose_unless(terms: [Term], columns: Size, is_beaten: fn(Size) -> Bool) -> List<Stretch>? {
-  scope = Scope.whole(columns)
-  var stretches = passes.split_until(terms, scope, passes.table_allowance, false, is_beaten)
-  if is_beaten(stretches.sum(lasting_size)) {
-    // These may only be the scraps of a long recurrence.
-    stretches = Review.long_rules.apply(stretches, terms, scope)
-    if is_beaten(stretches.sum(lasting_size)) { return none }
-  }
-
-  review(stretches, terms, scope)
 }
 
 // Makes each review of a draft of these terms, up to the `last`.
