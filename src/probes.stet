@@ -23,10 +23,6 @@ fn Find.count(self) -> Size { @end - @start }
 
 fn Find.has_rule(self, rule: Rule) -> Bool { @stretch is :ruled(fitted) and fitted.rule == rule }
 
-fn Find.holds_ahead_of(self, at: Size, count: Size) -> Bool {
-  @start <= at and min(at + sight_with_n, count) <= @end
-}
-
 fn Find.saving_when_cut(self) -> Int {
   @saving + @stretch.size() - vetting.size_when_cut([@stretch], :last_term)
 }
@@ -49,60 +45,109 @@ fn order_of(found: Stretch) -> Size {
 // the same place as one of the pass before. Only the smallest rules with n are worth looking for
 // twice.
 fn Pass.probe(self, terms: [Term], at: Size, may_untangle: Bool, is_repeat: Bool) -> List<Find> {
-  var finds = List<Find>(), tried = List<Rule>()
-  @try_rules(terms, at, edit finds, edit tried)
-  fixed =
-    finds.find_where(find => find.holds_ahead_of(at, terms.size) and not find.stretch.is_period())
-  var with_n = if fixed is some(i) {
-    @try_before_zeros(terms, at, finds[i].start)
-  } else {
-    @try_with_n(terms, at, if is_repeat { 0 } else { @work() })
-  }
-
-  // Two sequences need a starting term each, so only a rule that needs more can be hiding them.
-  is_open_to_n = not is_repeat
-    and not finds.any(find => find.holds_ahead_of(at, terms.size))
-    and with_n.all(find => order_of(find.stretch) > 2)
-  if may_untangle and @untangle(terms, at, is_open_to_n) is some(woven) {
-    with_n.retain(find => not woven.is_simpler_than(find))
-    finds.push(woven)
-  }
-
-  // The rule of powers may not run backward, so it has to be caught at their 1. That's looked for
-  // at the first term, and near the start of a stretch that could be their cycle.
-  if at == 0 { @try_powers(terms, 0, edit finds) }
-  if finds.max_by(find => find.saving)?.start is some(near) {
-    for start in max(near - max_lead_in, 0)..min(near + max_lead_in + 1, terms.size) {
-      @try_powers(terms, start, edit finds)
-    }
-  }
-
-  // A misprint near `at` can hide a simple rule, and leave a clumsy one that explains it away.
-  if finds.max_by(find => find.saving) is some(best)
-      and best.saving > 0
-      and best.stretch.size() > suspicious_size {
-    (start, count) = (best.start, best.count())
-    for i in 1..=second_opinions {
-      @try_rules(terms, start + count * i / (second_opinions + 1), edit finds, edit tried)
-    }
-  }
-
-  finds + with_n
+  var probe = Probe { pass: self, terms, at, is_repeat }
+  probe.try_rules(at)
+  probe.try_rules_with_n()
+  if may_untangle { probe.try_strands() }
+  probe.try_powers()
+  probe.take_second_opinions()
+  probe.finds + probe.finds_with_n
 }
 
-// Factorials modulo a prime end in zeros, which would otherwise be cut off from them. So if the
-// stretch from `start` to beyond `at` is zeros, this looks just before it.
-fn Pass.try_before_zeros(self, terms: [Term], at: Size, start: Size) -> List<Find> {
-  are_zeros = terms[at..].first_items(sight_with_n).all(one => one.is_zero())
-  if are_zeros and start > 0 {
-    @try_with_n(terms, max(start - sight_with_n, 0), @work())
-  } else {
-    []
+// Each step goes by what the earlier ones have found. The finds with n are kept apart and come
+// last, so that they don't steer the last two steps, and lose a tie.
+type Probe {
+  pass: Pass,
+  terms: [Term],
+  at: Size,
+  is_repeat: Bool,
+  tried: List<Rule> = [],
+  finds: List<Find> = [],
+  finds_with_n: List<Find> = [],
+}
+
+fn Probe.best(self) -> read Find? { @finds.max_by(find => find.saving) }
+
+// Whether the find covers the probe's place, and goes on for a while.
+fn Probe.is_inside(self, find: Find) -> Bool {
+  find.start <= @at and min(@at + sight_with_n, @terms.size) <= find.end
+}
+
+// Follows each polynomial, recurrence or period that's guessed at this place, unless it has been
+// tried already.
+fn Probe.try_rules(edit self, place: Size) {
+  for guess in guesses.simplest(@terms, place, @pass.max_order()) {
+    if @tried.has(guess.rule) { continue }
+    end = @try_guess(guess).end
+    if guesses.wrapped(guess, @terms, end) is some(reduced) { _ = @try_guess(reduced) }
   }
+
+  for guess in guesses.periodic(@terms, place, @pass.period_span()) {
+    if not @tried.has(guess.rule) { _ = @try_guess(guess) }
+  }
+}
+
+fn Probe.try_guess(edit self, guess: Guess) -> Reach {
+  @tried.push(guess.rule)
+  @pass.follow(guess, @terms, edit @finds)
+}
+
+// These aren't sought inside a polynomial or a recurrence. But factorials modulo a prime end in
+// zeros, which would then be cut off from them, so they're sought just before a run of zeros.
+fn Probe.try_rules_with_n(edit self) {
+  fixed = @finds.first_where(find => @is_inside(find) and not find.stretch.is_period()) else {
+    @finds_with_n = @pass.find_with_n(@terms, @at, if @is_repeat { 0 } else { @pass.work() })
+    return
+  }
+
+  are_zeros = @terms[@at..].first_items(sight_with_n).all(one => one.is_zero())
+  if are_zeros and fixed.start > 0 {
+    @finds_with_n = @pass.find_with_n(@terms, max(fixed.start - sight_with_n, 0), @pass.work())
+  }
+}
+
+fn Probe.try_strands(edit self) {
+  // Two sequences need a starting term each, so only a rule that needs more can be hiding them.
+  is_open_to_n = not @is_repeat
+    and not @finds.any(find => @is_inside(find))
+    and @finds_with_n.all(find => order_of(find.stretch) > 2)
+  woven = @pass.untangle(@terms, @at, is_open_to_n) else return
+  @finds_with_n.retain(find => not woven.is_simpler_than(find))
+  @finds.push(woven)
+}
+
+// The rule of powers may not run backward, so it has to be caught at their 1. That's looked for at
+// the first term, and near the start of a stretch that could be their cycle.
+fn Probe.try_powers(edit self) {
+  if @at == 0 { @try_powers_from(0) }
+  near = @best()?.start else return
+  for start in max(near - max_lead_in, 0)..min(near + max_lead_in + 1, @terms.size) {
+    @try_powers_from(start)
+  }
+}
+
+// A rival may only look better than the powers because it takes their 1 for a misprint, which
+// vetting would cut off. Such a rival is dropped.
+fn Probe.try_powers_from(edit self, start: Size) {
+  guess = guesses.powers(@terms, start, @pass.max_order()) else return
+  if @finds.any(find => find.start <= start < find.end and find.has_rule(guess.rule)) { return }
+  var followed = List<Find>()
+  _ = @pass.follow(guess, @terms, edit followed)
+  own = followed.pop() else return
+  @finds.retain(rival => rival.saving_when_cut() >= own.saving)
+  @finds.push(own)
+}
+
+// A misprint near the probe can hide a simple rule, and leave a clumsy one that explains it away.
+fn Probe.take_second_opinions(edit self) {
+  best = @best() else return
+  if best.saving <= 0 or best.stretch.size() <= suspicious_size { return }
+  (start, count) = (best.start, best.count())
+  for i in 1..=second_opinions { @try_rules(start + count * i / (second_opinions + 1)) }
 }
 
 // Returns the stretches near `at` that a rule with n would make shorter.
-fn Pass.try_with_n(self, terms: [Term], at: Size, work: Size) -> List<Find> {
+fn Pass.find_with_n(self, terms: [Term], at: Size, work: Size) -> List<Find> {
   var finds = List<Find>()
   depth = Depth { ..@depth(terms.size), work: max(work, guesses_with_n.least_work) }
   for guess in guesses_with_n.near(terms, at, depth) {
@@ -128,37 +173,6 @@ fn Pass.follow_and_widen(self, guess: Guess, terms: [Term]) -> List<Find> {
   }
 
   if finds.first_where(find => find.count() == terms.size) is some(whole) { [whole] } else { finds }
-}
-
-// Follows each rule that's guessed at `at`, unless it has been tried already.
-fn Pass.try_rules(self, terms: [Term], at: Size, edit finds: List<Find>, edit tried: List<Rule>) {
-  for guess in guesses.simplest(terms, at, @max_order()) {
-    if tried.has(guess.rule) { continue }
-    tried.push(guess.rule)
-    end = @follow(guess, terms, edit finds).end
-    if guesses.wrapped(guess, terms, end) is some(reduced) {
-      tried.push(reduced.rule)
-      _ = @follow(reduced, terms, edit finds)
-    }
-  }
-
-  for guess in guesses.periodic(terms, at, @period_span()) {
-    if tried.has(guess.rule) { continue }
-    tried.push(guess.rule)
-    _ = @follow(guess, terms, edit finds)
-  }
-}
-
-// A rival may only look better than the powers because it takes their 1 for a misprint, which
-// vetting would cut off. Such a rival is dropped.
-fn Pass.try_powers(self, terms: [Term], at: Size, edit finds: List<Find>) {
-  guess = guesses.powers(terms, at, @max_order()) else return
-  if finds.any(find => find.start <= at < find.end and find.has_rule(guess.rule)) { return }
-  var followed = List<Find>()
-  _ = @follow(guess, terms, edit followed)
-  own = followed.pop() else return
-  finds.retain(rival => rival.saving_when_cut() >= own.saving)
-  finds.push(own)
 }
 
 // Adds the stretch that the guess covers, if it's long enough, and returns how far it reaches.
