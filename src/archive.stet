@@ -12,6 +12,7 @@ import ./headings
 import ./layout { Layout, Padding, Table }
 import ./lookup { Answer, TermNumber }
 import ./packed_layout { PackedLayout }
+import ./race
 import ./search
 import ./splices
 import ./stretch { Stretch }
@@ -166,7 +167,7 @@ fn describe(text: [u8]) -> Archive {
   }
 
   planned = if body is some(rows) {
-    columns.plan(best_terms, rows, likeliest.columns())
+    race.plan(best_terms, rows, likeliest.columns())
   } else {
     search.plan(best_terms, likeliest.columns())
   }

@@ -189,6 +189,11 @@ pub fn total_size(stretches: [Stretch]) -> Size {
   stretches.sum(stretch => stretch.size())
 }
 
+// The count of stretches is written too.
+pub fn list_size(stretches: [Stretch]) -> Size {
+  wire.count_size(stretches.size) + total_size(stretches)
+}
+
 // Returns the proposal, which has to hold these terms, unless plain numbers would be no longer.
 pub fn or_plain(take proposal: Stretch, terms: [Term]) -> Stretch {
   claim result is :plain(_) or result.encoding().size < Stretch.plain(terms).encoding().size
