@@ -5,33 +5,20 @@
 //   layout      the text around them, as in packed_layout.stet
 //   4 bytes     the CRC-32 of all that's above, lowest byte first
 import crc
-import ./columns
 import ./edges
 import ./footprint { Budget, TooLarge }
-import ./headings
-import ./layout { Layout, Padding, Table }
+import ./layout { Layout }
+import ./lines { Lines }
 import ./lookup { Answer, TermNumber }
 import ./packed_layout { PackedLayout }
+import ./paddings
 import ./race
-import ./search
-import ./splices
 import ./stretch { Stretch }
-import ./term
 import ./vetting
 import ./wire { Damage }
 
 pub const signature: [u8; 2] = [0xf1, 1]
 const checksum_size = 4
-
-// If the choice of separators packs into this many bytes, it's not worth trying another
-// padding.
-const regular_layout_size = 24
-
-// This many bytes are enough to show that most tables aren't padded on the right.
-const sample_size = 1 << 14
-
-// A small table that isn't padded on the right may look this much cheaper as if it were.
-const chance_saving = 16
 
 pub data Archive { terms: List<Stretch>, layout: PackedLayout }
 
@@ -151,65 +138,9 @@ fn describe(text: [u8]) -> Archive {
   claim edges.are_right(result.terms, true)
 
   unpadded = layout.parse(text)
-  body = headings.body(unpadded.layout.row_lengths())
-
-  // A heading's odd spacing can mislead the search, which takes a while if the table is long.
-  aside = if unpadded.terms.size > columns.long_table { body?.start else 0 } else { 0 }
-  var tables = readings(text, unpadded, aside)
-  Table { terms, layout: likeliest } = take tables.remove(0)
-  var best = packed_layout.of(likeliest, aside), best_terms = terms
-  for parsed in take tables {
-    invariant best.text(term.values(best_terms)) == text and best.is_allowed(best_terms.size)
-
-    if stretch.total_size(splices.from(aside, best.choices)) <= regular_layout_size { break }
-    other = packed_layout.of(parsed.layout, aside)
-    if other.size() < best.size() { (best, best_terms) = (other, parsed.terms) }
-  }
-
-  planned = if body is some(rows) {
-    race.plan(best_terms, rows, likeliest.columns())
-  } else {
-    search.plan(best_terms, likeliest.columns())
-  }
-
-  Archive { terms: planned, layout: best }
-}
-
-// Takes the text apart with each padding that it might have. With a wrong one the separators are
-// like noise, which is slow to search, so the reading with the fewest different ones comes first,
-// unless the columns are found to be padded on the right. The first terms, which are set `aside`,
-// don't suggest a padding.
-fn readings(text: [u8], take unpadded: Table, aside: Size) -> List<Table> {
-  proved require unpadded.is_reading_of(text)
-  claim result.size > 0 and every parsed in result { parsed.is_reading_of(text) }
-
-  var tables: List<Table> = [unpadded]
-  for padding in [Padding.spaces, Padding.zeros] {
-    if tables[0].layout.might_have(padding, aside) { tables.push(layout.parse(text, padding)) }
-  }
-
-  might_be_right = tables[0].layout.might_have(:right, aside)
-  fewest = tables.find_min_by(parsed => parsed.layout.separators.size) else panic("there's one")
-  tables.swap(0, fewest)
-  if might_be_right and right_padded(text, tables[0].layout) is some(parsed) {
-    tables.insert(0, parsed)
-  }
-
-  tables
-}
-
-// Returns the reading with padding on the right, if it looks less than half as costly as its rival.
-// It can't be judged by its number of separators, since each column may have its own.
-fn right_padded(text: [u8], rival: Layout) -> Table? {
-  claim if result is some(parsed) { parsed.is_reading_of(text) }
-
-  limit = (rival.rough_cost() - chance_saving) / 2
-  if layout.parse(text.first_items(sample_size), :right).layout.rough_cost() >= limit {
-    return none
-  }
-
-  parsed = layout.parse(text, :right)
-  if parsed.layout.rough_cost() >= limit { none } else { parsed }
+  lines = Lines(unpadded.layout)
+  (terms, spacing) = paddings.read_cheapest(text, unpadded, lines)
+  Archive { terms: race.plan(terms, lines), layout: spacing }
 }
 
 fn Archive.encode(self) -> List<u8> {

@@ -1,4 +1,6 @@
 import random
+import ./layout { Padding }
+import ./paddings { regular_layout_size }
 import ./report
 import ./samples { catalans, change, cubes, factorials, fibonacci, noise, powers, recurrent }
 import ./samples { sealed, squares, terms_of }

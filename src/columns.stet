@@ -9,9 +9,8 @@ import ./term { Term }
 import ./vetting
 import ./wire
 
-// In a table with more terms than this, a column may get a quick search first, and a heading isn't
-// always searched with the rows.
-pub const long_table = 1 << 15
+// If they have more terms than this between them, each column gets a quick search first.
+const most_terms_searched_in_full = 1 << 15
 
 // The first few columns are `packed`, and take `size` bytes.
 pub type Columns {
@@ -70,14 +69,15 @@ fn Columns.pack(edit self, more: Size) {
 fn strand_for(terms: [Term], first: Size, width: Size) -> Strand {
   column = strides.strand(terms, first, width)
   leeway = Leeway.last_term.of_part(first == (terms.size - 1) % width)
-  vetting.vet(propose_column(column, terms.size > long_table), column, leeway, is_strand: true)
+  proposals = propose_column(column, starts_quick: terms.size > most_terms_searched_in_full)
+  vetting.vet(proposals, column, leeway, is_strand: true)
 }
 
 // Chooses the scope for a column's search. It can't be stored as interleaved sequences, and looking
 // for those is most of the work on irregular terms. But now and then that leads to a rule, or shows
 // where to cut.
-fn propose_column(column: [Term], is_table_long: Bool) -> Strand {
-  if is_table_long {
+fn propose_column(column: [Term], starts_quick: Bool) -> Strand {
+  if starts_quick {
     quick = search.propose(column, :strand)
     if quick is [:ruled(_)] or (quick is [:plain(_)] and not passes.opens_interleaved(column)) {
       return quick

@@ -23,7 +23,7 @@ const least_patience = 1 << 22
 
 // Joining copies takes about twenty times as long as the rest of packing. It can save a few bytes
 // around a run of misprints, so a table that's shorter than this is always given that time.
-const long_table = 1 << 14
+const least_terms_to_skip_joining = 1 << 14
 
 // Takes a draft of some terms that were packed alone, and those terms. Returns a better one.
 pub type Finish = fn(take List<Stretch>, [Term], Scope) -> List<Stretch>
@@ -31,7 +31,7 @@ pub type Finish = fn(take List<Stretch>, [Term], Scope) -> List<Stretch>
 type Reviewer {
   known: Map<(Scope, List<Term>), List<Stretch>> = Map(),  // Most copies are equal.
   patience: Int,
-  is_table_long: Bool = false,
+  skips_joining: Bool = false,
   leeway: Leeway = :last_term,
   finish: Finish? = none,
 }
@@ -45,7 +45,13 @@ pub fn review(
 ) -> List<Stretch> {
   count = stretch.total_count(stretches)
   patience = least_patience + patience_per_term * count
-  var reviewer = Reviewer { patience, is_table_long: count >= long_table, leeway, finish }
+  var reviewer = Reviewer {
+    patience,
+    skips_joining: count >= least_terms_to_skip_joining,
+    leeway,
+    finish,
+  }
+
   reviewer.review(stretches, scope)
 }
 
@@ -125,7 +131,7 @@ fn Reviewer.unroll(edit self, period: Ruled, size: Size, scope: Scope) -> List<L
 // A rule with a small modulus repeats by itself, and then its copies join up into one stretch. This
 // returns that stretch, without the work of joining them.
 fn Reviewer.under_one_rule(edit self, period: Ruled, scope: Scope) -> Stretch? {
-  if not @is_table_long or period.count < 3 * period.seeds.size { return none }
+  if not @skips_joining or period.count < 3 * period.seeds.size { return none }
   once = @alone(period.seeds, scope)
   twice = seams.join(once + once)
 

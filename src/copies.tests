@@ -58,7 +58,7 @@ test "copies that one rule runs through come out the same whether or not they're
   cycle = fibonacci(length, modulus)
   var terms = terms_of(fibonacci(1000, modulus))
   if each(false, true) { terms[500] = :small(99) }
-  var in_long_table = Reviewer { patience: least_patience, is_table_long: true }
+  var in_long_table = Reviewer { patience: least_patience, skips_joining: true }
   found = in_long_table.review([as_period(cycle, terms)], :whole(1))
   expect found is [:ruled(fitted)] and fitted.rule == Rule { pattern: :recurrence([1, 1]), modulus }
   expect found == reviewed([as_period(cycle, terms)])
@@ -68,6 +68,6 @@ test "a rule that doesn't come round with the cycle isn't run through a long tab
   var misprinted = fibonacci(60, 10)
   misprinted[40] = 77
   cycle = each(fibonacci(30), noise(30, 1000), misprinted)
-  period = as_period(cycle, terms_of(cycle.repeat(long_table / cycle.size + 1)))
+  period = as_period(cycle, terms_of(cycle.repeat(least_terms_to_skip_joining / cycle.size + 1)))
   expect reviewed([period]) == [period]
 }

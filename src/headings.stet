@@ -7,6 +7,9 @@ import ./vetting
 const least_rows = 100
 const max_heading_rows = 10
 
+// Searching a heading with the rows doubles the time, so a longer table needs a reason for it.
+const most_terms_searched_twice = 1 << 15
+
 // This many terms after a heading show whether it belongs with them.
 const sample_size = 1 << 12
 
@@ -44,11 +47,16 @@ spec fn is_split(lengths: [Size], above: Size, width: Size) -> Bool {
     and every row in above..lengths.size - 1 { lengths[row] == width }
 }
 
-// Whether searching the heading with the rows might gain more than a chance saving, over the answer
-// that sets it `aside`. That's so if the rows have a long rule of their own, or one begins in the
-// heading.
-pub fn Body.might_join(self, terms: [Term], aside: [Stretch]) -> Bool {
-  if aside.any(found => found is :ruled(fitted) and fitted.count >= sample_size) { return true }
+// Whether there's a heading, and it's worth searching along with the rows. The `rival` answer has
+// it as plain numbers.
+pub fn Body.is_worth_joining(self, terms: [Term], rival: [Stretch]) -> Bool {
+  @start > 0 and (terms.size <= most_terms_searched_twice or @might_join(terms, rival))
+}
+
+// Whether that might gain more than a chance saving. That's so if the rows have a long rule of
+// their own, or one begins in the heading.
+fn Body.might_join(self, terms: [Term], rival: [Stretch]) -> Bool {
+  if rival.any(found => found is :ruled(fitted) and fitted.count >= sample_size) { return true }
   opening = terms.first_items(@start + sample_size)
   proposals = passes.split(opening, :whole(@width), is_hurried: true)
   has_rule_before(vetting.vet(proposals, opening), @start)

@@ -23,8 +23,8 @@ test "a heading has up to ten rows, and ends with the last one that's uneven" {
 }
 
 fn might_join(heading: [Int], below: [Int]) -> Bool {
-  aside: List<Stretch> = [:plain(terms_of(heading)), :plain(terms_of(below))]
-  Body { start: heading.size, width: 2 }.might_join(terms_of(heading + below), aside)
+  rival: List<Stretch> = [:plain(terms_of(heading)), :plain(terms_of(below))]
+  Body { start: heading.size, width: 2 }.might_join(terms_of(heading + below), rival)
 }
 
 test "a heading might join the rows if a rule begins in it, even in one column" {

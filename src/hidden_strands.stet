@@ -12,14 +12,14 @@ import ./vetting
 const least_rows = 8
 
 // Returns the stretches, with such sequences taken apart wherever one has a misprint at its edge.
-// `columns` is how many terms there are on a line.
+// `width` is how many terms there are on a line.
 pub fn separate(
   take stretches: List<Stretch>,
-  columns: Size,
+  width: Size,
   pack_strand: fn([Term]) -> List<Stretch>,
 ) -> List<Stretch> {
   for i in 0..stretches.size {
-    stride = hidden_stride(stretches[i], columns, ends_table: i == stretches.size - 1) else continue
+    stride = hidden_stride(stretches[i], width, ends_table: i == stretches.size - 1) else continue
     stretches[i] = by_strands(stretches[i], stride, pack_strand) else continue
   }
 
@@ -54,12 +54,12 @@ fn misprinted(stretches: [Stretch]) -> List<Size> {
 }
 
 // Returns how many sequences there really are, if a hidden one has a misprint at its edge.
-fn hidden_stride(found: Stretch, columns: Size, ends_table: Bool) -> Size? {
+fn hidden_stride(found: Stretch, width: Size, ends_table: Bool) -> Size? {
   match found {
     :plain(_) => none
     :ruled(fitted) => {
-      if has_misprinted_edge(fitted, columns, ends_table) and has_own_columns(fitted, columns) {
-        return columns
+      if has_misprinted_edge(fitted, width, ends_table) and has_own_columns(fitted, width) {
+        return width
       }
 
       stride = common_lag(fitted)
@@ -67,11 +67,11 @@ fn hidden_stride(found: Stretch, columns: Size, ends_table: Bool) -> Size? {
     }
     :interleaved(_, strands) => {
       // Each strand may hold several sequences in turn.
-      own_columns = if columns % strands.size == 0 { columns / strands.size } else { 1 }
+      own_width = if width % strands.size == 0 { width / strands.size } else { 1 }
       for strand in strands {
         for i, part in strand {
           is_last = ends_table and i == strand.size - 1
-          if hidden_stride(part, own_columns, is_last) is some(each_holds) {
+          if hidden_stride(part, own_width, is_last) is some(each_holds) {
             return each_holds * strands.size
           }
         }
@@ -103,13 +103,13 @@ fn common_lag(fitted: Ruled) -> Size {
 
 // One sequence may be printed several terms to a line too, but then its columns are no simpler than
 // it is. Nor does a line that's just repeated count.
-pub fn has_own_columns(fitted: Ruled, columns: Size) -> Bool {
+pub fn has_own_columns(fitted: Ruled, width: Size) -> Bool {
   order = fitted.rule.order()
-  if order <= columns { return false }
-  if fitted.rule.pattern is :period(length) { return length % columns == 0 }
+  if order <= width { return false }
+  if fitted.rule.pattern is :period(length) { return length % width == 0 }
   terms = fitted.corrected()
-  for first in 0..columns {
-    column = strides.strand(terms, first, columns)
+  for first in 0..width {
+    column = strides.strand(terms, first, width)
     if guesses.simplest(column, 0, order - 1).is_empty() { return false }
   }
 

@@ -279,8 +279,8 @@ pub fn Layout.rough_cost(self) -> Size {
   cost
 }
 
-// Returns how many terms there are on a line in the middle, clear of any heading.
-pub fn Layout.columns(self) -> Size {
+// Returns how many terms there are on a line in the middle, clear of most headings.
+pub fn Layout.middle_width(self) -> Size {
   ends_line = @separators.map(separator => separator.text.has('\n'))
   line_start =
     1 + (@choices[..@choices.size / 2].find_last_where(choice => ends_line[choice]) else -1)

@@ -39,8 +39,8 @@ test "a term that's too wide for its column, or a stray space, comes back" {
 }
 
 test "columns are counted in the middle of the table" {
-  expect parse("Table 1\n1,2,3\n4,5,6\n7\n").layout.columns() == 3
-  expect parse(each("", "1\n2\n3\n", "1 2 3")).layout.columns() == 1
+  expect parse("Table 1\n1,2,3\n4,5,6\n7\n").layout.middle_width() == 3
+  expect parse(each("", "1\n2\n3\n", "1 2 3")).layout.middle_width() == 1
 }
 
 test "any bytes come back" (text: List<u8>) { expect comes_back(text) }

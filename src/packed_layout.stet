@@ -9,6 +9,7 @@
 //              or with a typeset minus, -1 less that count
 //   stretches  which separator follows each term. That's a sequence too, and usually a regular one
 import ./layout { Layout, Padding, Separator, Spelling }
+import ./lines { Lines }
 import ./seams
 import ./search
 import ./stretch { Stretch }
@@ -94,8 +95,8 @@ fn spelling_code(spelling: Spelling) -> Int {
   if spelling.minus == :hyphen { spelling.zeros } else { -1 - spelling.zeros }
 }
 
-// The separators of the first terms, which are set `aside`, are searched apart from the rest.
-pub fn of(layout: Layout, aside: Size) -> PackedLayout {
+// A long table's heading has its separators searched apart from the rest.
+pub fn of(layout: Layout, lines: Lines) -> PackedLayout {
   proved require layout.is_allowed()
   claim result.is_allowed(layout.choices.size) and vetting.all_pay(result.choices)
   claim every terms: List<Term> {
@@ -103,10 +104,10 @@ pub fn of(layout: Layout, aside: Size) -> PackedLayout {
   }
 
   positions = layout.choices.map(position => Term.small(position))
-  columns = layout.columns()
-  var proposals = search.propose_spacing(positions[aside..], columns)
-  if aside > 0 {
-    proposals = seams.append(search.propose_spacing(positions[..aside], columns), proposals)
+  (start, width) = (lines.spacing_start(), lines.middle_width)
+  var proposals = search.propose_spacing(positions[start..], width)
+  if start > 0 {
+    proposals = seams.append(search.propose_spacing(positions[..start], width), proposals)
   }
 
   choices = vetting.vet(proposals, positions, :any_edge)

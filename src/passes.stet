@@ -48,8 +48,9 @@ const third_pass_probes = 5
 type Piece = open(start: Size, end: Size) | settled(Stretch)
 data Pass { spacing: Size, boost: Size, scope: Scope, is_hurried: Bool }
 
-// A strand isn't split into strands again.
-pub type Scope = whole(columns: Size) | strand
+// A whole table has lines of `width` terms, which may be its number of strands. A strand isn't
+// split into strands again.
+pub type Scope = whole(width: Size) | strand
 
 // A period among these stretches has only been weighed against plain numbers so far. In a hurry,
 // only the first pass looks as deeply as usual, and a period has to be repeated in full.
@@ -162,12 +163,12 @@ fn Pass.period_span(self) -> Size { 4 * @work() }
 
 // Returns the strides that a probe has time for, in ascending order.
 fn Pass.affordable_strides(self) -> List<Size> {
-  :whole(columns) = @scope else return []
+  :whole(width) = @scope else return []
   strands = @work() / work_per_strand
   var affordable = List<Size>()
   for stride in 2..=min(strands.isqrt(), max_stride) { affordable.push(stride) }
-  if columns > 1 and min(columns, strides.max_strands_sampled) <= strands {
-    affordable.push_unique(columns)
+  if width > 1 and min(width, strides.max_strands_sampled) <= strands {
+    affordable.push_unique(width)
   }
 
   affordable

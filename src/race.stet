@@ -11,7 +11,7 @@
 import ./borrowing
 import ./columns { Columns }
 import ./edges
-import ./headings { Body }
+import ./lines { Lines }
 import ./passes { Scope, lasting_size }
 import ./search { Review }
 import ./splices
@@ -19,10 +19,11 @@ import ./stretch { Stretch }
 import ./term { Term }
 import ./vetting
 
-// `hint` is how many terms there are on a line in the middle, which may be one of a long heading.
-pub fn plan(terms: [Term], body: Body, hint: Size) -> List<Stretch> {
+// A table without even rows has no columns to race against.
+pub fn plan(terms: [Term], lines: Lines) -> List<Stretch> {
   claim vetting.is_sound(result, terms, false) and edges.are_right(result, true)
 
+  body = lines.body else return search.plan(terms, lines.middle_width)
   heading: List<Stretch> = if body.start == 0 { [] } else { [:plain(terms[..body.start])] }
   rows = terms[body.start..]
   var own = Columns(rows, body.width)
@@ -33,20 +34,19 @@ pub fn plan(terms: [Term], body: Body, hint: Size) -> List<Stretch> {
     }
 
     if not own.are_shorter_than(stretch.list_size(together) - stretch.total_size(heading)) {
-      return with_heading(terms, body, hint, together, edit own) else together
+      return with_heading(terms, lines, together, edit own) else together
     }
   }
 
   apart = vetting.vet(heading + [own.woven()], terms)
-  with_heading(terms, body, hint, apart, edit own) else apart
+  with_heading(terms, lines, apart, edit own) else apart
 }
 
 // Searches a heading along with the rows. Returns that answer if it beats the `rival`, which has
 // the heading as plain numbers.
 fn with_heading(
   terms: [Term],
-  body: Body,
-  hint: Size,
+  lines: Lines,
   rival: [Stretch],
   edit own: Columns,
 ) -> List<Stretch>? {
@@ -54,10 +54,10 @@ fn with_heading(
     vetting.is_sound(whole, terms, false) and edges.are_right(whole, true)
   }
 
-  if body.start == 0 { return none }
-  if terms.size > columns.long_table and not body.might_join(terms, rival) { return none }
+  body = try lines.body
+  if not body.is_worth_joining(terms, rival) { return none }
   limit = stretch.list_size(rival)
-  whole = vetting.vet(try run(terms, hint, size => size >= limit), terms)
+  whole = vetting.vet(try run(terms, lines.middle_width, size => size >= limit), terms)
   (first, start) = splices.holder_of(body.start, whole)
   is_worse = stretch.list_size(whole) >= limit
     or borrowing.by_shared_rule(whole[first..], edit own)

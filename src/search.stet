@@ -20,11 +20,11 @@ pub type Review =
   | openings        // What follows the first sequence can hide its rule.
   | hidden_strands  // One rule can hide interleaved sequences.
 
-// `columns` is how many terms there are on a line. It's only a hint.
-pub fn plan(terms: [Term], columns: Size = 1) -> List<Stretch> {
+// `width` is how many terms there are on a line.
+pub fn plan(terms: [Term], width: Size = 1) -> List<Stretch> {
   claim vetting.is_sound(result, terms, false) and edges.are_right(result, true)
 
-  vetting.vet(propose(terms, :whole(columns)), terms)
+  vetting.vet(propose(terms, :whole(width)), terms)
 }
 
 // Packs these terms alone, with the reviews up to the `last`.
@@ -34,8 +34,8 @@ pub fn propose(terms: [Term], scope: Scope, last: Review = :hidden_strands) -> L
 
 // Packs the choices of separator. Their rules are never printed, so any edge may be a misprint.
 // They only get the first review. The others would take time, and only save a few bytes of spacing.
-pub fn propose_spacing(choices: [Term], columns: Size) -> List<Stretch> {
-  scope = Scope.whole(columns)
+pub fn propose_spacing(choices: [Term], width: Size) -> List<Stretch> {
+  scope = Scope.whole(width)
   copies.review(passes.split(choices, scope), scope, :any_edge, finish: none)
 }
 
@@ -68,8 +68,8 @@ pub fn Review.apply(self, take draft: List<Stretch>, terms: [Term], scope: Scope
       rest => propose(rest, scope, :copies),
     )
     :hidden_strands => {
-      :whole(columns) = scope else return draft
-      hidden_strands.separate(draft, columns, strand => propose(strand, :strand, :openings))
+      :whole(width) = scope else return draft
+      hidden_strands.separate(draft, width, strand => propose(strand, :strand, :openings))
     }
   }
 }
