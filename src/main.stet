@@ -19,10 +19,39 @@ type Command =
 
 Command is cli.Cli
 
+// Something that's read or written. Through a link or a redirect, any two may be the same file.
+type File = named(Path) | stdin | stdout | stderr
+
+fn File.path(self) -> Path {
+  match self {
+    :named(path) => path
+    :stdin => "/dev/stdin"
+    :stdout => "/dev/stdout"
+    :stderr => "/dev/stderr"
+  }
+}
+
+fn source(input: cli.FileOrDash) -> File {
+  if input.path() is some(path) { :named(path) } else { :stdin }
+}
+
+fn target(output: cli.FileOrDash) -> File {
+  if output.path() is some(path) { :named(path) } else { :stdout }
+}
+
 fn Command.input(self) -> cli.FileOrDash {
   match self {
     :pack(text, _) => text
     :unpack(packed, _) | :rules(packed) | :term(packed, _) => packed
+  }
+}
+
+// Returns all that the command writes to, apart from standard error.
+fn Command.outputs(self) -> List<File> {
+  match self {
+    :pack(_, packed) => [:stdout, target(packed)]
+    :unpack(_, text) => [target(text)]
+    :rules(_) | :term(_, _) => [:stdout]
   }
 }
 
@@ -33,9 +62,39 @@ table Clash | message: LogLine {
 
 // Files are only changed by `write`, and only after the output was found not to be the input.
 claim never uses files except [files.read, write]
-claim before write(output, _) { read_apart_from(_, output) returned _ }
+claim before write(output, _) { File.spoils(target(output), _) returned false }
 
-fn read(file: cli.FileOrDash) -> List<u8> { io.reader_or_stdin(file.path()).read_all() }
+// Whether writing to this file would spoil the other. A terminal or a socket can be read and
+// written at once without harm, so that only counts if both are named.
+fn File.spoils(self, other: File) -> Bool {
+  claim if succeeds and not result {
+    io.is_same_file(other.path(), @path()) returned false or is_on_disk(other.path()) returned false
+  }
+
+  claim if succeeds and not result and self is :named(to) and other is :named(from) {
+    io.is_same_file(from, to) returned false
+  }
+
+  io.is_same_file(other.path(), @path())
+    and ((self, other) is (:named(_), :named(_)) or is_on_disk(other.path()))
+}
+
+fn is_on_disk(path: Path) -> Bool { io.stat(path)?.kind is some(:file | :block_device) }
+
+// Reads the input, unless one of the command's outputs would spoil it.
+fn read_input(command: Command) -> List<u8> {
+  claim if succeeds {
+    every output in command.outputs() {
+      File.spoils(output, source(command.input())) returned false
+    }
+  }
+
+  for output in command.outputs() {
+    if output.spoils(source(command.input())) { fail Clash.same_file }
+  }
+
+  io.reader_or_stdin(command.input().path()).read_all()
+}
 
 // A file is replaced whole or not at all.
 fn write(file: cli.FileOrDash, bytes: [u8]) {
@@ -44,52 +103,19 @@ fn write(file: cli.FileOrDash, bytes: [u8]) {
   io.save_or_print(file.path(), add => add(bytes))
 }
 
-// Reads the input, unless it's the same file as the output. It may be so by a redirect too.
-fn read_apart_from(input: cli.FileOrDash, output: cli.FileOrDash) -> List<u8> {
-  claim if succeeds and input.path() is some(from) and output.path() is some(to) {
-    io.is_same_file(from, to) returned false
-  }
-
-  claim if succeeds {
-    io.is_same_file(source(input), target(output)) returned false
-      or is_stored(source(input)) returned false
-  }
-
-  are_named = input.path() is not none and output.path() is not none
-  if io.is_same_file(source(input), target(output)) and (are_named or is_stored(source(input))) {
-    fail Clash.same_file
-  }
-
-  read(input)
+// Whether `write` puts a new file in this one's place, which no redirect leads to.
+fn is_replaced(output: cli.FileOrDash) -> Bool {
+  file_details.metadata(target(output).path(), follow: false)?.kind is some(:file)
 }
 
-type Stream = stdout | stderr
-
-fn Stream.path(self) -> Path {
-  if self is :stdout { "/dev/stdout" } else { "/dev/stderr" }
+// Unlike `spoils`, this counts a pipe or a terminal too.
+fn goes_to_stdout(output: cli.FileOrDash) -> Bool {
+  output.text() is "-" | "/dev/stdout" | "/dev/fd/1"
+    or io.is_same_file(target(output).path(), File.stdout.path())
 }
 
-// Whether what's printed to the stream would be written into this file.
-fn prints_into(stream: Stream, file: Path) -> Bool {
-  claim if succeeds and not result {
-    io.is_same_file(file, stream.path()) returned false or is_stored(file) returned false
-  }
-
-  io.is_same_file(file, stream.path()) and is_stored(file)
-}
-
-fn source(input: cli.FileOrDash) -> Path { input.path() else "/dev/stdin" }
-
-fn target(output: cli.FileOrDash) -> Path { output.path() else "/dev/stdout" }
-
-// A terminal or a socket can be read and written at once without harm.
-fn is_stored(path: Path) -> Bool { io.stat(path)?.kind is some(:file | :block_device) }
-
-fn pack(input: cli.FileOrDash, output: cli.FileOrDash) {
-  claim before write(_, bytes) {
-    any read_apart_from(_, _) returned text { archive.pack(text) returned bytes }
-  }
-
+fn pack(text: [u8], output: cli.FileOrDash) {
+  claim before write(_, bytes) { archive.pack(text) returned bytes }
   claim if succeeds { write(output, _) returned _ }
 
   // The rules that are described are those in the bytes that were written.
@@ -99,13 +125,8 @@ fn pack(input: cli.FileOrDash, output: cli.FileOrDash) {
     }
   }
 
-  // They aren't printed into the table.
-  claim before io.with_stdout(_) { prints_into(:stdout, source(input)) returned false }
-
-  if prints_into(:stdout, source(input)) { fail Clash.same_file }
-  text = read_apart_from(input, output)
-  takes_stdout = is_stdout(output)
-  if takes_stdout and is_stream(output) and prints_into(:stderr, target(output)) {
+  takes_stdout = goes_to_stdout(output)
+  if takes_stdout and not is_replaced(output) and File.stderr.spoils(target(output)) {
     fail Clash.mixed
   }
 
@@ -118,39 +139,11 @@ fn pack(input: cli.FileOrDash, output: cli.FileOrDash) {
   if takes_stdout { io.print_error(summary) } else { io.with_stdout(add => add("{summary}\n")) }
 }
 
-fn unpack(input: cli.FileOrDash, output: cli.FileOrDash) {
-  claim before write(_, bytes) {
-    any read_apart_from(_, _) returned packed { archive.unpack(packed, _) returned bytes }
-  }
-
+fn unpack(packed: [u8], output: cli.FileOrDash) {
+  claim before write(_, bytes) { archive.unpack(packed, _) returned bytes }
   claim if succeeds { write(output, _) returned _ }
 
-  write(output, archive.unpack(read_apart_from(input, output), memory()))
-}
-
-fn print_rules(input: cli.FileOrDash) {
-  claim before io.write_stdout(_) { prints_into(:stdout, source(input)) returned false }
-
-  if prints_into(:stdout, source(input)) { fail Clash.same_file }
-  io.write_stdout(report.describe(archive.stretches(read(input), memory())))
-}
-
-fn print_term(input: cli.FileOrDash, number: TermNumber) {
-  claim never uses files except [files.read]
-  claim before io.write_stdout(_) { prints_into(:stdout, source(input)) returned false }
-
-  if prints_into(:stdout, source(input)) { fail Clash.same_file }
-  answer = archive.look_up(read(input), number, memory())
-  io.write_stdout(report.answer_line(number, answer))
-}
-
-fn is_stdout(file: cli.FileOrDash) -> Bool {
-  file.text() is "-" | "/dev/stdout" | "/dev/fd/1" or io.is_same_file(target(file), "/dev/stdout")
-}
-
-// A file that's named directly is replaced by a new one, which no redirect leads to.
-fn is_stream(file: cli.FileOrDash) -> Bool {
-  file_details.metadata(target(file), follow: false)?.kind is not some(:file)
+  write(output, archive.unpack(packed, memory()))
 }
 
 // This is the machine's memory, or STET_MEMORY if that's set.
@@ -159,43 +152,58 @@ fn memory() -> Int? { runtime.read(:memory_limit) }
 fn run(command: Command) {
   // There's no way to standard output but those that are checked against the input.
   claim never uses Stdout except [write, io.with_stdout, io.write_stdout]
-
-  match command {
-    :pack(text, packed) => pack(text, packed)
-    :unpack(packed, text) => unpack(packed, text)
-    :rules(packed) => print_rules(packed)
-    :term(packed, number) => print_term(packed, number)
+  claim before write(output, _) {
+    File.spoils(target(output), source(command.input())) returned false
   }
-}
 
-// A file that can't be looked at can't be read either, which is reported when it's tried.
-fn has_messages_in_input(command: Command) -> Bool {
-  claim result
-    or prints_into(:stderr, source(command.input())) returned false
-    or prints_into(:stderr, source(command.input())) failed _
+  claim before io.write_stdout(_) { File.spoils(:stdout, source(command.input())) returned false }
 
-  prints_into(:stderr, source(command.input())) catch _ { false }
+  // `write` may call this too, which is the only way that `unpack` prints.
+  claim before io.with_stdout(_) {
+    command is :unpack(_, _) or File.spoils(:stdout, source(command.input())) returned false
+  }
+
+  // What's packed or unpacked is the input.
+  claim before pack(text, _) { read_input(command) returned text }
+  claim before unpack(packed, _) { read_input(command) returned packed }
+
+  // Looking up a term opens no file for writing.
+  claim if command is :term(_, _) { write never called }
+
+  input = read_input(command)
+  match command {
+    :pack(_, output) => pack(input, output)
+    :unpack(_, output) => unpack(input, output)
+    :rules(_) => io.write_stdout(report.describe(archive.stretches(input, memory())))
+    :term(_, number) =>
+      io.write_stdout(report.answer_line(number, archive.look_up(input, number, memory())))
+  }
 }
 
 // A wrong command line has no input, and the limits let none of its files be looked at. But its
 // message, or the help, can still be kept out of any packed file.
 fn report_usage(problem: cli.Error) -> u8 {
-  stream: Stream = if problem.reason is :help { :stdout } else { :stderr }
+  stream: File = if problem.reason is :help { :stdout } else { :stderr }
   is_packed = holds_packed_table(stream.path()) catch _ { false }
   if is_packed { 2 } else { cli.report(problem) }
 }
 
 fn holds_packed_table(path: Path) -> Bool {
-  is_stored(path) and io.open(path).read_exact(0, archive.signature.size) == archive.signature[..]
+  is_on_disk(path) and io.open(path).read_exact(0, archive.signature.size) == archive.signature[..]
 }
 
 fn main() -> u8 {
-  claim before run(command) { has_messages_in_input(command) returned false }
+  claim before run(command) {
+    File.spoils(:stderr, source(command.input())) returned false
+      or File.spoils(:stderr, source(command.input())) failed _
+  }
 
   command = cli.read<Command>("recpack", prints_help: false) catch e { return report_usage(e) }
 
   // Any run may end with a message, if only a crash's. So this refusal comes first, and has none.
-  if has_messages_in_input(command) { return 2 }
+  // A file that can't be looked at can't be read either, which is reported when it's tried.
+  is_spoiled = File.stderr.spoils(source(command.input())) catch _ { false }
+  if is_spoiled { return 2 }
   run(command) catch e {
     return match e {
       wire.Damage(damage) => io.report(1, "recpack: can't read the input, as {damage.message}")
