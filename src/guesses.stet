@@ -9,6 +9,7 @@ import ./rule { Rule }
 import ./term { Term }
 import ./walk { Guess }
 import ./window { Window }
+import ./wraps
 
 // A recurrence with whole coefficients holds modulo any prime, and modulo one this large, its
 // coefficients come out unchanged. This is the largest that fits in an Int.
@@ -123,23 +124,6 @@ fn guess(take rule: Rule, terms: [Term], at: Size) -> Guess {
   Guess { seeds: terms[at..at + rule.order()], rule, at }
 }
 
-// A reduced table follows an exact rule until its terms first reach the modulus. So if an exact
-// rule broke at `end`, this returns it with the modulus that would explain its errors there.
-pub fn wrapped(exact: Guess, terms: [Term], end: Size) -> Guess? {
-  if exact.rule.modulus is not none { return none }
-  order = exact.rule.order()
-  window = Window(terms[end - order..], order)
-  needed = try window.confirmations_after(order + 1)
-  modulus = try moduli.dividing(errors(exact.rule, window.terms), window.terms, order, needed + 1)
-  Guess { ..exact, rule: Rule { ..exact.rule, modulus } }
-}
-
-// Returns how far each term after the first few is from what the rule makes of those before it.
-fn errors(exact: Rule, terms: [Term]) -> List<Term> {
-  (order, formula) = (exact.order(), exact.formula())
-  List.filled_by(terms.size - order, i => terms[order + i].minus(formula.next(terms[..order + i])))
-}
-
 // Returns the rule of any powers that start from a 1 at `at`. The next term is their base, so this
 // needs no division, and works where the base shares a factor with the modulus.
 pub fn powers(terms: [Term], at: Size, max_order: Size) -> Guess? {
@@ -147,7 +131,7 @@ pub fn powers(terms: [Term], at: Size, max_order: Size) -> Guess? {
   if not (2 <= base <= max_base) { return none }
   window = Window(terms[at..], max_order)
   needed = try window.confirmations_after(2)
-  multiples = errors(Rule { pattern: :recurrence([base]) }, window.terms)
+  multiples = wraps.errors(Rule { pattern: :recurrence([base]) }, window.terms)
 
   // The errors of a short cycle can share a stray factor that's nearly as large as the base.
   modulus = try moduli.dividing(multiples, window.terms, 1, needed + 1, max_factor: base)

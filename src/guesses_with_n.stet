@@ -1,15 +1,14 @@
 // Proposes rules with n for the terms at one position. A proposal may not be worth using.
-import ./arithmetic { multiply_add }
 import ./elimination
 import ./guesses
 import ./minors
 import ./modular { Modulus }
-import ./moduli
 import ./rule { Rule }
 import ./term { Term }
-import ./varying { Shape, Varying }
+import ./varying { Shape }
 import ./walk { Guess, Reach }
 import ./window { max_confirmations }
+import ./wraps
 
 // How hard a probe may look. Terms that follow a polynomial or a recurrence of up to `max_order`
 // are left for guesses.stet. If it `looks_around`, it tries both sides of a misprint.
@@ -37,9 +36,6 @@ const least_sight = 256
 
 // A large rule can explain away up to this many stray terms, before those of a small one.
 const max_stray_terms = 16
-
-// If a misprint hides where an exact rule wraps, the modulus is looked for this much further on.
-const wrap_offsets = [0, 11, 22]
 
 // Returns rules for the terms from `at` on, or for the last ones if too few are left.
 pub fn near(terms: [Term], at: Size, depth: Depth) -> List<Guess> {
@@ -155,7 +151,7 @@ fn refined(guess: Guess, terms: [Term], max_order: Size, has_wrapped: Bool = fal
     exact = if has_wrapped { none } else { guess_for(sample, none, from + start) }
     least = exact else guess_for(sample, reach.rule.modulus, from + start) else continue
     if is_recurrence(least.rule) { return [] }
-    best: List<Guess> = if wrapped(least, terms, from + reach.end) is some(longer) {
+    best: List<Guess> = if wraps.at_break(least, terms, from + reach.end) is some(longer) {
       refined(longer, terms, max_order, has_wrapped: true)
     } else {
       [least]
@@ -202,30 +198,4 @@ pub fn wider(reach: Reach, terms: [Term]) -> Guess? {
 fn guess_for(terms: [Term], modulus: Modulus?, at: Size) -> Guess? {
   rule = try elimination.least_rule(terms, modulus)
   Guess { seeds: terms[..rule.order()], rule, at }
-}
-
-// A reduced table follows an exact rule until its terms first reach the modulus. So if an exact
-// rule broke at `end`, this returns it with a modulus that explains its errors there.
-fn wrapped(exact: Guess, terms: [Term], end: Size) -> Guess? {
-  (:varying(factors), none) = (exact.rule.pattern, exact.rule.modulus) else return none
-  order = exact.seeds.size
-  for offset in wrap_offsets {
-    start = min(end + offset, terms.size)
-    window = terms[start - order..].first_items(order + max_confirmations)
-    errors = List.filled_by(window.size - order, i => {
-      error(factors, start + i - exact.at, window[..order + i], window[order + i])
-    })
-
-    modulus = moduli.dividing(errors, window, order, elimination.confirmations) else continue
-    seeds = exact.seeds.map(seed => Term.small(seed.reduce(modulus)))
-    guess = Guess { rule: exact.rule.modulo(modulus), at: exact.at, seeds }
-    if walk.reach(guess, start - order + window.size, i => terms[i]).end > end { return guess }
-  }
-
-  none
-}
-
-fn error(factors: Varying, n: Int, earlier: [Term], given: Term) -> Term {
-  multiply_add(factors.factor_at(0, n, none), given, :small(0), none)
-    .minus(factors.sum(n, earlier, none))
 }

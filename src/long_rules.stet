@@ -99,7 +99,7 @@ fn reaches_from(terms: [Term], at: Size, stretches: [Stretch], present: Placed?)
         if reach.count() >= least_count { reaches.push(reach) }
       }
 
-      if guesses.wrapped(guess, terms, end) is some(reduced) {
+      if wraps.at_break(guess, terms, end) is some(reduced) {
         moduli.push_unique(reduced.rule.modulus)
       }
     }
@@ -112,7 +112,7 @@ fn reaches_from(terms: [Term], at: Size, stretches: [Stretch], present: Placed?)
 fn fit(reach: Reach, terms: [Term]) -> Placed {
   covered = terms[reach.start..reach.end]
   var fitted = ruled.fit(reach.rule, reach.seeds, covered)
-  if wraps.explain(fitted, covered, reach.start) is some(reduced) {
+  if wraps.among_misprints(fitted, covered, reach.start) is some(reduced) {
     fitted = ruled.fit(reduced.rule, reduced.seeds, covered)
   }
 

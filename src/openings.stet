@@ -9,6 +9,7 @@ import ./stretch { Stretch }
 import ./term { Term }
 import ./vetting
 import ./walk { Guess }
+import ./wraps
 
 // Fewer terms than this may follow a rule by chance, or fit two neighbors' rules.
 const least_count = 24
@@ -51,7 +52,7 @@ fn likely_ends(terms: [Term], stretches: [Stretch]) -> List<Size> {
     if guess.at > 0 { continue }
     end = first_break(guess, terms)
     ends.push_unique(end)
-    if guesses.wrapped(guess, terms, end) is some(reduced) {
+    if wraps.at_break(guess, terms, end) is some(reduced) {
       ends.push_unique(first_break(reduced, terms))
     }
   }

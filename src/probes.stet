@@ -79,7 +79,7 @@ fn Probe.try_rules(edit self, place: Size) {
   for guess in guesses.simplest(@terms, place, @pass.max_order()) {
     if @tried.has(guess.rule) { continue }
     end = @try_guess(guess).end
-    if guesses.wrapped(guess, @terms, end) is some(reduced) { _ = @try_guess(reduced) }
+    if wraps.at_break(guess, @terms, end) is some(reduced) { _ = @try_guess(reduced) }
   }
 
   for guess in guesses.periodic(@terms, place, @pass.period_span()) {
@@ -190,7 +190,7 @@ fn Pass.follow(self, guess: Guess, terms: [Term], edit finds: List<Find>) -> Rea
     }
 
     fitted = ruled.fit(reach.rule, seeds, covered)
-    if wraps.explain(fitted, covered, reach.start) is some(reduced) {
+    if wraps.among_misprints(fitted, covered, reach.start) is some(reduced) {
       return @follow(reduced, terms, edit finds)
     }
 

@@ -1,22 +1,86 @@
-// A reduced table may follow an exact rule in all but a few terms, such as its last, or those where
-// the rule is negative. They'd pass for misprints, so this looks for the modulus that explains
-// them.
+// A reduced table follows an exact rule until its terms first reach the modulus. This looks for the
+// modulus that explains an exact rule's errors, in the two places where they can show.
+//
+// Where the rule breaks off, most terms are wrong, and the modulus divides each one's error. But a
+// table may also follow the rule in all but a few terms, such as its last, or those where the rule
+// is negative. They'd pass for misprints, and some may really be, so there the errors take a vote.
+import ./arithmetic { multiply_add }
+import ./elimination
 import ./modular { Modulus }
 import ./moduli
 import ./rule { Rule }
 import ./ruled { Ruled }
 import ./term { Term }
 import ./walk { Guess }
+import ./window { Window, max_confirmations }
+
+// If a misprint hides where a rule with n wraps, the modulus is looked for this much further on.
+const wrap_offsets = [0, 11, 22]
 
 // Some wraps may be misprints too, so this many of them each propose a modulus.
 const max_proposals = 8
+
+// If the guess is exact, and broke at `end`, returns it with a modulus that explains its errors
+// there.
+pub fn at_break(exact: Guess, terms: [Term], end: Size) -> Guess? {
+  if exact.rule.modulus is not none { return none }
+  if exact.rule.pattern is :varying(_) { return at_break_with_n(exact, terms, end) }
+  order = exact.rule.order()
+  window = Window(terms[end - order..], order)
+  needed = try window.confirmations_after(order + 1)
+  modulus = try moduli.dividing(errors(exact.rule, window.terms), window.terms, order, needed + 1)
+  Guess { ..exact, rule: exact.rule.modulo(modulus) }
+}
+
+// Any other guess is only tried beside the exact one, but this one takes its place. So it's sought
+// past a misprint too, and is only returned if it does carry the rule further.
+fn at_break_with_n(exact: Guess, terms: [Term], end: Size) -> Guess? {
+  order = exact.rule.order()
+  for offset in wrap_offsets {
+    start = min(end + offset, terms.size) - order
+    window = terms[start..].first_items(order + max_confirmations)
+    multiples = errors(exact.rule, window, first_n: start - exact.at)
+    modulus = moduli.dividing(multiples, window, order, elimination.confirmations) else continue
+    guess = reduced(exact.rule, exact.at, exact.seeds, modulus)
+    if walk.reach(guess, start + window.size, i => terms[i]).end > end { return guess }
+  }
+
+  none
+}
+
+// Returns how far each term after the first few is from what the rule makes of those before it. In
+// a rule with n, the first term has `first_n`.
+pub fn errors(exact: Rule, terms: [Term], first_n: Int = 0) -> List<Term> {
+  order = exact.order()
+  :varying(factors) = exact.pattern else {
+    formula = exact.formula()
+    return List.filled_by(terms.size - order, i => {
+      terms[order + i].minus(formula.next(terms[..order + i]))
+    })
+  }
+
+  List.filled_by(terms.size - order, i => {
+    n = first_n + order + i
+    multiply_add(factors.factor_at(0, n, none), terms[order + i], :small(0), none)
+      .minus(factors.sum(n, terms[..order + i], none))
+  })
+}
+
+fn reduced(exact: Rule, at: Size, seeds: [Term], modulus: Modulus) -> Guess {
+  Guess {
+    rule: exact.modulo(modulus),
+    at,
+    seeds: seeds.map(seed => Term.small(seed.reduce(modulus))),
+  }
+}
 
 // A term that's `distance` from the rule's, which is far enough to be a modulus. It's a dip if the
 // rule is negative there, and it isn't the last term.
 data Wrap { distance: Modulus, is_dip: Bool }
 
-// Returns the rule with that modulus. `fitted` holds these terms, which begin at `at`.
-pub fn explain(fitted: Ruled, terms: [Term], at: Size) -> Guess? {
+// Returns the rule with a modulus that explains its misprints. `fitted` holds these terms, which
+// begin at `at`.
+pub fn among_misprints(fitted: Ruled, terms: [Term], at: Size) -> Guess? {
   if fitted.rule.modulus is not none or fitted.misprints.is_empty() { return none }
   wraps = try wraps_in(fitted, terms)
   best = try wraps.first_items(max_proposals).max_by(wrap => explained_by(wrap.distance, wraps))
@@ -27,8 +91,7 @@ pub fn explain(fitted: Ruled, terms: [Term], at: Size) -> Guess? {
     return none
   }
 
-  seeds = fitted.seeds.map(seed => Term.small(seed.reduce(modulus)))
-  Guess { rule: fitted.rule.modulo(modulus), at, seeds }
+  reduced(fitted.rule, at, fitted.seeds, modulus)
 }
 
 fn explained_by(modulus: Modulus, wraps: [Wrap]) -> Size {
