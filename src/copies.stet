@@ -6,6 +6,7 @@
 import ./edges { Leeway }
 import ./passes { Scope }
 import ./periods
+import ./places
 import ./rule { Rule }
 import ./ruled { Ruled }
 import ./seams
@@ -181,20 +182,10 @@ fn Reviewer.by_copies(edit self, period: Ruled, scope: Scope) -> List<List<Stret
   if not period.misprints.is_empty() {
     plans = copies[..terms.size / length].map(one => @alone(one, scope))
     best = plans.min_by(plan => stretch.total_size(plan)) else panic("there's a whole copy")
-    ways.push(@in_parts(copies, starts(best), scope))
+    ways.push(@in_parts(copies, places.starts(best), scope))
   }
 
   ways
-}
-
-fn starts(stretches: [Stretch]) -> List<Size> {
-  var positions = List<Size>(), at = 0
-  for found in stretches {
-    positions.push(at)
-    at += found.count()
-  }
-
-  positions
 }
 
 // Cuts each copy at these positions, as far as it reaches, and packs each part alone.

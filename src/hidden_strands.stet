@@ -2,6 +2,7 @@
 // But their edges are then inside its stretch, where a special opening term passes for a misprint.
 import ./edges { Leeway }
 import ./guesses
+import ./places
 import ./ruled { Ruled }
 import ./stretch { Stretch }
 import ./strides
@@ -37,17 +38,15 @@ fn by_strands(found: Stretch, stride: Size, pack_strand: fn([Term]) -> List<Stre
 
 // Returns the positions of the misprints.
 fn misprinted(stretches: [Stretch]) -> List<Size> {
-  var positions = List<Size>(), start = 0
-  for found in stretches {
-    match found {
+  var positions = List<Size>()
+  for i, start in places.starts(stretches) {
+    match stretches[i] {
       :plain(_) => {}
       :ruled(fitted) => for misprint in fitted.misprints { positions.push(start + misprint.at) }
       :interleaved(_, strands) => for first, strand in strands {
         for at in misprinted(strand) { positions.push(start + first + at * strands.size) }
       }
     }
-
-    start += found.count()
   }
 
   positions

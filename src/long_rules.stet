@@ -3,8 +3,9 @@
 // This tries every recurrence at a few places, and puts one in wherever it's shorter.
 import ./guesses
 import ./passes
+import ./places { Placed }
 import ./rule { Rule }
-import ./ruled { Ruled }
+import ./ruled
 import ./splices
 import ./stretch { Stretch }
 import ./term { Term }
@@ -18,19 +19,21 @@ const least_count = 4096
 // A heading or a misprint can hide the rule, so it's tried at this many places.
 const tries = 3
 
-data Placed { start: Size, fitted: Ruled }
-
-fn Placed.end(self) -> Size { @start + @fitted.count }
-
-// Returns the first place from `at` on where the rule is broken, or else its end.
-fn Placed.next_break(self, at: Size) -> Size {
-  @start + (@fitted.misprints.first_where(one => @start + one.at >= at)?.at else @fitted.count)
+// Returns the first place from `at` on where the stretch has a misprint, or else its end.
+fn next_break(found: Placed, at: Size) -> Size {
+  :ruled(fitted) = found.stretch else return found.end()
+  found.start
+    + (fitted.misprints.first_where(one => found.start + one.at >= at)?.at else fitted.count)
 }
 
-// Following a guess is slow. It's only worth it if it's simpler, or goes on where this rule breaks.
-fn Placed.might_lose_to(self, guess: Guess, terms: [Term]) -> Bool {
-  end = @next_break(guess.at + guess.seeds.size)
-  bare_size(guess.rule, guess.seeds) < bare_size(@fitted.rule, @fitted.seeds)
+fn is_unbroken(found: Placed) -> Bool { next_break(found, found.start) == found.end() }
+
+// Following a guess is slow. It's only worth it if it's simpler than the `present` rule, or goes on
+// where that breaks.
+fn might_beat(guess: Guess, present: Placed, terms: [Term]) -> Bool {
+  :ruled(fitted) = present.stretch else return true
+  end = next_break(present, guess.at + guess.seeds.size)
+  bare_size(guess.rule, guess.seeds) < bare_size(fitted.rule, fitted.seeds)
     or (guess.seeds.size <= end < terms.size
       and guess.rule.formula().next(terms[..end]) == terms[end])
 }
@@ -39,8 +42,8 @@ fn bare_size(rule: Rule, seeds: [Term]) -> Size {
   Stretch.ruled(ruled.fit(rule, seeds, seeds)).size()
 }
 
-fn Placed.saving(self, terms: [Term]) -> Int {
-  stretch.plain_size(terms[@start..@end()]) - Stretch.ruled(@fitted).size()
+fn saving(found: Placed, terms: [Term]) -> Int {
+  stretch.plain_size(terms[found.start..found.end()]) - found.stretch.size()
 }
 
 // The stretches hold `terms`. Returns others that do, in no more bytes. `pack_rest` is for
@@ -56,12 +59,12 @@ pub fn review(
     present = ruled_at(at, stretches)
     rivals = reaches_from(terms, at, stretches, present).map(reach => fit(reach, terms))
     at += terms.size.ceil_div(tries)
-    if present is some(own) and own.fitted.misprints.is_empty() { at = max(at, own.end()) }
-    best = rivals.max_by(rival => rival.saving(terms)) else continue
-    way = splices.put(:ruled(best.fitted), best.start, stretches, terms, pack_rest)
+    if present is some(own) and is_unbroken(own) { at = max(at, own.end()) }
+    best = rivals.max_by(rival => saving(rival, terms)) else continue
+    way = splices.put(best, stretches, terms, pack_rest)
     if vetting.size_when_cut(way, :last_term) < vetting.size_when_cut(stretches, :last_term) {
       (stretches, at) = (way, best.end())
-    } else if best.fitted.misprints.is_empty() {
+    } else if is_unbroken(best) {
       at = max(at, best.end())
     }
   }
@@ -71,9 +74,13 @@ pub fn review(
 
 // Returns the stretch that holds the term at `at`, if it has a rule and is long.
 fn ruled_at(at: Size, stretches: [Stretch]) -> Placed? {
-  (index, start) = splices.holder_of(at, stretches)
-  :ruled(fitted) = stretches[index] else return none
-  if fitted.count >= least_count { Placed { start, fitted } } else { none }
+  (index, start) = places.holder_of(at, stretches)
+  found = stretches[index]
+  if found is :ruled(_) and found.count() >= least_count {
+    Placed { start, stretch: found }
+  } else {
+    none
+  }
 }
 
 // Follows each recurrence that's seen at `at`, unless the `present` rule there is sure to be
@@ -81,8 +88,8 @@ fn ruled_at(at: Size, stretches: [Stretch]) -> Placed? {
 fn reaches_from(terms: [Term], at: Size, stretches: [Stretch], present: Placed?) -> List<Reach> {
   // The least recurrence for a stretch with no misprint looks back no further than its rule does.
   var max_order: Size = passes.max_order
-  if present is some(own) and own.fitted.misprints.is_empty() {
-    max_order = min(max_order, own.fitted.rule.order())
+  if present is some(own) and is_unbroken(own) and own.stretch is :ruled(fitted) {
+    max_order = min(max_order, fitted.rule.order())
   }
 
   var moduli = guesses.likely_moduli(terms[at..], max_order, stretch.rules_in(stretches))
@@ -91,8 +98,8 @@ fn reaches_from(terms: [Term], at: Size, stretches: [Stretch], present: Placed?)
     tried += 1
     for guess in guesses.recurrences(terms, at, max_order, modulus) {
       var end = guess.at + guess.seeds.size
-      if present is some(own) and not own.might_lose_to(guess, terms) {
-        end = max(end, own.next_break(end))
+      if present is some(own) and not might_beat(guess, own, terms) {
+        end = max(end, next_break(own, end))
       } else {
         reach = walk.reach(guess, terms.size, i => terms[i])
         end = reach.end
@@ -108,13 +115,11 @@ fn reaches_from(terms: [Term], at: Size, stretches: [Stretch], present: Placed?)
   reaches
 }
 
-// Terms that a modulus explains aren't taken for misprints.
+// A rule that gains a modulus isn't followed again, as a probe's is. `reaches_from` has already
+// tried the modulus that would carry it past its end.
 fn fit(reach: Reach, terms: [Term]) -> Placed {
-  covered = terms[reach.start..reach.end]
-  var fitted = ruled.fit(reach.rule, reach.seeds, covered)
-  if wraps.among_misprints(fitted, covered, reach.start) is some(reduced) {
-    fitted = ruled.fit(reduced.rule, reduced.seeds, covered)
+  match take wraps.fit(reach, terms) {
+    :stands(found) => found
+    :reduced(guess) => fit(Reach { ..reach, rule: guess.rule, seeds: guess.seeds }, terms)
   }
-
-  Placed { start: reach.start, fitted }
 }

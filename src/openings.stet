@@ -4,6 +4,7 @@ import ./edges { Leeway }
 import ./guesses
 import ./moduli
 import ./passes
+import ./places { Placed }
 import ./splices
 import ./stretch { Stretch }
 import ./term { Term }
@@ -30,7 +31,7 @@ pub fn review(
     if end < least_count or end == terms.size { continue }
     [own] = pack_opening(terms[..end]) else continue
     if own is :plain(_) or is_kept_by(own, stretches[0]) { continue }
-    way = splices.put(own, 0, stretches, terms, pack_rest)
+    way = splices.put(Placed { start: 0, stretch: own }, stretches, terms, pack_rest)
     if regains_modulus(own, stretches[0]) or returns_modulus(way, stretches, terms) { return way }
     if vetting.size_when_cut(way, :last_term) <= vetting.size_when_cut(stretches, :last_term) {
       stretches = way

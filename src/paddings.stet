@@ -3,7 +3,7 @@
 import ./layout { Layout, Padding, Table }
 import ./lines { Lines }
 import ./packed_layout { PackedLayout }
-import ./splices
+import ./places
 import ./stretch
 import ./term { Term }
 import ./vetting
@@ -31,7 +31,7 @@ pub fn read_cheapest(text: [u8], take unpadded: Table, lines: Lines) -> (List<Te
   for parsed in take tables {
     invariant best.text(term.values(best_terms)) == text and best.is_allowed(best_terms.size)
 
-    if stretch.total_size(splices.from(start, best.choices)) <= regular_layout_size { break }
+    if stretch.total_size(places.from(start, best.choices)) <= regular_layout_size { break }
     other = packed_layout.of(parsed.layout, lines)
     if other.size() < best.size() { (best, best_terms) = (other, parsed.terms) }
   }

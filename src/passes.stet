@@ -8,9 +8,8 @@ part probes
 
 import ./guesses
 import ./guesses_with_n { Depth }
-import ./periods
+import ./places { Placed }
 import ./rule { Rule }
-import ./ruled
 import ./stretch { Stretch }
 import ./strides { Effort }
 import ./term { Term }
@@ -192,22 +191,20 @@ fn Pass.search(self, terms: [Term], offset: Size, edit pieces: List<Piece>, edit
 
     var used = 0
     if finds.max_by(find => find.saving) is some(best) and best.saving > 0 {
-      if start < from + best.start {
-        pieces.push(:open(offset + start, offset + from + best.start))
-      }
-
-      pieces.push(:settled(best.stretch))
-      start = from + best.end
+      cut = from + best.placed.start
+      if start < cut { pieces.push(:open(offset + start, offset + cut)) }
+      pieces.push(:settled(best.placed.stretch))
+      start = from + best.placed.end()
       at = start
       failures = 0
-      used = best.count()
+      used = best.placed.count()
     } else {
       at += @spacing * min(1 + failures / failures_per_slowdown, max_slowdown)
-      for find in finds { at = max(at, from + find.end) }
+      for find in finds { at = max(at, from + find.placed.end()) }
       failures += 1
     }
 
-    patience -= finds.sum(find => max(find.count() - used, 0))
+    patience -= finds.sum(find => max(find.placed.count() - used, 0))
   }
 
   if start < terms.size { pieces.push(:open(offset + start, offset + terms.size)) }

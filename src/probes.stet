@@ -17,24 +17,25 @@ const sight_with_n = 32
 // How many terms on each side of a stretch are weighed, in deciding whether to cut it out.
 const margin = 64
 
-data Find { start: Size, end: Size, stretch: Stretch, saving: Int }
-
-fn Find.count(self) -> Size { @end - @start }
-
-fn Find.has_rule(self, rule: Rule) -> Bool { @stretch is :ruled(fitted) and fitted.rule == rule }
+// A stretch, and the bytes that are saved by cutting it out.
+data Find { placed: Placed, saving: Int }
 
 fn Find.saving_when_cut(self) -> Int {
-  @saving + @stretch.size() - vetting.size_when_cut([@stretch], :last_term)
+  @saving + @placed.stretch.size() - vetting.size_when_cut([@placed.stretch], :last_term)
+}
+
+fn has_rule_at(found: Placed, rule: Rule, at: Size) -> Bool {
+  found.start <= at < found.end() and found.stretch is :ruled(fitted) and fitted.rule == rule
 }
 
 // Interleaved sequences may also follow one rule with n, which says much less than theirs do. This
 // is whether each strand has a rule, and those need fewer starting terms between them.
-fn Find.is_simpler_than(self, other: Find) -> Bool {
-  :interleaved(count, strands) = @stretch else return false
+fn is_simpler(woven: Stretch, other: Stretch) -> Bool {
+  :interleaved(count, strands) = woven else return false
   orders = strands.flat_map(strand => strand.map(order_of))
   count >= other.count()
     and strands.all(strand => strand.any(part => part is :ruled(_)))
-    and orders.sum() < order_of(other.stretch)
+    and orders.sum() < order_of(other)
 }
 
 fn order_of(found: Stretch) -> Size {
@@ -70,7 +71,7 @@ fn Probe.best(self) -> read Find? { @finds.max_by(find => find.saving) }
 
 // Whether the find covers the probe's place, and goes on for a while.
 fn Probe.is_inside(self, find: Find) -> Bool {
-  find.start <= @at and min(@at + sight_with_n, @terms.size) <= find.end
+  find.placed.start <= @at and min(@at + sight_with_n, @terms.size) <= find.placed.end()
 }
 
 // Follows each polynomial, recurrence or period that's guessed at this place, unless it has been
@@ -95,14 +96,17 @@ fn Probe.try_guess(edit self, guess: Guess) -> Reach {
 // These aren't sought inside a polynomial or a recurrence. But factorials modulo a prime end in
 // zeros, which would then be cut off from them, so they're sought just before a run of zeros.
 fn Probe.try_rules_with_n(edit self) {
-  fixed = @finds.first_where(find => @is_inside(find) and not find.stretch.is_period()) else {
+  fixed = @finds.first_where(
+    find => @is_inside(find) and not find.placed.stretch.is_period()
+  ) else {
     @finds_with_n = @pass.find_with_n(@terms, @at, if @is_repeat { 0 } else { @pass.work() })
     return
   }
 
   are_zeros = @terms[@at..].first_items(sight_with_n).all(one => one.is_zero())
-  if are_zeros and fixed.start > 0 {
-    @finds_with_n = @pass.find_with_n(@terms, max(fixed.start - sight_with_n, 0), @pass.work())
+  if are_zeros and fixed.placed.start > 0 {
+    @finds_with_n =
+      @pass.find_with_n(@terms, max(fixed.placed.start - sight_with_n, 0), @pass.work())
   }
 }
 
@@ -110,9 +114,9 @@ fn Probe.try_strands(edit self) {
   // Two sequences need a starting term each, so only a rule that needs more can be hiding them.
   is_open_to_n = not @is_repeat
     and not @finds.any(find => @is_inside(find))
-    and @finds_with_n.all(find => order_of(find.stretch) > 2)
+    and @finds_with_n.all(find => order_of(find.placed.stretch) > 2)
   woven = @pass.untangle(@terms, @at, is_open_to_n) else return
-  @finds_with_n.retain(find => not woven.is_simpler_than(find))
+  @finds_with_n.retain(find => not is_simpler(woven.placed.stretch, find.placed.stretch))
   @finds.push(woven)
 }
 
@@ -120,7 +124,7 @@ fn Probe.try_strands(edit self) {
 // the first term, and near the start of a stretch that could be their cycle.
 fn Probe.try_powers(edit self) {
   if @at == 0 { @try_powers_from(0) }
-  near = @best()?.start else return
+  near = @best()?.placed.start else return
   for start in max(near - max_lead_in, 0)..min(near + max_lead_in + 1, @terms.size) {
     @try_powers_from(start)
   }
@@ -130,7 +134,7 @@ fn Probe.try_powers(edit self) {
 // vetting would cut off. Such a rival is dropped.
 fn Probe.try_powers_from(edit self, start: Size) {
   guess = guesses.powers(@terms, start, @pass.max_order()) else return
-  if @finds.any(find => find.start <= start < find.end and find.has_rule(guess.rule)) { return }
+  if @finds.any(find => has_rule_at(find.placed, guess.rule, start)) { return }
   var followed = List<Find>()
   _ = @pass.follow(guess, @terms, edit followed)
   own = followed.pop() else return
@@ -141,8 +145,8 @@ fn Probe.try_powers_from(edit self, start: Size) {
 // A misprint near the probe can hide a simple rule, and leave a clumsy one that explains it away.
 fn Probe.take_second_opinions(edit self) {
   best = @best() else return
-  if best.saving <= 0 or best.stretch.size() <= suspicious_size { return }
-  (start, count) = (best.start, best.count())
+  if best.saving <= 0 or best.placed.stretch.size() <= suspicious_size { return }
+  (start, count) = (best.placed.start, best.placed.count())
   for i in 1..=second_opinions { @try_rules(start + count * i / (second_opinions + 1)) }
 }
 
@@ -156,7 +160,7 @@ fn Pass.find_with_n(self, terms: [Term], at: Size, work: Size) -> List<Find> {
 
   finds.retain(find => {
     find.saving > 0
-      and find.stretch is :ruled(fitted)
+      and find.placed.stretch is :ruled(fitted)
       and guesses_with_n.is_convincing(fitted.rule, fitted.count)
   })
 
@@ -172,32 +176,24 @@ fn Pass.follow_and_widen(self, guess: Guess, terms: [Term]) -> List<Find> {
     if reach.count() <= shorter.count() { break }
   }
 
-  if finds.first_where(find => find.count() == terms.size) is some(whole) { [whole] } else { finds }
+  if finds.first_where(find => find.placed.count() == terms.size) is some(whole) {
+    [whole]
+  } else {
+    finds
+  }
 }
 
 // Adds the stretch that the guess covers, if it's long enough, and returns how far it reaches.
 fn Pass.follow(self, guess: Guess, terms: [Term], edit finds: List<Find>) -> Reach {
   reach = walk.reach(guess, terms.size, i => terms[i])
   repeats = if @is_hurried and guess.rule.pattern is :period(_) { 2 } else { 1 }
-  if reach.count() >= max(@least_count(), repeats * guess.seeds.size) {
-    covered = terms[reach.start..reach.end]
-
-    // The guess may have been made near the end, where a cycle has few repeats to correct it.
-    seeds = if guess.rule.pattern is :period(period) {
-      periods.vote(covered, period)
-    } else {
-      reach.seeds
-    }
-
-    fitted = ruled.fit(reach.rule, seeds, covered)
-    if wraps.among_misprints(fitted, covered, reach.start) is some(reduced) {
-      return @follow(reduced, terms, edit finds)
-    }
-
-    find = weigh(:ruled(fitted), terms, reach.start, reach.end)
-    if not @is_in_the_way(find, reach.rule, covered) { finds.push(find) }
+  if reach.count() < max(@least_count(), repeats * guess.seeds.size) { return reach }
+  find = match take wraps.fit(reach, terms) {
+    :stands(found) => weigh(found, terms)
+    :reduced(reduced) => return @follow(reduced, terms, edit finds)
   }
 
+  if not @is_in_the_way(find, reach.rule, terms[reach.start..reach.end]) { finds.push(find) }
   reach
 }
 
@@ -205,7 +201,7 @@ fn Pass.follow(self, guess: Guess, terms: [Term], edit finds: List<Find>) -> Rea
 // left plain, nothing would look at its terms again. So it's dropped, unless it's worth cutting out
 // and a quick look finds no rule in them.
 fn Pass.is_in_the_way(self, find: Find, rule: Rule, covered: [Term]) -> Bool {
-  (:plain(_), :period(length)) = (find.stretch, rule.pattern) else return false
+  (:plain(_), :period(length)) = (find.placed.stretch, rule.pattern) else return false
   if covered.size >= 2 * length { return false }
   find.saving <= 0
     or split(covered, @scope, covered.size, is_hurried: true).any(part => part is not :plain(_))
@@ -229,19 +225,20 @@ fn Pass.untangle(self, terms: [Term], at: Size, is_open_to_n: Bool) -> Find? {
     split(strand, :strand, @boost * strand.size, @is_hurried)
   })
 
-  weigh(:interleaved(woven.size, strands), terms, weave.start, weave.end)
+  weigh(Placed { start: weave.start, stretch: :interleaved(woven.size, strands) }, terms)
 }
 
 // Works out the bytes saved by cutting a stretch out from the plain numbers around it. That can pay
 // even if it's left plain itself, as a short run of zeros among large terms is.
-fn weigh(take proposal: Stretch, terms: [Term], start: Size, end: Size) -> Find {
-  (size, plain_size) = (proposal.size(), stretch.plain_size(terms[start..end]))
-  chosen: Stretch = if size < plain_size { proposal } else { :plain(terms[start..end]) }
+fn weigh(take found: Placed, terms: [Term]) -> Find {
+  (start, end) = (found.start, found.end())
+  (size, plain_size) = (found.stretch.size(), stretch.plain_size(terms[start..end]))
+  if size >= plain_size { found.stretch = :plain(terms[start..end]) }
   from = max(start - margin, 0)
   to = min(end + margin, terms.size)
   uncut = if to - from == end - start { plain_size } else { stretch.plain_size(terms[from..to]) }
   var saving = uncut - min(size, plain_size)
   if from < start { saving -= stretch.plain_size(terms[from..start]) }
   if end < to { saving -= stretch.plain_size(terms[end..to]) }
-  Find { start, end, stretch: chosen, saving }
+  Find { placed: found, saving }
 }

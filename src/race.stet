@@ -13,8 +13,8 @@ import ./columns { Columns }
 import ./edges
 import ./lines { Lines }
 import ./passes { Scope, lasting_size }
+import ./places
 import ./search { Review }
-import ./splices
 import ./stretch { Stretch }
 import ./term { Term }
 import ./vetting
@@ -58,7 +58,7 @@ fn with_heading(
   if not body.is_worth_joining(terms, rival) { return none }
   limit = stretch.list_size(rival)
   whole = vetting.vet(try run(terms, lines.middle_width, size => size >= limit), terms)
-  (first, start) = splices.holder_of(body.start, whole)
+  (first, start) = places.holder_of(body.start, whole)
   is_worse = stretch.list_size(whole) >= limit
     or borrowing.by_shared_rule(whole[first..], edit own)
     or borrowing.by_heading(whole[first], body.start - start, edit own)

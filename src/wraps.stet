@@ -8,10 +8,12 @@ import ./arithmetic { multiply_add }
 import ./elimination
 import ./modular { Modulus }
 import ./moduli
+import ./periods
+import ./places { Placed }
 import ./rule { Rule }
 import ./ruled { Ruled }
 import ./term { Term }
-import ./walk { Guess }
+import ./walk { Guess, Reach }
 import ./window { Window, max_confirmations }
 
 // If a misprint hides where a rule with n wraps, the modulus is looked for this much further on.
@@ -74,13 +76,32 @@ fn reduced(exact: Rule, at: Size, seeds: [Term], modulus: Modulus) -> Guess {
   }
 }
 
+// A rule either stands as it is, or should be `reduced` by a modulus that explains its misprints.
+pub type Fit = stands(Placed) | reduced(Guess)
+
+// Puts the terms that a rule reaches under it.
+pub fn fit(reach: Reach, terms: [Term]) -> Fit {
+  covered = terms[reach.start..reach.end]
+
+  // The guess may have been made near the end, where a cycle has few repeats to correct it.
+  seeds = if reach.rule.pattern is :period(period) {
+    periods.vote(covered, period)
+  } else {
+    reach.seeds
+  }
+
+  fitted = ruled.fit(reach.rule, seeds, covered)
+  if among_misprints(fitted, covered, reach.start) is some(guess) { return :reduced(guess) }
+  :stands(Placed { start: reach.start, stretch: :ruled(fitted) })
+}
+
 // A term that's `distance` from the rule's, which is far enough to be a modulus. It's a dip if the
 // rule is negative there, and it isn't the last term.
 data Wrap { distance: Modulus, is_dip: Bool }
 
 // Returns the rule with a modulus that explains its misprints. `fitted` holds these terms, which
 // begin at `at`.
-pub fn among_misprints(fitted: Ruled, terms: [Term], at: Size) -> Guess? {
+fn among_misprints(fitted: Ruled, terms: [Term], at: Size) -> Guess? {
   if fitted.rule.modulus is not none or fitted.misprints.is_empty() { return none }
   wraps = try wraps_in(fitted, terms)
   best = try wraps.first_items(max_proposals).max_by(wrap => explained_by(wrap.distance, wraps))
