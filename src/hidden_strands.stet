@@ -61,7 +61,7 @@ fn hidden_stride(found: Stretch, width: Size, ends_table: Bool) -> Size? {
         return width
       }
 
-      stride = common_lag(fitted)
+      stride = sequences_under(fitted)
       if has_misprinted_edge(fitted, stride, ends_table) { stride } else { none }
     }
     :interleaved(_, strands) => {
@@ -93,7 +93,7 @@ fn has_misprinted_edge(fitted: Ruled, stride: Size, ends_table: Bool) -> Bool {
 
 // If a recurrence only looks back by multiples of a number, it has that many separate sequences.
 // Any cycle can be written that way, so one that just repeats or negates its terms doesn't count.
-fn common_lag(fitted: Ruled) -> Size {
+fn sequences_under(fitted: Ruled) -> Size {
   just_repeats = fitted.rule.pattern is not :varying(_)
     and fitted.rule.formula().taps is [only]
     and only.coefficient is 1 | -1

@@ -223,7 +223,7 @@ fn write_cell(number: [u8], spelling: Spelling, padding: Padding, width: Size, e
 // Returns the term at `index` as it reads in the text, given the one that's stored there. Earlier
 // versions stored `−7` and `-007` as 7, and left the sign in the text before the term.
 pub fn Layout.as_written(self, index: Size, stored: Term) -> Term {
-  if @has_sign_before(index, stored) { Term.small(0).minus(stored) } else { stored }
+  if @has_sign_before(index, stored) { stored.negated() } else { stored }
 }
 
 fn Layout.has_sign_before(self, index: Size, stored: Term) -> Bool {
@@ -306,7 +306,7 @@ data Span { minus: Minus?, start: Size, digits: Size, end: Size }
 
 fn Span.term(self, text: [u8]) -> Term {
   magnitude = term.parse(text[@digits..@end]) else panic("a term is made of digits")
-  if @minus is none { magnitude } else { Term.small(0).minus(magnitude) }
+  if @minus is none { magnitude } else { magnitude.negated() }
 }
 
 fn Span.zeros(self) -> Size { @digits - @start - (@minus?.text.size else 0) }

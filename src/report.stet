@@ -98,7 +98,7 @@ fn product_text(polynomial: [Term], name: Str) -> Text {
   var parts = List<Text>()
   for i, number in polynomial {
     if number.is_zero() { continue }
-    inside = if is_negative { Term.small(0).minus(number) } else { number }
+    inside = if is_negative { number.negated() } else { number }
     parts.push(match polynomial.size - 1 - i {
       0 => inside.text()
       1 => multiple_text(inside.text(), "n")

@@ -65,6 +65,8 @@ pub fn Term.minus(self, other: Term) -> Term {
   from_big(@to_big().sub(other.to_big()))
 }
 
+pub fn Term.negated(self) -> Term { Term.small(0).minus(self) }
+
 pub fn Term.gcd(self, other: Term) -> Term {
   if self is :small(a) and other is :small(b) {
     return from_wide(u64(i128(a).abs()).gcd(u64(i128(b).abs())))

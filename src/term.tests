@@ -21,7 +21,7 @@ test "there's no limit on a term's digits" {
 test "arithmetic at the edge of an Int" {
   least = Term.small(Int.min_value())
   past_greatest = parse("9223372036854775808") else panic("it's a number")
-  expect Term.small(0).minus(least) == past_greatest
+  expect least.negated() == past_greatest
   expect past_greatest.minus(:small(1)) == :small(Int.max_value())
   expect least.gcd(:small(0)) == past_greatest and past_greatest.gcd(:small(-12)) == :small(4)
   expect least.divide_exactly(-1) == past_greatest and past_greatest.divide_exactly(3) is none

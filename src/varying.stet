@@ -114,8 +114,7 @@ pub fn Varying.previous(self, n: Int, later: [Term], given: Term, modulus: Modul
   if leading.is_zero() or (modulus is some(m) and leading.reduce(m).gcd(m) != 1) { return none }
   var rest = multiply_add(leading, others[0], :small(0), modulus)
   for lag in 1..order {
-    rest =
-      multiply_add(Term.small(0).minus(@factor_at(lag, n, modulus)), others[lag], rest, modulus)
+    rest = multiply_add(@factor_at(lag, n, modulus).negated(), others[lag], rest, modulus)
   }
 
   trailing = @factor_at(order, n, modulus)
@@ -158,7 +157,7 @@ fn without_common_factor(numbers: [Term]) -> List<Term> {
   first = numbers.first_where(number => not number.is_zero()) else return numbers
   var common = Term.small(0)
   for number in numbers { common = common.gcd(number) }
-  if first.to_big().negative { common = Term.small(0).minus(common) }
+  if first.to_big().negative { common = common.negated() }
   numbers.map(number => arithmetic.divide(number, common, none) else panic("it's a factor"))
 }
 

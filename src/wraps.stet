@@ -31,6 +31,8 @@ pub fn at_break(exact: Guess, terms: [Term], end: Size) -> Guess? {
   window = Window(terms[end - order..], order)
   needed = try window.confirmations_after(order + 1)
   modulus = try moduli.dividing(errors(exact.rule, window.terms), window.terms, order, needed + 1)
+
+  // Its starting terms stay as the table has them, or one that's no remainder would be a misprint.
   Guess { ..exact, rule: exact.rule.modulo(modulus) }
 }
 
