@@ -3,7 +3,7 @@ import ./layout { Padding }
 import ./paddings { regular_layout_size }
 import ./report
 import ./samples { catalans, change, cubes, factorials, fibonacci, noise, powers, recurrent }
-import ./samples { sealed, squares, terms_of }
+import ./samples { rows_of, sealed, side_by_side, squares, terms_of, woven }
 import ./term { Term }
 
 test "a file, worked by hand" {
@@ -180,15 +180,10 @@ type RowCount = Int where 100 <= it <= 140
 data Sheet { columns: [Column; 8], width: Width, rows: RowCount, missing: u8, misprint: u16? }
 
 fn Sheet.values(self) -> List<Int> {
-  own = @columns[..@width].map(column => column.values(@rows))
   count = @rows * @width - Int(@missing) % @width
-  var values = List.filled_by(count, at => own[at % @width][at / @width])
+  var values = copy woven(@columns[..@width].map(column => column.values(@rows)))[..count]
   if @misprint is some(at) { values[Int(at) % (count - @width)] += 7 }
   values
-}
-
-fn rows_of(values: [Int], width: Size) -> Text {
-  values.chunks(width).map(row => row.map(value => "{value}").join(" ") + "\n").join("")
 }
 
 // Returns what each column gets as a table of its own, unless one is taken for interleaved ones.
@@ -196,7 +191,7 @@ fn columns_alone(values: [Int], width: Size) -> List<List<Stretch>>? {
   plans = List.filled_by(width, first => {
     column =
       List.filled_by((values.size - first).ceil_div(width), row => values[row * width + first])
-    describe(rows_of(column, 1)).terms
+    describe(rows_of(column)).terms
   })
 
   if plans.any(plan => plan.any(found => found is :interleaved(_, _))) { none } else { plans }
@@ -231,11 +226,10 @@ test "an exact column has no misprint and is carried on exactly, beside any redu
   var own: List<List<Int>> = [reduced.values(rows)]
   if each(false, true) { own.push(Column.power(1).values(rows)) }
   place = if is_first { 0 } else { own.size }
-  own.insert(place, exact)
-  width = own.size
-  packed = pack(rows_of(List.filled_by(rows * width, at => own[at % width][at / width]), width))
+  own.insert(place, exact[..rows])
+  packed = pack(side_by_side(own))
   for row in 0..2 * rows by 7 {
-    expect look_up(packed, 1 + row * width + place) is :in_table(given) | :past_end(given)
+    expect look_up(packed, 1 + row * own.size + place) is :in_table(given) | :past_end(given)
       and given == :small(exact[row])
   }
 }
@@ -247,7 +241,7 @@ test "an exact column is kept apart where the shared rule doesn't look back by w
     List.filled_by(100, n => n * n - 6 * n - 9),
     List.filled_by(100, n => n),
   ]
-  packed = pack(rows_of(List.filled_by(400, at => own[at % 4][at / 4]), 4))
+  packed = pack(side_by_side(own))
   expect look_up(packed, 19) == :in_table(:small(-17))
 }
 
@@ -268,8 +262,8 @@ test "a long reduced recurrence keeps its rule in rows, though its columns open 
 }
 
 test "columns that are all reduced may share a rule" {
-  own = [fibonacci(300)[100..200], fibonacci(300)[200..]]
-  expect describe(rows_of(List.filled_by(200, at => own[at % 2][at / 2]), 2)).terms is [:ruled(_)]
+  own: List<List<Int>> = [fibonacci(300)[100..200], fibonacci(300)[200..]]
+  expect describe(side_by_side(own)).terms is [:ruled(_)]
 }
 
 test "a long recurrence that's printed in rows gets its rule, though its scraps lose to columns" {
@@ -282,11 +276,6 @@ test "a long recurrence that's printed in rows gets its rule, though its scraps 
 test "one sequence that's printed in rows keeps its one rule" {
   values = each(fibonacci(1200), factorials(1200), cubes(1200))
   expect describe(rows_of(values, each(2, 3, 10))).terms is [:ruled(_)]
-}
-
-// Returns the rows of these columns, which all have as many terms.
-fn side_by_side(own: [List<Int>]) -> Text {
-  rows_of(List.filled_by(own.size * own[0].size, at => own[at % own.size][at / own.size]), own.size)
 }
 
 test "cubes are carried on exactly under a heading with numbers in it" {
@@ -410,7 +399,7 @@ test "one sequence whose first row is short keeps its one rule" {
   values = each(fibonacci(1210), factorials(1210), cubes(1210), powers(3, 1000, 1210))
   (short, width) = each((1, 2), (2, 3), (1, 10), (9, 10))
   stored = describe(rows_of(values[..short], width) + rows_of(values[short..], width)).terms
-  expect stored == describe(rows_of(values, 1)).terms and stored is [:ruled(_)]
+  expect stored == describe(rows_of(values)).terms and stored is [:ruled(_)]
 }
 
 test "a short first row stays in its columns, if that's shorter" {

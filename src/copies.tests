@@ -1,4 +1,4 @@
-import ./samples { cubes, fibonacci, noise, recurrent, terms_of }
+import ./samples { cubes, fibonacci, noise, recurrent, terms_of, under }
 import ./search
 import ./strides
 
@@ -50,7 +50,7 @@ test "in a hurry, what lies between two copies isn't taken for two more" {
 }
 
 fn as_period(cycle: [Int], terms: [Term]) -> Stretch {
-  :ruled(ruled.fit(Rule { pattern: :period(cycle.size) }, terms_of(cycle), terms))
+  under(Rule { pattern: :period(cycle.size) }, cycle, terms)
 }
 
 test "copies that one rule runs through come out the same whether or not they're joined" {

@@ -1,4 +1,4 @@
-import ./samples { factorials, noise, powers, squares, terms_of }
+import ./samples { factorials, listed, noise, powers, squares, terms_of, woven }
 
 fn rows(count: Size, length: Size) -> List<Size> { List.filled(count, length) }
 
@@ -23,14 +23,13 @@ test "a heading has up to ten rows, and ends with the last one that's uneven" {
 }
 
 fn might_join(heading: [Int], below: [Int]) -> Bool {
-  rival: List<Stretch> = [:plain(terms_of(heading)), :plain(terms_of(below))]
+  rival: List<Stretch> = [listed(heading), listed(below)]
   Body { start: heading.size, width: 2 }.might_join(terms_of(heading + below), rival)
 }
 
 test "a heading might join the rows if a rule begins in it, even in one column" {
-  (counts, reduced) = (squares(200), factorials(200))
-  woven = List.filled_by(400, at => if at % 2 == 0 { counts[at / 2] } else { reduced[at / 2] })
-  values = each(powers(3, 1000, 400), woven, squares(50) + noise(400, 1000))
+  two_columns = woven([squares(200), factorials(200)])
+  values = each(powers(3, 1000, 400), two_columns, squares(50) + noise(400, 1000))
   expect might_join(values[..1], values[1..])
   expect not might_join([2027], values)
 }

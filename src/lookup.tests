@@ -1,18 +1,12 @@
 import ./report
 import ./rule { Rule }
-import ./samples { terms_of, with_n }
-
-fn listed(values: [Int]) -> Stretch { :plain(terms_of(values)) }
-
-fn under(rule: Rule, seeds: [Int], values: [Int]) -> Stretch {
-  :ruled(ruled.fit(rule, terms_of(seeds), terms_of(values)))
-}
+import ./samples { listed, terms_of, under, with_n }
 
 const straight_line = Rule { pattern: :differences(2) }
 
 test "terms are numbered through the stretches, and through interleaved sequences" {
   strands: List<stretch.Strand> = [
-    [listed([10]), under(straight_line, [1, 2], [1, 2, 9])],
+    [listed([10]), under(straight_line, [1, 2], terms_of([1, 2, 9]))],
     [listed([20, 21, 22])],
   ]
   stretches: List<Stretch> = [listed([5]), :interleaved(7, strands), listed([6])]
@@ -22,7 +16,7 @@ test "terms are numbered through the stretches, and through interleaved sequence
 }
 
 test "a starting term may be a misprint" {
-  stretches: List<Stretch> = [under(straight_line, [1, 2], [1, 7, 3])]
+  stretches: List<Stretch> = [under(straight_line, [1, 2], terms_of([1, 7, 3]))]
   expect answer(stretches, 2) == :misprint(:small(7), :small(2))
   expect answer(stretches, 3) == :in_table(:small(3))
 }
@@ -129,7 +123,7 @@ test "past the end, interleaved sequences go on taking turns, each by its last r
 }
 
 test "a rule is carried on for 100,000 of the table's terms, and no further" {
-  line = under(straight_line, [1, 3], [1, 3, 5])
+  line = under(straight_line, [1, 3], terms_of([1, 3, 5]))
   expect answer([line], 100_003) == :past_end(:small(200_005))
   expect answer([line], each(100_004, Int.max_value())) fails :too_far
 
@@ -146,7 +140,7 @@ test "a table or a sequence with no terms has no rule" {
 
 test "a rule with n stops where it would divide by 0 or leave a remainder" {
   rule = each(with_n([[1, -5], [1, -5]]), with_n([[1, 0], [0, 1]]))
-  stretches: List<Stretch> = [under(rule, [24], [24, 24])]
+  stretches: List<Stretch> = [under(rule, [24], terms_of([24, 24]))]
   expect answer(stretches, 5) is :past_end(_)
   expect answer(stretches, each(6, 7, 1000)) fails :rule_stops
 }

@@ -1,8 +1,8 @@
 // These tests run the real main on a simulated machine.
 import big
 import server/scenarios { CommandResult, check_all_or_nothing, read_file, run_command, write_file }
-import ./samples { catalans, change, cubes, derangements, factorials, fibonacci, powers, sealed }
-import ./samples { squares }
+import ./samples { catalans, change, cubes, derangements, factorials, fibonacci, powers, rows_of }
+import ./samples { sealed, squares }
 
 const digits_of_pi = "3 1 4 1 5 9 2 6\n"
 
@@ -39,11 +39,15 @@ test "pack prints the rules, and `rules` prints them again" with scenarios {
   })
 }
 
-// Packs the values, one to a line, and checks what's printed and that they come back.
-fn expect_packing(values: [Int], printed: Str) {
-  text = values.map(value => "{value}\n").join("")
+// Packs the text, and checks what's printed and that it comes back. The last line, about sizes, may
+// be left out of `printed`.
+fn expect_packing(text: Str, printed: Str) {
   write_file("table", text)
-  expect run_command("pack table packed") == CommandResult { stdout: "{printed}\n" }
+  packing = run_command("pack table packed")
+  (rules, some(sizes)) = packing.stdout.trim_end().cut_last('\n') else panic("it has two lines")
+  expect packing == CommandResult { stdout: "{rules}\n{sizes}\n" }
+  expect printed == if printed.contains("packed into") { "{rules}\n{sizes}" } else { "{rules}" }
+  expect run_command("rules packed") == CommandResult { stdout: "{rules}\n" }
   expect run_command("unpack packed -") == CommandResult { stdout: text }
 }
 
@@ -52,12 +56,12 @@ const fibonacci_rule = "a(n) = a(n-1) + a(n-2) (mod 1000000007), starting 0, 1"
 
 test "a sequence that appears again keeps its rule" with scenarios {
   with_tool(() => {
-    expect_packing(cubes(30).repeat(2), """
+    expect_packing(rows_of(cubes(30).repeat(2)), """
       terms 1 to 30: {cubes_rule}
       terms 31 to 60: {cubes_rule}
       280 bytes packed into 39
       """)
-    expect_packing(fibonacci(100).repeat(3), """
+    expect_packing(rows_of(fibonacci(100).repeat(3)), """
       terms 1 to 100: {fibonacci_rule}
       terms 101 to 200: {fibonacci_rule}
       terms 201 to 300: {fibonacci_rule}
@@ -68,7 +72,7 @@ test "a sequence that appears again keeps its rule" with scenarios {
 
 test "a sequence between two copies keeps its rule" with scenarios {
   with_tool(() => {
-    expect_packing(fibonacci(100) + cubes(100) + fibonacci(100), """
+    expect_packing(rows_of(fibonacci(100) + cubes(100) + fibonacci(100)), """
       terms 1 to 100: {fibonacci_rule}
       terms 101 to 200: {cubes_rule}
       terms 201 to 300: {fibonacci_rule}
@@ -77,7 +81,7 @@ test "a sequence between two copies keeps its rule" with scenarios {
 
     var values = (fibonacci(100) + cubes(100)).repeat(2)
     values[259] += 1000
-    expect_packing(values, """
+    expect_packing(rows_of(values), """
       terms 1 to 100: {fibonacci_rule}
       terms 101 to 200: {cubes_rule}
       terms 201 to 300: {fibonacci_rule}
@@ -90,7 +94,7 @@ test "a sequence between two copies keeps its rule" with scenarios {
 
 test "a period stays where it's the shorter" with scenarios {
   with_tool(() => {
-    expect_packing(squares(10).repeat(20), """
+    expect_packing(rows_of(squares(10).repeat(20)), """
       terms 1 to 200: period 10, starting 0, 1, 4, 9, 16, 25, 36, 49, 64, 81
       520 bytes packed into 38
       """)
@@ -100,7 +104,7 @@ test "a period stays where it's the shorter" with scenarios {
       71420044, 21278532, 431205069, 589915737,
     ]
     shown = irregular[..10].map(value => "{value}").join(", ")
-    expect_packing(irregular.repeat(3), """
+    expect_packing(rows_of(irregular.repeat(3)), """
       terms 1 to 36: period 12, starting {shown}, ...
       351 bytes packed into 73
       """)
@@ -109,11 +113,11 @@ test "a period stays where it's the shorter" with scenarios {
 
 test "the last digits of powers get their own rule" with scenarios {
   with_tool(() => {
-    expect_packing(powers(2, 10), """
+    expect_packing(rows_of(powers(2, 10)), """
       terms 1 to 100: a(n) = 2 a(n-1) (mod 10), starting 1
       200 bytes packed into 27
       """)
-    expect_packing(powers(4, 100), """
+    expect_packing(rows_of(powers(4, 100)), """
       terms 1 to 100: a(n) = 4 a(n-1) (mod 100), starting 1
       289 bytes packed into 28
       """)
@@ -122,7 +126,7 @@ test "the last digits of powers get their own rule" with scenarios {
 
 test "a term that's reduced isn't a misprint, even if no other is" with scenarios {
   with_tool(() => {
-    expect_packing(powers(2, 1_000_000_007, 31), """
+    expect_packing(rows_of(powers(2, 1_000_000_007, 31)), """
       terms 1 to 31: a(n) = 2 a(n-1) (mod 1000000007), starting 1
       186 bytes packed into 31
       """)
@@ -131,7 +135,7 @@ test "a term that's reduced isn't a misprint, even if no other is" with scenario
 
 test "quarter-squares get their own rule" with scenarios {
   with_tool(() => {
-    expect_packing(squares(100).map(square => square / 4), """
+    expect_packing(rows_of(squares(100).map(square => square / 4)), """
       terms 1 to 100: a(n) = 2 a(n-1) - 2 a(n-3) + a(n-4), starting 0, 0, 1, 2
       409 bytes packed into 30
       """)
@@ -140,49 +144,50 @@ test "quarter-squares get their own rule" with scenarios {
 
 test "a special opening term is left outside the rule" with scenarios {
   with_tool(() => {
-    expect_packing([1] + List.filled_by(59, n => 4 * (n + 1)), """
+    expect_packing(rows_of([1] + List.filled_by(59, n => 4 * (n + 1))), """
       term 1: plain numbers
       terms 2 to 60: polynomial of degree 1, starting 4, 8
       212 bytes packed into 30
       """)
-    expect_packing([1] + List.filled_by(60, n => (1 << n) % 1_000_000_007), """
+    expect_packing(rows_of([1] + List.filled_by(60, n => (1 << n) % 1_000_000_007)), """
       term 1: plain numbers
       terms 2 to 61: a(n) = 2 a(n-1) (mod 1000000007), starting 1
       474 bytes packed into 35
       """)
-    expect_packing(cubes(30) + [1] + List.filled_by(29, n => 6 * (n + 1) * (n + 1) + 2), """
-      terms 1 to 30: {cubes_rule}
-      term 31: plain numbers
-      terms 32 to 60: polynomial of degree 2, starting 8, 26, 56
-      270 bytes packed into 43
-      """)
+    expect_packing(
+      rows_of(cubes(30) + [1] + List.filled_by(29, n => 6 * (n + 1) * (n + 1) + 2)),
+      """
+        terms 1 to 30: {cubes_rule}
+        term 31: plain numbers
+        terms 32 to 60: polynomial of degree 2, starting 8, 26, 56
+        270 bytes packed into 43
+        """,
+    )
   })
 }
 
 test "powers beside their exponents have no misprint" with scenarios {
   with_tool(() => {
     digits = powers(2, 10)
-    write_file("table", List.filled_by(100, n => "{n} {digits[n]}\n").join(""))
-    expect run_command("pack table packed").stdout == """
+    expect_packing(List.filled_by(100, n => "{n} {digits[n]}\n").join(""), """
       terms 1 to 200: 2 interleaved sequences
         terms 1 to 199 by 2: polynomial of degree 1, starting 0, 1
         terms 2 to 200 by 2: a(n) = 2 a(n-1) (mod 10), starting 1
       490 bytes packed into 50
-
-      """
+      """)
   })
 }
 
 test "a wrong last term is left outside the rule, unless it ends the table" with scenarios {
   with_tool(() => {
-    expect_packing([5] + cubes(29)[1..] + [24398] + fibonacci(70), """
+    expect_packing(rows_of([5] + cubes(29)[1..] + [24398] + fibonacci(70)), """
       term 1: plain numbers
       terms 2 to 29: polynomial of degree 3, starting 1, 8, 27, 64
       term 30: plain numbers
       terms 31 to 100: {fibonacci_rule}
       647 bytes packed into 53
       """)
-    expect_packing([0, 7] + squares(59)[2..] + [3491], """
+    expect_packing(rows_of([0, 7] + squares(59)[2..] + [3491]), """
       terms 1 to 60: polynomial of degree 2, starting 0, 1, 4
         misprint: term 2 is 7, but the rule gives 1
         misprint: term 60 is 3491, but the rule gives 3481
@@ -191,19 +196,11 @@ test "a wrong last term is left outside the rule, unless it ends the table" with
   })
 }
 
-// Packs the text, and checks its rules and that it comes back.
-fn expect_rules(text: Str, rules: Str) {
-  write_file("table", text)
-  expect run_command("pack table packed").exit_code == 0
-  expect run_command("rules packed") == CommandResult { stdout: "{rules}\n" }
-  expect run_command("unpack packed -") == CommandResult { stdout: text }
-}
-
 test "a term that has lost its typeset minus sign is a misprint" with scenarios {
   with_tool(() => {
     var values = List.filled_by(60, n => (-2).pow(n))
     values[21] = values[21].abs()
-    expect_rules(values.map(value => "{value}\n").join("").replace("-", "−"), """
+    expect_packing(rows_of(values).replace("-", "−"), """
       terms 1 to 60: a(n) = -2 a(n-1), starting 1
         misprint: term 22 is 2097152, but the rule gives -2097152
       """)
@@ -214,7 +211,7 @@ test "a line that's padded with zeros is one line on both sides of 0" with scena
   with_tool(() => {
     text = List.filled_by(100, n => "{(3 * n - 150).zero_pad(4)}\n").join("")
     expect text.contains("-003\n0000\n0003")
-    expect_rules(text, "terms 1 to 100: polynomial of degree 1, starting -150, -147")
+    expect_packing(text, "terms 1 to 100: polynomial of degree 1, starting -150, -147")
   })
 }
 
@@ -234,7 +231,7 @@ test "a table may mix signs, zeros and spaces" with scenarios {
       "25000   28611    32448   36517     40824\n",
       "45375   50176    55233   60552     66139\n",
     ]
-    expect_rules(
+    expect_packing(
       rows.join(""),
       "terms 1 to 60: polynomial of degree 3, starting 0, -39, -152, -333",
     )
@@ -243,28 +240,22 @@ test "a table may mix signs, zeros and spaces" with scenarios {
 
 test "a dash straight after a term isn't a sign" with scenarios {
   with_tool(() => {
-    write_file("ranges", List.filled_by(50, n => "{2 * n}−{2 * n + 1}\n").join(""))
-    expect run_command("pack ranges packed").stdout == """
+    expect_packing(List.filled_by(50, n => "{2 * n}−{2 * n + 1}\n").join(""), """
       terms 1 to 100: polynomial of degree 1, starting 0, 1
       390 bytes packed into 35
-
-      """
-    write_file("dates", List.filled_by(31, n => "2027-01-{(n + 1).zero_pad(2)}\n").join(""))
-    expect run_command("pack dates packed").stdout == """
+      """)
+    expect_packing(List.filled_by(31, n => "2027-01-{(n + 1).zero_pad(2)}\n").join(""), """
       terms 1 to 93: a(n) = 2 a(n-3) - a(n-6), starting 2027, 1, 1, 2027, 1, 2
       341 bytes packed into 54
-
-      """
+      """)
   })
 }
-
-fn lines_of(values: [Int]) -> Text { values.map(value => "{value}\n").join("") }
 
 test "Catalan numbers get their rule, and show their misprint" with scenarios {
   with_tool(() => {
     var values = catalans(100)
     values[39] = 998_321_628
-    expect_rules(lines_of(values), """
+    expect_packing(rows_of(values), """
       terms 1 to 100: (n + 1) a(n) = (4 n - 2) a(n-1) (mod 1000000007), starting at n = 0 with 1
         misprint: term 40 is 998321628, but the rule gives 998231628
       """)
@@ -286,7 +277,7 @@ test "a heading stays outside the derangements, and binomials stay a polynomial"
   with_tool(() => {
     binomials = List.filled_by(100, n => "{choose(n + 5, 5)}\n").join("")
     rule = "a(n) = (n - 1) a(n-1) + (n - 1) a(n-2) (mod 1000000007)"
-    expect_rules("Camp 2027\n" + lines_of(derangements(100)) + binomials, """
+    expect_packing("Camp 2027\n" + rows_of(derangements(100)) + binomials, """
       term 1: plain numbers
       terms 2 to 101: {rule}, starting at n = 0 with 1, 0
       terms 102 to 201: polynomial of degree 5, starting 1, 6, 21, 56, 126, 252
@@ -296,7 +287,7 @@ test "a heading stays outside the derangements, and binomials stay a polynomial"
 
 test "a row of binomials gets its rule" with scenarios {
   with_tool(() => {
-    expect_rules(
+    expect_packing(
       List.filled_by(201, k => "{choose(200, k)}").join(" "),
       "terms 1 to 201: n a(n) = -(n - 201) a(n-1), starting at n = 0 with 1",
     )
@@ -312,7 +303,7 @@ fn apery(n: Int) -> big.Integer {
 test "Apéry's numbers get their rule beside their index" with scenarios {
   with_tool(() => {
     right = "(34 n^3 - 51 n^2 + 27 n - 5) a(n-1) - (n^3 - 3 n^2 + 3 n - 1) a(n-2)"
-    expect_rules(List.filled_by(100, n => "{n} {apery(n)}\n").join(""), """
+    expect_packing(List.filled_by(100, n => "{n} {apery(n)}\n").join(""), """
       terms 1 to 200: 2 interleaved sequences
         terms 1 to 199 by 2: polynomial of degree 1, starting 0, 1
         terms 2 to 200 by 2: n^3 a(n) = {right}, starting at n = 0 with 1, 5
@@ -326,7 +317,7 @@ test "inverses are split at the 0 that has none" with scenarios {
       List.filled_by(1009, x => (x * (i - 100)).floor_mod(1009)).find(1) else 0
     })
 
-    expect_rules(lines_of(inverses), """
+    expect_packing(rows_of(inverses), """
       terms 1 to 100: (n - 100) a(n) = (n - 101) a(n-1) (mod 1009), starting at n = 0 with 898
       term 101: plain numbers
       terms 102 to 201: (n + 1) a(n) = n a(n-1) (mod 1009), starting at n = 0 with 1
@@ -342,7 +333,7 @@ test "a thousand exact factorials take a few dozen bytes" with scenarios {
       factorial = factorial.mul_int(n)
     }
 
-    expect_rules(text, "terms 1 to 1000: a(n) = n a(n-1), starting at n = 0 with 1")
+    expect_packing(text, "terms 1 to 1000: a(n) = n a(n-1), starting at n = 0 with 1")
     expect archive.pack(text).size < 100
   })
 }
@@ -407,7 +398,7 @@ test "a term is looked up beside its index, and shows its misprint" with scenari
   with_tool(() => {
     var values = factorials(100)
     values[99] += 100
-    expect_rules("n n!\n" + List.filled_by(100, n => "{n} {values[n]}\n").join(""), """
+    expect_packing("n n!\n" + List.filled_by(100, n => "{n} {values[n]}\n").join(""), """
       terms 1 to 200: 2 interleaved sequences
         terms 1 to 199 by 2: polynomial of degree 1, starting 0, 1
         terms 2 to 200 by 2: a(n) = n a(n-1) (mod 1000000007), starting at n = 0 with 1
@@ -425,7 +416,7 @@ test "a term is looked up beside its index, and shows its misprint" with scenari
 test "a term is printed with a hyphen and no padding" with scenarios {
   with_tool(() => {
     values = List.filled_by(40, n => (-2).pow(n)) + [73, 5, 911, 46, 280]
-    expect_rules(values.map(value => "{value.zero_pad(6)}\n").join("").replace("-", "−"), """
+    expect_packing(values.map(value => "{value.zero_pad(6)}\n").join("").replace("-", "−"), """
       terms 1 to 40: a(n) = -2 a(n-1), starting 1
       terms 41 to 45: plain numbers
       """)
@@ -460,7 +451,7 @@ test "a table with no terms has no rule to carry on" with scenarios {
 test "past the end, a rule with n isn't carried through a division by 0" with scenarios {
   with_tool(() => {
     values = catalans(1008, 1009)
-    write_file("packed", archive.pack(lines_of(values[..100])))
+    write_file("packed", archive.pack(rows_of(values[..100])))
     expect_term(1008, "is past the end, and the rule gives {values[1007]}")
     expect run_command("term packed 1009") == refusal(2, rule_stops)
   })
@@ -468,7 +459,7 @@ test "past the end, a rule with n isn't carried through a division by 0" with sc
 
 test "the ways to make change get their rule, and the right next term" with scenarios {
   with_tool(() => {
-    write_file("table", lines_of(change([1, 2, 5, 10, 20, 50], 5000)))
+    write_file("table", rows_of(change([1, 2, 5, 10, 20, 50], 5000)))
     expect run_command("pack table packed").exit_code == 0
     expect run_command("rules packed").stdout.lines().size == 1
     expect_term(5001, "is past the end, and the rule gives 272052141926")
@@ -477,7 +468,7 @@ test "the ways to make change get their rule, and the right next term" with scen
 
 test "Catalan numbers keep their rule before factorials" with scenarios {
   with_tool(() => {
-    expect_rules(lines_of(catalans(500, 10_007) + factorials(500)), """
+    expect_packing(rows_of(catalans(500, 10_007) + factorials(500)), """
       terms 1 to 500: (n + 1) a(n) = (4 n - 2) a(n-1) (mod 10007), starting at n = 0 with 1
       terms 501 to 1000: a(n) = n a(n-1) (mod 1000000007), starting at n = 0 with 1
       """)
@@ -496,7 +487,7 @@ test "a table of powers gets a rule for each column" with scenarios {
 test "an exact column doesn't take its neighbor's modulus" with scenarios {
   with_tool(() => {
     doubling = powers(2, 1_000_000_007, 200)
-    expect_rules(List.filled_by(200, n => "{n} {n * (n - 10)} {doubling[n]}\n").join(""), """
+    expect_packing(List.filled_by(200, n => "{n} {n * (n - 10)} {doubling[n]}\n").join(""), """
       terms 1 to 600: 3 interleaved sequences
         terms 1 to 598 by 3: polynomial of degree 1, starting 0, 1
         terms 2 to 599 by 3: polynomial of degree 2, starting 0, -9, -16
@@ -516,18 +507,14 @@ test "columns are found under ten rows of heading, and above a short last row" w
     notes = [2027, 5, 91, 14, 660, 3, 48, 1009, 27, 302].map(number => "Note {number}\n").join("")
     doubling = powers(2, 1_000_000_007)
     rows = List.filled_by(99, i => "{i + 1} {(i + 1).pow(3)} {doubling[i + 1]}\n").join("")
-    write_file("table", notes + rows + "100 1000000\n")
-    expect run_command("pack table packed") == CommandResult {
-      stdout: """
-        terms 1 to 10: plain numbers
-        terms 11 to 309: 3 interleaved sequences
-          terms 11 to 308 by 3: polynomial of degree 1, starting 1, 2
-          terms 12 to 309 by 3: polynomial of degree 3, starting 1, 8, 27, 64
-          terms 13 to 307 by 3: a(n) = 2 a(n-1) (mod 1000000007), starting 2
-        1,863 bytes packed into 106
-
-        """,
-    }
+    expect_packing(notes + rows + "100 1000000\n", """
+      terms 1 to 10: plain numbers
+      terms 11 to 309: 3 interleaved sequences
+        terms 11 to 308 by 3: polynomial of degree 1, starting 1, 2
+        terms 12 to 309 by 3: polynomial of degree 3, starting 1, 8, 27, 64
+        terms 13 to 307 by 3: a(n) = 2 a(n-1) (mod 1000000007), starting 2
+      1,863 bytes packed into 106
+      """)
 
     expect_term(310, "is past the end, and the rule gives 976371285")
   })
@@ -535,7 +522,7 @@ test "columns are found under ten rows of heading, and above a short last row" w
 
 test "Catalan numbers keep the zeros that they end in, and then their rule stops" with scenarios {
   with_tool(() => {
-    expect_packing(catalans(1000, 1009), """
+    expect_packing(rows_of(catalans(1000, 1009)), """
       terms 1 to 1000: (n + 1) a(n) = (4 n - 2) a(n-1) (mod 1009), starting at n = 0 with 1
       2,952 bytes packed into 37
       """)
@@ -554,7 +541,7 @@ test "a file with no numbers is packed, and has no rules to print" with scenario
 
 test "a table has no rules until it's packed, and isn't packed over itself" with scenarios {
   with_tool(() => {
-    text = lines_of(List.filled_by(20, n => n + 1))
+    text = rows_of(List.filled_by(20, n => n + 1))
     write_file("table", text)
     expect run_command("rules table")
       == refusal(1, "can't read the input, as it isn't a packed table")

@@ -1,7 +1,9 @@
-// Sequences and files that several modules' tests use.
+// Sequences, stretches, tables and files that several modules' tests use.
 import crc
 import random
 import ./rule { Rule }
+import ./ruled
+import ./stretch { Stretch }
 import ./term { Term }
 import ./varying { Shape, Varying }
 
@@ -102,6 +104,23 @@ pub fn drawn_rule(shape: Shape, modulus: Int?, seed: Int) -> Rule {
   drawn = Varying { shape, coefficients: terms_of(numbers) }
   Rule { pattern: :varying(drawn.in_lowest_terms(modulus)), modulus }
 }
+
+pub fn listed(values: [Int]) -> Stretch { :plain(terms_of(values)) }
+
+pub fn under(rule: Rule, seeds: [Int], terms: [Term]) -> Stretch {
+  :ruled(ruled.fit(rule, terms_of(seeds), terms))
+}
+
+// The strands take turns, for as many rounds as the first has terms.
+pub fn woven(strands: [List<Int>]) -> List<Int> {
+  List.filled_by(strands.size * strands[0].size, i => strands[i % strands.size][i / strands.size])
+}
+
+pub fn rows_of(values: [Int], width: Size = 1) -> Text {
+  values.chunks(width).map(row => row.map(value => "{value}").join(" ") + "\n").join("")
+}
+
+pub fn side_by_side(columns: [List<Int>]) -> Text { rows_of(woven(columns), columns.size) }
 
 // Makes a packed file with the right checksum, whatever it holds.
 pub fn sealed(contents: [u8]) -> List<u8> {

@@ -2,7 +2,7 @@ import big
 import ./rule { Rule }
 import ./ruled
 import ./samples { catalans, change, cubes, derangements, drawn_rule, factorials, fibonacci }
-import ./samples { noise, powers, recurrent, squares, terms_of, with_n }
+import ./samples { noise, powers, recurrent, squares, terms_of, with_n, woven }
 import ./varying { Shape }
 
 // A stretch, without its terms.
@@ -299,10 +299,6 @@ test "a table is split where only its modulus changes" {
     :ruled(400, modulo(1_000_003, recurrence([7, 9])), []),
     :ruled(90, modulo(999_983, recurrence([7, 9])), []),
   ]
-}
-
-fn woven(strands: [List<Int>]) -> List<Int> {
-  List.filled_by(strands.size * strands[0].size, i => strands[i % strands.size][i / strands.size])
 }
 
 test "interleaved sequences each get their own rule, or none" {

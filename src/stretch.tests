@@ -1,4 +1,4 @@
-import ./samples { terms_of }
+import ./samples { listed, terms_of }
 
 fn read_back(stretches: [Stretch]) -> List<Term> {
   var out = List<u8>()
@@ -7,8 +7,6 @@ fn read_back(stretches: [Stretch]) -> List<Term> {
   var reader = wire.Reader(out)
   expand(read_all(edit reader))
 }
-
-fn listed(values: [Int]) -> Stretch { :plain(terms_of(values)) }
 
 test "strands take turns, and the last round may be short" {
   strands: List<Strand> = [[listed([1, 4]), listed([7])], [listed([2, 5])], [listed([3, 6])]]

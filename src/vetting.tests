@@ -1,11 +1,8 @@
 import ./rule { Rule }
-import ./samples { noise, squares, terms_of, with_n }
-
-fn listed(values: [Int]) -> Stretch { :plain(terms_of(values)) }
+import ./samples { listed, noise, squares, terms_of, under, with_n }
 
 fn under_differences(order: Int, values: [Int]) -> Stretch {
-  terms = terms_of(values)
-  :ruled(ruled.fit(Rule { pattern: :differences(order) }, terms[..order], terms))
+  under(Rule { pattern: :differences(order) }, values[..order], terms_of(values))
 }
 
 test "a rule is checked against the table's own terms" {
@@ -38,8 +35,11 @@ fn spoiled(from: Size, count: Size, wrong: [Size]) -> List<Int> {
 }
 
 fn as_squares(from: Size, count: Size, wrong: [Size]) -> Stretch {
-  seeds = terms_of(spoiled(from, 3, []))
-  :ruled(ruled.fit(Rule { pattern: :differences(3) }, seeds, terms_of(spoiled(from, count, wrong))))
+  under(
+    Rule { pattern: :differences(3) },
+    spoiled(from, 3, []),
+    terms_of(spoiled(from, count, wrong)),
+  )
 }
 
 fn vetted(proposals: [Stretch], leeway: Leeway = :last_term) -> List<Stretch> {
@@ -81,10 +81,6 @@ test "a strand ends with a misprint only if that's the table's last term" {
 
   shorter: Strand = [as_squares(0, 39, [])]
   expect vetted([:interleaved(79, [kept, shorter])]) == [:interleaved(79, [kept, shorter])]
-}
-
-fn under(rule: Rule, seeds: [Int], terms: [Term]) -> Stretch {
-  :ruled(ruled.fit(rule, terms_of(seeds), terms))
 }
 
 test "n is counted afresh when an edge is cut, and a term that's only multiplied by 0 is cut too" {
