@@ -4,6 +4,7 @@ import ./paddings { regular_layout_size }
 import ./report
 import ./samples { catalans, change, cubes, factorials, fibonacci, noise, powers, recurrent }
 import ./samples { rows_of, sealed, side_by_side, squares, terms_of, woven }
+import ./sequences { Reduction, Sequence }
 import ./term { Term }
 
 test "a file, worked by hand" {
@@ -141,43 +142,11 @@ test "a first separator that's unlike the rest is still a misprint, as that's sh
   expect decode(pack(text)).layout.choices is [:ruled(fitted)] and fitted.misprints[0].at == 0
 }
 
-table Reduction | modulus: Int {
-  digit         | 10
-  small         | 101
-  middle        | 1009
-  contest       | 1_000_000_007
-}
-
-type Power = Int where 1 <= it <= 7
-
-type Column =
-  | power(Power)
-  | dipping(root: u8)
-  | reduced_power(Power, Reduction)
-  | growth(base: Power, Reduction)
-  | fibonacci_numbers(Reduction)
-  | factorial_numbers
-  | rounded(divisor: Power)
-  | irregular(Reduction)
-
-fn Column.values(self, count: Size) -> List<Int> {
-  match self {
-    :power(degree) => List.filled_by(count, n => n.pow(degree))
-    :dipping(root) => List.filled_by(count, n => n * (n - root))
-    :reduced_power(degree, by) => List.filled_by(count, n => n.pow(degree) % by.modulus)
-    :growth(base, by) => powers(base + 1, by.modulus, count)
-    :fibonacci_numbers(by) => fibonacci(count, by.modulus)
-    :factorial_numbers => factorials(count)
-    :rounded(divisor) => List.filled_by(count, n => n / (divisor + 4))
-    :irregular(by) => noise(count, by.modulus)
-  }
-}
-
 type Width = Int where 2 <= it <= 8
 type RowCount = Int where 100 <= it <= 140
 
 // A table whose last row lacks up to `missing` terms. Any misprint is above that row.
-data Sheet { columns: [Column; 8], width: Width, rows: RowCount, missing: u8, misprint: u16? }
+data Sheet { columns: [Sequence; 8], width: Width, rows: RowCount, missing: u8, misprint: u16? }
 
 fn Sheet.values(self) -> List<Int> {
   count = @rows * @width - Int(@missing) % @width
@@ -221,10 +190,11 @@ test "a table is no longer than its columns, each with the rules that it gets al
 
 test "an exact column has no misprint and is carried on exactly, beside any reduced one" {
   (rows, by, is_first) = (100, each(Reduction.all), each(true, false))
-  exact = each(Column.power(1), Column.power(3), Column.dipping(10)).values(2 * rows)
-  reduced = each(Column.growth(1, by), Column.fibonacci_numbers(by), Column.reduced_power(5, by))
+  exact = each(Sequence.power(1), Sequence.power(3), Sequence.dipping(10)).values(2 * rows)
+  reduced =
+    each(Sequence.growth(2, by), Sequence.fibonacci_numbers(by), Sequence.reduced_power(5, by))
   var own: List<List<Int>> = [reduced.values(rows)]
-  if each(false, true) { own.push(Column.power(1).values(rows)) }
+  if each(false, true) { own.push(Sequence.power(1).values(rows)) }
   place = if is_first { 0 } else { own.size }
   own.insert(place, exact[..rows])
   packed = pack(side_by_side(own))
@@ -293,7 +263,7 @@ test "cubes are carried on exactly under a heading with numbers in it" {
 }
 
 test "under such a heading, a negative term isn't a misprint, and a wrong one is" {
-  var own = [Column.power(1), Column.dipping(10), Column.growth(1, :contest)].map(column => {
+  var own = [Sequence.power(1), Sequence.dipping(10), Sequence.growth(2, :contest)].map(column => {
     column.values(200)
   })
 
@@ -350,8 +320,8 @@ fn some_heading() -> Text {
 
 test "under a heading, an exact column has no misprint and is carried on exactly" {
   (heading, by) = (some_heading(), each(Reduction.small, Reduction.contest))
-  exact = each(Column.power(1), Column.power(3), Column.dipping(10)).values(200)
-  reduced = each(Column.growth(1, by), Column.fibonacci_numbers(by)).values(100)
+  exact = each(Sequence.power(1), Sequence.power(3), Sequence.dipping(10)).values(200)
+  reduced = each(Sequence.growth(2, by), Sequence.fibonacci_numbers(by)).values(100)
   place = each(0, 2)
   var own: List<List<Int>> = if place == 0 { [reduced] } else { [reduced, reduced.reversed()] }
   own.insert(place, exact[..100])
@@ -382,8 +352,8 @@ test "columns that are kept apart without a heading are the same with it, and it
   heading = some_heading()
   own: List<List<Int>> = each(
     [squares(100), fibonacci(100)],
-    [Column.power(1).values(100), Column.dipping(10).values(100), powers(2, 1_000_000_007)],
-    [powers(2, 101), Column.power(1).values(100)],
+    [Sequence.power(1).values(100), Sequence.dipping(10).values(100), powers(2, 1_000_000_007)],
+    [powers(2, 101), Sequence.power(1).values(100)],
 
     // Under a heading, the search finds a shared rule that doesn't show its columns.
     [powers(7, 7, 1000), powers(5, 1000, 1000)],

@@ -3,6 +3,7 @@ import ./rule { Rule }
 import ./ruled
 import ./samples { catalans, change, cubes, derangements, drawn_rule, factorials, fibonacci }
 import ./samples { noise, powers, recurrent, squares, terms_of, with_n, woven }
+import ./sequences { Reduction, Sequence }
 import ./varying { Shape }
 
 // A stretch, without its terms.
@@ -351,36 +352,8 @@ test "misprints near the start don't leave a clumsy rule in place of a simple on
     and patched == misprints
 }
 
-type Part =
-  | polynomial_part(scale: i16, degree: Degree)
-  | periodic_part(length: Degree)
-  | recurrent_part(coefficient: u16, prime: Prime)
-  | part_with_n(root: u8, prime: Prime)
-  | noisy_part(below: u8)
-
-type Degree = Int where 1 <= it <= 5
-
-table Prime | value: Int {
-  tiny      | 5
-  middle    | 10_007
-  large     | 1_000_000_007
-}
-
-fn Part.values(self, count: Size) -> List<Int> {
-  match self {
-    :polynomial_part(scale, degree) => List.filled_by(count, n => n.pow(degree) * scale)
-    :periodic_part(length) => noise(length, 1000).repeat(count)[..count]
-    :recurrent_part(coefficient, prime) => recurrent([coefficient, 1], count, prime.value)
-    :part_with_n(root, prime) => {
-      values = factorials(count + 1, prime.value)
-      List.filled_by(count, n => (values[n] * (n - root)).floor_mod(prime.value))
-    }
-    :noisy_part(below) => noise(count, Int(below) + 1)
-  }
-}
-
 test "any mix of rules, strands and misprints has a plan" (
-  sections: [(Part, Part?, u8); 4],
+  sections: [(Sequence, Sequence?, u8); 4],
   misprints: List<(u16, i128)>,
 ) {
   var values = List<Int>()
@@ -454,26 +427,25 @@ test "a wrong term is a misprint inside a sequence or at the table's end, and el
   expect roles(plan(terms_of(values))) == expected
 }
 
-// Sequences so alike that, interleaved, they also follow one rule.
-type Family = lines | parabolas | fibonaccis | cycles
-
-fn Family.member(self, which: Int, count: Size) -> List<Int> {
-  match self {
-    :lines => List.filled_by(count, n => (1000 * which + 7) * (n + 1))
-    :parabolas => List.filled_by(count, n => (which * which + 3) * (n + 50 * which + 9).pow(2))
-    :fibonaccis => fibonacci(count + 100 * which + 50).last_items(count)
-    :cycles => noise(5, 1 << 20, seed: which).repeat(count)[..count]
-  }
+// Returns four kinds of sequence. Those of one kind are so alike that, interleaved, they also
+// follow one rule. The last are cycles.
+fn alike(which: Int) -> [List<Int>; 4] {
+  [
+    Sequence.scaled_power(i16(1000 * which + 7), 1).values(60, skip: 1),
+    Sequence.scaled_power(i16(which * which + 3), 2).values(60, skip: 50 * which + 9),
+    Sequence.fibonacci_numbers(:contest).values(60, skip: 100 * which + 50),
+    Sequence.cycle(5, 1 << 20, u8(which)).values(60),
+  ]
 }
 
 test "a wrong term at the edge of any column is left out, and one inside it is a misprint" {
-  (family, stride, row) = (each(Family.all), each(2, 3, 6), each(0, 59))
+  (kind, stride, row) = (each(0..4), each(2, 3, 6), each(0, 59))
   (at_edge, inside) = (row * stride + each(0..stride), 30 * stride + 1)
-  var values = woven(List.filled_by(stride, which => family.member(which, 60))) + cubes(60)
+  var values = woven(List.filled_by(stride, which => alike(which)[kind])) + cubes(60)
   (values[at_edge], values[inside]) = (-5, -6)
 
   // One to a line, only cycles don't show that they're several sequences.
-  columns = if family is :cycles { stride } else { each(stride, 1) }
+  columns = if kind == 3 { stride } else { each(stride, 1) }
   for at, role in roles(plan(terms_of(values), columns)) {
     if at == at_edge {
       expect role is :outside
@@ -555,8 +527,8 @@ fn has_period(found: Stretch) -> Bool {
 type Copies = Int where 2 <= it <= 5
 
 test "a period is shorter than the sections that it covers, each packed alone" (
-  repeated: (Part, u8),
-  between: (Part, u8)?,
+  repeated: (Sequence, u8),
+  between: (Sequence, u8)?,
   copies: Copies,
   cut: u8,
   misprints: [(u16, u32)?; 3],
@@ -888,48 +860,35 @@ test "a table is split between rules with n, and each copy gets its rule" {
 }
 
 // Sequences from a camp's tables. Many of them open with the same few terms.
-type Known =
-  | factorial_numbers
-  | catalan_numbers
-  | derangement_numbers
-  | fibonacci_numbers
-  | sums_of_ten
-  | powers_of_two
-  | tenths
-  | quarter_squares
-
-fn Known.values(self, count: Size, modulus: Int) -> List<Int> {
-  match self {
-    :factorial_numbers => factorials(count, modulus)
-    :catalan_numbers => catalans(count, modulus)
-    :derangement_numbers => derangements(count, modulus)
-    :fibonacci_numbers => fibonacci(count, modulus)
-    :sums_of_ten => {
-      var values = Opening.last_only.seeds(10)
-      while values.size < count { values.push(values.last_items(10).sum() % modulus) }
-      values
-    }
-    :powers_of_two => powers(2, modulus, count)
-    :tenths => List.filled_by(count, n => n / 10)
-    :quarter_squares => List.filled_by(count, n => n * n / 4)
-  }
+fn camp_sequences(by: Reduction) -> List<Sequence> {
+  [
+    :factorial_numbers(by),
+    :catalan_numbers(by),
+    :derangement_numbers(by),
+    :fibonacci_numbers(by),
+    :sums_of_ten(by),
+    :growth(2, by),
+    :rounded(10),
+    :quarter_squares,
+  ]
 }
 
 test "the sequence that opens a table keeps the rule that it gets alone, whichever follows" {
   set_time_limit(120s)
-  first = each(Known.all)
+  (which, by) = (each(0..8), each(Reduction.large, Reduction.contest))
+  first = camp_sequences(by)[which]
   (count, more) = each((500, 500), (100, 1170), (1000, 100))
-  opening = first.values(count, each(10_007, usual_prime))
+  opening = first.values(count)
   [:ruled(_, own, [])] = outlines(opening) else {
     // So few of these look simpler for too long, and have no one rule even alone.
-    expect first is :sums_of_ten and count == 100
+    expect first is :sums_of_ten(_) and count == 100
     return
   }
 
-  for second in Known.all {
+  for i, second in camp_sequences(:contest) {
     // The same sequence again may really be the first one's remainders.
-    if second == first { continue }
-    found = outlines(opening + second.values(more, usual_prime))
+    if i == which { continue }
+    found = outlines(opening + second.values(more))
 
     // Its last few terms may fit the next sequence too.
     expect found[0] is :ruled(kept, rule, _) and rule == own and kept >= count - 10
@@ -942,8 +901,8 @@ test "a constant keeps its rule before terms that nearly follow it" {
 }
 
 test "a sequence takes no modulus from the next one's opening terms" {
-  tenths = Known.tenths.values(1000, usual_prime)
-  next = each(List.filled_by(1000, n => n / 5), Known.sums_of_ten.values(1000, usual_prime))
+  tenths = Sequence.rounded(10).values(1000)
+  next = each(List.filled_by(1000, n => n / 5), Sequence.sums_of_ten(:contest).values(1000))
   expect outlines(tenths + next) is [:ruled(1000, rule, []), :ruled(1000, _, [])]
     and rule.modulus is none
 }
