@@ -7,6 +7,8 @@ import ./stretch { Stretch }
 import ./term { Term }
 import ./varying { Shape, Varying }
 
+pub const usual_prime = 1_000_000_007
+
 pub fn terms_of(values: [Int]) -> List<Term> { values.map(value => Term.small(value)) }
 
 pub fn noise(count: Size, below: Int, seed: Int = 1) -> List<Int> {
@@ -18,7 +20,7 @@ pub fn squares(count: Size) -> List<Int> { List.filled_by(count, n => n * n) }
 
 pub fn cubes(count: Size) -> List<Int> { List.filled_by(count, n => n * n * n) }
 
-pub fn fibonacci(count: Size, modulus: Int = 1_000_000_007) -> List<Int> {
+pub fn fibonacci(count: Size, modulus: Int = usual_prime) -> List<Int> {
   var values: List<Int> = [0, 1]
   for n in 2..count { values.push((values[n - 1] + values[n - 2]) % modulus) }
   values.first_items(count)
@@ -31,13 +33,13 @@ pub fn powers(base: Int, modulus: Int, count: Size = 100) -> List<Int> {
 }
 
 // These sequences are made without the rules that they're expected to get.
-pub fn factorials(count: Size, modulus: Int = 1_000_000_007) -> List<Int> {
+pub fn factorials(count: Size, modulus: Int = usual_prime) -> List<Int> {
   var values: List<Int> = [1]
   for n in 1..count { values.push(Int(i128(values[n - 1]) * n % modulus)) }
   values
 }
 
-pub fn catalans(count: Size, modulus: Int = 1_000_000_007) -> List<Int> {
+pub fn catalans(count: Size, modulus: Int = usual_prime) -> List<Int> {
   var values: List<Int> = [1]
   for n in 1..count {
     var sum = i128(0)
@@ -48,7 +50,7 @@ pub fn catalans(count: Size, modulus: Int = 1_000_000_007) -> List<Int> {
   values
 }
 
-pub fn derangements(count: Size, modulus: Int = 1_000_000_007) -> List<Int> {
+pub fn derangements(count: Size, modulus: Int = usual_prime) -> List<Int> {
   var values: List<Int> = [1]
   for n in 1..count {
     values.push(Int((i128(values[n - 1]) * n + 1 - 2 * (n % 2)).floor_mod(modulus)))
@@ -92,6 +94,22 @@ pub fn factors(polynomials: [List<Int>]) -> Varying {
 
 pub fn with_n(polynomials: [List<Int>], modulus: Int? = none) -> Rule {
   Rule { pattern: :varying(factors(polynomials)), modulus }
+}
+
+pub fn polynomial(degree: Int) -> Rule { Rule { pattern: :differences(degree + 1) } }
+
+pub fn period(length: Int) -> Rule { Rule { pattern: :period(length) } }
+
+pub fn recurrence(coefficients: [Int]) -> Rule { Rule { pattern: :recurrence(coefficients) } }
+
+pub fn modulo(modulus: Int, exact: Rule) -> Rule { Rule { ..exact, modulus } }
+
+pub fn factorial_rule(modulus: Int? = usual_prime) -> Rule { with_n([[0, 1], [1, 0]], modulus) }
+
+pub fn catalan_rule(modulus: Int? = usual_prime) -> Rule { with_n([[1, 1], [4, -2]], modulus) }
+
+pub fn derangement_rule(modulus: Int? = usual_prime) -> Rule {
+  with_n([[0, 1], [1, -1], [1, -1]], modulus)
 }
 
 // Has coefficients up to a billion. It's exact only if it never divides.

@@ -1,46 +1,13 @@
 import big
+import ./outlines { Outline, Role, cubic, outlines, planned, roles, with_wrong_term }
 import ./rule { Rule }
 import ./ruled
-import ./samples { catalans, change, cubes, derangements, drawn_rule, factorials, fibonacci }
-import ./samples { noise, powers, recurrent, squares, terms_of, with_n, woven }
+import ./samples { catalan_rule, catalans, change, cubes, derangement_rule, derangements }
+import ./samples { drawn_rule, factorial_rule, factorials, fibonacci, modulo, noise, period }
+import ./samples { polynomial, powers, recurrence, recurrent, squares, terms_of, usual_prime }
+import ./samples { with_n, woven }
 import ./sequences { Reduction, Sequence }
 import ./varying { Shape }
-
-// A stretch, without its terms.
-type Outline =
-  | plain(count: Size)
-  | ruled(count: Size, Rule, misprints: List<Size>)
-  | interleaved(List<List<Outline>>)
-
-fn outline(found: Stretch) -> Outline {
-  match found {
-    :plain(terms) => :plain(terms.size)
-    :ruled(fitted) =>
-      :ruled(fitted.count, fitted.rule, fitted.misprints.map(misprint => misprint.at))
-    :interleaved(_, strands) => :interleaved(strands.map(strand => strand.map(outline)))
-  }
-}
-
-// Every plan that a test makes has to hold its terms, and use a rule only where that's shorter.
-fn planned(terms: [Term], columns: Size = 1) -> List<Outline> {
-  // Vetting would pass the search's mistakes off as misprints, so this looks at both steps.
-  proposals = propose(terms, :whole(columns))
-  expect stretch.expand(proposals) == terms
-  stretches = vetting.vet(proposals, terms)
-  expect stretch.expand(stretches) == terms
-  expect stretch.total_size(stretches) <= stretch.plain_size(terms)
-  for found in stretches {
-    if found is not :plain(_) {
-      expect found.size() < stretch.plain_size(stretch.expand([found]))
-    }
-  }
-
-  stretches.map(outline)
-}
-
-fn outlines(values: [Int]) -> List<Outline> { planned(terms_of(values)) }
-
-fn polynomial(degree: Int) -> Rule { Rule { pattern: :differences(degree + 1) } }
 
 test "any terms have a plan" (terms: List<Term>) { _ = planned(terms) }
 
@@ -58,11 +25,6 @@ test "a table is split where its rule changes" {
     :plain(77),
     :ruled(60, polynomial(2), []),
   ]
-}
-
-// What becomes of a table of `count` terms that follow the rule, apart from the one at `at`.
-fn with_wrong_term(count: Size, rule: Rule, at: Size) -> List<Outline> {
-  if at == 0 { [:plain(1), :ruled(count - 1, rule, [])] } else { [:ruled(count, rule, [at])] }
 }
 
 test "a misprint is patched wherever it is, after the first term" {
@@ -83,8 +45,6 @@ test "a run of zeros among large terms is cut out, though it needs no rule" {
   expect outlines(around + List.filled(40, 0) + around.reversed())
     == [:plain(50), :plain(40), :plain(50)]
 }
-
-fn period(length: Int) -> Rule { Rule { pattern: :period(length) } }
 
 test "a period is found, however long, even if it isn't repeated in full" {
   length = each(2, 7, 1000, 3000)
@@ -110,8 +70,6 @@ test "a period is found when no repeat is free of misprints" {
   expect outlines(values) == [:ruled(4000, period(200), misprints)]
 }
 
-fn recurrence(coefficients: [Int]) -> Rule { Rule { pattern: :recurrence(coefficients) } }
-
 test "Fibonacci numbers are found at any size, through a misprint" {
   var terms = recurrence([1, 1]).generate(terms_of([0, 1]), 301)
   expect terms[300].text() == "222232244629420445529739893461909967206666939096499764990979600"
@@ -125,8 +83,6 @@ test "a rule that has to be divided to run backward still reaches the start" {
   for at in [1, 6, 11] { terms[at] = :small(0) }
   expect planned(terms) == [:ruled(100, recurrence([5, -6]), [1, 6, 11])]
 }
-
-fn modulo(modulus: Int, exact: Rule) -> Rule { Rule { ..exact, modulus } }
 
 test "a polynomial's modulus is found, whether it wraps often or just once" {
   (scale, modulus) = each((123_456_789, 1_000_000_007), (1, 900_000_011), (987_654_321, 1 << 32))
@@ -334,7 +290,7 @@ test "a table with many columns is taken column by column" {
   columns = List.filled_by(23, i => recurrent([i + 2, 9], 60, 1_000_003))
   expected: List<List<Outline>> =
     List.filled_by(23, i => [:ruled(60, modulo(1_000_003, recurrence([i + 2, 9])), [])])
-  expect planned(terms_of(woven(columns)), columns: 23) == [:interleaved(expected)]
+  expect planned(terms_of(woven(columns)), width: 23) == [:interleaved(expected)]
 }
 
 test "a rule is still found after a long stretch that nearly has one" {
@@ -373,24 +329,6 @@ test "any mix of rules, strands and misprints has a plan" (
   }
 
   _ = planned(terms)
-}
-
-// What a plan says of one term.
-type Role = follows_rule | misprinted | outside
-
-fn roles(stretches: [Stretch]) -> List<Role> { stretches.flat_map(roles_in) }
-
-fn roles_in(found: Stretch) -> List<Role> {
-  match found {
-    :plain(terms) => List.filled(terms.size, Role.outside)
-    :ruled(fitted) => List.filled_by(fitted.count, at => {
-      if fitted.misprints.any(one => one.at == at) { Role.misprinted } else { Role.follows_rule }
-    })
-    :interleaved(count, strands) => {
-      by_strand = strands.map(strand => roles(strand))
-      List.filled_by(count, at => by_strand[at % strands.size][at / strands.size])
-    }
-  }
 }
 
 // A sequence, and which of its terms are wrong.
@@ -445,8 +383,8 @@ test "a wrong term at the edge of any column is left out, and one inside it is a
   (values[at_edge], values[inside]) = (-5, -6)
 
   // One to a line, only cycles don't show that they're several sequences.
-  columns = if kind == 3 { stride } else { each(stride, 1) }
-  for at, role in roles(plan(terms_of(values), columns)) {
+  width = if kind == 3 { stride } else { each(stride, 1) }
+  for at, role in roles(plan(terms_of(values), width)) {
     if at == at_edge {
       expect role is :outside
     } else if at / stride == row {
@@ -461,11 +399,11 @@ test "a wrong term at the edge of any column is left out, and one inside it is a
 test "one sequence keeps the misprints on its first line" {
   var values = each(fibonacci(200), cubes(200), recurrent([7, 9, 4], 200, 1_000_003))
   values[1] = -1
-  expect planned(terms_of(values), columns: each(2, 10)) is [:ruled(200, _, [1])]
+  expect planned(terms_of(values), width: each(2, 10)) is [:ruled(200, _, [1])]
 
   var cycle = noise(7, 1000).repeat(30)
   cycle[1] = -1
-  expect planned(terms_of(cycle), columns: each(2, 7)) is [:ruled(210, _, [1])]
+  expect planned(terms_of(cycle), width: each(2, 7)) is [:ruled(210, _, [1])]
 }
 
 // Checks each period against the sections that it covers, each packed alone. The sections are
@@ -561,8 +499,6 @@ test "a period is shorter than the sections that it covers, each packed alone" (
     expect_periods_shorter(strand, counts)
   }
 }
-
-fn cubic(count: Size, misprints: [Size] = []) -> Outline { :ruled(count, polynomial(3), misprints) }
 
 test "each copy has its rule, when the last is cut short or irregular terms lie between" {
   expect outlines(cubes(100).repeat(3)[..240]) == [cubic(100), cubic(100), cubic(40)]
@@ -743,16 +679,6 @@ test "a wrong term in a cycle's first round is the misprint, if two later rounds
   var values = copy noise(40, 1 << 20).repeat(3)[..100]
   values[10] = 5
   expect outlines(values) == [:ruled(100, period(40), [10])]
-}
-
-const usual_prime = 1_000_000_007
-
-fn factorial_rule(modulus: Int? = usual_prime) -> Rule { with_n([[0, 1], [1, 0]], modulus) }
-
-fn catalan_rule(modulus: Int? = usual_prime) -> Rule { with_n([[1, 1], [4, -2]], modulus) }
-
-fn derangement_rule(modulus: Int? = usual_prime) -> Rule {
-  with_n([[0, 1], [1, -1], [1, -1]], modulus)
 }
 
 test "the commonest tables get their rules, modulo any prime from 1,000 to 2^63" {
