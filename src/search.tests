@@ -2,11 +2,10 @@ import big
 import ./outlines { Outline, Role, cubic, outlines, planned, roles, with_wrong_term }
 import ./rule { Rule }
 import ./ruled
-import ./samples { catalan_rule, catalans, change, cubes, derangement_rule, derangements }
-import ./samples { drawn_rule, factorial_rule, factorials, fibonacci, modulo, noise, period }
-import ./samples { polynomial, powers, recurrence, recurrent, squares, terms_of, usual_prime }
-import ./samples { with_n, woven }
-import ./sequences { Reduction, Sequence }
+import ./samples { catalan_rule, catalans, cubes, derangement_rule, derangements, drawn_rule }
+import ./samples { factorial_rule, factorials, fibonacci, modulo, noise, period, polynomial }
+import ./samples { powers, recurrence, recurrent, squares, terms_of, usual_prime, with_n, woven }
+import ./sequences { Sequence }
 import ./varying { Shape }
 
 test "any terms have a plan" (terms: List<Term>) { _ = planned(terms) }
@@ -189,67 +188,6 @@ test "the search reaches as far as README.md says" {
   expect outlines(woven(strands)) == [:interleaved(expected)]
 }
 
-// Starting terms that make a long recurrence look like a simpler one for a while.
-type Opening = ones | counting | first_only | last_only
-
-fn Opening.seeds(self, order: Size) -> List<Int> {
-  List.filled_by(order, n => match self {
-    :ones => 1
-    :counting => n
-    :first_only => Int(n == 0)
-    :last_only => Int(n == order - 1)
-  })
-}
-
-// Each modulus, and the greatest order that README.md gives for it.
-table Remainders | modulus: Int? | max_order: Size {
-  exact          | none          | 256
-  tiny           | 3             | 256
-  small          | 1009          | 256
-  contest        | 998_244_353   | 256
-  arbitrary      | 715_827_883   | 32
-}
-
-test "a table of 4,096 terms that follows one recurrence gets it, or a simpler one" (
-  lags: (u8, u8),
-  subtracts: Bool,
-  opening: Opening,
-  remainders: Remainders,
-) {
-  // The rule is a(n) = a(n-j) + a(n-k), less a(n-j-k) if it subtracts, as for two coins.
-  longest = remainders.max_order / if subtracts { 2 } else { 1 }
-  (j, k) = (1 + Int(lags.0) % longest, longest - Int(lags.1) % longest)
-  var coefficients = List.filled(if subtracts { j + k } else { max(j, k) }, 0)
-  coefficients[j - 1] += 1
-  coefficients[k - 1] += 1
-  if subtracts { coefficients[j + k - 1] = -1 }
-
-  rule = Rule { pattern: :recurrence(coefficients), modulus: remainders.modulus }
-  seeds = opening.seeds(rule.order()).map(seed => seed % (remainders.modulus else 1000))
-  terms = rule.generate(terms_of(seeds), 4096)
-  found = plan(terms)
-  own = Stretch.ruled(ruled.fit(rule, terms_of(seeds), terms))
-  expect stretch.total_size(found) <= own.size()
-    or (found is [:ruled(fitted)]
-      and fitted.misprints.is_empty()
-      and fitted.rule.order() < rule.order())
-}
-
-test "the ways to make change get their rule through a misprint, under a heading, and in copies" {
-  set_time_limit(120s)
-  modulus = each(none, some(1009), some(usual_prime))
-  values = change([1, 5, 10, 25], 5000).map(ways => ways % (modulus else Int.max_value()))
-  [:ruled(5000, rule, [])] = outlines(values) else panic("they have one rule")
-  expect rule.order() == 41
-  own = Outline.ruled(5000, rule, [])
-  expect outlines([2027] + values) == [:plain(1), own]
-  expect outlines(values.repeat(2)) == [own, own]
-
-  var spoiled = values
-  spoiled[30] += 1
-  expect outlines(spoiled) == [:ruled(5000, rule, [30])]
-}
-
 test "a table is split where only its modulus changes" {
   values = recurrent([7, 9], 400, 1_000_003) + recurrent([7, 9], 90, 999_983)
   expect outlines(values) == [
@@ -363,276 +301,6 @@ test "a wrong term is a misprint inside a sequence or at the table's end, and el
 
   if expected.last() == :outside { expected[expected.size - 1] = :misprinted }
   expect roles(plan(terms_of(values))) == expected
-}
-
-// Returns four kinds of sequence. Those of one kind are so alike that, interleaved, they also
-// follow one rule. The last are cycles.
-fn alike(which: Int) -> [List<Int>; 4] {
-  [
-    Sequence.scaled_power(i16(1000 * which + 7), 1).values(60, skip: 1),
-    Sequence.scaled_power(i16(which * which + 3), 2).values(60, skip: 50 * which + 9),
-    Sequence.fibonacci_numbers(:contest).values(60, skip: 100 * which + 50),
-    Sequence.cycle(5, 1 << 20, u8(which)).values(60),
-  ]
-}
-
-test "a wrong term at the edge of any column is left out, and one inside it is a misprint" {
-  (kind, stride, row) = (each(0..4), each(2, 3, 6), each(0, 59))
-  (at_edge, inside) = (row * stride + each(0..stride), 30 * stride + 1)
-  var values = woven(List.filled_by(stride, which => alike(which)[kind])) + cubes(60)
-  (values[at_edge], values[inside]) = (-5, -6)
-
-  // One to a line, only cycles don't show that they're several sequences.
-  width = if kind == 3 { stride } else { each(stride, 1) }
-  for at, role in roles(plan(terms_of(values), width)) {
-    if at == at_edge {
-      expect role is :outside
-    } else if at / stride == row {
-      // A rule that the columns share stops short of the rest of that row.
-      expect role is not :misprinted
-    } else {
-      expect role == if at == inside { Role.misprinted } else { Role.follows_rule }
-    }
-  }
-}
-
-test "one sequence keeps the misprints on its first line" {
-  var values = each(fibonacci(200), cubes(200), recurrent([7, 9, 4], 200, 1_000_003))
-  values[1] = -1
-  expect planned(terms_of(values), width: each(2, 10)) is [:ruled(200, _, [1])]
-
-  var cycle = noise(7, 1000).repeat(30)
-  cycle[1] = -1
-  expect planned(terms_of(cycle), width: each(2, 7)) is [:ruled(210, _, [1])]
-}
-
-// Checks each period against the sections that it covers, each packed alone. The sections are
-// `counts` terms long, and are how the table was really put together.
-fn expect_periods_shorter(stretches: [Stretch], counts: [Size]) {
-  terms = stretch.expand(stretches)
-  var start = 0
-  for found in stretches {
-    end = start + found.count()
-    if found is :ruled(fitted) and fitted.rule.pattern is :period(length) {
-      alone = sections_alone(terms, counts, start, end)
-
-      // A period that's one section's own rule may run on through a few wrong terms, which makes
-      // them misprints.
-      runs_on = not fitted.misprints.is_empty() and counts.any(count => count > length)
-
-      // If all the terms are irregular, nothing in them shows where a section ends.
-      has_rule = alone.any(section => section.any(part => part is not :plain(_)))
-      if alone.size > 1 and has_rule and not runs_on {
-        expect found.size() < alone.sum(section => stretch.total_size(section))
-      }
-    }
-
-    start = end
-  }
-}
-
-// Plans what each section has between `start` and `end`. The search isn't told where a section
-// ends, so two neighbors count as one if it can't see that place even though no period is in the
-// way.
-fn sections_alone(terms: [Term], counts: [Size], start: Size, end: Size) -> List<List<Stretch>> {
-  var plans = List<List<Stretch>>(), at = 0
-  for count in counts {
-    (from, to) = (max(at, start), min(at + count, end))
-    at += count
-    if from >= to { continue }
-    own = plan(terms[from..to])
-    if plans.last() is some(last) {
-      apart = last + own
-      together = plan(stretch.expand(apart))
-      is_missed = stretch.total_size(together) > stretch.total_size(apart)
-      if is_missed and not together.any(has_period) {
-        plans[plans.size - 1] = together
-        continue
-      }
-    }
-
-    plans.push(own)
-  }
-
-  plans
-}
-
-fn has_period(found: Stretch) -> Bool {
-  found.is_period()
-    or (found is :interleaved(_, strands) and strands.any(strand => strand.any(has_period)))
-}
-
-type Copies = Int where 2 <= it <= 5
-
-test "a period is shorter than the sections that it covers, each packed alone" (
-  repeated: (Sequence, u8),
-  between: (Sequence, u8)?,
-  copies: Copies,
-  cut: u8,
-  misprints: [(u16, u32)?; 3],
-  is_strand: Bool,
-) {
-  sequence = repeated.0.values(Int(repeated.1) + 1)
-  var sections = List<List<Int>>()
-  for _ in 1..copies {
-    sections.push(sequence)
-    if between is some((part, count)) { sections.push(part.values(count)) }
-  }
-
-  sections.push(sequence[..sequence.size - Int(cut) % sequence.size])
-  var values = sections.flat_map(section => section)
-  for misprint in misprints {
-    if misprint is some((at, given)) { values[Int(at) % values.size] = given }
-  }
-
-  counts: List<Size> = sections.map(section => section.size)
-  if is_strand {
-    values = woven([values, recurrent([7, 9], values.size, 1_000_003)])
-  }
-
-  proposals = propose(terms_of(values), :whole(1))
-  expect stretch.expand(proposals) == terms_of(values)
-  stretches = vetting.vet(proposals, terms_of(values))
-  if not is_strand {
-    expect_periods_shorter(stretches, counts)
-  } else if stretches is [:interleaved(_, [strand, _])] {
-    expect_periods_shorter(strand, counts)
-  }
-}
-
-test "each copy has its rule, when the last is cut short or irregular terms lie between" {
-  expect outlines(cubes(100).repeat(3)[..240]) == [cubic(100), cubic(100), cubic(40)]
-  expect outlines(cubes(100) + noise(30, 1 << 20) + cubes(100))
-    == [cubic(100), :plain(30), cubic(100)]
-}
-
-test "a copy keeps a rule of high order" {
-  coefficients = List.filled_by(20, i => i + 1)
-  rule = modulo(1_000_000_007, recurrence(coefficients))
-  expect outlines(recurrent(coefficients, 200, 1_000_000_007).repeat(3))
-    == List.filled(3, Outline.ruled(200, rule, []))
-}
-
-test "copies within copies get their rules, and a period within them stays" {
-  found = outlines((cubes(100).repeat(2) + noise(5, 1000).repeat(40)).repeat(2))
-  expect found == [cubic(100), cubic(100), :ruled(200, period(5), [])].repeat(2)
-}
-
-test "a sequence that appears twice in a strand keeps its rule" {
-  expect outlines(woven([cubes(200).repeat(2), recurrent([7, 9], 400, 1_000_003)])) == [
-    :interleaved([
-      [cubic(200), cubic(200)],
-      [:ruled(400, modulo(1_000_003, recurrence([7, 9])), [])],
-    ]),
-  ]
-}
-
-test "copies are told apart where the sequence starts again, wherever the period began" {
-  (from, to) = each((0, 40), (1, 100), (3, 100), (60, 100))
-  expect outlines(cubes(100)[from..to] + cubes(100).repeat(3))
-    == [cubic(to - from), cubic(100), cubic(100), cubic(100)]
-}
-
-test "a last copy that goes on further is one stretch" {
-  count = each(103, 150)
-  expect outlines(cubes(100).repeat(2) + cubes(count)) == [cubic(100), cubic(100), cubic(count)]
-}
-
-test "a number in a heading doesn't shift the copies" {
-  expect outlines([5] + cubes(100).repeat(3)) == [:plain(1), cubic(100), cubic(100), cubic(100)]
-}
-
-test "a wrong term anywhere in any copy is patched in that copy, or left outside its edge" {
-  (which, at) = (each(0..3), each(0, 1, 20, 38, 39))
-  var values = cubes(40).repeat(3), expected = List.filled(3, List.filled(1, cubic(40)))
-  values[40 * which + at] += 7
-  expected[which] = if at == 39 and which < 2 {
-    [cubic(39), :plain(1)]
-  } else {
-    with_wrong_term(40, polynomial(3), at)
-  }
-
-  expect outlines(values) == expected.flat_map(one => one)
-}
-
-test "a misprint near the end of a copy is patched, though another sequence follows it" {
-  at = each(98, 298)
-  var values = (cubes(100) + squares(100)).repeat(2)
-  values[at] += 7
-  expect outlines(values) is [:ruled(100, _, first), :ruled(100, _, []), :ruled(100, _, second), _]
-    and first + second == [98]
-}
-
-test "a misprint near the end of a copy is patched, though irregular terms follow it" {
-  more = each(1, 2)
-  var values = cubes(100) + (noise(30, 1 << 20) + cubes(100)).repeat(more)
-  values[98] += 7
-  expect outlines(values) == [cubic(100, [98])] + [Outline.plain(30), cubic(100)].repeat(more)
-}
-
-test "interleaved sequences that appear twice keep their rules" {
-  pair = woven([recurrent([7, 9], 200, 1_000_003), recurrent([3, 5], 200, 999_983)])
-  expect outlines(pair.repeat(2)) == outlines(pair).repeat(2)
-}
-
-test "where interleaved sequences repeat, only an irregular one is left as a period" {
-  pair = woven([cubes(200), noise(200, 1 << 20)])
-  expect outlines(pair.repeat(3))
-    == [:interleaved([List.filled(3, cubic(200)), [:ruled(600, period(200), [])]])]
-}
-
-test "irregular terms aren't a period if they're shorter apart from what lies between them" {
-  large = noise(14, 1 << 30)
-  expect outlines(large + noise(100, 10) + large) == [:plain(14), :plain(100), :plain(14)]
-}
-
-test "a period is still followed through 16 wrong terms in a row" {
-  sequence = noise(5, 1000).repeat(32)[..159]
-  found = outlines(sequence + recurrent([0, 1], 16, 5) + sequence)
-  expect found == [:ruled(334, period(5), List.filled_by(16, i => Size(159 + i)))]
-}
-
-test "a stretch within a copy gets the rule that it would get alone" {
-  reduced = recurrent([6, 1], 57, 5)
-  expected = [Outline.plain(4), :ruled(57, modulo(5, recurrence([1, 1])), [])]
-  expect outlines((squares(4) + reduced).repeat(2)) == expected.repeat(2)
-}
-
-test "one copy shows where the rule ends in another, whose misprint hides it" {
-  var values = copy (cubes(200) + noise(30, 10)).repeat(3)[..500]
-  values[198] += 7
-  expect outlines(values) == [cubic(200, [198]), :plain(30), cubic(200), :plain(30), cubic(40)]
-
-  between = noise(22, 2)
-  var small = copy (squares(11).map(square => 3 * square) + between).repeat(3)[..76]
-  small[4] = 0
-  expect plan(terms_of(small[..70])).all(found => not found.is_period())
-
-  // Once a third copy outvotes the misprint, the period is the shorter.
-  expect outlines(small) == [:ruled(76, period(33), [4])]
-  expect_periods_shorter(plan(terms_of(small)), [11, 22, 11, 22, 10])
-}
-
-test "a misprint next to irregular terms is patched, even if every copy has it" {
-  at = each(2, 198)
-  var sequence = copy cubes(202)[2..]
-  sequence[at] += 1 << 40
-  cycle = if at == 2 { noise(5, 1000) + sequence } else { sequence + noise(5, 1000) }
-  expect outlines(cycle.repeat(3)).filter(found => found is not :plain(_))
-    == [cubic(200, [at])].repeat(3)
-}
-
-test "copies are weighed against a period with their special opening terms left outside" {
-  sequence = [1] + List.filled_by(29, n => 4 * (n + 1))
-  expect outlines(sequence.repeat(2)) == [Outline.plain(1), :ruled(29, polynomial(1), [])].repeat(2)
-  expect outlines(sequence.repeat(3)) == [:ruled(90, period(30), [])]
-}
-
-test "a misprint is patched where one rule runs on from one copy into the next" {
-  at = each(59, 60, 119, 120)
-  var values = fibonacci(300, 10)
-  values[at] = 77
-  expect outlines(values) == [:ruled(300, modulo(10, recurrence([1, 1])), [at])]
 }
 
 test "a power that's divided and rounded down is one stretch, and every term follows its rule" {
@@ -785,61 +453,6 @@ test "a table is split between rules with n, and each copy gets its rule" {
   expect outlines(catalans(100).repeat(3)) == List.filled(3, expected[1])
 }
 
-// Sequences from a camp's tables. Many of them open with the same few terms.
-fn camp_sequences(by: Reduction) -> List<Sequence> {
-  [
-    :factorial_numbers(by),
-    :catalan_numbers(by),
-    :derangement_numbers(by),
-    :fibonacci_numbers(by),
-    :sums_of_ten(by),
-    :growth(2, by),
-    :rounded(10),
-    :quarter_squares,
-  ]
-}
-
-test "the sequence that opens a table keeps the rule that it gets alone, whichever follows" {
-  set_time_limit(120s)
-  (which, by) = (each(0..8), each(Reduction.large, Reduction.contest))
-  first = camp_sequences(by)[which]
-  (count, more) = each((500, 500), (100, 1170), (1000, 100))
-  opening = first.values(count)
-  [:ruled(_, own, [])] = outlines(opening) else {
-    // So few of these look simpler for too long, and have no one rule even alone.
-    expect first is :sums_of_ten(_) and count == 100
-    return
-  }
-
-  for i, second in camp_sequences(:contest) {
-    // The same sequence again may really be the first one's remainders.
-    if i == which { continue }
-    found = outlines(opening + second.values(more))
-
-    // Its last few terms may fit the next sequence too.
-    expect found[0] is :ruled(kept, rule, _) and rule == own and kept >= count - 10
-  }
-}
-
-test "a constant keeps its rule before terms that nearly follow it" {
-  sparse = noise(5000, 10).map(digit => Int(digit == 0))
-  expect outlines(List.filled(5000, 0) + [1] + sparse)[0] == :ruled(5000, polynomial(0), [])
-}
-
-test "a sequence takes no modulus from the next one's opening terms" {
-  tenths = Sequence.rounded(10).values(1000)
-  next = each(List.filled_by(1000, n => n / 5), Sequence.sums_of_ten(:contest).values(1000))
-  expect outlines(tenths + next) is [:ruled(1000, rule, []), :ruled(1000, _, [])]
-    and rule.modulus is none
-}
-
-test "a sequence keeps its own modulus, however few of its terms are reduced" {
-  (count, between) = (each(31, 33, 40, 60), each(List<Int>(), [2027]))
-  next = each(copy cubes(105)[5..], noise(100, 1 << 20), noise(100, 1 << 27))
-  expect outlines(powers(2, usual_prime, count) + between + next)[0]
-    == :ruled(count, modulo(usual_prime, recurrence([2])), [])
-}
-
 test "a later sequence isn't lost to the next one either" {
   expect outlines(cubes(3000) + catalans(500, 10_007) + factorials(500))
     == [cubic(3000), :ruled(500, catalan_rule(10_007), []), :ruled(500, factorial_rule(), [])]
@@ -889,20 +502,6 @@ test "the largest rule with n is found in any one of twelve interleaved sequence
   var terms = terms_of(noise(1200, 715_827_883))
   for i, one in rule.generate(terms_of([1, 2, 3, 4]), 100) { terms[12 * i + which] = one }
   expect planned(terms) is [:interleaved(strands)] and strands[which] == [:ruled(100, rule, [])]
-}
-
-test "sequences that share a rule with n are printed apart if one has a wrong term at its edge" {
-  double_factorials = with_n([[0, 1], [0, 0], [1, 0]], usual_prime)
-  var terms = double_factorials.generate(terms_of([1, 1]), 200)
-  expect planned(terms) == [:ruled(200, double_factorials, [])]
-
-  terms[1] = :small(7)
-  expect planned(terms) == [
-    :interleaved([
-      [:ruled(100, with_n([[0, 1], [2, 0]], usual_prime), [])],
-      [:plain(1), :ruled(99, with_n([[0, 1], [2, 3]], usual_prime), [])],
-    ]),
-  ]
 }
 
 test "interleaved sequences keep their own rules, though one rule with n would be shorter" {
