@@ -1,4 +1,5 @@
-import ./samples { noise, terms_of }
+import ./outlines { outlines }
+import ./samples { noise, period, terms_of }
 
 test "match lengths agree with a comparison at each shift" (bits: List<Bool>) {
   terms = terms_of(bits.map(bit => Int(bit)))
@@ -51,4 +52,34 @@ test "no term outvotes the others in its place, if it's alone and they agree" (
   if at % length + 2 * length < values.size {
     expect vote(terms_of(values), length) == terms_of(cycle)
   }
+}
+
+test "a period is found, however long, even if it isn't repeated in full" {
+  length = each(2, 7, 1000, 3000)
+  values = noise(length, 1 << 30).repeat(4000 / length + 1)[..4000]
+  expect outlines(values) == [:ruled(4000, period(length), [])]
+}
+
+test "a cycle that's nearly all zeros is a period, and not a constant with misprints" {
+  expect outlines(List.filled_by(5000, n => Int(n % 100 == 99))) == [:ruled(5000, period(100), [])]
+}
+
+test "a special opening term isn't taken into a cycle whose repeats agree against it" {
+  count = each(81, 100, 119, 120, 400)
+  var values = copy noise(40, 1 << 20).repeat(10)[..count]
+  values[0] = 5
+  expect outlines(values) == [:plain(1), :ruled(count - 1, period(40), [])]
+}
+
+test "a period is found when no repeat is free of misprints" {
+  var values = noise(200, 1000).repeat(20)
+  misprints = List.filled_by(57, i => Size(70 * i + 9))
+  for at in misprints { values[at] = -at }
+  expect outlines(values) == [:ruled(4000, period(200), misprints)]
+}
+
+test "a wrong term in a cycle's first round is the misprint, if two later rounds agree" {
+  var values = copy noise(40, 1 << 20).repeat(3)[..100]
+  values[10] = 5
+  expect outlines(values) == [:ruled(100, period(40), [10])]
 }
