@@ -10,7 +10,7 @@ import ./vetting
 
 // If the choice of separators packs into this many bytes, it's not worth trying another
 // padding.
-pub const regular_layout_size = 24
+const regular_layout_size = 24
 
 // This many bytes are enough to show that most tables aren't padded on the right.
 const sample_size = 1 << 14
