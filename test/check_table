@@ -29,3 +29,13 @@ check() {
 }
 
 fibonacci='c = (a + b) % 1000000007; a = b; b = c'
+
+# Takes a width and an awk expression for term n. Prints awk code that puts that many terms in each
+# row, after a label, which is the row's first n.
+labelled() {
+  printf '%s' "if (n % $1 == 0) { printf \"%d:\", n }; printf \" %d%s\", $2, ((n + 1) % $1 ? \"\" : \"\\n\")"
+}
+
+cube='n * n % 1009 * n % 1009'
+labelled_cubes=$(labelled 20 "$cube")
+labelled_powers="$(labelled 10 b); b = 2 * b % 1000000007"

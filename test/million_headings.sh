@@ -14,25 +14,19 @@ check_under() {
   fi
 }
 
-label='if (n % width == 0) { printf "%d:", n }'
-end='((n + 1) % width ? "" : "\n")'
-cubes="width = 20; $label; printf \" %d%s\", n * n % 1009 * n % 1009, $end"
-
 units=25
-check_under 'Cubes modulo 1009' 420 'terms 2 to 1050001: 21 interleaved sequences' "$cubes"
-check_under 'Powers of 2' 260 'terms 2 to 1100001: 11 interleaved sequences' \
-  "width = 10; $label; printf \" %d%s\", b, $end; b = 2 * b % 1000000007"
+check_under 'Cubes modulo 1009' 420 'terms 2 to 1050001: 21 interleaved sequences' "$labelled_cubes"
+check_under 'Powers of 2' 260 'terms 2 to 1100001: 11 interleaved sequences' "$labelled_powers"
 
 # A heading's spacing isn't taken for the table's, though it has leading zeros and wide gaps.
 long='Camp 2027-01-09\n1\n2\n3\n4\n5\n6\n7\n8\nn    n^2  n^3 4 5 6'
-check_under "$long" 480 'terms 17 to 1050016: 21 interleaved sequences' "$cubes"
+check_under "$long" 480 'terms 17 to 1050016: 21 interleaved sequences' "$labelled_cubes"
 check_under "$long" 160 'terms 17 to 1000016: 2 interleaved sequences' \
   'if (n % 2) { printf "%12d\n", b; b = 2 * b % 1000000007 } else { printf "%8d ", n / 2 }'
 
 # A hundred columns take up to 20 units, shared among the cores.
 units=60
-check_under "$long" 2100 'terms 17 to 1010016: 101 interleaved sequences' \
-  "width = 100; $label; printf \" %d%s\", n * n % 1009 * n % 1009, $end"
+check_under "$long" 2100 'terms 17 to 1010016: 101 interleaved sequences' "$(labelled 100 "$cube")"
 
 # A first row that's only short stays under the rules that follow it. That takes up to 10 units.
 units=30

@@ -1,5 +1,5 @@
 #!/bin/sh
-# Sends what the built program, $PROGRAM, prints to its own files. It starts in an empty folder.
+# Has the built program, $PROGRAM, write or print to its own files. It starts in an empty folder.
 set -eu
 
 seq 100 > good_table
@@ -17,9 +17,39 @@ expect() {
   fi
 }
 
-expect 2 packed 'rules packed >> packed'
+# The command has to say why it's refused, and leave both files as they were.
+expect_clash() {
+  expect 2 table "$1"
+  cmp packed good_packed
+  grep -q 'would overwrite the input' stderr
+}
+
+cp good_table table
+ln table hard_link
+ln -s table table.link
+ln -s packed packed.link
+
+# The input isn't overwritten, whatever name it goes by.
+expect_clash 'pack table table.link'
+expect_clash 'pack hard_link table'
+expect_clash 'pack - table < table'
+expect_clash 'unpack packed packed'
+expect_clash 'unpack - packed < packed'
+(read -r first_line && expect_clash 'pack - table') < table
+
+# Nor is it by any way of giving the input, with any way of giving the output.
+for from in table - /dev/stdin; do
+  for to in table - /dev/stdout; do
+    expect_clash "pack $from $to < table >> table"
+    expect_clash "pack $from $to <> table 1<> table"
+  done
+done
+
+expect_clash 'term packed 2 >> packed'
+expect_clash 'term - 2 < packed >> packed'
+expect_clash 'rules packed >> packed'
 expect 2 table 'pack table - > out 2>&1'
-expect 2 table 'pack table out >> table'
+expect_clash 'pack table out >> table'
 expect 2 packed 'term packed 5 >> packed 2>&1'
 
 # Whatever a command would print, and wherever that's sent, none of it reaches the input. Takes the
@@ -37,8 +67,6 @@ sweep() {
   done
 }
 
-ln -s table table.link
-ln -s packed packed.link
 expect 2 packed 'rules packed --help >> packed'
 sweep table 0 2 'pack INPUT out'
 sweep table 2 2 'pack INPUT missing/out'

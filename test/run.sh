@@ -1,5 +1,6 @@
 #!/bin/sh
-# Runs the built program, $PROGRAM, on files and pipes. It starts in an empty folder.
+# Runs the built program, $PROGRAM, on files and pipes. It starts in an empty folder. Writing into
+# the input is tried by redirects.sh.
 set -eu
 
 printf 'n\ta(n)\r\n1\t007\r\n2\t-123456789012345678901234567890' > table
@@ -30,38 +31,9 @@ if [ -w /dev/full ]; then
   done
 fi
 
-# The input isn't overwritten, whatever name it goes by.
-expect_kept() {
-  code=0
-  "$PROGRAM" "$@" 2> error || code=$?
-  test "$code" = 2
-  grep -q 'would overwrite the input' error
-  cmp table copy
-  "$PROGRAM" unpack packed - | cmp table -
-}
-
-ln -s table link
-ln table hard_link
-expect_kept pack table link
-expect_kept pack hard_link table
-expect_kept pack - table < table
-expect_kept unpack packed packed
-expect_kept unpack - packed < packed
-(read -r heading && expect_kept pack - table) < table
-
-# Nor is it by any way of giving the input, with any way of giving the output.
-for input in table - /dev/stdin; do
-  for output in table - /dev/stdout; do
-    expect_kept pack "$input" "$output" < table >> table
-    expect_kept pack "$input" "$output" <> table 1<> table
-  done
-done
-
-# Looking up a term changes no file, even if its output is sent to the packed one.
+# Looking up a term makes no file.
 test "$("$PROGRAM" term - 2 < packed)" = 'term 2 is 7'
 test ! -e 2
-expect_kept term packed 2 >> packed
-expect_kept term - 2 < packed >> packed
 
 # A terminal or another device may be both.
 "$PROGRAM" pack - - < /dev/null > /dev/null 2> rules
