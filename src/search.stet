@@ -50,11 +50,11 @@ pub fn review(
   draft
 }
 
-// The terms that a review packs alone get the reviews before it, so that it never calls itself.
+// The terms that a review packs alone get the reviews before it, so that it doesn't start over.
 // There are two exceptions:
 //
-// - Each copy is looked at for a long recurrence too. By that review's own turn, the copies would
-//   have lost to their period, which can take thousands of bytes more.
+// - copies.stet packs each copy itself, as `Reviewer.alone` explains, and then has it looked at for
+//   a long recurrence. By that review's own turn, the copies would have lost to their period.
 // - What's left of a stretch that the opening cuts isn't looked at for one. It seldom has one, but
 //   looking would change a few answers.
 pub fn Review.apply(self, take draft: List<Stretch>, terms: [Term], scope: Scope) -> List<Stretch> {
